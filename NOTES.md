@@ -1,0 +1,24 @@
+# Notes
+
+## Open questions
+The brief leaves these open. Each says what the app does today.
+
+- **What if a changed screening answer lands in a full quota?** The change is accepted, and the respondent loses all of their places. Refusing it would keep them counted under an answer that they've said is wrong. The page warns them first.
+- **What if someone matches no quota?** They're let in, since no cap applies to them. To limit the total, add a quota for everyone. To keep a group out, give it a cap of 0.
+- **May someone who was turned away try other answers?** Yes, since the brief lets people change them. They aren't told which quota was full, but a determined person could find answers that fit.
+
+## Rules that always hold
+Places:
+1. No quota is overfilled. Its finished surveys and unexpired holds never add up to more than its cap, even when two people want the last place at once, or the cap is lowered.
+2. A respondent has a place in every quota that their screening answers match, or in none.
+3. Changing a screening answer releases the places that no longer fit.
+4. Nobody loses a place before their time is up, except by their own doing.
+5. A hold lasts for the survey's time limit. Changing an answer doesn't extend it.
+6. Nobody finishes without an unexpired hold and an answer to every question.
+7. Nobody is counted twice in a survey, and a finished survey is never changed or removed.
+8. Once a survey is published, its questions and who counts in each quota are fixed.
+
+People:
+- **A respondent** is anyone who joins. They see the open surveys and their own answers. They never see a draft, a quota, a tally or anyone else's answers, and nobody else can answer for them.
+- **A researcher** also writes and runs surveys of their own, and sees their places and tallies. They aren't shown who gave which answers, or the answers in an unfinished survey. They can take other people's surveys, but not their own.
+- **An admin** can also run every researcher's surveys, so that none is stranded when its author leaves. Admins invite people, give roles and disable accounts.
