@@ -1,0 +1,12 @@
+// What a researcher says about a survey, besides its questions and quotas. A form shows the message
+// that follows each `where`.
+
+pub type Title = Text
+  where not it.is_blank() and it.char_count() <= 100, "Enter a title of up to 100 characters."
+
+pub type Introduction = Text
+  where it.char_count() <= 1_000, "Keep the introduction to 1,000 characters."
+
+pub type HoldMinutes = Int where 1 <= it <= 1_440, "Choose from 1 to 1,440 minutes."
+
+pub data Details { title: Title, introduction: Introduction = "", hold_minutes: HoldMinutes = 15 }

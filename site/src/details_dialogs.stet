@@ -1,0 +1,40 @@
+// The dialogs for a survey's title, introduction and time limit.
+import editing { Draft }
+import widgets/dialog
+import ../../share/survey_details { Details }
+import ../../src/surveys
+import ./layout { DialogButtons, Field }
+
+pub view NewSurveyDialog(on.close) {
+  var draft = Draft<Details>.blank()
+
+  <dialog.Dialog aria-label="Start a survey" on.close={on.close()}>
+    <h2>"Start a survey"</h2>
+    <form
+      edits={edit @draft}
+      key={1}
+      on.submit={
+        _ = await Server.surveys.create(form)
+        on.close()
+      }
+    >
+      <DetailsFields details={edit @draft}/>
+      <DialogButtons accept="Create" on.cancel={on.close()}/>
+    </form>
+  </dialog.Dialog>
+}
+
+view DetailsFields(edit details: Draft<Details>) {
+  <Field label="Title" value={edit @details.title} required autofocus/>
+  <div>
+    <label>
+      "Introduction for respondents" <textarea value={edit @details.introduction}></textarea>
+    </label>
+  </div>
+  <Field
+    label="Minutes to hold a respondent's place"
+    inputmode="numeric"
+    value={edit @details.hold_minutes}
+    required
+  />
+}

@@ -1,0 +1,4 @@
+// A survey as it's saved.
+import ../share/survey_details { Details }
+
+pub data Survey { author_id: Text, details: Details }

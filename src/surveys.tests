@@ -1,0 +1,35 @@
+import test_tabs
+import server/scenarios { anonymous }
+import ./account { joined, signed_in }
+import ./main { play }
+import ./people { invited }
+
+with scenarios
+
+test "a researcher starts a survey, and is told what's wrong with its details" with test_tabs {
+  play(() => {
+    tab = invited("rae", :staff).0.open_tab("/")
+    expect tab.is_visible("You haven't written a survey yet.")
+    tab.click("New survey")
+    tab.type("Title", "Tea")
+    tab.type("Minutes to hold a respondent's place", "0")
+    tab.click("Create")
+    expect tab.is_visible("Choose from 1 to 1,440 minutes.")
+    tab.type("Minutes to hold a respondent's place", "10")
+    tab.click("Create")
+    expect tab.is_visible("Tea")
+  })
+}
+
+test "a survey is listed for its author and for admins, and only researchers start one" {
+  play(() => {
+    (rae, sam) = (invited("rae", :staff).0, invited("sam", :staff).0)
+    creating = Server.surveys.create(Details { title: "Tea" })
+    _ = rae.send(creating)
+    expect rae.send(Server.surveys.list()).map(it => it.title) == ["Tea"]
+    expect signed_in("admin").send(Server.surveys.list()).map(it => it.author) == ["rae"]
+    expect sam.send(Server.surveys.list()).is_empty()
+    expect joined("ann").send(creating) fails e and e.kind is :forbidden
+    expect anonymous().send(creating) fails e and e.kind is :signed_out
+  })
+}
