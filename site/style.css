@@ -12,3 +12,8 @@
 fieldset[name=code] { display: contents }
 
 .account-link { display: flex; align-items: center; gap: .5rem; color: inherit; text-decoration: none }
+.lobby { max-width: 28rem; padding-block-start: 10vh }
+.lobby > hgroup { text-align: center }
+.wordmark { display: flex; align-items: center; justify-content: center; gap: .5rem; color: var(--primary-text); font-size: 2rem; font-weight: 700 }
+.wordmark svg { width: 1em; height: 1em }
+.compact { max-width: 30rem }

@@ -6,14 +6,17 @@ import ./roles { Role }
 import ./state { State }
 import ./survey { Survey }
 
+pub fn is_researcher(user: User) -> Bool { user.role >= Role.researcher.rank() }
+pub fn is_admin(user: User) -> Bool { user.role >= Role.admin.rank() }
+
 pub fn check_researcher(user: User) {
-  if user.role < Role.staff.rank() {
+  if not is_researcher(user) {
     fail calls.forbidden("Only researchers can write and run surveys.")
   }
 }
 
 fn may_run(user: User, survey: Survey) -> Bool {
-  user.role >= Role.admin.rank() or (user.role >= Role.staff.rank() and survey.author_id == user.id)
+  is_admin(user) or (is_researcher(user) and survey.author_id == user.id)
 }
 
 // Returns the surveys that the user may run, with their ids, newest first.

@@ -26,7 +26,7 @@ pub const store_options: saved_state.Options = saved_state.Options {
     token_transport: :cookie,
     names: :confirmed_emails,
     // So that an admin who leaves can be removed by another. Any admin can then demote or disable
-    // the rest, so say that in your README.
+    // the rest.
     top_role: Role.admin.rank(),
   },
 }
@@ -34,7 +34,7 @@ pub const store_options: saved_state.Options = saved_state.Options {
 pub State is saved_state.Stored {
   keeps_members = true
   keeps_jobs = true
-  staff_role = Role.staff.rank()  // The lowest rank for an export that takes `Staff`.
+  staff_role = Role.admin.rank()  // The lowest rank for an export that takes `Staff`.
 
   // This runs after every change, whichever mutation, job or sign-up made it. If a rule is broken,
   // nothing is saved. state.tests breaks each of them.
@@ -44,8 +44,8 @@ pub State is saved_state.Stored {
 
     only_own_name = names.all_changes(before.names, (member_id, _, _) => member_id == tx.user_id)
     tx.guard_rule(
-      "only staff can set someone else's name",
-      only_own_name or tx.role >= Role.staff.rank(),
+      "only an admin can set someone else's name",
+      only_own_name or tx.role >= Role.admin.rank(),
     )
 
     is_author = surveys.all_new_values(before.surveys, it => it.author_id, id => id == tx.user_id)
@@ -54,7 +54,7 @@ pub State is saved_state.Stored {
     is_in_charge = surveys.all_changes(before.surveys, (_, old_survey, new_survey) => {
       survey = old_survey else new_survey else return true
       tx.role >= Role.admin.rank()
-        or (tx.role >= Role.staff.rank() and survey.author_id == tx.user_id)
+        or (tx.role >= Role.researcher.rank() and survey.author_id == tx.user_id)
     })
 
     tx.guard_rule("only its researcher or an admin changes a survey", is_in_charge)

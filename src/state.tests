@@ -13,22 +13,22 @@ fn is_allowed(user_id: Str, role: Int = 0, make_edit: fn(edit State)) -> Bool {
   tx.broken_rule is none  // It's an Error, whose text() is the rule's message, or else its name.
 }
 
-test "only staff can set someone else's name" {
+test "only an admin can set someone else's name" {
   expect is_allowed("ann", db => db.names.put("ann", "Ann"))
   expect not is_allowed("bo", db => db.names.put("ann", "Ann"))
-  expect is_allowed("bo", Role.staff.rank(), db => db.names.put("ann", "Ann"))
+  expect is_allowed("bo", Role.admin.rank(), db => db.names.put("ann", "Ann"))
 }
 
 fn survey_by(author_id: Str) -> Survey { Survey { author_id, details: Details { title: "Tea" } } }
 
 test "nobody puts a survey in someone else's name" {
-  rank = Role.staff.rank()
+  rank = Role.researcher.rank()
   expect is_allowed("rae", rank, db => db.surveys.put("new", survey_by("rae")))
   expect not is_allowed("sam", Role.admin.rank(), db => db.surveys.put("new", survey_by("rae")))
 }
 
 test "only its researcher or an admin changes a survey" {
-  rank = Role.staff.rank()
+  rank = Role.researcher.rank()
   expect is_allowed("rae", rank, db => db.surveys.remove("draft"))
   expect is_allowed("sam", Role.admin.rank(), db => db.surveys.remove("draft"))
   expect not is_allowed("sam", rank, db => db.surveys.remove("draft"))

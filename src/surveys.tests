@@ -8,7 +8,7 @@ with scenarios
 
 test "a researcher starts a survey, and is told what's wrong with its details" with test_tabs {
   play(() => {
-    tab = invited("rae", :staff).0.open_tab("/")
+    tab = invited("rae", :researcher).0.open_tab("/")
     expect tab.is_visible("You haven't written a survey yet.")
     tab.click("New survey")
     tab.type("Title", "Tea")
@@ -23,7 +23,7 @@ test "a researcher starts a survey, and is told what's wrong with its details" w
 
 test "a survey is listed for its author and for admins, and only researchers start one" {
   play(() => {
-    (rae, sam) = (invited("rae", :staff).0, invited("sam", :staff).0)
+    (rae, sam) = (invited("rae", :researcher).0, invited("sam", :researcher).0)
     creating = Server.surveys.create(Details { title: "Tea" })
     _ = rae.send(creating)
     expect rae.send(Server.surveys.list()).map(it => it.title) == ["Tea"]

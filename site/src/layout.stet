@@ -1,6 +1,7 @@
 // What the screens share.
 import avatar { Avatar }
 import icons { Icon }
+import router
 import ../../src/account
 import ./sign_in { SignInAgain }
 
@@ -18,22 +19,43 @@ pub view Layout(children: view()) {
 
 // Goes around the screens that a visitor can see.
 pub view Lobby(children: view()) in Layout {
-  <main class="flow narrow lobby">children()</main>
+  <main class="flow narrow lobby">
+    <hgroup>
+      <p class="wordmark"><Icon name={icons.chart_bar_stacked}/>"Quorum"</p>
+      <p>"Surveys that keep your place while you answer."</p>
+    </hgroup>
+    children()
+  </main>
 }
 
 // Goes around the screens that need an account.
 pub view Shell(children: view()) in Layout {
-  live name = await Server.account.my_name()
+  live me = await Server.account.me()
+  live section = router.segments().first() else ""
 
   task live { await Server.follow_changes() }
 
   <div class="shell">
     <header>
       <a class="brand" href="/"><Icon name={icons.chart_bar_stacked}/>"Quorum"</a>
+      <nav>
+        if @me.is_researcher {
+          <a href="/" aria-current={if @section == "" { "page" }}>
+            <Icon name={icons.chart_column}/>
+            "Research"
+          </a>
+        }
+        if @me.is_admin {
+          <a href="/people" aria-current={if @section == "people" { "page" }}>
+            <Icon name={icons.users}/>
+            "People"
+          </a>
+        }
+      </nav>
       <div class="row">
         <a class="account-link" href="/account" aria-label="Your account">
-          <Avatar name={@name}/>
-          <span class="wide-only">{@name}</span>
+          <Avatar name={@me.name}/>
+          <span class="wide-only">{@me.name}</span>
         </a>
         <button class="ghost small" on.click={Server.sign_out("/")}>"Sign out"</button>
       </div>
