@@ -17,3 +17,4 @@ fieldset[name=code] { display: contents }
 .wordmark { display: flex; align-items: center; justify-content: center; gap: .5rem; color: var(--primary-text); font-size: 2rem; font-weight: 700 }
 .wordmark svg { width: 1em; height: 1em }
 .compact { max-width: 30rem }
+.row-buttons { display: flex; gap: .125rem; margin-inline-start: auto }

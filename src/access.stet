@@ -24,3 +24,10 @@ pub fn surveys_to_run(db: State, user: User) -> List<(Text, Survey)> {
   check_researcher(user)
   db.surveys.all().reversed().to_list().filter(((_, survey)) => may_run(user, survey))
 }
+
+// Another researcher's survey gets the same answer as one that doesn't exist.
+pub fn survey_to_run(db: State, user: User, id: Str) -> Survey {
+  check_researcher(user)
+  if db.surveys.get(id) is some(survey) and may_run(user, survey) { return survey }
+  fail calls.not_found("There's no such survey.")
+}

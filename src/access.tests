@@ -1,9 +1,12 @@
+import calls { Edit, Seen }
 import server/access_test { Customer }
-import server/scenarios { anonymous }
+import server/scenarios { TestClient, anonymous }
 import server/two_worlds
 import ./account { joined, signed_in }
 import ./main { play }
 import ./people { invited }
+import ./questions { questions_of, yes_or_no }
+import ./surveys { new_draft, researcher }
 
 // This fails if a user can see or change what's another's, or use what's only for staff. It finds
 // each export by itself, and the list has what the app is meant to share.
@@ -32,17 +35,31 @@ test "only admins can tell what a member's email address is" with scenarios {
 
 // This is called for each of two users, on one server.
 fn set_up_users(name: Str) -> Customer {
-  (user, signed_out, admin) =
-    (invited(name, :researcher).0, joined("old-{name}"), signed_in("admin"))
+  (user, signed_out, admin) = (researcher(name), joined("old-{name}"), signed_in("admin"))
   expect signed_out.post("/_calls/sign_out", "").status() == 204
   (leaver, leaver_id) = invited("left-{name}", :admin)
+  respondent = joined("new-{name}")
+  write_draft(user)
   Customer {
     people: [user],
     staff: [copy admin],  // They may see every user's data.
     staff_only: ["/_calls/people/*"],
-    refused: [(signed_out, "/_calls/account/me"), (joined("new-{name}"), only_for_researchers)],
+    refused: [(signed_out, "/_calls/account/me"), (respondent, only_for_researchers)],
     leavers: [(leaver, admin.new_call(Server.people.set_disabled(leaver_id, true)))],
   }
 }
 
-const only_for_researchers = "/_calls/surveys/*"
+const only_for_researchers = "/_calls/surveys/* /_calls/questions/*"
+
+// The test can't make up these calls, so it learns them from here.
+fn write_draft(author: TestClient) {
+  id = new_draft(author)
+  author.send(Server.questions.add(id, yes_or_no("Tea?", :screening, 1, 2)))
+  author.send(Server.questions.add(id, yes_or_no("Milk?", :single, 3, 4)))
+  author.send(Server.questions.add(id, yes_or_no("Sugar?", :multiple, 5, 6)))
+  [first, second, _] = questions_of(author, id) else panic("three were added")
+  change = Edit.of(first.wording(), yes_or_no("Coffee?", :screening, 1, 2))
+  _ = author.send(Server.questions.update(id, first.id, change))
+  author.send(Server.questions.move(id, second.id, first.id))
+  author.send(Server.questions.remove(id, Seen.of(second)))
+}

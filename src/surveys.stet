@@ -1,6 +1,7 @@
 // A researcher's surveys.
 import fields
 import server/backend { Tx, User }
+import ../share/questionnaire { Question }
 import ../share/survey_details { Details }
 import ./access
 import ./account
@@ -17,6 +18,17 @@ export query list(user: User, db: State) -> List<ListedSurvey> {
     title: survey.details.title,
     author: account.name_of(db, survey.author_id),
   })
+}
+
+// A survey as its researcher has set it up.
+pub data Design { key id: Text, details: Details, questions: List<Question> }
+
+export query design(user: User, db: State, id: Text) -> Design {
+  design_of(id, access.survey_to_run(db, user, id))
+}
+
+fn design_of(id: Str, survey: Survey) -> Design {
+  Design { id, details: survey.details, questions: survey.questions }
 }
 
 export mutation create(user: User, edit db: State, edit tx: Tx, details: Details) -> Text {

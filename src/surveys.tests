@@ -1,14 +1,20 @@
 import test_tabs
-import server/scenarios { anonymous }
+import server/scenarios { TestClient, anonymous }
 import ./account { joined, signed_in }
 import ./main { play }
 import ./people { invited }
 
 with scenarios
 
+pub fn researcher(name: Str) -> TestClient { invited(name, :researcher).0 }
+
+pub fn new_draft(author: TestClient) -> Text {
+  author.send(Server.surveys.create(Details { title: "Tea", hold_minutes: 10 }))
+}
+
 test "a researcher starts a survey, and is told what's wrong with its details" with test_tabs {
   play(() => {
-    tab = invited("rae", :researcher).0.open_tab("/")
+    tab = researcher("rae").open_tab("/")
     expect tab.is_visible("You haven't written a survey yet.")
     tab.click("New survey")
     tab.type("Title", "Tea")
@@ -23,7 +29,7 @@ test "a researcher starts a survey, and is told what's wrong with its details" w
 
 test "a survey is listed for its author and for admins, and only researchers start one" {
   play(() => {
-    (rae, sam) = (invited("rae", :researcher).0, invited("sam", :researcher).0)
+    (rae, sam) = (researcher("rae"), researcher("sam"))
     creating = Server.surveys.create(Details { title: "Tea" })
     _ = rae.send(creating)
     expect rae.send(Server.surveys.list()).map(it => it.title) == ["Tea"]

@@ -1,5 +1,6 @@
 // The dialogs for a survey's title, introduction and time limit.
 import editing { Draft }
+import router
 import widgets/dialog
 import ../../share/survey_details { Details }
 import ../../src/surveys
@@ -14,8 +15,8 @@ pub view NewSurveyDialog(on.close) {
       edits={edit @draft}
       key={1}
       on.submit={
-        _ = await Server.surveys.create(form)
-        on.close()
+        id = await Server.surveys.create(form)
+        router.push("/surveys/{id}")
       }
     >
       <DetailsFields details={edit @draft}/>

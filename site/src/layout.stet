@@ -2,6 +2,8 @@
 import avatar { Avatar }
 import icons { Icon }
 import router
+import widgets/dialog
+import widgets/tooltips
 import ../../src/account
 import ./sign_in { SignInAgain }
 
@@ -62,6 +64,8 @@ pub view Shell(children: view()) in Layout {
     </header>
     <main class="flow">children()</main>
   </div>
+  <dialog.ConfirmDialog/>
+  <tooltips.Tooltips/>
 }
 
 // An input and its label. If what's typed is refused, Stet puts the reason after the label, inside
@@ -73,4 +77,25 @@ pub view DialogButtons(accept: Str, on.cancel) {
     <button type="button" on.click={on.cancel()}>"Cancel"</button>
     <button class="primary">{accept}</button>
   </footer>
+}
+
+pub view RowButtons(name: Str, on.change, on.delete) {
+  <div class="row-buttons">
+    <button
+      class="ghost icon small"
+      aria-label="Edit {name}"
+      data-tip="Edit"
+      on.click={on.change()}
+    >
+      <Icon name={icons.pencil}/>
+    </button>
+    <button
+      class="ghost icon small"
+      aria-label="Delete {name}"
+      data-tip="Delete"
+      on.click={await on.delete()}
+    >
+      <Icon name={icons.trash}/>
+    </button>
+  </div>
 }

@@ -32,5 +32,12 @@ view SurveyTable(listed: List<ListedSurvey>) {
   live columns = [data_table.column("title", "Survey"), data_table.column("author", "Author")]
   live table = data_table.table(listed, survey => survey.id, @columns)
 
-  <data_table.DataTable table={@table} label="Surveys"/>
+  <data_table.DataTable table={@table} label="Surveys">
+    view cell(survey, field) {
+      match field {
+        "title" => <a class="row-link" href="/surveys/{survey.id}">{survey.title}</a>
+        else => "{@table.cell_text(survey, field)}"
+      }
+    }
+  </data_table.DataTable>
 }

@@ -1,0 +1,46 @@
+// Multiple-choice questions.
+
+pub type Prompt = Text
+  where not it.is_blank() and it.char_count() <= 300, "Enter a question of up to 300 characters."
+
+pub type Label = Text
+  where not it.is_blank() and it.char_count() <= 100, "Enter a choice of up to 100 characters."
+
+// No two choices in a survey have the same id, even in different questions.
+pub data Choice { key id: Int, label: Label }
+
+pub const max_choices = 20
+
+pub type Choices = List<Choice> where 2 <= it.size <= max_choices, "Give from 2 to 20 choices."
+
+// A screening question comes before a respondent has a place, and takes one choice.
+pub table Kind | label: Str {
+  screening    | "Screening"
+  single       | "Choose one"
+  multiple     | "Choose all that apply"
+}
+
+pub data Question { key id: Text, prompt: Prompt, kind: Kind, choices: Choices }
+
+// The part of a question that its researcher types.
+pub data Wording { prompt: Prompt, kind: Kind, choices: Choices }
+
+pub fn Question.new(id: Str, wording: Wording) -> Question {
+  Question { id, prompt: wording.prompt, kind: wording.kind, choices: wording.choices }
+}
+
+pub fn Question.wording(self) -> Wording {
+  Wording { prompt: @prompt, kind: @kind, choices: @choices }
+}
+
+pub fn Question.offers(self, choice_id: Int) -> Bool {
+  @choices.any(choice => choice.id == choice_id)
+}
+
+pub fn screening_questions(questions: [Question]) -> List<Question> {
+  questions.filter(question => question.kind is :screening)
+}
+
+pub fn main_questions(questions: [Question]) -> List<Question> {
+  questions.filter(question => question.kind is not :screening)
+}

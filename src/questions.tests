@@ -1,0 +1,100 @@
+import test_tabs { BrowserTab, css }
+import server/scenarios { TestClient }
+import ../share/questionnaire { Choice, Kind, Prompt }
+import ./main { play }
+import ./surveys { new_draft, researcher }
+
+with scenarios
+
+pub fn write_question(tab: BrowserTab, section: Str, prompt: Str, labels: [Str]) {
+  tab.click("Add a {section} question")
+  tab.type("Question", prompt)
+  for i, label in labels {
+    if i >= 2 { tab.click("Add a choice") }
+    tab.type("Choice {i + 1}", label)
+  }
+
+  tab.click("Add question")
+}
+
+pub fn yes_or_no(prompt: Prompt, kind: Kind, yes_id: Int, no_id: Int) -> Wording {
+  Wording {
+    prompt,
+    kind,
+    choices: [Choice { id: yes_id, label: "Yes" }, Choice { id: no_id, label: "No" }],
+  }
+}
+
+pub fn questions_of(author: TestClient, id: Str) -> List<Question> {
+  author.send(Server.surveys.design(id)).questions
+}
+
+test "a researcher writes, corrects, reorders and deletes questions" with test_tabs {
+  play(() => {
+    rae = researcher("rae")
+    tab = rae.open_tab("/surveys/{new_draft(rae)}")
+    write_question(tab, "main", "Milk?", ["Yes", "No"])
+    write_question(tab, "screening", "Age?", ["Young", "Middling", "Old"])
+    write_question(tab, "main", "Sugar?", ["Yes", "No"])
+    expect tab.texts(css(".screening-questions strong")) == ["Age?"]
+    expect tab.texts(css(".main-questions strong")) == ["Milk?", "Sugar?"]
+
+    tab.click("Edit Age?")
+    tab.click("Remove choice 2")
+    tab.type("Choice 2", "Older")
+    tab.click("Save")
+    expect tab.texts(css(".screening-questions .badge")) == ["Young", "Older"]
+
+    tab.click("Move Sugar?")
+    tab.press("up")
+    tab.press("enter")
+    tab.reload()
+    expect tab.texts(css(".main-questions strong")) == ["Sugar?", "Milk?"]
+
+    tab.click("Delete Milk?")
+    tab.click("Delete")
+    expect tab.texts(css(".questions strong")) == ["Age?", "Sugar?"]
+  })
+}
+
+test "a choice can't be listed twice, however it's spelled" with test_tabs {
+  play(() => {
+    rae = researcher("rae")
+    tab = rae.open_tab("/surveys/{new_draft(rae)}")
+    write_question(tab, "main", "Milk?", ["Yes", "No", "YES"])
+    expect tab.is_visible("“YES” is listed twice.") and tab.value("Question") == "Milk?"
+  })
+}
+
+test "two questions can't share a choice's id" {
+  play(() => {
+    rae = researcher("rae")
+    id = new_draft(rae)
+    rae.send(Server.questions.add(id, yes_or_no("Milk?", :single, 1, 2)))
+    expect rae.send(Server.questions.add(id, yes_or_no("Sugar?", :single, 3, 1))) fails e
+      and e.message.contains("clashes with another choice")
+  })
+}
+
+test "a screen that's out of date can't undo or delete someone's correction" {
+  play(() => {
+    rae = researcher("rae")
+    id = new_draft(rae)
+    rae.send(Server.questions.add(id, yes_or_no("Milk?", :single, 1, 2)))
+    seen = copy questions_of(rae, id)[0]
+    _ = rae.send(
+      Server.questions.update(
+        id,
+        seen.id,
+        Edit.of(seen.wording(), yes_or_no("Cream?", :single, 1, 2)),
+      )
+    )
+
+    late = Edit.of(seen.wording(), yes_or_no("Lemon?", :single, 1, 2))
+    expect rae.send(Server.questions.update(id, seen.id, late)) fails e
+      and e.code == "changed_elsewhere"
+    expect rae.send(Server.questions.remove(id, Seen.of(seen))) fails e
+      and e.code == "changed_elsewhere"
+    expect questions_of(rae, id).map(it => it.prompt) == ["Cream?"]
+  })
+}
