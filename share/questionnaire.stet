@@ -37,6 +37,11 @@ pub fn Question.offers(self, choice_id: Int) -> Bool {
   @choices.any(choice => choice.id == choice_id)
 }
 
+// Returns those of its choices whose ids are listed.
+pub fn Question.chosen(self, ids: [Int]) -> List<Choice> {
+  @choices.filter(choice => ids.has(choice.id))
+}
+
 pub fn screening_questions(questions: [Question]) -> List<Question> {
   questions.filter(question => question.kind is :screening)
 }

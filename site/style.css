@@ -18,3 +18,5 @@ fieldset[name=code] { display: contents }
 .wordmark svg { width: 1em; height: 1em }
 .compact { max-width: 30rem }
 .row-buttons { display: flex; gap: .125rem; margin-inline-start: auto }
+.panel { --gap: 2rem }
+.panel > * { --gap: 1rem }

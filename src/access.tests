@@ -3,10 +3,12 @@ import server/access_test { Customer }
 import server/scenarios { TestClient, anonymous }
 import server/two_worlds
 import ./account { joined, signed_in }
+import ./fixtures { capped }
 import ./main { play }
 import ./people { invited }
 import ./questions { questions_of, yes_or_no }
 import ./surveys { new_draft, researcher }
+import ./quotas
 
 // This fails if a user can see or change what's another's, or use what's only for staff. It finds
 // each export by itself, and the list has what the app is meant to share.
@@ -49,7 +51,7 @@ fn set_up_users(name: Str) -> Customer {
   }
 }
 
-const only_for_researchers = "/_calls/surveys/* /_calls/questions/*"
+const only_for_researchers = "/_calls/surveys/* /_calls/questions/* /_calls/quotas/*"
 
 // The test can't make up these calls, so it learns them from here.
 fn write_draft(author: TestClient) {
@@ -62,4 +64,5 @@ fn write_draft(author: TestClient) {
   _ = author.send(Server.questions.update(id, first.id, change))
   author.send(Server.questions.move(id, second.id, first.id))
   author.send(Server.questions.remove(id, Seen.of(second)))
+  author.send(Server.quotas.add(id, capped("Drinkers", 5, [1])))
 }

@@ -5,6 +5,7 @@ import ./account
 import ./account_mail
 import ./people
 import ./questions
+import ./quotas
 import ./reset
 import ./state { database }
 import ./surveys
@@ -21,6 +22,7 @@ pub fn add(edit router: backend.Router) {
   account.add_routes(edit router)
   people.add_routes(edit router)
   questions.add_routes(edit router)
+  quotas.add_routes(edit router)
   reset.add_routes(edit router)
   surveys.add_routes(edit router)
   backend.add_sign_out(edit router, database)

@@ -1,5 +1,17 @@
 // A survey as it's saved.
-import ../share/questionnaire { Question }
+import ../share/questionnaire { Question, screening_questions }
+import ../share/quota_terms { Quota }
 import ../share/survey_details { Details }
 
-pub data Survey { author_id: Text, details: Details, questions: List<Question> = [] }
+pub data Survey {
+  author_id: Text,
+  details: Details,
+  questions: List<Question> = [],
+  quotas: List<Quota> = [],
+}
+
+// Returns a quota that names a choice which no screening question offers.
+pub fn Survey.dangling_quota(self) -> Quota? {
+  screening = screening_questions(@questions)
+  @quotas.first_where(quota => quota.choice_ids.any(id => not screening.any(it => it.offers(id))))
+}

@@ -2,6 +2,7 @@
 import fields
 import server/backend { Tx, User }
 import ../share/questionnaire { Question }
+import ../share/quota_terms { Quota }
 import ../share/survey_details { Details }
 import ./access
 import ./account
@@ -21,14 +22,14 @@ export query list(user: User, db: State) -> List<ListedSurvey> {
 }
 
 // A survey as its researcher has set it up.
-pub data Design { key id: Text, details: Details, questions: List<Question> }
+pub data Design { key id: Text, details: Details, questions: List<Question>, quotas: List<Quota> }
 
 export query design(user: User, db: State, id: Text) -> Design {
   design_of(id, access.survey_to_run(db, user, id))
 }
 
 fn design_of(id: Str, survey: Survey) -> Design {
-  Design { id, details: survey.details, questions: survey.questions }
+  Design { id, details: survey.details, questions: survey.questions, quotas: survey.quotas }
 }
 
 export mutation create(user: User, edit db: State, edit tx: Tx, details: Details) -> Text {

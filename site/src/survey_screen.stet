@@ -1,12 +1,34 @@
 // One survey, as its researcher sees it.
+import widgets/tabs
 import ../../src/surveys
 import ./layout { Shell }
 import ./questions_panel { QuestionsPanel }
+import ./quotas_panel { QuotasPanel }
 
-view SurveyScreen(id: Text) at "/surveys/{id}" in Shell {
+table Panel | label: Str {
+  questions | "Questions"
+  quotas    | "Quotas"
+}
+
+view SurveyScreen(id: Text, edit show: Panel? = none) at "/surveys/{id}" in Shell {
   live survey = await Server.surveys.design(id)
+  live shown = @show else Panel.questions
 
   <title>{@survey.details.title}</title>
   <h1>{@survey.details.title}</h1>
-  <QuestionsPanel survey={@survey}/>
+  <tabs.Tabs
+    id="panels"
+    aria-label="Parts of the survey"
+    items={Panel.all}
+    selected={@shown}
+    on.select={@show = value}
+  >
+    view label(panel) { "{panel.label}" }
+  </tabs.Tabs>
+  <tabs.Panel id="panels" class="stack panel">
+    match @shown {
+      :questions => <QuestionsPanel survey={@survey}/>
+      :quotas => <QuotasPanel survey={@survey}/>
+    }
+  </tabs.Panel>
 }

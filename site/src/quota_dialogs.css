@@ -1,0 +1,1 @@
+.conditions { display: flex; flex-flow: row wrap; gap: .5rem 1.25rem }

@@ -1,0 +1,71 @@
+// The dialogs that add quotas and edit one.
+import editing { Draft }
+import widgets/dialog
+import ../../share/questionnaire { screening_questions }
+import ../../share/quota_terms { Quota, Terms, describe_group }
+import ../../src/quotas
+import ../../src/surveys { Design }
+import ./layout { DialogButtons, Field }
+
+pub view NewQuotaDialog(survey: Design, on.close) {
+  var draft = Draft<Terms>.blank()
+
+  <dialog.Dialog aria-label="New quota" on.close={on.close()}>
+    <h2>"New quota"</h2>
+    <form
+      edits={edit @draft}
+      key={survey.id}
+      on.submit={
+        await Server.quotas.add(survey.id, form)
+        on.close()
+      }
+    >
+      <TermsFields survey={survey} terms={edit @draft}/>
+      <DialogButtons accept="Add quota" on.cancel={on.close()}/>
+    </form>
+  </dialog.Dialog>
+}
+
+pub view EditQuotaDialog(survey: Design, quota: Quota, on.close) {
+  var draft = Draft.of(quota.terms())
+
+  <dialog.Dialog aria-label="Edit quota" on.close={on.close()}>
+    <h2>"Edit quota"</h2>
+    <form
+      edits={edit @draft}
+      key={quota.id}
+      on.submit={
+        await Server.quotas.update(survey.id, quota.id, form)
+        on.close()
+      }
+    >
+      <TermsFields survey={survey} terms={edit @draft}/>
+      <DialogButtons accept="Save" on.cancel={on.close()}/>
+    </form>
+  </dialog.Dialog>
+}
+
+view TermsFields(survey: Design, edit terms: Draft<Terms>) {
+  live group = describe_group(survey.questions, @terms.choice_ids.value() else [])
+
+  <Field label="Name" value={edit @terms.name} required autofocus/>
+  <Field
+    label="Cap"
+    inputmode="numeric"
+    placeholder="0 keeps this group out"
+    value={edit @terms.cap}
+    required
+  />
+  for question in screening_questions(survey.questions) {
+    <fieldset class="conditions">
+      <legend>{question.prompt}</legend>
+      for choice in question.choices {
+        <label>
+          <input type="checkbox" value={choice.id} checked={edit @terms.choice_ids}/>
+          {choice.label}
+        </label>
+      }
+    </fieldset>
+  }
+  <p class="alert primary" role="status">"Who counts: {@group}"</p>
+}

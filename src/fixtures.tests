@@ -1,0 +1,62 @@
+// The survey that most scenes use, and ways to read its screens back.
+import test_tabs { BrowserTab, css }
+import server/scenarios { TestClient }
+import ../share/questionnaire { Choice, Kind, Label, Prompt, Wording }
+import ../share/quota_terms { Cap, QuotaName, Terms }
+import ./questions
+import ./quotas
+import ./surveys { Design, new_draft, researcher }
+
+// The ids of its choices.
+pub const young = 1
+pub const elderly = 2
+pub const north = 3
+pub const south = 4
+pub const green = 5
+pub const black = 6
+pub const milk = 7
+pub const sugar = 8
+pub const lemon = 9
+
+pub data Study { rae: TestClient, id: Text }
+
+pub fn Study.design(self) -> Design { @rae.send(Server.surveys.design(@id)) }
+
+pub fn Study.open_panel(self, name: Str) -> BrowserTab {
+  @rae.open_tab("/surveys/{@id}?show={name}")
+}
+
+pub fn capped(name: QuotaName, cap: Cap, choice_ids: List<Int>) -> Terms {
+  Terms { name, cap, choice_ids }
+}
+
+// Rae writes a survey that holds places for ten minutes.
+pub fn tea_draft(caps: [Terms]) -> Study {
+  rae = researcher("rae")
+  id = new_draft(rae)
+  for wording in [
+    worded("Age?", :screening, young, ["Young", "Elderly"]),
+    worded("Region?", :screening, north, ["North", "South"]),
+    worded("Which tea?", :single, green, ["Green", "Black"]),
+    worded("With what?", :multiple, milk, ["Milk", "Sugar", "Lemon"]),
+  ] {
+    rae.send(Server.questions.add(id, wording))
+  }
+
+  for terms in caps { rae.send(Server.quotas.add(id, terms)) }
+  Study { rae, id }
+}
+
+fn worded(prompt: Prompt, kind: Kind, first_id: Int, labels: [Label]) -> Wording {
+  choices = List.filled_by(labels.size, i => Choice { id: first_id + i, label: labels[i] })
+  Wording { prompt, kind, choices }
+}
+
+// Returns each row of the table on the screen, as the cells that have text.
+pub fn table_rows(tab: BrowserTab) -> List<Text> {
+  width = tab.count(css("thead th"))
+  if width == 0 { return [] }
+  tab.texts(css("tbody td"))
+    .chunks(width)
+    .map(row => row.filter(it => not it.is_blank()).join(" | "))
+}

@@ -1,0 +1,54 @@
+// Setting a survey's quotas.
+import calls { Edit, Seen }
+import server/backend { Tx, User }
+import ../share/quota_terms { Quota, Terms }
+import ./access
+import ./state { State }
+import ./survey { Survey }
+
+const max_quotas = 100
+
+export mutation add(user: User, edit db: State, edit tx: Tx, survey_id: Text, terms: Terms) {
+  var survey = access.survey_to_run(db, user, survey_id)
+  survey.quotas.push(Quota(tx.new_id(), terms))
+  save(edit db, survey_id, survey)
+}
+
+export mutation update(
+  user: User,
+  edit db: State,
+  survey_id: Text,
+  quota_id: Text,
+  change: Edit<Terms>,
+) -> Terms {
+  var survey = access.survey_to_run(db, user, survey_id)
+  position = position_of(survey, quota_id)
+  terms = change.over(survey.quotas[position].terms())
+  survey.quotas[position] = Quota(quota_id, terms)
+  save(edit db, survey_id, survey)
+  terms
+}
+
+export mutation remove(user: User, edit db: State, survey_id: Text, seen: Seen<Quota>) {
+  var survey = access.survey_to_run(db, user, survey_id)
+  removed = survey.quotas.remove(position_of(survey, seen.value.id))
+  seen.check_unchanged(removed)
+  save(edit db, survey_id, survey)
+}
+
+fn position_of(survey: Survey, quota_id: Str) -> Size {
+  survey.quotas.find_where(quota => quota.id == quota_id)
+    else fail calls.not_found("That quota has been deleted.")
+}
+
+fn save(edit db: State, survey_id: Str, survey: Survey) {
+  if survey.quotas.size > max_quotas {
+    fail calls.invalid("A survey can have up to {max_quotas} quotas.")
+  }
+
+  if survey.dangling_quota() is not none {
+    fail calls.invalid("One of those answers is no longer in a screening question.")
+  }
+
+  db.surveys.put(survey_id, survey)
+}

@@ -1,0 +1,54 @@
+import test_tabs
+import server/scenarios
+import ./fixtures { capped, table_rows, tea_draft, young, green }
+import ./main { play }
+
+with scenarios
+
+test "a researcher sets, changes and deletes quotas" with test_tabs {
+  play(() => {
+    tab = tea_draft([capped("Total", 50, [])]).open_panel("quotas")
+    tab.click("Add a quota")
+    tab.type("Name", "Students")
+    tab.type("Cap", "-1")
+    for label in ["Young", "North", "South"] { tab.click(label) }
+    expect tab.is_visible("Who counts: Young and (North or South)")
+    tab.click("Add quota")
+    expect tab.is_visible("Choose a cap from 0 to 100,000.")
+    tab.type("Cap", "20")
+    tab.click("Add quota")
+    expect table_rows(tab)
+      == ["Total | Everyone | 50", "Students | Young and (North or South) | 20"]
+
+    tab.click("Edit Students")
+    tab.click("North")
+    tab.click("Save")
+    tab.click("Delete Total")
+    tab.click("Delete")
+    expect table_rows(tab) == ["Students | Young and South | 20"]
+  })
+}
+
+test "a quota can only name the choices of screening questions" {
+  play(() => {
+    study = tea_draft([])
+    expect study.rae.send(Server.quotas.add(study.id, capped("Odd", 5, [each(green, 99)]))) fails e
+      and e.message == "One of those answers is no longer in a screening question."
+  })
+}
+
+test "a question that a quota depends on stays a screening question" with test_tabs {
+  play(() => {
+    tab = tea_draft([capped("Youth", 5, [young])]).open_panel("questions")
+    if each(true, false) {
+      tab.click("Delete Age?")
+      tab.click("Delete")
+    } else {
+      tab.click("Edit Age?")
+      tab.type("Kind", "single")
+      tab.click("Save")
+    }
+
+    expect tab.is_visible("The quota “Youth” depends on that. Change or delete the quota first.")
+  })
+}
