@@ -10,3 +10,10 @@ pub type Introduction = Text
 pub type HoldMinutes = Int where 1 <= it <= 1_440, "Choose from 1 to 1,440 minutes."
 
 pub data Details { title: Title, introduction: Introduction = "", hold_minutes: HoldMinutes = 15 }
+
+// A closed survey lets nobody start, but those who hold a place may finish.
+pub table Status | label: Str {
+  draft          | "Draft"
+  open           | "Open"
+  closed         | "Closed"
+}

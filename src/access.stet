@@ -31,3 +31,12 @@ pub fn survey_to_run(db: State, user: User, id: Str) -> Survey {
   if db.surveys.get(id) is some(survey) and may_run(user, survey) { return survey }
   fail calls.not_found("There's no such survey.")
 }
+
+pub fn draft_to_edit(db: State, user: User, id: Str) -> Survey {
+  survey = survey_to_run(db, user, id)
+  if survey.status is not :draft {
+    fail calls.invalid("This survey has been published, so only its details and caps can change.")
+  }
+
+  survey
+}

@@ -41,7 +41,7 @@ fn set_up_users(name: Str) -> Customer {
   expect signed_out.post("/_calls/sign_out", "").status() == 204
   (leaver, leaver_id) = invited("left-{name}", :admin)
   respondent = joined("new-{name}")
-  write_draft(user)
+  publish_survey(user)
   Customer {
     people: [user],
     staff: [copy admin],  // They may see every user's data.
@@ -54,7 +54,7 @@ fn set_up_users(name: Str) -> Customer {
 const only_for_researchers = "/_calls/surveys/* /_calls/questions/* /_calls/quotas/*"
 
 // The test can't make up these calls, so it learns them from here.
-fn write_draft(author: TestClient) {
+fn publish_survey(author: TestClient) {
   id = new_draft(author)
   author.send(Server.questions.add(id, yes_or_no("Tea?", :screening, 1, 2)))
   author.send(Server.questions.add(id, yes_or_no("Milk?", :single, 3, 4)))
@@ -65,4 +65,11 @@ fn write_draft(author: TestClient) {
   author.send(Server.questions.move(id, second.id, first.id))
   author.send(Server.questions.remove(id, Seen.of(second)))
   author.send(Server.quotas.add(id, capped("Drinkers", 5, [1])))
+  quota = copy author.send(Server.surveys.design(id)).quotas[0]
+  _ = author.send(
+    Server.quotas.update(id, quota.id, Edit.of(quota.terms(), capped("Drinkers", 6, [1])))
+  )
+  author.send(Server.quotas.remove(id, Seen.of(author.send(Server.surveys.design(id)).quotas[0])))
+  author.send(Server.quotas.add(id, capped("Total", 5, [])))
+  author.send(Server.surveys.publish(Seen.of(author.send(Server.surveys.design(id)))))
 }

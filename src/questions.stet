@@ -10,7 +10,7 @@ import ./survey { Survey }
 const max_questions = 50
 
 export mutation add(user: User, edit db: State, edit tx: Tx, survey_id: Text, wording: Wording) {
-  var survey = access.survey_to_run(db, user, survey_id)
+  var survey = access.draft_to_edit(db, user, survey_id)
   if survey.questions.size >= max_questions {
     fail calls.invalid("A survey can have up to {max_questions} questions.")
   }
@@ -26,7 +26,7 @@ export mutation update(
   question_id: Text,
   change: Edit<Wording>,
 ) -> Wording {
-  var survey = access.survey_to_run(db, user, survey_id)
+  var survey = access.draft_to_edit(db, user, survey_id)
   position = position_of(survey, question_id)
   wording = change.over(survey.questions[position].wording())
   survey.questions[position] = Question(question_id, wording)
@@ -35,7 +35,7 @@ export mutation update(
 }
 
 export mutation remove(user: User, edit db: State, survey_id: Text, seen: Seen<Question>) {
-  var survey = access.survey_to_run(db, user, survey_id)
+  var survey = access.draft_to_edit(db, user, survey_id)
   removed = survey.questions.remove(position_of(survey, seen.value.id))
   seen.check_unchanged(removed)
   save(edit db, survey_id, survey)
@@ -49,7 +49,7 @@ export mutation move(
   question_id: Text,
   before_id: Text?,
 ) {
-  var survey = access.survey_to_run(db, user, survey_id)
+  var survey = access.draft_to_edit(db, user, survey_id)
   moved = survey.questions.remove(position_of(survey, question_id))
   position = if before_id is some(id) { position_of(survey, id) } else { survey.questions.size }
   survey.questions.insert(position, moved)

@@ -9,7 +9,7 @@ import ./survey { Survey }
 const max_quotas = 100
 
 export mutation add(user: User, edit db: State, edit tx: Tx, survey_id: Text, terms: Terms) {
-  var survey = access.survey_to_run(db, user, survey_id)
+  var survey = access.draft_to_edit(db, user, survey_id)
   survey.quotas.push(Quota(tx.new_id(), terms))
   save(edit db, survey_id, survey)
 }
@@ -24,13 +24,17 @@ export mutation update(
   var survey = access.survey_to_run(db, user, survey_id)
   position = position_of(survey, quota_id)
   terms = change.over(survey.quotas[position].terms())
+  if survey.status is not :draft and terms.choice_ids != survey.quotas[position].choice_ids {
+    fail calls.invalid("This survey has been published, so who counts in a quota can't change.")
+  }
+
   survey.quotas[position] = Quota(quota_id, terms)
   save(edit db, survey_id, survey)
   terms
 }
 
 export mutation remove(user: User, edit db: State, survey_id: Text, seen: Seen<Quota>) {
-  var survey = access.survey_to_run(db, user, survey_id)
+  var survey = access.draft_to_edit(db, user, survey_id)
   removed = survey.quotas.remove(position_of(survey, seen.value.id))
   seen.check_unchanged(removed)
   save(edit db, survey_id, survey)

@@ -4,6 +4,7 @@ import server/members
 import server/saved_state
 import server/store
 import ./roles { Role }
+import ./rules
 import ./survey { Survey }
 
 // A form shows the message that follows each `where`.
@@ -52,11 +53,15 @@ pub State is saved_state.Stored {
     tx.guard_rule("nobody puts a survey in someone else's name", is_author)
 
     is_in_charge = surveys.all_changes(before.surveys, (_, old_survey, new_survey) => {
-      survey = old_survey else new_survey else return true
-      tx.role >= Role.admin.rank()
-        or (tx.role >= Role.researcher.rank() and survey.author_id == tx.user_id)
+      (old_survey else new_survey) is some(survey) and rules.is_in_charge(tx, survey)
     })
 
     tx.guard_rule("only its researcher or an admin changes a survey", is_in_charge)
+
+    is_fixed = surveys.all_changes(before.surveys, (_, old_survey, new_survey) => {
+      rules.keeps_published_design(old_survey, new_survey)
+    })
+
+    tx.guard_rule("a published survey's questions and groups are fixed", is_fixed)
   }
 }

@@ -1,11 +1,12 @@
 // A survey as it's saved.
 import ../share/questionnaire { Question, screening_questions }
 import ../share/quota_terms { Quota }
-import ../share/survey_details { Details }
+import ../share/survey_details { Details, Status }
 
 pub data Survey {
   author_id: Text,
   details: Details,
+  status: Status = :draft,
   questions: List<Question> = [],
   quotas: List<Quota> = [],
 }

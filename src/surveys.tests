@@ -1,8 +1,11 @@
 import test_tabs
 import server/scenarios { TestClient, anonymous }
 import ./account { joined, signed_in }
+import ./fixtures { capped, elderly, tea_draft, young }
 import ./main { play }
 import ./people { invited }
+import ./questions { yes_or_no }
+import ./quotas
 
 with scenarios
 
@@ -37,5 +40,75 @@ test "a survey is listed for its author and for admins, and only researchers sta
     expect sam.send(Server.surveys.list()).is_empty()
     expect joined("ann").send(creating) fails e and e.kind is :forbidden
     expect anonymous().send(creating) fails e and e.kind is :signed_out
+  })
+}
+
+test "a researcher publishes, renames, closes and reopens a survey" with test_tabs {
+  play(() => {
+    tab = tea_draft([]).open_panel("questions")
+    tab.click("Publish")
+    tab.click("Publish it")
+    expect tab.is_visible("Open") and not tab.is_visible("Edit Age?")
+
+    tab.click("More")
+    tab.click("Edit details")
+    tab.type("Title", "Chai")
+    tab.click("Save")
+    tab.click("Close survey")
+    expect tab.is_visible("Chai") and tab.is_visible("Closed")
+    tab.click("Reopen")
+    expect tab.is_visible("Open")
+  })
+}
+
+test "an empty draft can be deleted, but not published or opened" with test_tabs {
+  play(() => {
+    rae = researcher("rae")
+    id = new_draft(rae)
+    expect rae.send(Server.surveys.set_open(id, true)) fails e and e.kind is :invalid
+    tab = rae.open_tab("/surveys/{id}")
+    tab.click("Publish")
+    tab.click("Publish it")
+    expect tab.is_visible("Add at least one screening question and one main question first.")
+
+    tab.click("More")
+    tab.click("Delete draft")
+    tab.click("Delete")
+    expect tab.is_visible("You haven't written a survey yet.")
+  })
+}
+
+test "a survey that has changed since it was seen isn't published" {
+  play(() => {
+    study = tea_draft([])
+    seen = Seen.of(study.design())
+    signed_in("admin").send(Server.quotas.add(study.id, capped("Nobody", 0, [])))
+    expect study.rae.send(Server.surveys.publish(seen)) fails e and e.code == "changed_elsewhere"
+  })
+}
+
+test "the server refuses each change that the page stops offering once a survey is published" {
+  play(() => {
+    study = tea_draft([capped("Youth", 5, [young])])
+    study.rae.send(Server.surveys.publish(Seen.of(study.design())))
+    (rae, id, published) = (study.rae, study.id, study.design())
+    (question, quota) = (published.questions[2], published.quotas[0])
+    gin = yes_or_no("Gin?", :single, 20, 21)
+    for reply in [
+      rae.post_call(Server.questions.add(id, gin)),
+      rae.post_call(Server.questions.update(id, question.id, Edit.of(question.wording(), gin))),
+      rae.post_call(Server.questions.move(id, question.id, none)),
+      rae.post_call(Server.questions.remove(id, Seen.of(question))),
+      rae.post_call(Server.quotas.add(id, capped("All", 5, []))),
+      rae.post_call(
+        Server.quotas.update(id, quota.id, Edit.of(quota.terms(), capped("Youth", 5, [elderly])))
+      ),
+      rae.post_call(Server.quotas.remove(id, Seen.of(quota))),
+      rae.post_call(Server.surveys.delete(Seen.of(published))),
+    ] {
+      expect reply.contains("This survey has been published")
+    }
+
+    expect study.design() == published
   })
 }

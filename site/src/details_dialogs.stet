@@ -3,7 +3,7 @@ import editing { Draft }
 import router
 import widgets/dialog
 import ../../share/survey_details { Details }
-import ../../src/surveys
+import ../../src/surveys { Design }
 import ./layout { DialogButtons, Field }
 
 pub view NewSurveyDialog(on.close) {
@@ -21,6 +21,25 @@ pub view NewSurveyDialog(on.close) {
     >
       <DetailsFields details={edit @draft}/>
       <DialogButtons accept="Create" on.cancel={on.close()}/>
+    </form>
+  </dialog.Dialog>
+}
+
+pub view EditDetailsDialog(survey: Design, on.close) {
+  var draft = Draft.of(survey.details)
+
+  <dialog.Dialog aria-label="Survey details" on.close={on.close()}>
+    <h2>"Survey details"</h2>
+    <form
+      edits={edit @draft}
+      key={survey.id}
+      on.submit={
+        await Server.surveys.update(survey.id, form)
+        on.close()
+      }
+    >
+      <DetailsFields details={edit @draft}/>
+      <DialogButtons accept="Save" on.cancel={on.close()}/>
     </form>
   </dialog.Dialog>
 }

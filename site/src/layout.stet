@@ -79,7 +79,7 @@ pub view DialogButtons(accept: Str, on.cancel) {
   </footer>
 }
 
-pub view RowButtons(name: Str, on.change, on.delete) {
+pub view RowButtons(name: Str, may_delete: Bool = true, on.change, on.delete) {
   <div class="row-buttons">
     <button
       class="ghost icon small"
@@ -89,13 +89,15 @@ pub view RowButtons(name: Str, on.change, on.delete) {
     >
       <Icon name={icons.pencil}/>
     </button>
-    <button
-      class="ghost icon small"
-      aria-label="Delete {name}"
-      data-tip="Delete"
-      on.click={await on.delete()}
-    >
-      <Icon name={icons.trash}/>
-    </button>
+    if may_delete {
+      <button
+        class="ghost icon small"
+        aria-label="Delete {name}"
+        data-tip="Delete"
+        on.click={await on.delete()}
+      >
+        <Icon name={icons.trash}/>
+      </button>
+    }
   </div>
 }

@@ -18,7 +18,9 @@ pub view QuestionsPanel(survey: Design) {
         <h2>"Screening questions"</h2>
         <p>"These come first, and decide which quotas a respondent counts in."</p>
       </hgroup>
-      <button class="end" on.click={@adding = :screening}>"Add a screening question"</button>
+      if survey.status is :draft {
+        <button class="end" on.click={@adding = :screening}>"Add a screening question"</button>
+      }
     </header>
     <QuestionList
       survey={survey}
@@ -32,7 +34,9 @@ pub view QuestionsPanel(survey: Design) {
         <h2>"Main questions"</h2>
         <p>"A respondent answers these while their places are held."</p>
       </hgroup>
-      <button class="end" on.click={@adding = :single}>"Add a main question"</button>
+      if survey.status is :draft {
+        <button class="end" on.click={@adding = :single}>"Add a main question"</button>
+      }
     </header>
     <QuestionList survey={survey} listed={main_questions(@ordered)} label="Main questions"/>
   </section>
@@ -57,6 +61,10 @@ fn with_pending_moves(survey: Design) -> List<Question> {
 view QuestionList(survey: Design, listed: [Question], label: Str) {
   if listed.is_empty() {
     <p class="empty">"There are none yet."</p>
+  } else if survey.status is not :draft {
+    <ul class="list questions" aria-label={label}>
+      for question in listed { <li><QuestionSummary question={question}/></li> }
+    </ul>
   } else {
     <Sortable
       class="questions"

@@ -56,7 +56,7 @@ view TermsFields(survey: Design, edit terms: Draft<Terms>) {
     value={edit @terms.cap}
     required
   />
-  for question in screening_questions(survey.questions) {
+  for question in screening_questions(survey.questions) if survey.status is :draft {
     <fieldset class="conditions">
       <legend>{question.prompt}</legend>
       for choice in question.choices {

@@ -22,7 +22,9 @@ pub view QuotasPanel(survey: Design) {
         <h2>"Quotas"</h2>
         <p>"A respondent needs a place in every quota that they match. Quotas may overlap."</p>
       </hgroup>
-      <button class="end" on.click={@is_adding = true}>"Add a quota"</button>
+      if survey.status is :draft {
+        <button class="end" on.click={@is_adding = true}>"Add a quota"</button>
+      }
     </header>
     if survey.quotas.is_empty() {
       <p class="empty">"There are no quotas, so everyone gets a place."</p>
@@ -69,6 +71,7 @@ view QuotaButtons(survey: Design, quota: Quota) {
 
   <RowButtons
     name={quota.name}
+    may_delete={survey.status is :draft}
     on.change={@is_editing = true}
     on.delete={
       if await dialog.confirm("Delete “{quota.name}”?", accept: "Delete", is_destructive: true) {

@@ -4,6 +4,7 @@ import ../../src/surveys
 import ./layout { Shell }
 import ./questions_panel { QuestionsPanel }
 import ./quotas_panel { QuotasPanel }
+import ./survey_header { SurveyHeader }
 
 table Panel | label: Str {
   questions | "Questions"
@@ -12,10 +13,10 @@ table Panel | label: Str {
 
 view SurveyScreen(id: Text, edit show: Panel? = none) at "/surveys/{id}" in Shell {
   live survey = await Server.surveys.design(id)
-  live shown = @show else Panel.questions
+  live shown = @show else if @survey.status is :draft { Panel.questions } else { Panel.quotas }
 
   <title>{@survey.details.title}</title>
-  <h1>{@survey.details.title}</h1>
+  <SurveyHeader survey={@survey}/>
   <tabs.Tabs
     id="panels"
     aria-label="Parts of the survey"

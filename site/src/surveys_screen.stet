@@ -4,6 +4,7 @@ import extra/data_table
 import ../../src/surveys { ListedSurvey }
 import ./details_dialogs { NewSurveyDialog }
 import ./layout { Shell }
+import ./survey_header { StatusBadge }
 
 view SurveysScreen() at "/" in Shell {
   live listed = await Server.surveys.list()
@@ -29,13 +30,18 @@ view SurveysScreen() at "/" in Shell {
 }
 
 view SurveyTable(listed: List<ListedSurvey>) {
-  live columns = [data_table.column("title", "Survey"), data_table.column("author", "Author")]
+  live columns = [
+    data_table.column("title", "Survey"),
+    data_table.column("status", "Status", filter: true),
+    data_table.column("author", "Author"),
+  ]
   live table = data_table.table(listed, survey => survey.id, @columns)
 
   <data_table.DataTable table={@table} label="Surveys">
     view cell(survey, field) {
       match field {
         "title" => <a class="row-link" href="/surveys/{survey.id}">{survey.title}</a>
+        "status" => <StatusBadge status={survey.status}/>
         else => "{@table.cell_text(survey, field)}"
       }
     }
