@@ -1,4 +1,4 @@
-// Multiple-choice questions.
+// Multiple-choice questions. Someone's answers are their `picks`, the ids of the choices they made.
 
 pub type Prompt = Text
   where not it.is_blank() and it.char_count() <= 300, "Enter a question of up to 300 characters."
@@ -40,6 +40,11 @@ pub fn Question.offers(self, choice_id: Int) -> Bool {
 // Returns those of its choices whose ids are listed.
 pub fn Question.chosen(self, ids: [Int]) -> List<Choice> {
   @choices.filter(choice => ids.has(choice.id))
+}
+
+pub fn Question.is_answered(self, picks: [Int]) -> Bool {
+  count = @chosen(picks).size
+  count == 1 or (count > 1 and @kind is :multiple)
 }
 
 pub fn screening_questions(questions: [Question]) -> List<Question> {

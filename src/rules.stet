@@ -1,8 +1,96 @@
 // What each rule in state.stet means for a row. These are written apart from the mutations, so that
 // one slip can't change both.
+import server/private_rows
 import server/saved_state { Tx }
+import ./response { Response, ResponseKey }
 import ./roles { Role }
+import ./state { State }
 import ./survey { Survey }
+
+// ## Places
+
+// A response that gains places mustn't overfill any of those quotas.
+pub fn places_fit(db: State, survey_id: Str, old_row: Response?, new_row: Response?) -> Bool {
+  response = new_row else return true
+  if response.places.is_empty() or old_row?.places == response.places { return true }
+
+  survey = db.surveys.get(survey_id) else return false
+  survey.quotas.all(
+    quota => not response.places.has(quota.id) or db.places_taken(survey_id, quota.id) <= quota.cap
+  )
+}
+
+// Nor may a cap be set below what's taken.
+pub fn caps_fit(db: State, survey_id: Str, old_row: Survey?, new_row: Survey?) -> Bool {
+  survey = new_row else return true
+  old_row?.quotas == survey.quotas
+    or survey.quotas.all(quota => db.places_taken(survey_id, quota.id) <= quota.cap)
+}
+
+// It follows that a changed screening answer releases the places that no longer fit.
+pub fn has_all_places_or_none(
+  db: State,
+  key: ResponseKey,
+  old_row: Response?,
+  new_row: Response?,
+) -> Bool {
+  response = new_row else return true
+  if not is_placed(response) { return response.places.is_empty() }
+  if old_row is some(previous)
+      and is_placed(previous)
+      and previous.places == response.places
+      and previous.screening == response.screening {
+    return true
+  }
+
+  survey = db.surveys.get(key.0) else return false
+  picks = response.screening.read(private_rows.read_as(key.1)) else return false
+  survey.status is not :draft and response.places == survey.matching_quotas(picks)
+}
+
+fn is_placed(response: Response) -> Bool { response.stage is :holding(_) | :finished(_) }
+
+// ## Responses
+
+// This is all that anyone else can do to a response.
+pub fn is_timing_out(old_row: Response?, new_row: Response?, now: Moment) -> Bool {
+  previous = old_row else return false
+  previous.stage is :holding(until)
+    and until <= now
+    and new_row == Response { ..previous, stage: :timed_out, places: [] }
+}
+
+pub fn is_fair_hold(
+  db: State,
+  key: ResponseKey,
+  old_row: Response?,
+  new_row: Response?,
+  now: Moment,
+) -> Bool {
+  some(:holding(until)) = new_row?.stage else return true
+  if old_row?.stage is some(:holding(deadline)) and now < deadline { return until == deadline }
+
+  survey = db.surveys.get(key.0) else return false
+  survey.status is :open and survey.author_id != key.1 and until == now + survey.details.hold_time()
+}
+
+pub fn is_fair_finish(
+  db: State,
+  key: ResponseKey,
+  old_row: Response?,
+  new_row: Response?,
+  now: Moment,
+) -> Bool {
+  response = new_row else return true
+  if response.stage is not :finished(_) { return true }
+
+  some(:holding(until)) = old_row?.stage else return false
+  survey = db.surveys.get(key.0) else return false
+  picks = response.answers.read(private_rows.read_as(key.1)) else return false
+  now < until and survey.questions.all(it => it.kind is :screening or it.is_answered(picks))
+}
+
+// ## Surveys
 
 pub fn is_in_charge(tx: Tx, survey: Survey) -> Bool {
   tx.role >= Role.admin.rank()

@@ -3,6 +3,7 @@
 import server/members
 import server/saved_state
 import server/store
+import ./response { Response, ResponseIndexes, ResponseKey }
 import ./roles { Role }
 import ./rules
 import ./survey { Survey }
@@ -15,9 +16,16 @@ pub type State {
   // By user id. Show these to others, and not email addresses.
   pub names: store.Table<Text, UserName> = store.Table(),
   pub surveys: store.Table<Text, Survey> = store.Table(),  // by id
+  pub responses: store.Table<ResponseKey, Response, store.InMemory, ResponseIndexes> =
+    store.Table(),
 }
 
 pub State is store.Tables
+
+// This includes holds that have expired but haven't been released yet.
+pub fn State.places_taken(self, survey_id: Str, quota_id: Str) -> Int {
+  @responses.count_by(it => it.place, (survey_id, quota_id))
+}
 
 pub const database = saved_state.Database<State>.new()
 
@@ -41,7 +49,7 @@ pub State is saved_state.Stored {
   // nothing is saved. state.tests breaks each of them.
   fn rules(before: State, after: State, edit tx: saved_state.Tx) {
     // A new table won't compile until it's listed here. Give it a rule, or write `name: _`.
-    State { names, surveys } = after
+    State { names, surveys, responses } = after
 
     only_own_name = names.all_changes(before.names, (member_id, _, _) => member_id == tx.user_id)
     tx.guard_rule(
@@ -63,5 +71,52 @@ pub State is saved_state.Stored {
     })
 
     tx.guard_rule("a published survey's questions and groups are fixed", is_fixed)
+
+    is_own = responses.all_changes(before.responses, (key, old_row, new_row) => {
+      key.1 == tx.user_id or rules.is_timing_out(old_row, new_row, tx.now)
+    })
+
+    tx.guard_rule("nobody else changes a response, except to end an expired hold", is_own)
+
+    is_fair_hold = responses.all_changes(before.responses, (key, old_row, new_row) => {
+      rules.is_fair_hold(after, key, old_row, new_row, tx.now)
+    })
+
+    tx.guard_rule(
+      "a hold starts in someone else's open survey, and lasts its time limit",
+      is_fair_hold,
+    )
+
+    is_fair_finish = responses.all_changes(before.responses, (key, old_row, new_row) => {
+      rules.is_fair_finish(after, key, old_row, new_row, tx.now)
+    })
+
+    tx.guard_rule("finishing takes an unexpired hold and every answer", is_fair_finish)
+
+    is_final = responses.all_old_rows(before.responses, it => it.stage is not :finished(_))
+    tx.guard_rule("a finished survey is never changed or removed", is_final)
+  }
+
+  // These run after every change too, and a new release tests them on all the rows that it finds.
+  fn invariants(before: State, after: State, edit checks: saved_state.Checks) {
+    State { surveys, responses, .. } = after
+
+    places_fit = responses.all_changes(before.responses, (key, old_row, new_row) => {
+      rules.places_fit(after, key.0, old_row, new_row)
+    })
+
+    checks.guard_rule("nobody gets a place in a full quota", places_fit)
+
+    caps_fit = surveys.all_changes(before.surveys, (id, old_row, new_row) => {
+      rules.caps_fit(after, id, old_row, new_row)
+    })
+
+    checks.guard_rule("no cap is set below the places that are taken", caps_fit)
+
+    all_or_none = responses.all_changes(before.responses, (key, old_row, new_row) => {
+      rules.has_all_places_or_none(after, key, old_row, new_row)
+    })
+
+    checks.guard_rule("a respondent has a place in every matching quota, or in none", all_or_none)
   }
 }

@@ -25,7 +25,7 @@ test "only an admin can set someone else's name" {
 
 fn survey_by(author_id: Str) -> Survey { Survey { author_id, details: Details { title: "Tea" } } }
 
-fn tea_survey() -> Survey {
+pub fn tea_survey() -> Survey {
   Survey {
     ..survey_by("rae"),
     status: :open,

@@ -16,3 +16,8 @@ pub fn Survey.dangling_quota(self) -> Quota? {
   screening = screening_questions(@questions)
   @quotas.first_where(quota => quota.choice_ids.any(id => not screening.any(it => it.offers(id))))
 }
+
+// Returns the ids of the quotas that someone with these screening answers counts in.
+pub fn Survey.matching_quotas(self, picks: [Int]) -> List<Text> {
+  @quotas.filter(quota => quota.matches(@questions, picks)).map(quota => copy quota.id)
+}

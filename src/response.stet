@@ -1,0 +1,34 @@
+// One person's response to one survey, with the places that it has.
+import server/private_rows { Private }
+import server/store
+
+// The survey's id and then the respondent's, so nobody has two responses to a survey.
+pub type ResponseKey = (Text, Text)
+
+// A hold is over at `until`, though it's only saved as `timed_out` when its places are next needed.
+pub type Stage = holding(until: Moment) | finished(at: Moment) | timed_out | turned_away
+
+pub fn Stage.as_of(self, now: Moment) -> Stage {
+  if self is :holding(until) and until <= now { :timed_out } else { self }
+}
+
+pub data Response {
+  stage: Stage,
+  places: List<Text>,             // the ids of the quotas that it counts in
+  screening: Private<List<Int>>,  // the ids of the choices that were picked
+  answers: Private<List<Int>>,    // the same, for the main questions
+}
+
+pub data ResponseIndexes {
+  place: store.Index<(Text, Text)>,  // by survey and quota
+  holding: store.Index<Text>,        // by survey
+  finished: store.Index<Text>,       // by survey
+}
+
+pub ResponseIndexes is store.Indexes<ResponseKey, Response> {
+  fn add_keys(edit self, key: ResponseKey, response: Response) {
+    if response.stage is :holding(_) { @holding.add(key.0) }
+    if response.stage is :finished(_) { @finished.add(key.0) }
+    for quota_id in response.places { @place.add((key.0, quota_id)) }
+  }
+}

@@ -1,0 +1,102 @@
+// These break each rule about responses on purpose, as state.tests does for surveys and names.
+import server/private_rows { Private }
+import ./response { Stage }
+import ./state { tea_survey }
+
+fn at(time: Duration) -> Moment { Moment.epoch() + time }
+
+fn response_of(name: Str, stage: Stage, places: List<Text>, pick: Int) -> Response {
+  Response { stage, places, screening: Private(name, [pick]), answers: Private(name, [3]) }
+}
+
+fn young(name: Str, stage: Stage) -> Response { response_of(name, stage, ["all", "young"], 1) }
+fn older(name: Str, stage: Stage) -> Response { response_of(name, stage, ["all"], 2) }
+
+// Ann holds the one place for the young until minute 15, and Bo has finished.
+fn sample_state() -> State {
+  var db = State {}
+  db.surveys.insert("tea", tea_survey())
+  db.surveys.insert("closed", Survey { ..tea_survey(), status: :closed })
+  db.responses.insert(("tea", "ann"), young("ann", :holding(at(15m))))
+  db.responses.insert(("tea", "bo"), older("bo", :finished(at(0m))))
+  db
+}
+
+// Returns the name of the rule that the edit breaks, or "" if it's allowed.
+fn broken_by(user_id: Str, time: Duration, make_edit: fn(edit State)) -> Text {
+  before = sample_state()
+  var after = copy before, tx = saved_state.fake_tx(user_id, at(time), Role.admin.rank())
+  make_edit(edit after)
+  saved_state.run_rules(before, after, edit tx)
+  if tx.broken_rule is some(rule) { "{rule.text()}" } else { "" }
+}
+
+fn broken_by_saving(name: Str, time: Duration, response: Response) -> Text {
+  broken_by(name, time, db => db.responses.put(("tea", name), response))
+}
+
+fn broken_by_total_of(cap: Size) -> Text {
+  broken_by("rae", 0m, db => {
+    _ = db.surveys.update("tea", survey => { survey.quotas[0].cap = cap })
+  })
+}
+
+test "nobody gets a place in a full quota" {
+  expect broken_by_saving("cy", 0m, older("cy", :holding(at(15m)))) == ""
+  expect broken_by_saving("cy", 0m, young("cy", :holding(at(15m)))).contains("full quota")
+}
+
+test "no cap is set below the places that are taken" {
+  expect broken_by_total_of(2) == ""
+  expect broken_by_total_of(1).contains("no cap is set below")
+}
+
+test "a respondent has a place in every matching quota, or in none" {
+  holding = Stage.holding(at(15m))
+  expect broken_by_saving("ann", 1m, older("ann", holding)) == ""
+  for wrong in [
+    response_of("ann", holding, ["all"], 1),
+    response_of("ann", holding, [], 1),
+    response_of("ann", holding, ["all", "young"], 2),
+    response_of("ann", :turned_away, ["all"], 2),
+  ] {
+    expect broken_by_saving("ann", 1m, wrong).contains("every matching quota")
+  }
+}
+
+test "nobody else changes a response, except to end an expired hold" {
+  key: ResponseKey = ("tea", "ann")
+  ended = response_of("ann", :timed_out, [], 1)
+  expect broken_by("cy", 15m, db => db.responses.put(key, ended)) == ""
+  expect broken_by("cy", 15m - 1ms, db => db.responses.put(key, ended)).contains("nobody else")
+  expect broken_by("cy", 15m, db => db.responses.remove(key)).contains("nobody else")
+
+  tampered = response_of("ann", :timed_out, [], 2)
+  expect broken_by("cy", 15m, db => db.responses.put(key, tampered)).contains("nobody else")
+}
+
+test "a hold starts in someone else's open survey, and lasts its time limit" {
+  expect broken_by_saving("ann", 15m, young("ann", :holding(at(30m)))) == ""
+  expect broken_by_saving("ann", 14m, young("ann", :holding(at(29m)))).contains("a hold starts")
+  expect broken_by_saving("cy", 0m, older("cy", :holding(at(16m)))).contains("a hold starts")
+  expect broken_by_saving("rae", 0m, older("rae", :holding(at(15m)))).contains("a hold starts")
+
+  late = older("cy", :holding(at(15m)))
+  expect broken_by("cy", 0m, db => db.responses.put(("closed", "cy"), late))
+    .contains("a hold starts")
+}
+
+test "finishing takes an unexpired hold and every answer" {
+  finished = young("ann", :finished(at(14m)))
+  expect broken_by_saving("ann", 15m - 1ms, finished) == ""
+  expect broken_by_saving("ann", 15m, finished).contains("finishing takes")
+  expect broken_by_saving("cy", 0m, older("cy", :finished(at(0m)))).contains("finishing takes")
+
+  blank = Response { ..finished, answers: Private("ann", []) }
+  expect broken_by_saving("ann", 14m, blank).contains("finishing takes")
+}
+
+test "a finished survey is never changed or removed" {
+  expect broken_by("bo", 0m, db => db.responses.remove(("tea", "bo"))).contains("never changed")
+  expect broken_by_saving("bo", 0m, older("bo", :holding(at(15m)))).contains("never changed")
+}
