@@ -54,3 +54,8 @@ pub fn screening_questions(questions: [Question]) -> List<Question> {
 pub fn main_questions(questions: [Question]) -> List<Question> {
   questions.filter(question => question.kind is not :screening)
 }
+
+// Returns the picks that answer these questions, once each.
+pub fn picks_for(questions: [Question], picks: [Int]) -> List<Int> {
+  questions.flat_map(question => question.chosen(picks)).map(choice => choice.id)
+}

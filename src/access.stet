@@ -2,12 +2,16 @@
 // test the user themselves.
 import calls
 import server/backend { User }
+import server/private_rows { Private }
+import ./response { Response }
 import ./roles { Role }
 import ./state { State }
 import ./survey { Survey }
 
 pub fn is_researcher(user: User) -> Bool { user.role >= Role.researcher.rank() }
 pub fn is_admin(user: User) -> Bool { user.role >= Role.admin.rank() }
+
+// ## Researchers
 
 pub fn check_researcher(user: User) {
   if not is_researcher(user) {
@@ -39,4 +43,29 @@ pub fn draft_to_edit(db: State, user: User, id: Str) -> Survey {
   }
 
   survey
+}
+
+// ## Respondents
+
+pub fn may_take(user: User, survey: Survey) -> Bool {
+  survey.status is not :draft and survey.author_id != user.id
+}
+
+pub fn survey_to_take(db: State, user: User, id: Str) -> Survey {
+  match db.surveys.get(id) {
+    some(survey) if may_take(user, survey) => survey
+    some(survey) if survey.author_id == user.id =>
+      fail calls.forbidden("You wrote this survey, so you can't take it.")
+    else => fail calls.not_found("There's no such survey.")
+  }
+}
+
+pub fn own_response(db: State, user: User, survey_id: Str) -> Response? {
+  db.responses.get((survey_id, user.id))
+}
+
+pub fn own_picks(user: User, stored: Private<List<Int>>) -> List<Int> {
+  claim succeeds == (stored.owner == user.id)
+
+  stored.read(private_rows.read_as(user.id)) else fail calls.forbidden("Those aren't your answers.")
 }

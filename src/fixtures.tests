@@ -1,11 +1,13 @@
 // The survey that most scenes use, and ways to read its screens back.
+import calls { Seen }
 import test_tabs { BrowserTab, css }
 import server/scenarios { TestClient }
-import ../share/questionnaire { Choice, Kind, Label, Prompt, Wording }
+import ../share/questionnaire { Choice, Kind, Label, Prompt, Wording, main_questions }
 import ../share/quota_terms { Cap, QuotaName, Terms }
 import ./questions
 import ./quotas
 import ./surveys { Design, new_draft, researcher }
+import ./taking { Stage }
 
 // The ids of its choices.
 pub const young = 1
@@ -45,6 +47,32 @@ pub fn tea_draft(caps: [Terms]) -> Study {
 
   for terms in caps { rae.send(Server.quotas.add(id, terms)) }
   Study { rae, id }
+}
+
+pub fn tea_study(caps: [Terms]) -> Study {
+  study = tea_draft(caps)
+  study.rae.send(Server.surveys.publish(Seen.of(study.design())))
+  study
+}
+
+pub fn Study.screen(self, person: TestClient, picks: List<Int>) -> Bool {
+  person.send(Server.taking.screen(@id, picks))
+}
+
+pub fn Study.answer(self, person: TestClient, picks: List<Int>) {
+  for question in main_questions(@design().questions) {
+    person.send(Server.taking.answer(@id, question.id, picks))
+  }
+}
+
+pub fn Study.complete(self, person: TestClient, picks: List<Int>) {
+  expect @screen(person, picks)
+  @answer(person, picks)
+  person.send(Server.taking.finish(@id))
+}
+
+pub fn Study.stage_of(self, person: TestClient) -> Stage? {
+  person.send(Server.taking.sitting(@id)).stage
 }
 
 fn worded(prompt: Prompt, kind: Kind, first_id: Int, labels: [Label]) -> Wording {

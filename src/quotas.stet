@@ -1,22 +1,31 @@
 // Setting a survey's quotas.
 import calls { Edit, Seen }
-import server/backend { Tx, User }
+import server/backend { Now, Tx, User }
 import ../share/quota_terms { Quota, Terms }
 import ./access
+import ./places
 import ./state { State }
 import ./survey { Survey }
 
 const max_quotas = 100
 
-export mutation add(user: User, edit db: State, edit tx: Tx, survey_id: Text, terms: Terms) {
+export mutation add(
+  user: User,
+  edit db: State,
+  now: Now,
+  edit tx: Tx,
+  survey_id: Text,
+  terms: Terms,
+) {
   var survey = access.draft_to_edit(db, user, survey_id)
   survey.quotas.push(Quota(tx.new_id(), terms))
-  save(edit db, survey_id, survey)
+  save(edit db, survey_id, survey, now)
 }
 
 export mutation update(
   user: User,
   edit db: State,
+  now: Now,
   survey_id: Text,
   quota_id: Text,
   change: Edit<Terms>,
@@ -29,15 +38,15 @@ export mutation update(
   }
 
   survey.quotas[position] = Quota(quota_id, terms)
-  save(edit db, survey_id, survey)
+  save(edit db, survey_id, survey, now)
   terms
 }
 
-export mutation remove(user: User, edit db: State, survey_id: Text, seen: Seen<Quota>) {
+export mutation remove(user: User, edit db: State, now: Now, survey_id: Text, seen: Seen<Quota>) {
   var survey = access.draft_to_edit(db, user, survey_id)
   removed = survey.quotas.remove(position_of(survey, seen.value.id))
   seen.check_unchanged(removed)
-  save(edit db, survey_id, survey)
+  save(edit db, survey_id, survey, now)
 }
 
 fn position_of(survey: Survey, quota_id: Str) -> Size {
@@ -45,7 +54,7 @@ fn position_of(survey: Survey, quota_id: Str) -> Size {
     else fail calls.not_found("That quota has been deleted.")
 }
 
-fn save(edit db: State, survey_id: Str, survey: Survey) {
+fn save(edit db: State, survey_id: Str, survey: Survey, now: Moment) {
   if survey.quotas.size > max_quotas {
     fail calls.invalid("A survey can have up to {max_quotas} quotas.")
   }
@@ -54,5 +63,18 @@ fn save(edit db: State, survey_id: Str, survey: Survey) {
     fail calls.invalid("One of those answers is no longer in a screening question.")
   }
 
+  places.release_expired(edit db, survey_id, now)
+  check_caps(db, survey_id, survey.quotas)
   db.surveys.put(survey_id, survey)
+}
+
+fn check_caps(db: State, survey_id: Str, quotas: [Quota]) {
+  for quota in quotas {
+    taken = db.places_taken(survey_id, quota.id)
+    if taken > quota.cap {
+      fail calls.invalid(
+        "“{quota.name}” has {taken.with_noun("place", "places")} completed or held, so its cap can't be lower than that."
+      )
+    }
+  }
 }

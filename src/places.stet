@@ -1,0 +1,38 @@
+// Giving out places and taking them back. Changes take effect one at a time, so a place that's
+// found to be open here is still open when the change is saved.
+import ./response { Response, ResponseKey }
+import ./state { State }
+import ./survey { Survey }
+
+// Ends the survey's expired holds for good, so that they stay ended even if the clock is set back.
+pub fn release_expired(edit db: State, survey_id: Str, now: Moment) {
+  for key in db.responses.all_with_key(it => it.holding, survey_id).keys() {
+    response = db.responses.get(key) else continue
+    if response.stage.as_of(now) is :timed_out {
+      db.responses.put(key, Response { ..response, stage: :timed_out, places: [] })
+    }
+  }
+}
+
+// Saves the response with all the places that it wants, or else as turned away, with none. Returns
+// whether it got them.
+pub fn take_all_or_none(
+  edit db: State,
+  key: ResponseKey,
+  survey: Survey,
+  wanted: Response,
+) -> Bool {
+  // Giving up their old places first lets a respondent keep one in a quota that's full.
+  db.responses.remove(key)
+
+  has_room = survey.quotas.all(
+    quota => not wanted.places.has(quota.id) or db.places_taken(key.0, quota.id) < quota.cap
+  )
+  if has_room {
+    db.responses.put(key, wanted)
+  } else {
+    db.responses.put(key, Response { ..wanted, stage: :turned_away, places: [] })
+  }
+
+  has_room
+}

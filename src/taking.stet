@@ -1,0 +1,129 @@
+// Taking a survey: screening, holding places, answering and finishing.
+import calls
+import server/backend { Now, User }
+import server/private_rows { Private }
+import ../share/questionnaire { Question, main_questions, picks_for, screening_questions }
+import ../share/survey_details { Details }
+import ./access
+import ./places
+import ./response { Response }
+import ./state { State }
+import ./survey { Survey }
+
+pub type Stage = response.Stage
+
+// A survey as one respondent sees it. `stage` is none until they've started, and the main questions
+// are only sent while they hold their places.
+pub data Sitting {
+  key id: Text,
+  details: Details,
+  is_open: Bool,
+  stage: Stage?,
+  screening_questions: List<Question>,
+  main_questions: List<Question>,
+  picks: List<Int>,
+}
+
+export query sitting(user: User, db: State, now: Now, id: Text) -> Sitting {
+  survey = access.survey_to_take(db, user, id)
+  mine = access.own_response(db, user, id)
+  stage = mine?.stage.as_of(now)
+  Sitting {
+    id,
+    details: survey.details,
+    is_open: survey.status is :open,
+    stage,
+    screening_questions: screening_questions(survey.questions),
+    main_questions: if stage is some(:holding(_)) { main_questions(survey.questions) } else { [] },
+    picks: mine.map(it => access.own_picks(user, it.screening) + access.own_picks(user, it.answers))
+      else [],
+  }
+}
+
+// Gives the screening answers, or changes them. Returns whether the respondent now has their
+// places.
+export mutation screen(user: User, edit db: State, now: Now, id: Text, picks: List<Int>) -> Bool {
+  survey = access.survey_to_take(db, user, id)
+  asked = screening_questions(survey.questions)
+  check_answered(asked, picks)
+
+  previous = access.own_response(db, user, id)
+  screening = picks_for(asked, picks)
+  wanted = Response {
+    stage: :holding(deadline(survey, previous?.stage, now)),
+    places: survey.matching_quotas(screening),
+    screening: Private(user.id, screening),
+    answers: previous?.answers else Private(user.id, []),
+  }
+
+  places.release_expired(edit db, id, now)
+  places.take_all_or_none(edit db, (id, user.id), survey, wanted)
+}
+
+// Saves the answer to one main question, so that it outlasts the tab and the hold.
+export mutation answer(
+  user: User,
+  edit db: State,
+  now: Now,
+  id: Text,
+  question_id: Text,
+  picks: List<Int>,
+) {
+  survey = access.survey_to_take(db, user, id)
+  held = held_response(db, user, id, now)
+  question = main_questions(survey.questions).first_where(it => it.id == question_id)
+    else fail calls.not_found("This survey has no such question.")
+
+  chosen = question.chosen(picks).map(choice => choice.id)
+  if chosen.size > 1 and question.kind is not :multiple {
+    fail calls.invalid("Choose just one answer to “{question.prompt}”")
+  }
+
+  others = access.own_picks(user, held.answers).filter(pick => not question.offers(pick))
+  db.responses.put((id, user.id), Response { ..held, answers: Private(user.id, others + chosen) })
+}
+
+export mutation finish(user: User, edit db: State, now: Now, id: Text) {
+  survey = access.survey_to_take(db, user, id)
+  held = held_response(db, user, id, now)
+  check_answered(main_questions(survey.questions), access.own_picks(user, held.answers))
+  db.responses.put((id, user.id), Response { ..held, stage: :finished(now) })
+}
+
+// Gives up any places, and erases the answers.
+export mutation leave(user: User, edit db: State, id: Text) {
+  mine = access.own_response(db, user, id) else return
+  if mine.stage is :finished(_) { fail calls.invalid(already_finished) }
+  db.responses.remove((id, user.id))
+}
+
+const already_finished = "You've already finished this survey."
+
+// A hold that's running keeps its deadline, so changing an answer buys no time.
+fn deadline(survey: Survey, stage: Stage?, now: Moment) -> Moment {
+  match stage?.as_of(now) {
+    some(:holding(until)) => until
+    some(:finished(_)) => fail calls.invalid(already_finished)
+    _ if survey.status is :open => now + survey.details.hold_time()
+    else => fail calls.invalid("This survey has closed.")
+  }
+}
+
+fn held_response(db: State, user: User, id: Str, now: Moment) -> Response {
+  mine = access.own_response(db, user, id)
+    else fail calls.invalid("Answer the screening questions first.")
+  match mine.stage.as_of(now) {
+    :holding(_) => mine
+    :finished(_) => fail calls.invalid(already_finished)
+    :timed_out => fail calls.invalid("Your time ran out, so your place was released.")
+    :turned_away => fail calls.invalid("You don't have a place in this survey.")
+  }
+}
+
+fn check_answered(questions: [Question], picks: [Int]) {
+  for question in questions {
+    if not question.is_answered(picks) {
+      fail calls.invalid("Choose an answer to “{question.prompt}”")
+    }
+  }
+}

@@ -1,0 +1,144 @@
+// These call the server directly, as anyone could.
+import calls { Edit }
+import tasks
+import server/scenarios { kill, start, wait }
+import ./account { joined }
+import ./fixtures { black, capped, elderly, green, milk, north, south, tea_draft, tea_study, young }
+import ./main { play }
+import ./quotas
+import ./surveys
+
+with scenarios
+
+test "five people race for two places, and exactly two get them" {
+  play(() => {
+    simulate(only: [], () => {
+      study = tea_study([capped("Youth", 3, [young]), capped("North", 2, [north])])
+      crowd = ["ann", "bo", "cy", "di", "ed"].map(name => joined(name))
+      outcomes = tasks.map_index(crowd.size, i => study.screen(crowd[i], [young, north]))
+      expect outcomes.count(is_placed => is_placed) == 2
+    })
+  })
+}
+
+test "someone who is turned away by one quota takes no place in another" {
+  play(() => {
+    study = tea_study([capped("Youth", 1, [young]), capped("North", 1, [north])])
+    expect study.screen(joined("ann"), [elderly, north])
+    expect not study.screen(joined("bo"), [young, north])
+    expect study.screen(joined("cy"), [young, south])
+    expect study.screen(joined("di"), [elderly, south])  // No quota applies to Di.
+  })
+}
+
+test "a changed answer keeps the places that still fit, releases the rest, and buys no time" {
+  play(() => {
+    study = tea_study([capped("Youth", 1, [young]), capped("North", 1, [north])])
+    (ann, bo) = (joined("ann"), joined("bo"))
+    expect study.screen(ann, [young, north])
+    first_hold = study.stage_of(ann)
+    wait(5m)
+    expect study.screen(ann, [young, south]) and study.stage_of(ann) == first_hold
+    expect not study.screen(bo, [young, south])
+    expect study.screen(bo, [elderly, north])
+
+    // Changing back lands Ann in a full quota, so she loses the other place too.
+    expect not study.screen(ann, [young, north])
+    expect study.screen(joined("cy"), [young, south])
+  })
+}
+
+test "a hold outlasts a restart but not its time limit, and a finished survey keeps its place" {
+  play(() => {
+    study = tea_study([capped("Total", 1, [])])
+    (ann, bo) = (joined("ann"), joined("bo"))
+    expect study.screen(ann, [young, north])
+    study.answer(ann, [green, milk])
+    kill()
+    start([])
+    wait(9m)
+    expect not study.screen(bo, [young, north])
+    wait(1m)
+    expect ann.send(Server.taking.finish(study.id)) fails e
+      and e.message == "Your time ran out, so your place was released."
+
+    study.complete(bo, [young, north, black, milk])
+    wait(1h)
+    expect not study.screen(ann, [young, north])
+    expect ann.send(Server.taking.finish(study.id)) fails e
+      and e.message == "You don't have a place in this survey."
+  })
+}
+
+test "a cap can't be lowered under a hold until that has expired" {
+  play(() => {
+    study = tea_study([capped("Total", 5, [])])
+    study.complete(joined("ann"), [young, north, green, milk])
+    expect study.screen(joined("bo"), [young, north])
+    quota = copy study.design().quotas[0]
+    lowering =
+      Server.quotas.update(study.id, quota.id, Edit.of(quota.terms(), capped("Total", 1, [])))
+    expect study.rae.send(lowering) fails e
+      and e.message
+        == "“Total” has 2 places completed or held, so its cap can't be lower than that."
+    wait(10m)
+    expect study.rae.send(lowering).cap == 1
+  })
+}
+
+test "each question needs a fitting answer" {
+  play(() => {
+    (study, ann) = (tea_study([]), joined("ann"))
+    (finishing, questions) = (Server.taking.finish(study.id), study.design().questions)
+    expect ann.send(finishing) fails e and e.message == "Answer the screening questions first."
+    expect study.screen(ann, [young, 99]) fails e and e.message == "Choose an answer to “Region?”"
+    expect study.screen(ann, [young, elderly, north]) fails e and e.kind is :invalid
+    expect ann.send(Server.taking.sitting(study.id)).main_questions.is_empty()
+
+    expect study.screen(ann, [young, north, north, green, milk])
+    expect ann.send(Server.taking.sitting(study.id)).picks == [young, north]
+    expect ann.send(Server.taking.answer(study.id, questions[0].id, [elderly])) fails e
+      and e.kind is :not_found
+    expect study.answer(ann, [green, black]) fails e
+      and e.message == "Choose just one answer to “Which tea?”"
+    study.answer(ann, [green])
+    expect ann.send(finishing) fails e and e.message == "Choose an answer to “With what?”"
+  })
+}
+
+test "a finished survey can't be taken again, changed or left" {
+  play(() => {
+    (study, ann) = (tea_study([]), joined("ann"))
+    study.complete(ann, [young, north, green, milk])
+    expect study.screen(ann, [elderly, north]) fails e and e.message == already_finished
+    expect study.answer(ann, [black, milk]) fails e and e.message == already_finished
+    expect ann.send(Server.taking.finish(study.id)) fails e and e.message == already_finished
+    expect ann.send(Server.taking.leave(study.id)) fails e and e.message == already_finished
+  })
+}
+
+test "a closed survey lets nobody start, but lets those who hold a place finish" {
+  play(() => {
+    (study, ann) = (tea_study([]), joined("ann"))
+    expect study.screen(ann, [young, north])
+    study.rae.send(Server.surveys.set_open(study.id, false))
+    expect study.screen(joined("bo"), [young, north]) fails e
+      and e.message == "This survey has closed."
+    study.complete(ann, [young, south, green, milk])
+  })
+}
+
+test "nobody takes a draft" {
+  play(() => {
+    (study, ann) = (tea_draft([]), joined("ann"))
+    expect ann.send(Server.taking.sitting(study.id)) fails e and e.kind is :not_found
+    expect study.screen(ann, [young, north]) fails e and e.kind is :not_found
+  })
+}
+
+test "nobody takes their own survey" {
+  play(() => {
+    study = tea_study([])
+    expect study.screen(study.rae, [young, north]) fails e and e.kind is :forbidden
+  })
+}
