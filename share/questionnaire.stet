@@ -47,6 +47,11 @@ pub fn Question.is_answered(self, picks: [Int]) -> Bool {
   count == 1 or (count > 1 and @kind is :multiple)
 }
 
+// Returns `picks`, with `answer` in place of what they had for this question.
+pub fn Question.with_answer(self, picks: [Int], answer: [Int]) -> List<Int> {
+  picks.filter(pick => not @offers(pick)) + @chosen(answer).map(choice => choice.id)
+}
+
 pub fn screening_questions(questions: [Question]) -> List<Question> {
   questions.filter(question => question.kind is :screening)
 }

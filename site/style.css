@@ -20,3 +20,5 @@ fieldset[name=code] { display: contents }
 .row-buttons { display: flex; gap: .125rem; margin-inline-start: auto }
 .panel { --gap: 2rem }
 .panel > * { --gap: 1rem }
+.reading-column { --gap: 1.25rem; width: 100%; max-width: 40rem; margin-inline: auto }
+.introduction { white-space: pre-line }

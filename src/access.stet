@@ -47,8 +47,12 @@ pub fn draft_to_edit(db: State, user: User, id: Str) -> Survey {
 
 // ## Respondents
 
-pub fn may_take(user: User, survey: Survey) -> Bool {
+fn may_take(user: User, survey: Survey) -> Bool {
   survey.status is not :draft and survey.author_id != user.id
+}
+
+pub fn surveys_to_take(db: State, user: User) -> List<(Text, Survey)> {
+  db.surveys.all().reversed().to_list().filter(((_, survey)) => may_take(user, survey))
 }
 
 pub fn survey_to_take(db: State, user: User, id: Str) -> Survey {

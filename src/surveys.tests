@@ -18,6 +18,7 @@ pub fn new_draft(author: TestClient) -> Text {
 test "a researcher starts a survey, and is told what's wrong with its details" with test_tabs {
   play(() => {
     tab = researcher("rae").open_tab("/")
+    tab.click("Research")
     expect tab.is_visible("You haven't written a survey yet.")
     tab.click("New survey")
     tab.type("Title", "Tea")

@@ -5,12 +5,38 @@ import server/private_rows { Private }
 import ../share/questionnaire { Question, main_questions, picks_for, screening_questions }
 import ../share/survey_details { Details }
 import ./access
+import ./account
 import ./places
 import ./response { Response }
 import ./state { State }
 import ./survey { Survey }
 
 pub type Stage = response.Stage
+
+pub data Invitation {
+  key id: Text,
+  details: Details,
+  author: Text,
+  question_count: Int,
+  is_open: Bool,
+  stage: Stage?,
+}
+
+// Lists the open surveys, and any closed ones that the user had begun.
+export query invitations(user: User, db: State, now: Now) -> List<Invitation> {
+  published = access.surveys_to_take(db, user).map(((id, survey)) => Invitation {
+    id,
+    details: survey.details,
+    author: account.name_of(db, survey.author_id),
+    question_count: survey.questions.size,
+    is_open: survey.status is :open,
+    stage: access.own_response(db, user, id)?.stage.as_of(now),
+  })
+
+  published.filter(it => it.is_open or it.stage is not none)
+}
+
+export query clock(_: User, now: Now) -> Moment { now }
 
 // A survey as one respondent sees it. `stage` is none until they've started, and the main questions
 // are only sent while they hold their places.
@@ -74,13 +100,12 @@ export mutation answer(
   question = main_questions(survey.questions).first_where(it => it.id == question_id)
     else fail calls.not_found("This survey has no such question.")
 
-  chosen = question.chosen(picks).map(choice => choice.id)
-  if chosen.size > 1 and question.kind is not :multiple {
+  if question.chosen(picks).size > 1 and question.kind is not :multiple {
     fail calls.invalid("Choose just one answer to “{question.prompt}”")
   }
 
-  others = access.own_picks(user, held.answers).filter(pick => not question.offers(pick))
-  db.responses.put((id, user.id), Response { ..held, answers: Private(user.id, others + chosen) })
+  answers = question.with_answer(access.own_picks(user, held.answers), picks)
+  db.responses.put((id, user.id), Response { ..held, answers: Private(user.id, answers) })
 }
 
 export mutation finish(user: User, edit db: State, now: Now, id: Text) {

@@ -4,11 +4,13 @@ import calls { CallError }
 import site
 import ./layout { Lobby }
 import ./account_screen
+import ./home_screen
 import ./people_screen
 import ./reset_screens
 import ./sign_in { SignInForm }
 import ./survey_screen
 import ./surveys_screen
+import ./take_screen
 
 // The page's settings, which an ordinary app leaves as they are.
 const config = site.Config {}

@@ -3,6 +3,7 @@ import avatar { Avatar }
 import icons { Icon }
 import router
 import widgets/dialog
+import widgets/toasts
 import widgets/tooltips
 import ../../src/account
 import ./sign_in { SignInAgain }
@@ -41,8 +42,12 @@ pub view Shell(children: view()) in Layout {
     <header>
       <a class="brand" href="/"><Icon name={icons.chart_bar_stacked}/>"Quorum"</a>
       <nav>
+        <a href="/" aria-current={if @section is "" | "take" { "page" }}>
+          <Icon name={icons.list_checks}/>
+          "Take a survey"
+        </a>
         if @me.is_researcher {
-          <a href="/" aria-current={if @section == "" { "page" }}>
+          <a href="/surveys" aria-current={if @section == "surveys" { "page" }}>
             <Icon name={icons.chart_column}/>
             "Research"
           </a>
@@ -65,6 +70,7 @@ pub view Shell(children: view()) in Layout {
     <main class="flow">children()</main>
   </div>
   <dialog.ConfirmDialog/>
+  <toasts.ToastList/>
   <tooltips.Tooltips/>
 }
 

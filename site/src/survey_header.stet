@@ -64,7 +64,7 @@ view SurveyMenu(survey: Design) {
 
     if await dialog.confirm("Delete this draft?", accept: "Delete", is_destructive: true) {
       await Server.surveys.delete(@decision.seen)
-      router.push("/")
+      router.push("/surveys")
     }
   }
 

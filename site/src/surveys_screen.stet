@@ -6,7 +6,7 @@ import ./details_dialogs { NewSurveyDialog }
 import ./layout { Shell }
 import ./survey_header { StatusBadge }
 
-view SurveysScreen() at "/" in Shell {
+view SurveysScreen() at "/surveys" in Shell {
   live listed = await Server.surveys.list()
   var is_adding = false
 

@@ -1,0 +1,69 @@
+// The two steps of taking a survey.
+import ../../src/taking { Sitting }
+import ./hold_timer { HoldTimer }
+import ./question_field { QuestionField }
+
+pub view ScreeningForm(sitting: Sitting, on.close) {
+  var picks = sitting.picks
+
+  <form
+    on.submit={
+      _ = await Server.taking.screen(sitting.id, @picks)
+      on.close()
+    }
+  >
+    <p class="alert" class.warning={sitting.stage is some(:holding(_))}>
+      if sitting.stage is some(:holding(_)) {
+        "Your time is still running. If your new answers put you in a group that's full, you'll lose your place."
+      } else {
+        "First, a little about you. If there's room, we'll hold your place for {sitting.details.hold_minutes.with_noun("minute", "minutes")} while you answer the rest."
+      }
+    </p>
+    for question in sitting.screening_questions {
+      <QuestionField
+        question={question}
+        picks={@picks}
+        on.answer={@picks = question.with_answer(@picks, value)}
+      />
+    }
+    <footer>
+      if sitting.stage is not none {
+        <button type="button" on.click={on.close()}>"Cancel"</button>
+      }
+      <button class="primary">"Continue"</button>
+    </footer>
+  </form>
+}
+
+pub view MainForm(sitting: Sitting, until: Moment, children: view()) {
+  live picks = with_pending_answers(sitting)
+  live answered = sitting.main_questions.count(question => question.is_answered(@picks))
+
+  <HoldTimer until={until} answered={@answered} total={sitting.main_questions.size}/>
+  <form on.submit={await Server.taking.finish(sitting.id)}>
+    for question in sitting.main_questions {
+      <QuestionField
+        question={question}
+        picks={@picks}
+        on.answer={Server.taking.answer(sitting.id, question.id, value)}
+      />
+    }
+    <footer>
+      children()
+      <button class="primary">"Finish"</button>
+    </footer>
+  </form>
+}
+
+// An answer shows at once, while it's still being saved.
+fn with_pending_answers(sitting: Sitting) -> List<Int> {
+  var picks = copy sitting.picks
+  for call in Server.taking.answer.pending {
+    if call.args.id != sitting.id { continue }
+    question =
+      sitting.main_questions.first_where(it => it.id == call.args.question_id) else continue
+    picks = question.with_answer(picks, call.args.picks)
+  }
+
+  picks
+}

@@ -1,0 +1,38 @@
+// One question, as a respondent answers it.
+import ../../share/questionnaire { Question }
+
+// `on.answer` is given all that's then chosen in this question.
+pub view QuestionField(question: Question, picks: [Int], on.answer: List<Int>) {
+  live takes_several = question.kind is :multiple
+
+  fn choose(id: Int, is_chosen: Bool) {
+    kept = question.chosen(picks).map(it => it.id).filter(it => @takes_several and it != id)
+    on.answer(if is_chosen { kept + [id] } else { kept })
+  }
+
+  <fieldset class="question">
+    <legend>
+      {question.prompt}
+      if @takes_several { <small class="muted">{question.kind.label}</small> }
+    </legend>
+    for choice in question.choices {
+      <label class="choice">
+        if @takes_several {
+          <input
+            type="checkbox"
+            checked={picks.has(choice.id)}
+            on.change={choose(choice.id, checked)}
+          />
+        } else {
+          <input
+            type="radio"
+            name="question-{question.id}"
+            checked={picks.has(choice.id)}
+            on.change={choose(choice.id, true)}
+          />
+        }
+        {choice.label}
+      </label>
+    }
+  </fieldset>
+}

@@ -1,0 +1,121 @@
+// One survey, as a respondent sees it.
+import icons { Icon }
+import router
+import widgets/dialog
+import widgets/toasts
+import ../../src/taking { Sitting }
+import ./answer_forms { MainForm, ScreeningForm }
+import ./layout { Shell }
+
+view TakeScreen(id: Text) at "/take/{id}" in Shell {
+  live sitting = await Server.taking.sitting(id)
+
+  <title>{@sitting.details.title}</title>
+  <div class="stack reading-column">
+    <hgroup>
+      <h1>{@sitting.details.title}</h1>
+      <p class="introduction">{@sitting.details.introduction}</p>
+    </hgroup>
+    <CurrentStep sitting={@sitting}/>
+  </div>
+}
+
+view CurrentStep(sitting: Sitting) {
+  var is_changing = false
+
+  if sitting.stage is some(:finished(_)) {
+    <Notice title="Thank you!" text="Your answers have been counted.">
+      view icon() { <Icon name={icons.circle_check}/> }
+      <a class="button" href="/">"See other surveys"</a>
+    </Notice>
+  } else if not sitting.is_open and sitting.stage is not some(:holding(_)) {
+    <Notice title="This survey has closed" text="It isn't taking any more answers.">
+      view icon() { <Icon name={icons.lock}/> }
+      if sitting.stage is not none { <LeaveButton id={sitting.id}/> }
+      <a class="button" href="/">"See other surveys"</a>
+    </Notice>
+  } else if sitting.stage is none or @is_changing {
+    <ScreeningForm sitting={sitting} key={sitting.id} on.close={@is_changing = false}/>
+  } else {
+    <AboutYou sitting={sitting} on.change={@is_changing = true}/>
+    match sitting.stage {
+      some(:holding(until)) => <MainForm sitting={sitting} until={until}>
+        <LeaveButton id={sitting.id}/>
+      </MainForm>
+      some(:timed_out) => <TimedOut sitting={sitting}/>
+      else => <TurnedAway sitting={sitting}/>
+    }
+  }
+}
+
+view AboutYou(sitting: Sitting, on.change) {
+  <div class="row about-you">
+    <span class="muted">"About you"</span>
+    for choice in sitting.screening_questions.flat_map(it => it.chosen(sitting.picks)) {
+      <span class="badge">{choice.label}</span>
+    }
+    <button class="link" on.click={on.change()}>"Change"</button>
+  </div>
+}
+
+view TimedOut(sitting: Sitting) {
+  <Notice
+    title="Your time ran out"
+    text="Your place was released, but your answers are saved. If there's still room, you can carry on."
+  >
+    view icon() { <Icon name={icons.timer_off}/> }
+    <LeaveButton id={sitting.id}/>
+    <RetryButton sitting={sitting} label="Get a new place"/>
+  </Notice>
+}
+
+view TurnedAway(sitting: Sitting) {
+  <Notice
+    title="There's no place for you right now"
+    text="This survey has enough people with answers like yours. A place may open up if someone doesn't finish."
+  >
+    view icon() { <Icon name={icons.users}/> }
+    <LeaveButton id={sitting.id}/>
+    <RetryButton sitting={sitting} label="Check again"/>
+  </Notice>
+}
+
+view RetryButton(sitting: Sitting, label: Str) {
+  <button
+    class="primary"
+    on.click={
+      is_placed = await Server.taking.screen(sitting.id, sitting.picks)
+      if not is_placed { toasts.show("No place has opened up yet.") }
+    }
+  >
+    {label}
+  </button>
+}
+
+view LeaveButton(id: Text) {
+  <button type="button" class="ghost" on.click={leave(id)}>"Leave survey"</button>
+}
+
+action leave(id: Text) {
+  skip if running
+
+  detail = "Your answers will be erased, and any place that you hold will be released."
+  if await dialog.confirm(
+    "Leave this survey?",
+    detail: detail,
+    accept: "Leave",
+    is_destructive: true,
+  ) {
+    await Server.taking.leave(id)
+    router.push("/")
+  }
+}
+
+view Notice(title: Str, text: Str, icon: view(), children: view()) {
+  <div class="card outcome" role="status">
+    icon()
+    <h2>{title}</h2>
+    <p class="muted">{text}</p>
+    <div class="row">children()</div>
+  </div>
+}

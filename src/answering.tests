@@ -1,0 +1,111 @@
+// Respondents take a survey through the page.
+import test_tabs { BrowserTab, css, open_tab }
+import server/scenarios { becomes_true, wait }
+import ./account { join_by_form, joined }
+import ./fixtures { Study, black, capped, lemon, north, tea_study, young }
+import ./main { play }
+import ./surveys { new_draft }
+import ./taking
+
+with scenarios, test_tabs
+
+fn click_each(tab: BrowserTab, labels: [Str]) {
+  for label in labels { tab.click(label) }
+}
+
+fn Study.open_as(self, name: Str) -> BrowserTab { joined(name).open_tab("/take/{@id}") }
+
+test "a newcomer follows a survey's link, joins, and finishes it" {
+  play(() => {
+    tab = open_tab("/take/{tea_study([]).id}")
+    join_by_form(tab, "ann")
+    click_each(tab, ["Young", "Continue"])
+    expect tab.is_visible("Choose an answer to “Region?”") and not tab.is_visible("Green")
+    click_each(tab, ["South", "Continue"])
+    expect tab.texts(css(".about-you .badge")) == ["Young", "South"]
+    expect tab.is_visible("Your place is held for 10:00") and tab.is_visible("0 of 2 answered")
+
+    click_each(tab, ["Milk", "Lemon", "Finish"])
+    expect tab.is_visible("Choose an answer to “Which tea?”") and tab.is_visible("1 of 2 answered")
+    wait(90s)
+    expect tab.is_visible("Your place is held for 8:30")
+    click_each(tab, ["Green", "Finish", "See other surveys"])
+    expect tab.is_visible("Finished")
+  })
+}
+
+test "answers outlast a reload and an expired hold" {
+  play(() => {
+    (study, ann) = (tea_study([capped("Total", 1, [])]), joined("ann"))
+    tab = ann.open_tab("/")
+    click_each(tab, ["Start Tea", "Young", "North", "Continue"])
+    click_each(tab, ["Green", "Black", "Milk", "Lemon", "Milk"])
+    tab.reload()
+    wait(10m)
+    expect becomes_true(5s, () => tab.is_visible("Your time ran out"))
+    wait(1s)
+    tab.click("Get a new place")
+    expect tab.is_checked("Black") and tab.is_checked("Lemon") and not tab.is_checked("Milk")
+    tab.click("Finish")
+    expect tab.is_visible("Thank you!")
+    expect ann.send(Server.taking.sitting(study.id)).picks == [young, north, black, lemon]
+  })
+}
+
+test "the slower of two people loses the last place, and gets it when the other leaves" {
+  play(() => {
+    study = tea_study([capped("Youth", 1, [young])])
+    (ann, bo) = (study.open_as("ann"), study.open_as("bo"))
+    bo.set_network(:late_request(1s))
+    click_each(bo, ["Young", "South", "Continue"])
+    click_each(ann, ["Young", "North", "Continue"])
+    wait(3s)
+    expect ann.is_visible("Finish") and bo.is_visible("There's no place for you right now")
+    bo.click("Check again")
+    expect bo.is_visible("No place has opened up yet.")
+
+    click_each(ann, ["Leave survey", "Leave"])
+    expect ann.is_visible("Start Tea")
+    wait(1s)
+    bo.click("Check again")
+    expect bo.is_visible("Finish")
+  })
+}
+
+test "a respondent is warned before changing a screening answer" {
+  play(() => {
+    tab = tea_study([capped("No northerners", 0, [north])]).open_as("ann")
+    click_each(tab, ["Young", "South", "Continue", "Change"])
+    expect tab.is_checked("South") and tab.has_text(css(".alert"), "you'll lose your place")
+    click_each(tab, ["North", "Cancel", "Change", "Elderly", "Continue"])
+    expect tab.texts(css(".about-you .badge")) == ["Elderly", "South"] and tab.is_visible("Finish")
+    click_each(tab, ["Change", "North", "Continue"])
+    expect tab.is_visible("There's no place for you right now")
+  })
+}
+
+test "a respondent finishes, whatever the network does to their last press" {
+  play(() => {
+    tab = tea_study([capped("Total", 1, [])]).open_as("ann")
+    click_each(tab, ["Young", "South", "Continue", "Green", "Milk"])
+    tab.set_network(each(:lost_request(1), :lost_reply(1), :repeat(5s)))
+    tab.click("Finish")
+    wait(45s)
+    expect tab.is_visible("Thank you!") and not tab.has_text(css("body"), "already finished")
+  })
+}
+
+test "the first screen lists open surveys, and closed ones only for those who began them" {
+  play(() => {
+    (study, ann) = (tea_study([]), joined("ann"))
+    _ = new_draft(study.rae)
+    bo = joined("bo").open_tab("/")
+    expect bo.texts(css(".invitation small")) == ["4 questions, from rae"]
+    expect study.rae.open_tab("/").count(css(".invitation")) == 0
+
+    expect study.screen(ann, [young, north])
+    study.rae.send(Server.surveys.set_open(study.id, false))
+    expect becomes_true(5s, () => bo.is_visible("There are no surveys for you to take right now."))
+    expect ann.open_tab("/").is_visible("Place held")
+  })
+}
