@@ -23,12 +23,14 @@ pub data ResponseIndexes {
   place: store.Index<(Text, Text)>,  // by survey and quota
   holding: store.Index<Text>,        // by survey
   finished: store.Index<Text>,       // by survey
+  turned_away: store.Index<Text>,    // by survey
 }
 
 pub ResponseIndexes is store.Indexes<ResponseKey, Response> {
   fn add_keys(edit self, key: ResponseKey, response: Response) {
     if response.stage is :holding(_) { @holding.add(key.0) }
     if response.stage is :finished(_) { @finished.add(key.0) }
+    if response.stage is :turned_away { @turned_away.add(key.0) }
     for quota_id in response.places { @place.add((key.0, quota_id)) }
   }
 }

@@ -27,6 +27,10 @@ pub fn State.places_taken(self, survey_id: Str, quota_id: Str) -> Int {
   @responses.count_by(it => it.place, (survey_id, quota_id))
 }
 
+pub fn State.finished_count(self, survey_id: Str) -> Int {
+  @responses.count_by(it => it.finished, survey_id)
+}
+
 pub const database = saved_state.Database<State>.new()
 
 // Users sign in with an email address that they've shown is theirs. Their session is in a cookie.

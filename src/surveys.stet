@@ -10,7 +10,7 @@ import ./account
 import ./state { State }
 import ./survey { Survey }
 
-pub data ListedSurvey { key id: Text, title: Text, author: Text, status: Status }
+pub data ListedSurvey { key id: Text, title: Text, author: Text, status: Status, finished: Int }
 
 pub ListedSurvey is fields.Fields
 
@@ -20,6 +20,7 @@ export query list(user: User, db: State) -> List<ListedSurvey> {
     title: survey.details.title,
     author: account.name_of(db, survey.author_id),
     status: survey.status,
+    finished: db.finished_count(id),
   })
 }
 

@@ -1,21 +1,24 @@
-// A survey's quotas.
+// A survey's quotas, and how full each is.
 import calls
 import fields
 import extra/data_table
 import widgets/dialog
 import ../../share/quota_terms { Quota, describe_group }
+import ../../src/fieldwork { Fill, Progress }
 import ../../src/quotas
 import ../../src/surveys { Design }
+import ./fill_bar { FillBar, FillLegend }
 import ./layout { RowButtons }
 import ./quota_dialogs { EditQuotaDialog, NewQuotaDialog }
 
-data QuotaRow { id: Text, name: Text, group: Text, cap: Int }
+data QuotaRow { id: Text, name: Text, group: Text, completed: Int, held: Int, open: Int, cap: Int }
 
 QuotaRow is fields.Fields
 
-pub view QuotasPanel(survey: Design) {
+pub view QuotasPanel(survey: Design, progress: Progress) {
   var is_adding = false
 
+  if survey.status is not :draft { <Totals progress={progress}/> }
   <section class="stack">
     <header class="row">
       <hgroup>
@@ -29,7 +32,8 @@ pub view QuotasPanel(survey: Design) {
     if survey.quotas.is_empty() {
       <p class="empty">"There are no quotas, so everyone gets a place."</p>
     } else {
-      <QuotaTable survey={survey}/>
+      <QuotaTable survey={survey} fills={progress.fills}/>
+      if survey.status is not :draft { <FillLegend/> }
     }
   </section>
   if @is_adding {
@@ -37,32 +41,72 @@ pub view QuotasPanel(survey: Design) {
   }
 }
 
-view QuotaTable(survey: Design) {
-  live rows = survey.quotas.map(quota => QuotaRow {
-    id: quota.id,
-    name: quota.name,
-    group: describe_group(survey.questions, quota.choice_ids),
-    cap: quota.cap,
+view Totals(progress: Progress) {
+  <dl class="stats">
+    <div><dt>"Finished"</dt><dd>{progress.finished.with_commas()}</dd></div>
+    <div><dt>"Answering now"</dt><dd>{progress.answering.with_commas()}</dd></div>
+    <div><dt>"Ran out of time"</dt><dd>{progress.timed_out.with_commas()}</dd></div>
+    <div><dt>"Turned away"</dt><dd>{progress.turned_away.with_commas()}</dd></div>
+  </dl>
+}
+
+view QuotaTable(survey: Design, fills: [Fill]) {
+  live rows = fills.map(fill => QuotaRow {
+    id: fill.quota.id,
+    name: fill.quota.name,
+    group: describe_group(survey.questions, fill.quota.choice_ids),
+    completed: fill.completed,
+    held: fill.held,
+    open: fill.open,
+    cap: fill.quota.cap,
   })
 
-  live columns = [
-    data_table.column("name", "Quota"),
-    data_table.column("group", "Who counts"),
-    data_table.column("cap", "Cap", numeric: true),
-    data_table.actions_column("Actions", width: 96),
-  ]
+  live columns = columns_for(is_draft: survey.status is :draft)
   live table = data_table.table(@rows, row => row.id, @columns, is_paged: false)
 
   <data_table.Table table={@table} label="Places in each quota">
     view cell(row, field) {
-      if field == "actions" {
-        quota = survey.quotas.first_where(it => it.id == row.id) else return
-        <QuotaButtons survey={survey} quota={quota}/>
-      } else {
-        "{@table.cell_text(row, field)}"
+      quota = survey.quotas.first_where(it => it.id == row.id) else return
+      match field {
+        "name" => <QuotaName row={row}/>
+        "fill" => <FillBar completed={row.completed} held={row.held} cap={row.cap}/>
+        "actions" => <QuotaButtons survey={survey} quota={quota}/>
+        else => "{@table.cell_text(row, field)}"
       }
     }
   </data_table.Table>
+}
+
+fn columns_for(is_draft: Bool) -> List<data_table.Column> {
+  [
+    data_table.column("name", "Quota"),
+    data_table.column("group", "Who counts"),
+    data_table.column(
+      "fill",
+      "Places",
+      sortable: false,
+      hidden: is_draft,
+      width: 220,
+      has_data: false,
+    ),
+    data_table.column("completed", "Completed", hidden: is_draft, numeric: true),
+    data_table.column("held", "Held", hidden: is_draft, numeric: true),
+    data_table.column("open", "Open", hidden: is_draft, numeric: true),
+    data_table.column("cap", "Cap", numeric: true),
+    data_table.actions_column("Actions", width: if is_draft { 96 } else { 56 }),
+  ]
+}
+
+view QuotaName(row: QuotaRow) {
+  <strong>{row.name}</strong>
+  if row.cap > 0 and row.open == 0 {
+    " "
+    if row.held > 0 {
+      <span class="badge warning">"Full for now"</span>
+    } else {
+      <span class="badge success">"Full"</span>
+    }
+  }
 }
 
 view QuotaButtons(survey: Design, quota: Quota) {

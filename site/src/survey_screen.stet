@@ -1,5 +1,6 @@
 // One survey, as its researcher sees it.
 import widgets/tabs
+import ../../src/fieldwork
 import ../../src/surveys
 import ./layout { Shell }
 import ./questions_panel { QuestionsPanel }
@@ -13,6 +14,7 @@ table Panel | label: Str {
 
 view SurveyScreen(id: Text, edit show: Panel? = none) at "/surveys/{id}" in Shell {
   live survey = await Server.surveys.design(id)
+  live progress = await Server.fieldwork.progress(id)
   live shown = @show else if @survey.status is :draft { Panel.questions } else { Panel.quotas }
 
   <title>{@survey.details.title}</title>
@@ -29,7 +31,7 @@ view SurveyScreen(id: Text, edit show: Panel? = none) at "/surveys/{id}" in Shel
   <tabs.Panel id="panels" class="stack panel">
     match @shown {
       :questions => <QuestionsPanel survey={@survey}/>
-      :quotas => <QuotasPanel survey={@survey}/>
+      :quotas => <QuotasPanel survey={@survey} progress={@progress}/>
     }
   </tabs.Panel>
 }

@@ -34,6 +34,7 @@ view SurveyTable(listed: List<ListedSurvey>) {
     data_table.column("title", "Survey"),
     data_table.column("status", "Status", filter: true),
     data_table.column("author", "Author"),
+    data_table.column("finished", "Finished", numeric: true),
   ]
   live table = data_table.table(listed, survey => survey.id, @columns)
 

@@ -1,0 +1,67 @@
+import test_tabs { css }
+import server/scenarios { becomes_true, wait }
+import ./account { joined }
+import ./fixtures { capped, elderly, green, milk, north, south, table_rows, tea_study, young }
+import ./main { play }
+
+with scenarios, test_tabs
+
+test "the researcher's screen follows places as they're held, completed and released" {
+  play(() => {
+    study = tea_study([
+      capped("Total", 10, []),
+      capped("Youth", 4, [young]),
+      capped("Up north", 1, [north]),
+    ])
+    tab = study.open_panel("quotas")
+    study.complete(joined("ann"), [young, south, green, milk])
+    expect study.screen(joined("bo"), [young, north]) and study.screen(joined("cy"), [young, south])
+    wait(6m)
+    expect study.screen(joined("di"), [elderly, south])
+    for name in ["ed", "flo", "gus", "hal"] {
+      expect not study.screen(joined(name), [young, north])
+    }
+
+    wait(5s)
+    expect tab.texts(css(".stats dt"))
+      == ["Finished", "Answering now", "Ran out of time", "Turned away"]
+    expect tab.texts(css(".stats dd")) == ["1", "3", "0", "4"]
+    expect tab.texts(css("thead th"))[3..7] == ["Completed", "Held", "Open", "Cap"]
+    expect table_rows(tab) == [
+      "Total | Everyone | 1 | 3 | 6 | 10",
+      "Youth | Young | 1 | 2 | 1 | 4",
+      "Up north Full for now | North | 0 | 1 | 0 | 1",
+    ]
+    expect tab.attribute(css(".fill[aria-label$='of 4'] .completed"), "style") == "width: 25%;"
+    expect tab.attribute(css(".fill[aria-label$='of 4'] .held"), "style") == "width: 50%;"
+
+    // Bo's and Cy's holds end without anyone saving anything.
+    wait(4m)
+    expect tab.texts(css(".stats dd")) == ["1", "1", "2", "4"]
+    expect table_rows(tab) == [
+      "Total | Everyone | 1 | 1 | 8 | 10",
+      "Youth | Young | 1 | 0 | 3 | 4",
+      "Up north | North | 0 | 0 | 1 | 1",
+    ]
+
+    study.complete(joined("ivy"), [elderly, north, green, milk])
+    expect becomes_true(5s, () => table_rows(tab)[2] == "Up north Full | North | 1 | 0 | 0 | 1")
+    expect tab.texts(css(".stats dd")) == ["2", "1", "2", "4"]
+    tab.visit("/surveys")
+    expect table_rows(tab) == ["Tea | Open | rae | 2"]
+  })
+}
+
+test "raising a cap opens a place for someone who was turned away" {
+  play(() => {
+    (study, ann) = (tea_study([capped("Youth", 0, [young])]), joined("ann"))
+    expect not study.screen(ann, [young, north])
+    tab = study.open_panel("quotas")
+    expect table_rows(tab) == ["Youth | Young | Kept out | 0 | 0 | 0 | 0"]
+    tab.click("Edit Youth")
+    tab.type("Cap", "3")
+    tab.click("Save")
+    expect table_rows(tab) == ["Youth | Young | 0 | 0 | 3 | 3"]
+    expect study.screen(ann, [young, north])
+  })
+}
