@@ -45,6 +45,29 @@ pub fn draft_to_edit(db: State, user: User, id: Str) -> Survey {
   survey
 }
 
+// Returns the picks in each finished survey, with nothing that says whose they are. They're in the
+// order of finishing, since the table's own order is that of the respondents' accounts.
+pub fn finished_picks(db: State, user: User, survey_id: Str) -> List<List<Int>> {
+  claim if succeeds {
+    db.surveys.row(survey_id) is some(survey) and may_run(user, survey)
+  }
+
+  _ = survey_to_run(db, user, survey_id)
+  var finished = List<(Moment, List<Int>)>()
+  for row in db.responses.all_with_key(it => it.finished, survey_id) {
+    response = row.value()
+    if response.stage is :finished(at) {
+      finished.push((at, opened(response.screening) + opened(response.answers)))
+    }
+  }
+
+  finished.sorted().map(((_, picks)) => copy picks)
+}
+
+fn opened(stored: Private<List<Int>>) -> List<Int> {
+  stored.read(private_rows.read_as(stored.owner)) else panic("a row's owner can read it")
+}
+
 // ## Respondents
 
 fn may_take(user: User, survey: Survey) -> Bool {

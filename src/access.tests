@@ -52,8 +52,7 @@ fn set_up_users(name: Str) -> Customer {
   }
 }
 
-const only_for_researchers =
-  "/_calls/surveys/* /_calls/questions/* /_calls/quotas/* /_calls/fieldwork/*"
+const only_for_researchers = "/_calls/surveys/* /_calls/questions/* /_calls/quotas/* /_calls/fieldwork/* /_calls/results/* /surveys/*"
 
 // The test can't make up these calls, so it learns them from here.
 fn publish_survey(author: TestClient) {

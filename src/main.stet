@@ -20,6 +20,7 @@ import ./state { database }
 // Only these can look at anyone's answers.
 claim never uses private_rows.read_as except [
   access.own_picks,
+  access.finished_picks,
   state.State.rules,
   state.State.invariants,
 ]

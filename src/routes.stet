@@ -1,6 +1,9 @@
 // The server's routes.
+import calls
+import error
 import server/backend
 import server/http
+import server/verbs { Verbs }
 import ./account
 import ./account_mail
 import ./fieldwork
@@ -8,6 +11,7 @@ import ./people
 import ./questions
 import ./quotas
 import ./reset
+import ./results
 import ./state { database }
 import ./surveys
 import ./taking
@@ -27,11 +31,20 @@ pub fn add(edit router: backend.Router) {
   questions.add_routes(edit router)
   quotas.add_routes(edit router)
   reset.add_routes(edit router)
+  results.add_routes(edit router)
   surveys.add_routes(edit router)
   taking.add_routes(edit router)
+  router.read("GET /surveys/:id/results.csv", download_results)
   backend.add_sign_out(edit router, database)
   router.background(() => account_mail.send_codes(database))
   router.background(() => account_mail.send_links(database))
+}
+
+// A link leads here, so it isn't one of the page's calls. Anyone who is refused gets a plain 404.
+fn download_results(user: backend.User, request: http.Request, id: Str) -> http.Response {
+  database.read(request, db => {
+    results.spreadsheet(db, user, id) catch calls.CallError(_) { fail error.not_found() }
+  })
 }
 
 // Says who sent each request.

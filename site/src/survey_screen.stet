@@ -5,11 +5,13 @@ import ../../src/surveys
 import ./layout { Shell }
 import ./questions_panel { QuestionsPanel }
 import ./quotas_panel { QuotasPanel }
+import ./results_panel { ResultsPanel }
 import ./survey_header { SurveyHeader }
 
 table Panel | label: Str {
   questions | "Questions"
   quotas    | "Quotas"
+  results   | "Results"
 }
 
 view SurveyScreen(id: Text, edit show: Panel? = none) at "/surveys/{id}" in Shell {
@@ -32,6 +34,7 @@ view SurveyScreen(id: Text, edit show: Panel? = none) at "/surveys/{id}" in Shel
     match @shown {
       :questions => <QuestionsPanel survey={@survey}/>
       :quotas => <QuotasPanel survey={@survey} progress={@progress}/>
+      :results => <ResultsPanel survey={@survey}/>
     }
   </tabs.Panel>
 }

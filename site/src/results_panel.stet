@@ -1,0 +1,66 @@
+// Tallies from the finished surveys.
+import calls
+import icons { Icon }
+import ../../share/questionnaire { Question, main_questions, screening_questions }
+import ../../src/results { Tally }
+import ../../src/surveys { Design }
+
+pub view ResultsPanel(survey: Design) {
+  var quota_id: Text? = none
+  live latest = Server.results.tally(survey.id, @quota_id)
+
+  <section class="stack">
+    <header class="row">
+      <hgroup>
+        <h2>"Results"</h2>
+        <p role="status">
+          if @latest is some(tally) {
+            "From {tally.base.with_noun("finished survey", "finished surveys")}."
+          } else {
+            "Counting…"
+          }
+        </p>
+      </hgroup>
+      <select class="end group" aria-label="Whose answers" value={edit @quota_id}>
+        <option value="">"Everyone who finished"</option>
+        for quota in survey.quotas { <option value={quota.id}>{quota.name}</option> }
+      </select>
+      <a class="button" href="/surveys/{survey.id}/results.csv" download="">
+        <Icon name={icons.download}/>
+        "Download all"
+      </a>
+    </header>
+    if @latest is some(tally) {
+      if tally.base == 0 {
+        <p class="empty">"Tallies will appear here as people finish."</p>
+      } else {
+        <div class="tallies">
+          for question in main_questions(survey.questions) + screening_questions(survey.questions) {
+            <QuestionTally question={question} tally={tally}/>
+          }
+        </div>
+      }
+    }
+  </section>
+}
+
+view QuestionTally(question: Question, tally: Tally) {
+  <article class="card tally">
+    <h3>{question.prompt}</h3>
+    <small class="muted">{question.kind.label}</small>
+    <ul>
+      for choice in question.choices {
+        count = tally.counts.get(choice.id) else 0
+        percent = rounded_percent(count, tally.base)
+        <li>
+          <span>"{choice.label} "</span>
+          <span class="muted number">"{count.with_commas()} "</span>
+          <strong class="number">"{percent}%"</strong>
+          <div class="track"><div class="bar" style.width="{percent}%"></div></div>
+        </li>
+      }
+    </ul>
+  </article>
+}
+
+fn rounded_percent(count: Int, base: Int) -> Int { (count * 200 + base) / (base * 2) }

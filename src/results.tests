@@ -1,0 +1,65 @@
+import test_tabs { css }
+import server/scenarios { anonymous, wait }
+import ./account { joined }
+import ./fixtures {
+  Study, black, capped, elderly, green, lemon, milk, north, south, sugar, tea_study, young,
+}
+import ./main { play }
+import ./surveys { researcher }
+
+with scenarios
+
+// Three people finish, in another order than they joined. Di answers everything but doesn't finish.
+fn answered_study() -> Study {
+  study = tea_study([capped("Youth", 9, [young])])
+  (ann, bo, cy, di) = (joined("ann"), joined("bo"), joined("cy"), joined("di"))
+  study.complete(cy, [young, north, green, milk, sugar])
+  wait(1s)
+  study.complete(ann, [young, south, black, milk])
+  wait(1s)
+  study.complete(bo, [elderly, south, black, milk])
+  expect study.screen(di, [young, north])
+  study.answer(di, [green, lemon])
+  study
+}
+
+test "the tallies count only finished surveys, from everyone or from one quota" with test_tabs {
+  play(() => {
+    tab = answered_study().open_panel("results")
+    expect tab.is_visible("From 3 finished surveys.")
+    expect tab.texts(css(".tally li")) == [
+      "Green 1 33%", "Black 2 67%", "Milk 3 100%", "Sugar 1 33%", "Lemon 0 0%",
+      "Young 2 67%", "Elderly 1 33%", "North 1 33%", "South 2 67%",
+    ]
+    expect tab.attribute(css(".tally:first-child li:last-child .bar"), "style") == "width: 67%;"
+
+    tab.type("Whose answers", "Youth")
+    expect tab.is_visible("From 2 finished surveys.")
+    expect tab.texts(css(".tally li"))[..5]
+      == ["Green 1 50%", "Black 1 50%", "Milk 2 100%", "Sugar 1 50%", "Lemon 0 0%"]
+  })
+}
+
+test "there are no tallies until someone finishes" with test_tabs {
+  play(() => {
+    expect tea_study([])
+      .open_panel("results")
+      .is_visible("Tallies will appear here as people finish.")
+  })
+}
+
+test "only its researcher downloads the spreadsheet, whose rows are in the order of finishing" {
+  play(() => {
+    study = answered_study()
+    path = "/surveys/{study.id}/results.csv"
+    expect study.rae.get(path).body.lines() == [
+      "Age?,Region?,Which tea?,With what?",
+      `"Young","North","Green","Milk; Sugar"`,
+      "Young,South,Black,Milk",
+      "Elderly,South,Black,Milk",
+    ]
+    expect researcher("sam").get(path).status() == 404
+    expect joined("ed").get(path).status() == 404
+    expect anonymous().get(path).status() == 401
+  })
+}
