@@ -1,7 +1,7 @@
 // Setting a survey's quotas.
 import calls { Edit, Seen }
 import server/backend { Now, Tx, User }
-import ../share/quota_terms { Quota, Terms }
+import ../share/quota_terms { Cap, Quota, Terms }
 import ./access
 import ./places
 import ./state { State }
@@ -19,6 +19,26 @@ export mutation add(
 ) {
   var survey = access.draft_to_edit(db, user, survey_id)
   survey.quotas.push(Quota(tx.new_id(), terms))
+  save(edit db, survey_id, survey, now)
+}
+
+// Adds a quota for each choice in a screening question.
+export mutation split(
+  user: User,
+  edit db: State,
+  now: Now,
+  edit tx: Tx,
+  survey_id: Text,
+  question_id: Text,
+  cap: Cap,
+) {
+  var survey = access.draft_to_edit(db, user, survey_id)
+  question = survey.questions.first_where(it => it.id == question_id)
+    else fail calls.not_found("That question has been deleted.")
+  for choice in question.choices {
+    survey.quotas.push(Quota { id: tx.new_id(), name: choice.label, cap, choice_ids: [choice.id] })
+  }
+
   save(edit db, survey_id, survey, now)
 }
 
@@ -54,7 +74,7 @@ fn position_of(survey: Survey, quota_id: Str) -> Size {
     else fail calls.not_found("That quota has been deleted.")
 }
 
-fn save(edit db: State, survey_id: Str, survey: Survey, now: Moment) {
+pub fn save(edit db: State, survey_id: Str, survey: Survey, now: Moment) {
   if survey.quotas.size > max_quotas {
     fail calls.invalid("A survey can have up to {max_quotas} quotas.")
   }

@@ -52,3 +52,14 @@ test "a question that a quota depends on stays a screening question" with test_t
     expect tab.is_visible("The quota “Youth” depends on that. Change or delete the quota first.")
   })
 }
+
+test "splitting by a question adds a quota for each of its answers" with test_tabs {
+  play(() => {
+    tab = tea_draft([]).open_panel("quotas")
+    tab.click("Split by a question")
+    tab.type("Screening question", "Region?")
+    tab.type("Cap for each answer", "25")
+    tab.click("Add quotas")
+    expect table_rows(tab) == ["North | North | 25", "South | South | 25"]
+  })
+}

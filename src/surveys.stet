@@ -4,9 +4,11 @@ import fields
 import server/backend { Tx, User }
 import ../share/questionnaire { Question, main_questions, screening_questions }
 import ../share/quota_terms { Quota }
-import ../share/survey_details { Details, Status }
+import ../share/survey_details { Details, Status, Title }
 import ./access
 import ./account
+import ./example
+import ./quotas
 import ./state { State }
 import ./survey { Survey }
 
@@ -51,6 +53,23 @@ export mutation create(user: User, edit db: State, edit tx: Tx, details: Details
   access.check_researcher(user)
   id = tx.new_id()
   db.surveys.insert(id, Survey { author_id: user.id, details })
+  id
+}
+
+export mutation create_example(user: User, edit db: State, edit tx: Tx) -> Text {
+  access.check_researcher(user)
+  add_copy(user, edit db, edit tx, example.coffee_survey)
+}
+
+export mutation duplicate(user: User, edit db: State, edit tx: Tx, id: Text) -> Text {
+  var survey = access.survey_to_run(db, user, id)
+  survey.details.title = Title.of("{survey.details.title} (copy)") else survey.details.title
+  add_copy(user, edit db, edit tx, survey)
+}
+
+fn add_copy(user: User, edit db: State, edit tx: Tx, original: Survey) -> Text {
+  id = tx.new_id()
+  quotas.save(edit db, id, Survey { ..original, author_id: user.id, status: :draft }, tx.now)
   id
 }
 

@@ -1,7 +1,7 @@
 import test_tabs
 import server/scenarios { TestClient, anonymous }
 import ./account { joined, signed_in }
-import ./fixtures { capped, elderly, tea_draft, young }
+import ./fixtures { capped, elderly, north, table_rows, tea_draft, tea_study, young }
 import ./main { play }
 import ./people { invited }
 import ./questions { yes_or_no }
@@ -111,5 +111,31 @@ test "the server refuses each change that the page stops offering once a survey 
     }
 
     expect study.design() == published
+  })
+}
+
+test "a copy is a draft with the same quotas, and none of their places taken" with test_tabs {
+  play(() => {
+    study = tea_study([capped("Youth", 1, [young])])
+    expect study.screen(joined("ann"), [young, north])
+    tab = study.open_panel("quotas")
+    for label in ["More", "Copy to a new draft", "Publish", "Publish it"] { tab.click(label) }
+    expect tab.is_visible("Tea (copy)") and table_rows(tab) == ["Youth | Young | 0 | 0 | 1 | 1"]
+  })
+}
+
+test "the example's quotas count whom their names say" with test_tabs {
+  play(() => {
+    tab = researcher("rae").open_tab("/surveys")
+    tab.click("Start from an example")
+    tab.click("Quotas")
+    expect table_rows(tab) == [
+      "Whole sample | Everyone | 40",
+      "Minors | Under 18 | 0",
+      "Younger adults | 18–34 | 20",
+      "Older adults | 35–54 or 55+ | 20",
+      "Southerners | South | 12",
+      "Young southerners | 18–34 and South | 5",
+    ]
   })
 }

@@ -26,6 +26,29 @@ pub view NewQuotaDialog(survey: Design, on.close) {
   </dialog.Dialog>
 }
 
+pub view SplitDialog(survey: Design, on.close) {
+  <dialog.Dialog aria-label="A quota for each answer" on.close={on.close()}>
+    <h2>"A quota for each answer"</h2>
+    <form
+      on.submit={
+        await Server.quotas.split(survey.id, form)
+        on.close()
+      }
+    >
+      <label>
+        "Screening question"
+        <select name="question_id">
+          for question in screening_questions(survey.questions) {
+            <option value={question.id}>{question.prompt}</option>
+          }
+        </select>
+      </label>
+      <Field label="Cap for each answer" name="cap" inputmode="numeric" required/>
+      <DialogButtons accept="Add quotas" on.cancel={on.close()}/>
+    </form>
+  </dialog.Dialog>
+}
+
 pub view EditQuotaDialog(survey: Design, quota: Quota, on.close) {
   var draft = Draft.of(quota.terms())
 

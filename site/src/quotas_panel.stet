@@ -9,7 +9,7 @@ import ../../src/quotas
 import ../../src/surveys { Design }
 import ./fill_bar { FillBar, FillLegend }
 import ./layout { RowButtons }
-import ./quota_dialogs { EditQuotaDialog, NewQuotaDialog }
+import ./quota_dialogs { EditQuotaDialog, NewQuotaDialog, SplitDialog }
 
 data QuotaRow { id: Text, name: Text, group: Text, completed: Int, held: Int, open: Int, cap: Int }
 
@@ -17,6 +17,7 @@ QuotaRow is fields.Fields
 
 pub view QuotasPanel(survey: Design, progress: Progress) {
   var is_adding = false
+  var is_splitting = false
 
   if survey.status is not :draft { <Totals progress={progress}/> }
   <section class="stack">
@@ -26,7 +27,12 @@ pub view QuotasPanel(survey: Design, progress: Progress) {
         <p>"A respondent needs a place in every quota that they match. Quotas may overlap."</p>
       </hgroup>
       if survey.status is :draft {
-        <button class="end" on.click={@is_adding = true}>"Add a quota"</button>
+        <div class="row end">
+          if survey.questions.any(question => question.kind is :screening) {
+            <button class="ghost" on.click={@is_splitting = true}>"Split by a question"</button>
+          }
+          <button on.click={@is_adding = true}>"Add a quota"</button>
+        </div>
       }
     </header>
     if survey.quotas.is_empty() {
@@ -36,6 +42,9 @@ pub view QuotasPanel(survey: Design, progress: Progress) {
       if survey.status is not :draft { <FillLegend/> }
     }
   </section>
+  if @is_splitting {
+    <SplitDialog survey={survey} on.close={@is_splitting = false}/>
+  }
   if @is_adding {
     <NewQuotaDialog survey={survey} on.close={@is_adding = false}/>
   }

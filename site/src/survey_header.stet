@@ -59,6 +59,13 @@ view SurveyMenu(survey: Design) {
   live decision = calls.deciding_on(survey)
   var is_editing = false
 
+  action duplicate() {
+    skip if running
+
+    id = await Server.surveys.duplicate(survey.id)
+    router.push("/surveys/{id}")
+  }
+
   action delete() {
     skip if running
 
@@ -71,6 +78,7 @@ view SurveyMenu(survey: Design) {
   <menus.Menu class="icon" aria-label="More">
     view label() { <Icon name={icons.ellipsis}/> }
     <menus.MenuItem on.click={@is_editing = true}>"Edit details"</menus.MenuItem>
+    <menus.MenuItem on.click={duplicate()}>"Copy to a new draft"</menus.MenuItem>
     if survey.status is :draft {
       <menus.MenuItem on.click={delete()}>"Delete draft"</menus.MenuItem>
     }

@@ -1,5 +1,6 @@
 // The surveys that a researcher runs.
 import icons { Icon }
+import router
 import extra/data_table
 import ../../src/surveys { ListedSurvey }
 import ./details_dialogs { NewSurveyDialog }
@@ -16,6 +17,15 @@ view SurveysScreen() at "/surveys" in Shell {
       <h1>"Research"</h1>
       <p>"The surveys that you run."</p>
     </hgroup>
+    <button
+      class="ghost"
+      on.click={
+        id = await Server.surveys.create_example()
+        router.push("/surveys/{id}")
+      }
+    >
+      "Start from an example"
+    </button>
     <button class="primary" on.click={@is_adding = true}>
       <Icon name={icons.plus}/>
       "New survey"
