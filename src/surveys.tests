@@ -139,3 +139,30 @@ test "the example's quotas count whom their names say" with test_tabs {
     ]
   })
 }
+
+test "the preview says which quotas some answers would count in" with test_tabs {
+  play(() => {
+    tab = tea_draft([
+      capped("Youth", 5, [young]),
+      capped("Up north", 5, [north]),
+      capped("Retired north", 0, [elderly, north]),
+    ]).open_panel("preview")
+    tab.click("Young")
+    expect tab.is_visible("Answer the screening questions to see which quotas they match.")
+    tab.click("North")
+    expect tab.is_visible("These answers need a place in “Youth” and “Up north”.")
+    tab.click("Elderly")
+    expect tab.is_visible("These answers are kept out by “Retired north”.")
+    tab.click("South")
+    expect tab.is_visible("These answers match no quota, so there's always room.")
+  })
+}
+
+test "an open survey's link can be copied" with test_tabs {
+  play(() => {
+    study = tea_study([])
+    tab = study.open_panel("quotas")
+    tab.click("Copy link")
+    expect tab.copied() is some(link) and link.ends_with("/take/{study.id}")
+  })
+}

@@ -1,7 +1,7 @@
 // The two steps of taking a survey.
 import ../../src/taking { Sitting }
 import ./hold_timer { HoldTimer }
-import ./question_field { QuestionField }
+import ./question_field { QuestionField, QuestionFields }
 
 pub view ScreeningForm(sitting: Sitting, on.close) {
   var picks = sitting.picks
@@ -19,13 +19,7 @@ pub view ScreeningForm(sitting: Sitting, on.close) {
         "First, a little about you. If there's room, we'll hold your place for {sitting.details.hold_minutes.with_noun("minute", "minutes")} while you answer the rest."
       }
     </p>
-    for question in sitting.screening_questions {
-      <QuestionField
-        question={question}
-        picks={@picks}
-        on.answer={@picks = question.with_answer(@picks, value)}
-      />
-    }
+    <QuestionFields questions={sitting.screening_questions} picks={edit @picks}/>
     <footer>
       if sitting.stage is not none {
         <button type="button" on.click={on.close()}>"Cancel"</button>

@@ -1,5 +1,11 @@
-// One question, as a respondent answers it.
+// Questions, as a respondent answers them.
 import ../../share/questionnaire { Question }
+
+pub view QuestionFields(questions: [Question], edit picks: List<Int>) {
+  for question in questions {
+    <QuestionField question={question} picks={@picks} on.answer={@picks = question.with_answer(@picks, value)}/>
+  }
+}
 
 // `on.answer` is given all that's then chosen in this question.
 pub view QuestionField(question: Question, picks: [Int], on.answer: List<Int>) {

@@ -1,9 +1,11 @@
 // A survey's title and status, and the buttons that act on all of it.
+import browser
 import calls
 import icons { Icon }
 import router
 import widgets/dialog
 import widgets/menus
+import widgets/toasts
 import ../../share/survey_details { Status }
 import ../../src/surveys { Design }
 import ./details_dialogs { EditDetailsDialog }
@@ -23,6 +25,7 @@ pub view SurveyHeader(survey: Design) {
         " Places are held for {survey.details.hold_minutes.with_noun("minute", "minutes")}."
       </p>
     </hgroup>
+    if survey.status is :open { <CopyLinkButton id={survey.id}/> }
     match survey.status {
       :draft => <PublishButton survey={survey}/>
       :open => <button on.click={await Server.surveys.set_open(survey.id, false)}>
@@ -32,6 +35,22 @@ pub view SurveyHeader(survey: Design) {
     }
     <SurveyMenu survey={survey}/>
   </header>
+}
+
+view CopyLinkButton(id: Text) {
+  <button
+    on.click={
+      link = "{window.location.origin}/take/{id}"
+      if await Clipboard.write(link) {
+        toasts.show("The link for respondents has been copied.", kind: :success)
+      } else {
+        toasts.show("Send respondents to {link}", duration: 0s)
+      }
+    }
+  >
+    <Icon name={icons.link}/>
+    "Copy link"
+  </button>
 }
 
 const publishing_warning = "Anyone who is signed in will be able to take it. You can still change its caps, but not its questions or who counts in each quota."

@@ -3,6 +3,7 @@ import widgets/tabs
 import ../../src/fieldwork
 import ../../src/surveys
 import ./layout { Shell }
+import ./preview_panel { PreviewPanel }
 import ./questions_panel { QuestionsPanel }
 import ./quotas_panel { QuotasPanel }
 import ./results_panel { ResultsPanel }
@@ -11,6 +12,7 @@ import ./survey_header { SurveyHeader }
 table Panel | label: Str {
   questions | "Questions"
   quotas    | "Quotas"
+  preview | "Preview"
   results   | "Results"
 }
 
@@ -34,6 +36,7 @@ view SurveyScreen(id: Text, edit show: Panel? = none) at "/surveys/{id}" in Shel
     match @shown {
       :questions => <QuestionsPanel survey={@survey}/>
       :quotas => <QuotasPanel survey={@survey} progress={@progress}/>
+      :preview => <PreviewPanel survey={@survey}/>
       :results => <ResultsPanel survey={@survey}/>
     }
   </tabs.Panel>
