@@ -37,6 +37,10 @@ pub fn Question.offers(self, choice_id: Int) -> Bool {
   @choices.any(choice => choice.id == choice_id)
 }
 
+pub fn Question.has_label(self, label: Str) -> Bool {
+  @choices.any(choice => choice.label == label)
+}
+
 // Returns those of its choices whose ids are listed.
 pub fn Question.chosen(self, ids: [Int]) -> List<Choice> {
   @choices.filter(choice => ids.has(choice.id))

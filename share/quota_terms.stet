@@ -1,5 +1,5 @@
 // Quotas, and who counts in each.
-import ./questionnaire { Question }
+import ./questionnaire { Question, screening_questions }
 
 // This has room for any choice's label.
 pub type QuotaName = Text
@@ -29,12 +29,22 @@ pub fn Quota.matches(self, questions: [Question], picks: [Int]) -> Bool {
 
 // Says who counts, as in "18–34 and (North or South)".
 pub fn describe_group(questions: [Question], choice_ids: [Int]) -> Text {
-  conditions = questions.map(it => it.chosen(choice_ids)).filter(it => not it.is_empty())
-  if conditions.is_empty() { return "Everyone" }
+  screening = screening_questions(questions)
+  deciding = screening.filter(question => not question.chosen(choice_ids).is_empty())
+  if deciding.is_empty() { return "Everyone" }
 
-  parts = conditions.map(choices => {
-    either = choices.map(choice => Text(choice.label)).join(" or ")
-    if choices.size > 1 and conditions.size > 1 { "({either})" } else { either }
+  parts = deciding.map(question => {
+    labels = question.chosen(choice_ids).map(choice => Text(choice.label))
+
+    // An answer such as "Yes" says nothing without its question, if another question has it too.
+    is_ambiguous = labels.any(label => screening.count(it => it.has_label(label)) > 1)
+    either = if is_ambiguous {
+      "{question.prompt} {labels.join(" or ")}"
+    } else {
+      labels.join(" or ")
+    }
+
+    if deciding.size > 1 and (labels.size > 1 or is_ambiguous) { "({either})" } else { either }
   })
 
   parts.join(" and ")

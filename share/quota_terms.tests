@@ -28,3 +28,12 @@ test "a group is described in the order of the questions" {
   expect describe_group(age_and_region(), [4, 3]) == "North or South"
   expect describe_group(age_and_region(), [4, 2, 3]) == "Old and (North or South)"
 }
+
+test "an answer that two questions share is described with its question" {
+  questions = [
+    Question { ..question(1, ["Yes", "No"]), prompt: "Car?" },
+    Question { ..question(3, ["Yes", "No"]), prompt: "Dog?" },
+  ]
+  expect describe_group(questions, [3]) == "Dog? Yes"
+  expect describe_group(questions, [1, 4]) == "(Car? Yes) and (Dog? No)"
+}

@@ -3,7 +3,13 @@
 /* The build works out the page's colors from this one. `stet doc PAGE-PARTS.look` has the other settings, and the classes. */
 @palette { color: #4f46c8 }
 
+/* Signing in */
+.lobby { max-width: 28rem; padding-block-start: 10vh }
+.lobby > hgroup { text-align: center }
+.wordmark { display: flex; align-items: center; justify-content: center; gap: .5rem; color: var(--primary-text); font-size: 2rem; font-weight: 700 }
+.wordmark svg { width: 1em; height: 1em }
 .sign-in { width: 100%; max-width: 24rem; margin-inline: auto }
+.sign-in button { width: 100% }
 .signed-out { visibility: hidden }
 .sign-in-again { width: 26rem; border: 0; background: none; box-shadow: none }
 .sign-in-again[open] { display: grid; gap: 1rem }
@@ -11,14 +17,21 @@
 .sign-in-again::backdrop { background: var(--background) }
 fieldset[name=code] { display: contents }
 
+/* The frame */
+.account { margin-inline-start: auto }
 .account-link { display: flex; align-items: center; gap: .5rem; color: inherit; text-decoration: none }
-.lobby { max-width: 28rem; padding-block-start: 10vh }
-.lobby > hgroup { text-align: center }
-.wordmark { display: flex; align-items: center; justify-content: center; gap: .5rem; color: var(--primary-text); font-size: 2rem; font-weight: 700 }
-.wordmark svg { width: 1em; height: 1em }
+.refusal { padding: 15vh 1rem; text-align: center }
 .compact { max-width: 30rem }
+.reading-column { gap: 1.25rem; width: 100%; max-width: 40rem; margin-inline: auto }
+.reading-column .alert { max-width: none }
+.panel { gap: 2rem }
+.panel > section { gap: .75rem; padding: 0; border: 0 }
+.panel > section > header { margin: 0 }
+.panel .stats { gap: 1rem }
+.panel .stats > div { padding: .875rem 1rem; border: 0; border-radius: var(--radius); background: color-mix(in oklab, var(--primary) 7%, var(--card)) }
 .row-buttons { display: flex; gap: .125rem; margin-inline-start: auto }
-.panel { --gap: 2rem }
-.panel > * { --gap: 1rem }
-.reading-column { --gap: 1.25rem; width: 100%; max-width: 40rem; margin-inline: auto }
+
+/* What researchers write can be long. */
 .introduction { white-space: pre-line }
+.badge, td.wraps { height: auto; white-space: normal }
+h1, legend, .badge, .wraps, .introduction { overflow-wrap: anywhere }

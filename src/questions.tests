@@ -6,7 +6,7 @@ import ./surveys { new_draft, researcher }
 
 with scenarios
 
-pub fn write_question(tab: BrowserTab, section: Str, prompt: Str, labels: [Str]) {
+fn write_question(tab: BrowserTab, section: Str, prompt: Str, labels: [Str]) {
   tab.click("Add a {section} question")
   tab.type("Question", prompt)
   for i, label in labels {
@@ -15,6 +15,12 @@ pub fn write_question(tab: BrowserTab, section: Str, prompt: Str, labels: [Str])
   }
 
   tab.click("Add question")
+}
+
+fn move_up(tab: BrowserTab, name: Str) {
+  tab.click("Move {name}")
+  tab.press("up")
+  tab.press("enter")
 }
 
 pub fn yes_or_no(prompt: Prompt, kind: Kind, yes_id: Int, no_id: Int) -> Wording {
@@ -42,12 +48,11 @@ test "a researcher writes, corrects, reorders and deletes questions" with test_t
     tab.click("Edit Age?")
     tab.click("Remove choice 2")
     tab.type("Choice 2", "Older")
+    move_up(tab, "choice 2")
     tab.click("Save")
-    expect tab.texts(css(".screening-questions .badge")) == ["Young", "Older"]
+    expect tab.texts(css(".screening-questions .badge")) == ["Older", "Young"]
 
-    tab.click("Move Sugar?")
-    tab.press("up")
-    tab.press("enter")
+    move_up(tab, "Sugar?")
     tab.reload()
     expect tab.texts(css(".main-questions strong")) == ["Sugar?", "Milk?"]
 

@@ -9,7 +9,7 @@ pub view ScreeningForm(sitting: Sitting, on.close) {
   <form
     on.submit={
       _ = await Server.taking.screen(sitting.id, @picks)
-      on.close()
+      await on.close()
     }
   >
     <p class="alert" class.warning={sitting.stage is some(:holding(_))}>

@@ -4,3 +4,4 @@
 .held { background: repeating-linear-gradient(135deg, #f5b23d 0 4px, #d98c0b 4px 7px) }
 .legend small { display: flex; align-items: center; gap: .375rem; color: var(--muted-foreground) }
 .legend i { width: .875rem; height: .875rem; border-radius: .25rem }
+.legend { gap: 1rem }

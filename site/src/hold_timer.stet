@@ -17,12 +17,12 @@ pub view HoldTimer(until: Moment, answered: Int, total: Int) {
 
   <div class="hold" class.ending={@left is some(time) and time <= 1m}>
     <Icon name={icons.timer}/>
-    <p role="timer">
+    <span role="timer">
       "Your place is held"
       if @left is some(time) {
         " for " <strong class="number">{countdown_text(time)}</strong>
       }
-    </p>
+    </span>
     <small>"{answered} of {total} answered"</small>
   </div>
 }

@@ -7,7 +7,7 @@ view HomeScreen() at "/" in Shell {
 
   <hgroup>
     <h1>"Take a survey"</h1>
-    <p>"Researchers see your answers once you've finished, without your name."</p>
+    <p>"Researchers see what you answer, but aren't shown your name."</p>
   </hgroup>
   if @invitations.is_empty() {
     <p class="empty">"There are no surveys for you to take right now."</p>
@@ -34,6 +34,7 @@ view InvitationCard(invitation: Invitation) {
       }
       <a
         class="button end"
+        class.primary={@next_step != "View"}
         href="/take/{invitation.id}"
         aria-label="{@next_step} {invitation.details.title}"
       >

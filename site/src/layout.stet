@@ -21,7 +21,9 @@ pub view Layout(children: view()) {
 }
 
 // Goes around the screens that a visitor can see.
-pub view Lobby(children: view()) in Layout {
+pub view Lobby(children: view()) in Layout { <LobbyFrame>children()</LobbyFrame> }
+
+pub view LobbyFrame(children: view()) {
   <main class="flow narrow lobby">
     <hgroup>
       <p class="wordmark"><Icon name={icons.chart_bar_stacked}/>"Quorum"</p>
@@ -34,32 +36,14 @@ pub view Lobby(children: view()) in Layout {
 // Goes around the screens that need an account.
 pub view Shell(children: view()) in Layout {
   live me = await Server.account.me()
-  live section = router.segments().first() else ""
 
   task live { await Server.follow_changes() }
 
   <div class="shell">
     <header>
       <a class="brand" href="/"><Icon name={icons.chart_bar_stacked}/>"Quorum"</a>
-      <nav>
-        <a href="/" aria-current={if @section is "" | "take" { "page" }}>
-          <Icon name={icons.list_checks}/>
-          "Take a survey"
-        </a>
-        if @me.is_researcher {
-          <a href="/surveys" aria-current={if @section == "surveys" { "page" }}>
-            <Icon name={icons.chart_column}/>
-            "Research"
-          </a>
-        }
-        if @me.is_admin {
-          <a href="/people" aria-current={if @section == "people" { "page" }}>
-            <Icon name={icons.users}/>
-            "People"
-          </a>
-        }
-      </nav>
-      <div class="row">
+      if @me.is_researcher { <Navigation is_admin={@me.is_admin}/> }
+      <div class="row account">
         <a class="account-link" href="/account" aria-label="Your account">
           <Avatar name={@me.name}/>
           <span class="wide-only">{@me.name}</span>
@@ -72,6 +56,28 @@ pub view Shell(children: view()) in Layout {
   <dialog.ConfirmDialog/>
   <toasts.ToastList/>
   <tooltips.Tooltips/>
+}
+
+// A respondent has only one place to go, so they get no links.
+view Navigation(is_admin: Bool) {
+  live section = router.segments().first() else ""
+
+  <nav>
+    <a href="/" aria-current={if @section is "" | "take" { "page" }}>
+      <Icon name={icons.list_checks}/>
+      "Take a survey"
+    </a>
+    <a href="/surveys" aria-current={if @section == "surveys" { "page" }}>
+      <Icon name={icons.chart_column}/>
+      "Research"
+    </a>
+    if is_admin {
+      <a href="/people" aria-current={if @section == "people" { "page" }}>
+        <Icon name={icons.users}/>
+        "People"
+      </a>
+    }
+  </nav>
 }
 
 // An input and its label. If what's typed is refused, Stet puts the reason after the label, inside

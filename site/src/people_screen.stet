@@ -1,10 +1,11 @@
 // The admins' list of accounts. For anyone else the query is refused, and they get the error page.
 import icons { Icon }
 import extra/data_table
+import widgets/dialog
 import widgets/menus
 import ../../src/people { Person }
 import ../../src/roles { Role }
-import ./layout { Field, Shell }
+import ./layout { DialogButtons, Field, Shell }
 
 view PeopleScreen() at "/people" in Shell {
   live everyone = await Server.people.list()
@@ -15,12 +16,16 @@ view PeopleScreen() at "/people" in Shell {
     data_table.actions_column("Actions"),
   ]
   live table = data_table.table(@everyone, person => person.id, @columns, default_sort: "name")
+  var is_inviting = false
 
   <title>"People"</title>
-  <hgroup>
-    <h1>"People"</h1>
-    <p>"Anyone can join as a respondent. Make someone a researcher to let them run surveys."</p>
-  </hgroup>
+  <header>
+    <hgroup>
+      <h1>"People"</h1>
+      <p>"Anyone can join as a respondent. Make someone a researcher to let them run surveys."</p>
+    </hgroup>
+    <button class="primary" on.click={@is_inviting = true}>"Invite someone"</button>
+  </header>
   <data_table.DataTable table={@table} label="Accounts">
     view cell(person, field) {
       match field {
@@ -31,7 +36,7 @@ view PeopleScreen() at "/people" in Shell {
       }
     }
   </data_table.DataTable>
-  <InviteForm/>
+  if @is_inviting { <InviteDialog on.close={@is_inviting = false}/> }
 }
 
 view PersonName(person: Person) {
@@ -61,24 +66,25 @@ view PersonMenu(person: Person) {
   </menus.Menu>
 }
 
-view InviteForm() {
-  <form
-    class="card compact"
-    on.submit={
-      await Server.people.invite(form)
-      form.reset()
-    }
-  >
-    <h2>"Invite someone"</h2>
-    <Field label="Their name" name="name" required autocomplete="off"/>
-    <Field label="Their email" name="email" type="email" required autocomplete="off"/>
-    <label>
-      "Their role"
-      <select name="role">
-        for role in Role.all key role { <option value={role}>{role.name}</option> }
-      </select>
-    </label>
-    <p class="muted">"An admin can demote or disable any other admin, including you."</p>
-    <footer><button class="primary">"Invite"</button></footer>
-  </form>
+view InviteDialog(on.close) {
+  <dialog.Dialog aria-label="Invitation" on.close={on.close()}>
+    <h2>"Invitation"</h2>
+    <form
+      on.submit={
+        await Server.people.invite(form)
+        on.close()
+      }
+    >
+      <Field label="Their name" name="name" required autocomplete="off"/>
+      <Field label="Their email" name="email" type="email" required autocomplete="off"/>
+      <label>
+        "Their role"
+        <select name="role">
+          for role in Role.all key role { <option value={role}>{role.name}</option> }
+        </select>
+      </label>
+      <p class="muted">"An admin can demote or disable any other admin, including you."</p>
+      <DialogButtons accept="Invite" on.cancel={on.close()}/>
+    </form>
+  </dialog.Dialog>
 }

@@ -21,7 +21,10 @@ fn screening_outcome(survey: Design, picks: [Int]) -> Text {
   }
 
   matching = survey.quotas.filter(quota => quota.matches(survey.questions, picks))
-  if matching.is_empty() { return "These answers match no quota, so there's always room." }
+  if matching.is_empty() {
+    return "These answers match no quota, so there's always room."
+  }
+
   if matching.first_where(quota => quota.cap == 0) is some(quota) {
     return "These answers are kept out by “{quota.name}”."
   }

@@ -1,12 +1,10 @@
 // The dialogs that add a question and edit one.
 import editing { Draft }
-import icons { Icon }
 import widgets/dialog
-import ../../share/questionnaire { Kind, Question, Wording, max_choices }
+import ../../share/questionnaire { Kind, Question, Wording }
 import ../../src/questions
+import ./choice_fields { ChoiceFields, new_choice_id }
 import ./layout { DialogButtons, Field }
-
-fn new_choice_id() -> Int { Random.below(1 << 50) }
 
 pub view NewQuestionDialog(survey_id: Text, kind: Kind, on.close) {
   var first_ids = [new_choice_id(), new_choice_id()]
@@ -51,11 +49,6 @@ pub view EditQuestionDialog(survey_id: Text, question: Question, on.close) {
 }
 
 view WordingFields(edit wording: Draft<Wording>) {
-  fn add_choice() {
-    @wording.choices.add().id.set(new_choice_id())
-    Window.focus("choice-{@wording.choices.size}")
-  }
-
   <Field label="Question" value={edit @wording.prompt} required autofocus/>
   <label>
     "Kind"
@@ -63,37 +56,5 @@ view WordingFields(edit wording: Draft<Wording>) {
       for kind in Kind.all { <option value={kind.name}>{kind.label}</option> }
     </select>
   </label>
-  <fieldset class="choice-fields">
-    <legend>"Choices"</legend>
-    for i, _ in @wording.choices {
-      <div class="choice-field">
-        <div>
-          <input
-            id="choice-{i + 1}"
-            aria-label="Choice {i + 1}"
-            value={edit @wording.choices[i].label}
-            required
-          />
-        </div>
-        <button
-          type="button"
-          class="ghost icon"
-          aria-label="Remove choice {i + 1}"
-          disabled={@wording.choices.size <= 2}
-          on.click={_ = @wording.choices.remove(i)}
-        >
-          <Icon name={icons.x}/>
-        </button>
-      </div>
-    }
-    <button
-      type="button"
-      class="small"
-      disabled={@wording.choices.size >= max_choices}
-      on.click={add_choice()}
-    >
-      <Icon name={icons.plus}/>
-      "Add a choice"
-    </button>
-  </fieldset>
+  <ChoiceFields wording={edit @wording}/>
 }

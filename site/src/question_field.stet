@@ -3,7 +3,11 @@ import ../../share/questionnaire { Question }
 
 pub view QuestionFields(questions: [Question], edit picks: List<Int>) {
   for question in questions {
-    <QuestionField question={question} picks={@picks} on.answer={@picks = question.with_answer(@picks, value)}/>
+    <QuestionField
+      question={question}
+      picks={@picks}
+      on.answer={@picks = question.with_answer(@picks, value)}
+    />
   }
 }
 

@@ -72,6 +72,7 @@ view QuotaTable(survey: Design, fills: [Fill]) {
 
   live columns = columns_for(is_draft: survey.status is :draft)
   live table = data_table.table(@rows, row => row.id, @columns, is_paged: false)
+  var editing_id: Text? = none
 
   <data_table.Table table={@table} label="Places in each quota">
     view cell(row, field) {
@@ -79,17 +80,24 @@ view QuotaTable(survey: Design, fills: [Fill]) {
       match field {
         "name" => <QuotaName row={row}/>
         "fill" => <FillBar completed={row.completed} held={row.held} cap={row.cap}/>
-        "actions" => <QuotaButtons survey={survey} quota={quota}/>
+        "actions" => <QuotaButtons
+          survey={survey}
+          quota={quota}
+          on.change={@editing_id = quota.id}
+        />
         else => "{@table.cell_text(row, field)}"
       }
     }
   </data_table.Table>
+  if survey.quotas.first_where(it => it.id == @editing_id) is some(quota) {
+    <EditQuotaDialog survey={survey} quota={quota} key={quota.id} on.close={@editing_id = none}/>
+  }
 }
 
 fn columns_for(is_draft: Bool) -> List<data_table.Column> {
   [
-    data_table.column("name", "Quota"),
-    data_table.column("group", "Who counts"),
+    data_table.column("name", "Quota", cell_class: "wraps"),
+    data_table.column("group", "Who counts", cell_class: "wraps"),
     data_table.column(
       "fill",
       "Places",
@@ -98,10 +106,10 @@ fn columns_for(is_draft: Bool) -> List<data_table.Column> {
       width: 220,
       has_data: false,
     ),
-    data_table.column("completed", "Completed", hidden: is_draft, numeric: true),
-    data_table.column("held", "Held", hidden: is_draft, numeric: true),
-    data_table.column("open", "Open", hidden: is_draft, numeric: true),
-    data_table.column("cap", "Cap", numeric: true),
+    data_table.column("completed", "Completed", hidden: is_draft, width: 124, numeric: true),
+    data_table.column("held", "Held", hidden: is_draft, width: 96, numeric: true),
+    data_table.column("open", "Open", hidden: is_draft, width: 96, numeric: true),
+    data_table.column("cap", "Cap", width: 96, numeric: true),
     data_table.actions_column("Actions", width: if is_draft { 96 } else { 56 }),
   ]
 }
@@ -118,21 +126,17 @@ view QuotaName(row: QuotaRow) {
   }
 }
 
-view QuotaButtons(survey: Design, quota: Quota) {
+view QuotaButtons(survey: Design, quota: Quota, on.change) {
   live decision = calls.deciding_on(quota)
-  var is_editing = false
 
   <RowButtons
     name={quota.name}
     may_delete={survey.status is :draft}
-    on.change={@is_editing = true}
+    on.change={on.change()}
     on.delete={
       if await dialog.confirm("Delete “{quota.name}”?", accept: "Delete", is_destructive: true) {
         await Server.quotas.remove(survey.id, @decision.seen)
       }
     }
   />
-  if @is_editing {
-    <EditQuotaDialog survey={survey} quota={quota} on.close={@is_editing = false}/>
-  }
 }

@@ -6,3 +6,4 @@
 .tally strong { text-align: end }
 .track { grid-column: 1 / -1; border-radius: .25rem; background: var(--muted) }
 .bar { height: .5rem; border-radius: .25rem; background: var(--primary) }
+.tally h3 { margin: 0 }

@@ -12,7 +12,7 @@ import ./survey_header { SurveyHeader }
 table Panel | label: Str {
   questions | "Questions"
   quotas    | "Quotas"
-  preview | "Preview"
+  preview   | "Preview"
   results   | "Results"
 }
 

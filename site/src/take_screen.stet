@@ -13,7 +13,7 @@ view TakeScreen(id: Text) at "/take/{id}" in Shell {
   <title>{@sitting.details.title}</title>
   <div class="stack reading-column">
     <hgroup>
-      <h1>{@sitting.details.title}</h1>
+      <h1 id="survey-title" tabindex="-1">{@sitting.details.title}</h1>
       <p class="introduction">{@sitting.details.introduction}</p>
     </hgroup>
     <CurrentStep sitting={@sitting}/>
@@ -22,6 +22,12 @@ view TakeScreen(id: Text) at "/take/{id}" in Shell {
 
 view CurrentStep(sitting: Sitting) {
   var is_changing = false
+
+  // The button that led here is at the bottom of the page, and the next step begins at the top.
+  fn end_screening() {
+    @is_changing = false
+    Window.focus("survey-title")
+  }
 
   if sitting.stage is some(:finished(_)) {
     <Notice title="Thank you!" text="Your answers have been counted.">
@@ -35,7 +41,7 @@ view CurrentStep(sitting: Sitting) {
       <a class="button" href="/">"See other surveys"</a>
     </Notice>
   } else if sitting.stage is none or @is_changing {
-    <ScreeningForm sitting={sitting} key={sitting.id} on.close={@is_changing = false}/>
+    <ScreeningForm sitting={sitting} key={sitting.id} on.close={end_screening()}/>
   } else {
     <AboutYou sitting={sitting} on.change={@is_changing = true}/>
     match sitting.stage {
@@ -51,8 +57,10 @@ view CurrentStep(sitting: Sitting) {
 view AboutYou(sitting: Sitting, on.change) {
   <div class="row about-you">
     <span class="muted">"About you"</span>
-    for choice in sitting.screening_questions.flat_map(it => it.chosen(sitting.picks)) {
-      <span class="badge">{choice.label}</span>
+    for question in sitting.screening_questions {
+      for choice in question.chosen(sitting.picks) {
+        <span class="badge" data-tip={question.prompt}>{choice.label}</span>
+      }
     }
     <button class="link" on.click={on.change()}>"Change"</button>
   </div>

@@ -1,4 +1,5 @@
 .choice-fields { display: grid; gap: .5rem }
 .choice-fields > button { justify-self: start }
-.choice-field { display: grid; grid-template-columns: 1fr auto; gap: .25rem }
+.choice-fields :global(li) { padding: 0; border: 0 }
+.choice-field { flex: 1 }
 .choice-field input { width: 100% }
