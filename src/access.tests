@@ -2,13 +2,16 @@ import calls { Edit, Seen }
 import server/access_test { Customer }
 import server/scenarios { TestClient, anonymous }
 import server/two_worlds
+import ../share/questionnaire { Wording }
 import ./account { joined, signed_in }
-import ./fixtures { capped }
+import ./fixtures { Study, black, capped, elderly, green, milk, north, tea_study, young }
 import ./main { play }
 import ./people { invited }
-import ./questions { questions_of, yes_or_no }
+import ./questions { yes_or_no }
 import ./surveys { new_draft, researcher }
 import ./quotas
+import ./results
+import ./taking
 
 // This fails if a user can see or change what's another's, or use what's only for staff. It finds
 // each export by itself, and the list has what the app is meant to share.
@@ -36,13 +39,58 @@ test "only admins can tell what a member's email address is" with scenarios {
   })
 }
 
+test "nobody else can tell what's in an unfinished survey, even its researcher" with scenarios {
+  set_time_limit(5m)
+  two_worlds.run(play, worlds => {
+    (study, ann, bo) = (tea_study([]), joined("ann"), joined("bo"))
+    expect study.screen(ann, [young, north]) and study.screen(bo, [young, north])
+    question_id = copy study.design().questions[2].id
+    _ = worlds.secretly_either(
+      owner: ann,
+      outsiders: [bo, copy study.rae],
+      () => ann.post_call(Server.taking.answer(study.id, question_id, [green])),
+      () => ann.post_call(Server.taking.answer(study.id, question_id, [black])),
+    )
+  })
+}
+
+test "other respondents and researchers can't tell what's in a finished survey" with scenarios {
+  set_time_limit(5m)
+  two_worlds.run(play, worlds => {
+    (study, ann) = (tea_study([capped("Youth", 5, [young])]), joined("ann"))
+    _ = worlds.secretly_either(
+      owner: ann,
+      outsiders: [joined("bo"), researcher("sam"), anonymous()],
+      () => ann.post_call(Server.taking.screen(study.id, [young, north])),
+      () => ann.post_call(Server.taking.screen(study.id, [elderly, north])),
+    )
+    study.answer(ann, [green, milk])
+    ann.send(Server.taking.finish(study.id))
+  })
+}
+
+test "a respondent isn't sent a survey's quotas" with scenarios {
+  set_time_limit(5m)
+  two_worlds.run(play, worlds => {
+    (study, ann) = (tea_study([capped("Youth", 5, [young])]), joined("ann"))
+    quota = copy study.design().quotas[0]
+    change = Edit.of(quota.terms(), capped("Students", 7, [young]))
+    _ = worlds.secretly(
+      owner: study.rae,
+      outsiders: [copy ann],
+      () => study.rae.post_call(Server.quotas.update(study.id, quota.id, change)),
+    )
+    expect study.screen(ann, [young, north])
+  })
+}
+
 // This is called for each of two users, on one server.
 fn set_up_users(name: Str) -> Customer {
   (user, signed_out, admin) = (researcher(name), joined("old-{name}"), signed_in("admin"))
   expect signed_out.post("/_calls/sign_out", "").status() == 204
   (leaver, leaver_id) = invited("left-{name}", :admin)
   respondent = joined("new-{name}")
-  publish_survey(user)
+  run_survey(user, joined("keen-{name}"), name)
   Customer {
     people: [user],
     staff: [copy admin],  // They may see every user's data.
@@ -55,22 +103,32 @@ fn set_up_users(name: Str) -> Customer {
 const only_for_researchers = "/_calls/surveys/* /_calls/questions/* /_calls/quotas/* /_calls/fieldwork/* /_calls/results/* /surveys/*"
 
 // The test can't make up these calls, so it learns them from here.
-fn publish_survey(author: TestClient) {
+fn run_survey(author: TestClient, respondent: TestClient, name: Str) {
   id = new_draft(author)
+  study = Study { rae: copy author, id }
   author.send(Server.questions.add(id, yes_or_no("Tea?", :screening, 1, 2)))
   author.send(Server.questions.add(id, yes_or_no("Milk?", :single, 3, 4)))
   author.send(Server.questions.add(id, yes_or_no("Sugar?", :multiple, 5, 6)))
-  [first, second, _] = questions_of(author, id) else panic("three were added")
-  change = Edit.of(first.wording(), yes_or_no("Coffee?", :screening, 1, 2))
-  _ = author.send(Server.questions.update(id, first.id, change))
-  author.send(Server.questions.move(id, second.id, first.id))
-  author.send(Server.questions.remove(id, Seen.of(second)))
-  author.send(Server.quotas.add(id, capped("Drinkers", 5, [1])))
-  quota = copy author.send(Server.surveys.design(id)).quotas[0]
+  questions = study.design().questions
+  for question in questions {
+    change = Edit.of(question.wording(), Wording { ..question.wording(), prompt: "Well?" })
+    _ = author.send(Server.questions.update(id, question.id, change))
+  }
+
+  author.send(Server.questions.move(id, questions[1].id, questions[0].id))
+  author.send(Server.questions.remove(id, Seen.of(study.design().questions[0])))
+
+  for terms in [capped("Drinkers", 5, [1]), capped("Total", 5, [])] {
+    author.send(Server.quotas.add(id, terms))
+  }
+
+  [drinkers, total] = study.design().quotas else panic("two were added")
   _ = author.send(
-    Server.quotas.update(id, quota.id, Edit.of(quota.terms(), capped("Drinkers", 6, [1])))
+    Server.quotas.update(id, total.id, Edit.of(total.terms(), capped("All", 6, [1, 2])))
   )
-  author.send(Server.quotas.remove(id, Seen.of(author.send(Server.surveys.design(id)).quotas[0])))
-  author.send(Server.quotas.add(id, capped("Total", 5, [])))
-  author.send(Server.surveys.publish(Seen.of(author.send(Server.surveys.design(id)))))
+  author.send(Server.quotas.remove(id, Seen.of(drinkers)))
+
+  author.send(Server.surveys.publish(Seen.of(study.design())))
+  study.complete(respondent, if name == access_test.names[0] { [1, 5] } else { [2, 6] })
+  _ = author.send(Server.results.tally(id, total.id))
 }

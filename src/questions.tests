@@ -31,7 +31,7 @@ pub fn yes_or_no(prompt: Prompt, kind: Kind, yes_id: Int, no_id: Int) -> Wording
   }
 }
 
-pub fn questions_of(author: TestClient, id: Str) -> List<Question> {
+fn questions_of(author: TestClient, id: Str) -> List<Question> {
   author.send(Server.surveys.design(id)).questions
 }
 
