@@ -1,14 +1,22 @@
 // Giving out places and taking them back. Changes take effect one at a time, so a place that's
 // found to be open here is still open when the change is saved.
+import calls
+import ../share/quota_terms { Quota }
 import ./response { Response, ResponseKey }
+import ./rules
 import ./state { State }
 import ./survey { Survey }
 
 // Ends the survey's expired holds for good, so that they stay ended even if the clock is set back.
 pub fn release_expired(edit db: State, survey_id: Str, now: Moment) {
+  claim every key: ResponseKey {
+    identical(db.responses.row(key), (old db).responses.row(key))
+      or rules.is_timing_out((old db).responses.row(key), db.responses.row(key), now)
+  }
+
   for key in db.responses.all_with_key(it => it.holding, survey_id).keys() {
     response = db.responses.get(key) else continue
-    if response.stage.as_of(now) is :timed_out {
+    if response.stage is :holding(until) and until <= now {
       db.responses.put(key, Response { ..response, stage: :timed_out, places: [] })
     }
   }
@@ -35,4 +43,15 @@ pub fn take_all_or_none(
   }
 
   has_room
+}
+
+pub fn check_caps(db: State, survey_id: Str, quotas: [Quota]) {
+  for quota in quotas {
+    taken = db.places_taken(survey_id, quota.id)
+    if taken > quota.cap {
+      fail calls.invalid(
+        "“{quota.name}” has {taken.with_noun("place", "places")} completed or held, so its cap can't be lower than that."
+      )
+    }
+  }
 }

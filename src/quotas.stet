@@ -9,24 +9,16 @@ import ./survey { Survey }
 
 const max_quotas = 100
 
-export mutation add(
-  user: User,
-  edit db: State,
-  now: Now,
-  edit tx: Tx,
-  survey_id: Text,
-  terms: Terms,
-) {
+export mutation add(user: User, edit db: State, edit tx: Tx, survey_id: Text, terms: Terms) {
   var survey = access.draft_to_edit(db, user, survey_id)
   survey.quotas.push(Quota(tx.new_id(), terms))
-  save(edit db, survey_id, survey, now)
+  save(edit db, survey_id, survey)
 }
 
 // Adds a quota for each choice in a screening question.
 export mutation split(
   user: User,
   edit db: State,
-  now: Now,
   edit tx: Tx,
   survey_id: Text,
   question_id: Text,
@@ -39,7 +31,7 @@ export mutation split(
     survey.quotas.push(Quota { id: tx.new_id(), name: choice.label, cap, choice_ids: [choice.id] })
   }
 
-  save(edit db, survey_id, survey, now)
+  save(edit db, survey_id, survey)
 }
 
 export mutation update(
@@ -58,15 +50,17 @@ export mutation update(
   }
 
   survey.quotas[position] = Quota(quota_id, terms)
-  save(edit db, survey_id, survey, now)
+  places.release_expired(edit db, survey_id, now)
+  places.check_caps(db, survey_id, survey.quotas)
+  save(edit db, survey_id, survey)
   terms
 }
 
-export mutation remove(user: User, edit db: State, now: Now, survey_id: Text, seen: Seen<Quota>) {
+export mutation remove(user: User, edit db: State, survey_id: Text, seen: Seen<Quota>) {
   var survey = access.draft_to_edit(db, user, survey_id)
   removed = survey.quotas.remove(position_of(survey, seen.value.id))
   seen.check_unchanged(removed)
-  save(edit db, survey_id, survey, now)
+  save(edit db, survey_id, survey)
 }
 
 fn position_of(survey: Survey, quota_id: Str) -> Size {
@@ -74,7 +68,7 @@ fn position_of(survey: Survey, quota_id: Str) -> Size {
     else fail calls.not_found("That quota has been deleted.")
 }
 
-pub fn save(edit db: State, survey_id: Str, survey: Survey, now: Moment) {
+fn save(edit db: State, survey_id: Str, survey: Survey) {
   if survey.quotas.size > max_quotas {
     fail calls.invalid("A survey can have up to {max_quotas} quotas.")
   }
@@ -83,18 +77,5 @@ pub fn save(edit db: State, survey_id: Str, survey: Survey, now: Moment) {
     fail calls.invalid("One of those answers is no longer in a screening question.")
   }
 
-  places.release_expired(edit db, survey_id, now)
-  check_caps(db, survey_id, survey.quotas)
   db.surveys.put(survey_id, survey)
-}
-
-fn check_caps(db: State, survey_id: Str, quotas: [Quota]) {
-  for quota in quotas {
-    taken = db.places_taken(survey_id, quota.id)
-    if taken > quota.cap {
-      fail calls.invalid(
-        "“{quota.name}” has {taken.with_noun("place", "places")} completed or held, so its cap can't be lower than that."
-      )
-    }
-  }
 }

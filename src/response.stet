@@ -28,6 +28,11 @@ pub data ResponseIndexes {
 
 pub ResponseIndexes is store.Indexes<ResponseKey, Response> {
   fn add_keys(edit self, key: ResponseKey, response: Response) {
+    claim every place: (Text, Text) {
+      @place.has(place)
+        == ((old @place).has(place) or (place.0 == key.0 and response.places.has(place.1)))
+    }
+
     if response.stage is :holding(_) { @holding.add(key.0) }
     if response.stage is :finished(_) { @finished.add(key.0) }
     if response.stage is :turned_away { @turned_away.add(key.0) }

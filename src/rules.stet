@@ -20,11 +20,17 @@ pub fn places_fit(db: State, survey_id: Str, old_row: Response?, new_row: Respon
   )
 }
 
-// Nor may a cap be set below what's taken.
+// Nor may a published survey be given a cap that's below what's taken.
 pub fn caps_fit(db: State, survey_id: Str, old_row: Survey?, new_row: Survey?) -> Bool {
   survey = new_row else return true
-  old_row?.quotas == survey.quotas
-    or survey.quotas.all(quota => db.places_taken(survey_id, quota.id) <= quota.cap)
+  if survey.status is :draft { return true }
+  if old_row is some(previous)
+      and previous.status is not :draft
+      and previous.quotas == survey.quotas {
+    return true
+  }
+
+  survey.quotas.all(quota => db.places_taken(survey_id, quota.id) <= quota.cap)
 }
 
 // It follows that a changed screening answer releases the places that no longer fit.

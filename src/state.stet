@@ -62,43 +62,52 @@ pub State is saved_state.Stored {
     )
 
     is_author = surveys.all_new_values(before.surveys, it => it.author_id, id => id == tx.user_id)
-    tx.guard_rule("nobody puts a survey in someone else's name", is_author)
+    kept_author = tx.keeps_rule("nobody puts a survey in someone else's name", is_author)
+    proved require kept_author
 
     is_in_charge = surveys.all_changes(before.surveys, (_, old_survey, new_survey) => {
       (old_survey else new_survey) is some(survey) and rules.is_in_charge(tx, survey)
     })
 
-    tx.guard_rule("only its researcher or an admin changes a survey", is_in_charge)
+    kept_in_charge = tx.keeps_rule("only its researcher or an admin changes a survey", is_in_charge)
+    proved require kept_in_charge
 
     is_fixed = surveys.all_changes(before.surveys, (_, old_survey, new_survey) => {
       rules.keeps_published_design(old_survey, new_survey)
     })
 
-    tx.guard_rule("a published survey's questions and groups are fixed", is_fixed)
+    kept_fixed = tx.keeps_rule("a published survey's questions and groups are fixed", is_fixed)
+    proved require kept_fixed
 
     is_own = responses.all_changes(before.responses, (key, old_row, new_row) => {
       key.1 == tx.user_id or rules.is_timing_out(old_row, new_row, tx.now)
     })
 
-    tx.guard_rule("nobody else changes a response, except to end an expired hold", is_own)
+    kept_own =
+      tx.keeps_rule("nobody else changes a response, except to end an expired hold", is_own)
+    proved require kept_own
 
     is_fair_hold = responses.all_changes(before.responses, (key, old_row, new_row) => {
       rules.is_fair_hold(after, key, old_row, new_row, tx.now)
     })
 
-    tx.guard_rule(
+    kept_fair_hold = tx.keeps_rule(
       "a hold starts in someone else's open survey, and lasts its time limit",
       is_fair_hold,
     )
+    proved require kept_fair_hold
 
     is_fair_finish = responses.all_changes(before.responses, (key, old_row, new_row) => {
       rules.is_fair_finish(after, key, old_row, new_row, tx.now)
     })
 
-    tx.guard_rule("finishing takes an unexpired hold and every answer", is_fair_finish)
+    kept_fair_finish =
+      tx.keeps_rule("finishing takes an unexpired hold and every answer", is_fair_finish)
+    proved require kept_fair_finish
 
     is_final = responses.all_old_rows(before.responses, it => it.stage is not :finished(_))
-    tx.guard_rule("a finished survey is never changed or removed", is_final)
+    kept_final = tx.keeps_rule("a finished survey is never changed or removed", is_final)
+    proved require kept_final
   }
 
   // These run after every change too, and a new release tests them on all the rows that it finds.
@@ -109,18 +118,22 @@ pub State is saved_state.Stored {
       rules.places_fit(after, key.0, old_row, new_row)
     })
 
-    checks.guard_rule("nobody gets a place in a full quota", places_fit)
+    kept_places_fit = checks.keeps_rule("nobody gets a place in a full quota", places_fit)
+    proved require kept_places_fit
 
     caps_fit = surveys.all_changes(before.surveys, (id, old_row, new_row) => {
       rules.caps_fit(after, id, old_row, new_row)
     })
 
-    checks.guard_rule("no cap is set below the places that are taken", caps_fit)
+    kept_caps_fit = checks.keeps_rule("no cap is set below the places that are taken", caps_fit)
+    proved require kept_caps_fit
 
     all_or_none = responses.all_changes(before.responses, (key, old_row, new_row) => {
       rules.has_all_places_or_none(after, key, old_row, new_row)
     })
 
-    checks.guard_rule("a respondent has a place in every matching quota, or in none", all_or_none)
+    kept_all_or_none =
+      checks.keeps_rule("a respondent has a place in every matching quota, or in none", all_or_none)
+    proved require kept_all_or_none
   }
 }

@@ -8,7 +8,7 @@ import ../share/survey_details { Details, Status, Title }
 import ./access
 import ./account
 import ./example
-import ./quotas
+import ./places
 import ./state { State }
 import ./survey { Survey }
 
@@ -69,7 +69,7 @@ export mutation duplicate(user: User, edit db: State, edit tx: Tx, id: Text) -> 
 
 fn add_copy(user: User, edit db: State, edit tx: Tx, original: Survey) -> Text {
   id = tx.new_id()
-  quotas.save(edit db, id, Survey { ..original, author_id: user.id, status: :draft }, tx.now)
+  db.surveys.insert(id, Survey { ..original, author_id: user.id, status: :draft })
   id
 }
 
@@ -90,6 +90,7 @@ export mutation publish(user: User, edit db: State, seen: Seen<Design>) {
     fail calls.invalid("Add at least one screening question and one main question first.")
   }
 
+  places.check_caps(db, id, survey.quotas)
   db.surveys.put(id, Survey { ..survey, status: :open })
 }
 
