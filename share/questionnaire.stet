@@ -47,6 +47,9 @@ pub fn Question.chosen(self, ids: [Int]) -> List<Choice> {
 }
 
 pub fn Question.is_answered(self, picks: [Int]) -> Bool {
+  spec picked = @choices.count(choice => picks.has(choice.id))
+  claim result == if @kind is :multiple { picked >= 1 } else { picked == 1 }
+
   count = @chosen(picks).size
   count == 1 or (count > 1 and @kind is :multiple)
 }

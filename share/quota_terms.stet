@@ -21,6 +21,12 @@ pub fn Quota.terms(self) -> Terms { Terms { name: @name, cap: @cap, choice_ids: 
 
 // Someone matches a quota if, for each question that it names choices of, they picked one of those.
 pub fn Quota.matches(self, questions: [Question], picks: [Int]) -> Bool {
+  claim result == every question in questions {
+    if any choice in question.choices { @choice_ids.has(choice.id) } {
+      any choice in question.choices { @choice_ids.has(choice.id) and picks.has(choice.id) }
+    }
+  }
+
   questions.all(question => {
     named = question.chosen(@choice_ids)
     named.is_empty() or named.any(choice => picks.has(choice.id))

@@ -11,7 +11,11 @@ pub type HoldMinutes = Int where 1 <= it <= 1_440, "Choose from 1 to 1,440 minut
 
 pub data Details { title: Title, introduction: Introduction = "", hold_minutes: HoldMinutes = 15 }
 
-pub fn Details.hold_time(self) -> Duration { 1m * @hold_minutes }
+pub fn Details.hold_time(self) -> Duration {
+  claim result.ms() == @hold_minutes * 60_000
+
+  1m * @hold_minutes
+}
 
 // A closed survey lets nobody start, but those who hold a place may finish.
 pub table Status | label: Str {

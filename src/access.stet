@@ -49,7 +49,8 @@ pub fn draft_to_edit(db: State, user: User, id: Str) -> Survey {
 // order of finishing, since the table's own order is that of the respondents' accounts.
 pub fn finished_picks(db: State, user: User, survey_id: Str) -> List<List<Int>> {
   claim if succeeds {
-    db.surveys.row(survey_id) is some(survey) and may_run(user, survey)
+    db.surveys.row(survey_id) is some(survey)
+      and (survey.author_id == user.id or user.role >= Role.admin.rank())
   }
 
   _ = survey_to_run(db, user, survey_id)

@@ -30,6 +30,13 @@ pub fn take_all_or_none(
   survey: Survey,
   wanted: Response,
 ) -> Bool {
+  // The rules would all hold if everyone were turned away. It takes a quota that others have
+  // filled.
+  claim result or any quota in survey.quotas {
+    wanted.places.has(quota.id)
+      and db.responses.rows_with(it => it.place, (key.0, quota.id)).size() >= quota.cap
+  }
+
   // Giving up their old places first lets a respondent keep one in a quota that's full.
   db.responses.remove(key)
 

@@ -26,6 +26,10 @@ export query tally(user: User, db: State, id: Text, quota_id: Text?) -> Tally {
 }
 
 fn count_picks(finished: [List<Int>]) -> Map<Int, Int> {
+  claim every id: Int {
+    (result.get(id) else 0) == finished.sum(picks => picks.count(it => it == id))
+  }
+
   var counts = Map<Int, Int>()
   for picks in finished {
     for pick in picks { counts.get_or_insert(pick, 0) += 1 }

@@ -19,5 +19,13 @@ pub fn Survey.dangling_quota(self) -> Quota? {
 
 // Returns the ids of the quotas that someone with these screening answers counts in.
 pub fn Survey.matching_quotas(self, picks: [Int]) -> List<Text> {
+  claim every quota in @quotas {
+    if quota.matches(@questions, picks) { result.has(quota.id) }
+  }
+
+  claim every id in result {
+    any quota in @quotas { quota.id == id and quota.matches(@questions, picks) }
+  }
+
   @quotas.filter(quota => quota.matches(@questions, picks)).map(quota => copy quota.id)
 }
