@@ -13,6 +13,12 @@ pub const max_choices = 20
 
 pub type Choices = List<Choice> where 2 <= it.size <= max_choices, "Give from 2 to 20 choices."
 
+pub const max_questions = 50
+
+// The server searches such a list while other writers wait, so a caller can't make it any longer.
+pub type ChoiceIds = List<Int>
+  where it.size <= max_questions * max_choices, "No survey has that many choices."
+
 // A screening question comes before a respondent has a place, and takes one choice.
 pub table Kind | label: Str {
   screening    | "Screening"

@@ -1,5 +1,5 @@
 // Quotas, and who counts in each.
-import ./questionnaire { Question, screening_questions }
+import ./questionnaire { ChoiceIds, Question, screening_questions }
 
 // This has room for any choice's label.
 pub type QuotaName = Text
@@ -8,10 +8,10 @@ pub type QuotaName = Text
 pub type Cap = Int where 0 <= it <= 100_000, "Choose a cap from 0 to 100,000."
 
 // A quota that names no choices counts everyone.
-pub data Quota { key id: Text, name: QuotaName, cap: Cap, choice_ids: List<Int> }
+pub data Quota { key id: Text, name: QuotaName, cap: Cap, choice_ids: ChoiceIds }
 
 // The part of a quota that its researcher sets.
-pub data Terms { name: QuotaName, cap: Cap, choice_ids: List<Int> = [] }
+pub data Terms { name: QuotaName, cap: Cap, choice_ids: ChoiceIds = [] }
 
 pub fn Quota.new(id: Str, terms: Terms) -> Quota {
   Quota { id, name: terms.name, cap: terms.cap, choice_ids: terms.choice_ids }

@@ -2,12 +2,10 @@
 import calls { Edit, Seen }
 import unicode
 import server/backend { Tx, User }
-import ../share/questionnaire { Question, Wording }
+import ../share/questionnaire { Question, Wording, max_questions }
 import ./access
 import ./state { State }
 import ./survey { Survey }
-
-const max_questions = 50
 
 export mutation add(user: User, edit db: State, edit tx: Tx, survey_id: Text, wording: Wording) {
   var survey = access.draft_to_edit(db, user, survey_id)

@@ -103,3 +103,16 @@ test "a screen that's out of date can't undo or delete someone's correction" {
     expect questions_of(rae, id).map(it => it.prompt) == ["Cream?"]
   })
 }
+
+test "a survey has at most 50 questions" {
+  play(() => {
+    rae = researcher("rae")
+    id = new_draft(rae)
+    for i in 1..=50 {
+      rae.send(Server.questions.add(id, yes_or_no("Tea?", :single, i, -i)))
+    }
+
+    expect rae.send(Server.questions.add(id, yes_or_no("More?", :single, 51, -51))) fails e
+      and e.message == "A survey can have up to 50 questions."
+  })
+}

@@ -53,6 +53,14 @@ test "a question that a quota depends on stays a screening question" with test_t
   })
 }
 
+test "a survey has at most 100 quotas" {
+  play(() => {
+    study = tea_draft(List.filled(100, capped("Total", 5, [])))
+    expect study.rae.send(Server.quotas.add(study.id, capped("More", 5, []))) fails e
+      and e.message == "A survey can have up to 100 quotas."
+  })
+}
+
 test "splitting by a question adds a quota for each of its answers" with test_tabs {
   play(() => {
     tab = tea_draft([]).open_panel("quotas")

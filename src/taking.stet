@@ -2,7 +2,9 @@
 import calls
 import server/backend { Now, User }
 import server/private_rows { Private }
-import ../share/questionnaire { Question, main_questions, picks_for, screening_questions }
+import ../share/questionnaire {
+  ChoiceIds, Question, main_questions, picks_for, screening_questions,
+}
 import ../share/survey_details { Details }
 import ./access
 import ./account
@@ -36,6 +38,7 @@ export query invitations(user: User, db: State, now: Now) -> List<Invitation> {
   published.filter(it => it.is_open or it.stage is not none)
 }
 
+// The page counts a hold down by this.
 export query clock(_: User, now: Now) -> Moment { now }
 
 // A survey as one respondent sees it. `stage` is none until they've started, and the main questions
@@ -68,7 +71,7 @@ export query sitting(user: User, db: State, now: Now, id: Text) -> Sitting {
 
 // Gives the screening answers, or changes them. Returns whether the respondent now has their
 // places.
-export mutation screen(user: User, edit db: State, now: Now, id: Text, picks: List<Int>) -> Bool {
+export mutation screen(user: User, edit db: State, now: Now, id: Text, picks: ChoiceIds) -> Bool {
   survey = access.survey_to_take(db, user, id)
   asked = screening_questions(survey.questions)
   check_answered(asked, picks)
@@ -93,7 +96,7 @@ export mutation answer(
   now: Now,
   id: Text,
   question_id: Text,
-  picks: List<Int>,
+  picks: ChoiceIds,
 ) {
   survey = access.survey_to_take(db, user, id)
   held = held_response(db, user, id, now)

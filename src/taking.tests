@@ -142,3 +142,13 @@ test "nobody takes their own survey" {
     expect study.screen(study.rae, [young, north]) fails e and e.kind is :forbidden
   })
 }
+
+test "a caller can't keep the server busy with a huge list of answers" {
+  play(() => {
+    (study, picks) = (tea_study([]), "{young},{north}" + ",0".repeat(999))
+    reply = joined("mal")
+      .with_header("idempotency-key", "k")
+      .post("/_calls/taking/screen", "\{\"id\":\"{study.id}\",\"picks\":[{picks}]}")
+    expect reply.status() == 400 and reply.contains("No survey has that many choices.")
+  })
+}
