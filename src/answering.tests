@@ -109,3 +109,28 @@ test "the first screen lists open surveys, and closed ones only for those who be
     expect ann.open_tab("/").is_visible("Place held")
   })
 }
+
+test "ticks show at once on a slow connection, and none is lost" {
+  play(() => {
+    tab = tea_study([]).open_as("ann")
+    click_each(tab, ["Young", "South", "Continue"])
+    tab.set_network(:late_request(1s))
+    click_each(tab, ["Milk", "Lemon"])
+    expect tab.is_visible("1 of 2 answered")
+    wait(5s)
+    tab.reload()
+    expect tab.is_checked("Milk") and tab.is_checked("Lemon")
+  })
+}
+
+test "a press of Finish that arrives after the deadline isn't counted" {
+  play(() => {
+    tab = tea_study([]).open_as("ann")
+    click_each(tab, ["Young", "South", "Continue", "Green", "Milk"])
+    wait(10m - 1s)
+    tab.set_network(:late_request(1500ms))
+    tab.click("Finish")
+    wait(5s)
+    expect tab.is_visible("Your time ran out") and not tab.is_visible("Thank you!")
+  })
+}

@@ -59,6 +59,12 @@ test "a researcher writes, corrects, reorders and deletes questions" with test_t
     tab.click("Delete Milk?")
     tab.click("Delete")
     expect tab.texts(css(".questions strong")) == ["Age?", "Sugar?"]
+
+    tab.click("Publish")
+    tab.click("Publish it")
+    expect tab.is_visible("Answering now")  // A published survey opens at its quotas.
+    tab.click("Questions")
+    expect tab.texts(css(".questions strong")) == ["Age?", "Sugar?"]
   })
 }
 

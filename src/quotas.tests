@@ -71,3 +71,16 @@ test "splitting by a question adds a quota for each of its answers" with test_ta
     expect table_rows(tab) == ["North | North | 25", "South | South | 25"]
   })
 }
+
+test "a screen that's out of date can't undo someone's new cap, or delete that quota" {
+  play(() => {
+    study = tea_draft([capped("Total", 5, [])])
+    (rae, id, seen) = (study.rae, study.id, copy study.design().quotas[0])
+    _ = rae.send(Server.quotas.update(id, seen.id, Edit.of(seen.terms(), capped("Total", 9, []))))
+
+    renaming = Server.quotas.update(id, seen.id, Edit.of(seen.terms(), capped("All", 5, [])))
+    expect rae.send(renaming) fails e and e.code == "changed_elsewhere"
+    expect rae.send(Server.quotas.remove(id, Seen.of(seen))) fails e
+      and e.code == "changed_elsewhere"
+  })
+}

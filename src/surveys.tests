@@ -3,7 +3,7 @@ import server/scenarios { TestClient, anonymous }
 import ./account { joined, signed_in }
 import ./fixtures { capped, elderly, north, table_rows, tea_draft, tea_study, young }
 import ./main { play }
-import ./people { invited }
+import ./people { id_of, invited }
 import ./questions { yes_or_no }
 import ./quotas
 
@@ -164,5 +164,16 @@ test "an open survey's link can be copied" with test_tabs {
     tab = study.open_panel("quotas")
     tab.click("Copy link")
     expect tab.copied() is some(link) and link.ends_with("/take/{study.id}")
+  })
+}
+
+test "an admin can close the survey of a researcher who has lost that role" {
+  play(() => {
+    (study, admin) = (tea_study([]), signed_in("admin"))
+    admin.send(Server.people.set_role(id_of(admin, "rae"), :respondent))
+    closing = Server.surveys.set_open(study.id, false)
+    expect study.rae.send(closing) fails e and e.kind is :forbidden
+    admin.send(closing)
+    expect admin.send(Server.surveys.design(study.id)).status is :closed
   })
 }
