@@ -20,5 +20,20 @@ Places:
 
 People:
 - **A respondent** is anyone who joins. They see the open surveys and their own answers. They never see a draft, a quota, a tally or anyone else's answers, and nobody else can answer for them.
-- **A researcher** also writes and runs surveys of their own, and sees their places and tallies. They aren't shown who gave which answers, or the answers in an unfinished survey. They can take other people's surveys, but not their own.
+- **A researcher** also writes and runs surveys of their own, and sees their places and tallies. They aren't shown who gave which answers, and an unfinished survey shows only in their counts. They can take other people's surveys, but not their own.
 - **An admin** can also run every researcher's surveys, so that none is stranded when its author leaves. Admins invite people, give roles and disable accounts.
+
+## Other rules
+- A survey needs a screening question and a main question before it's published. It can't go back to being a draft, and only a draft can be deleted. To change a published one, copy it to a new draft.
+- A published survey's title, introduction, time limit, quota names and caps can still change. A new time limit applies only to new holds.
+- Every open survey is listed for everyone who is signed in, even if its quotas are full.
+- Closing a survey lets nobody start. Those who hold places may still change their answers and finish. It can be reopened.
+- A screening question takes one answer. A main question takes one, or at least one if it says "Choose all that apply".
+- Someone matches a quota if, for each question that it names answers to, they gave one of those.
+- A hold is over at its deadline, even if there's room. The answers are kept, and the respondent can ask for a new hold, which has the full time.
+- There's no waiting list. Someone who was turned away can check again, and an open place goes to whoever asks first.
+- Leaving an unfinished survey releases its places and erases its answers.
+- The researcher's totals count each respondent once, by where they stand now. Someone who was turned away and later got in isn't counted as turned away.
+- A choice or a question that a quota depends on can't be removed until the quota is changed.
+- A tally's percentages are of the finished surveys, and are rounded, so they needn't add up to 100.
+- A survey has up to 50 questions, of 2 to 20 different choices each, and up to 100 quotas. A cap is from 0 to 100,000, and a time limit from a minute to a day.

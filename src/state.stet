@@ -50,7 +50,7 @@ pub State is saved_state.Stored {
   staff_role = Role.admin.rank()  // The lowest rank for an export that takes `Staff`.
 
   // This runs after every change, whichever mutation, job or sign-up made it. If a rule is broken,
-  // nothing is saved. state.tests breaks each of them.
+  // nothing is saved. state.tests and rules.tests break each of them.
   fn rules(before: State, after: State, edit tx: saved_state.Tx) {
     // A new table won't compile until it's listed here. Give it a rule, or write `name: _`.
     State { names, surveys, responses } = after
