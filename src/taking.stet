@@ -50,7 +50,7 @@ pub data Sitting {
   stage: Stage?,
   screening_questions: List<Question>,
   main_questions: List<Question>,
-  picks: List<Int>,
+  picks: ChoiceIds,
 }
 
 export query sitting(user: User, db: State, now: Now, id: Text) -> Sitting {

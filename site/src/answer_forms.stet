@@ -4,7 +4,7 @@ import ./hold_timer { HoldTimer }
 import ./question_field { QuestionField, QuestionFields }
 
 pub view ScreeningForm(sitting: Sitting, on.close) {
-  var picks = sitting.picks
+  var picks: List<Int> = sitting.picks
 
   <form
     on.submit={
@@ -51,7 +51,7 @@ pub view MainForm(sitting: Sitting, until: Moment, children: view()) {
 
 // An answer shows at once, while it's still being saved.
 fn with_pending_answers(sitting: Sitting) -> List<Int> {
-  var picks = copy sitting.picks
+  var picks: List<Int> = sitting.picks
   for call in Server.taking.answer.pending {
     if call.args.id != sitting.id { continue }
     question =
