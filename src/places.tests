@@ -113,6 +113,26 @@ fn figures_of(study: Study) -> List<(Int, Int, Int)> {
 
 test "the server gives out the same places as the model" (steps: Steps) {
   set_time_limit(5m)
+  compare_with_model(steps)
+}
+
+// Random steps seldom fill a quota and then outwait a hold, so this tries each screening from
+// there.
+test "the server agrees with the model just after a hold has expired" {
+  set_time_limit(5m)
+  profile = Profile { is_young: each(true, false), is_northern: each(true, false) }
+  compare_with_model([
+    :screen(:ann, Profile { is_young: true, is_northern: false }),
+    :wait_six_minutes,
+    :screen(:bo, Profile { is_young: false, is_northern: true }),
+    :wait_six_minutes,
+    :screen(each(Person.ann, :bo, :cy), profile),
+    :finish(:ann),
+    :finish(:bo),
+  ])
+}
+
+fn compare_with_model(steps: [Step]) {
   play(() => {
     (study, people) = (overlapping_study(), Person.all.map(person => joined(person.name)))
     var model = Model {}

@@ -12,9 +12,9 @@ with scenarios
 
 test "five people race for two places, and exactly two get them" {
   play(() => {
+    study = tea_study([capped("Youth", 3, [young]), capped("North", 2, [north])])
+    crowd = ["ann", "bo", "cy", "di", "ed"].map(name => joined(name))
     simulate(only: [], () => {
-      study = tea_study([capped("Youth", 3, [young]), capped("North", 2, [north])])
-      crowd = ["ann", "bo", "cy", "di", "ed"].map(name => joined(name))
       outcomes = tasks.map_index(crowd.size, i => study.screen(crowd[i], [young, north]))
       expect outcomes.count(is_placed => is_placed) == 2
     })
