@@ -6,6 +6,7 @@ The brief leaves these open. Each says what the app does today.
 - **What if a changed screening answer lands in a full quota?** The change is accepted, and the respondent loses all of their places. Refusing it would keep them counted under an answer that they've said is wrong. The page warns them first.
 - **What if someone matches no quota?** They're let in, since no cap applies to them. To limit the total, add a quota for everyone. To keep a group out, give it a cap of 0.
 - **May someone who was turned away try other answers?** Yes, since the brief lets people change them. They aren't told which quota was full, but a determined person could find answers that fit.
+- **Should results wait until several people have finished?** They don't, since the brief asks for the figures as they stand. So a researcher who knows when one person takes the survey can work out their answers from what changes.
 
 ## Rules that always hold
 Places:
@@ -36,4 +37,5 @@ People:
 - The researcher's totals count each respondent once, by where they stand now. Someone who was turned away and later got in isn't counted as turned away.
 - A choice or a question that a quota depends on can't be removed until the quota is changed.
 - A tally's percentages are of the finished surveys, and are rounded, so they needn't add up to 100.
+- The spreadsheet's rows are sorted by their answers, so their order doesn't say who joined or finished first.
 - A survey has up to 50 questions, of 2 to 20 different choices each, and up to 100 quotas. A cap is from 0 to 100,000, and a time limit from a minute to a day.

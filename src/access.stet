@@ -45,8 +45,8 @@ pub fn draft_to_edit(db: State, user: User, id: Str) -> Survey {
   survey
 }
 
-// Returns the picks in each finished survey, with nothing that says whose they are. They're in the
-// order of finishing, since the table's own order is that of the respondents' accounts.
+// Returns the picks in each finished survey, with nothing that says whose they are. They're sorted
+// by the picks alone, since a researcher may know in which order people joined or finished.
 pub fn finished_picks(db: State, user: User, survey_id: Str) -> List<List<Int>> {
   claim if succeeds {
     db.surveys.row(survey_id) is some(survey)
@@ -54,15 +54,14 @@ pub fn finished_picks(db: State, user: User, survey_id: Str) -> List<List<Int>> 
   }
 
   _ = survey_to_run(db, user, survey_id)
-  var finished = List<(Moment, List<Int>)>()
+  var finished = List<List<Int>>()
   for row in db.responses.all_with_key(it => it.finished, survey_id) {
     response = row.value()
-    if response.stage is :finished(at) {
-      finished.push((at, opened(response.screening) + opened(response.answers)))
-    }
+    finished.push((opened(response.screening) + opened(response.answers)).sorted())
   }
 
-  finished.sorted().map(((_, picks)) => copy picks)
+  finished.sort()
+  finished
 }
 
 fn opened(stored: Private<List<Int>>) -> List<Int> {

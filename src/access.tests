@@ -1,10 +1,12 @@
 import calls { Edit, Seen }
 import server/access_test { Customer }
-import server/scenarios { TestClient, anonymous }
+import server/scenarios { Reply, TestClient, anonymous, wait }
 import server/two_worlds
 import ../share/questionnaire { Wording }
 import ./account { joined, signed_in }
-import ./fixtures { Study, black, capped, elderly, green, milk, north, tea_study, young }
+import ./fixtures {
+  Study, black, capped, elderly, green, lemon, milk, north, south, sugar, tea_study, young,
+}
 import ./main { play }
 import ./people { invited }
 import ./questions { yes_or_no }
@@ -67,6 +69,34 @@ test "other respondents and researchers can't tell what's in a finished survey" 
     study.answer(ann, [green, milk])
     ann.send(Server.taking.finish(study.id))
   })
+}
+
+test "a researcher or an admin can't tell which of two people gave which answers" with scenarios {
+  set_time_limit(5m)
+  some_picks: List<Int> = [young, north, green, milk, sugar]
+  other_picks: List<Int> = [elderly, south, black, lemon]
+  two_worlds.run(play, worlds => {
+    (study, ann, bo) = (tea_study([capped("Youth", 5, [young])]), joined("ann"), joined("bo"))
+    _ = worlds.secretly_either(
+      owner: ann,
+      outsiders: [copy study.rae, signed_in("admin")],
+      () => finish_in_turn(study, ann, some_picks, bo, other_picks),
+      () => finish_in_turn(study, ann, other_picks, bo, some_picks),
+    )
+  })
+}
+
+fn finish_in_turn(
+  study: Study,
+  first: TestClient,
+  first_picks: List<Int>,
+  second: TestClient,
+  second_picks: List<Int>,
+) -> Reply {
+  study.complete(first, first_picks)
+  wait(1s)
+  study.complete(second, second_picks)
+  first.post_call(Server.taking.sitting(study.id))
 }
 
 test "a respondent isn't sent a survey's quotas" with scenarios {

@@ -9,15 +9,16 @@ import ./surveys { researcher }
 
 with scenarios
 
-// Three people finish, in another order than they joined. Di answers everything but doesn't finish.
+// Three people finish, and their answers sort in neither the order of joining nor that of
+// finishing. Di answers everything but doesn't finish.
 fn answered_study() -> Study {
   study = tea_study([capped("Youth", 9, [young])])
   (ann, bo, cy, di) = (joined("ann"), joined("bo"), joined("cy"), joined("di"))
+  study.complete(bo, [elderly, south, black, milk])
+  wait(1s)
   study.complete(cy, [young, north, green, milk, sugar])
   wait(1s)
   study.complete(ann, [young, south, black, milk])
-  wait(1s)
-  study.complete(bo, [elderly, south, black, milk])
   expect study.screen(di, [young, north])
   study.answer(di, [green, lemon])
   study
@@ -48,7 +49,7 @@ test "there are no tallies until someone finishes" with test_tabs {
   })
 }
 
-test "only its researcher downloads the spreadsheet, whose rows are in the order of finishing" {
+test "only its researcher downloads the spreadsheet, whose rows are in the order of their answers" {
   play(() => {
     study = answered_study()
     path = "/surveys/{study.id}/results.csv"
