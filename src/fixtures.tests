@@ -75,7 +75,7 @@ pub fn Study.stage_of(self, person: TestClient) -> Stage? {
   person.send(Server.taking.sitting(@id)).stage
 }
 
-fn worded(prompt: Prompt, kind: Kind, first_id: Int, labels: [Label]) -> Wording {
+pub fn worded(prompt: Prompt, kind: Kind, first_id: Int, labels: [Label]) -> Wording {
   choices = List.filled_by(labels.size, i => Choice { id: first_id + i, label: labels[i] })
   Wording { prompt, kind, choices }
 }

@@ -1,162 +1,264 @@
-// Compares the server with a plain model of the brief, which counts every place afresh each time.
-import calls { Edit }
+// Compares the server with the model in model.tests, on two surveys at once.
+import calls { Edit, Seen }
+import random
 import server/scenarios { TestClient, kill, start, wait }
+import ../share/survey_details { Details }
 import ./account { joined }
 import ./fieldwork
-import ./fixtures { Study, capped, elderly, green, milk, north, south, tea_study, young }
+import ./fixtures { Study, capped, elderly, north, south, tea_study, worded, young }
 import ./main { play }
+import ./model { Action, Age, Group, Limit, Model, Person, Profile, Region, Standing, Tastes, Tea }
+import ./questions
 import ./quotas
+import ./response { Stage }
 import ./results
+import ./surveys { new_draft, researcher }
 import ./taking
 
 with scenarios
 
-type Person = ann | bo | cy
-type Group = everyone | youth | northerners
-data Profile { is_young: Bool, is_northern: Bool }
-type SmallCap = Int where 0 <= it <= 3
-
-type Step =
-  | screen(Person, Profile)
-  | finish(Person)
-  | leave(Person)
-  | set_cap(Group, SmallCap)
-  | wait_six_minutes
-  | restart
-
+// The second survey is a copy of the first, so their quotas and choices have the same ids.
+type Wave = first | second
+type Step = act(Wave, Action) | wait_six_minutes | restart
 type Steps = List<Step> where it.size <= 24
 
-data Seat { profile: Profile, minutes_left: Int, is_finished: Bool = false }
-data Model { caps: List<Int> = [2, 1, 1], seats: Map<Person, Seat> = Map() }
-
-fn Profile.is_in(self, group: Group) -> Bool {
-  match group {
-    :everyone => true
-    :youth => @is_young
-    :northerners => @is_northern
-  }
-}
-
-// Returns the group's completed, held and open places.
-fn Model.figures(self, group: Group) -> (Int, Int, Int) {
-  seats = @seats.values().filter(seat => seat.profile.is_in(group))
-  completed = seats.count(seat => seat.is_finished)
-  (completed, seats.size - completed, @caps[Int(group)] - seats.size)
-}
-
-// Returns whether the step is accepted.
-fn Model.apply(edit self, step: Step) -> Bool {
-  match step {
-    :screen(person, _) | :finish(person) | :leave(person)
-      if @seats.get(person)?.is_finished == true => return false
-    :screen(person, profile) => {
-      minutes_left = @seats.swap_remove(person)?.minutes_left else 10
-      if Group.all.any(group => profile.is_in(group) and @figures(group).2 == 0) { return false }
-      @seats[person] = Seat { profile, minutes_left }
-    }
-    :finish(person) => {
-      seat = @seats.get(person) else return false
-      @seats[person] = Seat { ..seat, is_finished: true }
-    }
-    :leave(person) => _ = @seats.swap_remove(person)
-    :set_cap(group, cap) => {
-      (completed, held, _) = @figures(group)
-      if cap < completed + held { return false }
-      @caps[Int(group)] = cap
-    }
-    :wait_six_minutes => {
-      for _, edit seat in @seats { seat.minutes_left -= 6 }
-      @seats.retain((_, seat) => seat.is_finished or seat.minutes_left > 0)
-    }
-    :restart => {}
-  }
-
-  true
-}
-
-// Fails if the step is refused, and returns false if someone is turned away.
-fn perform(study: Study, people: [TestClient], step: Step) -> Bool {
-  match step {
-    :screen(person, profile) => {
-      age = if profile.is_young { young } else { elderly }
-      region = if profile.is_northern { north } else { south }
-      return study.screen(people[Int(person)], [age, region])
-    }
-    :finish(person) => {
-      study.answer(people[Int(person)], [green, milk])
-      people[Int(person)].send(Server.taking.finish(study.id))
-    }
-    :leave(person) => people[Int(person)].send(Server.taking.leave(study.id))
-    :set_cap(group, cap) => {
-      quota = copy study.design().quotas[Int(group)]
-      change = Edit.of(quota.terms(), capped(quota.name, cap, quota.choice_ids))
-      _ = study.rae.send(Server.quotas.update(study.id, quota.id, change))
-    }
-    :wait_six_minutes => wait(6m)
-    :restart => {
-      kill()
-      start([])
-    }
-  }
-
-  true
-}
-
-fn overlapping_study() -> Study {
-  tea_study([capped("Total", 2, []), capped("Youth", 1, [young]), capped("North", 1, [north])])
-}
-
-fn figures_of(study: Study) -> List<(Int, Int, Int)> {
-  study.rae.send(Server.fieldwork.progress(study.id)).fills
-    .map(it => (it.completed, it.held, it.open))
-}
-
-test "the server gives out the same places as the model" (steps: Steps) {
+test "the server agrees with the model" (steps: Steps) {
   set_time_limit(5m)
   compare_with_model(steps)
+}
+
+// Generated steps are few, and seldom come back to the same person in the same survey.
+test "the server agrees with the model through a long, busy history" {
+  set_time_limit(5m)
+  var rng = random.new(each(0..16))
+  compare_with_model(List.filled_by(120, _ => likely_step(edit rng)))
 }
 
 // Random steps seldom fill a quota and then outwait a hold, so this tries each screening from
 // there.
 test "the server agrees with the model just after a hold has expired" {
   set_time_limit(5m)
-  profile = Profile { is_young: each(true, false), is_northern: each(true, false) }
   compare_with_model([
-    :screen(:ann, Profile { is_young: true, is_northern: false }),
+    :act(:first, :set_cap(:everyone, 2)),
+    screening(:ann, :under_35, :south),
     :wait_six_minutes,
-    :screen(:bo, Profile { is_young: false, is_northern: true }),
+    screening(:bo, :from_55, :north),
     :wait_six_minutes,
-    :screen(each(Person.ann, :bo, :cy), profile),
-    :finish(:ann),
-    :finish(:bo),
+    screening(each(Person.ann, :bo, :cy), each(Age.under_35, :to_54), each(Region.north, :south)),
+    finishing(:ann),
+    finishing(:bo),
   ])
 }
 
-fn compare_with_model(steps: [Step]) {
-  play(() => {
-    (study, people) = (overlapping_study(), Person.all.map(person => joined(person.name)))
-    var model = Model {}
-    for step in steps {
-      is_accepted = perform(study, people, step) catch refusal {
-        expect refusal.kind is :invalid
-        false
-      }
+test "the server agrees with the model on who counts in each quota" {
+  set_time_limit(5m)
+  compare_with_model(
+    Age.all.flat_map(age => Region.all.map(region => screening(:ann, age, region)))
+  )
+}
 
-      expect is_accepted == model.apply(step)
-      expect figures_of(study) == Group.all.map(group => model.figures(group))
-    }
-
-    expect study.rae.send(Server.results.tally(study.id, none)).base == model.figures(:everyone).0
-  })
+test "the server agrees with the model when a survey is closed or retimed during a hold" {
+  set_time_limit(5m)
+  compare_with_model([
+    screening(:ann, :under_35, :south),
+    :act(:first, :answer(:ann, Tastes { tea: :black })),
+    :act(:first, each(Action.set_open(false), :set_limit(:short), :set_limit(:long))),
+    screening(:bo, :from_55, :north),
+    :wait_six_minutes,
+    screening(:ann, :to_54, :south),
+    finishing(:bo),
+    :wait_six_minutes,
+    screening(:ann, :to_54, :south),
+    :act(:first, :set_open(true)),
+    screening(:ann, :to_54, :south),
+    :act(:first, :finish(:ann, none)),
+  ])
 }
 
 test "a changed answer moves all of its places or none, even if the server or its disk fails" {
   set_time_limit(5m)
   play(() => {
-    (study, ann) = (overlapping_study(), joined("ann"))
+    study =
+      tea_study([capped("Total", 2, []), capped("Youth", 1, [young]), capped("North", 1, [north])])
+    ann = joined("ann")
     expect study.screen(ann, [young, south])
     reply = simulate(() => ann.post_call(Server.taking.screen(study.id, [elderly, north])))
-    held = figures_of(study).map(it => it.1)
+    held = study.rae.send(Server.fieldwork.progress(study.id)).fills.map(it => it.held)
     expect held == [1, 0, 1] or (reply.end is not :status(200) and held == [1, 1, 0])
   })
+}
+
+// ## Steps
+
+fn screening(person: Person, age: Age, region: Region) -> Step {
+  :act(:first, :screen(person, Profile { age, region }))
+}
+
+fn finishing(person: Person) -> Step { :act(:first, :finish(person, Tastes { tea: :green })) }
+
+fn likely_step(edit rng: random.Rng) -> Step {
+  person = one_of(edit rng, Person.all)
+  profile = Profile { age: one_of(edit rng, Age.all), region: one_of(edit rng, Region.all) }
+  tastes = Tastes {
+    tea: one_of(edit rng, Tea.all),
+    has_milk: rng.below(2) == 0,
+    has_sugar: rng.below(2) == 0,
+  }
+
+  action: Action = match rng.below(32) {
+    0 => return :restart
+    1..=2 => return :wait_six_minutes
+    3..=5 => :answer(person, tastes)
+    6..=8 => :finish(person, tastes)
+    9..=10 => :finish(person, none)
+    11 => :leave(person)
+    12..=15 => :set_cap(one_of(edit rng, Group.all), rng.below(4))
+    16..=18 => :set_open(rng.below(3) > 0)
+    19 => :set_limit(one_of(edit rng, Limit.all))
+    else => :screen(person, profile)
+  }
+
+  :act(one_of(edit rng, Wave.all), action)
+}
+
+fn one_of<T: Copy>(edit rng: random.Rng, options: [T]) -> T { options[rng.below(options.size)] }
+
+// ## The comparison
+
+fn compare_with_model(steps: [Step]) {
+  play(() => {
+    (studies, people) = (two_waves(), Person.all.map(person => joined(person.name)))
+    var models = [model_of(Group.all), model_of(Group.all[1..])]
+    for step in steps {
+      match step {
+        :act(wave, action) => {
+          study = studies[Int(wave)]
+          edit model = models[Int(wave)]
+          is_accepted = perform(study, people, action) catch refusal {
+            expect refusal.kind is :invalid
+            false
+          }
+
+          expect is_accepted == model.apply(action)
+          compare_sittings(study, people, model)
+          if action is :finish(_, _) { compare_tallies(study, model) }
+        }
+        :wait_six_minutes => {
+          wait(6m)
+          for edit model in models { model.pass_minutes(6) }
+        }
+        :restart => {
+          kill()
+          start([])
+        }
+      }
+
+      for i, study in studies { compare_progress(study, models[i]) }
+    }
+
+    for i, study in studies { compare_tallies(study, models[i]) }
+  })
+}
+
+table first_terms(group: Group) -> (Int, List<Int>) {
+  :everyone          => (3, [])
+  :youth             => (1, [10])
+  :northerners       => (1, [20])
+  :older             => (2, [11, 12])
+  :young_southerners => (1, [10, 22])
+  :older_upcountry   => (1, [21, 11, 20, 12])
+}
+
+fn model_of(groups: [Group]) -> Model {
+  Model { caps: Map.of(groups, group => (group, first_terms(group).0)) }
+}
+
+// The second has no quota for everyone.
+fn two_waves() -> List<Study> {
+  rae = researcher("rae")
+  id = new_draft(rae)
+  for wording in [
+    worded("Age?", :screening, 10, ["18–34", "35–54", "55+"]),
+    worded("Which tea?", :single, 30, ["Green", "Black"]),
+    worded("Region?", :screening, 20, ["North", "Midlands", "South"]),
+    worded("With what?", :multiple, 40, ["Milk", "Sugar"]),
+  ] {
+    rae.send(Server.questions.add(id, wording))
+  }
+
+  for group in Group.all {
+    (cap, choice_ids) = first_terms(group)
+    rae.send(Server.quotas.add(id, capped(group.name, cap, choice_ids)))
+  }
+
+  second = Study { rae, id: rae.send(Server.surveys.duplicate(id)) }
+  rae.send(Server.quotas.remove(second.id, Seen.of(second.design().quotas[0])))
+  studies: List<Study> = [Study { rae, id }, second]
+  for study in studies { rae.send(Server.surveys.publish(Seen.of(study.design()))) }
+  studies
+}
+
+// Fails if the action is refused, and returns false if someone is turned away.
+fn perform(study: Study, people: [TestClient], action: Action) -> Bool {
+  match action {
+    :screen(person, profile) => return study.screen(people[Int(person)], profile.picks())
+    :answer(person, tastes) => study.answer(people[Int(person)], tastes.picks())
+    :finish(person, new_tastes) => {
+      if new_tastes is some(tastes) { study.answer(people[Int(person)], tastes.picks()) }
+      people[Int(person)].send(Server.taking.finish(study.id))
+    }
+    :leave(person) => people[Int(person)].send(Server.taking.leave(study.id))
+    :set_cap(group, cap) => {
+      quota = study.design().quotas.first_where(it => it.name == group.name) else return false
+      change = Edit.of(quota.terms(), capped(quota.name, cap, quota.choice_ids))
+      _ = study.rae.send(Server.quotas.update(study.id, quota.id, change))
+    }
+    :set_open(is_open) => study.rae.send(Server.surveys.set_open(study.id, is_open))
+    :set_limit(limit) => {
+      details = study.design().details
+      change = Edit.of(details, Details { ..details, hold_minutes: limit.minutes })
+      _ = study.rae.send(Server.surveys.update(study.id, change))
+    }
+  }
+
+  true
+}
+
+fn compare_progress(study: Study, model: Model) {
+  shown = study.rae.send(Server.fieldwork.progress(study.id))
+  expect shown.fills.map(it => (it.completed, it.held, it.open))
+    == model.caps.map((group, cap) => model.figures(group, cap))
+  expect Standing.all.map(standing => Int(model.members(:everyone, standing).size))
+    == [shown.finished, shown.answering, shown.timed_out, shown.turned_away]
+}
+
+fn compare_sittings(study: Study, people: [TestClient], model: Model) {
+  for person in Person.all {
+    sitting = people[Int(person)].send(Server.taking.sitting(study.id))
+    expect sitting.stage.map(standing_at) == model.seats.get(person)?.standing
+    expect sitting.picks.sorted() == (model.seats.get(person)?.picks() else [])
+  }
+}
+
+table standing_at(stage: Stage) -> Standing {
+  :holding(_)  => :answering
+  :finished(_) => :finished
+  :timed_out   => :timed_out
+  :turned_away => :turned_away
+}
+
+fn compare_tallies(study: Study, model: Model) {
+  compare_tally(study, none, model, :everyone)
+  for quota in study.design().quotas {
+    group = Group.from_name(quota.name) else panic("each quota is named for its group")
+    compare_tally(study, quota.id, model, group)
+  }
+}
+
+fn compare_tally(study: Study, quota_id: Text?, model: Model, group: Group) {
+  tally = study.rae.send(Server.results.tally(study.id, quota_id))
+  finished = model.members(group, :finished)
+  picks = finished.flat_map(seat => seat.picks())
+  expect tally.base == finished.size
+  expect tally.counts == Map.of(picks, pick => (pick, Int(picks.count(it => it == pick))))
 }

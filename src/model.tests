@@ -1,0 +1,131 @@
+// A plain model of one survey, written from the brief and NOTES.md. It counts every place afresh
+// each time, and shares no code with the server. places.tests compares the two.
+
+pub type Person = ann | bo | cy | di
+
+pub table Age | pick: Int { under_35 | 10; to_54 | 11; from_55 | 12 }
+pub table Region | pick: Int { north | 20; midlands | 21; south | 22 }
+pub table Tea | pick: Int { green | 30; black | 31 }
+
+// The screening answers.
+pub data Profile { age: Age, region: Region }
+
+// The main answers. Someone who takes neither milk nor sugar hasn't answered that question.
+pub data Tastes { tea: Tea, has_milk: Bool = true, has_sugar: Bool = false }
+
+pub fn Profile.picks(self) -> List<Int> { [@age.pick, @region.pick] }
+
+pub fn Tastes.picks(self) -> List<Int> {
+  var picks: List<Int> = [@tea.pick]
+  if @has_milk { picks.push(40) }
+  if @has_sugar { picks.push(41) }
+  picks
+}
+
+pub type Group = everyone | youth | northerners | older | young_southerners | older_upcountry
+
+fn Profile.is_in(self, group: Group) -> Bool {
+  match group {
+    :everyone => true
+    :youth => @age is :under_35
+    :northerners => @region is :north
+    :older => @age is not :under_35
+    :young_southerners => @age is :under_35 and @region is :south
+    :older_upcountry => @age is not :under_35 and @region is not :south
+  }
+}
+
+pub type SmallCap = Int where 0 <= it <= 3
+
+// Time passes six minutes at once, so these end after one, two and three waits.
+pub table Limit | minutes: Int { short | 6; usual | 10; long | 15 }
+
+pub type Action =
+  | screen(Person, Profile)
+  | answer(Person, Tastes)
+  | finish(Person, Tastes?)  // with these answers, or else with those that were saved
+  | leave(Person)
+  | set_cap(Group, SmallCap)
+  | set_open(Bool)
+  | set_limit(Limit)
+
+pub type Standing = finished | answering | timed_out | turned_away
+
+pub data Seat { profile: Profile, tastes: Tastes?, standing: Standing, minutes_left: Int }
+
+pub fn Seat.picks(self) -> List<Int> { @profile.picks() + (@tastes?.picks() else []) }
+
+pub data Model {
+  caps: Map<Group, Int>,
+  is_open: Bool = true,
+  limit: Limit = :usual,
+  seats: Map<Person, Seat> = Map(),
+}
+
+pub fn Model.members(self, group: Group, standing: Standing) -> List<Seat> {
+  @seats.values().filter(seat => seat.profile.is_in(group) and seat.standing == standing)
+}
+
+// Returns the group's completed, held and open places.
+pub fn Model.figures(self, group: Group, cap: Int) -> (Int, Int, Int) {
+  completed: Int = @members(group, :finished).size
+  held: Int = @members(group, :answering).size
+  (completed, held, cap - completed - held)
+}
+
+// Returns whether the action is accepted.
+pub fn Model.apply(edit self, action: Action) -> Bool {
+  match action {
+    :screen(person, _) | :leave(person) if @seats.get(person)?.standing is some(:finished) =>
+      return false
+    :screen(person, profile) => return @screen(person, profile)
+    :answer(person, tastes) => {
+      seat = @hold_of(person) else return false
+      @seats[person] = Seat { ..seat, tastes }
+    }
+    :finish(person, new_tastes) => {
+      if new_tastes is some(given) { _ = @apply(:answer(person, given)) }
+      seat = @hold_of(person) else return false
+      tastes = seat.tastes else return false
+      if not tastes.has_milk and not tastes.has_sugar { return false }
+      @seats[person] = Seat { ..seat, standing: :finished }
+    }
+    :leave(person) => _ = @seats.swap_remove(person)
+    :set_cap(group, cap) => {
+      if not @caps.has(group) or @figures(group, cap).2 < 0 { return false }
+      @caps[group] = cap
+    }
+    :set_open(is_open) => @is_open = is_open
+    :set_limit(limit) => @limit = limit
+  }
+
+  true
+}
+
+pub fn Model.pass_minutes(edit self, minutes: Int) {
+  for _, edit seat in @seats {
+    seat.minutes_left -= minutes
+    if seat.standing is :answering and seat.minutes_left <= 0 { seat.standing = :timed_out }
+  }
+}
+
+fn Model.hold_of(self, person: Person) -> Seat? {
+  seat = try @seats.get(person)
+  if seat.standing is :answering { seat } else { none }
+}
+
+fn Model.screen(edit self, person: Person, profile: Profile) -> Bool {
+  hold = @hold_of(person)
+  if hold is none and not @is_open { return false }
+
+  previous = @seats.swap_remove(person)
+  has_room = @caps.all((group, cap) => not profile.is_in(group) or @figures(group, cap).2 > 0)
+  @seats[person] = Seat {
+    profile,
+    tastes: previous?.tastes,
+    standing: if has_room { :answering } else { :turned_away },
+    minutes_left: hold?.minutes_left else @limit.minutes,
+  }
+
+  has_room
+}
