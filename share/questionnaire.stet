@@ -62,6 +62,10 @@ pub fn Question.is_answered(self, picks: [Int]) -> Bool {
 
 // Returns `picks`, with `answer` in place of what they had for this question.
 pub fn Question.with_answer(self, picks: [Int], answer: [Int]) -> List<Int> {
+  claim every id: Int {
+    result.has(id) == if @offers(id) { answer.has(id) } else { picks.has(id) }
+  }
+
   picks.filter(pick => not @offers(pick)) + @chosen(answer).map(choice => choice.id)
 }
 
@@ -75,5 +79,15 @@ pub fn main_questions(questions: [Question]) -> List<Question> {
 
 // Returns the picks that answer these questions, once each.
 pub fn picks_for(questions: [Question], picks: [Int]) -> List<Int> {
+  claim every id: Int {
+    result.has(id) == (picks.has(id) and any question in questions { question.offers(id) })
+  }
+
+  claim every question in questions {
+    question.is_answered(result) == question.is_answered(picks)
+  } by {
+    count_same(question.choices, choice => result.has(choice.id), choice => picks.has(choice.id))
+  }
+
   questions.flat_map(question => question.chosen(picks)).map(choice => choice.id)
 }

@@ -3,9 +3,22 @@
 
 pub type Person = ann | bo | cy | di
 
-pub table Age | pick: Int { under_35 | 10; to_54 | 11; from_55 | 12 }
-pub table Region | pick: Int { north | 20; midlands | 21; south | 22 }
-pub table Tea | pick: Int { green | 30; black | 31 }
+pub table Age | pick: Int {
+  under_35    | 10
+  to_54       | 11
+  from_55     | 12
+}
+
+pub table Region | pick: Int {
+  north          | 20
+  midlands       | 21
+  south          | 22
+}
+
+pub table Tea | pick: Int {
+  green       | 30
+  black       | 31
+}
 
 // The screening answers.
 pub data Profile { age: Age, region: Region }
@@ -38,7 +51,11 @@ fn Profile.is_in(self, group: Group) -> Bool {
 pub type SmallCap = Int where 0 <= it <= 3
 
 // Time passes six minutes at once, so these end after one, two and three waits.
-pub table Limit | minutes: Int { short | 6; usual | 10; long | 15 }
+pub table Limit | minutes: Int {
+  short         | 6
+  usual         | 10
+  long          | 15
+}
 
 pub type Action =
   | screen(Person, Profile)

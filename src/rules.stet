@@ -80,20 +80,34 @@ pub fn is_fair_hold(
   survey.status is :open and survey.author_id != key.1 and until == now + survey.details.hold_time()
 }
 
-pub fn is_fair_finish(
-  db: State,
-  key: ResponseKey,
-  old_row: Response?,
-  new_row: Response?,
-  now: Moment,
-) -> Bool {
+pub fn is_fair_finish(old_row: Response?, new_row: Response?, now: Moment) -> Bool {
+  if new_row?.stage is not some(:finished(_)) { return true }
+  old_row?.stage is some(:holding(until)) and now < until
+}
+
+// Someone with no answer to a question would match none of the quotas that depend on it.
+pub fn is_screened(db: State, key: ResponseKey, old_row: Response?, new_row: Response?) -> Bool {
+  response = new_row else return true
+  if not is_placed(response) { return true }
+  if old_row is some(previous)
+      and is_placed(previous)
+      and previous.screening == response.screening {
+    return true
+  }
+
+  survey = db.surveys.get(key.0) else return false
+  picks = response.screening.read(private_rows.read_as(key.1)) else return false
+  survey.questions.all(it => it.kind is not :screening or it.is_answered(picks))
+}
+
+// A finished survey keeps its places, so `is_screened` covers its other questions.
+pub fn is_complete(db: State, key: ResponseKey, new_row: Response?) -> Bool {
   response = new_row else return true
   if response.stage is not :finished(_) { return true }
 
-  some(:holding(until)) = old_row?.stage else return false
   survey = db.surveys.get(key.0) else return false
   picks = response.answers.read(private_rows.read_as(key.1)) else return false
-  now < until and survey.questions.all(it => it.kind is :screening or it.is_answered(picks))
+  survey.questions.all(it => it.kind is :screening or it.is_answered(picks))
 }
 
 // ## Surveys

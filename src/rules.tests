@@ -86,14 +86,32 @@ test "a hold starts in someone else's open survey, and lasts its time limit" {
     .contains("a hold starts")
 }
 
-test "finishing takes an unexpired hold and every answer" {
+test "finishing takes an unexpired hold" {
   finished = young("ann", :finished(at(14m)))
   expect broken_by_saving("ann", 15m - 1ms, finished) == ""
   expect broken_by_saving("ann", 15m, finished).contains("finishing takes")
   expect broken_by_saving("cy", 0m, older("cy", :finished(at(0m)))).contains("finishing takes")
+}
 
-  blank = Response { ..finished, answers: Private("ann", []) }
-  expect broken_by_saving("ann", 14m, blank).contains("finishing takes")
+// Each of these has just the places that its picks match.
+test "a place takes one answer to each screening question" {
+  (name, stage) =
+    each(("cy", Stage.holding(at(15m))), ("ann", :holding(at(15m))), ("ann", :finished(at(0m))))
+  blank = Response { ..older(name, stage), screening: Private(name, []) }
+  expect broken_by_saving(name, 0m, blank).contains("each screening question")
+  expect broken_by_saving(name, 0m, response_of(name, stage, ["all"], 3))
+    .contains("each screening question")
+
+  both = Response { ..young("ann", stage), screening: Private("ann", [1, 2]) }
+  expect broken_by_saving("ann", 0m, both).contains("each screening question")
+}
+
+test "a finished survey answers every main question" {
+  wrong: List<List<Int>> = [[], [1], [3, 4]]
+  for picks in wrong {
+    finished = Response { ..young("ann", :finished(at(14m))), answers: Private("ann", picks) }
+    expect broken_by_saving("ann", 14m, finished).contains("every main question")
+  }
 }
 
 test "a finished survey is never changed or removed" {

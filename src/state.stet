@@ -97,12 +97,11 @@ pub State is saved_state.Stored {
     )
     proved require kept_fair_hold
 
-    is_fair_finish = responses.all_changes(before.responses, (key, old_row, new_row) => {
-      rules.is_fair_finish(after, key, old_row, new_row, tx.now)
+    is_fair_finish = responses.all_changes(before.responses, (_, old_row, new_row) => {
+      rules.is_fair_finish(old_row, new_row, tx.now)
     })
 
-    kept_fair_finish =
-      tx.keeps_rule("finishing takes an unexpired hold and every answer", is_fair_finish)
+    kept_fair_finish = tx.keeps_rule("finishing takes an unexpired hold", is_fair_finish)
     proved require kept_fair_finish
 
     is_final = responses.all_old_rows(before.responses, it => it.stage is not :finished(_))
@@ -135,5 +134,20 @@ pub State is saved_state.Stored {
     kept_all_or_none =
       checks.keeps_rule("a respondent has a place in every matching quota, or in none", all_or_none)
     proved require kept_all_or_none
+
+    is_screened = responses.all_changes(before.responses, (key, old_row, new_row) => {
+      rules.is_screened(after, key, old_row, new_row)
+    })
+
+    kept_screened =
+      checks.keeps_rule("a place takes one answer to each screening question", is_screened)
+    proved require kept_screened
+
+    is_complete = responses.all_changes(before.responses, (key, _, new_row) => {
+      rules.is_complete(after, key, new_row)
+    })
+
+    kept_complete = checks.keeps_rule("a finished survey answers every main question", is_complete)
+    proved require kept_complete
   }
 }

@@ -78,6 +78,8 @@ export mutation screen(user: User, edit db: State, now: Now, id: Text, picks: Ch
 
   previous = access.own_response(db, user, id)
   screening = picks_for(asked, picks)
+  prove every question in asked { question.is_answered(screening) }
+  prove survey.questions.all(it => it.kind is not :screening or it.is_answered(screening))
   wanted = Response {
     stage: :holding(deadline(survey, previous?.stage, now)),
     places: survey.matching_quotas(screening),
@@ -149,6 +151,8 @@ fn held_response(db: State, user: User, id: Str, now: Moment) -> Response {
 }
 
 fn check_answered(questions: [Question], picks: [Int]) {
+  claim succeeds == every question in questions { question.is_answered(picks) }
+
   for question in questions {
     if not question.is_answered(picks) {
       fail calls.invalid("Choose an answer to “{question.prompt}”")
