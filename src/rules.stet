@@ -2,6 +2,7 @@
 // one slip can't change both.
 import server/private_rows
 import server/saved_state { Tx }
+import ../share/questionnaire { Question }
 import ./response { Response, ResponseKey }
 import ./roles { Role }
 import ./state { State }
@@ -131,6 +132,42 @@ fn has_same_groups(a: Survey, b: Survey) -> Bool {
   if a.quotas.size != b.quotas.size { return false }
   for i, quota in a.quotas {
     if quota.id != b.quotas[i].id or quota.choice_ids != b.quotas[i].choice_ids { return false }
+  }
+
+  true
+}
+
+// A pick is just a choice's id, so one that two choices shared would answer both.
+pub fn has_distinct_choices(questions: [Question]) -> Bool { are_distinct(choice_ids(questions)) }
+
+// A place is just a quota's id, and an answer names its question by its id.
+pub fn has_distinct_ids(survey: Survey) -> Bool {
+  are_distinct(survey.quotas.map(it => copy it.id))
+    and are_distinct(survey.questions.map(it => copy it.id))
+}
+
+// Nobody would match a quota on a main question's choice, and everyone one on a deleted choice.
+pub fn names_only_screening_choices(survey: Survey) -> Bool {
+  claim result == every quota in survey.quotas {
+    every id in quota.choice_ids {
+      any question in survey.questions { question.kind is :screening and question.offers(id) }
+    }
+  }
+
+  offered = Set.of(choice_ids(survey.questions.filter(it => it.kind is :screening)))
+  survey.quotas.all(quota => quota.choice_ids.all(id => offered.has(id)))
+}
+
+fn choice_ids(questions: [Question]) -> List<Int> {
+  questions.flat_map(question => question.choices.map(choice => choice.id))
+}
+
+fn are_distinct<T: Key + Copy>(ids: [T]) -> Bool {
+  claim result == ids.all_distinct(id => id)
+
+  var seen = Set<T>()
+  for id in ids {
+    if not seen.add(id) { return false }
   }
 
   true

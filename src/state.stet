@@ -113,6 +113,26 @@ pub State is saved_state.Stored {
   fn invariants(before: State, after: State, edit checks: saved_state.Checks) {
     State { surveys, responses, .. } = after
 
+    choices_differ = surveys.all_new_values(
+      before.surveys,
+      it => it.questions,
+      questions => rules.has_distinct_choices(questions),
+    )
+    checks.guard_rule("no two of a survey's choices share an id", choices_differ)
+
+    quotas_can_match = surveys.all_changes(before.surveys, (_, _, new_row) => {
+      new_row.map(rules.names_only_screening_choices) else true
+    })
+
+    checks.guard_rule("a quota names only screening choices", quotas_can_match)
+
+    // These ids come from `tx.new_id`, and a proof doesn't know that those are new.
+    ids_differ = surveys.all_changes(before.surveys, (_, _, new_row) => {
+      new_row.map(rules.has_distinct_ids) else true
+    })
+
+    checks.guard_rule("no two of a survey's quotas or questions share an id", ids_differ)
+
     places_fit = responses.all_changes(before.responses, (key, old_row, new_row) => {
       rules.places_fit(after, key.0, old_row, new_row)
     })

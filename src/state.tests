@@ -68,3 +68,29 @@ test "a published survey's questions and groups are fixed" {
   expect not may_edit_tea(survey => survey.quotas.truncate(1))
   expect not is_allowed("rae", Role.admin.rank(), db => db.surveys.remove("tea"))
 }
+
+fn may_draft_tea(change: fn(edit Survey)) -> Bool {
+  var survey = Survey { ..tea_survey(), status: :draft }
+  change(edit survey)
+  id = each("draft", "new")
+  is_allowed("rae", Role.researcher.rank(), db => db.surveys.put(id, survey))
+}
+
+test "no two of a survey's choices share an id" {
+  expect may_draft_tea(survey => { survey.questions[1].choices[1].id = 5 })
+  expect not may_draft_tea(survey => { survey.questions[1].choices[1].id = 3 })
+  expect not may_draft_tea(survey => { survey.questions[1].choices[1].id = 2 })
+}
+
+test "a quota names only screening choices" {
+  expect may_draft_tea(survey => { survey.quotas[1].choice_ids = [2, 1] })
+  expect not may_draft_tea(survey => { survey.quotas[1].choice_ids = [1, 3] })
+  expect not may_draft_tea(survey => { survey.questions[0].choices[0].id = 5 })
+  expect not may_draft_tea(survey => { survey.questions[0].kind = :single })
+}
+
+test "no two of a survey's quotas or questions share an id" {
+  expect may_draft_tea(survey => { survey.quotas[1].id = "age" })
+  expect not may_draft_tea(survey => { survey.quotas[1].id = "all" })
+  expect not may_draft_tea(survey => { survey.questions[1].id = "age" })
+}
