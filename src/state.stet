@@ -3,6 +3,7 @@
 import server/members
 import server/saved_state
 import server/store
+import ./census
 import ./response { Response, ResponseIndexes, ResponseKey }
 import ./roles { Role }
 import ./rules
@@ -24,6 +25,14 @@ pub State is store.Tables
 
 // This includes holds that have expired but haven't been released yet.
 pub fn State.places_taken(self, survey_id: Str, quota_id: Str) -> Int {
+  claim result == min(census.occupants(self, survey_id, quota_id), 1 << 50) by {
+    census.index_counts_all(
+      @responses.rows_with(it => it.place, (survey_id, quota_id)).keys(),
+      census.all_keys(self),
+      key => census.has_place(self, key, survey_id, quota_id),
+    )
+  }
+
   @responses.count_by(it => it.place, (survey_id, quota_id))
 }
 

@@ -1,0 +1,47 @@
+// Counts of the saved responses, for claims. These look at every row, where the server uses its
+// indexes.
+import ./response { Response, ResponseKey }
+import ./state { State }
+
+pub spec fn all_keys(db: State) -> [ResponseKey] { db.responses.contents().keys() }
+
+pub spec fn has_place(db: State, key: ResponseKey, survey_id: Str, quota_id: Str) -> Bool {
+  key.0 == survey_id and db.responses.row(key) is some(response) and response.places.has(quota_id)
+}
+
+// How many responses list the quota among their places.
+pub spec fn occupants(db: State, survey_id: Str, quota_id: Str) -> Int {
+  all_keys(db).count(key => has_place(db, key, survey_id, quota_id))
+}
+
+pub proof fn subset_counts_no_more<T: Exact>(
+  few: [T],
+  is_in_few: fn(T) -> Bool,
+  many: [T],
+  is_in_many: fn(T) -> Bool,
+) {
+  require few.all_distinct(key => key)
+  require every key in few {
+    if is_in_few(key) { many.has(key) and is_in_many(key) }
+  }
+
+  claim few.count(is_in_few) <= many.count(is_in_many)
+
+  filter_is(few, is_in_few)
+  filter_is(many, is_in_many)
+  pigeonhole(few.filter(is_in_few), key => key, many.filter(is_in_many))
+}
+
+// An index that finds just the rows that pass a test has as many as there are.
+pub proof fn index_counts_all<T: Exact>(found: [T], all: [T], passes: fn(T) -> Bool) {
+  require found.all_distinct(key => key), all.all_distinct(key => key)
+  require every key in found { all.has(key) and passes(key) }
+  require every key in all {
+    if passes(key) { found.has(key) }
+  }
+
+  claim found.size == all.count(passes)
+
+  subset_counts_no_more(found, _ => true, all, passes)
+  subset_counts_no_more(all, passes, found, _ => true)
+}
