@@ -1,9 +1,24 @@
 // Counts of the saved responses, for claims. These look at every row, where the server uses its
 // indexes.
+import server/private_rows { Private }
+import ../share/questionnaire { Question }
 import ./response { Response, ResponseKey }
 import ./state { State }
 
 pub spec fn all_keys(db: State) -> [ResponseKey] { db.responses.contents().keys() }
+
+pub spec fn saved_picks(stored: Private<List<Int>>) -> List<Int> {
+  stored.read(private_rows.read_as(stored.owner)) else []
+}
+
+// Whether these picks match a quota that names those choices.
+pub spec fn is_match(named: [Int], questions: [Question], picks: [Int]) -> Bool {
+  every question in questions {
+    if any choice in question.choices { named.has(choice.id) } {
+      any choice in question.choices { named.has(choice.id) and picks.has(choice.id) }
+    }
+  }
+}
 
 pub spec fn has_place(db: State, key: ResponseKey, survey_id: Str, quota_id: Str) -> Bool {
   key.0 == survey_id and db.responses.row(key) is some(response) and response.places.has(quota_id)

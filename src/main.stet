@@ -13,7 +13,6 @@ import server/http
 import server/private_rows
 import server/saved_state
 import ./access
-import ./never_overfilled  // so that it's proved
 import ./people
 import ./routes
 import ./state { database }

@@ -9,6 +9,7 @@ import ./survey { Survey }
 
 // Ends the survey's expired holds for good, so that they stay ended even if the clock is set back.
 pub fn release_expired(edit db: State, survey_id: Str, now: Moment) {
+  claim identical(db.surveys, (old db).surveys), db.responses.has_same_origin((old db).responses)
   claim every key: ResponseKey {
     identical(db.responses.row(key), (old db).responses.row(key))
       or rules.is_timing_out((old db).responses.row(key), db.responses.row(key), now)
@@ -30,6 +31,15 @@ pub fn take_all_or_none(
   survey: Survey,
   wanted: Response,
 ) -> Bool {
+  claim identical(db.surveys, (old db).surveys),
+    db.responses.differs_only_at((old db).responses, key)
+  claim db.responses.row(key)
+    == if result { wanted } else { Response { ..wanted, stage: :turned_away, places: [] } }
+
+  claim not result or every quota in survey.quotas {
+    not wanted.places.has(quota.id) or db.places_taken(key.0, quota.id) <= quota.cap
+  }
+
   // The rules would all hold if everyone were turned away. It takes a quota that others have
   // filled.
   claim result or any quota in survey.quotas {

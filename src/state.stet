@@ -4,10 +4,12 @@ import server/members
 import server/saved_state
 import server/store
 import ./census
+import ./changes { changed_keys }
 import ./response { Response, ResponseIndexes, ResponseKey }
 import ./roles { Role }
 import ./rules
 import ./survey { Survey }
+import ./valid_state { is_one_change, is_valid }
 
 // A form shows the message that follows each `where`.
 pub type UserName = Text
@@ -81,13 +83,6 @@ pub State is saved_state.Stored {
     kept_in_charge = tx.keeps_rule("only its researcher or an admin changes a survey", is_in_charge)
     proved require kept_in_charge
 
-    is_fixed = surveys.all_changes(before.surveys, (_, old_survey, new_survey) => {
-      rules.keeps_published_design(old_survey, new_survey)
-    })
-
-    kept_fixed = tx.keeps_rule("a published survey's questions and groups are fixed", is_fixed)
-    proved require kept_fixed
-
     is_own = responses.all_changes(before.responses, (key, old_row, new_row) => {
       key.1 == tx.user_id or rules.is_timing_out(old_row, new_row, tx.now)
     })
@@ -120,63 +115,68 @@ pub State is saved_state.Stored {
 
   // These run after every change too, and a new release tests them on all the rows that it finds.
   fn invariants(before: State, after: State, edit checks: saved_state.Checks) {
-    State { surveys, responses, .. } = after
+    claim if is_valid(before) and is_one_change(before, after) and checks.have_passed() {
+      is_valid(after)
+    } by {
+      prove valid_state.is_checked(before, after)
+      valid_state.a_checked_change_stays_valid(before, after)
+    }
 
-    choices_differ = surveys.all_new_values(
-      before.surveys,
-      it => it.questions,
-      questions => rules.has_distinct_choices(questions),
+    State { surveys, responses, .. } = after
+    survey_ids = changed_keys(before.surveys, surveys)
+    response_keys = changed_keys(before.responses, responses)
+
+    choices_differ = survey_ids.all(
+      id => surveys.get(id) is not some(survey) or rules.has_distinct_choices(survey.questions)
     )
     checks.guard_rule("no two of a survey's choices share an id", choices_differ)
 
-    quotas_can_match = surveys.all_changes(before.surveys, (_, _, new_row) => {
-      new_row.map(rules.names_only_screening_choices) else true
-    })
-
+    quotas_can_match = survey_ids.all(
+      id => surveys.get(id) is not some(survey) or rules.names_only_screening_choices(survey)
+    )
     checks.guard_rule("a quota names only screening choices", quotas_can_match)
 
     // These ids come from `tx.new_id`, and a proof doesn't know that those are new.
-    ids_differ = surveys.all_changes(before.surveys, (_, _, new_row) => {
-      new_row.map(rules.has_distinct_ids) else true
-    })
-
+    ids_differ =
+      survey_ids.all(id => surveys.get(id) is not some(survey) or rules.has_distinct_ids(survey))
     checks.guard_rule("no two of a survey's quotas or questions share an id", ids_differ)
 
-    places_fit = responses.all_changes(before.responses, (key, old_row, new_row) => {
-      rules.places_fit(after, key.0, old_row, new_row)
-    })
+    // Without this, a change to a survey could leave its responses with the wrong places.
+    is_fixed =
+      survey_ids.all(id => rules.keeps_published_design(before.surveys.get(id), surveys.get(id)))
+    kept_fixed = checks.keeps_rule("a published survey's questions and groups are fixed", is_fixed)
+    proved require kept_fixed
 
+    places_fit = response_keys.all(
+      key => rules.places_fit(after, key.0, before.responses.get(key), responses.get(key))
+    )
     kept_places_fit = checks.keeps_rule("nobody gets a place in a full quota", places_fit)
     proved require kept_places_fit
 
-    caps_fit = surveys.all_changes(before.surveys, (id, old_row, new_row) => {
-      rules.caps_fit(after, id, old_row, new_row)
-    })
-
+    caps_fit =
+      survey_ids.all(id => rules.caps_fit(after, id, before.surveys.get(id), surveys.get(id)))
     kept_caps_fit = checks.keeps_rule("no cap is set below the places that are taken", caps_fit)
     proved require kept_caps_fit
 
-    all_or_none = responses.all_changes(before.responses, (key, old_row, new_row) => {
-      rules.has_all_places_or_none(after, key, old_row, new_row)
-    })
-
+    all_or_none = response_keys.all(
+      key => rules.has_all_places_or_none(after, key, before.responses.get(key), responses.get(key))
+    )
     kept_all_or_none =
       checks.keeps_rule("a respondent has a place in every matching quota, or in none", all_or_none)
     proved require kept_all_or_none
 
-    is_screened = responses.all_changes(before.responses, (key, old_row, new_row) => {
-      rules.is_screened(after, key, old_row, new_row)
-    })
-
+    is_screened = response_keys.all(
+      key => rules.is_screened(after, key, before.responses.get(key), responses.get(key))
+    )
     kept_screened =
       checks.keeps_rule("a place takes one answer to each screening question", is_screened)
     proved require kept_screened
 
-    is_complete = responses.all_changes(before.responses, (key, _, new_row) => {
-      rules.is_complete(after, key, new_row)
-    })
-
+    is_complete = response_keys.all(key => rules.is_complete(after, key, responses.get(key)))
     kept_complete = checks.keeps_rule("a finished survey answers every main question", is_complete)
     proved require kept_complete
+
+    // So the claim above applies wherever the store calls this.
+    proved require if checks.have_passed() { is_one_change(before, after) }
   }
 }
