@@ -2,6 +2,7 @@
 // indexes.
 import server/private_rows { Private }
 import ../share/questionnaire { Question }
+import ../share/quota_terms { Quota }
 import ./response { Response, ResponseKey }
 import ./state { State }
 
@@ -28,6 +29,32 @@ pub spec fn has_place(db: State, key: ResponseKey, survey_id: Str, quota_id: Str
 pub spec fn occupants(db: State, survey_id: Str, quota_id: Str) -> Int {
   all_keys(db).count(key => has_place(db, key, survey_id, quota_id))
 }
+
+pub spec fn is_finished(db: State, key: ResponseKey) -> Bool {
+  db.responses.row(key)?.stage is some(:finished(_))
+}
+
+pub spec fn is_holding(db: State, key: ResponseKey, now: Moment) -> Bool {
+  db.responses.row(key)?.stage is some(:holding(until)) and now < until
+}
+
+// This goes by their screening answers, and not by the places that they were given.
+pub spec fn is_in_group(db: State, key: ResponseKey, survey_id: Str, quota: Quota) -> Bool {
+  key.0 == survey_id
+    and db.surveys.row(key.0) is some(survey)
+    and db.responses.row(key) is some(response)
+    and is_match(quota.choice_ids, survey.questions, saved_picks(response.screening))
+}
+
+pub spec fn completed_in(db: State, survey_id: Str, quota: Quota) -> Int {
+  all_keys(db).count(key => is_in_group(db, key, survey_id, quota) and is_finished(db, key))
+}
+
+pub spec fn held_in(db: State, survey_id: Str, quota: Quota, now: Moment) -> Int {
+  all_keys(db).count(key => is_in_group(db, key, survey_id, quota) and is_holding(db, key, now))
+}
+
+// ## Lemmas
 
 pub proof fn subset_counts_no_more<T: Exact>(
   few: [T],

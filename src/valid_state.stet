@@ -1,5 +1,5 @@
 // What's true of all the saved rows. The invariants look only at those that a change touches, which
-// keeps them cheap, and this proves that they're enough.
+// keeps them cheap, and this proves that they're enough. promises.stet goes on from here.
 import ../share/questionnaire { Question }
 import ./census { all_keys, has_place, is_match, occupants, saved_picks }
 import ./response { Response, ResponseKey }
