@@ -38,6 +38,13 @@ pub spec fn is_holding(db: State, key: ResponseKey, now: Moment) -> Bool {
   db.responses.row(key)?.stage is some(:holding(until)) and now < until
 }
 
+// Whether every hold that's saved in the survey is still running.
+pub spec fn has_no_expired_holds(db: State, survey_id: Str, now: Moment) -> Bool {
+  every key: ResponseKey {
+    if key.0 == survey_id and db.responses.row(key)?.stage is some(:holding(until)) { now < until }
+  }
+}
+
 // This goes by their screening answers, and not by the places that they were given.
 pub spec fn is_in_group(db: State, key: ResponseKey, survey_id: Str, quota: Quota) -> Bool {
   key.0 == survey_id
@@ -86,4 +93,23 @@ pub proof fn index_counts_all<T: Exact>(found: [T], all: [T], passes: fn(T) -> B
 
   subset_counts_no_more(found, _ => true, all, passes)
   subset_counts_no_more(all, passes, found, _ => true)
+}
+
+pub proof fn growth_takes_a_newcomer(before: State, after: State, id: Text, quota_id: Text) {
+  claim if occupants(after, id, quota_id) > occupants(before, id, quota_id) {
+    any key: ResponseKey {
+      has_place(after, key, id, quota_id) and not has_place(before, key, id, quota_id)
+    }
+  }
+
+  if every key in all_keys(after) {
+    if has_place(after, key, id, quota_id) { has_place(before, key, id, quota_id) }
+  } {
+    subset_counts_no_more(
+      all_keys(after),
+      key => has_place(after, key, id, quota_id),
+      all_keys(before),
+      key => has_place(before, key, id, quota_id),
+    )
+  }
 }

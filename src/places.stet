@@ -2,6 +2,7 @@
 // found to be open here is still open when the change is saved.
 import calls
 import ../share/quota_terms { Quota }
+import ./census
 import ./response { Response, ResponseKey }
 import ./rules
 import ./state { State }
@@ -9,6 +10,7 @@ import ./survey { Survey }
 
 // Ends the survey's expired holds for good, so that they stay ended even if the clock is set back.
 pub fn release_expired(edit db: State, survey_id: Str, now: Moment) {
+  claim census.has_no_expired_holds(db, survey_id, now)
   claim identical(db.surveys, (old db).surveys), db.responses.has_same_origin((old db).responses)
   claim every key: ResponseKey {
     identical(db.responses.row(key), (old db).responses.row(key))
@@ -43,12 +45,12 @@ pub fn take_all_or_none(
   // The rules would all hold if everyone were turned away. It takes a quota that others have
   // filled.
   claim result or any quota in survey.quotas {
-    wanted.places.has(quota.id)
-      and db.responses.rows_with(it => it.place, (key.0, quota.id)).size() >= quota.cap
+    wanted.places.has(quota.id) and census.occupants(db, key.0, quota.id) >= quota.cap
   }
 
   // Giving up their old places first lets a respondent keep one in a quota that's full.
   db.responses.remove(key)
+  spec others = db
 
   has_room = survey.quotas.all(
     quota => not wanted.places.has(quota.id) or db.places_taken(key.0, quota.id) < quota.cap
@@ -57,12 +59,19 @@ pub fn take_all_or_none(
     db.responses.put(key, wanted)
   } else {
     db.responses.put(key, Response { ..wanted, stage: :turned_away, places: [] })
+    prove every quota in survey.quotas {
+      census.occupants(others, key.0, quota.id) <= census.occupants(db, key.0, quota.id)
+    } by {
+      census.growth_takes_a_newcomer(db, others, key.0, quota.id)
+    }
   }
 
   has_room
 }
 
 pub fn check_caps(db: State, survey_id: Str, quotas: [Quota]) {
+  claim succeeds == every quota in quotas { census.occupants(db, survey_id, quota.id) <= quota.cap }
+
   for quota in quotas {
     taken = db.places_taken(survey_id, quota.id)
     if taken > quota.cap {

@@ -33,6 +33,11 @@ pub ResponseIndexes is store.Indexes<ResponseKey, Response> {
         == ((old @place).has(place) or (place.0 == key.0 and response.places.has(place.1)))
     }
 
+    claim every id: Text {
+      @holding.has(id)
+        == ((old @holding).has(id) or (id == key.0 and response.stage is :holding(_)))
+    }
+
     if response.stage is :holding(_) { @holding.add(key.0) }
     if response.stage is :finished(_) { @finished.add(key.0) }
     if response.stage is :turned_away { @turned_away.add(key.0) }

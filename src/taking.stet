@@ -8,10 +8,14 @@ import ../share/questionnaire {
 import ../share/survey_details { Details }
 import ./access
 import ./account
+import ./census { completed_in, held_in, is_holding, is_in_group, saved_picks }
 import ./places
+import ./promises
 import ./response { Response }
+import ./rules
 import ./state { State }
 import ./survey { Survey }
+import ./valid_state { is_valid }
 
 pub type Stage = response.Stage
 
@@ -72,6 +76,34 @@ export query sitting(user: User, db: State, now: Now, id: Text) -> Sitting {
 // Gives the screening answers, or changes them. Returns whether the respondent now has their
 // places.
 export mutation screen(user: User, edit db: State, now: Now, id: Text, picks: ChoiceIds) -> Bool {
+  claim if succeeds { result == is_holding(db, (id, user.id), now) }
+
+  // The answers that are saved are the ones that were given.
+  claim if succeeds {
+    db.surveys.row(id) is some(saved)
+      and db.responses.row((id, user.id)) is some(mine)
+      and every pick: Int {
+        saved_picks(mine.screening).has(pick)
+          == (picks.has(pick) and any question in saved.questions {
+            question.kind is :screening and question.offers(pick)
+          })
+      }
+  }
+
+  claim if succeeds {
+    rules.is_screened(db, (id, user.id), none, db.responses.row((id, user.id)))
+  }
+
+  // Only finished surveys and unexpired holds keep someone out.
+  claim if succeeds and not result and is_valid(db) {
+    db.surveys.row(id) is some(saved) and any quota in saved.quotas {
+      is_in_group(db, (id, user.id), id, quota)
+        and completed_in(db, id, quota) + held_in(db, id, quota, now) >= quota.cap
+    }
+  } by {
+    if db.surveys.row(id) is some(saved) { promises.places_add_up(db, id, saved, now) }
+  }
+
   survey = access.survey_to_take(db, user, id)
   asked = screening_questions(survey.questions)
   check_answered(asked, picks)

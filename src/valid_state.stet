@@ -1,7 +1,7 @@
 // What's true of all the saved rows. The invariants look only at those that a change touches, which
 // keeps them cheap, and this proves that they're enough. promises.stet goes on from here.
 import ../share/questionnaire { Question }
-import ./census { all_keys, has_place, is_match, occupants, saved_picks }
+import ./census { is_match, occupants, saved_picks }
 import ./response { Response, ResponseKey }
 import ./rules
 import ./state { State }
@@ -104,7 +104,7 @@ proof fn a_survey_stays_valid(before: State, after: State, id: Text) {
   survey = after.surveys.row(id) else return
   if survey.status is :draft { return }
   prove every quota in survey.quotas { occupants(after, id, quota.id) <= quota.cap } by {
-    growth_takes_a_newcomer(before, after, id, quota.id)
+    census.growth_takes_a_newcomer(before, after, id, quota.id)
   }
 }
 
@@ -125,23 +125,4 @@ proof fn places_outlast_an_edit(published: Survey, edited: Survey, response: Res
   require published.status is not :draft, has_matching_places(published, response)
   require published == edited or rules.keeps_published_design(published, edited)
   claim has_matching_places(edited, response)
-}
-
-proof fn growth_takes_a_newcomer(before: State, after: State, id: Text, quota_id: Text) {
-  claim if occupants(after, id, quota_id) > occupants(before, id, quota_id) {
-    any key: ResponseKey {
-      has_place(after, key, id, quota_id) and not has_place(before, key, id, quota_id)
-    }
-  }
-
-  if every key in all_keys(after) {
-    if has_place(after, key, id, quota_id) { has_place(before, key, id, quota_id) }
-  } {
-    census.subset_counts_no_more(
-      all_keys(after),
-      key => has_place(after, key, id, quota_id),
-      all_keys(before),
-      key => has_place(before, key, id, quota_id),
-    )
-  }
 }
