@@ -6,7 +6,15 @@ import ../share/quota_terms { Quota }
 import ./response { Response, ResponseKey }
 import ./state { State }
 
+// The store's counts stop here, far beyond the rows that fit in memory.
+pub const max_count = 1 << 50
+
 pub spec fn all_keys(db: State) -> [ResponseKey] { db.responses.contents().keys() }
+
+// How many of a survey's responses pass a test.
+pub spec fn total(db: State, survey_id: Str, passes: fn(ResponseKey) -> Bool) -> Int {
+  all_keys(db).count(key => key.0 == survey_id and passes(key))
+}
 
 pub spec fn saved_picks(stored: Private<List<Int>>) -> List<Int> {
   stored.read(private_rows.read_as(stored.owner)) else []
@@ -38,11 +46,21 @@ pub spec fn is_holding(db: State, key: ResponseKey, now: Moment) -> Bool {
   db.responses.row(key)?.stage is some(:holding(until)) and now < until
 }
 
-// Whether every hold that's saved in the survey is still running.
+pub spec fn is_released(db: State, key: ResponseKey) -> Bool {
+  db.responses.row(key)?.stage is some(:timed_out)
+}
+
+// Whether their hold is over, but hasn't been released yet.
+pub spec fn is_expired(db: State, key: ResponseKey, now: Moment) -> Bool {
+  db.responses.row(key)?.stage is some(:holding(until)) and until <= now
+}
+
+pub spec fn is_turned_away(db: State, key: ResponseKey) -> Bool {
+  db.responses.row(key)?.stage is some(:turned_away)
+}
+
 pub spec fn has_no_expired_holds(db: State, survey_id: Str, now: Moment) -> Bool {
-  every key: ResponseKey {
-    if key.0 == survey_id and db.responses.row(key)?.stage is some(:holding(until)) { now < until }
-  }
+  every key: ResponseKey { key.0 != survey_id or not is_expired(db, key, now) }
 }
 
 // This goes by their screening answers, and not by the places that they were given.

@@ -24,6 +24,7 @@ pub data ResponseIndexes {
   holding: store.Index<Text>,        // by survey
   finished: store.Index<Text>,       // by survey
   turned_away: store.Index<Text>,    // by survey
+  timed_out: store.Index<Text>,      // by survey
 }
 
 pub ResponseIndexes is store.Indexes<ResponseKey, Response> {
@@ -38,9 +39,25 @@ pub ResponseIndexes is store.Indexes<ResponseKey, Response> {
         == ((old @holding).has(id) or (id == key.0 and response.stage is :holding(_)))
     }
 
+    claim every id: Text {
+      @finished.has(id)
+        == ((old @finished).has(id) or (id == key.0 and response.stage is :finished(_)))
+    }
+
+    claim every id: Text {
+      @turned_away.has(id)
+        == ((old @turned_away).has(id) or (id == key.0 and response.stage is :turned_away))
+    }
+
+    claim every id: Text {
+      @timed_out.has(id)
+        == ((old @timed_out).has(id) or (id == key.0 and response.stage is :timed_out))
+    }
+
     if response.stage is :holding(_) { @holding.add(key.0) }
     if response.stage is :finished(_) { @finished.add(key.0) }
     if response.stage is :turned_away { @turned_away.add(key.0) }
+    if response.stage is :timed_out { @timed_out.add(key.0) }
     for quota_id in response.places { @place.add((key.0, quota_id)) }
   }
 }

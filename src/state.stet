@@ -1,9 +1,10 @@
 // What the server saves, and the rules that it follows. Rows are held in memory, and each change is
 // synced to a log on disk before the reply is sent.
+part counts
+
 import server/members
 import server/saved_state
 import server/store
-import ./census
 import ./changes { changed_keys }
 import ./response { Response, ResponseIndexes, ResponseKey }
 import ./roles { Role }
@@ -24,23 +25,6 @@ pub type State {
 }
 
 pub State is store.Tables
-
-// This includes holds that have expired but haven't been released yet.
-pub fn State.places_taken(self, survey_id: Str, quota_id: Str) -> Int {
-  claim result == min(census.occupants(self, survey_id, quota_id), 1 << 50) by {
-    census.index_counts_all(
-      @responses.rows_with(it => it.place, (survey_id, quota_id)).keys(),
-      census.all_keys(self),
-      key => census.has_place(self, key, survey_id, quota_id),
-    )
-  }
-
-  @responses.count_by(it => it.place, (survey_id, quota_id))
-}
-
-pub fn State.finished_count(self, survey_id: Str) -> Int {
-  @responses.count_by(it => it.finished, survey_id)
-}
 
 pub const database = saved_state.Database<State>.new()
 

@@ -1,0 +1,47 @@
+// The counts that come from an index. Each claims to be what looking at every row would give.
+part of state
+
+import ./census {
+  all_keys, has_place, index_counts_all, is_finished, is_released, is_turned_away, max_count,
+  occupants, total,
+}
+
+// This includes holds that have expired but haven't been released yet.
+pub fn State.places_taken(self, survey_id: Str, quota_id: Str) -> Int {
+  claim result == min(occupants(self, survey_id, quota_id), max_count) by {
+    index_counts_all(
+      @responses.rows_with(it => it.place, (survey_id, quota_id)).keys(),
+      all_keys(self),
+      key => has_place(self, key, survey_id, quota_id),
+    )
+  }
+
+  @responses.count_by(it => it.place, (survey_id, quota_id))
+}
+
+pub fn State.finished_count(self, survey_id: Str) -> Int {
+  claim result == min(total(self, survey_id, key => is_finished(self, key)), max_count) by {
+    found = @responses.rows_with(it => it.finished, survey_id).keys()
+    index_counts_all(found, all_keys(self), key => key.0 == survey_id and is_finished(self, key))
+  }
+
+  @responses.count_by(it => it.finished, survey_id)
+}
+
+pub fn State.turned_away_count(self, survey_id: Str) -> Int {
+  claim result == min(total(self, survey_id, key => is_turned_away(self, key)), max_count) by {
+    found = @responses.rows_with(it => it.turned_away, survey_id).keys()
+    index_counts_all(found, all_keys(self), key => key.0 == survey_id and is_turned_away(self, key))
+  }
+
+  @responses.count_by(it => it.turned_away, survey_id)
+}
+
+pub fn State.released_count(self, survey_id: Str) -> Int {
+  claim result == min(total(self, survey_id, key => is_released(self, key)), max_count) by {
+    found = @responses.rows_with(it => it.timed_out, survey_id).keys()
+    index_counts_all(found, all_keys(self), key => key.0 == survey_id and is_released(self, key))
+  }
+
+  @responses.count_by(it => it.timed_out, survey_id)
+}
