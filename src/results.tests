@@ -6,6 +6,7 @@ import ./fixtures {
 }
 import ./main { play }
 import ./surveys { researcher }
+import ./taking
 
 with scenarios
 
@@ -38,6 +39,21 @@ test "the tallies count only finished surveys, from everyone or from one quota" 
     expect tab.is_visible("From 2 finished surveys.")
     expect tab.texts(css(".tally li"))[..5]
       == ["Green 1 50%", "Black 1 50%", "Milk 2 100%", "Sugar 1 50%", "Lemon 0 0%"]
+  })
+}
+
+test "a caller can't be tallied twice, or under a screening answer that they slip in later" {
+  play(() => {
+    (study, mal) = (tea_study([capped("Youth", 0, [young])]), joined("mal"))
+    expect study.screen(mal, [elderly, elderly, north, lemon])
+    study.answer(mal, [black, milk])
+    study.answer(mal, [young, green, green, milk, milk, 99])
+    mal.send(Server.taking.finish(study.id))
+
+    expect study.rae.send(Server.results.tally(study.id, none)).counts
+        .map((id, count) => (id, count))
+      == [(elderly, 1), (north, 1), (green, 1), (milk, 1)]
+    expect study.rae.send(Server.results.tally(study.id, study.design().quotas[0].id)).base == 0
   })
 }
 

@@ -132,6 +132,23 @@ export mutation answer(
   question_id: Text,
   picks: ChoiceIds,
 ) {
+  // It saves just what was given for that question, and leaves the other answers alone.
+  claim if succeeds {
+    db.surveys.row(id) is some(saved)
+      and (old db).responses.row((id, user.id)) is some(previous)
+      and db.responses.row((id, user.id)) is some(mine)
+      and any asked in saved.questions {
+        asked.id == question_id and asked.kind is not :screening and every pick: Int {
+          saved_picks(mine.answers).has(pick)
+            == if asked.offers(pick) {
+              picks.has(pick)
+            } else {
+              saved_picks(previous.answers).has(pick)
+            }
+        }
+      }
+  }
+
   survey = access.survey_to_take(db, user, id)
   held = held_response(db, user, id, now)
   question = main_questions(survey.questions).first_where(it => it.id == question_id)
