@@ -3,6 +3,7 @@ import calls { Edit }
 import tasks
 import server/scenarios { kill, start, wait }
 import ./account { joined }
+import ./fieldwork
 import ./fixtures { black, capped, elderly, green, milk, north, south, tea_draft, tea_study, young }
 import ./main { play }
 import ./quotas
@@ -18,6 +19,44 @@ test "five people race for two places, and exactly two get them" {
       outcomes = tasks.map_index(crowd.size, i => study.screen(crowd[i], [young, north]))
       expect outcomes.count(is_placed => is_placed) == 2
     })
+  })
+}
+
+test "a newcomer, a changed answer and a lower cap race for the last place, and just one wins" {
+  play(() => {
+    study = tea_study([capped("Youth", 1, [young]), capped("North", 5, [north])])
+    (ann, bo, quota) = (joined("ann"), joined("bo"), copy study.design().quotas[0])
+    expect study.screen(bo, [elderly, north])
+    lowering =
+      Server.quotas.update(study.id, quota.id, Edit.of(quota.terms(), capped("Youth", 0, [young])))
+    wins = simulate(only: [], () => tasks.map_index(3, i => match i {
+      0 => study.screen(ann, [young, south])
+      1 => study.screen(bo, [young, north])
+      else => study.rae.post_call(lowering).status() == 200
+    }))
+
+    expect wins.count(has_won => has_won) == 1
+    fills = study.rae.send(Server.fieldwork.progress(study.id)).fills
+    expect fills[0].open == 0 and fills[1].held == if wins[1] { 1 } else { 0 }
+  })
+}
+
+test "a finish at the deadline races a newcomer for its place, and they don't both get it" {
+  play(() => {
+    (study, ann, bo) = (tea_study([capped("Total", 1, [])]), joined("ann"), joined("bo"))
+    expect study.screen(ann, [young, north])
+    study.answer(ann, [green, milk])
+    some(:holding(until)) = study.stage_of(ann) else panic("Ann has just been let in")
+    wait(until - Clock.now() - each(0ms, 1ms, 5ms, 50ms))
+    wins = simulate(only: [], () => tasks.map_index(2, i => match i {
+      0 => ann.post_call(Server.taking.finish(study.id)).status() == 200
+      else => study.screen(bo, [young, north])
+    }))
+
+    expect not (wins[0] and wins[1])
+    fill = copy study.rae.send(Server.fieldwork.progress(study.id)).fills[0]
+    expect (fill.completed, fill.held) == (Int(wins[0]), Int(wins[1]))
+    expect study.screen(bo, [young, north]) != wins[0]
   })
 }
 
