@@ -83,11 +83,7 @@ pub fn picks_for(questions: [Question], picks: [Int]) -> List<Int> {
     result.has(id) == (picks.has(id) and any question in questions { question.offers(id) })
   }
 
-  claim every question in questions {
-    question.is_answered(result) == question.is_answered(picks)
-  } by {
-    count_same(question.choices, choice => result.has(choice.id), choice => picks.has(choice.id))
-  }
+  claim every question in questions { question.is_answered(result) == question.is_answered(picks) }
 
   questions.flat_map(question => question.chosen(picks)).map(choice => choice.id)
 }

@@ -94,8 +94,9 @@ pub proof fn subset_counts_no_more<T: Exact>(
 
   claim few.count(is_in_few) <= many.count(is_in_many)
 
-  filter_is(few, is_in_few)
+  // Each count is the size of a filtered list, and the first list fits inside the second.
   filter_is(many, is_in_many)
+  filter_is(few, is_in_few)
   pigeonhole(few.filter(is_in_few), key => key, many.filter(is_in_many))
 }
 

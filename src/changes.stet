@@ -18,7 +18,7 @@ pub fn changed_keys<K: store.SavedKey + Key + Copy, V: Copy + Owned + Equal, By:
     true
   })
 
-  // A proof knows nothing of what was collected, so these two lines test it.
+  // A proof knows nothing of what was collected, so it's tested for keys too few and too many.
   if not after.all_changes(before, (key, _, _) => keys.has(key)) {
     panic("a changed row was missed")
   }

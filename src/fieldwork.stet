@@ -5,8 +5,8 @@ import server/backend { Now, User }
 import ../share/quota_terms { Quota }
 import ./access
 import ./census {
-  all_keys, completed_in, has_place, held_in, is_finished, is_holding, is_expired, is_released,
-  max_count, total, is_turned_away, occupants,
+  all_keys, completed_in, has_place, held_in, is_expired, is_finished, is_holding, is_released,
+  is_turned_away, max_count, occupants, total,
 }
 import ./response { Response, ResponseKey }
 import ./state { State }

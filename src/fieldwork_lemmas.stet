@@ -22,7 +22,6 @@ proof fn counting_holds(
   claim holds.count(hold_passes) == all_keys(db).count(key_passes)
 
   keys = holds.map(hold => hold.0)
-  prove holds.count(hold_passes) == keys.count(key_passes)
   census.subset_counts_no_more(keys, key_passes, all_keys(db), key_passes)
   census.subset_counts_no_more(all_keys(db), key_passes, keys, key_passes)
 }

@@ -3,8 +3,8 @@
 import ../share/questionnaire { Question }
 import ../share/quota_terms { Quota }
 import ./census {
-  all_keys, completed_in, has_place, held_in, is_finished, is_holding, is_in_group, is_match,
-  occupants, saved_picks,
+  completed_in, has_place, held_in, is_finished, is_holding, is_in_group, is_match, occupants,
+  saved_picks,
 }
 import ./response { ResponseKey }
 import ./state { State }

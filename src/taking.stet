@@ -90,6 +90,7 @@ export mutation screen(user: User, edit db: State, now: Now, id: Text, picks: Ch
       }
   }
 
+  // There's exactly one for each screening question.
   claim if succeeds {
     rules.is_screened(db, (id, user.id), none, db.responses.row((id, user.id)))
   }
@@ -110,7 +111,6 @@ export mutation screen(user: User, edit db: State, now: Now, id: Text, picks: Ch
 
   previous = access.own_response(db, user, id)
   screening = picks_for(asked, picks)
-  prove every question in asked { question.is_answered(screening) }
   prove survey.questions.all(it => it.kind is not :screening or it.is_answered(screening))
   wanted = Response {
     stage: :holding(deadline(survey, previous?.stage, now)),
