@@ -18,6 +18,8 @@ Places:
 6. Nobody finishes without an unexpired hold and an answer to every question.
 7. Nobody is counted twice in a survey, and a finished survey is never changed or removed.
 8. Once a survey is published, its questions and who counts in each quota are fixed.
+9. Nobody is let in without exactly one answer to each screening question.
+10. Within a survey, no two choices, quotas or questions share an id, and a quota names only the choices of screening questions.
 
 People:
 - **A respondent** is anyone who joins. They see the open surveys and their own answers. They never see a draft, a quota, a tally or anyone else's answers, and nobody else can answer for them.

@@ -16,22 +16,38 @@ Open http://127.0.0.1:8081 and sign in. Under Research, choose "Start from an ex
 Start reading at src/state.stet and src/rules.stet, which have the data and its rules. src/access.stet says who may do what, and src/taking.stet and src/places.stet give out the places. The page is in site/, and share/ has what both sides use.
 
 ## What's proved
-These are proved for every mutation, and are also checked as each change is saved.
-- Nobody gets a place in a full quota, and no published cap is set below the places that are completed or held. src/never_overfilled.stet proves from those two that no quota is ever overfilled, supposing that the store's index misses no row.
-- A respondent has a place in exactly the quotas that their saved screening answers match, or in none. So a changed answer leaves no place behind.
+**Of all the saved data.** src/valid_state.stet proves that the checks on each change and on each new release's start are enough for these, and src/promises.stet states them.
+- The finished surveys and unexpired holds whose screening answers match a quota never outnumber its cap.
+- A respondent has a place in exactly the quotas that their saved screening answers match, or in none, however they or the researcher have changed things since. So a changed answer leaves no place behind.
+- Everyone who is let in gave exactly one answer to each screening question, so if each answer has a quota, nobody slips between them. A finished survey answers every question.
+
+**Of every mutation.** These are also checked as each change is saved.
+- None tries to overfill a quota, set a published cap too low, or save the wrong places or too few answers.
 - Nobody else can change your response, except to end a hold that has expired.
 - A hold starts only in someone else's open survey, and ends at that survey's time limit. Its deadline doesn't move while it runs.
-- Finishing takes an unexpired hold and an answer to every main question. A finished survey is never changed or removed.
+- Finishing takes an unexpired hold. A finished survey is never changed or removed.
 - Only its researcher or an admin changes a survey. Once it's published, its questions and who counts in each quota are fixed.
 
-It's also proved that someone is only turned away if a quota that they need has all its places taken, and that the finished answers are only read out for a survey's author or an admin. The compiler checks that the only other ways to read answers are the rules and the function that gives you your own. The proofs take the store and the sign-in on trust.
+**Of single calls, when they aren't refused.**
+- The choices that are saved for a question are just those of its choices that were given.
+- Screening releases all of the survey's expired holds. It turns someone away only if finished surveys and unexpired holds fill a quota that they match.
+- Each quota's completed and held figures count the finished surveys and unexpired holds whose answers match it. Its open places are the rest of its cap, and never negative.
+- The four totals count each respondent by where they stand now.
+- Finished answers are only read out for a survey's author or an admin. The compiler checks that the only other ways to read answers are the rules and the function that gives you your own.
+
+The proofs take the store and the sign-in on trust, and say nothing of a call that panics. They stop at what the server returns, and don't cover a start whose checks were turned off with `skip-invariants`.
+
+## What's checked at run time
+A change that breaks one of these isn't saved. That no mutation tries to is only tested.
+- Within a survey, no two choices, quotas or questions share an id, and a quota names only screening choices.
+- Only an admin sets someone else's name.
+- The list of changed rows that the invariants look at misses none (src/changes.stet).
 
 ## What's only tested
-- That expired holds are released before anyone is turned away, and that the answers saved are the ones given.
-- The figures that a researcher sees. Places are compared with a plain model on generated histories, and page tests read back the tables, bars and tallies. Adding up a tally is proved, but choosing its surveys is only tested.
-- Races for the last place, lost replies, crashes and screens that are out of date.
-- That no reply gives away a draft, a quota or someone's answers.
-- Accounts, and all of the page.
+- That a fair request is accepted, and the tallies. src/places.tests compares the server with a plain model, on two surveys whose quotas combine answers, as they're closed, reopened, retimed and restarted. It compares who is accepted, each person's saved answers, and every figure and tally. Adding up a tally is proved, but choosing its surveys is only tested.
+- Races for the last place among newcomers, changed answers, lowered caps and late finishes. Also lost replies, crashes and screens that are out of date.
+- That no reply gives away a draft, a quota or someone's answers, and that swapping two people's finished answers changes no later reply to the researcher or an admin. NOTES.md says what someone who watches can still work out.
+- The spreadsheet, accounts, and all of the page, whose tests read back the tables, bars and tallies.
 
 ## Stet's parts
 The page uses the starter's look, data_table, sortable, dialog, tabs, menus, toasts, tooltips, avatar and icons. A quota's answers are picked with checkboxes and not combobox's MultiSelect, since grouping them under their questions shows which are alternatives. The bars are drawn by hand, as there's no part for charts.
