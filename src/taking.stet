@@ -77,6 +77,7 @@ export query sitting(user: User, db: State, now: Now, id: Text) -> Sitting {
 // places.
 export mutation screen(user: User, edit db: State, now: Now, id: Text, picks: ChoiceIds) -> Bool {
   claim if succeeds { result == is_holding(db, (id, user.id), now) }
+  claim if succeeds { census.has_no_expired_holds(db, id, now) }
 
   // The answers that are saved are the ones that were given.
   claim if succeeds {
@@ -137,6 +138,7 @@ export mutation answer(
     db.surveys.row(id) is some(saved)
       and (old db).responses.row((id, user.id)) is some(previous)
       and db.responses.row((id, user.id)) is some(mine)
+      and mine.screening == previous.screening
       and any asked in saved.questions {
         asked.id == question_id and asked.kind is not :screening and every pick: Int {
           saved_picks(mine.answers).has(pick)
