@@ -1,0 +1,61 @@
+"""Starts the built server and calls it, for the scripts beside this."""
+import json
+import os
+import re
+import subprocess
+import time
+import urllib.request
+import uuid
+from contextlib import contextmanager
+from pathlib import Path
+
+PASSWORD = "a-long-password"
+LOG = Path("server.log")
+
+
+def wait_for_log(pattern):
+    for _ in range(600):
+        if found := re.search(pattern, LOG.read_text(), re.S):
+            return found
+        time.sleep(0.05)
+    raise TimeoutError(f"the server never logged {pattern}:\n{LOG.read_text()[-2000:]}")
+
+
+@contextmanager
+def running_server():
+    settings = dict(DATA="data", SMTP="log", ADMIN_EMAIL="admin@example.com", ADMIN_PASSWORD=PASSWORD)
+    with LOG.open("w") as log:
+        server = subprocess.Popen([os.environ["PROGRAM"]], env=os.environ | settings, stdout=log, stderr=log)
+    try:
+        wait_for_log("listening on")
+        yield
+    finally:
+        server.kill()
+        server.wait()
+
+
+class Person:
+    def __init__(self):
+        self.browser = urllib.request.build_opener(
+            urllib.request.ProxyHandler({}), urllib.request.HTTPCookieProcessor()
+        )
+
+    def call(self, export, **arguments):
+        headers = {"Content-Type": "application/json", "Idempotency-Key": str(uuid.uuid4())}
+        url = f"{os.environ['URL']}/_calls/{export}"
+        request = urllib.request.Request(url, json.dumps(arguments).encode(), headers)
+        return json.load(self.browser.open(request, timeout=60))
+
+
+def joined(name):
+    person, details = Person(), dict(name=name, email=f"{name}@example.com", password=PASSWORD)
+    person.call("account/join", **details)
+    code = wait_for_log(rf"{name}@example\.com.*?mail: +([\w-]+)\n")[1]
+    person.call("account/join", code=code, **details)
+    return person
+
+
+def signed_in_admin():
+    admin = Person()
+    admin.call("account/sign_in", email="admin@example.com", password=PASSWORD)
+    return admin
