@@ -43,7 +43,8 @@ class Person:
     def call(self, export, **arguments):
         headers = {"Content-Type": "application/json", "Idempotency-Key": str(uuid.uuid4())}
         url = f"{os.environ['URL']}/_calls/{export}"
-        request = urllib.request.Request(url, json.dumps(arguments).encode(), headers)
+        body = json.dumps(arguments, ensure_ascii=False, separators=(",", ":")).encode()  # as the page does
+        request = urllib.request.Request(url, body, headers)
         return json.load(self.browser.open(request, timeout=60))
 
 
