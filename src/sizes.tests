@@ -1,0 +1,63 @@
+// Whatever the server has agreed to save, it has to be able to read back. These save more than one
+// request has the memory for, and then make each read.
+import calls { Seen }
+import server/scenarios
+import ../share/questionnaire { Kind, Label, max_choices, max_questions }
+import ./account { joined, signed_in }
+import ./fieldwork
+import ./fixtures { Study, capped, worded }
+import ./main { play_with_memory }
+import ./questions
+import ./quotas
+import ./results
+import ./surveys { new_draft, researcher }
+import ./taking
+
+with scenarios
+
+const memory = 2 << 20
+
+test "each read works, however many surveys there are" {
+  set_time_limit(5m)
+  play_with_memory(memory, () => {
+    (study, are_published) = (long_study(), each(false, true))
+    for _ in 0..20 {
+      other = Study { ..study, id: study.rae.send(Server.surveys.duplicate(study.id)) }
+      if are_published {
+        study.rae.send(Server.surveys.publish(Seen.of(other.design())))
+      }
+    }
+
+    check_reads(study, written: 21, open: if are_published { 21 } else { 1 }, finished: 0)
+  })
+}
+
+// Its labels alone take 100 KB.
+fn long_study() -> Study {
+  rae = researcher("rae")
+  study = Study { rae, id: new_draft(rae) }
+  labels: List<Label> = List.filled_by(max_choices, i => "Choice {i}".pad_end(100, 'x'))
+  for i in 0..max_questions {
+    kind: Kind = if i == 0 { :screening } else { :multiple }
+    rae.send(Server.questions.add(study.id, worded("Which?", kind, i * max_choices, labels)))
+  }
+
+  rae.send(Server.quotas.add(study.id, capped("Total", 100_000, [])))
+  rae.send(Server.surveys.publish(Seen.of(study.design())))
+  study
+}
+
+fn check_reads(study: Study, written: Int, open: Int, finished: Int) {
+  (id, quota_id, visitor) = (study.id, copy study.design().quotas[0].id, joined("visitor"))
+  expect visitor.send(Server.taking.invitations()).size == open
+  expect visitor.send(Server.taking.sitting(id)).is_open
+  for reader in [study.rae, signed_in("admin")] {
+    expect reader.send(Server.surveys.list()).size == written
+    expect reader.send(Server.fieldwork.progress(id)).finished == finished
+    expect reader.send(Server.results.tally(id, none)).base == finished
+    expect reader.send(Server.results.tally(id, quota_id)).base == finished
+
+    sheet = reader.get("/surveys/{id}/results.csv")
+    expect sheet.status() == 200 and sheet.body.lines().size == finished + 1
+  }
+}
