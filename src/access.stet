@@ -11,6 +11,22 @@ import ./survey { Survey }
 pub fn is_researcher(user: User) -> Bool { user.role >= Role.researcher.rank() }
 pub fn is_admin(user: User) -> Bool { user.role >= Role.admin.rank() }
 
+// Returns a summary of each, newest first. Whole surveys could take more memory than a request has.
+fn list_surveys<T: Owned>(
+  db: State,
+  is_listed: fn(Survey) -> Bool,
+  summarize: fn(Str, Survey) -> T,
+) -> List<T> {
+  var summaries = List<T>()
+  db.surveys.scan_from("", (id, survey) => {
+    if is_listed(survey) { summaries.push(summarize(id, survey)) }
+    true
+  })
+
+  summaries.reverse()
+  summaries
+}
+
 // ## Researchers
 
 pub fn check_researcher(user: User) {
@@ -23,10 +39,9 @@ fn may_run(user: User, survey: Survey) -> Bool {
   is_admin(user) or (is_researcher(user) and survey.author_id == user.id)
 }
 
-// Returns the surveys that the user may run, with their ids, newest first.
-pub fn surveys_to_run(db: State, user: User) -> List<(Text, Survey)> {
+pub fn surveys_to_run<T: Owned>(db: State, user: User, summarize: fn(Str, Survey) -> T) -> List<T> {
   check_researcher(user)
-  db.surveys.all().reversed().to_list().filter(((_, survey)) => may_run(user, survey))
+  list_surveys(db, survey => may_run(user, survey), summarize)
 }
 
 // Another researcher's survey gets the same answer as one that doesn't exist.
@@ -74,8 +89,12 @@ fn may_take(user: User, survey: Survey) -> Bool {
   survey.status is not :draft and survey.author_id != user.id
 }
 
-pub fn surveys_to_take(db: State, user: User) -> List<(Text, Survey)> {
-  db.surveys.all().reversed().to_list().filter(((_, survey)) => may_take(user, survey))
+pub fn surveys_to_take<T: Owned>(
+  db: State,
+  user: User,
+  summarize: fn(Str, Survey) -> T,
+) -> List<T> {
+  list_surveys(db, survey => may_take(user, survey), summarize)
 }
 
 pub fn survey_to_take(db: State, user: User, id: Str) -> Survey {

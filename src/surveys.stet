@@ -17,7 +17,7 @@ pub data ListedSurvey { key id: Text, title: Text, author: Text, status: Status,
 pub ListedSurvey is fields.Fields
 
 export query list(user: User, db: State) -> List<ListedSurvey> {
-  access.surveys_to_run(db, user).map(((id, survey)) => ListedSurvey {
+  access.surveys_to_run(db, user, (id, survey) => ListedSurvey {
     id,
     title: survey.details.title,
     author: account.name_of(db, survey.author_id),

@@ -44,6 +44,14 @@ test "a survey is listed for its author and for admins, and only researchers sta
   })
 }
 
+test "the newest survey is listed first" {
+  play(() => {
+    rae = researcher("rae")
+    (older, newer) = (new_draft(rae), new_draft(rae))
+    expect rae.send(Server.surveys.list()).map(it => it.id) == [newer, older]
+  })
+}
+
 test "a researcher publishes, renames, closes and reopens a survey" with test_tabs {
   play(() => {
     tab = tea_draft([]).open_panel("questions")

@@ -30,7 +30,7 @@ pub data Invitation {
 
 // Lists the open surveys, and any closed ones that the user had begun.
 export query invitations(user: User, db: State, now: Now) -> List<Invitation> {
-  published = access.surveys_to_take(db, user).map(((id, survey)) => Invitation {
+  published = access.surveys_to_take(db, user, (id, survey) => Invitation {
     id,
     details: survey.details,
     author: account.name_of(db, survey.author_id),
