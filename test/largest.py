@@ -27,11 +27,20 @@ def check_lists(admin, id):
     assert len(admin.call("surveys/list")) == 200
 
 
+def check_decisions(admin, id):
+    """Each of these sends the whole draft back."""
+    spare = admin.call("surveys/duplicate", id=id)
+    admin.call("surveys/delete", seen=admin.call("surveys/design", id=spare))
+    admin.call("surveys/publish", seen=admin.call("surveys/design", id=id))
+    assert [invitation["id"] for invitation in joined("bo").call("taking/invitations")] == [id]
+
+
 def main():
     with running_server():
         admin = signed_in_admin()
         id = largest_draft(admin)
         check_lists(admin, id)
+        check_decisions(admin, id)
 
 
 main()
