@@ -7,7 +7,7 @@ import ./places
 import ./state { State }
 import ./survey { Survey }
 
-const max_quotas = 100
+pub const max_quotas = 100
 
 export mutation add(user: User, edit db: State, edit tx: Tx, survey_id: Text, terms: Terms) {
   var survey = access.draft_to_edit(db, user, survey_id)

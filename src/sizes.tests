@@ -1,14 +1,15 @@
-// Whatever the server has agreed to save, it has to be able to read back. These save more than one
-// request has the memory for, and then make each read.
+// Whatever the server has agreed to save, it has to be able to use. The tests of reads save more
+// than one request has the memory for.
 import calls { Seen }
 import server/scenarios
-import ../share/questionnaire { Kind, Label, max_choices, max_questions }
+import ../share/questionnaire { Kind, Label, Prompt, max_choices, max_questions }
+import ../share/quota_terms { QuotaName }
 import ./account { joined, signed_in }
 import ./fieldwork
 import ./fixtures { Study, capped, worded }
-import ./main { play_with_memory }
+import ./main { play, play_with_memory }
 import ./questions
-import ./quotas
+import ./quotas { max_quotas }
 import ./results
 import ./surveys { new_draft, researcher }
 import ./taking
@@ -30,6 +31,46 @@ test "each read works, however many surveys there are" {
 
     check_reads(study, written: 21, open: if are_published { 21 } else { 1 }, finished: 0)
   })
+}
+
+test "a draft whose questions and quotas are at every limit can be deleted or published" {
+  set_time_limit(5m)
+  play(() => {
+    study = largest_draft()
+    spare = Study { ..study, id: study.rae.send(Server.surveys.duplicate(study.id)) }
+    study.rae.send(Server.surveys.delete(Seen.of(spare.design())))
+    study.rae.send(Server.surveys.publish(Seen.of(study.design())))
+    check_reads(study, written: 1, open: 1, finished: 0)
+  })
+}
+
+fn largest_draft() -> Study {
+  (rae, first_id) = (researcher("rae"), Int.min_value())
+  study = Study { rae, id: new_draft(rae) }
+  prompt = longest("", text => Prompt.of(text) is not none)
+  labels: List<Label> =
+    List.filled_by(max_choices, i => longest("{i}", text => Label.of(text) is not none))
+  for i in 0..max_questions {
+    kind: Kind = if i == 0 { :single } else { :screening }
+    rae.send(
+      Server.questions.add(study.id, worded(prompt, kind, first_id + i * max_choices, labels))
+    )
+  }
+
+  name = longest("", text => QuotaName.of(text) is not none)
+  everyone = List.filled_by((max_questions - 1) * max_choices, i => first_id + max_choices + i)
+  for _ in 0..max_quotas {
+    rae.send(Server.quotas.add(study.id, capped(name, 100_000, everyone)))
+  }
+
+  study
+}
+
+// Pads a text with a character that takes six bytes in JSON.
+fn longest(start: Str, is_allowed: fn(Text) -> Bool) -> Text {
+  var text = Text(start)
+  while is_allowed("{text}\u{1}") { text.add("\u{1}") }
+  text
 }
 
 // Its labels alone take 100 KB.
