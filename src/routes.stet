@@ -32,7 +32,9 @@ pub fn add(edit router: backend.Router) {
   quotas.add_routes(edit router)
   reset.add_routes(edit router)
   results.add_routes(edit router)
-  surveys.add_routes(edit router)
+
+  // Publishing or deleting a draft sends all of it, and the largest is about 3 MB.
+  router.with(http.Options { max_body: 4 << 20 }, group => surveys.add_routes(edit group))
   taking.add_routes(edit router)
   router.read("GET /surveys/:id/results.csv", download_results)
   backend.add_sign_out(edit router, database)
