@@ -16,12 +16,10 @@ import ./taking
 
 with scenarios
 
-const memory = 2 << 20
-
 test "each read works, however many surveys there are" {
   set_time_limit(5m)
-  play_with_memory(memory, () => {
-    (study, are_published) = (long_study(), each(false, true))
+  play_with_memory(2 << 20, () => {
+    (study, are_published) = (long_study(label_size: 100), each(false, true))
     for _ in 0..20 {
       other = Study { ..study, id: study.rae.send(Server.surveys.duplicate(study.id)) }
       if are_published {
@@ -30,6 +28,16 @@ test "each read works, however many surveys there are" {
     }
 
     check_reads(study, written: 21, open: if are_published { 21 } else { 1 }, finished: 0)
+  })
+}
+
+test "each read works, however much has been answered" {
+  set_time_limit(5m)
+  play_with_memory(512 << 10, () => {
+    study = long_study(label_size: 10)
+    everything = List.filled_by(max_questions * max_choices, i => i)[max_choices - 1..].list()
+    for i in 0..70 { study.complete(joined("person{i}"), everything) }
+    check_reads(study, written: 1, open: 1, finished: 70)
   })
 }
 
@@ -73,11 +81,11 @@ fn longest(start: Str, is_allowed: fn(Text) -> Bool) -> Text {
   text
 }
 
-// Its labels alone take 100 KB.
-fn long_study() -> Study {
+// It has a thousand choices.
+fn long_study(label_size: Size) -> Study {
   rae = researcher("rae")
   study = Study { rae, id: new_draft(rae) }
-  labels: List<Label> = List.filled_by(max_choices, i => "Choice {i}".pad_end(100, 'x'))
+  labels: List<Label> = List.filled_by(max_choices, i => "Choice {i}".pad_end(label_size, 'x'))
   for i in 0..max_questions {
     kind: Kind = if i == 0 { :screening } else { :multiple }
     rae.send(Server.questions.add(study.id, worded("Which?", kind, i * max_choices, labels)))
