@@ -60,29 +60,6 @@ pub fn draft_to_edit(db: State, user: User, id: Str) -> Survey {
   survey
 }
 
-// Returns the picks in each finished survey, with nothing that says whose they are. They're sorted
-// by the picks alone, since a researcher may know in which order people joined or finished.
-pub fn finished_picks(db: State, user: User, survey_id: Str) -> List<List<Int>> {
-  claim if succeeds {
-    db.surveys.row(survey_id) is some(survey)
-      and (survey.author_id == user.id or user.role >= Role.admin.rank())
-  }
-
-  _ = survey_to_run(db, user, survey_id)
-  var finished = List<List<Int>>()
-  for row in db.responses.all_with_key(it => it.finished, survey_id) {
-    response = row.value()
-    finished.push((opened(response.screening) + opened(response.answers)).sorted())
-  }
-
-  finished.sort()
-  finished
-}
-
-fn opened(stored: Private<List<Int>>) -> List<Int> {
-  stored.read(private_rows.read_as(stored.owner)) else panic("a row's owner can read it")
-}
-
 // ## Respondents
 
 fn may_take(user: User, survey: Survey) -> Bool {

@@ -20,6 +20,11 @@ pub spec fn saved_picks(stored: Private<List<Int>>) -> List<Int> {
   stored.read(private_rows.read_as(stored.owner)) else []
 }
 
+pub spec fn picks_at(db: State, key: ResponseKey) -> [Int] {
+  response = db.responses.row(key) else return []
+  saved_picks(response.screening) + saved_picks(response.answers)
+}
+
 // Whether these picks match a quota that names those choices.
 pub spec fn is_match(named: [Int], questions: [Question], picks: [Int]) -> Bool {
   every question in questions {

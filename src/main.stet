@@ -16,11 +16,13 @@ import ./access
 import ./people
 import ./routes
 import ./state { database }
+import ./results
 
 // Only these can look at anyone's answers.
 claim never uses private_rows.read_as except [
   access.own_picks,
-  access.finished_picks,
+  results.spreadsheet,
+  results.tally,
   state.State.rules,
   state.State.invariants,
 ]

@@ -3,6 +3,8 @@ import calls
 import error
 import server/backend
 import server/http
+import server/sheets
+import server/slots
 import server/verbs { Verbs }
 import ./account
 import ./account_mail
@@ -36,17 +38,25 @@ pub fn add(edit router: backend.Router) {
   // Publishing or deleting a draft sends all of it, and the largest is about 3 MB.
   router.with(http.Options { max_body: 4 << 20 }, group => surveys.add_routes(edit group))
   taking.add_routes(edit router)
-  router.read("GET /surveys/:id/results.csv", download_results)
+  router.stream("GET /surveys/:id/results.csv", download_results)
   backend.add_sign_out(edit router, database)
   router.background(() => account_mail.send_codes(database))
   router.background(() => account_mail.send_links(database))
 }
 
+// A download keeps its rows in memory for as long as its reader takes.
+const downloads = slots.Limit { name: "downloads", max_per_key: 4 }
+
 // A link leads here, so it isn't one of the page's calls. Anyone who is refused gets a plain 404.
-fn download_results(user: backend.User, request: http.Request, id: Str) -> http.Response {
-  database.read(request, db => {
-    results.spreadsheet(db, user, id) catch calls.CallError(_) { fail error.not_found() }
-  })
+fn download_results(user: backend.User, edit out: http.Stream, request: http.Request, id: Str) {
+  slots.try_run(downloads, user.id, () => {
+    sheet = database.read(request, db => {
+      results.spreadsheet(db, user, id) catch calls.CallError(_) { fail error.not_found() }
+    })
+
+    file = http.bytes(200, sheets.content_type, []).as_attachment("results.csv")
+    out.send_with(file, to => sheet.write(text => to.add(text)))
+  }) else fail error.new(429, "Wait for one of your other downloads to end.")
 }
 
 // Says who sent each request.

@@ -3,6 +3,7 @@
 import csv
 import io
 import os
+import urllib.error
 from concurrent.futures import ThreadPoolExecutor
 
 from client import joined, running_server, signed_in_admin
@@ -30,6 +31,23 @@ def tick_everything(person, design):
     person.call("taking/finish", id=design["id"])
 
 
+def start_download(person, url):
+    try:
+        return person.browser.open(url, timeout=60)
+    except urllib.error.HTTPError as refusal:
+        return refusal
+
+
+def check_sheet(reply):
+    assert reply.headers["Content-Type"] == "text/csv; charset=utf-8"
+    assert reply.headers.get_filename() == "results.csv"
+    assert reply.read(3) == "\ufeff".encode()
+    rows = csv.reader(io.TextIOWrapper(reply, "utf-8", newline=""))
+    assert next(rows) == ["Which?"] * QUESTIONS
+    expected = [LABELS[0]] + ["; ".join(LABELS)] * (QUESTIONS - 1)
+    assert [row == expected for row in rows] == [True] * CROWD
+
+
 def main():
     with running_server():
         admin = signed_in_admin()
@@ -38,14 +56,10 @@ def main():
         with ThreadPoolExecutor(8) as pool:
             list(pool.map(lambda person: tick_everything(person, design), crowd))
 
-        reply = admin.browser.open(f"{os.environ['URL']}/surveys/{design['id']}/results.csv", timeout=60)
-        assert reply.headers["Content-Type"] == "text/csv; charset=utf-8"
-        assert reply.headers.get_filename() == "results.csv"
-        assert reply.read(3) == "\ufeff".encode()
-        rows = csv.reader(io.TextIOWrapper(reply, "utf-8", newline=""))
-        assert next(rows) == ["Which?"] * QUESTIONS
-        expected = [LABELS[0]] + ["; ".join(LABELS)] * (QUESTIONS - 1)
-        assert [row == expected for row in rows] == [True] * CROWD
+        url = f"{os.environ['URL']}/surveys/{design['id']}/results.csv"
+        replies = [start_download(admin, url) for _ in range(5)]
+        assert [reply.status for reply in replies] == [200, 200, 200, 200, 429]
+        check_sheet(replies[0])
 
 
 main()
