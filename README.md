@@ -33,7 +33,8 @@ Start reading at src/state.stet and src/rules.stet, which have the data and its 
 - Screening releases all of the survey's expired holds. It turns someone away only if finished surveys and unexpired holds fill a quota that they match.
 - Each quota's completed and held figures count the finished surveys and unexpired holds whose answers match it. Its open places are the rest of its cap, and never negative.
 - The four totals count each respondent by where they stand now.
-- Finished answers are only read out for a survey's author or an admin. The compiler checks that the only other ways to read answers are the rules and the function that gives you your own.
+- A tally adds up the saved picks of just the finished surveys, or of those whose screening answers match the chosen quota.
+- The results only read a finished survey's answers, and only for an admin or for its author while they're a researcher. The compiler checks that the only other ways to read answers are the rules and the function that gives you your own. It doesn't cover a response's places, which any query could read, and which give away its screening answers.
 
 The proofs take the store and the sign-in on trust, and say nothing of a call that panics. They stop at what the server returns, and don't cover a start whose checks were turned off with `skip-invariants`.
 
@@ -44,7 +45,7 @@ A change that breaks one of these isn't saved. That no mutation tries to is only
 - The list of changed rows that the invariants look at misses none (src/changes.stet).
 
 ## What's only tested
-- That a fair request is accepted, and the tallies. src/places.tests compares the server with a plain model, on two surveys whose quotas combine answers, as they're closed, reopened, retimed and restarted. It compares who is accepted, each person's saved answers, and every figure and tally. Adding up a tally is proved, but choosing its surveys is only tested.
+- That a fair request is accepted, and that nobody's pick is saved twice. src/places.tests compares the server with a plain model, on two surveys whose quotas combine answers, as they're closed, reopened, retimed and restarted. It compares who is accepted, each person's saved answers, and every figure and tally.
 - Races for the last place among newcomers, changed answers, lowered caps and late finishes. Also lost replies, crashes and screens that are out of date.
 - That no reply gives away a draft, a quota or someone's answers, and that swapping two people's finished answers changes no later reply to the researcher or an admin. NOTES.md says what someone who watches can still work out.
 - The spreadsheet, accounts, and all of the page, whose tests read back the tables, bars and tallies.

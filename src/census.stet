@@ -119,6 +119,21 @@ pub proof fn index_counts_all<T: Exact>(found: [T], all: [T], passes: fn(T) -> B
   subset_counts_no_more(all, passes, found, _ => true)
 }
 
+pub proof fn same_keys_add_up_alike<T: Exact>(found: [T], wanted: [T], amount: fn(T) -> Int) {
+  require found.all_distinct(key => key), wanted.all_distinct(key => key)
+  require every key in found { wanted.has(key) }
+  require every key in wanted { found.has(key) }
+  claim found.size == wanted.size and found.sum(amount) == wanted.sum(amount)
+
+  // Take the first key out of both lists, and go on with the rest.
+  if wanted.size > 0 { prove found.has(wanted[0]) }
+  if found.size > 0 and wanted.find(found[0]) is some(at) {
+    sum_without(wanted, at, amount)
+    distinct_without(wanted, at, key => key)
+    same_keys_add_up_alike(found[1..], wanted.without(at), amount)
+  }
+}
+
 pub proof fn growth_takes_a_newcomer(before: State, after: State, id: Text, quota_id: Text) {
   claim if occupants(after, id, quota_id) > occupants(before, id, quota_id) {
     any key: ResponseKey {

@@ -21,8 +21,7 @@ import ./results
 // Only these can look at anyone's answers.
 claim never uses private_rows.read_as except [
   access.own_picks,
-  results.spreadsheet,
-  results.tally,
+  results.read_picks,
   state.State.rules,
   state.State.invariants,
 ]

@@ -3,14 +3,16 @@
 import calls
 import csv
 import server/backend { User }
-import server/private_rows { Private }
+import server/private_rows
 import ../share/questionnaire { Question, main_questions, screening_questions }
 import ./access
-import ./census { picks_at, saved_picks }
+import ./census { all_keys, is_finished, is_in_group, picks_at }
+import ./promises
 import ./response { ResponseKey }
 import ./roles { Role }
 import ./state { State }
 import ./ticks { Ticks, ticked_labels, ticks_for }
+import ./valid_state { is_valid }
 
 // ## Tallies
 
@@ -21,28 +23,64 @@ pub data Tally { base: Int, counts: Map<Int, Int> }
 // Counts everyone who finished, or only those in one quota.
 export query tally(user: User, db: State, id: Text, quota_id: Text?) -> Tally {
   claim if succeeds { may_read_results(db, user, id) }
+  claim if succeeds and is_valid(db) {
+    counted = all_keys(db).filter(key => is_counted(db, key, id, quota_id))
+    result.base == counted.size and every choice: Int {
+      (result.counts.get(choice) else 0) == times_picked(db, counted, choice)
+    }
+  }
 
   survey = access.survey_to_run(db, user, id)
   var keys = finished_keys(db, id)
   if quota_id is some(wanted) {
-    if not survey.quotas.any(it => it.id == wanted) {
-      fail calls.not_found("This survey has no such quota.")
+    quota = survey.quotas.first_where(it => it.id == wanted)
+      else fail calls.not_found("This survey has no such quota.")
+    keys =
+      keys.filter(key => db.responses.get(key) is some(response) and response.places.has(quota.id))
+    proof {
+      if is_valid(db) { promises.places_follow_answers(db, id, survey, quota) }
     }
-
-    keys.retain(key => db.responses.get(key) is some(response) and response.places.has(wanted))
   }
 
-  Tally { base: keys.size, counts: sorted_by_choice(count_picks(db, keys)) }
+  proof {
+    if is_valid(db) { counted_keys_add_up(db, id, quota_id, keys) }
+  }
+
+  Tally { base: keys.size, counts: sorted_by_choice(count_picks(db, user, keys)) }
 }
 
-fn count_picks(db: State, keys: [ResponseKey]) -> Map<Int, Int> {
-  claim every id: Int {
-    (result.get(id) else 0) == keys.sum(key => picks_at(db, key).count(it => it == id))
+spec fn is_counted(db: State, key: ResponseKey, id: Text, quota_id: Text?) -> Bool {
+  survey = db.surveys.row(id) else return false
+  key.0 == id
+    and is_finished(db, key)
+    and (quota_id is none
+      or any quota in survey.quotas { quota_id == quota.id and is_in_group(db, key, id, quota) })
+}
+
+proof fn counted_keys_add_up(db: State, id: Text, quota_id: Text?, keys: [ResponseKey]) {
+  require keys.all_distinct(key => key)
+  require every key: ResponseKey { keys.has(key) == is_counted(db, key, id, quota_id) }
+
+  spec counted = all_keys(db).filter(key => is_counted(db, key, id, quota_id))
+  claim keys.size == counted.size by { census.same_keys_add_up_alike(keys, counted, _ => 1) }
+  claim every choice: Int {
+    times_picked(db, keys, choice) == times_picked(db, counted, choice)
+  } by {
+    census.same_keys_add_up_alike(keys, counted, key => picks_at(db, key).count(it => it == choice))
   }
+}
+
+spec fn times_picked(db: State, keys: [ResponseKey], choice: Int) -> Int {
+  keys.sum(key => picks_at(db, key).count(it => it == choice))
+}
+
+fn count_picks(db: State, user: User, keys: [ResponseKey]) -> Map<Int, Int> {
+  proved require every key in keys { may_read_picks(db, user, key) }
+  claim every id: Int { (result.get(id) else 0) == times_picked(db, keys, id) }
 
   var counts = Map<Int, Int>()
   for key in keys {
-    for pick in read_picks(db, key) { counts.get_or_insert(pick, 0) += 1 }
+    for pick in read_picks(db, user, key) { counts.get_or_insert(pick, 0) += 1 }
   }
 
   counts
@@ -65,7 +103,7 @@ pub fn spreadsheet(db: State, user: User, id: Str) -> Spreadsheet {
   survey = access.survey_to_run(db, user, id)
   columns = screening_questions(survey.questions) + main_questions(survey.questions)
   var rows = finished_keys(db, id).map(key => {
-    picks = Set.of(read_picks(db, key))
+    picks = Set.of(read_picks(db, user, key))
     columns.map(question => ticks_for(question, picks))
   })
 
@@ -88,20 +126,27 @@ pub fn Spreadsheet.write<E>(self, add: fn([u8]) fails E) fails E {
 
 spec fn may_read_results(db: State, user: User, id: Str) -> Bool {
   db.surveys.row(id) is some(survey)
-    and (survey.author_id == user.id or user.role >= Role.admin.rank())
+    and user.role >= (if survey.author_id == user.id { Role.researcher } else { Role.admin }).rank()
+}
+
+spec fn may_read_picks(db: State, user: User, key: ResponseKey) -> Bool {
+  is_finished(db, key) and may_read_results(db, user, key.0)
 }
 
 fn finished_keys(db: State, id: Str) -> List<ResponseKey> {
+  claim result.all_distinct(key => key)
+  claim every key: ResponseKey { result.has(key) == (key.0 == id and is_finished(db, key)) }
+
   db.responses.all_with_key(it => it.finished, id).keys()
 }
 
-fn read_picks(db: State, key: ResponseKey) -> List<Int> {
+fn read_picks(db: State, user: User, key: ResponseKey) -> List<Int> {
+  proved require may_read_picks(db, user, key)
   claim result == picks_at(db, key)
 
   response = db.responses.get(key) else panic("an index has only the keys of saved rows")
-  opened(response.screening) + opened(response.answers)
-}
-
-fn opened(stored: Private<List<Int>>) -> List<Int> {
-  stored.read(private_rows.read_as(stored.owner)) else panic("a row's owner can read it")
+  reader = private_rows.read_as(key.1)
+  screening = response.screening.read(reader) else panic("answers belong to their respondent")
+  answers = response.answers.read(reader) else panic("answers belong to their respondent")
+  screening + answers
 }
