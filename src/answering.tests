@@ -2,7 +2,7 @@
 import test_tabs { BrowserTab, css, open_tab }
 import server/scenarios { becomes_true, wait }
 import ./account { join_by_form, joined }
-import ./fixtures { Study, black, capped, lemon, north, tea_study, young }
+import ./fixtures { Study, black, capped, lemon, north, south, tea_study, young }
 import ./main { play }
 import ./surveys { new_draft }
 import ./taking
@@ -133,4 +133,35 @@ test "a press of Finish that arrives after the deadline isn't counted" {
     wait(5s)
     expect tab.is_visible("Your time ran out") and not tab.is_visible("Thank you!")
   })
+}
+
+test "checking again on a screen that's out of date doesn't undo a corrected answer" {
+  play(() => {
+    (study, ann) = (tea_study([capped("No northerners", 0, [north])]), joined("ann"))
+    tab = ann.open_tab("/take/{study.id}")
+    click_each(tab, ["Young", "North", "Continue"])
+    click_while_behind(tab, "Check again", () => { expect study.screen(ann, [young, south]) })
+    expect tab.texts(css(".about-you .badge")) == ["Young", "South"] and tab.is_visible("Finish")
+  })
+}
+
+test "Finish doesn't count an answer that the screen didn't show" {
+  play(() => {
+    (study, ann) = (tea_study([]), joined("ann"))
+    tab = ann.open_tab("/take/{study.id}")
+    click_each(tab, ["Young", "South", "Continue", "Green", "Milk"])
+    click_while_behind(tab, "Finish", () => study.answer(ann, [black, lemon]))
+    expect study.stage_of(ann) is some(:holding(_)) and tab.is_checked("Black")
+    tab.click("Finish")
+    expect tab.is_visible("Thank you!")
+  })
+}
+
+// The tab misses what its person does on another device.
+fn click_while_behind(tab: BrowserTab, label: Str, elsewhere: fn()) {
+  tab.set_network(:offline)
+  elsewhere()
+  tab.click(label)
+  tab.set_network(:ok)
+  wait(20s)
 }
