@@ -2,7 +2,7 @@
 import test_tabs { BrowserTab, css, open_tab }
 import server/scenarios { becomes_true, wait }
 import ./account { join_by_form, joined }
-import ./fixtures { Study, black, capped, lemon, north, south, tea_study, young }
+import ./fixtures { Study, black, capped, elderly, lemon, north, south, tea_study, young }
 import ./main { play }
 import ./surveys { new_draft }
 import ./taking
@@ -154,6 +154,41 @@ test "Finish doesn't count an answer that the screen didn't show" {
     expect study.stage_of(ann) is some(:holding(_)) and tab.is_checked("Black")
     tab.click("Finish")
     expect tab.is_visible("Thank you!")
+  })
+}
+
+type Elsewhere = nothing | changes_screening | changes_answers | leaves
+
+test "whatever a screen has missed, its button changes no answer, and counts only what it showed" {
+  set_time_limit(5m)
+  play(() => {
+    (study, ann) = (tea_study([capped("No northerners", 0, [north])]), joined("ann"))
+    (tab, button) =
+      (ann.open_tab("/take/{study.id}"), each("Finish", "Get a new place", "Check again"))
+    click_each(tab, ["Young", "South", "Continue", "Green", "Milk"])
+    if button == "Get a new place" { wait(10m) }
+    if button == "Check again" { click_each(tab, ["Change", "North", "Continue"]) }
+    wait(5s)
+
+    shown = copy ann.send(Server.taking.sitting(study.id)).picks
+    var latest = copy shown
+    click_while_behind(tab, button, () => {
+      match each(Elsewhere.nothing, :changes_screening, :changes_answers, :leaves) {
+        :nothing => {}
+        :changes_screening => { expect study.screen(ann, [elderly, south]) }
+        :changes_answers => {
+          expect study.screen(ann, [young, south])
+          study.answer(ann, [black, lemon])
+        }
+        :leaves => ann.send(Server.taking.leave(study.id))
+      }
+
+      latest = ann.send(Server.taking.sitting(study.id)).picks
+    })
+
+    after = ann.send(Server.taking.sitting(study.id))
+    expect after.picks == latest
+    expect (after.stage is some(:finished(_))) == (button == "Finish" and latest == shown)
   })
 }
 
