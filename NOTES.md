@@ -35,6 +35,7 @@ People:
 - Someone matches a quota if, for each question that it names answers to, they gave one of those.
 - A hold is over at its deadline, even if there's room. The answers are kept, and the respondent can ask for a new hold, which has the full time.
 - There's no waiting list. Someone who was turned away can check again, and an open place goes to whoever asks first.
+- Finish is refused if the saved answers aren't the ones on the screen, as after a change on another device. Asking again for a place goes by the saved answers.
 - Leaving an unfinished survey releases its places and erases its answers.
 - The researcher's totals count each respondent once, by where they stand now. Someone who was turned away and later got in isn't counted as turned away.
 - A choice or a question that a quota depends on can't be removed until the quota is changed.

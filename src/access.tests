@@ -67,7 +67,7 @@ test "other respondents and researchers can't tell what's in a finished survey" 
       () => ann.post_call(Server.taking.screen(study.id, [elderly, north])),
     )
     study.answer(ann, [green, milk])
-    ann.send(Server.taking.finish(study.id))
+    study.finish(ann)
   })
 }
 
@@ -161,4 +161,7 @@ fn run_survey(author: TestClient, respondent: TestClient, name: Str) {
   author.send(Server.surveys.publish(Seen.of(study.design())))
   study.complete(respondent, if name == access_test.names[0] { [1, 5] } else { [2, 6] })
   _ = author.send(Server.results.tally(id, total.id))
+
+  // Otherwise the other user may take it, which rightly changes this one's figures.
+  author.send(Server.surveys.set_open(id, false))
 }

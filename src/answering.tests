@@ -123,6 +123,19 @@ test "ticks show at once on a slow connection, and none is lost" {
   })
 }
 
+test "Finish counts an answer that was still being saved when it was pressed" {
+  play(() => {
+    (study, ann) = (tea_study([]), joined("ann"))
+    tab = ann.open_tab("/take/{study.id}")
+    click_each(tab, ["Young", "South", "Continue", "Green"])
+    tab.set_network(each(:late_request(1s), :late_reply(1s), :lost_reply(1)))
+    click_each(tab, ["Lemon", "Black", "Finish"])
+    wait(10s)
+    expect tab.is_visible("Thank you!")
+    expect ann.send(Server.taking.sitting(study.id)).picks == [young, south, lemon, black]
+  })
+}
+
 test "a press of Finish that arrives after the deadline isn't counted" {
   play(() => {
     tab = tea_study([]).open_as("ann")

@@ -65,10 +65,14 @@ pub fn Study.answer(self, person: TestClient, picks: List<Int>) {
   }
 }
 
+pub fn Study.finish(self, person: TestClient) {
+  person.send(Server.taking.finish(@id, person.send(Server.taking.sitting(@id)).picks))
+}
+
 pub fn Study.complete(self, person: TestClient, picks: List<Int>) {
   expect @screen(person, picks)
   @answer(person, picks)
-  person.send(Server.taking.finish(@id))
+  @finish(person)
 }
 
 pub fn Study.stage_of(self, person: TestClient) -> Stage? {

@@ -205,7 +205,7 @@ fn perform(study: Study, people: [TestClient], action: Action) -> Bool {
     :answer(person, tastes) => study.answer(people[Int(person)], tastes.picks())
     :finish(person, new_tastes) => {
       if new_tastes is some(tastes) { study.answer(people[Int(person)], tastes.picks()) }
-      people[Int(person)].send(Server.taking.finish(study.id))
+      study.finish(people[Int(person)])
     }
     :leave(person) => people[Int(person)].send(Server.taking.leave(study.id))
     :set_cap(group, cap) => {

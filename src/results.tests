@@ -6,7 +6,6 @@ import ./fixtures {
 }
 import ./main { play }
 import ./surveys { researcher }
-import ./taking
 
 with scenarios
 
@@ -48,7 +47,7 @@ test "a caller can't be tallied twice, or under a screening answer that they sli
     expect study.screen(mal, [elderly, elderly, north, lemon])
     study.answer(mal, [black, milk])
     study.answer(mal, [young, green, green, milk, milk, 99])
-    mal.send(Server.taking.finish(study.id))
+    study.finish(mal)
 
     expect study.rae.send(Server.results.tally(study.id, none)).counts
         .map((id, count) => (id, count))

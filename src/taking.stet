@@ -68,8 +68,7 @@ export query sitting(user: User, db: State, now: Now, id: Text) -> Sitting {
     stage,
     screening_questions: screening_questions(survey.questions),
     main_questions: if stage is some(:holding(_)) { main_questions(survey.questions) } else { [] },
-    picks: mine.map(it => access.own_picks(user, it.screening) + access.own_picks(user, it.answers))
-      else [],
+    picks: mine.map(it => all_picks(user, it)) else [],
   }
 }
 
@@ -124,6 +123,12 @@ export mutation screen(user: User, edit db: State, now: Now, id: Text, picks: Ch
   places.take_all_or_none(edit db, (id, user.id), survey, wanted)
 }
 
+// Asks for places again. It goes by the saved answers, since a screen's may be out of date.
+export mutation retry(user: User, edit db: State, now: Now, id: Text) -> Bool {
+  mine = access.own_response(db, user, id) else fail calls.invalid(not_screened)
+  screen(user, edit db, now, id, access.own_picks(user, mine.screening))
+}
+
 // Saves the answer to one main question, so that it outlasts the tab and the hold.
 export mutation answer(
   user: User,
@@ -164,10 +169,17 @@ export mutation answer(
   db.responses.put((id, user.id), Response { ..held, answers: Private(user.id, answers) })
 }
 
-export mutation finish(user: User, edit db: State, now: Now, id: Text) {
+// Finishing can't be undone, so it's refused unless the saved picks are the ones that were shown.
+export mutation finish(user: User, edit db: State, now: Now, id: Text, shown: ChoiceIds) {
   survey = access.survey_to_take(db, user, id)
   held = held_response(db, user, id, now)
   check_answered(main_questions(survey.questions), access.own_picks(user, held.answers))
+  if all_picks(user, held).sorted() != shown.sorted() {
+    fail calls.invalid(
+      "Your saved answers differ from what this page showed. Check them, and finish again."
+    )
+  }
+
   db.responses.put((id, user.id), Response { ..held, stage: :finished(now) })
 }
 
@@ -178,6 +190,7 @@ export mutation leave(user: User, edit db: State, id: Text) {
   db.responses.remove((id, user.id))
 }
 
+const not_screened = "Answer the screening questions first."
 const already_finished = "You've already finished this survey."
 
 // A hold that's running keeps its deadline, so changing an answer buys no time.
@@ -191,14 +204,17 @@ fn deadline(survey: Survey, stage: Stage?, now: Moment) -> Moment {
 }
 
 fn held_response(db: State, user: User, id: Str, now: Moment) -> Response {
-  mine = access.own_response(db, user, id)
-    else fail calls.invalid("Answer the screening questions first.")
+  mine = access.own_response(db, user, id) else fail calls.invalid(not_screened)
   match mine.stage.as_of(now) {
     :holding(_) => mine
     :finished(_) => fail calls.invalid(already_finished)
     :timed_out => fail calls.invalid("Your time ran out, so your place was released.")
     :turned_away => fail calls.invalid("You don't have a place in this survey.")
   }
+}
+
+fn all_picks(user: User, mine: Response) -> List<Int> {
+  access.own_picks(user, mine.screening) + access.own_picks(user, mine.answers)
 }
 
 fn check_answered(questions: [Question], picks: [Int]) {

@@ -49,7 +49,8 @@ test "a finish at the deadline races a newcomer for its place, and they don't bo
     some(:holding(until)) = study.stage_of(ann) else panic("Ann has just been let in")
     wait(until - Clock.now() - each(0ms, 1ms, 5ms, 50ms))
     wins = simulate(only: [], () => tasks.map_index(2, i => match i {
-      0 => ann.post_call(Server.taking.finish(study.id)).status() == 200
+      0 => ann.post_call(Server.taking.finish(study.id, [young, north, green, milk])).status()
+        == 200
       else => study.screen(bo, [young, north])
     }))
 
@@ -98,14 +99,13 @@ test "a hold outlasts a restart but not its time limit, and a finished survey ke
     wait(9m)
     expect not study.screen(bo, [young, north])
     wait(1m)
-    expect ann.send(Server.taking.finish(study.id)) fails e
+    expect study.finish(ann) fails e
       and e.message == "Your time ran out, so your place was released."
 
     study.complete(bo, [young, north, black, milk])
     wait(1h)
     expect not study.screen(ann, [young, north])
-    expect ann.send(Server.taking.finish(study.id)) fails e
-      and e.message == "You don't have a place in this survey."
+    expect study.finish(ann) fails e and e.message == "You don't have a place in this survey."
   })
 }
 
@@ -128,8 +128,8 @@ test "a cap can't be lowered under a hold until that has expired" {
 test "each question needs a fitting answer" {
   play(() => {
     (study, ann) = (tea_study([]), joined("ann"))
-    (finishing, questions) = (Server.taking.finish(study.id), study.design().questions)
-    expect ann.send(finishing) fails e and e.message == "Answer the screening questions first."
+    questions = study.design().questions
+    expect study.finish(ann) fails e and e.message == "Answer the screening questions first."
     expect study.screen(ann, [young, 99]) fails e and e.message == "Choose an answer to “Region?”"
     expect study.screen(ann, [young, elderly, north]) fails e and e.kind is :invalid
     expect ann.send(Server.taking.sitting(study.id)).main_questions.is_empty()
@@ -141,7 +141,7 @@ test "each question needs a fitting answer" {
     expect study.answer(ann, [green, black]) fails e
       and e.message == "Choose just one answer to “Which tea?”"
     study.answer(ann, [green])
-    expect ann.send(finishing) fails e and e.message == "Choose an answer to “With what?”"
+    expect study.finish(ann) fails e and e.message == "Choose an answer to “With what?”"
   })
 }
 
@@ -151,7 +151,7 @@ test "a finished survey can't be taken again, changed or left" {
     study.complete(ann, [young, north, green, milk])
     expect study.screen(ann, [elderly, north]) fails e and e.message == already_finished
     expect study.answer(ann, [black, milk]) fails e and e.message == already_finished
-    expect ann.send(Server.taking.finish(study.id)) fails e and e.message == already_finished
+    expect study.finish(ann) fails e and e.message == already_finished
     expect ann.send(Server.taking.leave(study.id)) fails e and e.message == already_finished
   })
 }

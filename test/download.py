@@ -28,7 +28,7 @@ def tick_everything(person, design):
     for question in design["questions"][1:]:
         picks = [choice["id"] for choice in question["choices"]]
         person.call("taking/answer", id=design["id"], question_id=question["id"], picks=picks)
-    person.call("taking/finish", id=design["id"])
+    person.call("taking/finish", id=design["id"], shown=[0, *range(CHOICES, QUESTIONS * CHOICES)])
 
 
 def start_download(person, url):

@@ -29,7 +29,7 @@ def take(person, id, questions):
     everything = list(range(QUESTIONS * CHOICES))
     for question in questions[SCREENING:]:
         person.call("taking/answer", id=id, question_id=question["id"], picks=everything)
-    person.call("taking/finish", id=id)
+    person.call("taking/finish", id=id, shown=first_choices + everything[SCREENING * CHOICES :])
     return True
 
 

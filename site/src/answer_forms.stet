@@ -34,7 +34,7 @@ pub view MainForm(sitting: Sitting, until: Moment, children: view()) {
   live answered = sitting.main_questions.count(question => question.is_answered(@picks))
 
   <HoldTimer until={until} answered={@answered} total={sitting.main_questions.size}/>
-  <form on.submit={await Server.taking.finish(sitting.id)}>
+  <form on.submit={await Server.taking.finish(sitting.id, @picks)}>
     for question in sitting.main_questions {
       <QuestionField
         question={question}

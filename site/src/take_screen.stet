@@ -92,7 +92,7 @@ view RetryButton(sitting: Sitting, label: Str) {
   <button
     class="primary"
     on.click={
-      is_placed = await Server.taking.screen(sitting.id, sitting.picks)
+      is_placed = await Server.taking.retry(sitting.id)
       if not is_placed { toasts.show("No place has opened up yet.") }
     }
   >
