@@ -30,6 +30,7 @@ Start reading at src/state.stet and src/rules.stet, which have the data and its 
 
 **Of single calls, when they aren't refused.**
 - The choices that are saved for a question are just those of its choices that were given.
+- Finishing counts just the answers that the page sent as shown, and changes none. Screening again keeps the main answers, answering keeps the hold, and leaving always removes an unfinished response. None of those touches a running hold in another survey.
 - Screening releases all of the survey's expired holds. It turns someone away only if finished surveys and unexpired holds fill a quota that they match.
 - Each quota's completed and held figures count the finished surveys and unexpired holds whose answers match it. Its open places are the rest of its cap, and never negative.
 - The four totals count each respondent by where they stand now.

@@ -11,7 +11,7 @@ import ./account
 import ./census { completed_in, held_in, is_holding, is_in_group, saved_picks }
 import ./places
 import ./promises
-import ./response { Response }
+import ./response { Response, ResponseKey }
 import ./rules
 import ./state { State }
 import ./survey { Survey }
@@ -77,6 +77,7 @@ export query sitting(user: User, db: State, now: Now, id: Text) -> Sitting {
 export mutation screen(user: User, edit db: State, now: Now, id: Text, picks: ChoiceIds) -> Bool {
   claim if succeeds { result == is_holding(db, (id, user.id), now) }
   claim if succeeds { census.has_no_expired_holds(db, id, now) }
+  claim if succeeds { keeps_other_answers(old db, db, (id, user.id), now) }
 
   // The answers that are saved are the ones that were given.
   claim if succeeds {
@@ -125,6 +126,9 @@ export mutation screen(user: User, edit db: State, now: Now, id: Text, picks: Ch
 
 // Asks for places again. It goes by the saved answers, since a screen's may be out of date.
 export mutation retry(user: User, edit db: State, now: Now, id: Text) -> Bool {
+  claim if succeeds { result == is_holding(db, (id, user.id), now) }
+  claim if succeeds { keeps_other_answers(old db, db, (id, user.id), now) }
+
   mine = access.own_response(db, user, id) else fail calls.invalid(not_screened)
   screen(user, edit db, now, id, access.own_picks(user, mine.screening))
 }
@@ -138,12 +142,16 @@ export mutation answer(
   question_id: Text,
   picks: ChoiceIds,
 ) {
+  claim if succeeds {
+    db.responses.differs_only_at((old db).responses, (id, user.id))
+  }
+
   // It saves just what was given for that question, and leaves the other answers alone.
   claim if succeeds {
     db.surveys.row(id) is some(saved)
       and (old db).responses.row((id, user.id)) is some(previous)
       and db.responses.row((id, user.id)) is some(mine)
-      and mine.screening == previous.screening
+      and mine == Response { ..previous, answers: mine.answers }
       and any asked in saved.questions {
         asked.id == question_id and asked.kind is not :screening and every pick: Int {
           saved_picks(mine.answers).has(pick)
@@ -171,6 +179,21 @@ export mutation answer(
 
 // Finishing can't be undone, so it's refused unless the saved picks are the ones that were shown.
 export mutation finish(user: User, edit db: State, now: Now, id: Text, shown: ChoiceIds) {
+  claim if succeeds {
+    db.responses.differs_only_at((old db).responses, (id, user.id))
+  }
+
+  claim if succeeds {
+    (old db).responses.row((id, user.id)) is some(previous)
+      and db.responses.row((id, user.id)) == Response { ..previous, stage: :finished(now) }
+  }
+
+  claim if succeeds {
+    every pick: Int {
+      census.picks_at(db, (id, user.id)).has(pick) == shown.has(pick)
+    }
+  }
+
   survey = access.survey_to_take(db, user, id)
   held = held_response(db, user, id, now)
   check_answered(main_questions(survey.questions), access.own_picks(user, held.answers))
@@ -185,9 +208,23 @@ export mutation finish(user: User, edit db: State, now: Now, id: Text, shown: Ch
 
 // Gives up any places, and erases the answers.
 export mutation leave(user: User, edit db: State, id: Text) {
+  claim fails == census.is_finished(old db, (id, user.id))
+  claim if succeeds { db.responses.row((id, user.id)) is none }
+  claim db.responses.differs_only_at((old db).responses, (id, user.id))
+
   mine = access.own_response(db, user, id) else return
   if mine.stage is :finished(_) { fail calls.invalid(already_finished) }
   db.responses.remove((id, user.id))
+}
+
+// Screening keeps the main answers, and only touches another response to end an expired hold.
+spec fn keeps_other_answers(before: State, after: State, own: ResponseKey, now: Moment) -> Bool {
+  (before.responses.row(own) is not some(previous)
+      or after.responses.row(own)?.answers == previous.answers)
+    and every key: ResponseKey {
+      (old_row, new_row) = (before.responses.row(key), after.responses.row(key))
+      key == own or old_row == new_row or rules.is_timing_out(old_row, new_row, now)
+    }
 }
 
 const not_screened = "Answer the screening questions first."
