@@ -26,7 +26,7 @@ Start reading at src/state.stet and src/rules.stet, which have the data and its 
 - Nobody else can change your response, except to end a hold that has expired.
 - A hold starts only in someone else's open survey, and ends at that survey's time limit. Its deadline doesn't move while it runs.
 - Finishing takes an unexpired hold. A finished survey is never changed or removed.
-- Only its researcher or an admin changes a survey. Once it's published, its questions and who counts in each quota are fixed.
+- Only its researcher or an admin changes a survey, and its author never changes. Once it's published, its questions and who counts in each quota are fixed.
 
 **Of single calls, when they aren't refused.**
 - The choices that are saved for a question are just those of its choices that were given.

@@ -60,6 +60,13 @@ pub State is saved_state.Stored {
     kept_author = tx.keeps_rule("nobody puts a survey in someone else's name", is_author)
     proved require kept_author
 
+    is_same_author = surveys.all_changes(before.surveys, (_, old_survey, new_survey) => {
+      old_survey is none or new_survey is none or old_survey?.author_id == new_survey?.author_id
+    })
+
+    kept_same_author = tx.keeps_rule("a survey keeps its author", is_same_author)
+    proved require kept_same_author
+
     is_in_charge = surveys.all_changes(before.surveys, (_, old_survey, new_survey) => {
       (old_survey else new_survey) is some(survey) and rules.is_in_charge(tx, survey)
     })

@@ -50,6 +50,15 @@ test "nobody puts a survey in someone else's name" {
   expect not is_allowed("sam", Role.admin.rank(), db => db.surveys.put("new", survey_by("rae")))
 }
 
+test "a survey keeps its author" {
+  rank = Role.admin.rank()
+  expect not is_allowed("sam", rank, db => db.surveys.put("draft", survey_by("sam")))
+  expect not is_allowed("sam", rank, db => db.surveys.put("tea", Survey {
+    ..tea_survey(),
+    author_id: "sam",
+  }))
+}
+
 test "only its researcher or an admin changes a survey" {
   rank = Role.researcher.rank()
   expect is_allowed("rae", rank, db => db.surveys.remove("draft"))
