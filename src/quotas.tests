@@ -1,7 +1,8 @@
-import test_tabs
+import test_tabs { css }
 import server/scenarios
 import ./fixtures { capped, table_rows, tea_draft, young, green }
 import ./main { play }
+import ./questions { yes_or_no }
 
 with scenarios
 
@@ -69,6 +70,20 @@ test "splitting by a question adds a quota for each of its answers" with test_ta
     tab.type("Cap for each answer", "25")
     tab.click("Add quotas")
     expect table_rows(tab) == ["North | North | 25", "South | South | 25"]
+  })
+}
+
+test "the results tell apart the quotas from two questions with the same answers" with test_tabs {
+  play(() => {
+    study = tea_draft([capped("Total", 9, [])])
+    study.rae.send(Server.questions.add(study.id, yes_or_no("Car?", :screening, 20, 21)))
+    study.rae.send(Server.questions.add(study.id, yes_or_no("Dog?", :screening, 22, 23)))
+    for question in study.design().questions[4..] {
+      study.rae.send(Server.quotas.split(study.id, question.id, 5))
+    }
+
+    expect study.open_panel("results").texts(css("option"))[1..]
+      == ["Total", "Yes (Car? Yes)", "No (Car? No)", "Yes (Dog? Yes)", "No (Dog? No)"]
   })
 }
 
