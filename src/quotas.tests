@@ -1,6 +1,6 @@
 import test_tabs { css }
 import server/scenarios
-import ./fixtures { capped, table_rows, tea_draft, young, green }
+import ./fixtures { capped, elderly, north, table_rows, tea_draft, young, green }
 import ./main { play }
 import ./questions { yes_or_no }
 
@@ -84,6 +84,25 @@ test "the results tell apart the quotas from two questions with the same answers
 
     expect study.open_panel("results").texts(css("option"))[1..]
       == ["Total", "Yes (Car? Yes)", "No (Car? No)", "Yes (Dog? Yes)", "No (Dog? No)"]
+  })
+}
+
+test "wherever a quota is named by itself, it can be told from a namesake" with test_tabs {
+  play(() => {
+    groups: List<List<Int>> = [[], [young], [north], [young, north], [young, elderly]]
+    first = each(1..groups.size)
+    study = tea_draft([capped("Twin", 5, groups[first]), capped("Twin", 5, groups[each(0..first)])])
+    names = study.open_panel("results").texts(css("option"))[1..].list()
+    expect names[0] != names[1]
+
+    preview = study.open_panel("preview")
+    for label in ["Young", "North"] { preview.click(label) }
+    expect names.all(name => preview.has_text(css(".alert"), "“{name}”"))
+
+    needed = study.design().questions.first_where(it => it.offers(groups[first][0]))
+      else panic("a quota names a question's choices")
+    expect study.rae.send(Server.questions.remove(study.id, Seen.of(needed))) fails e
+      and e.message.contains("“{names[0]}”")
   })
 }
 
