@@ -39,6 +39,7 @@ People:
 - Leaving an unfinished survey releases its places and erases its answers.
 - The researcher's totals count each respondent once, by where they stand now. Someone who was turned away and later got in isn't counted as turned away.
 - A choice or a question that a quota depends on can't be removed until the quota is changed.
+- Quotas may share a name. The results and the preview then add who counts in each.
 - A tally's percentages are of the finished surveys, and are rounded, so they needn't add up to 100.
 - The spreadsheet's rows are sorted by their answers, so their order doesn't say who joined or finished first. One person can have four downloads running at once.
 - A survey has up to 50 questions, of 2 to 20 different choices each, and up to 100 quotas. A cap is from 0 to 100,000, and a time limit from a minute to a day.

@@ -33,6 +33,12 @@ pub fn Quota.matches(self, questions: [Question], picks: [Int]) -> Bool {
   })
 }
 
+// Adds who counts if another quota has the same name, as after splitting by two yes-or-no questions.
+pub fn Quota.full_name(self, quotas: [Quota], questions: [Question]) -> Text {
+  has_namesake = quotas.any(other => other.id != @id and other.name == @name)
+  if has_namesake { "{@name} ({describe_group(questions, @choice_ids)})" } else { @name }
+}
+
 // Says who counts, as in "18–34 and (North or South)".
 pub fn describe_group(questions: [Question], choice_ids: [Int]) -> Text {
   screening = screening_questions(questions)

@@ -62,9 +62,9 @@ fn position_of(survey: Survey, question_id: Str) -> Size {
 fn save(edit db: State, survey_id: Str, survey: Survey) {
   check_choices_differ(survey.questions)
   if survey.dangling_quota() is some(quota) {
-    fail calls.invalid(
-      "The quota “{quota.name}” depends on that. Change or delete the quota first."
-    )
+    saved = db.surveys.get(survey_id) else panic("only a saved survey is edited")
+    name = quota.full_name(saved.quotas, saved.questions)
+    fail calls.invalid("The quota “{name}” depends on that. Change or delete the quota first.")
   }
 
   db.surveys.put(survey_id, survey)

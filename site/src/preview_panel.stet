@@ -1,5 +1,6 @@
 // Lets a researcher try their survey, and see which quotas some answers would count in.
 import ../../share/questionnaire { main_questions, screening_questions }
+import ../../share/quota_terms { Quota }
 import ../../src/surveys { Design }
 import ./question_field { QuestionFields }
 
@@ -26,8 +27,12 @@ fn screening_outcome(survey: Design, picks: [Int]) -> Text {
   }
 
   if matching.first_where(quota => quota.cap == 0) is some(quota) {
-    return "These answers are kept out by “{quota.name}”."
+    return "These answers are kept out by {quoted_name(survey, quota)}."
   }
 
-  "These answers need a place in {matching.map(quota => "“{quota.name}”").join(" and ")}."
+  "These answers need a place in {matching.map(quota => quoted_name(survey, quota)).join(" and ")}."
+}
+
+fn quoted_name(survey: Design, quota: Quota) -> Text {
+  "“{quota.full_name(survey.quotas, survey.questions)}”"
 }
