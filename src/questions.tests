@@ -1,6 +1,7 @@
 import test_tabs { BrowserTab, css }
 import server/scenarios { TestClient }
 import ../share/questionnaire { Choice, Kind, Prompt }
+import ./fixtures { click_outside_dialog }
 import ./main { play }
 import ./surveys { new_draft, researcher }
 
@@ -65,6 +66,17 @@ test "a researcher writes, corrects, reorders and deletes questions" with test_t
     expect tab.is_visible("Answering now")  // A published survey opens at its quotas.
     tab.click("Questions")
     expect tab.texts(css(".questions strong")) == ["Age?", "Sugar?"]
+  })
+}
+
+test "a stray click beside a half-written question doesn't throw it away" with test_tabs {
+  play(() => {
+    rae = researcher("rae")
+    tab = rae.open_tab("/surveys/{new_draft(rae)}")
+    tab.click("Add a main question")
+    tab.type("Question", "Milk?")
+    click_outside_dialog(tab)
+    expect tab.is_visible("New question") and tab.value("Question") == "Milk?"
   })
 }
 
