@@ -33,7 +33,8 @@ pub fn Quota.matches(self, questions: [Question], picks: [Int]) -> Bool {
   })
 }
 
-// Adds who counts if another quota has the same name, as after splitting by two yes-or-no questions.
+// Adds who counts if another quota has the same name, as after splitting by two yes-or-no
+// questions.
 pub fn Quota.full_name(self, quotas: [Quota], questions: [Question]) -> Text {
   has_namesake = quotas.any(other => other.id != @id and other.name == @name)
   if has_namesake { "{@name} ({describe_group(questions, @choice_ids)})" } else { @name }

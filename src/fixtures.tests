@@ -92,9 +92,3 @@ pub fn table_rows(tab: BrowserTab) -> List<Text> {
     .chunks(width)
     .map(row => row.filter(it => not it.is_blank()).join(" | "))
 }
-
-pub fn click_outside_dialog(tab: BrowserTab) {
-  tab.point_at(css("dialog[open]"), -20.0, 20.0)
-  tab.pointer_down()
-  tab.pointer_up()
-}

@@ -1,7 +1,6 @@
 import test_tabs { BrowserTab, css }
 import server/scenarios { TestClient }
 import ../share/questionnaire { Choice, Kind, Prompt }
-import ./fixtures { click_outside_dialog }
 import ./main { play }
 import ./surveys { new_draft, researcher }
 
@@ -75,8 +74,13 @@ test "a stray click beside a half-written question doesn't throw it away" with t
     tab = rae.open_tab("/surveys/{new_draft(rae)}")
     tab.click("Add a main question")
     tab.type("Question", "Milk?")
-    click_outside_dialog(tab)
+    tab.point_at(css("dialog[open]"), -20.0, 20.0)
+    tab.pointer_down()
+    tab.pointer_up()
     expect tab.is_visible("New question") and tab.value("Question") == "Milk?"
+    expect tab.attribute(css("dialog[open]"), "role") == "dialog"
+    tab.press("escape")
+    expect not tab.is_visible("New question")
   })
 }
 

@@ -1,16 +1,14 @@
 // The dialogs for a survey's title, introduction and time limit.
 import editing { Draft }
 import router
-import widgets/dialog
 import ../../share/survey_details { Details }
 import ../../src/surveys { Design }
-import ./layout { DialogButtons, Field }
+import ./layout { DialogButtons, Field, FormDialog }
 
 pub view NewSurveyDialog(on.close) {
   var draft = Draft<Details>.blank()
 
-  <dialog.Dialog aria-label="Start a survey" on.close={on.close()}>
-    <h2>"Start a survey"</h2>
+  <FormDialog title="Start a survey" on.close={on.close()}>
     <form
       edits={edit @draft}
       key={1}
@@ -22,14 +20,13 @@ pub view NewSurveyDialog(on.close) {
       <DetailsFields details={edit @draft}/>
       <DialogButtons accept="Create" on.cancel={on.close()}/>
     </form>
-  </dialog.Dialog>
+  </FormDialog>
 }
 
 pub view EditDetailsDialog(survey: Design, on.close) {
   var draft = Draft.of(survey.details)
 
-  <dialog.Dialog aria-label="Survey details" on.close={on.close()}>
-    <h2>"Survey details"</h2>
+  <FormDialog title="Survey details" on.close={on.close()}>
     <form
       edits={edit @draft}
       key={survey.id}
@@ -41,7 +38,7 @@ pub view EditDetailsDialog(survey: Design, on.close) {
       <DetailsFields details={edit @draft}/>
       <DialogButtons accept="Save" on.cancel={on.close()}/>
     </form>
-  </dialog.Dialog>
+  </FormDialog>
 }
 
 view DetailsFields(edit details: Draft<Details>) {

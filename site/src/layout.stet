@@ -84,6 +84,14 @@ view Navigation(is_admin: Bool) {
 // the div.
 pub view Field(label: Str, ...input) {<div><label>{label} <input .../></label></div>}
 
+// Escape closes this, but a click outside doesn't, since that's easy to make by mistake.
+pub view FormDialog(title: Str, children: view(), on.close) {
+  <dialog.AlertDialog role="dialog" aria-label={title} on.close={on.close()}>
+    <h2>{title}</h2>
+    children()
+  </dialog.AlertDialog>
+}
+
 pub view DialogButtons(accept: Str, on.cancel) {
   <footer>
     <button type="button" on.click={on.cancel()}>"Cancel"</button>

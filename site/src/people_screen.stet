@@ -1,11 +1,10 @@
 // The admins' list of accounts. For anyone else the query is refused, and they get the error page.
 import icons { Icon }
 import extra/data_table
-import widgets/dialog
 import widgets/menus
 import ../../src/people { Person }
 import ../../src/roles { Role }
-import ./layout { DialogButtons, Field, Shell }
+import ./layout { DialogButtons, Field, FormDialog, Shell }
 
 view PeopleScreen() at "/people" in Shell {
   live everyone = await Server.people.list()
@@ -67,8 +66,7 @@ view PersonMenu(person: Person) {
 }
 
 view InviteDialog(on.close) {
-  <dialog.Dialog aria-label="Invitation" on.close={on.close()}>
-    <h2>"Invitation"</h2>
+  <FormDialog title="Invitation" on.close={on.close()}>
     <form
       on.submit={
         await Server.people.invite(form)
@@ -86,5 +84,5 @@ view InviteDialog(on.close) {
       <p class="muted">"An admin can demote or disable any other admin, including you."</p>
       <DialogButtons accept="Invite" on.cancel={on.close()}/>
     </form>
-  </dialog.Dialog>
+  </FormDialog>
 }

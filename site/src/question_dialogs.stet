@@ -1,10 +1,9 @@
 // The dialogs that add a question and edit one.
 import editing { Draft }
-import widgets/dialog
 import ../../share/questionnaire { Kind, Question, Wording }
 import ../../src/questions
 import ./choice_fields { ChoiceFields, new_choice_id }
-import ./layout { DialogButtons, Field }
+import ./layout { DialogButtons, Field, FormDialog }
 
 pub view NewQuestionDialog(survey_id: Text, kind: Kind, on.close) {
   var first_ids = [new_choice_id(), new_choice_id()]
@@ -13,8 +12,7 @@ pub view NewQuestionDialog(survey_id: Text, kind: Kind, on.close) {
     for id in @first_ids { new.choices.add().id.set(id) }
   })
 
-  <dialog.Dialog aria-label="New question" on.close={on.close()}>
-    <h2>"New question"</h2>
+  <FormDialog title="New question" on.close={on.close()}>
     <form
       edits={edit @draft}
       key={survey_id}
@@ -26,14 +24,13 @@ pub view NewQuestionDialog(survey_id: Text, kind: Kind, on.close) {
       <WordingFields wording={edit @draft}/>
       <DialogButtons accept="Add question" on.cancel={on.close()}/>
     </form>
-  </dialog.Dialog>
+  </FormDialog>
 }
 
 pub view EditQuestionDialog(survey_id: Text, question: Question, on.close) {
   var draft = Draft.of(question.wording())
 
-  <dialog.Dialog aria-label="Edit question" on.close={on.close()}>
-    <h2>"Edit question"</h2>
+  <FormDialog title="Edit question" on.close={on.close()}>
     <form
       edits={edit @draft}
       key={question.id}
@@ -45,7 +42,7 @@ pub view EditQuestionDialog(survey_id: Text, question: Question, on.close) {
       <WordingFields wording={edit @draft}/>
       <DialogButtons accept="Save" on.cancel={on.close()}/>
     </form>
-  </dialog.Dialog>
+  </FormDialog>
 }
 
 view WordingFields(edit wording: Draft<Wording>) {

@@ -1,17 +1,15 @@
 // The dialogs that add quotas and edit one.
 import editing { Draft }
-import widgets/dialog
 import ../../share/questionnaire { screening_questions }
 import ../../share/quota_terms { Quota, Terms, describe_group }
 import ../../src/quotas
 import ../../src/surveys { Design }
-import ./layout { DialogButtons, Field }
+import ./layout { DialogButtons, Field, FormDialog }
 
 pub view NewQuotaDialog(survey: Design, on.close) {
   var draft = Draft<Terms>.blank()
 
-  <dialog.Dialog aria-label="New quota" on.close={on.close()}>
-    <h2>"New quota"</h2>
+  <FormDialog title="New quota" on.close={on.close()}>
     <form
       edits={edit @draft}
       key={survey.id}
@@ -23,12 +21,11 @@ pub view NewQuotaDialog(survey: Design, on.close) {
       <TermsFields survey={survey} terms={edit @draft}/>
       <DialogButtons accept="Add quota" on.cancel={on.close()}/>
     </form>
-  </dialog.Dialog>
+  </FormDialog>
 }
 
 pub view SplitDialog(survey: Design, on.close) {
-  <dialog.Dialog aria-label="A quota for each answer" on.close={on.close()}>
-    <h2>"A quota for each answer"</h2>
+  <FormDialog title="A quota for each answer" on.close={on.close()}>
     <form
       on.submit={
         await Server.quotas.split(survey.id, form)
@@ -46,14 +43,13 @@ pub view SplitDialog(survey: Design, on.close) {
       <Field label="Cap for each answer" name="cap" inputmode="numeric" required/>
       <DialogButtons accept="Add quotas" on.cancel={on.close()}/>
     </form>
-  </dialog.Dialog>
+  </FormDialog>
 }
 
 pub view EditQuotaDialog(survey: Design, quota: Quota, on.close) {
   var draft = Draft.of(quota.terms())
 
-  <dialog.Dialog aria-label="Edit quota" on.close={on.close()}>
-    <h2>"Edit quota"</h2>
+  <FormDialog title="Edit quota" on.close={on.close()}>
     <form
       edits={edit @draft}
       key={quota.id}
@@ -65,7 +61,7 @@ pub view EditQuotaDialog(survey: Design, quota: Quota, on.close) {
       <TermsFields survey={survey} terms={edit @draft}/>
       <DialogButtons accept="Save" on.cancel={on.close()}/>
     </form>
-  </dialog.Dialog>
+  </FormDialog>
 }
 
 view TermsFields(survey: Design, edit terms: Draft<Terms>) {

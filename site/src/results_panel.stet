@@ -23,7 +23,9 @@ pub view ResultsPanel(survey: Design) {
       </hgroup>
       <select class="end group" aria-label="Whose answers" value={edit @quota_id}>
         <option value="">"Everyone who finished"</option>
-        for quota in survey.quotas { <option value={quota.id}>{quota.full_name(survey.quotas, survey.questions)}</option> }
+        for quota in survey.quotas {
+          <option value={quota.id}>{quota.full_name(survey.quotas, survey.questions)}</option>
+        }
       </select>
       <a class="button" href="/surveys/{survey.id}/results.csv" download="">
         <Icon name={icons.download}/>
