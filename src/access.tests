@@ -5,7 +5,8 @@ import server/two_worlds
 import ../share/questionnaire { Wording }
 import ./account { joined, signed_in }
 import ./fixtures {
-  Study, black, capped, elderly, green, lemon, milk, north, south, sugar, tea_study, young,
+  Study, black, capped, elderly, green, lemon, milk, north, south, sugar, tea_draft, tea_study,
+  young,
 }
 import ./main { play }
 import ./people { invited }
@@ -111,6 +112,34 @@ test "a respondent isn't sent a survey's quotas" with scenarios {
       () => study.rae.post_call(Server.quotas.update(study.id, quota.id, change)),
     )
     expect study.screen(ann, [young, north])
+  })
+}
+
+// two_worlds can't make up these calls, each of which says what its sender thinks is saved.
+test "an outsider can't check a guess at a draft by trying to change it" with scenarios {
+  set_time_limit(5m)
+  two_worlds.run(play, worlds => {
+    study = tea_draft([capped("Youth", 5, [young])])
+    (id, guess) = (study.id, study.design())
+    outsiders: List<TestClient> = [researcher("sam"), joined("ann")]
+    (question, gin) = (guess.questions[2], yes_or_no("Gin?", :single, 20, 21))
+    rewording = Server.questions.update(id, question.id, Edit.of(question.wording(), gin))
+    _ = worlds.secretly(
+      owner: study.rae,
+      outsiders: outsiders,
+      () => study.rae.post_call(rewording),
+    )
+    (quota, terms) = (guess.quotas[0], capped("Gin lovers", 5, [20]))
+    for outsider in outsiders {
+      _ = outsider.post_call(Server.quotas.update(id, quota.id, Edit.of(quota.terms(), terms)))
+      _ = outsider.post_call(rewording)
+      _ = outsider.post_call(Server.questions.add(id, gin))
+      _ = outsider.post_call(Server.questions.remove(id, Seen.of(question)))
+      _ = outsider.post_call(Server.surveys.publish(Seen.of(guess)))
+      _ = outsider.post_call(Server.surveys.delete(Seen.of(guess)))
+      _ = outsider.post_call(Server.surveys.set_open(id, true))
+      _ = outsider.post_call(Server.taking.retry(id))
+    }
   })
 }
 
