@@ -13,6 +13,11 @@ Open http://127.0.0.1:8081 and sign in. Under Research, choose "Start from an ex
     stet prove --thorough
     stet test --thorough --scripts    # also needs Chromium and Python 3
 
+The gate leaves out one slow script, which downloads a very large spreadsheet:
+
+    stet build
+    (app=$PWD; cd "$(mktemp -d)"; PROGRAM=$app/tmp/main PORT=8099 URL=http://127.0.0.1:8099 "$app/slow/download.py")
+
 Start reading at src/state.stet and src/rules.stet, which have the data and its rules. src/access.stet says who may do what, and src/taking.stet and src/places.stet give out the places. The page is in site/, and share/ has what both sides use.
 
 ## What's proved

@@ -74,6 +74,7 @@ test "only its researcher downloads the spreadsheet, whose rows are in the order
       "Young,South,Black,Milk",
       "Elderly,South,Black,Milk",
     ]
+    expect study.rae.get(path).header("content-type") == "text/csv; charset=utf-8"
     expect researcher("sam").get(path).status() == 404
     expect joined("ed").get(path).status() == 404
     expect anonymous().get(path).status() == 401

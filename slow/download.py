@@ -1,11 +1,14 @@
 #!/usr/bin/env python3
-"""Downloads a spreadsheet of over 150 MB from the built server."""
+"""Downloads a spreadsheet of over 150 MB from the built server. README.md says how to run it."""
 import csv
 import io
 import os
+import sys
 import urllib.error
 from concurrent.futures import ThreadPoolExecutor
+from pathlib import Path
 
+sys.path.append(str(Path(__file__).resolve().parents[1] / "test"))
 from client import joined, running_server, signed_in_admin
 
 CROWD, QUESTIONS, CHOICES = 400, 50, 20
