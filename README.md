@@ -54,6 +54,7 @@ A change that breaks one of these isn't saved. That no mutation tries to is only
 - That a fair request is accepted, and that nobody's pick is saved twice. src/places.tests compares the server with a plain model, on two surveys whose quotas combine answers, as they're closed, reopened, retimed and restarted. It compares who is accepted, each person's saved answers, and every figure and tally.
 - Races for the last place among newcomers, changed answers, lowered caps and late finishes. Also lost replies, crashes and screens that are out of date.
 - That no reply gives away a draft, a quota or someone's answers, and that swapping two people's finished answers changes no later reply to the researcher or an admin. NOTES.md says what someone who watches can still work out.
+- That the largest draft can be published, and that the lists, tallies and spreadsheet work on more data than a request has memory for (src/sizes.tests). The results still keep a few hundred bytes for each finished survey, and have been tried with 100,000.
 - The spreadsheet, accounts, and all of the page, whose tests read back the tables, bars and tallies.
 
 ## Stet's parts
