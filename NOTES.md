@@ -1,15 +1,9 @@
 # Notes
 
 ## Open questions
-The brief leaves these open. Each says what the app does today.
+Each says what the app does today.
 
-- **What if a changed screening answer lands in a full quota?** The change is accepted, and the respondent loses all of their places. Refusing it would keep them counted under an answer that they've said is wrong. The page warns them first.
-- **What if someone matches no quota?** They're let in, since no cap applies to them. To limit the total, add a quota for everyone. To keep a group out, give it a cap of 0.
-- **May someone who was turned away try other answers?** Yes, since the brief lets people change them. They aren't told which quota was full, but a determined person could find answers that fit. So a cap of 0 doesn't keep out a minor who says so and then picks another age. The alternative is to make a refusal by a cap of 0 final.
-- **Should results wait until several people have finished?** They don't, since the brief asks for the figures as they stand. So a researcher who knows when one person takes the survey can work out their answers from what changes. The held places show their screening answers even if they never finish. The alternative is to show figures only in batches.
-- **May one person hold a place again and again?** Yes. Each new hold has the full time, whether the last one ran out, they left, or they changed an answer to a full quota and back. The place is open in between, but a quick person or a script can keep it for ever without finishing. The alternative is a limit on each person's holds, or a wait between them.
-- **May an admin take a survey that someone else wrote?** Yes, and they're counted, though they can see its quotas and results, and change its caps. The alternative is to bar everyone who can run it.
-- **How many surveys may a researcher have?** Any number, and the largest takes over a megabyte. So one who makes thousands of copies could fill the server's memory, which stops everyone from saving. The alternative is a limit for each researcher.
+- **Is a person the same as an account?** Yes, and anyone may join. So someone who is screened out, or has used their holds, can start again under another email address. The alternative is to invite each respondent, by the setting in share/joining.stet.
 
 ## Rules that always hold
 Places:
@@ -17,17 +11,20 @@ Places:
 2. A respondent has a place in every quota that their screening answers match, or in none.
 3. Changing a screening answer releases the places that no longer fit.
 4. Nobody loses a place before their time is up, except by their own doing.
-5. A hold lasts for the survey's time limit. Changing an answer doesn't extend it, though someone who loses their places that way can ask for a new one.
+5. A hold lasts for the survey's time limit. Changing an answer doesn't extend it, though someone who loses their places that way can ask for a new one, if they have one left.
 6. Nobody finishes without an unexpired hold and an answer to every question.
 7. Nobody is counted twice in a survey, and a finished survey is never changed or removed.
 8. Once a survey is published, its questions and who counts in each quota are fixed.
 9. Nobody is let in without exactly one answer to each screening question.
 10. Within a survey, no two choices, quotas or questions share an id, and a quota names only the choices of screening questions.
+11. Nobody who was screened out ever gets a place in that survey.
+12. Nobody starts a fourth hold in a survey, even by leaving, racing two tabs, or waiting for a restart.
+13. Nobody else is shown which quotas a person counts in, or that they were screened out.
 
 People:
 - **A respondent** is anyone who joins. They see the open surveys and their own answers. They never see a draft, a quota, a tally or anyone else's answers, and nobody else can answer for them.
 - **A researcher** also writes and runs surveys of their own, and sees their places and tallies. They aren't shown who gave which answers, and an unfinished survey shows only in their counts. They can take other people's surveys, but not their own.
-- **An admin** can also run every researcher's surveys, so that none is stranded when its author leaves. Admins invite people, give roles and disable accounts.
+- **An admin** can also run every researcher's surveys, so that none is stranded when its author leaves. Admins invite people, give roles and disable accounts. They may take a survey that someone else wrote, and are counted in it.
 
 ## Other rules
 - A survey needs a screening question and a main question before it's published. It can't go back to being a draft, and only a draft can be deleted. To change a published one, copy it to a new draft.
@@ -36,14 +33,23 @@ People:
 - Closing a survey lets nobody start. Those who hold places may still change their answers and finish. It can be reopened.
 - A screening question takes one answer. A main question takes one, or at least one if it says "Choose all that apply".
 - Someone matches a quota if, for each question that it names answers to, they gave one of those.
-- A hold is over at its deadline, even if there's room. The answers are kept, and the respondent can ask for a new hold, which has the full time.
-- There's no waiting list. Someone who was turned away can check again, and an open place goes to whoever asks first.
+- Someone who matches no quota is let in. To limit the total, add a quota for everyone.
+- A changed screening answer that meets a full quota is accepted, and the respondent loses all of their places. The page warns them first.
+- Whoever asks for a place with answers that match a cap of 0 is screened out for good, even if another quota is full too, or the cap is later raised. That includes a holder who changes to such answers, who loses all places, and someone who checks again after a cap was lowered to 0. They're told that they don't qualify, but not why. The screening form and the quota form both warn of this.
+- A person gets three holds in each survey, however each one ends. Changing an answer within a running hold uses none, nor does being turned away. The page says when a hold is their last, and if that ends unfinished, that they have no tries left.
+- A request for a place from someone who is screened out or has no tries left is refused, and changes nothing. So it can't screen anyone out, and nor can one that's refused because the survey has closed.
+- A hold is over at its deadline, even if there's room. The answers are kept, and a respondent who has a hold left can ask for it. It has the full time.
+- There's no waiting list. Someone who was turned away isn't told which quota was full. If they have a hold left, they can check again or give other answers, and an open place goes to whoever asks first.
 - Finish is refused if the saved answers aren't the ones on the screen, as after a change on another device. Asking again for a place goes by the saved answers.
-- Leaving an unfinished survey releases its places and erases its answers. They may stay in the server's files for a day, and in backups.
+- Leaving an unfinished survey releases its places and erases its answers. They may stay in the server's files for a day, and in backups. The screened out can leave too. Leaving keeps only how many holds the person used, and whether they were screened out.
+- A person's list of surveys shows where they can't start again, even after they've left or it has closed.
+- In data from before holds were counted, a running or expired hold counts as one, and someone turned away has used none and isn't screened out.
 - Screening answers are only saved by Continue, so a reload before then clears them. A dialog's Cancel or Escape discards what was typed in it.
-- The researcher's totals count each respondent once, by where they stand now. Someone who was turned away and later got in isn't counted as turned away.
+- The researcher's five totals count each respondent once, by where they stand now. Someone who was turned away and later got in, or was screened out, isn't counted as turned away. Someone with no tries left counts by how their last hold ended. Someone who has left isn't counted, unless they were screened out.
+- The figures are live, and don't wait until several people have answered. So a researcher who knows when one person takes the survey can work out from what changes how they answered, or that they were screened out.
 - A choice or a question that a quota depends on can't be removed until the quota is changed.
 - Quotas may share a name. The results and the preview then add who counts in each.
 - A tally's percentages are of the finished surveys, and are rounded, so they needn't add up to 100.
 - The spreadsheet's rows are sorted by their answers, so their order doesn't say who joined or finished first. Several choices in a cell are separated by semicolons, even if a choice has one of its own. One person can have four downloads running at once.
+- A researcher may have any number of surveys.
 - A survey has up to 50 questions, of 2 to 20 different choices each, and up to 100 quotas. A cap is from 0 to 100,000, and a time limit from a minute to a day.
