@@ -2,16 +2,12 @@
 import test_tabs { BrowserTab, css, open_tab }
 import server/scenarios { becomes_true, wait }
 import ./account { join_by_form, joined }
-import ./fixtures { Study, black, capped, elderly, lemon, north, south, tea_study, young }
+import ./fixtures { Study, black, capped, click_each, elderly, lemon, north, south, tea_study, young }
 import ./main { play }
 import ./surveys { new_draft }
 import ./taking
 
 with scenarios, test_tabs
-
-fn click_each(tab: BrowserTab, labels: [Str]) {
-  for label in labels { tab.click(label) }
-}
 
 fn Study.open_as(self, name: Str) -> BrowserTab { joined(name).open_tab("/take/{@id}") }
 

@@ -55,6 +55,12 @@ pub fn tea_study(caps: [Terms]) -> Study {
   study
 }
 
+// Rae starts from the example.
+pub fn coffee_draft() -> Study {
+  rae = researcher("rae")
+  Study { rae, id: rae.send(Server.surveys.create_example()) }
+}
+
 pub fn Study.screen(self, person: TestClient, picks: List<Int>) -> Bool {
   person.send(Server.taking.screen(@id, picks))
 }
@@ -82,6 +88,10 @@ pub fn Study.stage_of(self, person: TestClient) -> Stage? {
 pub fn worded(prompt: Prompt, kind: Kind, first_id: Int, labels: [Label]) -> Wording {
   choices = List.filled_by(labels.size, i => Choice { id: first_id + i, label: labels[i] })
   Wording { prompt, kind, choices }
+}
+
+pub fn click_each(tab: BrowserTab, labels: [Str]) {
+  for label in labels { tab.click(label) }
 }
 
 // Returns each row of the table on the screen, as the cells that have text.

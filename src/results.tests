@@ -2,7 +2,8 @@ import test_tabs { css }
 import server/scenarios { anonymous, wait }
 import ./account { joined }
 import ./fixtures {
-  Study, black, capped, elderly, green, lemon, milk, north, south, sugar, tea_study, young,
+  Study, black, capped, click_each, coffee_draft, elderly, green, lemon, milk, north, south, sugar,
+  tea_study, young,
 }
 import ./main { play }
 import ./surveys { researcher }
@@ -61,6 +62,19 @@ test "there are no tallies until someone finishes" with test_tabs {
     expect tea_study([])
       .open_panel("results")
       .is_visible("Tallies will appear here as people finish.")
+  })
+}
+
+test "the results go back to everyone when their quota is deleted in another tab" with test_tabs {
+  play(() => {
+    study = coffee_draft()
+    (tab, other) = (study.open_panel("results"), study.open_panel("quotas"))
+    tab.type("Whose answers", "Southerners")
+    click_each(other, ["Delete Southerners", "Delete"])
+    wait(1m)
+    expect tab.is_visible("From 0 finished surveys.")
+    expect tab.texts(css("option:checked")) == ["Everyone who finished"]
+    expect not tab.has_text(css("body"), "no such quota")
   })
 }
 
