@@ -1,7 +1,7 @@
 import test_tabs
-import server/scenarios { TestClient, anonymous }
+import server/scenarios { TestClient, anonymous, wait }
 import ./account { joined, signed_in }
-import ./fixtures { capped, elderly, north, table_rows, tea_draft, tea_study, young }
+import ./fixtures { capped, click_each, elderly, north, table_rows, tea_draft, tea_study, young }
 import ./main { play }
 import ./people { id_of, invited }
 import ./questions { yes_or_no }
@@ -93,6 +93,37 @@ test "a survey that has changed since it was seen isn't published" {
     seen = Seen.of(study.design())
     signed_in("admin").send(Server.quotas.add(study.id, capped("Nobody", 0, [])))
     expect study.rae.send(Server.surveys.publish(seen)) fails e and e.code == "changed_elsewhere"
+  })
+}
+
+type Chosen = results_filter | previewed_answer | edited_quota | edited_question
+
+test "once what a screen had chosen is deleted elsewhere, it shows what a new tab does"
+    with test_tabs {
+  set_time_limit(5m)
+  play(() => {
+    study = tea_draft([capped("Total", 9, []), capped("Up north", 5, [north])])
+    (panel, chosen) = each(
+      ("results", Chosen.results_filter),
+      ("preview", :previewed_answer),
+      ("quotas", :edited_quota),
+      ("questions", :edited_question),
+    )
+    (tab, design) = (study.open_panel(panel), study.design())
+    match chosen {
+      :results_filter => tab.type("Whose answers", "Up north")
+      :previewed_answer => tab.click("North")
+      :edited_quota => tab.click("Edit Up north")
+      :edited_question => tab.click("Edit Region?")
+    }
+
+    tab.set_network(each(:ok, :offline))
+    study.rae.send(Server.quotas.remove(study.id, Seen.of(design.quotas[1])))
+    study.rae.send(Server.questions.remove(study.id, Seen.of(design.questions[1])))
+    wait(5s)
+    tab.set_network(:ok)
+    wait(20s)
+    expect tab.screen() == study.open_panel(panel).screen()
   })
 }
 
