@@ -9,6 +9,12 @@ pub view ResultsPanel(survey: Design) {
   var quota_id: Text? = none
   live latest = Server.results.tally(survey.id, @quota_id)
 
+  task forget_deleted_quota {
+    run while @quota_id is some(id) and not survey.quotas.any(it => it.id == id)
+
+    @quota_id = none
+  }
+
   <section class="stack">
     <header class="row">
       <hgroup>
