@@ -1,6 +1,8 @@
 import test_tabs { css }
-import server/scenarios
-import ./fixtures { capped, elderly, north, table_rows, tea_draft, young, green }
+import server/scenarios { wait }
+import ./fixtures {
+  capped, click_each, coffee_draft, elderly, north, table_rows, tea_draft, young, green,
+}
 import ./main { play }
 import ./questions { yes_or_no }
 
@@ -27,6 +29,24 @@ test "a researcher sets, changes and deletes quotas" with test_tabs {
     tab.click("Delete Total")
     tab.click("Delete")
     expect table_rows(tab) == ["Students | Young and South | 20"]
+  })
+}
+
+test "a new quota is saved without its tick in a question that has been deleted" with test_tabs {
+  play(() => {
+    study = coffee_draft()
+    (tab, other) = (study.open_panel("quotas"), study.open_panel("quotas"))
+    click_each(other, ["Delete Southerners", "Delete"])
+    tab.click("Add a quota")
+    tab.type("Name", "Mine")
+    tab.type("Cap", "10")
+    click_each(tab, ["North", "18–34"])
+    click_each(other, ["Delete Young southerners", "Delete"])
+    click_each(other, ["Questions", "Delete Where do you live?", "Delete"])
+    wait(5s)
+    expect tab.is_visible("Who counts: 18–34")
+    tab.click("Add quota")
+    expect study.design().quotas.last()?.terms() == capped("Mine", 10, [11])
   })
 }
 
