@@ -1,10 +1,13 @@
 import test_tabs { css }
 import server/scenarios { wait }
+import ../share/questionnaire { Wording }
 import ./fixtures {
-  capped, click_each, coffee_draft, elderly, north, table_rows, tea_draft, young, green,
+  Study, capped, click_each, coffee_draft, elderly, north, table_rows, tea_draft, worded, young,
+  green,
 }
 import ./main { play }
 import ./questions { yes_or_no }
+import ./surveys
 
 with scenarios
 
@@ -47,6 +50,63 @@ test "a new quota is saved without its tick in a question that has been deleted"
     expect tab.is_visible("Who counts: 18–34")
     tab.click("Add quota")
     expect study.design().quotas.last()?.terms() == capped("Mine", 10, [11])
+  })
+}
+
+type Elsewhere = deletes_question | replaces_choices | makes_it_main | publishes
+
+// Each of these takes away the box for North.
+fn change_elsewhere(study: Study, change: Elsewhere) {
+  (rae, id, region) = (study.rae, study.id, copy study.design().questions[1])
+  wording = match change {
+    :deletes_question => return rae.send(Server.questions.remove(id, Seen.of(region)))
+    :publishes => return rae.send(Server.surveys.publish(Seen.of(study.design())))
+    :replaces_choices => worded("Region?", :screening, 20, ["East", "West"])
+    :makes_it_main => Wording { ..region.wording(), kind: :single }
+  }
+
+  _ = rae.send(Server.questions.update(id, region.id, Edit.of(region.wording(), wording)))
+}
+
+test "however a ticked box is taken away, a quota's form saves the group that it shows"
+    with test_tabs {
+  set_time_limit(5m)
+  play(() => {
+    (study, change) =
+      (tea_draft([capped("Seniors", 5, [elderly])]), Elsewhere.all[each(0..Elsewhere.all.size)])
+    (tab, is_adding) = (study.open_panel("quotas"), change is not :publishes and each(true, false))
+    click_each(tab, if is_adding { ["Add a quota", "Elderly"] } else { ["Edit Seniors"] })
+    tab.type("Name", "Mine")
+    tab.type("Cap", "10")
+    tab.click("North")
+    expect tab.is_visible("Who counts: Elderly and North")
+
+    change_elsewhere(study, change)
+    wait(5s)
+    expect tab.is_visible("Who counts: Elderly")
+    tab.click(if is_adding { "Add quota" } else { "Save" })
+    expect study.design().quotas.last()?.terms() == capped("Mine", 10, [elderly])
+  })
+}
+
+test "an edit is saved after its quota and then a question have changed elsewhere" with test_tabs {
+  play(() => {
+    study = tea_draft([capped("Some", 5, [young, north])])
+    (tab, quota) = (study.open_panel("quotas"), copy study.design().quotas[0])
+    tab.click("Edit Some")
+    tab.type("Cap", "10")
+    tab.set_network(each(:ok, :offline))
+    regrouping = Edit.of(quota.terms(), capped("Some", 5, [elderly]))
+    _ = study.rae.send(Server.quotas.update(study.id, quota.id, regrouping))
+    change_elsewhere(study, :deletes_question)
+    tab.set_network(:ok)
+    wait(20s)
+    expect tab.is_visible("Who counts: Elderly")
+
+    tab.click("Save")  // The first press is stopped, to point out the other change.
+    wait(1s)
+    tab.click("Save")
+    expect study.design().quotas[0].terms() == capped("Some", 10, [elderly])
   })
 }
 
