@@ -49,6 +49,13 @@ pub view SplitDialog(survey: Design, on.close) {
 pub view EditQuotaDialog(survey: Design, quota: Quota, on.close) {
   var draft = Draft.of(quota.terms())
 
+  // Publishing fixes who counts, even while this form is open.
+  task restore_published_group {
+    run while survey.status is not :draft and @draft.choice_ids.value() != quota.choice_ids
+
+    @draft.choice_ids.set(quota.choice_ids)
+  }
+
   <FormDialog title="Edit quota" on.close={on.close()}>
     <form
       edits={edit @draft}
@@ -65,7 +72,18 @@ pub view EditQuotaDialog(survey: Design, quota: Quota, on.close) {
 }
 
 view TermsFields(survey: Design, edit terms: Draft<Terms>) {
-  live group = describe_group(survey.questions, @terms.choice_ids.value() else [])
+  live ticked = @terms.choice_ids.value() else []
+  live asked = screening_questions(survey.questions)
+  live offered = @ticked.filter(id => @asked.any(it => it.offers(id)))
+  live group = describe_group(survey.questions, @ticked)
+
+  // A change in another tab can take a ticked box away, and the draft would keep its tick.
+  task drop_lost_ticks {
+    run while @offered.size < @ticked.size
+
+    await next_draw()  // Any change to the saved quota has to reach the draft first.
+    @terms.choice_ids.set(@offered)
+  }
 
   <Field label="Name" value={edit @terms.name} required autofocus/>
   <Field
@@ -75,7 +93,7 @@ view TermsFields(survey: Design, edit terms: Draft<Terms>) {
     value={edit @terms.cap}
     required
   />
-  for question in screening_questions(survey.questions) if survey.status is :draft {
+  for question in @asked if survey.status is :draft {
     <fieldset class="conditions">
       <legend>{question.prompt}</legend>
       for choice in question.choices {
