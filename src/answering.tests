@@ -2,7 +2,9 @@
 import test_tabs { BrowserTab, css, open_tab }
 import server/scenarios { becomes_true, wait }
 import ./account { join_by_form, joined }
-import ./fixtures { Study, black, capped, click_each, elderly, lemon, north, south, tea_study, young }
+import ./fixtures {
+  Study, black, capped, click_each, elderly, lemon, north, south, tea_study, young,
+}
 import ./main { play }
 import ./surveys { new_draft }
 import ./taking

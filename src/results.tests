@@ -1,5 +1,5 @@
 import test_tabs { css }
-import server/scenarios { anonymous, wait }
+import server/scenarios { anonymous, consistently, wait }
 import ./account { joined }
 import ./fixtures {
   Study, black, capped, click_each, coffee_draft, elderly, green, lemon, milk, north, south, sugar,
@@ -71,10 +71,9 @@ test "the results go back to everyone when their quota is deleted in another tab
     (tab, other) = (study.open_panel("results"), study.open_panel("quotas"))
     tab.type("Whose answers", "Southerners")
     click_each(other, ["Delete Southerners", "Delete"])
-    wait(1m)
+    expect consistently(10s, () => not tab.has_text(css("body"), "no such quota"))
     expect tab.is_visible("From 0 finished surveys.")
     expect tab.texts(css("option:checked")) == ["Everyone who finished"]
-    expect not tab.has_text(css("body"), "no such quota")
   })
 }
 

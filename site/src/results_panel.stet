@@ -9,8 +9,10 @@ pub view ResultsPanel(survey: Design) {
   var quota_id: Text? = none
   live latest = Server.results.tally(survey.id, @quota_id)
 
+  // Either the tally or the survey may be the first to bring the news.
   task forget_deleted_quota {
-    run while @quota_id is some(id) and not survey.quotas.any(it => it.id == id)
+    run while @quota_id is some(id)
+      and (@latest.failure?.kind is some(:not_found) or not survey.quotas.any(it => it.id == id))
 
     @quota_id = none
   }
@@ -22,6 +24,8 @@ pub view ResultsPanel(survey: Design) {
         <p role="status">
           if @latest is some(tally) {
             "From {tally.base.with_noun("finished survey", "finished surveys")}."
+          } else if @latest.failure is some(error) and error.kind is not :not_found {
+            "{error.message}"
           } else {
             "Counting…"
           }
