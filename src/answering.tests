@@ -3,7 +3,7 @@ import test_tabs { BrowserTab, css, open_tab }
 import server/scenarios { becomes_true, wait }
 import ./account { join_by_form, joined }
 import ./fixtures {
-  Study, black, capped, click_each, elderly, lemon, north, south, tea_study, young,
+  Study, black, capped, click_each, elderly, green, lemon, milk, north, south, tea_study, young,
 }
 import ./main { play }
 import ./surveys { new_draft }
@@ -12,6 +12,12 @@ import ./taking
 with scenarios, test_tabs
 
 fn Study.open_as(self, name: Str) -> BrowserTab { joined(name).open_tab("/take/{@id}") }
+
+fn full_up_north() -> Study {
+  study = tea_study([capped("Up north", 1, [north])])
+  study.complete(joined("nora"), [young, north, green, milk])
+  study
+}
 
 test "a newcomer follows a survey's link, joins, and finishes it" {
   play(() => {
@@ -72,7 +78,7 @@ test "the slower of two people loses the last place, and gets it when the other 
 
 test "a respondent is warned before changing a screening answer" {
   play(() => {
-    tab = tea_study([capped("No northerners", 0, [north])]).open_as("ann")
+    tab = full_up_north().open_as("ann")
     click_each(tab, ["Young", "South", "Continue", "Change"])
     expect tab.is_checked("South") and tab.has_text(css(".alert"), "you'll lose your place")
     click_each(tab, ["North", "Cancel", "Change", "Elderly", "Continue"])
@@ -148,7 +154,7 @@ test "a press of Finish that arrives after the deadline isn't counted" {
 
 test "checking again on a screen that's out of date doesn't undo a corrected answer" {
   play(() => {
-    (study, ann) = (tea_study([capped("No northerners", 0, [north])]), joined("ann"))
+    (study, ann) = (full_up_north(), joined("ann"))
     tab = ann.open_tab("/take/{study.id}")
     click_each(tab, ["Young", "North", "Continue"])
     click_while_behind(tab, "Check again", () => { expect study.screen(ann, [young, south]) })
@@ -173,7 +179,7 @@ type Elsewhere = nothing | changes_screening | changes_answers | leaves
 test "whatever a screen has missed, its button changes no answer, and counts only what it showed" {
   set_time_limit(5m)
   play(() => {
-    (study, ann) = (tea_study([capped("No northerners", 0, [north])]), joined("ann"))
+    (study, ann) = (full_up_north(), joined("ann"))
     (tab, button) =
       (ann.open_tab("/take/{study.id}"), each("Finish", "Get a new place", "Check again"))
     click_each(tab, ["Young", "South", "Continue", "Green", "Milk"])

@@ -64,6 +64,10 @@ pub spec fn is_turned_away(db: State, key: ResponseKey) -> Bool {
   db.responses.row(key)?.stage is some(:turned_away)
 }
 
+pub spec fn is_screened_out(db: State, key: ResponseKey) -> Bool {
+  db.responses.row(key)?.stage is some(:screened_out)
+}
+
 pub spec fn has_no_expired_holds(db: State, survey_id: Str, now: Moment) -> Bool {
   every key: ResponseKey { key.0 != survey_id or not is_expired(db, key, now) }
 }

@@ -54,14 +54,19 @@ test "the researcher's screen follows places as they're held, completed and rele
 
 test "raising a cap opens a place for someone who was turned away" {
   play(() => {
-    (study, ann) = (tea_study([capped("Youth", 0, [young])]), joined("ann"))
+    study = tea_study([capped("Youth", 1, [young]), capped("Seniors", 0, [elderly])])
+    ann = joined("ann")
+    expect study.screen(joined("bo"), [young, north])
     expect not study.screen(ann, [young, north])
     tab = study.open_panel("quotas")
-    expect table_rows(tab) == ["Youth | Young | Kept out | 0 | 0 | 0 | 0"]
+    expect table_rows(tab) == [
+      "Youth Full for now | Young | 0 | 1 | 0 | 1",
+      "Seniors | Elderly | Kept out | 0 | 0 | 0 | 0",
+    ]
     tab.click("Edit Youth")
     tab.type("Cap", "3")
     tab.click("Save")
-    expect table_rows(tab) == ["Youth | Young | 0 | 0 | 3 | 3"]
+    expect table_rows(tab)[0] == "Youth | Young | 0 | 1 | 2 | 3"
     expect study.screen(ann, [young, north])
   })
 }

@@ -66,7 +66,7 @@ pub type Action =
   | set_open(Bool)
   | set_limit(Limit)
 
-pub type Standing = finished | answering | timed_out | turned_away
+pub type Standing = finished | answering | timed_out | turned_away | screened_out
 
 pub data Seat { profile: Profile, tastes: Tastes?, standing: Standing, minutes_left: Int }
 
@@ -77,10 +77,15 @@ pub data Model {
   is_open: Bool = true,
   limit: Limit = :usual,
   seats: Map<Person, Seat> = Map(),
+  screened_out: Set<Person> = Set(),  // They stay here when they leave their seat.
 }
 
 pub fn Model.members(self, group: Group, standing: Standing) -> List<Seat> {
   @seats.values().filter(seat => seat.profile.is_in(group) and seat.standing == standing)
+}
+
+pub fn Model.standing_of(self, person: Person) -> Standing? {
+  if @screened_out.has(person) { :screened_out } else { @seats.get(person)?.standing }
 }
 
 // Returns the group's completed, held and open places.
@@ -134,13 +139,23 @@ fn Model.hold_of(self, person: Person) -> Seat? {
 fn Model.screen(edit self, person: Person, profile: Profile) -> Bool {
   hold = @hold_of(person)
   if hold is none and not @is_open { return false }
+  if @screened_out.has(person) { return false }
+
+  is_kept_out = @caps.any((group, cap) => cap == 0 and profile.is_in(group))
+  if is_kept_out { @screened_out.add(person) }
 
   previous = @seats.swap_remove(person)
   has_room = @caps.all((group, cap) => not profile.is_in(group) or @figures(group, cap).2 > 0)
   @seats[person] = Seat {
     profile,
     tastes: previous?.tastes,
-    standing: if has_room { :answering } else { :turned_away },
+    standing: if is_kept_out {
+      :screened_out
+    } else if has_room {
+      :answering
+    } else {
+      :turned_away
+    },
     minutes_left: hold?.minutes_left else @limit.minutes,
   }
 

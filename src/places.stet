@@ -25,18 +25,19 @@ pub fn release_expired(edit db: State, survey_id: Str, now: Moment) {
   }
 }
 
-// Saves the response with all the places that it wants, or else as turned away, with none. Returns
-// whether it got them.
+// Saves `wanted` if there's room for all of its places, or else `refused`, which has none. Returns
+// whether there was room.
 pub fn take_all_or_none(
   edit db: State,
   key: ResponseKey,
   survey: Survey,
   wanted: Response,
+  refused: Response,
 ) -> Bool {
+  proved require refused.places.is_empty()
   claim identical(db.surveys, (old db).surveys),
     db.responses.differs_only_at((old db).responses, key)
-  claim db.responses.row(key)
-    == if result { wanted } else { Response { ..wanted, stage: :turned_away, places: [] } }
+  claim db.responses.row(key) == if result { wanted } else { refused }
 
   claim not result or every quota in survey.quotas {
     not wanted.places.has(quota.id) or db.places_taken(key.0, quota.id) <= quota.cap
@@ -58,7 +59,7 @@ pub fn take_all_or_none(
   if has_room {
     db.responses.put(key, wanted)
   } else {
-    db.responses.put(key, Response { ..wanted, stage: :turned_away, places: [] })
+    db.responses.put(key, refused)
     prove every quota in survey.quotas {
       census.occupants(others, key.0, quota.id) <= census.occupants(db, key.0, quota.id)
     } by {

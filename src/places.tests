@@ -75,6 +75,27 @@ test "the server agrees with the model when a survey is closed or retimed during
   ])
 }
 
+test "the server agrees with the model on meeting a cap of 0, from each standing" {
+  set_time_limit(5m)
+  compare_with_model([
+    screening(:bo, :under_35, :south),
+    screening(:ann, each(Age.under_35, :to_54), :south),
+    each(
+      Step.restart,
+      :wait_six_minutes,
+      :act(:first, :leave(:ann)),
+      :act(:first, :set_open(false)),
+    ),
+    :wait_six_minutes,
+    :act(:first, :set_cap(:northerners, 0)),
+    screening(:ann, :under_35, :north),
+    :act(:first, :set_cap(:northerners, 3)),
+    screening(:ann, :to_54, :north),
+    :act(:first, :leave(:ann)),
+    screening(:ann, :to_54, :south),
+  ])
+}
+
 test "a changed answer moves all of its places or none, even if the server or its disk fails" {
   set_time_limit(5m)
   play(() => {
@@ -228,23 +249,25 @@ fn compare_progress(study: Study, model: Model) {
   shown = study.rae.send(Server.fieldwork.progress(study.id))
   expect shown.fills.map(it => (it.completed, it.held, it.open))
     == model.caps.map((group, cap) => model.figures(group, cap))
-  expect Standing.all.map(standing => Int(model.members(:everyone, standing).size))
-    == [shown.finished, shown.answering, shown.timed_out, shown.turned_away]
+  expect [Standing.finished, :answering, :timed_out, :turned_away].map(
+    standing => Int(model.members(:everyone, standing).size)
+  ) == [shown.finished, shown.answering, shown.timed_out, shown.turned_away]
 }
 
 fn compare_sittings(study: Study, people: [TestClient], model: Model) {
   for person in Person.all {
     sitting = people[Int(person)].send(Server.taking.sitting(study.id))
-    expect sitting.stage.map(standing_at) == model.seats.get(person)?.standing
+    expect sitting.stage.map(standing_at) == model.standing_of(person)
     expect sitting.picks.sorted() == (model.seats.get(person)?.picks() else [])
   }
 }
 
 table standing_at(stage: Stage) -> Standing {
-  :holding(_)  => :answering
-  :finished(_) => :finished
-  :timed_out   => :timed_out
-  :turned_away => :turned_away
+  :holding(_)   => :answering
+  :finished(_)  => :finished
+  :timed_out    => :timed_out
+  :turned_away  => :turned_away
+  :screened_out => :screened_out
 }
 
 fn compare_tallies(study: Study, model: Model) {

@@ -6,7 +6,12 @@ import server/store
 pub type ResponseKey = (Text, Text)
 
 // A hold is over at `until`, though it's only saved as `timed_out` when its places are next needed.
-pub type Stage = holding(until: Moment) | finished(at: Moment) | timed_out | turned_away
+pub type Stage =
+  | holding(until: Moment)
+  | finished(at: Moment)
+  | timed_out
+  | turned_away
+  | screened_out
 
 pub fn Stage.as_of(self, now: Moment) -> Stage {
   if self is :holding(until) and until <= now { :timed_out } else { self }

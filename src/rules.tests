@@ -11,14 +11,16 @@ fn response_of(name: Str, stage: Stage, places: List<Text>, pick: Int) -> Respon
 
 fn young(name: Str, stage: Stage) -> Response { response_of(name, stage, ["all", "young"], 1) }
 fn older(name: Str, stage: Stage) -> Response { response_of(name, stage, ["all"], 2) }
+fn screened_out(name: Str) -> Response { response_of(name, :screened_out, [], 2) }
 
-// Ann holds the one place for the young until minute 15, and Bo has finished.
+// Ann holds the one place for the young until minute 15, Bo has finished, and Di is screened out.
 fn sample_state() -> State {
   var db = State {}
   db.surveys.insert("tea", tea_survey())
   db.surveys.insert("closed", Survey { ..tea_survey(), status: :closed })
   db.responses.insert(("tea", "ann"), young("ann", :holding(at(15m))))
   db.responses.insert(("tea", "bo"), older("bo", :finished(at(0m))))
+  db.responses.insert(("tea", "di"), screened_out("di"))
   db
 }
 
@@ -117,4 +119,13 @@ test "a finished survey answers every main question" {
 test "a finished survey is never changed or removed" {
   expect broken_by("bo", 0m, db => db.responses.remove(("tea", "bo"))).contains("never changed")
   expect broken_by_saving("bo", 0m, older("bo", :holding(at(15m)))).contains("never changed")
+}
+
+test "whoever is screened out stays out" {
+  erased = Response { ..screened_out("di"), screening: Private("di", []) }
+  expect broken_by_saving("di", 0m, erased) == ""
+  expect broken_by_saving("di", 0m, older("di", :holding(at(15m)))).contains("stays out")
+  expect broken_by_saving("di", 0m, Response { ..erased, stage: :turned_away })
+    .contains("stays out")
+  expect broken_by("di", 0m, db => db.responses.remove(("tea", "di"))).contains("stays out")
 }

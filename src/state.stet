@@ -102,6 +102,13 @@ pub State is saved_state.Stored {
     is_final = responses.all_old_rows(before.responses, it => it.stage is not :finished(_))
     kept_final = tx.keeps_rule("a finished survey is never changed or removed", is_final)
     proved require kept_final
+
+    stays_out = responses.all_changes(before.responses, (_, old_row, new_row) => {
+      old_row?.stage is not some(:screened_out) or new_row?.stage is some(:screened_out)
+    })
+
+    kept_out = tx.keeps_rule("whoever is screened out stays out", stays_out)
+    proved require kept_out
   }
 
   // These run after every change too, and a new release tests them on all the rows that it finds.

@@ -17,6 +17,10 @@ pub fn Survey.dangling_quota(self) -> Quota? {
   @quotas.first_where(quota => quota.choice_ids.any(id => not screening.any(it => it.offers(id))))
 }
 
+pub fn Survey.screens_out(self, picks: [Int]) -> Bool {
+  @quotas.any(quota => quota.cap == 0 and quota.matches(@questions, picks))
+}
+
 // Returns the ids of the quotas that someone with these screening answers counts in.
 pub fn Survey.matching_quotas(self, picks: [Int]) -> List<Text> {
   claim every quota in @quotas {

@@ -8,7 +8,7 @@ import ../share/questionnaire {
 import ../share/survey_details { Details }
 import ./access
 import ./account
-import ./census { completed_in, held_in, is_holding, is_in_group, saved_picks }
+import ./census { completed_in, held_in, is_holding, is_in_group, is_screened_out, saved_picks }
 import ./places
 import ./promises
 import ./response { Response, ResponseKey }
@@ -106,6 +106,16 @@ export mutation screen(user: User, edit db: State, now: Now, id: Text, picks: Ch
     if db.surveys.row(id) is some(saved) { promises.places_add_up(db, id, saved, now) }
   }
 
+  // A cap of 0 screens out all whose answers match it, and nobody else.
+  claim if succeeds {
+    db.surveys.row(id) is some(saved)
+      and is_screened_out(db, (id, user.id)) == any quota in saved.quotas {
+        quota.cap == 0 and is_in_group(db, (id, user.id), id, quota)
+      }
+  }
+
+  claim if is_screened_out(old db, (id, user.id)) { fails and identical(db, old db) }
+
   survey = access.survey_to_take(db, user, id)
   asked = screening_questions(survey.questions)
   check_answered(asked, picks)
@@ -113,15 +123,21 @@ export mutation screen(user: User, edit db: State, now: Now, id: Text, picks: Ch
   previous = access.own_response(db, user, id)
   screening = picks_for(asked, picks)
   prove survey.questions.all(it => it.kind is not :screening or it.is_answered(screening))
-  wanted = Response {
-    stage: :holding(deadline(survey, previous?.stage, now)),
-    places: survey.matching_quotas(screening),
+  refused = Response {
+    stage: if survey.screens_out(screening) { :screened_out } else { :turned_away },
+    places: [],
     screening: Private(user.id, screening),
     answers: previous?.answers else Private(user.id, []),
   }
 
+  wanted = Response {
+    ..refused,
+    stage: :holding(deadline(survey, previous?.stage, now)),
+    places: survey.matching_quotas(screening),
+  }
+
   places.release_expired(edit db, id, now)
-  places.take_all_or_none(edit db, (id, user.id), survey, wanted)
+  places.take_all_or_none(edit db, (id, user.id), survey, wanted, refused)
 }
 
 // Asks for places again. It goes by the saved answers, since a screen's may be out of date.
@@ -209,12 +225,29 @@ export mutation finish(user: User, edit db: State, now: Now, id: Text, shown: Ch
 // Gives up any places, and erases the answers.
 export mutation leave(user: User, edit db: State, id: Text) {
   claim fails == census.is_finished(old db, (id, user.id))
-  claim if succeeds { db.responses.row((id, user.id)) is none }
+  claim if succeeds {
+    db.responses.row((id, user.id)) is not some(kept)
+      or (kept.stage is :screened_out
+        and kept.places.is_empty()
+        and census.picks_at(db, (id, user.id)).is_empty())
+  }
+
+  claim is_screened_out(db, (id, user.id)) == is_screened_out(old db, (id, user.id))
   claim db.responses.differs_only_at((old db).responses, (id, user.id))
 
   mine = access.own_response(db, user, id) else return
   if mine.stage is :finished(_) { fail calls.invalid(already_finished) }
-  db.responses.remove((id, user.id))
+  if mine.stage is :screened_out {
+    erased = Private(user.id, List<Int>())
+    db.responses.put((id, user.id), Response {
+      ..mine,
+      places: [],
+      screening: erased,
+      answers: erased,
+    })
+  } else {
+    db.responses.remove((id, user.id))
+  }
 }
 
 // Screening keeps the main answers, and only touches another response to end an expired hold.
@@ -229,12 +262,14 @@ spec fn keeps_other_answers(before: State, after: State, own: ResponseKey, now: 
 
 const not_screened = "Answer the screening questions first."
 const already_finished = "You've already finished this survey."
+const not_qualified = "You don't qualify for this survey."
 
 // A hold that's running keeps its deadline, so changing an answer buys no time.
 fn deadline(survey: Survey, stage: Stage?, now: Moment) -> Moment {
   match stage?.as_of(now) {
     some(:holding(until)) => until
     some(:finished(_)) => fail calls.invalid(already_finished)
+    some(:screened_out) => fail calls.invalid(not_qualified)
     _ if survey.status is :open => now + survey.details.hold_time()
     else => fail calls.invalid("This survey has closed.")
   }
@@ -247,6 +282,7 @@ fn held_response(db: State, user: User, id: Str, now: Moment) -> Response {
     :finished(_) => fail calls.invalid(already_finished)
     :timed_out => fail calls.invalid("Your time ran out, so your place was released.")
     :turned_away => fail calls.invalid("You don't have a place in this survey.")
+    :screened_out => fail calls.invalid(not_qualified)
   }
 }
 

@@ -30,7 +30,7 @@ spec fn is_within_caps(db: State, id: Text, survey: Survey) -> Bool {
 
 spec fn is_valid_response(db: State, key: ResponseKey) -> Bool {
   response = db.responses.row(key) else return true
-  if response.stage is :timed_out | :turned_away { return response.places.is_empty() }
+  if response.stage is not :holding(_) | :finished(_) { return response.places.is_empty() }
 
   survey = db.surveys.row(key.0) else return false
   survey.status is not :draft

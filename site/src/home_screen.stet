@@ -30,6 +30,7 @@ view InvitationCard(invitation: Invitation) {
         some(:finished(_)) => <span class="status success">"Finished"</span>
         some(:timed_out) => <span class="status warning">"Time ran out"</span>
         some(:turned_away) => <span class="status">"No place"</span>
+        some(:screened_out) => <span class="status">"You don't qualify"</span>
         none => {}
       }
       <a

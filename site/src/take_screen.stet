@@ -34,6 +34,8 @@ view CurrentStep(sitting: Sitting) {
       view icon() { <Icon name={icons.circle_check}/> }
       <a class="button" href="/">"See other surveys"</a>
     </Notice>
+  } else if sitting.stage is some(:screened_out) {
+    <Barred sitting={sitting} title="You don't qualify for this survey"/>
   } else if not sitting.is_open and sitting.stage is not some(:holding(_)) {
     <Notice title="This survey has closed" text="It isn't taking any more answers.">
       view icon() { <Icon name={icons.lock}/> }
@@ -88,12 +90,21 @@ view TurnedAway(sitting: Sitting) {
   </Notice>
 }
 
+view Barred(sitting: Sitting, title: Str) {
+  <Notice title={title} text="Thank you for your time. You can't start this survey again.">
+    view icon() { <Icon name={icons.ban}/> }
+    if not sitting.picks.is_empty() { <LeaveButton id={sitting.id}/> }
+    <a class="button" href="/">"See other surveys"</a>
+  </Notice>
+}
+
 view RetryButton(sitting: Sitting, label: Str) {
   <button
     class="primary"
     on.click={
-      is_placed = await Server.taking.retry(sitting.id)
-      if not is_placed { toasts.show("No place has opened up yet.") }
+      if await Server.taking.retry(sitting.id) { return }
+      outcome = await Server.taking.sitting(sitting.id)
+      if outcome.stage is some(:turned_away) { toasts.show("No place has opened up yet.") }
     }
   >
     {label}
