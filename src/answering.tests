@@ -3,7 +3,8 @@ import test_tabs { BrowserTab, css, open_tab }
 import server/scenarios { becomes_true, wait }
 import ./account { join_by_form, joined }
 import ./fixtures {
-  Study, black, capped, click_each, elderly, green, lemon, milk, north, south, tea_study, young,
+  Study, black, capped, click_each, click_while_behind, elderly, green, lemon, milk, north, south,
+  tea_study, young,
 }
 import ./main { play }
 import ./surveys { new_draft }
@@ -207,13 +208,4 @@ test "whatever a screen has missed, its button changes no answer, and counts onl
     expect after.picks == latest
     expect (after.stage is some(:finished(_))) == (button == "Finish" and latest == shown)
   })
-}
-
-// The tab misses what its person does on another device.
-fn click_while_behind(tab: BrowserTab, label: Str, elsewhere: fn()) {
-  tab.set_network(:offline)
-  elsewhere()
-  tab.click(label)
-  tab.set_network(:ok)
-  wait(20s)
 }

@@ -2,8 +2,8 @@
 part of state
 
 import ./census {
-  all_keys, has_place, index_counts_all, is_finished, is_released, is_turned_away, max_count,
-  occupants, total,
+  all_keys, has_place, index_counts_all, is_finished, is_released, is_screened_out, is_turned_away,
+  max_count, occupants, total,
 }
 
 // This includes holds that have expired but haven't been released yet.
@@ -35,6 +35,19 @@ pub fn State.turned_away_count(self, survey_id: Str) -> Int {
   }
 
   @responses.count_by(it => it.turned_away, survey_id)
+}
+
+pub fn State.screened_out_count(self, survey_id: Str) -> Int {
+  claim result == min(total(self, survey_id, key => is_screened_out(self, key)), max_count) by {
+    found = @responses.rows_with(it => it.screened_out, survey_id).keys()
+    index_counts_all(
+      found,
+      all_keys(self),
+      key => key.0 == survey_id and is_screened_out(self, key),
+    )
+  }
+
+  @responses.count_by(it => it.screened_out, survey_id)
 }
 
 pub fn State.released_count(self, survey_id: Str) -> Int {

@@ -6,7 +6,7 @@ import ../share/quota_terms { Quota }
 import ./access
 import ./census {
   all_keys, completed_in, has_place, held_in, is_expired, is_finished, is_holding, is_released,
-  is_turned_away, max_count, occupants, total,
+  is_screened_out, is_turned_away, max_count, occupants, total,
 }
 import ./response { Response, ResponseKey }
 import ./state { State }
@@ -19,6 +19,7 @@ pub data Progress {
   answering: Int,
   timed_out: Int,
   turned_away: Int,
+  screened_out: Int,
   fills: List<Fill>,
 }
 
@@ -30,6 +31,7 @@ export query progress(user: User, db: State, now: Now, id: Text) -> Progress {
       and result.answering == total(db, id, key => is_holding(db, key, now))
       and result.timed_out == total(db, id, key => is_released(db, key) or is_expired(db, key, now))
       and result.turned_away == total(db, id, key => is_turned_away(db, key))
+      and result.screened_out == total(db, id, key => is_screened_out(db, key))
   }
 
   claim if succeeds and is_valid(db) {
@@ -57,6 +59,7 @@ export query progress(user: User, db: State, now: Now, id: Text) -> Progress {
     answering,
     timed_out: db.released_count(id) + holds.size - answering,
     turned_away: db.turned_away_count(id),
+    screened_out: db.screened_out_count(id),
     fills: survey.quotas.map(quota => fill(quota, db.places_taken(id, quota.id), holds, now)),
   }
 }

@@ -24,8 +24,8 @@ test "the researcher's screen follows places as they're held, completed and rele
 
     wait(5s)
     expect tab.texts(css(".stats dt"))
-      == ["Finished", "Answering now", "Ran out of time", "Turned away"]
-    expect tab.texts(css(".stats dd")) == ["1", "3", "0", "4"]
+      == ["Finished", "Answering now", "Ran out of time", "Turned away", "Screened out"]
+    expect tab.texts(css(".stats dd")) == ["1", "3", "0", "4", "0"]
     expect tab.texts(css("thead th"))[3..7] == ["Completed", "Held", "Open", "Cap"]
     expect table_rows(tab) == [
       "Total | Everyone | 1 | 3 | 6 | 10",
@@ -37,7 +37,7 @@ test "the researcher's screen follows places as they're held, completed and rele
 
     // Bo's and Cy's holds end without anyone saving anything.
     wait(4m)
-    expect tab.texts(css(".stats dd")) == ["1", "1", "2", "4"]
+    expect tab.texts(css(".stats dd")) == ["1", "1", "2", "4", "0"]
     expect table_rows(tab) == [
       "Total | Everyone | 1 | 1 | 8 | 10",
       "Youth | Young | 1 | 0 | 3 | 4",
@@ -46,7 +46,7 @@ test "the researcher's screen follows places as they're held, completed and rele
 
     study.complete(joined("ivy"), [elderly, north, green, milk])
     expect becomes_true(5s, () => table_rows(tab)[2] == "Up north Full | North | 1 | 0 | 0 | 1")
-    expect tab.texts(css(".stats dd")) == ["2", "1", "2", "4"]
+    expect tab.texts(css(".stats dd")) == ["2", "1", "2", "4", "0"]
     tab.visit("/surveys")
     expect table_rows(tab) == ["Tea | Open | rae | 2"]
   })
@@ -58,7 +58,9 @@ test "raising a cap opens a place for someone who was turned away" {
     ann = joined("ann")
     expect study.screen(joined("bo"), [young, north])
     expect not study.screen(ann, [young, north])
+    for name in ["cy", "di"] { expect not study.screen(joined(name), [elderly, north]) }
     tab = study.open_panel("quotas")
+    expect tab.texts(css(".stats dd")) == ["0", "1", "0", "1", "2"]
     expect table_rows(tab) == [
       "Youth Full for now | Young | 0 | 1 | 0 | 1",
       "Seniors | Elderly | Kept out | 0 | 0 | 0 | 0",

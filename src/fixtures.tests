@@ -1,9 +1,10 @@
 // The survey that most scenes use, and ways to read its screens back.
-import calls { Seen }
+import calls { Edit, Seen }
 import test_tabs { BrowserTab, css }
-import server/scenarios { TestClient }
+import server/scenarios { TestClient, wait }
 import ../share/questionnaire { Choice, Kind, Label, Prompt, Wording, main_questions }
 import ../share/quota_terms { Cap, QuotaName, Terms }
+import ./fieldwork
 import ./questions
 import ./quotas
 import ./surveys { Design, new_draft, researcher }
@@ -49,16 +50,30 @@ pub fn tea_draft(caps: [Terms]) -> Study {
   Study { rae, id }
 }
 
-pub fn tea_study(caps: [Terms]) -> Study {
-  study = tea_draft(caps)
-  study.rae.send(Server.surveys.publish(Seen.of(study.design())))
-  study
+pub fn tea_study(caps: [Terms]) -> Study { tea_draft(caps).published() }
+
+pub fn Study.published(self) -> Study {
+  @rae.send(Server.surveys.publish(Seen.of(@design())))
+  self
 }
 
-// Rae starts from the example.
-pub fn coffee_draft() -> Study {
-  rae = researcher("rae")
-  Study { rae, id: rae.send(Server.surveys.create_example()) }
+pub fn Study.set_cap(self, name: Str, cap: Cap) {
+  quota = @design().quotas.first_where(it => it.name == name) else panic("there's no such quota")
+  _ = @rae.send(Server.quotas.update(@id, quota.id, Edit.of(quota.terms(), Terms {
+    ..quota.terms(),
+    cap,
+  })))
+}
+
+// Finished, Answering now, Ran out of time, Turned away and Screened out.
+pub fn Study.totals(self) -> List<Int> {
+  shown = @rae.send(Server.fieldwork.progress(@id))
+  [shown.finished, shown.answering, shown.timed_out, shown.turned_away, shown.screened_out]
+}
+
+// The held places in each quota.
+pub fn Study.held(self) -> List<Int> {
+  @rae.send(Server.fieldwork.progress(@id)).fills.map(it => it.held)
 }
 
 pub fn Study.screen(self, person: TestClient, picks: List<Int>) -> Bool {
@@ -72,7 +87,7 @@ pub fn Study.answer(self, person: TestClient, picks: List<Int>) {
 }
 
 pub fn Study.finish(self, person: TestClient) {
-  person.send(Server.taking.finish(@id, person.send(Server.taking.sitting(@id)).picks))
+  person.send(Server.taking.finish(@id, @picks_of(person)))
 }
 
 pub fn Study.complete(self, person: TestClient, picks: List<Int>) {
@@ -85,6 +100,10 @@ pub fn Study.stage_of(self, person: TestClient) -> Stage? {
   person.send(Server.taking.sitting(@id)).stage
 }
 
+pub fn Study.picks_of(self, person: TestClient) -> List<Int> {
+  person.send(Server.taking.sitting(@id)).picks
+}
+
 pub fn worded(prompt: Prompt, kind: Kind, first_id: Int, labels: [Label]) -> Wording {
   choices = List.filled_by(labels.size, i => Choice { id: first_id + i, label: labels[i] })
   Wording { prompt, kind, choices }
@@ -92,6 +111,15 @@ pub fn worded(prompt: Prompt, kind: Kind, first_id: Int, labels: [Label]) -> Wor
 
 pub fn click_each(tab: BrowserTab, labels: [Str]) {
   for label in labels { tab.click(label) }
+}
+
+// The tab misses what its person does on another device.
+pub fn click_while_behind(tab: BrowserTab, label: Str, elsewhere: fn()) {
+  tab.set_network(:offline)
+  elsewhere()
+  tab.click(label)
+  tab.set_network(:ok)
+  wait(20s)
 }
 
 // Returns each row of the table on the screen, as the cells that have text.

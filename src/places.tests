@@ -249,9 +249,9 @@ fn compare_progress(study: Study, model: Model) {
   shown = study.rae.send(Server.fieldwork.progress(study.id))
   expect shown.fills.map(it => (it.completed, it.held, it.open))
     == model.caps.map((group, cap) => model.figures(group, cap))
-  expect [Standing.finished, :answering, :timed_out, :turned_away].map(
-    standing => Int(model.members(:everyone, standing).size)
-  ) == [shown.finished, shown.answering, shown.timed_out, shown.turned_away]
+  expect Standing.all.map(
+    standing => Int(Person.all.count(it => model.standing_of(it) == standing))
+  ) == [shown.finished, shown.answering, shown.timed_out, shown.turned_away, shown.screened_out]
 }
 
 fn compare_sittings(study: Study, people: [TestClient], model: Model) {

@@ -1,9 +1,9 @@
 import test_tabs { css }
 import server/scenarios { wait }
 import ../share/questionnaire { Wording }
+import ./coffee { coffee_draft, to_34 }
 import ./fixtures {
-  Study, capped, click_each, coffee_draft, elderly, north, table_rows, tea_draft, worded, young,
-  green,
+  Study, capped, click_each, elderly, north, table_rows, tea_draft, worded, young, green,
 }
 import ./main { play }
 import ./questions { yes_or_no }
@@ -49,7 +49,7 @@ test "a new quota is saved without its tick in a question that has been deleted"
     wait(5s)
     expect tab.is_visible("Who counts: 18–34")
     tab.click("Add quota")
-    expect study.design().quotas.last()?.terms() == capped("Mine", 10, [11])
+    expect study.design().quotas.last()?.terms() == capped("Mine", 10, [to_34])
   })
 }
 

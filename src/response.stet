@@ -30,6 +30,7 @@ pub data ResponseIndexes {
   finished: store.Index<Text>,       // by survey
   turned_away: store.Index<Text>,    // by survey
   timed_out: store.Index<Text>,      // by survey
+  screened_out: store.Index<Text>,   // by survey
 }
 
 pub ResponseIndexes is store.Indexes<ResponseKey, Response> {
@@ -59,10 +60,16 @@ pub ResponseIndexes is store.Indexes<ResponseKey, Response> {
         == ((old @timed_out).has(id) or (id == key.0 and response.stage is :timed_out))
     }
 
+    claim every id: Text {
+      @screened_out.has(id)
+        == ((old @screened_out).has(id) or (id == key.0 and response.stage is :screened_out))
+    }
+
     if response.stage is :holding(_) { @holding.add(key.0) }
     if response.stage is :finished(_) { @finished.add(key.0) }
     if response.stage is :turned_away { @turned_away.add(key.0) }
     if response.stage is :timed_out { @timed_out.add(key.0) }
+    if response.stage is :screened_out { @screened_out.add(key.0) }
     for quota_id in response.places { @place.add((key.0, quota_id)) }
   }
 }

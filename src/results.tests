@@ -1,9 +1,10 @@
 import test_tabs { css }
 import server/scenarios { anonymous, consistently, wait }
 import ./account { joined }
+import ./coffee { coffee_draft }
 import ./fixtures {
-  Study, black, capped, click_each, coffee_draft, elderly, green, lemon, milk, north, south, sugar,
-  tea_study, young,
+  Study, black, capped, click_each, elderly, green, lemon, milk, north, south, sugar, tea_study,
+  young,
 }
 import ./main { play }
 import ./surveys { researcher }

@@ -117,10 +117,11 @@ export mutation screen(user: User, edit db: State, now: Now, id: Text, picks: Ch
   claim if is_screened_out(old db, (id, user.id)) { fails and identical(db, old db) }
 
   survey = access.survey_to_take(db, user, id)
+  previous = access.own_response(db, user, id)
+  until = deadline(survey, previous?.stage, now)
   asked = screening_questions(survey.questions)
   check_answered(asked, picks)
 
-  previous = access.own_response(db, user, id)
   screening = picks_for(asked, picks)
   prove survey.questions.all(it => it.kind is not :screening or it.is_answered(screening))
   refused = Response {
@@ -130,11 +131,7 @@ export mutation screen(user: User, edit db: State, now: Now, id: Text, picks: Ch
     answers: previous?.answers else Private(user.id, []),
   }
 
-  wanted = Response {
-    ..refused,
-    stage: :holding(deadline(survey, previous?.stage, now)),
-    places: survey.matching_quotas(screening),
-  }
+  wanted = Response { ..refused, stage: :holding(until), places: survey.matching_quotas(screening) }
 
   places.release_expired(edit db, id, now)
   places.take_all_or_none(edit db, (id, user.id), survey, wanted, refused)

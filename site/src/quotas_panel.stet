@@ -56,6 +56,7 @@ view Totals(progress: Progress) {
     <div><dt>"Answering now"</dt><dd>{progress.answering.with_commas()}</dd></div>
     <div><dt>"Ran out of time"</dt><dd>{progress.timed_out.with_commas()}</dd></div>
     <div><dt>"Turned away"</dt><dd>{progress.turned_away.with_commas()}</dd></div>
+    <div><dt>"Screened out"</dt><dd>{progress.screened_out.with_commas()}</dd></div>
   </dl>
 }
 
