@@ -3,7 +3,9 @@ import tasks
 import test_tabs { css }
 import server/scenarios { kill, start, wait }
 import ./account { joined }
-import ./coffee { coffee_study, fill_young_southerners, north, south, to_34, under_18 }
+import ./coffee {
+  coffee_draft, coffee_study, fill_young_southerners, north, south, to_34, under_18,
+}
 import ./fixtures { Study, click_each, click_while_behind }
 import ./main { play }
 import ./surveys
@@ -12,6 +14,26 @@ import ./taking
 with scenarios
 
 const not_qualified = "You don't qualify for this survey"
+
+test "the screening form warns that a screen-out is final, at first and at a change"
+    with test_tabs {
+  play(() => {
+    tab = joined("ann").open_tab("/take/{coffee_study().id}")
+    if each(false, true) { click_each(tab, ["18–34", "North", "Continue", "Change"]) }
+    expect tab.has_text(
+      css(".alert"),
+      "If your answers mean that you don't qualify, you can't try again.",
+    )
+  })
+}
+
+test "each form that sets a cap says that 0 is final" with test_tabs {
+  play(() => {
+    tab = coffee_draft().open_panel("quotas")
+    tab.click(each("Add a quota", "Edit Minors", "Split by a question"))
+    expect tab.is_visible("A cap of 0 keeps people out for good, even if you raise it later.")
+  })
+}
 
 test "someone who is screened out isn't told why, and can only leave" with test_tabs {
   play(() => {

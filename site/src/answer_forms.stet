@@ -18,6 +18,7 @@ pub view ScreeningForm(sitting: Sitting, on.close) {
       } else {
         "First, a little about you. If there's room, we'll hold your place for {sitting.details.hold_minutes.with_noun("minute", "minutes")} while you answer the rest."
       }
+      " If your answers mean that you don't qualify, you can't try again."
     </p>
     <QuestionFields questions={sitting.screening_questions} picks={edit @picks}/>
     <footer>

@@ -41,6 +41,7 @@ pub view SplitDialog(survey: Design, on.close) {
         </select>
       </label>
       <Field label="Cap for each answer" name="cap" inputmode="numeric" required/>
+      <ZeroCapWarning/>
       <DialogButtons accept="Add quotas" on.cancel={on.close()}/>
     </form>
   </FormDialog>
@@ -86,13 +87,8 @@ view TermsFields(survey: Design, edit terms: Draft<Terms>) {
   }
 
   <Field label="Name" value={edit @terms.name} required autofocus/>
-  <Field
-    label="Cap"
-    inputmode="numeric"
-    placeholder="0 keeps this group out"
-    value={edit @terms.cap}
-    required
-  />
+  <Field label="Cap" inputmode="numeric" value={edit @terms.cap} required/>
+  <ZeroCapWarning/>
   for question in @asked if survey.status is :draft {
     <fieldset class="conditions">
       <legend>{question.prompt}</legend>
@@ -105,4 +101,8 @@ view TermsFields(survey: Design, edit terms: Draft<Terms>) {
     </fieldset>
   }
   <p class="alert primary" role="status">"Who counts: {@group}"</p>
+}
+
+view ZeroCapWarning() {
+  <small class="muted">"A cap of 0 keeps people out for good, even if you raise it later."</small>
 }
