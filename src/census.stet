@@ -68,6 +68,10 @@ pub spec fn is_screened_out(db: State, key: ResponseKey) -> Bool {
   db.responses.row(key)?.stage is some(:screened_out)
 }
 
+pub spec fn holds_used(db: State, key: ResponseKey) -> Int {
+  db.responses.row(key)?.holds_used else 0
+}
+
 pub spec fn has_no_expired_holds(db: State, survey_id: Str, now: Moment) -> Bool {
   every key: ResponseKey { key.0 != survey_id or not is_expired(db, key, now) }
 }

@@ -8,7 +8,7 @@ import ./fieldwork
 import ./questions
 import ./quotas
 import ./surveys { Design, new_draft, researcher }
-import ./taking { Stage }
+import ./taking { ShownStage }
 
 // The ids of its choices.
 pub const young = 1
@@ -96,7 +96,7 @@ pub fn Study.complete(self, person: TestClient, picks: List<Int>) {
   @finish(person)
 }
 
-pub fn Study.stage_of(self, person: TestClient) -> Stage? {
+pub fn Study.stage_of(self, person: TestClient) -> ShownStage? {
   person.send(Server.taking.sitting(@id)).stage
 }
 

@@ -78,10 +78,15 @@ pub data Model {
   limit: Limit = :usual,
   seats: Map<Person, Seat> = Map(),
   screened_out: Set<Person> = Set(),  // They stay here when they leave their seat.
+  holds: List<Person> = [],           // Who was given each hold.
 }
 
 pub fn Model.members(self, group: Group, standing: Standing) -> List<Seat> {
   @seats.values().filter(seat => seat.profile.is_in(group) and seat.standing == standing)
+}
+
+pub fn Model.has_used_all_holds(self, person: Person) -> Bool {
+  @holds.count(it => it == person) == 3
 }
 
 pub fn Model.standing_of(self, person: Person) -> Standing? {
@@ -138,7 +143,7 @@ fn Model.hold_of(self, person: Person) -> Seat? {
 
 fn Model.screen(edit self, person: Person, profile: Profile) -> Bool {
   hold = @hold_of(person)
-  if hold is none and not @is_open { return false }
+  if hold is none and (not @is_open or @has_used_all_holds(person)) { return false }
   if @screened_out.has(person) { return false }
 
   is_kept_out = @caps.any((group, cap) => cap == 0 and profile.is_in(group))
@@ -159,5 +164,6 @@ fn Model.screen(edit self, person: Person, profile: Profile) -> Bool {
     minutes_left: hold?.minutes_left else @limit.minutes,
   }
 
+  if has_room and hold is none { @holds.push(person) }
   has_room
 }

@@ -10,10 +10,9 @@ import ./main { play }
 import ./model { Action, Age, Group, Limit, Model, Person, Profile, Region, Standing, Tastes, Tea }
 import ./questions
 import ./quotas
-import ./response { Stage }
 import ./results
 import ./surveys { new_draft, researcher }
-import ./taking
+import ./taking { ShownStage }
 
 with scenarios
 
@@ -94,6 +93,21 @@ test "the server agrees with the model on meeting a cap of 0, from each standing
     :act(:first, :leave(:ann)),
     screening(:ann, :to_54, :south),
   ])
+}
+
+test "the server agrees with the model however each of three holds ends" {
+  set_time_limit(5m)
+  var steps: List<Step> = [
+    screening(:bo, :under_35, :south), finishing(:bo), :act(:first, :set_limit(:short)),
+  ]
+  for _ in 0..3 {
+    steps.push(screening(:ann, :to_54, :south))
+    steps.push(
+      each(Step.wait_six_minutes, :act(:first, :leave(:ann)), screening(:ann, :under_35, :south))
+    )
+  }
+
+  compare_with_model(steps + [:restart, screening(:ann, :to_54, :south)])
 }
 
 test "a changed answer moves all of its places or none, even if the server or its disk fails" {
@@ -257,17 +271,22 @@ fn compare_progress(study: Study, model: Model) {
 fn compare_sittings(study: Study, people: [TestClient], model: Model) {
   for person in Person.all {
     sitting = people[Int(person)].send(Server.taking.sitting(study.id))
-    expect sitting.stage.map(standing_at) == model.standing_of(person)
+    (standing, has_used_all_holds) = (model.standing_of(person), model.has_used_all_holds(person))
+    expect is_told(sitting.stage, standing, has_used_all_holds)
+    expect sitting.is_last_hold == (standing is some(:answering) and has_used_all_holds)
     expect sitting.picks.sorted() == (model.seats.get(person)?.picks() else [])
   }
 }
 
-table standing_at(stage: Stage) -> Standing {
-  :holding(_)   => :answering
-  :finished(_)  => :finished
-  :timed_out    => :timed_out
-  :turned_away  => :turned_away
-  :screened_out => :screened_out
+table is_told(stage: ShownStage?, standing: Standing?, has_used_all_holds: Bool) -> Bool {
+  some(:holding(_))   | some(:answering)    | _                               => true
+  some(:finished(_))  | some(:finished)     | _                               => true
+  some(:screened_out) | some(:screened_out) | _                               => true
+  some(:timed_out)    | some(:timed_out)    | false                           => true
+  some(:turned_away)  | some(:turned_away)  | false                           => true
+  none                | none                | false                           => true
+  some(:out_of_tries) | some(:timed_out) or some(:turned_away) or none | true => true
+  _                   | _                   | _                               => false
 }
 
 fn compare_tallies(study: Study, model: Model) {

@@ -11,7 +11,8 @@ pub type Stage =
   | finished(at: Moment)
   | timed_out
   | turned_away
-  | screened_out
+  | screened_out  // This stays when they leave.
+  | left          // Only the count of their holds is kept.
 
 pub fn Stage.as_of(self, now: Moment) -> Stage {
   if self is :holding(until) and until <= now { :timed_out } else { self }
@@ -22,7 +23,32 @@ pub data Response {
   places: List<Text>,             // the ids of the quotas that it counts in
   screening: Private<List<Int>>,  // the ids of the choices that were picked
   answers: Private<List<Int>>,    // the same, for the main questions
+  holds_used: Size,               // including one that's running
 }
+
+pub Response is store.Row {
+  version = 2
+
+  fn upgrade(take old: ResponseV1) -> Response {
+    Response {
+      stage: old.stage,
+      places: old.places,
+      screening: old.screening,
+      answers: old.answers,
+      holds_used: if old.stage is :turned_away { 0 } else { 1 },
+    }
+  }
+}
+
+// A response as it was saved before holds were counted.
+data ResponseV1 {
+  stage: Stage,
+  places: List<Text>,
+  screening: Private<List<Int>>,
+  answers: Private<List<Int>>,
+}
+
+pub ResponseV1 is store.Row
 
 pub data ResponseIndexes {
   place: store.Index<(Text, Text)>,  // by survey and quota

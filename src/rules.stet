@@ -81,6 +81,17 @@ pub fn is_fair_hold(
   survey.status is :open and survey.author_id != key.1 and until == now + survey.details.hold_time()
 }
 
+// The count only moves when a hold starts, so nothing gives one back.
+pub fn counts_holds(old_row: Response?, new_row: Response?, now: Moment) -> Bool {
+  (old_count, new_count) = (old_row?.holds_used else 0, new_row?.holds_used else 0)
+  was_running = old_row?.stage is some(:holding(until)) and now < until
+  if new_row?.stage is some(:holding(_)) and not was_running {
+    old_count < 3 and new_count == old_count + 1
+  } else {
+    new_count == old_count
+  }
+}
+
 pub fn is_fair_finish(old_row: Response?, new_row: Response?, now: Moment) -> Bool {
   if new_row?.stage is not some(:finished(_)) { return true }
   old_row?.stage is some(:holding(until)) and now < until

@@ -6,14 +6,25 @@ import ./state { tea_survey }
 fn at(time: Duration) -> Moment { Moment.epoch() + time }
 
 fn response_of(name: Str, stage: Stage, places: List<Text>, pick: Int) -> Response {
-  Response { stage, places, screening: Private(name, [pick]), answers: Private(name, [3]) }
+  Response {
+    stage,
+    places,
+    screening: Private(name, [pick]),
+    answers: Private(name, [3]),
+    holds_used: 1,
+  }
 }
 
 fn young(name: Str, stage: Stage) -> Response { response_of(name, stage, ["all", "young"], 1) }
 fn older(name: Str, stage: Stage) -> Response { response_of(name, stage, ["all"], 2) }
 fn screened_out(name: Str) -> Response { response_of(name, :screened_out, [], 2) }
 
-// Ann holds the one place for the young until minute 15, Bo has finished, and Di is screened out.
+fn nth_hold(name: Str, holds_used: Size, until: Duration) -> Response {
+  Response { ..older(name, :holding(at(until))), holds_used }
+}
+
+// Ann holds the one place for the young until minute 15, and Bo has finished. Di is screened out,
+// and Ed's third hold ends at minute 15.
 fn sample_state() -> State {
   var db = State {}
   db.surveys.insert("tea", tea_survey())
@@ -21,6 +32,7 @@ fn sample_state() -> State {
   db.responses.insert(("tea", "ann"), young("ann", :holding(at(15m))))
   db.responses.insert(("tea", "bo"), older("bo", :finished(at(0m))))
   db.responses.insert(("tea", "di"), screened_out("di"))
+  db.responses.insert(("tea", "ed"), nth_hold("ed", 3, 15m))
   db
 }
 
@@ -49,8 +61,8 @@ test "nobody gets a place in a full quota" {
 }
 
 test "no cap is set below the places that are taken" {
-  expect broken_by_total_of(2) == ""
-  expect broken_by_total_of(1).contains("no cap is set below")
+  expect broken_by_total_of(3) == ""
+  expect broken_by_total_of(2).contains("no cap is set below")
 }
 
 test "a respondent has a place in every matching quota, or in none" {
@@ -78,7 +90,8 @@ test "nobody else changes a response, except to end an expired hold" {
 }
 
 test "a hold starts in someone else's open survey, and lasts its time limit" {
-  expect broken_by_saving("ann", 15m, young("ann", :holding(at(30m)))) == ""
+  expect broken_by_saving("ann", 15m, Response { ..young("ann", :holding(at(30m))), holds_used: 2 })
+    == ""
   expect broken_by_saving("ann", 14m, young("ann", :holding(at(29m)))).contains("a hold starts")
   expect broken_by_saving("cy", 0m, older("cy", :holding(at(16m)))).contains("a hold starts")
   expect broken_by_saving("rae", 0m, older("rae", :holding(at(15m)))).contains("a hold starts")
@@ -128,4 +141,19 @@ test "whoever is screened out stays out" {
   expect broken_by_saving("di", 0m, Response { ..erased, stage: :turned_away })
     .contains("stays out")
   expect broken_by("di", 0m, db => db.responses.remove(("tea", "di"))).contains("stays out")
+}
+
+test "each hold is counted, and nobody starts a fourth" {
+  left = Response { ..response_of("ed", :left, [], 2), holds_used: 3 }
+  expect broken_by_saving("ed", 0m, left) == ""
+  for rule in [
+    broken_by_saving("ed", 15m, nth_hold("ed", 4, 30m)),
+    broken_by_saving("ed", 15m, nth_hold("ed", 3, 30m)),
+    broken_by_saving("cy", 0m, nth_hold("cy", 0, 15m)),
+    broken_by_saving("ann", 0m, nth_hold("ann", 2, 15m)),
+    broken_by_saving("ed", 0m, Response { ..left, holds_used: 2 }),
+    broken_by("ed", 0m, db => db.responses.remove(("tea", "ed"))),
+  ] {
+    expect rule.contains("each hold is counted")
+  }
 }

@@ -109,6 +109,13 @@ pub State is saved_state.Stored {
 
     kept_out = tx.keeps_rule("whoever is screened out stays out", stays_out)
     proved require kept_out
+
+    counts_holds = responses.all_changes(before.responses, (_, old_row, new_row) => {
+      rules.counts_holds(old_row, new_row, tx.now)
+    })
+
+    kept_count = tx.keeps_rule("each hold is counted, and nobody starts a fourth", counts_holds)
+    proved require kept_count
   }
 
   // These run after every change too, and a new release tests them on all the rows that it finds.

@@ -8,7 +8,9 @@ import ../share/questionnaire {
 import ../share/survey_details { Details }
 import ./access
 import ./account
-import ./census { completed_in, held_in, is_holding, is_in_group, is_screened_out, saved_picks }
+import ./census {
+  completed_in, held_in, holds_used, is_holding, is_in_group, is_screened_out, saved_picks,
+}
 import ./places
 import ./promises
 import ./response { Response, ResponseKey }
@@ -17,7 +19,16 @@ import ./state { State }
 import ./survey { Survey }
 import ./valid_state { is_valid }
 
-pub type Stage = response.Stage
+const max_holds = 3  // for each person in each survey
+
+// Where someone stands, as they're told it. They have none if they're free to start afresh.
+pub type ShownStage =
+  | holding(until: Moment)
+  | finished(at: Moment)
+  | timed_out
+  | turned_away
+  | screened_out
+  | out_of_tries
 
 pub data Invitation {
   key id: Text,
@@ -25,7 +36,7 @@ pub data Invitation {
   author: Text,
   question_count: Int,
   is_open: Bool,
-  stage: Stage?,
+  stage: ShownStage?,
 }
 
 // Lists the open surveys, and any closed ones that the user had begun.
@@ -36,7 +47,7 @@ export query invitations(user: User, db: State, now: Now) -> List<Invitation> {
     author: account.name_of(db, survey.author_id),
     question_count: survey.questions.size,
     is_open: survey.status is :open,
-    stage: access.own_response(db, user, id)?.stage.as_of(now),
+    stage: shown_stage(access.own_response(db, user, id), now),
   })
 
   published.filter(it => it.is_open or it.stage is not none)
@@ -45,13 +56,14 @@ export query invitations(user: User, db: State, now: Now) -> List<Invitation> {
 // The page counts a hold down by this.
 export query clock(_: User, now: Now) -> Moment { now }
 
-// A survey as one respondent sees it. `stage` is none until they've started, and the main questions
-// are only sent while they hold their places.
+// A survey as one respondent sees it. The main questions are only sent while they hold their
+// places.
 pub data Sitting {
   key id: Text,
   details: Details,
   is_open: Bool,
-  stage: Stage?,
+  stage: ShownStage?,
+  is_last_hold: Bool,
   screening_questions: List<Question>,
   main_questions: List<Question>,
   picks: ChoiceIds,
@@ -60,12 +72,13 @@ pub data Sitting {
 export query sitting(user: User, db: State, now: Now, id: Text) -> Sitting {
   survey = access.survey_to_take(db, user, id)
   mine = access.own_response(db, user, id)
-  stage = mine?.stage.as_of(now)
+  stage = shown_stage(mine, now)
   Sitting {
     id,
     details: survey.details,
     is_open: survey.status is :open,
     stage,
+    is_last_hold: stage is some(:holding(_)) and mine?.holds_used == max_holds,
     screening_questions: screening_questions(survey.questions),
     main_questions: if stage is some(:holding(_)) { main_questions(survey.questions) } else { [] },
     picks: mine.map(it => all_picks(user, it)) else [],
@@ -114,11 +127,11 @@ export mutation screen(user: User, edit db: State, now: Now, id: Text, picks: Ch
       }
   }
 
-  claim if is_screened_out(old db, (id, user.id)) { fails and identical(db, old db) }
+  claim if is_barred(old db, (id, user.id), now) { fails and identical(db, old db) }
 
   survey = access.survey_to_take(db, user, id)
   previous = access.own_response(db, user, id)
-  until = deadline(survey, previous?.stage, now)
+  hold = hold_to_ask_for(survey, previous, now)
   asked = screening_questions(survey.questions)
   check_answered(asked, picks)
 
@@ -129,9 +142,15 @@ export mutation screen(user: User, edit db: State, now: Now, id: Text, picks: Ch
     places: [],
     screening: Private(user.id, screening),
     answers: previous?.answers else Private(user.id, []),
+    holds_used: previous?.holds_used else 0,
   }
 
-  wanted = Response { ..refused, stage: :holding(until), places: survey.matching_quotas(screening) }
+  wanted = Response {
+    ..refused,
+    stage: :holding(hold.until),
+    places: survey.matching_quotas(screening),
+    holds_used: hold.number,
+  }
 
   places.release_expired(edit db, id, now)
   places.take_all_or_none(edit db, (id, user.id), survey, wanted, refused)
@@ -141,8 +160,10 @@ export mutation screen(user: User, edit db: State, now: Now, id: Text, picks: Ch
 export mutation retry(user: User, edit db: State, now: Now, id: Text) -> Bool {
   claim if succeeds { result == is_holding(db, (id, user.id), now) }
   claim if succeeds { keeps_other_answers(old db, db, (id, user.id), now) }
+  claim if is_barred(old db, (id, user.id), now) { fails and identical(db, old db) }
 
   mine = access.own_response(db, user, id) else fail calls.invalid(not_screened)
+  if shown_stage(mine, now) is none { fail calls.invalid(not_screened) }
   screen(user, edit db, now, id, access.own_picks(user, mine.screening))
 }
 
@@ -219,32 +240,33 @@ export mutation finish(user: User, edit db: State, now: Now, id: Text, shown: Ch
   db.responses.put((id, user.id), Response { ..held, stage: :finished(now) })
 }
 
-// Gives up any places, and erases the answers.
+// Gives up any places, and erases the answers. It keeps only what limits a fresh start.
 export mutation leave(user: User, edit db: State, id: Text) {
   claim fails == census.is_finished(old db, (id, user.id))
-  claim if succeeds {
-    db.responses.row((id, user.id)) is not some(kept)
-      or (kept.stage is :screened_out
-        and kept.places.is_empty()
-        and census.picks_at(db, (id, user.id)).is_empty())
+  claim if succeeds and db.responses.row((id, user.id)) is some(kept) {
+    kept.stage is :left | :screened_out
+      and kept.places.is_empty()
+      and census.picks_at(db, (id, user.id)).is_empty()
   }
 
   claim is_screened_out(db, (id, user.id)) == is_screened_out(old db, (id, user.id))
+  claim holds_used(db, (id, user.id)) == holds_used(old db, (id, user.id))
   claim db.responses.differs_only_at((old db).responses, (id, user.id))
 
   mine = access.own_response(db, user, id) else return
   if mine.stage is :finished(_) { fail calls.invalid(already_finished) }
-  if mine.stage is :screened_out {
-    erased = Private(user.id, List<Int>())
-    db.responses.put((id, user.id), Response {
-      ..mine,
-      places: [],
-      screening: erased,
-      answers: erased,
-    })
-  } else {
+  if mine.stage is not :screened_out and mine.holds_used == 0 {
     db.responses.remove((id, user.id))
+    return
   }
+
+  db.responses.put((id, user.id), Response {
+    stage: if mine.stage is :screened_out { :screened_out } else { :left },
+    places: [],
+    screening: Private(user.id, []),
+    answers: Private(user.id, []),
+    holds_used: mine.holds_used,
+  })
 }
 
 // Screening keeps the main answers, and only touches another response to end an expired hold.
@@ -257,17 +279,41 @@ spec fn keeps_other_answers(before: State, after: State, own: ResponseKey, now: 
     }
 }
 
+spec fn is_barred(db: State, key: ResponseKey, now: Moment) -> Bool {
+  is_screened_out(db, key) or (holds_used(db, key) >= 3 and not is_holding(db, key, now))
+}
+
 const not_screened = "Answer the screening questions first."
 const already_finished = "You've already finished this survey."
 const not_qualified = "You don't qualify for this survey."
 
-// A hold that's running keeps its deadline, so changing an answer buys no time.
-fn deadline(survey: Survey, stage: Stage?, now: Moment) -> Moment {
-  match stage?.as_of(now) {
-    some(:holding(until)) => until
+fn shown_stage(mine: Response?, now: Moment) -> ShownStage? {
+  saved = try mine
+  match saved.stage.as_of(now) {
+    :holding(until) => :holding(until)
+    :finished(at) => :finished(at)
+    :screened_out => :screened_out
+    _ if saved.holds_used >= max_holds => :out_of_tries
+    :timed_out => :timed_out
+    :turned_away => :turned_away
+    :left => none
+  }
+}
+
+data Hold { number: Size, until: Moment }
+
+// A hold that's running carries on, so changing an answer buys no time and uses no hold.
+fn hold_to_ask_for(survey: Survey, previous: Response?, now: Moment) -> Hold {
+  used = previous?.holds_used else 0
+  match shown_stage(previous, now) {
+    some(:holding(until)) => Hold { number: used, until }
     some(:finished(_)) => fail calls.invalid(already_finished)
     some(:screened_out) => fail calls.invalid(not_qualified)
-    _ if survey.status is :open => now + survey.details.hold_time()
+    some(:out_of_tries) => fail calls.invalid("You have no tries left.")
+    _ if survey.status is :open => Hold {
+      number: used + 1,
+      until: now + survey.details.hold_time(),
+    }
     else => fail calls.invalid("This survey has closed.")
   }
 }
@@ -280,6 +326,7 @@ fn held_response(db: State, user: User, id: Str, now: Moment) -> Response {
     :timed_out => fail calls.invalid("Your time ran out, so your place was released.")
     :turned_away => fail calls.invalid("You don't have a place in this survey.")
     :screened_out => fail calls.invalid(not_qualified)
+    :left => fail calls.invalid(not_screened)
   }
 }
 

@@ -1,5 +1,5 @@
 // The first screen has the surveys that someone can take, or has begun.
-import ../../src/taking { Invitation, Stage }
+import ../../src/taking { Invitation, ShownStage }
 import ./layout { Shell }
 
 view HomeScreen() at "/" in Shell {
@@ -31,6 +31,7 @@ view InvitationCard(invitation: Invitation) {
         some(:timed_out) => <span class="status warning">"Time ran out"</span>
         some(:turned_away) => <span class="status">"No place"</span>
         some(:screened_out) => <span class="status">"You don't qualify"</span>
+        some(:out_of_tries) => <span class="status">"No tries left"</span>
         none => {}
       }
       <a
@@ -45,7 +46,7 @@ view InvitationCard(invitation: Invitation) {
   </li>
 }
 
-table next_step_for(stage: Stage?, is_open: Bool) -> Text {
+table next_step_for(stage: ShownStage?, is_open: Bool) -> Text {
   none              | _    => "Start"
   some(:holding(_)) | _    => "Continue"
   some(:timed_out)  | true => "Continue"

@@ -36,6 +36,8 @@ view CurrentStep(sitting: Sitting) {
     </Notice>
   } else if sitting.stage is some(:screened_out) {
     <Barred sitting={sitting} title="You don't qualify for this survey"/>
+  } else if sitting.stage is some(:out_of_tries) {
+    <Barred sitting={sitting} title="You have no tries left"/>
   } else if not sitting.is_open and sitting.stage is not some(:holding(_)) {
     <Notice title="This survey has closed" text="It isn't taking any more answers.">
       view icon() { <Icon name={icons.lock}/> }
