@@ -29,6 +29,11 @@ view CurrentStep(sitting: Sitting) {
     Window.focus("survey-title")
   }
 
+  if sitting.is_last_hold {
+    <p class="alert warning">
+      "This hold is your last. If it ends before you finish, you can't try again."
+    </p>
+  }
   if sitting.stage is some(:finished(_)) {
     <Notice title="Thank you!" text="Your answers have been counted.">
       view icon() { <Icon name={icons.circle_check}/> }
