@@ -153,7 +153,12 @@ export mutation screen(user: User, edit db: State, now: Now, id: Text, picks: Ch
   }
 
   places.release_expired(edit db, id, now)
-  places.take_all_or_none(edit db, (id, user.id), survey, wanted, refused)
+  is_placed = places.take_all_or_none(edit db, (id, user.id), survey, wanted, refused)
+  prove every quota in survey.quotas {
+    is_in_group(db, (id, user.id), id, quota) == quota.matches(survey.questions, screening)
+  }
+
+  is_placed
 }
 
 // Asks for places again. It goes by the saved answers, since a screen's may be out of date.
