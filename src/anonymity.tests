@@ -1,18 +1,23 @@
 // Nobody is told who has a place in which quota, or who was screened out. Each scene is played
 // twice, with its people in each other's parts, and every route has to send the rest the same.
+import calls { Edit }
 import server/scenarios { Reply, TestClient, wait }
 import server/two_worlds
+import ../share/quota_terms { Terms }
 import ./account { joined, signed_in }
-import ./coffee { coffee_study, from_55, north, south, to_34, under_18 }
-import ./fixtures { Study }
+import ./coffee { coffee_study, from_55, to_34, under_18 }
+import ./fixtures { Study, capped, elderly, green, milk, north, south, tea_study, young }
 import ./main { play }
+import ./people
+import ./quotas
+import ./surveys
 import ./taking
 
 with scenarios
 
 test "a researcher or an admin can't tell which of two people gave which screening answers" {
   set_time_limit(5m)
-  (some_picks, other_picks) = ([each(to_34, under_18), north], [from_55, south])
+  (some_picks, other_picks) = ([each(to_34, under_18), coffee.north], [from_55, coffee.south])
   two_worlds.run(play, worlds => {
     (study, ann, bo) = (coffee_study(), joined("ann"), joined("bo"))
     _ = worlds.secretly_either(
@@ -35,4 +40,81 @@ fn screen_in_turn(
   wait(1m)
   _ = study.screen(second, second_picks)
   first.post_call(Server.taking.sitting(study.id))
+}
+
+type Part =
+  | holds
+  | holds_last_place
+  | finishes
+  | turned_away
+  | screened_out
+  | screened_out_and_leaves
+  | runs_out_of_tries
+
+type Afterwards = nothing | holds_expire | survey_closes
+
+test "nobody can tell who stands where, whatever has become of them or of the survey" {
+  set_time_limit(10m)
+  afterwards = each(Afterwards.nothing, :holds_expire, :survey_closes)
+  two_worlds.run(play, worlds => {
+    study = tea_study([
+      capped("Youth", 9, [young]),
+      capped("Scarce", 1, [elderly, south]),
+      capped("Full", 1, [young, south]),
+      capped("Unwanted", 0, [elderly, north]),
+    ])
+    (admin, onlooker) = (signed_in("admin"), joined("onlooker"))
+    expect study.screen(onlooker, [young, south])
+    crowd = List.filled_by(Part.all.size, i => joined("person{i}"))
+    _ = worlds.secretly_either(
+      owner: crowd[0],
+      outsiders: [copy study.rae, copy admin, copy onlooker],
+      () => act_in_turn(study, crowd, Part.all),
+      () => act_in_turn(study, crowd, Part.all[1..] + Part.all[..1]),
+    )
+
+    _ = admin.send(Server.people.list())  // so that each route is tried with each person's id
+
+    // two_worlds seldom makes up a call that's refused because of other people's places.
+    _ = onlooker.post_call(Server.taking.retry(study.id))
+    _ = admin.post_call(Server.taking.screen(study.id, [elderly, south]))
+    _ = admin.post_call(Server.taking.retry(study.id))
+    for quota in study.design().quotas {
+      lowering = Edit.of(quota.terms(), Terms { ..quota.terms(), cap: 0 })
+      _ = study.rae.post_call(Server.quotas.update(study.id, quota.id, lowering))
+    }
+
+    match afterwards {
+      :nothing => {}
+      :holds_expire => wait(10m)
+      :survey_closes => study.rae.send(Server.surveys.set_open(study.id, false))
+    }
+  })
+}
+
+fn act_in_turn(study: Study, crowd: [TestClient], parts: [Part]) -> Reply {
+  for i, person in crowd {
+    act(study, person, parts[i])
+    wait(1s)
+  }
+
+  crowd[0].post_call(Server.taking.sitting(study.id))
+}
+
+fn act(study: Study, person: TestClient, part: Part) {
+  match part {
+    :holds => { expect study.screen(person, [young, north]) }
+    :holds_last_place => { expect study.screen(person, [elderly, south]) }
+    :finishes => study.complete(person, [young, north, green, milk])
+    :turned_away => { expect not study.screen(person, [young, south]) }
+    :screened_out => { expect not study.screen(person, [elderly, north]) }
+    :screened_out_and_leaves => {
+      act(study, person, :screened_out)
+      person.send(Server.taking.leave(study.id))
+    }
+    :runs_out_of_tries => for _ in 0..3 {
+      act(study, person, :holds)
+      person.send(Server.taking.leave(study.id))
+    }
+  }
 }

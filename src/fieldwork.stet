@@ -46,6 +46,9 @@ export query progress(user: User, db: State, now: Now, id: Text) -> Progress {
       }
   }
 
+  // It sends only what's claimed above, which says nothing of who anyone is.
+  claim if succeeds { has_only_counts(result) }
+
   survey = access.survey_to_run(db, user, id)
   holds = holds_in(db, id)
   answering = holds.count(hold => is_running(hold.1, now))
@@ -62,6 +65,19 @@ export query progress(user: User, db: State, now: Now, id: Text) -> Progress {
     screened_out: db.screened_out_count(id),
     fills: survey.quotas.map(quota => fill(quota, db.places_taken(id, quota.id), holds, now)),
   }
+}
+
+spec fn has_only_counts(sent: Progress) -> Bool {
+  Progress { finished, answering, timed_out, turned_away, screened_out, fills, .. } = sent
+  sent == Progress { finished, answering, timed_out, turned_away, screened_out, fills }
+    and every shown in fills {
+      shown == Fill {
+        quota: shown.quota,
+        completed: shown.completed,
+        held: shown.held,
+        open: shown.open,
+      }
+    }
 }
 
 // This includes those that have expired but haven't been released yet.
