@@ -56,7 +56,11 @@ def joined(name):
     return person
 
 
+def signed_in(name):
+    person = Person()
+    person.call("account/sign_in", email=f"{name}@example.com", password=PASSWORD)
+    return person
+
+
 def signed_in_admin():
-    admin = Person()
-    admin.call("account/sign_in", email="admin@example.com", password=PASSWORD)
-    return admin
+    return signed_in("admin")
