@@ -39,7 +39,7 @@ pub data Invitation {
   stage: ShownStage?,
 }
 
-// Lists the open surveys, and any closed ones that the user had begun.
+// Lists the open surveys, and any closed ones that the user has begun or can't start again.
 export query invitations(user: User, db: State, now: Now) -> List<Invitation> {
   published = access.surveys_to_take(db, user, (id, survey) => Invitation {
     id,
@@ -125,6 +125,10 @@ export mutation screen(user: User, edit db: State, now: Now, id: Text, picks: Ch
       and is_screened_out(db, (id, user.id)) == any quota in saved.quotas {
         quota.cap == 0 and is_in_group(db, (id, user.id), id, quota)
       }
+  }
+
+  claim if succeeds and not result {
+    is_screened_out(db, (id, user.id)) or census.is_turned_away(db, (id, user.id))
   }
 
   claim if is_barred(old db, (id, user.id), now) { fails and identical(db, old db) }
