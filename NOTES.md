@@ -48,6 +48,8 @@ People:
 - The researcher's five totals count each respondent once, by where they stand now. Someone who was turned away and later got in, or was screened out, isn't counted as turned away. Someone with no tries left counts by how their last hold ended. Someone who has left isn't counted, unless they were screened out.
 - The figures are live, and don't wait until several people have answered. So a researcher who knows when one person takes the survey can work out from what changes how they answered, or that they were screened out.
 - A choice or a question that a quota depends on can't be removed until the quota is changed.
+- A quota's form saves the group that it shows. If a ticked choice is removed elsewhere, the form drops that tick, which may leave "Everyone". If the survey is published meanwhile, an edit goes back to the published group.
+- Results that are set to a quota go back to everyone who finished if it's deleted.
 - Quotas may share a name. The results and the preview then add who counts in each.
 - A tally's percentages are of the finished surveys, and are rounded, so they needn't add up to 100.
 - The spreadsheet's rows are sorted by their answers, so their order doesn't say who joined or finished first. Several choices in a cell are separated by semicolons, even if a choice has one of its own. One person can have four downloads running at once.

@@ -2,7 +2,7 @@
 
 A survey app that screens people into overlapping quotas, and holds their places while they answer.
 
-A **researcher** writes multiple-choice questions, caps the groups that the screening answers define, and watches each quota's completed, held and open places change. The finished surveys are tallied, for everyone or for one quota, and can be downloaded as a spreadsheet. A **respondent** answers the screening questions, and then finishes the rest against a countdown. NOTES.md has the rules, and the questions that SPEC.md leaves open.
+A **researcher** writes multiple-choice questions, caps the groups that the screening answers define, and watches each quota's completed, held and open places change. The finished surveys are tallied, for everyone or for one quota, and can be downloaded as a spreadsheet. A **respondent** answers the screening questions, and then finishes the rest against a countdown. They get three holds in each survey, and a cap of 0 screens them out for good. NOTES.md has the rules, and the questions that SPEC.md leaves open.
 
 ## Starting it
 
@@ -30,17 +30,20 @@ Start reading at src/state.stet and src/rules.stet, which have the data and its 
 - None tries to overfill a quota, set a published cap too low, or save the wrong places or too few answers.
 - Nobody else can change your response, except to end a hold that has expired.
 - A hold starts only in someone else's open survey, and ends at that survey's time limit. Its deadline doesn't move while it runs.
+- Whoever is screened out stays so, and so never gets a place in that survey.
+- Each hold that starts adds one to its person's count for that survey. Nothing else changes the count, and none starts once it's three.
 - Finishing takes an unexpired hold. A finished survey is never changed or removed.
 - Only its researcher or an admin changes a survey, and its author never changes. Once it's published, its questions and who counts in each quota are fixed.
 
 **Of single calls, when they aren't refused.**
 - The choices that are saved for a question are just those of its choices that were given.
-- Finishing counts just the answers that the page sent as shown, and changes none. Screening again keeps the main answers, answering keeps the hold, and leaving always removes an unfinished response. None of those touches a running hold in another survey.
-- Screening releases all of the survey's expired holds. It turns someone away only if finished surveys and unexpired holds fill a quota that they match.
+- Finishing counts just the answers that the page sent as shown, and changes none. Screening again keeps the main answers, answering keeps the hold, and leaving always erases an unfinished response's answers and places. None of those touches a running hold in another survey.
+- Screening releases all of the survey's expired holds. It turns someone away only if finished surveys and unexpired holds fill a quota that they match. It screens out just those whose answers match a cap of 0.
+- Asking for a place is always refused, and changes nothing, for someone who is screened out or whose third hold has ended.
 - Each quota's completed and held figures count the finished surveys and unexpired holds whose answers match it. Its open places are the rest of its cap, and never negative.
-- The four totals count each respondent by where they stand now.
+- The five totals count each respondent by where they stand now. The reply that has them carries nothing else but the quotas and their figures, so it names nobody.
 - A tally adds up the saved picks of just the finished surveys, or of those whose screening answers match the chosen quota.
-- The results only read a finished survey's answers, and only for an admin or for its author while they're a researcher. The compiler checks that the only other ways to read answers are the rules and the function that gives you your own. It doesn't cover a response's places, which any query could read, and which give away its screening answers.
+- The results only read a finished survey's answers, and only for an admin or for its author while they're a researcher. The compiler checks that the only other ways to read answers are the rules and the function that gives you your own. It doesn't cover a response's places or whether it was screened out, which any query could read. That no other reply shows those is only tested.
 
 The proofs take the store and the sign-in on trust, and say nothing of a call that panics. They stop at what the server returns, and don't cover a start whose checks were turned off with `skip-invariants`.
 
@@ -51,9 +54,11 @@ A change that breaks one of these isn't saved. That no mutation tries to is only
 - The list of changed rows that the invariants look at misses none (src/changes.stet).
 
 ## What's only tested
-- That a fair request is accepted, and that nobody's pick is saved twice. src/places.tests compares the server with a plain model, on two surveys whose quotas combine answers, as they're closed, reopened, retimed and restarted. It compares who is accepted, each person's saved answers, and every figure and tally.
-- Races for the last place among newcomers, changed answers, lowered caps and late finishes. Also lost replies, crashes and screens that are out of date.
+- That a fair request is accepted, and that nobody's pick is saved twice. src/places.tests compares the server with a plain model, on two surveys whose quotas combine answers, as they're closed, reopened, retimed and restarted. It compares who is accepted, what each person is told, their saved answers, and every figure and tally.
+- Races for the last place among newcomers, changed answers, lowered caps and late finishes, and between one person's two tabs. Also lost replies, crashes and screens that are out of date.
 - That no reply gives away a draft, a quota or someone's answers, and that swapping two people's finished answers changes no later reply to the researcher or an admin. NOTES.md says what someone who watches can still work out.
+- That no reply tells a researcher, an admin or another respondent who has a place in which quota, or who was screened out. src/anonymity.tests has people trade parts, and compares what each route then sends, including any route that's added. It can't make up every write, and `stet test` lists those that it left out.
+- That older data opens, with its holds counted as NOTES.md says (test/upgrade.py).
 - That the largest draft can be published, and that the lists, tallies and spreadsheet work on more data than a request has memory for (src/sizes.tests). The results still keep a few hundred bytes for each finished survey, and have been tried with 100,000.
 - The spreadsheet, accounts, and all of the page, whose tests read back the tables, bars and tallies.
 
@@ -64,6 +69,6 @@ The page uses the starter's look, data_table, sortable, dialog, tabs, menus, toa
 For a hosting service, run `stet release --verify --target x86_64-linux-gnu` and then `stet deploy docker`, which adds a Dockerfile and out/backup. Ship everything in out/, and give it these settings. `stet doc DEPLOY BACKUPS` has the rest.
 - HOST=0.0.0.0 serves other machines, and PORT is 8080 by default. HOSTS lists the names that people call it by, separated by commas, such as notes.example.com or a router's nas.lan or nas.fritz.box. The server refuses any other, apart from an address or a local name such as localhost.
 - STET_BEHIND_PROXY=https says that a proxy in front of it handles TLS. With no proxy, as on a local network, set it to `none`. Passwords and cookies then travel unencrypted.
-- DATA is the folder that it saves in, which has to be on a disk that lasts. After the first start, set DATA_THERE=1, so that it won't start empty if that disk is missing. Back it up with `out/backup --from FOLDER --to NEW_FOLDER`, and never with cp.
+- DATA is the folder that it saves in, which has to be on a disk that lasts. After the first start, set DATA_THERE=1, so that it won't start empty if that disk is missing. Back it up with `out/backup --from FOLDER --to NEW_FOLDER`, and never with cp. Going back to a release that didn't count holds takes a backup from before the upgrade.
 - ADMIN_EMAIL and ADMIN_PASSWORD add an admin. Use an address that's yours, since its mail can reset the password. If no admin can sign in, a new address adds another.
 - SMTP is the mail relay's HOST:PORT, and SMTP_LOGIN is user:password@HOST if it needs a login. MAIL_FROM is the sender's address, and SITE_URL is where a mail's links lead.
