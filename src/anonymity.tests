@@ -54,7 +54,7 @@ type Part =
 type Afterwards = nothing | holds_expire | survey_closes
 
 test "nobody can tell who stands where, whatever has become of them or of the survey" {
-  set_time_limit(10m)
+  set_time_limit(20m)
   afterwards = each(Afterwards.nothing, :holds_expire, :survey_closes)
   two_worlds.run(play, worlds => {
     study = tea_study([

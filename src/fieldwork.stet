@@ -46,7 +46,8 @@ export query progress(user: User, db: State, now: Now, id: Text) -> Progress {
       }
   }
 
-  // It sends only what's claimed above, which says nothing of who anyone is.
+  // It sends only what's claimed above, which says nothing of who anyone is. The types make that
+  // true, so the prover calls this empty. It's here to refuse a field that's added to them.
   claim if succeeds { has_only_counts(result) }
 
   survey = access.survey_to_run(db, user, id)
