@@ -1,9 +1,7 @@
 # Notes
 
 ## Open questions
-Each says what the app does today.
-
-- **Is a person the same as an account?** Yes, and anyone may join. So someone who is screened out, or has used their holds, can start again under another email address. The alternative is to invite each respondent, by the setting in share/joining.stet.
+There are none.
 
 ## Rules that always hold
 Places:
@@ -12,14 +10,21 @@ Places:
 3. Changing a screening answer releases the places that no longer fit.
 4. Nobody loses a place before their time is up, except by their own doing.
 5. A hold lasts for the survey's time limit. Changing an answer doesn't extend it, though someone who loses their places that way can ask for a new one, if they have one left.
-6. Nobody finishes without an unexpired hold and an answer to every question.
+6. Nobody finishes without an unexpired hold and an answer to every question that they're asked.
 7. Nobody is counted twice in a survey, and a finished survey is never changed or removed.
-8. Once a survey is published, its questions and who counts in each quota are fixed.
+8. Once a survey is published, its questions, with their conditions and exclusive marks, and who counts in each quota are fixed.
 9. Nobody is let in without exactly one answer to each screening question.
 10. Within a survey, no two choices, quotas or questions share an id, and a quota names only the choices of screening questions.
 11. Nobody who was screened out ever gets a place in that survey.
 12. Nobody starts a fourth hold in a survey, even by leaving, racing two tabs, or waiting for a restart.
 13. Nobody else is shown which quotas a person counts in, or that they were screened out.
+
+Routing:
+
+14. Nobody, finished or not, has a saved answer to a question that they aren't asked.
+15. No saved answer has an exclusive choice along with another.
+16. A question's base is exactly the counted surveys that were asked it.
+17. A screening question has no condition, and a main question's names only the choices of screening questions and of earlier main questions.
 
 People:
 - **A respondent** is anyone who joins. They see the open surveys and their own answers. They never see a draft, a quota, a tally or anyone else's answers, and nobody else can answer for them.
@@ -27,11 +32,19 @@ People:
 - **An admin** can also run every researcher's surveys, so that none is stranded when its author leaves. Admins invite people, give roles and disable accounts. They may take a survey that someone else wrote, and are counted in it.
 
 ## Other rules
+- A person is an account, and anyone may join. So someone who is screened out, or has used their holds, can start again under another email address.
 - A survey needs a screening question and a main question before it's published. It can't go back to being a draft, and only a draft can be deleted. To change a published one, copy it to a new draft.
 - A published survey's title, introduction, time limit, quota names and caps can still change. A new time limit applies only to new holds.
 - Every open survey is listed for everyone who is signed in, even if its quotas are full.
 - Closing a survey lets nobody start. Those who hold places may still change their answers and finish. It can be reopened.
 - A screening question takes one answer. A main question takes one, or at least one if it says "Choose all that apply".
+- A main question is asked if, for each question that its condition names, the person gave one of the ticked choices. A skipped or unanswered question meets no condition. With no ticks, everyone is asked it.
+- When a changed answer, main or screening, stops a question being asked, its answer is erased, and so on down the chain, even if the change costs them their places. If the question comes back, it's unanswered. An answer to a question that isn't asked is refused, even an empty one.
+- The page and the preview show and count just the questions that are asked. If no main question is, the respondent still presses Finish within their hold.
+- A skipped question isn't a secret. A holder's browser is sent all of the main questions and their conditions, and the list of surveys counts them all.
+- Only a "Choose all that apply" question has exclusive choices, and changing its kind drops the marks. Ticking one clears the question's other ticks, and ticking another clears it. A request that gives both is refused.
+- An edit, move or deletion that would break rule 17 is refused, and names the first question whose condition it would break, even if a quota stands in its way too. A condition that nobody can meet is allowed.
+- A question's form saves the condition that it shows. If a ticked choice is removed elsewhere, or moved below the question, the form drops that tick, which may leave everyone asked.
 - Someone matches a quota if, for each question that it names answers to, they gave one of those.
 - Someone who matches no quota is let in. To limit the total, add a quota for everyone.
 - A changed screening answer that meets a full quota is accepted, and the respondent loses all of their places. The page warns them first.
@@ -51,7 +64,7 @@ People:
 - A quota's form saves the group that it shows. If a ticked choice is removed elsewhere, the form drops that tick, which may leave "Everyone". If the survey is published meanwhile, an edit goes back to the published group.
 - Results that are set to a quota go back to everyone who finished if it's deleted.
 - Quotas may share a name. The results and the preview then add who counts in each.
-- A tally's percentages are of the finished surveys, and are rounded, so they needn't add up to 100.
-- The spreadsheet's rows are sorted by their answers, so their order doesn't say who joined or finished first. Several choices in a cell are separated by semicolons, even if a choice has one of its own. One person can have four downloads running at once.
+- A question's percentages are of the finished surveys that were asked it, within the chosen quota. They're rounded, so they needn't add up to 100. A question with a condition shows it and that base, or "Nobody was asked" and no percentages.
+- The spreadsheet's rows are sorted by their answers, so their order doesn't say who joined or finished first. Several choices in a cell are separated by semicolons, even if a choice has one of its own, and a skipped question's cell is empty. One person can have four downloads running at once.
 - A researcher may have any number of surveys.
 - A survey has up to 50 questions, of 2 to 20 different choices each, and up to 100 quotas. A cap is from 0 to 100,000, and a time limit from a minute to a day.
