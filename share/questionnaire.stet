@@ -6,8 +6,9 @@ pub type Prompt = Text
 pub type Label = Text
   where not it.is_blank() and it.char_count() <= 100, "Enter a choice of up to 100 characters."
 
-// No two choices in a survey have the same id, even in different questions.
-pub data Choice { key id: Int, label: Label }
+// No two choices in a survey have the same id, even in different questions. An exclusive one can't
+// be given along with another.
+pub data Choice { key id: Int, label: Label, is_exclusive: Bool = false }
 
 pub const max_choices = 20
 
@@ -31,8 +32,14 @@ pub data Question { key id: Text, prompt: Prompt, kind: Kind, choices: Choices }
 // The part of a question that its researcher types.
 pub data Wording { prompt: Prompt, kind: Kind, choices: Choices }
 
+// Only a question that takes several choices keeps its exclusive marks.
 pub fn Question.new(id: Str, wording: Wording) -> Question {
-  Question { id, prompt: wording.prompt, kind: wording.kind, choices: wording.choices }
+  choices = wording.choices.map(choice => Choice {
+    ..choice,
+    is_exclusive: choice.is_exclusive and wording.kind is :multiple,
+  })
+
+  Question { id, prompt: wording.prompt, kind: wording.kind, choices }
 }
 
 pub fn Question.wording(self) -> Wording {

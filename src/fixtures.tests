@@ -57,6 +57,14 @@ pub fn Study.published(self) -> Study {
   self
 }
 
+// The position counts the screening questions too.
+pub fn Study.reword(self, position: Int, change: fn(edit Wording)) {
+  question = copy @design().questions[position]
+  var wording = question.wording()
+  change(edit wording)
+  _ = @rae.send(Server.questions.update(@id, question.id, Edit.of(question.wording(), wording)))
+}
+
 pub fn Study.set_cap(self, name: Str, cap: Cap) {
   quota = @design().quotas.first_where(it => it.name == name) else panic("there's no such quota")
   _ = @rae.send(Server.quotas.update(@id, quota.id, Edit.of(quota.terms(), Terms {

@@ -122,6 +122,27 @@ pub fn is_complete(db: State, key: ResponseKey, new_row: Response?) -> Bool {
   survey.questions.all(it => it.kind is :screening or it.is_answered(picks))
 }
 
+pub fn keeps_exclusives_alone(
+  db: State,
+  key: ResponseKey,
+  old_row: Response?,
+  new_row: Response?,
+) -> Bool {
+  response = new_row else return true
+  if old_row?.answers == response.answers { return true }
+
+  picks = response.answers.read(private_rows.read_as(key.1)) else return false
+  if picks.is_empty() { return true }
+
+  survey = db.surveys.get(key.0) else return false
+  survey.status is not :draft and survey.questions.all(it => not mixes_exclusive(it, picks))
+}
+
+fn mixes_exclusive(question: Question, picks: [Int]) -> Bool {
+  question.choices.any(choice => choice.is_exclusive and picks.has(choice.id))
+    and question.choices.count(choice => picks.has(choice.id)) > 1
+}
+
 // ## Surveys
 
 pub fn is_in_charge(tx: Tx, survey: Survey) -> Bool {

@@ -1,5 +1,6 @@
 // These break each rule about responses on purpose, as state.tests does for surveys and names.
 import server/private_rows { Private }
+import ./fixtures { worded }
 import ./response { Stage }
 import ./state { tea_survey }
 
@@ -38,7 +39,10 @@ fn sample_state() -> State {
 
 // Returns the name of the rule that the edit breaks, or "" if it's allowed.
 fn broken_by(user_id: Str, time: Duration, make_edit: fn(edit State)) -> Text {
-  before = sample_state()
+  broken_from(sample_state(), user_id, time, make_edit)
+}
+
+fn broken_from(before: State, user_id: Str, time: Duration, make_edit: fn(edit State)) -> Text {
   var after = copy before, tx = saved_state.fake_tx(user_id, at(time), Role.admin.rank())
   make_edit(edit after)
   saved_state.run_rules(before, after, edit tx)
@@ -127,6 +131,28 @@ test "a finished survey answers every main question" {
     finished = Response { ..young("ann", :finished(at(14m))), answers: Private("ann", picks) }
     expect broken_by_saving("ann", 14m, finished).contains("every main question")
   }
+}
+
+// Ann holds a place in a survey that has a third question, and then saves these answers.
+fn broken_by_answers(third: Question, stage: Stage, answers: List<Int>) -> Text {
+  var before = State {}, survey = tea_survey()
+  survey.questions.push(third)
+  before.surveys.insert("tea", survey)
+  before.responses.insert(("tea", "ann"), young("ann", :holding(at(15m))))
+
+  placed = young("ann", stage)
+  places = if is_placed(placed) { placed.places } else { [] }
+  response = Response { ..placed, places, answers: Private("ann", answers) }
+  broken_from(before, "ann", 0m, db => db.responses.put(("tea", "ann"), response))
+}
+
+test "no answer has an exclusive choice along with another" {
+  var third = Question("with", worded("With?", :multiple, 5, ["Sugar", "Lemon", "Nothing"]))
+  third.choices[2].is_exclusive = true
+  stage = each(Stage.holding(at(15m)), :finished(at(0m)), :turned_away)
+  expect broken_by_answers(third, stage, [3, 5, 6]) == ""
+  expect broken_by_answers(third, stage, [3, 7]) == ""
+  expect broken_by_answers(third, stage, [3, 7, 6]).contains("exclusive choice")
 }
 
 test "a finished survey is never changed or removed" {

@@ -181,6 +181,11 @@ pub State is saved_state.Stored {
     kept_complete = checks.keeps_rule("a finished survey answers every main question", is_complete)
     proved require kept_complete
 
+    are_alone = response_keys.all(
+      key => rules.keeps_exclusives_alone(after, key, before.responses.get(key), responses.get(key))
+    )
+    checks.guard_rule("no answer has an exclusive choice along with another", are_alone)
+
     // So the claim above applies wherever the store calls this.
     proved require if checks.have_passed() { is_one_change(before, after) }
   }

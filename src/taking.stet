@@ -212,9 +212,7 @@ export mutation answer(
   question = main_questions(survey.questions).first_where(it => it.id == question_id)
     else fail calls.not_found("This survey has no such question.")
 
-  if question.chosen(picks).size > 1 and question.kind is not :multiple {
-    fail calls.invalid("Choose just one answer to “{question.prompt}”")
-  }
+  check_choices_combine(question, picks)
 
   answers = question.with_answer(access.own_picks(user, held.answers), picks)
   db.responses.put((id, user.id), Response { ..held, answers: Private(user.id, answers) })
@@ -350,5 +348,17 @@ fn check_answered(questions: [Question], picks: [Int]) {
     if not question.is_answered(picks) {
       fail calls.invalid("Choose an answer to “{question.prompt}”")
     }
+  }
+}
+
+fn check_choices_combine(question: Question, picks: [Int]) {
+  chosen = question.chosen(picks)
+  if chosen.size <= 1 { return }
+  if question.kind is not :multiple {
+    fail calls.invalid("Choose just one answer to “{question.prompt}”")
+  }
+
+  if chosen.first_where(choice => choice.is_exclusive) is some(exclusive) {
+    fail calls.invalid("“{exclusive.label}” can't be chosen along with another answer.")
   }
 }

@@ -8,6 +8,7 @@ pub fn new_choice_id() -> Int { Random.below(1 << 50) }
 
 pub view ChoiceFields(edit wording: Draft<Wording>) {
   live ids = @wording.choices.filter_map(choice => choice.id.value())
+  live takes_several = @wording.kind.value() is some(:multiple)
 
   fn add_choice() {
     @wording.choices.add().id.set(new_choice_id())
@@ -39,6 +40,16 @@ pub view ChoiceFields(edit wording: Draft<Wording>) {
             required
           />
         </div>
+        if @takes_several {
+          <label>
+            <input
+              type="checkbox"
+              aria-label="Exclusive choice {i + 1}"
+              checked={edit @wording.choices[i].is_exclusive}
+            />
+            "Exclusive"
+          </label>
+        }
         <button
           type="button"
           class="ghost icon"
@@ -50,6 +61,9 @@ pub view ChoiceFields(edit wording: Draft<Wording>) {
         </button>
       }
     </Sortable>
+    if @takes_several {
+      <small class="muted">"An exclusive choice can't be ticked along with another."</small>
+    }
     <button type="button" class="small" disabled={@ids.size >= max_choices} on.click={add_choice()}>
       <Icon name={icons.plus}/>
       "Add a choice"

@@ -46,10 +46,14 @@ pub view EditQuestionDialog(survey_id: Text, question: Question, on.close) {
 }
 
 view WordingFields(edit wording: Draft<Wording>) {
+  fn drop_marks() {
+    for i in 0..@wording.choices.size { @wording.choices[i].is_exclusive.set(false) }
+  }
+
   <Field label="Question" value={edit @wording.prompt} required autofocus/>
   <label>
     "Kind"
-    <select value={edit @wording.kind}>
+    <select value={edit @wording.kind} on.change={drop_marks()}>
       for kind in Kind.all { <option value={kind.name}>{kind.label}</option> }
     </select>
   </label>

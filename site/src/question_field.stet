@@ -1,5 +1,5 @@
 // Questions, as a respondent answers them.
-import ../../share/questionnaire { Question }
+import ../../share/questionnaire { Choice, Question }
 
 pub view QuestionFields(questions: [Question], edit picks: List<Int>) {
   for question in questions {
@@ -15,9 +15,12 @@ pub view QuestionFields(questions: [Question], edit picks: List<Int>) {
 pub view QuestionField(question: Question, picks: [Int], on.answer: List<Int>) {
   live takes_several = question.kind is :multiple
 
-  fn choose(id: Int, is_chosen: Bool) {
-    kept = question.chosen(picks).map(it => it.id).filter(it => @takes_several and it != id)
-    on.answer(if is_chosen { kept + [id] } else { kept })
+  fn choose(choice: Choice, is_chosen: Bool) {
+    keeps_others = @takes_several and not choice.is_exclusive
+    kept = question.chosen(picks)
+      .filter(it => keeps_others and it.id != choice.id and not it.is_exclusive)
+      .map(it => it.id)
+    on.answer(if is_chosen { kept + [choice.id] } else { kept })
   }
 
   <fieldset class="question">
@@ -31,14 +34,14 @@ pub view QuestionField(question: Question, picks: [Int], on.answer: List<Int>) {
           <input
             type="checkbox"
             checked={picks.has(choice.id)}
-            on.change={choose(choice.id, checked)}
+            on.change={choose(choice, checked)}
           />
         } else {
           <input
             type="radio"
             name="question-{question.id}"
             checked={picks.has(choice.id)}
-            on.change={choose(choice.id, true)}
+            on.change={choose(choice, true)}
           />
         }
         {choice.label}

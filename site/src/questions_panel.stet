@@ -90,7 +90,11 @@ view QuestionSummary(question: Question) {
       if question.kind is :multiple { <small class="muted">{question.kind.label}</small> }
     </p>
     <p>
-      for choice in question.choices { <span class="badge">{choice.label}</span> }
+      for choice in question.choices {
+        <span class="badge" class.primary={choice.is_exclusive}>
+          if choice.is_exclusive { "{choice.label} (exclusive)" } else { "{choice.label}" }
+        </span>
+      }
     </p>
   </div>
 }

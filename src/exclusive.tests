@@ -1,0 +1,78 @@
+// An exclusive choice is only ever given by itself.
+import test_tabs { BrowserTab, css }
+import server/scenarios
+import ./account { joined }
+import ./fixtures { Study, click_each, green, lemon, milk, north, sugar, tea_draft, young }
+import ./main { play }
+import ./surveys
+import ./taking
+
+with scenarios
+
+// Sugar and Lemon are exclusive.
+fn marked_draft() -> Study {
+  study = tea_draft([])
+  study.reword(3, wording => {
+    for i in 1..3 { wording.choices[i].is_exclusive = true }
+  })
+
+  study
+}
+
+fn badges(tab: BrowserTab) -> List<Text> { tab.texts(css(".main-questions li:last-child .badge")) }
+
+test "a researcher marks a choice as exclusive, until the question's kind changes" with test_tabs {
+  play(() => {
+    tab = tea_draft([]).open_panel("questions")
+    click_each(tab, ["Edit With what?", "Exclusive choice 3", "Save"])
+    expect badges(tab) == ["Milk", "Sugar", "Lemon (exclusive)"]
+
+    tab.click("Edit With what?")
+    tab.type("Kind", "single")
+    expect not tab.is_visible("Exclusive choice 3")
+    tab.type("Kind", "multiple")
+    expect not tab.is_checked("Exclusive choice 3")
+    tab.click("Save")
+    expect badges(tab) == ["Milk", "Sugar", "Lemon"]
+  })
+}
+
+test "the server drops the marks of a question that takes one answer" {
+  play(() => {
+    study = marked_draft()
+    study.reword(3, wording => { wording.kind = each(:single, :screening) })
+    expect study.design().questions[3].choices.map(it => it.is_exclusive) == [false, false, false]
+  })
+}
+
+test "ticking an exclusive choice clears the others, and ticking another clears it" with test_tabs {
+  play(() => {
+    study = marked_draft().published()
+    tab = if each(true, false) {
+      study.open_panel("preview")
+    } else {
+      ann = joined("ann")
+      expect study.screen(ann, [young, north])
+      ann.open_tab("/take/{study.id}")
+    }
+
+    tab.click("Green")
+    for label in ["Milk", "Lemon", "Sugar", "Milk"] {
+      tab.click(label)
+      expect ["Green", "Milk", "Sugar", "Lemon"].filter(it => tab.is_checked(it))
+        == ["Green", label]
+    }
+  })
+}
+
+test "a request that gives an exclusive choice along with another changes nothing" {
+  play(() => {
+    (study, ann) = (marked_draft().published(), joined("ann"))
+    expect study.screen(ann, [young, north])
+    study.answer(ann, [green, sugar, sugar])
+    (question, picks) = (copy study.design().questions[3], [each(milk, lemon), sugar])
+    expect ann.send(Server.taking.answer(study.id, question.id, picks)) fails e
+      and e.message == "“Sugar” can't be chosen along with another answer."
+    expect study.picks_of(ann) == [young, north, green, sugar]
+  })
+}
