@@ -27,10 +27,16 @@ pub table Kind | label: Str {
   multiple     | "Choose all that apply"
 }
 
-pub data Question { key id: Text, prompt: Prompt, kind: Kind, choices: Choices }
+pub data Question {
+  key id: Text,
+  prompt: Prompt,
+  kind: Kind,
+  choices: Choices,
+  condition: ChoiceIds = [],  // The choices that are ticked under "Ask only if".
+}
 
 // The part of a question that its researcher types.
-pub data Wording { prompt: Prompt, kind: Kind, choices: Choices }
+pub data Wording { prompt: Prompt, kind: Kind, choices: Choices, condition: ChoiceIds = [] }
 
 // Only a question that takes several choices keeps its exclusive marks.
 pub fn Question.new(id: Str, wording: Wording) -> Question {
@@ -39,11 +45,11 @@ pub fn Question.new(id: Str, wording: Wording) -> Question {
     is_exclusive: choice.is_exclusive and wording.kind is :multiple,
   })
 
-  Question { id, prompt: wording.prompt, kind: wording.kind, choices }
+  Question { id, prompt: wording.prompt, kind: wording.kind, choices, condition: wording.condition }
 }
 
 pub fn Question.wording(self) -> Wording {
-  Wording { prompt: @prompt, kind: @kind, choices: @choices }
+  Wording { prompt: @prompt, kind: @kind, choices: @choices, condition: @condition }
 }
 
 pub fn Question.offers(self, choice_id: Int) -> Bool {

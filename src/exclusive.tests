@@ -4,7 +4,6 @@ import server/scenarios
 import ./account { joined }
 import ./fixtures { Study, click_each, green, lemon, milk, north, sugar, tea_draft, young }
 import ./main { play }
-import ./surveys
 import ./taking
 
 with scenarios

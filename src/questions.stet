@@ -3,6 +3,7 @@ import calls { Edit, Seen }
 import unicode
 import server/backend { Tx, User }
 import ../share/questionnaire { Question, Wording, max_questions }
+import ../share/routing { nameable_questions }
 import ./access
 import ./state { State }
 import ./survey { Survey }
@@ -61,6 +62,7 @@ fn position_of(survey: Survey, question_id: Str) -> Size {
 
 fn save(edit db: State, survey_id: Str, survey: Survey) {
   check_choices_differ(survey.questions)
+  check_conditions(survey.questions)
   if survey.dangling_quota() is some(quota) {
     saved = db.surveys.get(survey_id) else panic("only a saved survey is edited")
     name = quota.full_name(saved.quotas, saved.questions)
@@ -84,6 +86,26 @@ fn check_choices_differ(questions: [Question]) {
           "“{choice.label}” clashes with another choice. Remove it and add it again."
         )
       }
+    }
+  }
+}
+
+fn check_conditions(questions: [Question]) {
+  for position, question in questions {
+    if question.condition.is_empty() { continue }
+    if question.kind is :screening {
+      fail calls.invalid(
+        "“{question.prompt}” can't have a condition, since screening questions are always asked."
+      )
+    }
+
+    nameable =
+      nameable_questions(questions, position).flat_map(it => it.choices.map(choice => choice.id))
+    allowed = Set.of(nameable)
+    if not question.condition.all(id => allowed.has(id)) {
+      fail calls.invalid(
+        "That would break the condition of “{question.prompt}”, which can only name choices of screening questions and of earlier main questions."
+      )
     }
   }
 }

@@ -190,6 +190,18 @@ pub fn names_only_screening_choices(survey: Survey) -> Bool {
   survey.quotas.all(quota => quota.choice_ids.all(id => offered.has(id)))
 }
 
+// A condition on a later question, or on its own, could go round in a circle.
+pub fn conditions_look_back(questions: [Question]) -> Bool {
+  var offered = Set.of(choice_ids(questions.filter(it => it.kind is :screening)))
+  for question in questions {
+    if question.kind is :screening and not question.condition.is_empty() { return false }
+    if not question.condition.all(id => offered.has(id)) { return false }
+    for choice in question.choices { _ = offered.add(choice.id) }
+  }
+
+  true
+}
+
 fn choice_ids(questions: [Question]) -> List<Int> {
   questions.flat_map(question => question.choices.map(choice => choice.id))
 }

@@ -141,6 +141,14 @@ pub State is saved_state.Stored {
     )
     checks.guard_rule("a quota names only screening choices", quotas_can_match)
 
+    conditions_look_back = survey_ids.all(
+      id => surveys.get(id) is not some(survey) or rules.conditions_look_back(survey.questions)
+    )
+    checks.guard_rule(
+      "only a main question has a condition, which names screening or earlier choices",
+      conditions_look_back,
+    )
+
     // These ids come from `tx.new_id`, and a proof doesn't know that those are new.
     ids_differ =
       survey_ids.all(id => surveys.get(id) is not some(survey) or rules.has_distinct_ids(survey))

@@ -73,6 +73,8 @@ test "a published survey's questions and groups are fixed" {
   expect may_edit_tea(survey => { survey.quotas[1].cap = 2 })
   expect not may_edit_tea(survey => { survey.status = :draft })
   expect not may_edit_tea(survey => { survey.questions[1].prompt = "Gin?" })
+  expect not may_edit_tea(survey => { survey.questions[1].condition = [1] })
+  expect not may_edit_tea(survey => { survey.questions[1].choices[0].is_exclusive = true })
   expect not may_edit_tea(survey => { survey.quotas[1].choice_ids = [2] })
   expect not may_edit_tea(survey => survey.quotas.truncate(1))
   expect not is_allowed("rae", Role.admin.rank(), db => db.surveys.remove("tea"))
@@ -96,6 +98,20 @@ test "a quota names only screening choices" {
   expect not may_draft_tea(survey => { survey.quotas[1].choice_ids = [1, 3] })
   expect not may_draft_tea(survey => { survey.questions[0].choices[0].id = 5 })
   expect not may_draft_tea(survey => { survey.questions[0].kind = :single })
+}
+
+test "only a main question has a condition, which names screening or earlier choices" {
+  sugar = Question { ..Question("sugar", yes_or_no("Sugar?", :single, 5, 6)), condition: [3, 1] }
+  expect may_draft_tea(survey => survey.questions.push(sugar))
+  expect may_draft_tea(survey => {
+    survey.questions = survey.questions.reversed()
+    survey.questions.insert(1, sugar)
+  })
+
+  expect not may_draft_tea(survey => survey.questions.insert(1, sugar))
+  expect not may_draft_tea(survey => survey.questions.push(Question { ..sugar, kind: :screening }))
+  expect not may_draft_tea(survey => { survey.questions[1].condition = [1, 4] })
+  expect not may_draft_tea(survey => { survey.questions[1].condition = [99] })
 }
 
 test "no two of a survey's quotas or questions share an id" {
