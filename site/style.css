@@ -34,4 +34,4 @@ fieldset[name=code] { display: contents }
 /* What researchers write can be long. */
 .introduction { white-space: pre-line }
 .badge, td.wraps { height: auto; white-space: normal }
-h1, legend, .badge, .wraps, .introduction { overflow-wrap: anywhere }
+h1, legend, .badge, .wraps, .introduction, .condition { overflow-wrap: anywhere }

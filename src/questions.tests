@@ -17,7 +17,7 @@ fn write_question(tab: BrowserTab, section: Str, prompt: Str, labels: [Str]) {
   tab.click("Add question")
 }
 
-fn move_up(tab: BrowserTab, name: Str) {
+pub fn move_up(tab: BrowserTab, name: Str) {
   tab.click("Move {name}")
   tab.press("up")
   tab.press("enter")

@@ -1,11 +1,14 @@
 // The dialogs that add a question and edit one.
 import editing { Draft }
 import ../../share/questionnaire { Kind, Question, Wording }
+import ../../share/routing { describe_condition, nameable_questions }
 import ../../src/questions
+import ../../src/surveys { Design }
+import ./choice_boxes { ChoiceBoxes }
 import ./choice_fields { ChoiceFields, new_choice_id }
 import ./layout { DialogButtons, Field, FormDialog }
 
-pub view NewQuestionDialog(survey_id: Text, kind: Kind, on.close) {
+pub view NewQuestionDialog(survey: Design, kind: Kind, on.close) {
   var first_ids = [new_choice_id(), new_choice_id()]
   var draft = Draft<Wording>.blank().preset((edit new) => {
     new.kind.set(kind)
@@ -15,19 +18,23 @@ pub view NewQuestionDialog(survey_id: Text, kind: Kind, on.close) {
   <FormDialog title="New question" on.close={on.close()}>
     <form
       edits={edit @draft}
-      key={survey_id}
+      key={survey.id}
       on.submit={
-        await Server.questions.add(survey_id, form)
+        await Server.questions.add(survey.id, form)
         on.close()
       }
     >
       <WordingFields wording={edit @draft}/>
+      <ConditionFields
+        nameable={nameable_questions(survey.questions, survey.questions.size)}
+        wording={edit @draft}
+      />
       <DialogButtons accept="Add question" on.cancel={on.close()}/>
     </form>
   </FormDialog>
 }
 
-pub view EditQuestionDialog(survey_id: Text, question: Question, on.close) {
+pub view EditQuestionDialog(survey: Design, question: Question, on.close) {
   var draft = Draft.of(question.wording())
 
   <FormDialog title="Edit question" on.close={on.close()}>
@@ -35,11 +42,12 @@ pub view EditQuestionDialog(survey_id: Text, question: Question, on.close) {
       edits={edit @draft}
       key={question.id}
       on.submit={
-        await Server.questions.update(survey_id, question.id, form)
+        await Server.questions.update(survey.id, question.id, form)
         on.close()
       }
     >
       <WordingFields wording={edit @draft}/>
+      <ConditionFields nameable={nameable_by(question, survey)} wording={edit @draft}/>
       <DialogButtons accept="Save" on.cancel={on.close()}/>
     </form>
   </FormDialog>
@@ -58,4 +66,27 @@ view WordingFields(edit wording: Draft<Wording>) {
     </select>
   </label>
   <ChoiceFields wording={edit @wording}/>
+}
+
+// A screening question may be about to become a main one, which can't name itself.
+fn nameable_by(question: Question, survey: Design) -> List<Question> {
+  position = survey.questions.find_where(it => it.id == question.id) else return []
+  nameable_questions(survey.questions, position).filter(it => it.id != question.id)
+}
+
+view ConditionFields(nameable: [Question], edit wording: Draft<Wording>) {
+  live ticked = @wording.condition.value() else []
+
+  // A screening question can't be saved with ticks, so their boxes stay until they're cleared.
+  if not @ticked.is_empty()
+      or (@wording.kind.value() is not some(:screening) and not nameable.is_empty()) {
+    <fieldset class="stack">
+      <legend>"Ask only if"</legend>
+      <small class="muted">
+        "They gave at least one of the ticked choices, in each question that has a tick."
+      </small>
+      <ChoiceBoxes questions={nameable} choice_ids={edit @wording.condition}/>
+    </fieldset>
+    <p class="alert primary condition" role="status">{describe_condition(nameable, @ticked)}</p>
+  }
 }

@@ -3,6 +3,7 @@ import calls
 import extra/sortable { Sortable }
 import widgets/dialog
 import ../../share/questionnaire { Kind, Question, main_questions, screening_questions }
+import ../../share/routing { describe_condition }
 import ../../src/questions
 import ../../src/surveys { Design }
 import ./layout { RowButtons }
@@ -41,7 +42,7 @@ pub view QuestionsPanel(survey: Design) {
     <QuestionList survey={survey} listed={main_questions(@ordered)} label="Main questions"/>
   </section>
   if @adding is some(kind) {
-    <NewQuestionDialog survey_id={survey.id} kind={kind} on.close={@adding = none}/>
+    <NewQuestionDialog survey={survey} kind={kind} on.close={@adding = none}/>
   }
 }
 
@@ -63,7 +64,9 @@ view QuestionList(survey: Design, listed: [Question], label: Str) {
     <p class="empty">"There are none yet."</p>
   } else if survey.status is not :draft {
     <ul class="list questions" aria-label={label}>
-      for question in listed { <li><QuestionSummary question={question}/></li> }
+      for question in listed {
+        <li><QuestionSummary survey={survey} question={question}/></li>
+      }
     </ul>
   } else {
     <Sortable
@@ -76,14 +79,14 @@ view QuestionList(survey: Design, listed: [Question], label: Str) {
       on.move={Server.questions.move(survey.id, value.id, value.before)}
     >
       view row(question) {
-        <QuestionSummary question={question}/>
-        <QuestionButtons survey_id={survey.id} question={question}/>
+        <QuestionSummary survey={survey} question={question}/>
+        <QuestionButtons survey={survey} question={question}/>
       }
     </Sortable>
   }
 }
 
-view QuestionSummary(question: Question) {
+view QuestionSummary(survey: Design, question: Question) {
   <div class="question-summary">
     <p>
       <strong>{question.prompt}</strong>
@@ -96,10 +99,15 @@ view QuestionSummary(question: Question) {
         </span>
       }
     </p>
+    if not question.condition.is_empty() {
+      <small class="muted condition">
+        {describe_condition(survey.questions, question.condition)}
+      </small>
+    }
   </div>
 }
 
-view QuestionButtons(survey_id: Text, question: Question) {
+view QuestionButtons(survey: Design, question: Question) {
   live decision = calls.deciding_on(question)
   var is_editing = false
 
@@ -112,11 +120,11 @@ view QuestionButtons(survey_id: Text, question: Question) {
         accept: "Delete",
         is_destructive: true,
       ) {
-        await Server.questions.remove(survey_id, @decision.seen)
+        await Server.questions.remove(survey.id, @decision.seen)
       }
     }
   />
   if @is_editing {
-    <EditQuestionDialog survey_id={survey_id} question={question} on.close={@is_editing = false}/>
+    <EditQuestionDialog survey={survey} question={question} on.close={@is_editing = false}/>
   }
 }

@@ -4,6 +4,7 @@ import ../../share/questionnaire { screening_questions }
 import ../../share/quota_terms { Quota, Terms, describe_group }
 import ../../src/quotas
 import ../../src/surveys { Design }
+import ./choice_boxes { ChoiceBoxes }
 import ./layout { DialogButtons, Field, FormDialog }
 
 pub view NewQuotaDialog(survey: Design, on.close) {
@@ -73,32 +74,16 @@ pub view EditQuotaDialog(survey: Design, quota: Quota, on.close) {
 }
 
 view TermsFields(survey: Design, edit terms: Draft<Terms>) {
-  live ticked = @terms.choice_ids.value() else []
-  live asked = screening_questions(survey.questions)
-  live offered = @ticked.filter(id => @asked.any(it => it.offers(id)))
-  live group = describe_group(survey.questions, @ticked)
-
-  // A change in another tab can take a ticked box away, and the draft would keep its tick.
-  task drop_lost_ticks {
-    run while @offered.size < @ticked.size
-
-    await next_draw()  // Any change to the saved quota has to reach the draft first.
-    @terms.choice_ids.set(@offered)
-  }
+  live group = describe_group(survey.questions, @terms.choice_ids.value() else [])
 
   <Field label="Name" value={edit @terms.name} required autofocus/>
   <Field label="Cap" inputmode="numeric" value={edit @terms.cap} required/>
   <ZeroCapWarning/>
-  for question in @asked if survey.status is :draft {
-    <fieldset class="conditions">
-      <legend>{question.prompt}</legend>
-      for choice in question.choices {
-        <label>
-          <input type="checkbox" value={choice.id} checked={edit @terms.choice_ids}/>
-          {choice.label}
-        </label>
-      }
-    </fieldset>
+  if survey.status is :draft {
+    <ChoiceBoxes
+      questions={screening_questions(survey.questions)}
+      choice_ids={edit @terms.choice_ids}
+    />
   }
   <p class="alert primary" role="status">"Who counts: {@group}"</p>
 }
