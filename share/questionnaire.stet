@@ -82,6 +82,20 @@ pub fn Question.with_answer(self, picks: [Int], answer: [Int]) -> List<Int> {
   picks.filter(pick => not @offers(pick)) + @chosen(answer).map(choice => choice.id)
 }
 
+// Whether, for each question that has a ticked choice, one of those is among the picks.
+pub fn meets(ticked: [Int], questions: [Question], picks: [Int]) -> Bool {
+  claim result == every question in questions {
+    if any choice in question.choices { ticked.has(choice.id) } {
+      any choice in question.choices { ticked.has(choice.id) and picks.has(choice.id) }
+    }
+  }
+
+  ticked.is_empty() or questions.all(question => {
+    named = question.chosen(ticked)
+    named.is_empty() or named.any(choice => picks.has(choice.id))
+  })
+}
+
 pub fn screening_questions(questions: [Question]) -> List<Question> {
   questions.filter(question => question.kind is :screening)
 }

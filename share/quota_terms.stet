@@ -1,5 +1,5 @@
 // Quotas, and who counts in each.
-import ./questionnaire { ChoiceIds, Question, screening_questions }
+import ./questionnaire { ChoiceIds, Question, meets, screening_questions }
 
 // This has room for any choice's label.
 pub type QuotaName = Text
@@ -27,10 +27,7 @@ pub fn Quota.matches(self, questions: [Question], picks: [Int]) -> Bool {
     }
   }
 
-  questions.all(question => {
-    named = question.chosen(@choice_ids)
-    named.is_empty() or named.any(choice => picks.has(choice.id))
-  })
+  meets(@choice_ids, questions, picks)
 }
 
 // Adds who counts if another quota has the same name, as after splitting by two yes-or-no

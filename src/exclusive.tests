@@ -4,7 +4,6 @@ import server/scenarios
 import ./account { joined }
 import ./fixtures { Study, click_each, green, lemon, milk, north, sugar, tea_draft, young }
 import ./main { play }
-import ./taking
 
 with scenarios
 
@@ -69,8 +68,7 @@ test "a request that gives an exclusive choice along with another changes nothin
     (study, ann) = (marked_draft().published(), joined("ann"))
     expect study.screen(ann, [young, north])
     study.answer(ann, [green, sugar, sugar])
-    (question, picks) = (copy study.design().questions[3], [each(milk, lemon), sugar])
-    expect ann.send(Server.taking.answer(study.id, question.id, picks)) fails e
+    expect study.give(ann, 3, [each(milk, lemon), sugar]) fails e
       and e.message == "“Sugar” can't be chosen along with another answer."
     expect study.picks_of(ann) == [young, north, green, sugar]
   })

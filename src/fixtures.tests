@@ -94,13 +94,27 @@ pub fn Study.answer(self, person: TestClient, picks: List<Int>) {
   }
 }
 
+// Answers the question at one position.
+pub fn Study.give(self, person: TestClient, position: Int, picks: List<Int>) {
+  person.send(Server.taking.answer(@id, @design().questions[position].id, picks))
+}
+
+// Answers just the main questions that have some of these picks, in order.
+pub fn Study.give_each(self, person: TestClient, picks: List<Int>) {
+  for question in main_questions(@design().questions) {
+    if picks.any(pick => question.offers(pick)) {
+      person.send(Server.taking.answer(@id, question.id, picks))
+    }
+  }
+}
+
 pub fn Study.finish(self, person: TestClient) {
   person.send(Server.taking.finish(@id, @picks_of(person)))
 }
 
 pub fn Study.complete(self, person: TestClient, picks: List<Int>) {
   expect @screen(person, picks)
-  @answer(person, picks)
+  @give_each(person, picks)
   @finish(person)
 }
 

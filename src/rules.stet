@@ -118,8 +118,45 @@ pub fn is_complete(db: State, key: ResponseKey, new_row: Response?) -> Bool {
   if response.stage is not :finished(_) { return true }
 
   survey = db.surveys.get(key.0) else return false
-  picks = response.answers.read(private_rows.read_as(key.1)) else return false
-  survey.questions.all(it => it.kind is :screening or it.is_answered(picks))
+  screening = response.screening.read(private_rows.read_as(key.1)) else return false
+  answers = response.answers.read(private_rows.read_as(key.1)) else return false
+  survey.questions.all(it => {
+    it.kind is :screening
+      or it.is_answered(answers)
+      or not is_asked(it, survey.questions, screening + answers)
+  })
+}
+
+pub fn answers_only_what_is_asked(
+  db: State,
+  key: ResponseKey,
+  old_row: Response?,
+  new_row: Response?,
+) -> Bool {
+  response = new_row else return true
+  if old_row?.screening == response.screening and old_row?.answers == response.answers {
+    return true
+  }
+
+  answers = response.answers.read(private_rows.read_as(key.1)) else return false
+  if answers.is_empty() { return true }
+
+  survey = db.surveys.get(key.0) else return false
+  screening = response.screening.read(private_rows.read_as(key.1)) else return false
+  picks = screening + answers
+  survey.status is not :draft and survey.questions.all(it => {
+    is_asked(it, survey.questions, picks) or not it.choices.any(choice => answers.has(choice.id))
+  })
+}
+
+fn is_asked(question: Question, questions: [Question], picks: [Int]) -> Bool {
+  if question.condition.is_empty() { return true }
+
+  ticked = Set.of(question.condition)
+  questions.all(named => {
+    not named.choices.any(choice => ticked.has(choice.id))
+      or named.choices.any(choice => ticked.has(choice.id) and picks.has(choice.id))
+  })
 }
 
 pub fn keeps_exclusives_alone(

@@ -146,6 +146,32 @@ fn broken_by_answers(third: Question, stage: Stage, answers: List<Int>) -> Text 
   broken_from(before, "ann", 0m, db => db.responses.put(("tea", "ann"), response))
 }
 
+// It's asked only of the young who take milk.
+fn sugar_question() -> Question {
+  Question { ..Question("sugar", worded("Sugar?", :single, 5, ["Yes", "No"])), condition: [1, 3] }
+}
+
+test "a finished survey answers every main question that it was asked" {
+  finished = Stage.finished(at(0m))
+  expect broken_by_answers(sugar_question(), finished, [4]) == ""
+  expect broken_by_answers(sugar_question(), finished, [3, 5]) == ""
+  expect broken_by_answers(sugar_question(), finished, [3]).contains("that it was asked")
+}
+
+test "nobody has an answer to a skipped question" {
+  stage = each(Stage.holding(at(15m)), :finished(at(0m)), :turned_away, :screened_out)
+  expect broken_by_answers(sugar_question(), stage, [3, 5]) == ""
+  expect broken_by_answers(sugar_question(), stage, [4, 5]).contains("skipped question")
+}
+
+test "nobody keeps an answer that their new screening answer skips" {
+  var before = sample_state()
+  _ = before.surveys.update("tea", survey => { survey.questions[1].condition = [1] })
+  changed = each(older("ann", :holding(at(15m))), response_of("ann", :turned_away, [], 2))
+  expect broken_from(before, "ann", 0m, db => db.responses.put(("tea", "ann"), changed))
+    .contains("skipped question")
+}
+
 test "no answer has an exclusive choice along with another" {
   var third = Question("with", worded("With?", :multiple, 5, ["Sugar", "Lemon", "Nothing"]))
   third.choices[2].is_exclusive = true

@@ -186,8 +186,22 @@ pub State is saved_state.Stored {
     proved require kept_screened
 
     is_complete = response_keys.all(key => rules.is_complete(after, key, responses.get(key)))
-    kept_complete = checks.keeps_rule("a finished survey answers every main question", is_complete)
+    kept_complete = checks.keeps_rule(
+      "a finished survey answers every main question that it was asked",
+      is_complete,
+    )
     proved require kept_complete
+
+    only_asked = response_keys.all(
+      key => rules.answers_only_what_is_asked(
+        after,
+        key,
+        before.responses.get(key),
+        responses.get(key),
+      )
+    )
+    kept_only_asked = checks.keeps_rule("nobody has an answer to a skipped question", only_asked)
+    proved require kept_only_asked
 
     are_alone = response_keys.all(
       key => rules.keeps_exclusives_alone(after, key, before.responses.get(key), responses.get(key))

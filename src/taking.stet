@@ -3,8 +3,9 @@ import calls
 import server/backend { Now, User }
 import server/private_rows { Private }
 import ../share/questionnaire {
-  ChoiceIds, Question, main_questions, picks_for, screening_questions,
+  ChoiceIds, Question, main_questions, meets, picks_for, screening_questions,
 }
+import ../share/routing { asked_questions, without_skipped }
 import ../share/survey_details { Details }
 import ./access
 import ./account
@@ -57,7 +58,7 @@ export query invitations(user: User, db: State, now: Now) -> List<Invitation> {
 export query clock(_: User, now: Now) -> Moment { now }
 
 // A survey as one respondent sees it. The main questions are only sent while they hold their
-// places.
+// places. That includes the skipped ones, so that the page can follow an answer at once.
 pub data Sitting {
   key id: Text,
   details: Details,
@@ -141,11 +142,12 @@ export mutation screen(user: User, edit db: State, now: Now, id: Text, picks: Ch
 
   screening = picks_for(asked, picks)
   prove survey.questions.all(it => it.kind is not :screening or it.is_answered(screening))
+  answers = previous.map(it => access.own_picks(user, it.answers)) else []
   refused = Response {
     stage: if survey.screens_out(screening) { :screened_out } else { :turned_away },
     places: [],
     screening: Private(user.id, screening),
-    answers: previous?.answers else Private(user.id, []),
+    answers: Private(user.id, without_skipped(survey.questions, answers, screening)),
     holds_used: previous?.holds_used else 0,
   }
 
@@ -212,9 +214,14 @@ export mutation answer(
   question = main_questions(survey.questions).first_where(it => it.id == question_id)
     else fail calls.not_found("This survey has no such question.")
 
+  if not meets(question.condition, survey.questions, all_picks(user, held)) {
+    fail calls.invalid("“{question.prompt}” doesn't apply to you, given your other answers.")
+  }
+
   check_choices_combine(question, picks)
 
-  answers = question.with_answer(access.own_picks(user, held.answers), picks)
+  given = question.with_answer(access.own_picks(user, held.answers), picks)
+  answers = without_skipped(survey.questions, given, access.own_picks(user, held.screening))
   db.responses.put((id, user.id), Response { ..held, answers: Private(user.id, answers) })
 }
 
@@ -237,8 +244,9 @@ export mutation finish(user: User, edit db: State, now: Now, id: Text, shown: Ch
 
   survey = access.survey_to_take(db, user, id)
   held = held_response(db, user, id, now)
-  check_answered(main_questions(survey.questions), access.own_picks(user, held.answers))
-  if all_picks(user, held).sorted() != shown.sorted() {
+  picks = all_picks(user, held)
+  check_answered(asked_questions(survey.questions, picks), access.own_picks(user, held.answers))
+  if picks.sorted() != shown.sorted() {
     fail calls.invalid(
       "Your saved answers differ from what this page showed. Check them, and finish again."
     )
