@@ -10,11 +10,6 @@ import ./surveys
 
 with scenarios
 
-fn Study.move(self, position: Int, before: Int?) {
-  listed = @design().questions
-  @rae.send(Server.questions.move(@id, listed[position].id, before.map(it => copy listed[it].id)))
-}
-
 fn Study.delete(self, position: Int) {
   @rae.send(Server.questions.remove(@id, Seen.of(@design().questions[position])))
 }

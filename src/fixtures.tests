@@ -65,6 +65,11 @@ pub fn Study.reword(self, position: Int, change: fn(edit Wording)) {
   _ = @rae.send(Server.questions.update(@id, question.id, Edit.of(question.wording(), wording)))
 }
 
+pub fn Study.move(self, position: Int, before: Int?) {
+  listed = @design().questions
+  @rae.send(Server.questions.move(@id, listed[position].id, before.map(it => copy listed[it].id)))
+}
+
 pub fn Study.set_cap(self, name: Str, cap: Cap) {
   quota = @design().quotas.first_where(it => it.name == name) else panic("there's no such quota")
   _ = @rae.send(Server.quotas.update(@id, quota.id, Edit.of(quota.terms(), Terms {

@@ -1,4 +1,6 @@
 // The two steps of taking a survey.
+import ../../share/questionnaire { Question }
+import ../../share/routing { asked_questions, without_skipped }
 import ../../src/taking { Sitting }
 import ./hold_timer { HoldTimer }
 import ./question_field { QuestionField, QuestionFields }
@@ -32,11 +34,15 @@ pub view ScreeningForm(sitting: Sitting, on.close) {
 
 pub view MainForm(sitting: Sitting, until: Moment, children: view()) {
   live picks = with_pending_answers(sitting)
-  live answered = sitting.main_questions.count(question => question.is_answered(@picks))
+  live asked = asked_questions(all_questions(sitting), @picks)
+  live answered = @asked.count(question => question.is_answered(@picks))
 
-  <HoldTimer until={until} answered={@answered} total={sitting.main_questions.size}/>
+  <HoldTimer until={until} answered={@answered} total={@asked.size}/>
   <form on.submit={await Server.taking.finish(sitting.id, @picks)}>
-    for question in sitting.main_questions {
+    if @asked.is_empty() {
+      <p class="empty">"There's nothing more to answer. Press Finish to be counted."</p>
+    }
+    for question in @asked {
       <QuestionField
         question={question}
         picks={@picks}
@@ -57,8 +63,12 @@ fn with_pending_answers(sitting: Sitting) -> List<Int> {
     if call.args.id != sitting.id { continue }
     question =
       sitting.main_questions.first_where(it => it.id == call.args.question_id) else continue
-    picks = question.with_answer(picks, call.args.picks)
+    picks = without_skipped(all_questions(sitting), question.with_answer(picks, call.args.picks))
   }
 
   picks
+}
+
+fn all_questions(sitting: Sitting) -> List<Question> {
+  sitting.screening_questions + sitting.main_questions
 }

@@ -1,18 +1,37 @@
 // Lets a researcher try their survey, and see which quotas some answers would count in.
-import ../../share/questionnaire { main_questions, screening_questions }
+import ../../share/questionnaire { Question, screening_questions }
 import ../../share/quota_terms { Quota }
+import ../../share/routing { asked_questions, without_skipped }
 import ../../src/surveys { Design }
-import ./question_field { QuestionFields }
+import ./question_field { QuestionField }
 
 pub view PreviewPanel(survey: Design) {
-  var picks: List<Int> = []
+  var given: List<Int> = []
+  live picks = without_skipped(survey.questions, @given)  // A condition may change in another tab.
+  live screening = screening_questions(survey.questions)
+  live asked = asked_questions(survey.questions, @picks)
+
+  fn answer(question: Question, chosen: [Int]) {
+    @given = without_skipped(survey.questions, question.with_answer(@picks, chosen))
+  }
 
   <div class="stack reading-column">
     <p class="muted">"Try your survey as a respondent would. Nothing here is counted."</p>
     <p class="introduction">{survey.details.introduction}</p>
-    <QuestionFields questions={screening_questions(survey.questions)} picks={edit @picks}/>
+    for question in @screening {
+      <QuestionField question={question} picks={@picks} on.answer={answer(question, value)}/>
+    }
     <p class="alert primary" role="status">{screening_outcome(survey, @picks)}</p>
-    <QuestionFields questions={main_questions(survey.questions)} picks={edit @picks}/>
+    for question in @asked {
+      <QuestionField question={question} picks={@picks} on.answer={answer(question, value)}/>
+    }
+    if not @asked.is_empty() {
+      <small class="muted">
+        "{@asked.count(it => it.is_answered(@picks))} of {@asked.size} answered"
+      </small>
+    } else if @screening.all(it => it.is_answered(@picks)) {
+      <p class="empty">"There's nothing more to answer."</p>
+    }
   </div>
 }
 
