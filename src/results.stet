@@ -17,8 +17,8 @@ import ./valid_state { is_valid }
 // ## Tallies
 
 // `base` is how many finished surveys were counted. `counts` is by choice, and leaves out those
-// that nobody picked.
-pub data Tally { base: Int, counts: Map<Int, Int> }
+// that nobody picked. `asked` is how many of them were asked each question, by its id.
+pub data Tally { base: Int, counts: Map<Int, Int>, asked: Map<Text, Int> }
 
 // Counts everyone who finished, or only those in one quota.
 export query tally(user: User, db: State, id: Text, quota_id: Text?) -> Tally {
@@ -46,7 +46,11 @@ export query tally(user: User, db: State, id: Text, quota_id: Text?) -> Tally {
     if is_valid(db) { counted_keys_add_up(db, id, quota_id, keys) }
   }
 
-  Tally { base: keys.size, counts: sorted_by_choice(count_picks(db, user, keys)) }
+  Tally {
+    base: keys.size,
+    counts: sorted_by_choice(count_picks(db, user, keys)),
+    asked: count_asked(db, user, keys, survey.questions),
+  }
 }
 
 spec fn is_counted(db: State, key: ResponseKey, id: Text, quota_id: Text?) -> Bool {
@@ -84,6 +88,30 @@ fn count_picks(db: State, user: User, keys: [ResponseKey]) -> Map<Int, Int> {
   }
 
   counts
+}
+
+// A finished survey answers just what it was asked, which is far quicker to test than a condition.
+fn count_asked(
+  db: State,
+  user: User,
+  keys: [ResponseKey],
+  questions: [Question],
+) -> Map<Text, Int> {
+  proved require every key in keys { may_read_picks(db, user, key) }
+
+  var skipped = List.filled(questions.size, 0)
+  if questions.any(question => not question.condition.is_empty()) {
+    for key in keys {
+      picks = Set.of(read_picks(db, user, key))
+      for i, question in questions {
+        if not question.choices.any(choice => picks.has(choice.id)) { skipped[i] += 1 }
+      }
+    }
+  }
+
+  var asked = Map<Text, Int>()
+  for i, question in questions { asked[question.id] = keys.size - skipped[i] }
+  asked
 }
 
 fn sorted_by_choice(counts: Map<Int, Int>) -> Map<Int, Int> {

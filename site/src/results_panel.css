@@ -7,3 +7,5 @@
 .track { grid-column: 1 / -1; border-radius: .25rem; background: var(--muted) }
 .bar { height: .5rem; border-radius: .25rem; background: var(--primary) }
 .tally h3 { margin: 0 }
+.tally small { display: block }
+.base { margin-block: .5rem 0; font-weight: 600 }

@@ -2,6 +2,7 @@
 import calls
 import icons { Icon }
 import ../../share/questionnaire { Question, main_questions, screening_questions }
+import ../../share/routing { describe_condition }
 import ../../src/results { Tally }
 import ../../src/surveys { Design }
 
@@ -48,7 +49,7 @@ pub view ResultsPanel(survey: Design) {
       } else {
         <div class="tallies">
           for question in main_questions(survey.questions) + screening_questions(survey.questions) {
-            <QuestionTally question={question} tally={tally}/>
+            <QuestionTally survey={survey} question={question} tally={tally}/>
           }
         </div>
       }
@@ -56,22 +57,39 @@ pub view ResultsPanel(survey: Design) {
   </section>
 }
 
-view QuestionTally(question: Question, tally: Tally) {
+view QuestionTally(survey: Design, question: Question, tally: Tally) {
+  // A draft that's still on the screen may have a question that was never published.
+  live asked = tally.asked.get(question.id) else 0
+
   <article class="card tally">
     <h3>{question.prompt}</h3>
     <small class="muted">{question.kind.label}</small>
-    <ul>
-      for choice in question.choices {
-        count = tally.counts.get(choice.id) else 0
-        percent = rounded_percent(count, tally.base)
-        <li>
-          <span>"{choice.label} "</span>
-          <span class="muted number">"{count.with_commas()} "</span>
-          <strong class="number">"{percent}%"</strong>
-          <div class="track"><div class="bar" style.width="{percent}%"></div></div>
-        </li>
-      }
-    </ul>
+    if not question.condition.is_empty() {
+      <small class="muted condition">
+        {describe_condition(survey.questions, question.condition)}
+      </small>
+      <p class="base">
+        if @asked == 0 {
+          "Nobody was asked"
+        } else {
+          "Asked of {@asked.with_commas()} of {tally.base.with_commas()}"
+        }
+      </p>
+    }
+    if @asked > 0 {
+      <ul>
+        for choice in question.choices {
+          count = tally.counts.get(choice.id) else 0
+          percent = rounded_percent(count, @asked)
+          <li>
+            <span>"{choice.label} "</span>
+            <span class="muted number">"{count.with_commas()} "</span>
+            <strong class="number">"{percent}%"</strong>
+            <div class="track"><div class="bar" style.width="{percent}%"></div></div>
+          </li>
+        }
+      </ul>
+    }
   </article>
 }
 
