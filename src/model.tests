@@ -74,11 +74,27 @@ pub fn Seat.picks(self) -> List<Int> { @profile.picks() + (@tastes?.picks() else
 
 pub data Model {
   caps: Map<Group, Int>,
+  is_routed: Bool,  // If so, it has the conditions below, and sugar is exclusive.
   is_open: Bool = true,
   limit: Limit = :usual,
   seats: Map<Person, Seat> = Map(),
   screened_out: Set<Person> = Set(),  // They stay here when they leave their seat.
   holds: List<Person> = [],           // Who was given each hold.
+}
+
+pub fn Model.asks_tea(self, profile: Profile) -> Bool {
+  not @is_routed or profile.age is not :from_55
+}
+
+pub fn Model.asks_extras(self, profile: Profile, tastes: Tastes?) -> Bool {
+  not @is_routed
+    or (@asks_tea(profile) and tastes?.tea is some(:black) and profile.region is not :north)
+}
+
+fn Model.still_asked(self, profile: Profile, tastes: Tastes?) -> Tastes? {
+  if not @asks_tea(profile) { return none }
+  if @asks_extras(profile, tastes) { return tastes }
+  Tastes { tea: try tastes?.tea, has_milk: false }
 }
 
 pub fn Model.members(self, group: Group, standing: Standing) -> List<Seat> {
@@ -106,15 +122,13 @@ pub fn Model.apply(edit self, action: Action) -> Bool {
     :screen(person, _) | :leave(person) if @seats.get(person)?.standing is some(:finished) =>
       return false
     :screen(person, profile) => return @screen(person, profile)
-    :answer(person, tastes) => {
-      seat = @hold_of(person) else return false
-      @seats[person] = Seat { ..seat, tastes }
-    }
+    :answer(person, tastes) => return @answer(person, tastes)
     :finish(person, new_tastes) => {
       if new_tastes is some(given) { _ = @apply(:answer(person, given)) }
       seat = @hold_of(person) else return false
-      tastes = seat.tastes else return false
-      if not tastes.has_milk and not tastes.has_sugar { return false }
+      has_extras = seat.tastes is some(tastes) and (tastes.has_milk or tastes.has_sugar)
+      if @asks_tea(seat.profile) and seat.tastes is none { return false }
+      if @asks_extras(seat.profile, seat.tastes) and not has_extras { return false }
       @seats[person] = Seat { ..seat, standing: :finished }
     }
     :leave(person) => _ = @seats.swap_remove(person)
@@ -141,6 +155,24 @@ fn Model.hold_of(self, person: Person) -> Seat? {
   if seat.standing is :answering { seat } else { none }
 }
 
+// The tea is sent first, so it's saved even if what goes with it is refused.
+fn Model.answer(edit self, person: Person, tastes: Tastes) -> Bool {
+  seat = @hold_of(person) else return false
+  if not @asks_tea(seat.profile) { return false }
+
+  is_mixed = @is_routed and tastes.has_milk and tastes.has_sugar
+  is_accepted = @asks_extras(seat.profile, tastes) and not is_mixed
+  extras = if is_accepted {
+    tastes
+  } else {
+    seat.tastes else Tastes { tea: tastes.tea, has_milk: false }
+  }
+
+  kept = @still_asked(seat.profile, Tastes { ..extras, tea: tastes.tea })
+  @seats[person] = Seat { ..seat, tastes: kept }
+  is_accepted
+}
+
 fn Model.screen(edit self, person: Person, profile: Profile) -> Bool {
   hold = @hold_of(person)
   if hold is none and (not @is_open or @has_used_all_holds(person)) { return false }
@@ -153,7 +185,7 @@ fn Model.screen(edit self, person: Person, profile: Profile) -> Bool {
   has_room = @caps.all((group, cap) => not profile.is_in(group) or @figures(group, cap).2 > 0)
   @seats[person] = Seat {
     profile,
-    tastes: previous?.tastes,
+    tastes: @still_asked(profile, previous?.tastes),
     standing: if is_kept_out {
       :screened_out
     } else if has_room {

@@ -16,7 +16,8 @@ import ./taking { ShownStage }
 
 with scenarios
 
-// The second survey is a copy of the first, so their quotas and choices have the same ids.
+// The second survey is a copy of the first, so their quotas and choices have the same ids. It's
+// then given conditions and an exclusive choice.
 type Wave = first | second
 type Step = act(Wave, Action) | wait_six_minutes | restart
 type Steps = List<Step> where it.size <= 24
@@ -110,6 +111,28 @@ test "the server agrees with the model however each of three holds ends" {
   compare_with_model(steps + [:restart, screening(:ann, :to_54, :south)])
 }
 
+test "the server agrees with the model on what each change of answer skips" {
+  set_time_limit(5m)
+  start_over = Profile { age: :to_54, region: :south }
+  compare_with_model([
+    :act(:second, :screen(:bo, Profile { age: :under_35, region: :north })),
+    :act(:second, :screen(:ann, start_over)),
+    :act(:second, :answer(:ann, Tastes { tea: :black })),
+    :act(
+      :second,
+      each(
+        Action.answer(:ann, Tastes { tea: :green }),
+        :answer(:ann, Tastes { tea: :black, has_sugar: true }),
+        :screen(:ann, Profile { age: :from_55, region: :south }),
+        :screen(:ann, Profile { age: :under_35, region: :north }),
+      ),
+    ),
+    each(Step.restart, :act(:second, :screen(:ann, start_over))),
+    :act(:second, :finish(:ann, none)),
+    :act(:second, :finish(:bo, Tastes { tea: :black })),
+  ])
+}
+
 test "a changed answer moves all of its places or none, even if the server or its disk fails" {
   set_time_limit(5m)
   play(() => {
@@ -163,18 +186,13 @@ fn one_of<T: Copy>(edit rng: random.Rng, options: [T]) -> T { options[rng.below(
 fn compare_with_model(steps: [Step]) {
   play(() => {
     (studies, people) = (two_waves(), Person.all.map(person => joined(person.name)))
-    var models = [model_of(Group.all), model_of(Group.all[1..])]
+    var models = [model_of(Group.all, is_routed: false), model_of(Group.all[1..], is_routed: true)]
     for step in steps {
       match step {
         :act(wave, action) => {
           study = studies[Int(wave)]
           edit model = models[Int(wave)]
-          is_accepted = perform(study, people, action) catch refusal {
-            expect refusal.kind is :invalid
-            false
-          }
-
-          expect is_accepted == model.apply(action)
+          expect is_accepted(study, people, action) == model.apply(action)
           compare_sittings(study, people, model)
           if action is :finish(_, _) { compare_tallies(study, model) }
         }
@@ -204,8 +222,8 @@ table first_terms(group: Group) -> (Int, List<Int>) {
   :older_upcountry   => (1, [21, 11, 20, 12])
 }
 
-fn model_of(groups: [Group]) -> Model {
-  Model { caps: Map.of(groups, group => (group, first_terms(group).0)) }
+fn model_of(groups: [Group], is_routed: Bool) -> Model {
+  Model { caps: Map.of(groups, group => (group, first_terms(group).0)), is_routed }
 }
 
 // The second has no quota for everyone.
@@ -228,9 +246,22 @@ fn two_waves() -> List<Study> {
 
   second = Study { rae, id: rae.send(Server.surveys.duplicate(id)) }
   rae.send(Server.quotas.remove(second.id, Seen.of(second.design().quotas[0])))
+  second.reword(1, tea => { tea.condition = [10, 11] })
+  second.reword(3, extras => {
+    extras.condition = [31, 21, 22]
+    extras.choices[1].is_exclusive = true
+  })
+
   studies: List<Study> = [Study { rae, id }, second]
   for study in studies { rae.send(Server.surveys.publish(Seen.of(study.design()))) }
   studies
+}
+
+fn is_accepted(study: Study, people: [TestClient], action: Action) -> Bool {
+  perform(study, people, action) catch refusal {
+    expect refusal.kind is :invalid
+    false
+  }
 }
 
 // Fails if the action is refused, and returns false if someone is turned away.
@@ -239,7 +270,7 @@ fn perform(study: Study, people: [TestClient], action: Action) -> Bool {
     :screen(person, profile) => return study.screen(people[Int(person)], profile.picks())
     :answer(person, tastes) => study.answer(people[Int(person)], tastes.picks())
     :finish(person, new_tastes) => {
-      if new_tastes is some(tastes) { study.answer(people[Int(person)], tastes.picks()) }
+      if new_tastes is some(tastes) { _ = is_accepted(study, people, :answer(person, tastes)) }
       study.finish(people[Int(person)])
     }
     :leave(person) => people[Int(person)].send(Server.taking.leave(study.id))
@@ -303,4 +334,10 @@ fn compare_tally(study: Study, quota_id: Text?, model: Model, group: Group) {
   picks = finished.flat_map(seat => seat.picks())
   expect tally.base == finished.size
   expect tally.counts == Map.of(picks, pick => (pick, Int(picks.count(it => it == pick))))
+  expect study.design().questions.map(it => tally.asked[it.id]) == [
+    finished.size,
+    finished.count(seat => model.asks_tea(seat.profile)),
+    finished.size,
+    finished.count(seat => model.asks_extras(seat.profile, seat.tastes)),
+  ]
 }
