@@ -29,6 +29,13 @@ fieldset[name=code] { display: contents }
 .panel > section > header { margin: 0 }
 .panel .stats { gap: 1rem }
 .panel .stats > div { padding: .875rem 1rem; border: 0; border-radius: var(--radius); background: color-mix(in oklab, var(--primary) 7%, var(--card)) }
+@media (max-width: 40rem) {
+  /* One row of totals leaves room for the first quota on a phone. */
+  .panel .stats { display: grid; grid-template-columns: repeat(5, 1fr); gap: .25rem }
+  .panel .stats > div { display: grid; align-content: space-between; padding: .5rem .25rem; text-align: center }
+  .panel .stats dt { font-size: .75rem; line-height: 1.2 }
+  .panel .stats dd { font-size: 1rem }
+}
 .row-buttons { display: flex; gap: .125rem; margin-inline-start: auto }
 
 /* What researchers write can be long. */

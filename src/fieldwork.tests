@@ -1,6 +1,7 @@
 import test_tabs { css }
 import server/scenarios { becomes_true, wait }
 import ./account { joined }
+import ./coffee { coffee_study }
 import ./fixtures { capped, elderly, green, milk, north, south, table_rows, tea_study, young }
 import ./main { play }
 
@@ -70,5 +71,20 @@ test "raising a cap opens a place for someone who was turned away" {
     tab.click("Save")
     expect table_rows(tab)[0] == "Youth | Young | 0 | 1 | 2 | 3"
     expect study.screen(ann, [young, north])
+  })
+}
+
+test "a phone's first screen has the five totals and the first quota's figures" {
+  play(() => {
+    tab = coffee_study().open_panel("quotas")
+    tab.resize(390, 800)
+    expect table_rows(tab)[0] == "Whole sample | Everyone | 0 | 0 | 40 | 40"
+
+    (totals, cells) = (tab.bounding_boxes(css(".stats dd")), tab.bounding_boxes(css("tbody td")))
+    first_quota = cells[..tab.count(css("thead th"))]
+    bottom_bar = tab.bounding_box(css("nav"))
+    expect totals.size == 5 and bottom_bar.y < 800.0
+    expect (totals + first_quota).all(box => box.y >= 0.0 and box.y + box.height <= bottom_bar.y)
+    expect not tab.overflows_horizontally(css("html"))
   })
 }
