@@ -81,7 +81,7 @@ view ConditionFields(nameable: [Question], edit wording: Draft<Wording>) {
   if not @ticked.is_empty()
       or (@wording.kind.value() is not some(:screening) and not nameable.is_empty()) {
     <fieldset class="stack">
-      <legend>"Ask only if"</legend>
+      <legend><strong>"Ask only if"</strong></legend>
       <small class="muted">
         "They gave at least one of the ticked choices, in each question that has a tick."
       </small>
