@@ -35,7 +35,7 @@ pub fn add(edit router: backend.Router) {
   reset.add_routes(edit router)
   results.add_routes(edit router)
 
-  // Publishing or deleting a draft sends all of it, and the largest is about 3 MB.
+  // Publishing or deleting a draft sends all of it, and the largest is nearly 4 MB.
   router.with(http.Options { max_body: 4 << 20 }, group => surveys.add_routes(edit group))
   taking.add_routes(edit router)
   router.stream("GET /surveys/:id/results.csv", download_results)

@@ -1,12 +1,13 @@
 // Whatever the server has agreed to save, it has to be able to use. The tests of reads save more
 // than one request has the memory for.
 import calls { Seen }
+import test_tabs
 import server/scenarios
 import ../share/questionnaire { Kind, Label, Prompt, max_choices, max_questions }
 import ../share/quota_terms { QuotaName }
 import ./account { joined, signed_in }
 import ./fieldwork
-import ./fixtures { Study, capped, worded }
+import ./fixtures { Study, capped, click_each, worded }
 import ./main { play, play_with_memory }
 import ./questions
 import ./quotas { max_quotas }
@@ -34,8 +35,8 @@ test "each read works, however many surveys there are" {
 test "each read works, however much has been answered" {
   set_time_limit(5m)
   play_with_memory(512 << 10, () => {
-    study = long_study(label_size: 10)
-    everything = List.filled_by(max_questions * max_choices, i => i)[max_choices - 1..].list()
+    study = long_study(label_size: 10, is_chained: each(false, true))
+    everything = [0] + List.filled_by(max_questions * max_choices, i => i)[max_choices..].list()
     for i in 0..70 { study.complete(joined("person{i}"), everything) }
     check_reads(study, written: 1, open: 1, finished: 70)
   })
@@ -44,7 +45,7 @@ test "each read works, however much has been answered" {
 test "a draft whose questions and quotas are at every limit can be deleted or published" {
   set_time_limit(5m)
   play(() => {
-    study = largest_draft()
+    study = largest_draft(main_count: 1)
     spare = Study { ..study, id: study.rae.send(Server.surveys.duplicate(study.id)) }
     study.rae.send(Server.surveys.delete(Seen.of(spare.design())))
     study.rae.send(Server.surveys.publish(Seen.of(study.design())))
@@ -52,21 +53,57 @@ test "a draft whose questions and quotas are at every limit can be deleted or pu
   })
 }
 
-fn largest_draft() -> Study {
+test "a draft whose conditions are at their limit too can be published" {
+  set_time_limit(5m)
+  play(() => {
+    study = largest_draft(main_count: max_questions - 1)
+    study.rae.send(Server.surveys.publish(Seen.of(study.design())))
+    check_reads(study, written: 1, open: 1, finished: 0)
+  })
+}
+
+test "a changed screening answer erases the longest chain of answers" with test_tabs {
+  set_time_limit(5m)
+  play(() => {
+    (study, hal) = (long_study(label_size: 10, is_chained: true), joined("hal"))
+    first_choices = List.filled_by(max_questions, i => i * max_choices)
+    expect study.screen(hal, first_choices)
+    study.answer(hal, first_choices)
+    tab = hal.open_tab("/take/{study.id}")
+    expect tab.is_visible("49 of 49 answered")
+
+    click_each(tab, ["Change", "Choice 1xx", "Continue"])
+    expect study.picks_of(hal) == [1]
+    tab.click("Finish")
+    expect tab.is_visible("Thank you!")
+  })
+}
+
+// The main questions come first. A caller can fill a list of ticks by repeating them.
+fn largest_draft(main_count: Size) -> Study {
   (rae, first_id) = (researcher("rae"), Int.min_value())
   study = Study { rae, id: new_draft(rae) }
   prompt = longest("", text => Prompt.of(text) is not none)
   labels: List<Label> =
     List.filled_by(max_choices, i => longest("{i}", text => Label.of(text) is not none))
-  for i in 0..max_questions {
-    kind: Kind = if i == 0 { :single } else { :screening }
-    rae.send(
-      Server.questions.add(study.id, worded(prompt, kind, first_id + i * max_choices, labels))
+  wordings = List.filled_by(max_questions, i => {
+    worded(
+      prompt,
+      if i < main_count { :single } else { :screening },
+      first_id + i * max_choices,
+      labels,
     )
+  })
+
+  for wording in wordings { rae.send(Server.questions.add(study.id, wording)) }
+
+  screening = wordings[main_count..].flat_map(it => it.choices.map(choice => choice.id))
+  everyone = List.filled_by(max_questions * max_choices, i => screening[i % screening.size])
+  for i in 0..main_count {
+    study.reword(i, it => { it.condition = everyone })
   }
 
   name = longest("", text => QuotaName.of(text) is not none)
-  everyone = List.filled_by((max_questions - 1) * max_choices, i => first_id + max_choices + i)
   for _ in 0..max_quotas {
     rae.send(Server.quotas.add(study.id, capped(name, 100_000, everyone)))
   }
@@ -81,14 +118,16 @@ fn longest(start: Str, is_allowed: fn(Text) -> Bool) -> Text {
   text
 }
 
-// It has a thousand choices.
-fn long_study(label_size: Size) -> Study {
+// It has a thousand choices. In a chain, each question hangs on the first choice of the one before.
+fn long_study(label_size: Size, is_chained: Bool = false) -> Study {
   rae = researcher("rae")
   study = Study { rae, id: new_draft(rae) }
   labels: List<Label> = List.filled_by(max_choices, i => "Choice {i}".pad_end(label_size, 'x'))
   for i in 0..max_questions {
     kind: Kind = if i == 0 { :screening } else { :multiple }
-    rae.send(Server.questions.add(study.id, worded("Which?", kind, i * max_choices, labels)))
+    var wording = worded("Which?", kind, i * max_choices, labels)
+    if is_chained and i > 0 { wording.condition = [(i - 1) * max_choices] }
+    rae.send(Server.questions.add(study.id, wording))
   }
 
   rae.send(Server.quotas.add(study.id, capped("Total", 100_000, [])))
