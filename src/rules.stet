@@ -112,6 +112,25 @@ pub fn is_screened(db: State, key: ResponseKey, old_row: Response?, new_row: Res
   survey.questions.all(it => it.kind is not :screening or it.is_answered(picks))
 }
 
+// The rules below look for a main question's answer only among the main answers.
+pub fn keeps_screening_apart(
+  db: State,
+  key: ResponseKey,
+  old_row: Response?,
+  new_row: Response?,
+) -> Bool {
+  response = new_row else return true
+  if old_row?.screening == response.screening { return true }
+
+  picks = response.screening.read(private_rows.read_as(key.1)) else return false
+  if picks.is_empty() { return true }
+
+  survey = db.surveys.get(key.0) else return false
+  survey.status is not :draft and survey.questions.all(it => {
+    it.kind is :screening or not it.choices.any(choice => picks.has(choice.id))
+  })
+}
+
 // A finished survey keeps its places, so `is_screened` covers its other questions.
 pub fn is_complete(db: State, key: ResponseKey, new_row: Response?) -> Bool {
   response = new_row else return true

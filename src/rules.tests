@@ -125,6 +125,12 @@ test "a place takes one answer to each screening question" {
   expect broken_by_saving("ann", 0m, both).contains("each screening question")
 }
 
+test "no main answer is saved among the screening answers" {
+  placed = Response { ..young("ann", :holding(at(15m))), screening: Private("ann", [1, 4]) }
+  mixed = each(placed, Response { ..placed, stage: :turned_away, places: [] })
+  expect broken_by_saving("ann", 0m, mixed).contains("among the screening answers")
+}
+
 test "a finished survey answers every main question" {
   wrong: List<List<Int>> = [[], [1], [3, 4]]
   for picks in wrong {

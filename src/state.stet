@@ -185,6 +185,11 @@ pub State is saved_state.Stored {
       checks.keeps_rule("a place takes one answer to each screening question", is_screened)
     proved require kept_screened
 
+    is_apart = response_keys.all(
+      key => rules.keeps_screening_apart(after, key, before.responses.get(key), responses.get(key))
+    )
+    checks.guard_rule("no main answer is saved among the screening answers", is_apart)
+
     is_complete = response_keys.all(key => rules.is_complete(after, key, responses.get(key)))
     kept_complete = checks.keeps_rule(
       "a finished survey answers every main question that it was asked",
