@@ -3,6 +3,7 @@
 import server/private_rows { Private }
 import ../share/questionnaire { Question }
 import ../share/quota_terms { Quota }
+import ../share/routing { is_asked }
 import ./response { Response, ResponseKey }
 import ./state { State }
 
@@ -23,6 +24,22 @@ pub spec fn saved_picks(stored: Private<List<Int>>) -> List<Int> {
 pub spec fn picks_at(db: State, key: ResponseKey) -> [Int] {
   response = db.responses.row(key) else return []
   saved_picks(response.screening) + saved_picks(response.answers)
+}
+
+pub spec fn has_pick(question: Question, picks: [Int]) -> Bool {
+  any choice in question.choices { picks.has(choice.id) }
+}
+
+// This goes by the question's condition, and not by whether they answered it.
+pub spec fn is_asked_of(db: State, key: ResponseKey, question: Question) -> Bool {
+  db.surveys.row(key.0) is some(survey)
+    and db.responses.row(key) is some(response)
+    and is_asked(
+      question,
+      survey.questions,
+      saved_picks(response.screening),
+      saved_picks(response.answers),
+    )
 }
 
 // Whether these picks match a quota that names those choices.

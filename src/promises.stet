@@ -3,8 +3,8 @@
 import ../share/questionnaire { Question }
 import ../share/quota_terms { Quota }
 import ./census {
-  completed_in, has_place, held_in, is_finished, is_holding, is_in_group, is_match, occupants,
-  saved_picks,
+  completed_in, has_pick, has_place, held_in, is_asked_of, is_finished, is_holding, is_in_group,
+  is_match, occupants, picks_at, saved_picks,
 }
 import ./response { ResponseKey }
 import ./state { State }
@@ -37,15 +37,40 @@ pub proof fn places_follow_answers(db: State, id: Text, survey: Survey, quota: Q
   }
 }
 
-pub proof fn a_finished_survey_answers_every_question(db: State, key: ResponseKey) {
+pub proof fn a_finished_survey_answers_all_that_it_was_asked(db: State, key: ResponseKey) {
   require is_valid(db), is_finished(db, key)
   claim db.surveys.row(key.0) is some(survey)
     and db.responses.row(key) is some(response)
     and every question in survey.questions {
-      question.is_answered(
-        saved_picks(if question.kind is :screening { response.screening } else { response.answers })
-      )
+      if question.kind is :screening {
+        question.is_answered(saved_picks(response.screening))
+      } else if is_asked_of(db, key, question) {
+        question.is_answered(saved_picks(response.answers))
+      }
     }
+}
+
+// This and the next cover everyone, whether they've finished, hold a place or have none.
+pub proof fn nobody_answers_a_skipped_question(db: State, key: ResponseKey, survey: Survey) {
+  require is_valid(db), db.surveys.row(key.0) == survey
+  claim every question in survey.questions {
+    if has_pick(question, picks_at(db, key)) { is_asked_of(db, key, question) }
+  }
+}
+
+pub proof fn an_exclusive_choice_is_alone(
+  db: State,
+  key: ResponseKey,
+  survey: Survey,
+  question: Question,
+) {
+  require is_valid(db), db.surveys.row(key.0) == survey
+  require survey.questions.has(question), question.kind is not :screening
+  claim every exclusive in question.choices {
+    if exclusive.is_exclusive and picks_at(db, key).has(exclusive.id) {
+      question.choices.count(choice => picks_at(db, key).has(choice.id)) == 1
+    }
+  }
 }
 
 // If each answer to a screening question has a quota, nobody gets in without a place in one.

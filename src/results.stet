@@ -6,11 +6,12 @@ import server/backend { User }
 import server/private_rows
 import ../share/questionnaire { Question, main_questions, screening_questions }
 import ./access
-import ./census { all_keys, is_finished, is_in_group, picks_at }
+import ./census { all_keys, has_pick, is_asked_of, is_finished, is_in_group, picks_at }
 import ./promises
 import ./response { ResponseKey }
 import ./roles { Role }
 import ./state { State }
+import ./survey { Survey }
 import ./ticks { Ticks, ticked_labels, ticks_for }
 import ./valid_state { is_valid }
 
@@ -30,6 +31,14 @@ export query tally(user: User, db: State, id: Text, quota_id: Text?) -> Tally {
     }
   }
 
+  // A question's base is exactly the counted surveys that were asked it.
+  claim if succeeds and is_valid(db) {
+    counted = all_keys(db).filter(key => is_counted(db, key, id, quota_id))
+    db.surveys.row(id) is some(saved) and every question in saved.questions {
+      result.asked.get(question.id) == counted.count(key => is_asked_of(db, key, question))
+    }
+  }
+
   survey = access.survey_to_run(db, user, id)
   var keys = finished_keys(db, id)
   if quota_id is some(wanted) {
@@ -43,13 +52,16 @@ export query tally(user: User, db: State, id: Text, quota_id: Text?) -> Tally {
   }
 
   proof {
-    if is_valid(db) { counted_keys_add_up(db, id, quota_id, keys) }
+    if is_valid(db) {
+      counted_keys_add_up(db, id, quota_id, keys)
+      bases_add_up(db, id, quota_id, survey, keys)
+    }
   }
 
   Tally {
     base: keys.size,
     counts: sorted_by_choice(count_picks(db, user, keys)),
-    asked: count_asked(db, user, keys, survey.questions),
+    asked: by_id(survey.questions, count_asked(db, user, keys, survey.questions)),
   }
 }
 
@@ -91,27 +103,80 @@ fn count_picks(db: State, user: User, keys: [ResponseKey]) -> Map<Int, Int> {
 }
 
 // A finished survey answers just what it was asked, which is far quicker to test than a condition.
-fn count_asked(
-  db: State,
-  user: User,
-  keys: [ResponseKey],
-  questions: [Question],
-) -> Map<Text, Int> {
+fn count_asked(db: State, user: User, keys: [ResponseKey], questions: [Question]) -> List<Int> {
   proved require every key in keys { may_read_picks(db, user, key) }
-
-  var skipped = List.filled(questions.size, 0)
-  if questions.any(question => not question.condition.is_empty()) {
-    for key in keys {
-      picks = Set.of(read_picks(db, user, key))
-      for i, question in questions {
-        if not question.choices.any(choice => picks.has(choice.id)) { skipped[i] += 1 }
-      }
+  claim result.size == questions.size
+  claim if every key in keys { answers_what_it_is_asked(db, key, questions) } {
+    every i, question in questions {
+      result[i] == keys.count(key => is_asked_of(db, key, question))
     }
   }
 
-  var asked = Map<Text, Int>()
-  for i, question in questions { asked[question.id] = keys.size - skipped[i] }
-  asked
+  if questions.all(question => question.condition.is_empty()) {
+    return List.filled(questions.size, keys.size)
+  }
+
+  var counts = List.filled(questions.size, 0)
+  for at, key in keys {
+    invariant counts.size == questions.size and every i, question in questions {
+      counts[i] == keys[..at].count(it => has_pick(question, picks_at(db, it)))
+    }
+
+    picks = Set.of(read_picks(db, user, key))
+    counts = List.filled_by(
+      questions.size,
+      i => counts[i] + Int(questions[i].choices.any(choice => picks.has(choice.id))),
+    )
+  }
+
+  counts
+}
+
+spec fn answers_what_it_is_asked(db: State, key: ResponseKey, questions: [Question]) -> Bool {
+  is_finished(db, key) and db.surveys.row(key.0) is not none and every question in questions {
+    has_pick(question, picks_at(db, key)) == is_asked_of(db, key, question)
+  }
+}
+
+proof fn bases_add_up(db: State, id: Text, quota_id: Text?, survey: Survey, keys: [ResponseKey]) {
+  require is_valid(db), db.surveys.row(id) == survey, keys.all_distinct(key => key)
+  require every key: ResponseKey { keys.has(key) == is_counted(db, key, id, quota_id) }
+
+  spec counted = all_keys(db).filter(key => is_counted(db, key, id, quota_id))
+  claim survey.questions.all_distinct(question => question.id)
+  claim every key in keys { answers_what_it_is_asked(db, key, survey.questions) } by {
+    promises.a_finished_survey_answers_all_that_it_was_asked(db, key)
+    promises.nobody_answers_a_skipped_question(db, key, survey)
+  }
+
+  claim every question in survey.questions {
+    keys.count(key => is_asked_of(db, key, question))
+      == counted.count(key => is_asked_of(db, key, question))
+  } by {
+    census.subset_counts_no_more(
+      keys,
+      key => is_asked_of(db, key, question),
+      counted,
+      key => is_asked_of(db, key, question),
+    )
+    census.subset_counts_no_more(
+      counted,
+      key => is_asked_of(db, key, question),
+      keys,
+      key => is_asked_of(db, key, question),
+    )
+  }
+}
+
+fn by_id(questions: [Question], counts: [Int]) -> Map<Text, Int> {
+  proved require counts.size == questions.size
+  claim if questions.all_distinct(question => question.id) {
+    every i, question in questions { result.get(question.id) == counts[i] }
+  }
+
+  var found = Map<Text, Int>()
+  for i, question in questions { found[question.id] = counts[i] }
+  found
 }
 
 fn sorted_by_choice(counts: Map<Int, Int>) -> Map<Int, Int> {

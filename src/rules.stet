@@ -3,6 +3,7 @@
 import server/private_rows
 import server/saved_state { Tx }
 import ../share/questionnaire { Question }
+import ../share/routing
 import ./response { Response, ResponseKey }
 import ./roles { Role }
 import ./state { State }
@@ -142,7 +143,7 @@ pub fn is_complete(db: State, key: ResponseKey, new_row: Response?) -> Bool {
   survey.questions.all(it => {
     it.kind is :screening
       or it.is_answered(answers)
-      or not is_asked(it, survey.questions, screening + answers)
+      or not is_asked(it, survey.questions, screening, answers)
   })
 }
 
@@ -162,19 +163,21 @@ pub fn answers_only_what_is_asked(
 
   survey = db.surveys.get(key.0) else return false
   screening = response.screening.read(private_rows.read_as(key.1)) else return false
-  picks = screening + answers
   survey.status is not :draft and survey.questions.all(it => {
-    is_asked(it, survey.questions, picks) or not it.choices.any(choice => answers.has(choice.id))
+    is_asked(it, survey.questions, screening, answers)
+      or not it.choices.any(choice => answers.has(choice.id))
   })
 }
 
-fn is_asked(question: Question, questions: [Question], picks: [Int]) -> Bool {
+fn is_asked(question: Question, questions: [Question], screening: [Int], answers: [Int]) -> Bool {
+  claim result == routing.is_asked(question, questions, screening, answers)
+
   if question.condition.is_empty() { return true }
 
   ticked = Set.of(question.condition)
   questions.all(named => {
-    not named.choices.any(choice => ticked.has(choice.id))
-      or named.choices.any(choice => ticked.has(choice.id) and picks.has(choice.id))
+    not named.choices.any(it => ticked.has(it.id))
+      or named.choices.any(it => ticked.has(it.id) and (screening.has(it.id) or answers.has(it.id)))
   })
 }
 
@@ -194,7 +197,7 @@ pub fn keeps_exclusives_alone(
   survey.status is not :draft and survey.questions.all(it => not mixes_exclusive(it, picks))
 }
 
-fn mixes_exclusive(question: Question, picks: [Int]) -> Bool {
+pub fn mixes_exclusive(question: Question, picks: [Int]) -> Bool {
   question.choices.any(choice => choice.is_exclusive and picks.has(choice.id))
     and question.choices.count(choice => picks.has(choice.id)) > 1
 }
@@ -248,6 +251,12 @@ pub fn names_only_screening_choices(survey: Survey) -> Bool {
 
 // A condition on a later question, or on its own, could go round in a circle.
 pub fn conditions_look_back(questions: [Question]) -> Bool {
+  claim if result {
+    every question in questions {
+      question.kind is not :screening or question.condition.is_empty()
+    }
+  }
+
   var offered = Set.of(choice_ids(questions.filter(it => it.kind is :screening)))
   for question in questions {
     if question.kind is :screening and not question.condition.is_empty() { return false }

@@ -5,7 +5,7 @@ import server/private_rows { Private }
 import ../share/questionnaire {
   ChoiceIds, Question, main_questions, meets, picks_for, screening_questions,
 }
-import ../share/routing { asked_questions, without_skipped }
+import ../share/routing { asked_questions, is_asked, is_skipped, without_skipped }
 import ../share/survey_details { Details }
 import ./access
 import ./account
@@ -110,6 +110,11 @@ export mutation screen(user: User, edit db: State, now: Now, id: Text, picks: Ch
     rules.is_screened(db, (id, user.id), none, db.responses.row((id, user.id)))
   }
 
+  // Whether or not they get their places, they have no answer left to a skipped question.
+  claim if succeeds {
+    rules.answers_only_what_is_asked(db, (id, user.id), none, db.responses.row((id, user.id)))
+  }
+
   // Only finished surveys and unexpired holds keep someone out.
   claim if succeeds and not result and is_valid(db) {
     db.surveys.row(id) is some(saved) and any quota in saved.quotas {
@@ -164,6 +169,7 @@ export mutation screen(user: User, edit db: State, now: Now, id: Text, picks: Ch
     is_in_group(db, (id, user.id), id, quota) == quota.matches(survey.questions, screening)
   }
 
+  prove not (is_placed and survey.screens_out(screening))
   is_placed
 }
 
@@ -191,21 +197,14 @@ export mutation answer(
     db.responses.differs_only_at((old db).responses, (id, user.id))
   }
 
-  // It saves just what was given for that question, and leaves the other answers alone.
   claim if succeeds {
     db.surveys.row(id) is some(saved)
       and (old db).responses.row((id, user.id)) is some(previous)
       and db.responses.row((id, user.id)) is some(mine)
       and mine == Response { ..previous, answers: mine.answers }
       and any asked in saved.questions {
-        asked.id == question_id and asked.kind is not :screening and every pick: Int {
-          saved_picks(mine.answers).has(pick)
-            == if asked.offers(pick) {
-              picks.has(pick)
-            } else {
-              saved_picks(previous.answers).has(pick)
-            }
-        }
+        asked.id == question_id
+          and saves_answer(saved, asked, picks, previous, saved_picks(mine.answers))
       }
   }
 
@@ -222,6 +221,7 @@ export mutation answer(
 
   given = question.with_answer(access.own_picks(user, held.answers), picks)
   answers = without_skipped(survey.questions, given, access.own_picks(user, held.screening))
+  prove survey.questions.has(question) and saves_answer(survey, question, picks, held, answers)
   db.responses.put((id, user.id), Response { ..held, answers: Private(user.id, answers) })
 }
 
@@ -246,6 +246,11 @@ export mutation finish(user: User, edit db: State, now: Now, id: Text, shown: Ch
   held = held_response(db, user, id, now)
   picks = all_picks(user, held)
   check_answered(asked_questions(survey.questions, picks), access.own_picks(user, held.answers))
+  prove every question in survey.questions {
+    is_asked(question, survey.questions, saved_picks(held.screening), saved_picks(held.answers))
+      == meets(question.condition, survey.questions, picks)
+  }
+
   if picks.sorted() != shown.sorted() {
     fail calls.invalid(
       "Your saved answers differ from what this page showed. Check them, and finish again."
@@ -284,14 +289,46 @@ export mutation leave(user: User, edit db: State, id: Text) {
   })
 }
 
-// Screening keeps the main answers, and only touches another response to end an expired hold.
-spec fn keeps_other_answers(before: State, after: State, own: ResponseKey, now: Moment) -> Bool {
-  (before.responses.row(own) is not some(previous)
-      or after.responses.row(own)?.answers == previous.answers)
-    and every key: ResponseKey {
-      (old_row, new_row) = (before.responses.row(key), after.responses.row(key))
-      key == own or old_row == new_row or rules.is_timing_out(old_row, new_row, now)
+// Only a main question that's asked takes an answer. Just what was given is saved for it, and the
+// other answers are left alone, unless their questions are then skipped.
+spec fn saves_answer(
+  survey: Survey,
+  question: Question,
+  given: [Int],
+  previous: Response,
+  answers: [Int],
+) -> Bool {
+  (screening, earlier) = (saved_picks(previous.screening), saved_picks(previous.answers))
+  question.kind is not :screening
+    and is_asked(question, survey.questions, screening, earlier)
+    and every pick: Int {
+      is_given = if question.offers(pick) { given.has(pick) } else { earlier.has(pick) }
+      answers.has(pick) == (is_given and not is_skipped(pick, survey.questions, screening, answers))
     }
+}
+
+// Screening keeps just the main answers that are still asked, and only touches another response to
+// end an expired hold.
+spec fn keeps_other_answers(before: State, after: State, own: ResponseKey, now: Moment) -> Bool {
+  survey = after.surveys.row(own.0) else return false
+  mine = after.responses.row(own) else return false
+  (screening, answers) = (saved_picks(mine.screening), saved_picks(mine.answers))
+  earlier = if before.responses.row(own) is some(previous) {
+    saved_picks(previous.answers)
+  } else {
+    []
+  }
+
+  keeps_asked = (answers == earlier or any pick in earlier { not answers.has(pick) })
+    and every pick: Int {
+      answers.has(pick)
+        == (earlier.has(pick) and not is_skipped(pick, survey.questions, screening, answers))
+    }
+
+  keeps_asked and every key: ResponseKey {
+    (old_row, new_row) = (before.responses.row(key), after.responses.row(key))
+    key == own or old_row == new_row or rules.is_timing_out(old_row, new_row, now)
+  }
 }
 
 spec fn is_barred(db: State, key: ResponseKey, now: Moment) -> Bool {

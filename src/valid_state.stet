@@ -1,7 +1,8 @@
 // What's true of all the saved rows. The invariants look only at those that a change touches, which
 // keeps them cheap, and this proves that they're enough. promises.stet goes on from here.
 import ../share/questionnaire { Question }
-import ./census { is_match, occupants, saved_picks }
+import ../share/routing { is_asked }
+import ./census { has_pick, is_match, occupants, saved_picks }
 import ./response { Response, ResponseKey }
 import ./rules
 import ./state { State }
@@ -11,6 +12,7 @@ pub spec fn is_valid(db: State) -> Bool {
   opaque
   (every id: Text { is_valid_survey(db, id) })
     and (every key: ResponseKey { is_valid_response(db, key) })
+    and (every key: ResponseKey { has_valid_answers(db, key) })
 }
 
 spec fn is_valid_survey(db: State, id: Text) -> Bool {
@@ -20,7 +22,9 @@ spec fn is_valid_survey(db: State, id: Text) -> Bool {
 
 spec fn is_well_formed(survey: Survey) -> Bool {
   survey.quotas.all_distinct(quota => quota.id)
+    and survey.questions.all_distinct(question => question.id)
     and rules.has_distinct_choices(survey.questions)
+    and rules.conditions_look_back(survey.questions)
     and rules.names_only_screening_choices(survey)
 }
 
@@ -46,12 +50,28 @@ spec fn has_matching_places(survey: Survey, response: Response) -> Bool {
 }
 
 spec fn has_due_answers(questions: [Question], response: Response) -> Bool {
+  (screening, answers) = (saved_picks(response.screening), saved_picks(response.answers))
   every question in questions {
     if question.kind is :screening {
-      question.is_answered(saved_picks(response.screening))
-    } else {
-      response.stage is not :finished(_) or question.is_answered(saved_picks(response.answers))
+      question.is_answered(screening)
+    } else if response.stage is :finished(_) and is_asked(question, questions, screening, answers) {
+      question.is_answered(answers)
     }
+  }
+}
+
+// This is true of a response at any stage.
+spec fn has_valid_answers(db: State, key: ResponseKey) -> Bool {
+  response = db.responses.row(key) else return true
+  (screening, answers) = (saved_picks(response.screening), saved_picks(response.answers))
+  if screening.is_empty() and answers.is_empty() { return true }
+
+  survey = db.surveys.row(key.0) else return false
+  survey.status is not :draft and every question in survey.questions {
+    (question.kind is :screening or not has_pick(question, screening))
+      and (is_asked(question, survey.questions, screening, answers)
+        or not has_pick(question, answers))
+      and not rules.mixes_exclusive(question, answers)
   }
 }
 
@@ -83,7 +103,10 @@ spec fn is_checked_response(before: State, after: State, key: ResponseKey) -> Bo
     or (rules.places_fit(after, key.0, old_row, new_row)
       and rules.has_all_places_or_none(after, key, old_row, new_row)
       and rules.is_screened(after, key, old_row, new_row)
-      and rules.is_complete(after, key, new_row))
+      and rules.keeps_screening_apart(after, key, old_row, new_row)
+      and rules.is_complete(after, key, new_row)
+      and rules.answers_only_what_is_asked(after, key, old_row, new_row)
+      and rules.keeps_exclusives_alone(after, key, old_row, new_row))
 }
 
 pub proof fn a_checked_change_stays_valid(before: State, after: State) {
@@ -93,6 +116,10 @@ pub proof fn a_checked_change_stays_valid(before: State, after: State) {
   prove every id: Text { is_valid_survey(after, id) } by { a_survey_stays_valid(before, after, id) }
   prove every key: ResponseKey { is_valid_response(after, key) } by {
     a_response_stays_valid(before, after, key)
+  }
+
+  prove every key: ResponseKey { has_valid_answers(after, key) } by {
+    answers_stay_valid(before, after, key)
   }
 }
 
@@ -119,6 +146,12 @@ proof fn a_response_stays_valid(before: State, after: State, key: ResponseKey) {
       and after.surveys.row(key.0) is some(edited) {
     places_outlast_an_edit(published, edited, previous)
   }
+}
+
+proof fn answers_stay_valid(before: State, after: State, key: ResponseKey) {
+  require has_valid_answers(before, key), is_checked_response(before, after, key)
+  require is_checked_survey(before, after, key.0)
+  claim has_valid_answers(after, key)
 }
 
 proof fn places_outlast_an_edit(published: Survey, edited: Survey, response: Response) {
