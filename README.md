@@ -2,7 +2,7 @@
 
 A survey app that screens people into overlapping quotas, and holds their places while they answer.
 
-A **researcher** writes multiple-choice questions, caps the groups that the screening answers define, and watches each quota's completed, held and open places change. The finished surveys are tallied, for everyone or for one quota, and can be downloaded as a spreadsheet. A **respondent** answers the screening questions, and then finishes the rest against a countdown. They get three holds in each survey, and a cap of 0 screens them out for good. NOTES.md has the rules, and the questions that SPEC.md leaves open.
+A **researcher** writes multiple-choice questions, caps the groups that the screening answers define, and watches each quota's completed, held and open places change. A main question can be asked only if certain answers were given, and a choice can be exclusive. The finished surveys are tallied, for everyone or for one quota, with each question's percentages taken of those who were asked it. They can be downloaded as a spreadsheet. A **respondent** answers the screening questions, and then finishes those that apply to them against a countdown. They get three holds in each survey, and a cap of 0 screens them out for good. NOTES.md has the rules.
 
 ## Starting it
 
@@ -18,31 +18,34 @@ The gate leaves out one slow script, which downloads a very large spreadsheet:
     stet build
     (app=$PWD; cd "$(mktemp -d)"; PROGRAM=$app/tmp/main PORT=8099 URL=http://127.0.0.1:8099 "$app/slow/download.py")
 
-Start reading at src/state.stet and src/rules.stet, which have the data and its rules. src/access.stet says who may do what, and src/taking.stet and src/places.stet give out the places. The page is in site/, and share/ has what both sides use.
+Start reading at src/state.stet and src/rules.stet, which have the data and its rules. src/access.stet says who may do what, and src/taking.stet and src/places.stet give out the places. share/routing.stet decides who is asked what. The page is in site/, and share/ has what both sides use.
 
 ## What's proved
 **Of all the saved data.** src/valid_state.stet proves that the checks on each change and on each new release's start are enough for these, and src/promises.stet states them.
 - The finished surveys and unexpired holds whose screening answers match a quota never outnumber its cap.
 - A respondent has a place in exactly the quotas that their saved screening answers match, or in none, however they or the researcher have changed things since. So a changed answer leaves no place behind.
-- Everyone who is let in gave exactly one answer to each screening question, so if each answer has a quota, nobody slips between them. A finished survey answers every question.
+- Everyone who is let in gave exactly one answer to each screening question, so if each answer has a quota, nobody slips between them.
+- A finished survey answers every question that it was asked, and nobody, finished or not, has a saved answer to one that they aren't asked.
+- No saved answer to a main question has an exclusive choice along with another.
 
 **Of every mutation.** These are also checked as each change is saved.
-- None tries to overfill a quota, set a published cap too low, or save the wrong places or too few answers.
+- None tries to overfill a quota, set a published cap too low, or save the wrong places, too few answers or an answer to a skipped question.
 - Nobody else can change your response, except to end a hold that has expired.
 - A hold starts only in someone else's open survey, and ends at that survey's time limit. Its deadline doesn't move while it runs.
 - Whoever is screened out stays so, and so never gets a place in that survey.
 - Each hold that starts adds one to its person's count for that survey. Nothing else changes the count, and none starts once it's three.
 - Finishing takes an unexpired hold. A finished survey is never changed or removed.
-- Only its researcher or an admin changes a survey, and its author never changes. Once it's published, its questions and who counts in each quota are fixed.
+- Only its researcher or an admin changes a survey, and its author never changes. Once it's published, its questions, their conditions and marks, and who counts in each quota are fixed.
 
 **Of single calls, when they aren't refused.**
-- The choices that are saved for a question are just those of its choices that were given.
-- Finishing counts just the answers that the page sent as shown, and changes none. Screening again keeps the main answers, answering keeps the hold, and leaving always erases an unfinished response's answers and places. None of those touches a running hold in another survey.
+- Only a question that's asked takes an answer. The choices that are saved for it are just those of its choices that were given.
+- Answering or screening again erases just the main answers whose questions are then skipped, even if it costs the places.
+- Finishing counts just the answers that the page sent as shown, and changes none. Answering keeps the hold, and leaving always erases an unfinished response's answers and places. None of a respondent's calls touches a running hold in another survey.
 - Screening releases all of the survey's expired holds. It turns someone away only if finished surveys and unexpired holds fill a quota that they match. It screens out just those whose answers match a cap of 0.
 - Asking for a place is always refused, and changes nothing, for someone who is screened out or whose third hold has ended.
 - Each quota's completed and held figures count the finished surveys and unexpired holds whose answers match it. Its open places are the rest of its cap, and never negative.
 - The five totals count each respondent by where they stand now. The reply that has them carries nothing else but the quotas and their figures, so it names nobody.
-- A tally adds up the saved picks of just the finished surveys, or of those whose screening answers match the chosen quota.
+- A tally adds up the saved picks of just the finished surveys, or of those whose screening answers match the chosen quota. A question's base is exactly those of them that were asked it. The page works out the percentages, which is only tested.
 - The results only read a finished survey's answers, and only for an admin or for its author while they're a researcher. The compiler checks that the only other ways to read answers are the rules and the function that gives you your own. It doesn't cover a response's places or whether it was screened out, which any query could read. That no other reply shows those is only tested.
 
 The proofs take the store and the sign-in on trust, and say nothing of a call that panics. They stop at what the server returns, and don't cover a start whose checks were turned off with `skip-invariants`.
@@ -50,25 +53,28 @@ The proofs take the store and the sign-in on trust, and say nothing of a call th
 ## What's checked at run time
 A change that breaks one of these isn't saved. That no mutation tries to is only tested.
 - Within a survey, no two choices, quotas or questions share an id, and a quota names only screening choices.
+- Only a main question has a condition, and it names only the choices of screening questions and of earlier main ones.
+- No answer has an exclusive choice along with another, and no main answer is saved among the screening answers. What's proved of the saved data rests on these checks.
 - Only an admin sets someone else's name.
 - The list of changed rows that the invariants look at misses none (src/changes.stet).
 
 ## What's only tested
-- That a fair request is accepted, and that nobody's pick is saved twice. src/places.tests compares the server with a plain model, on two surveys whose quotas combine answers, as they're closed, reopened, retimed and restarted. It compares who is accepted, what each person is told, their saved answers, and every figure and tally.
-- Races for the last place among newcomers, changed answers, lowered caps and late finishes, and between one person's two tabs. Also lost replies, crashes and screens that are out of date.
+- That a fair request is accepted, and that nobody's pick is saved twice. src/places.tests compares the server with a plain model, on two surveys whose quotas combine answers, one of which has conditions and an exclusive choice, as they're closed, reopened, retimed and restarted. It compares who is accepted, what each person is told, their saved answers, and every figure, tally and base.
+- That Finish asks for no answer to a skipped question, that a refused edit names the question whose condition it would break, and that a change of kind drops the exclusive marks.
+- Races for the last place among newcomers, changed answers, lowered caps and late finishes, and between one person's tabs, over a hold or over which questions are asked. Also lost replies, crashes and screens that are out of date.
 - That no reply gives away a draft, a quota or someone's answers, and that swapping two people's finished answers changes no later reply to the researcher or an admin. NOTES.md says what someone who watches can still work out.
 - That no reply tells a researcher, an admin or another respondent who has a place in which quota, or who was screened out. src/anonymity.tests has people trade parts, and compares what each route then sends, including any route that's added. It can't make up every write, and `stet test` lists those that it left out.
-- That older data opens, with its holds counted as NOTES.md says (test/upgrade.py).
-- That the largest draft can be published, and that the lists, tallies and spreadsheet work on more data than a request has memory for (src/sizes.tests). The results still keep a few hundred bytes for each finished survey, and have been tried with 100,000.
-- The spreadsheet, accounts, and all of the page, whose tests read back the tables, bars and tallies.
+- That older data opens, with its holds counted as NOTES.md says (test/upgrade.py), and with no conditions and the same results (test/routing.py).
+- That the largest draft can be published, that the longest chain of conditions is followed, and that the lists, tallies and spreadsheet work on more data than a request has memory for (src/sizes.tests). The results still keep a few hundred bytes for each finished survey, and have been tried with 100,000.
+- The spreadsheet, accounts, and all of the page, whose tests read back the questions shown, the tables, bars and tallies, and what fits on a phone.
 
 ## Stet's parts
-The page uses the starter's look, data_table, sortable, dialog, tabs, menus, toasts, tooltips, avatar and icons. A quota's answers are picked with checkboxes and not combobox's MultiSelect, since grouping them under their questions shows which are alternatives. The bars are drawn by hand, as there's no part for charts.
+The page uses the starter's look, data_table, sortable, dialog, tabs, menus, toasts, tooltips, avatar and icons. A quota's or a condition's answers are picked with checkboxes and not combobox's MultiSelect, since grouping them under their questions shows which are alternatives. The bars are drawn by hand, as there's no part for charts.
 
 ## Putting it online
 For a hosting service, run `stet release --verify --target x86_64-linux-gnu` and then `stet deploy docker`, which adds a Dockerfile and out/backup. Ship everything in out/, and give it these settings. `stet doc DEPLOY BACKUPS` has the rest.
 - HOST=0.0.0.0 serves other machines, and PORT is 8080 by default. HOSTS lists the names that people call it by, separated by commas, such as notes.example.com or a router's nas.lan or nas.fritz.box. The server refuses any other, apart from an address or a local name such as localhost.
 - STET_BEHIND_PROXY=https says that a proxy in front of it handles TLS. With no proxy, as on a local network, set it to `none`. Passwords and cookies then travel unencrypted.
-- DATA is the folder that it saves in, which has to be on a disk that lasts. After the first start, set DATA_THERE=1, so that it won't start empty if that disk is missing. Back it up with `out/backup --from FOLDER --to NEW_FOLDER`, and never with cp. Going back to a release that didn't count holds takes a backup from before the upgrade.
+- DATA is the folder that it saves in, which has to be on a disk that lasts. After the first start, set DATA_THERE=1, so that it won't start empty if that disk is missing. Back it up with `out/backup --from FOLDER --to NEW_FOLDER`, and never with cp. Going back to a release that didn't count holds takes a backup from before the upgrade. One that had no conditions won't start on data that has a condition or an exclusive choice, so use a backup there too.
 - ADMIN_EMAIL and ADMIN_PASSWORD add an admin. Use an address that's yours, since its mail can reset the password. If no admin can sign in, a new address adds another.
 - SMTP is the mail relay's HOST:PORT, and SMTP_LOGIN is user:password@HOST if it needs a login. MAIL_FROM is the sender's address, and SITE_URL is where a mail's links lead.
