@@ -1,14 +1,15 @@
 // Nobody is told who has a place in which quota, or who was screened out. Each scene is played
 // twice, with its people in each other's parts, and every route has to send the rest the same.
-import calls { Edit }
+import calls { Edit, Seen }
 import server/scenarios { Reply, TestClient, wait }
 import server/two_worlds
 import ../share/quota_terms { Terms }
 import ./account { joined, signed_in }
-import ./coffee { coffee_study, from_55, to_34, under_18 }
+import ./coffee { coffee_draft, from_55, to_34, under_18 }
 import ./fixtures { Study, capped, elderly, green, milk, north, south, tea_study, young }
 import ./main { play }
 import ./people
+import ./questions
 import ./quotas
 import ./surveys
 import ./taking
@@ -19,7 +20,7 @@ test "a researcher or an admin can't tell which of two people gave which screeni
   set_time_limit(5m)
   (some_picks, other_picks) = ([each(to_34, under_18), coffee.north], [from_55, coffee.south])
   two_worlds.run(play, worlds => {
-    (study, ann, bo) = (coffee_study(), joined("ann"), joined("bo"))
+    (study, ann, bo) = (short_coffee_study(), joined("ann"), joined("bo"))
     _ = worlds.secretly_either(
       owner: ann,
       outsiders: [copy study.rae, signed_in("admin")],
@@ -27,6 +28,17 @@ test "a researcher or an admin can't tell which of two people gave which screeni
       () => screen_in_turn(study, ann, other_picks, bo, some_picks),
     )
   })
+}
+
+// two_worlds makes up a call with the whole survey in it for each of its fields. With all three
+// main questions, those are more than a test can hold.
+fn short_coffee_study() -> Study {
+  study = coffee_draft()
+  for question in study.design().questions[coffee.buy..] {
+    study.rae.send(Server.questions.remove(study.id, Seen.of(question)))
+  }
+
+  study.published()
 }
 
 fn screen_in_turn(
