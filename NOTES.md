@@ -1,7 +1,8 @@
 # Notes
 
 ## Open questions
-There are none.
+- **"Finish now" can't count someone whose quota has filled since their time ran out.** The ticket says that one press counts them however late, but that would break rule 1. So they're turned away, as by "Get a new place". Is that what you want?
+- **Should someone whose third hold ran out get "Finish now"?** The ticket doesn't say. They were warned that it was their last try, and it would give them places a fourth time (rule 12), so they still see "You have no tries left". Allowing it would save their surveys too.
 
 ## Rules that always hold
 Places:
@@ -10,7 +11,7 @@ Places:
 3. Changing a screening answer releases the places that no longer fit.
 4. Nobody loses a place before their time is up, except by their own doing.
 5. A hold lasts for the survey's time limit. Changing an answer doesn't extend it, though someone who loses their places that way can ask for a new one, if they have one left.
-6. Nobody finishes without an unexpired hold and an answer to every question that they're asked.
+6. Nobody finishes without an answer to every question that they're asked. They also need an unexpired hold, or else to press "Finish now" after one has run out, while they could still get another.
 7. Nobody is counted twice in a survey, and a finished survey is never changed or removed.
 8. Once a survey is published, its questions, with their conditions and exclusive marks, and who counts in each quota are fixed.
 9. Nobody is let in without exactly one answer to each screening question.
@@ -26,6 +27,10 @@ Routing:
 16. A question's base is exactly the counted surveys that were asked it.
 17. A screening question has no condition, and a main question's names only the choices of screening questions and of earlier main questions.
 
+Finishing late:
+
+18. "Finish now" counts a person once, with exactly the answers that they had saved. Nobody is counted until they press.
+
 People:
 - **A respondent** is anyone who joins. They see the open surveys and their own answers. They never see a draft, a quota, a tally or anyone else's answers, and nobody else can answer for them.
 - **A researcher** also writes and runs surveys of their own, and sees their places and tallies. They aren't shown who gave which answers, and an unfinished survey shows only in their counts. They can take other people's surveys, but not their own.
@@ -40,10 +45,11 @@ People:
 - A screening question takes one answer. A main question takes one, or at least one if it says "Choose all that apply".
 - A main question is asked if, for each question that its condition names, the person gave one of the ticked choices. A skipped or unanswered question meets no condition. With no ticks, everyone is asked it.
 - When a changed answer, main or screening, stops a question being asked, its answer is erased, and so on down the chain, even if the change costs them their places. If the question comes back, it's unanswered. An answer to a question that isn't asked is refused, even an empty one.
-- The page and the preview show and count just the questions that are asked. If no main question is, the respondent still presses Finish within their hold.
+- The page and the preview show and count just the questions that are asked. If no main question is, the respondent still presses Finish, or "Finish now" if their time runs out.
 - A skipped question isn't a secret. A holder's browser is sent all of the main questions and their conditions, and the list of surveys counts them all.
 - Only a "Choose all that apply" question has exclusive choices, and changing its kind drops the marks. Ticking one clears the question's other ticks, and ticking another clears it. A request that gives both is refused.
 - An edit, move or deletion that would break rule 17 is refused, and names the first question whose condition it would break, even if a quota stands in its way too. A condition that nobody can meet is allowed.
+- A question's form keeps its buttons in view while it scrolls.
 - A question's form saves the condition that it shows. If a ticked choice is removed elsewhere, or moved below the question, the form drops that tick, which may leave everyone asked.
 - Someone matches a quota if, for each question that it names answers to, they gave one of those.
 - Someone who matches no quota is let in. To limit the total, add a quota for everyone.
@@ -52,8 +58,11 @@ People:
 - A person gets three holds in each survey, however each one ends. Changing an answer within a running hold uses none, nor does being turned away. The page says when a hold is their last, and if that ends unfinished, that they have no tries left.
 - A request for a place from someone who is screened out or has no tries left is refused, and changes nothing. So it can't screen anyone out, and nor can one that's refused because the survey has closed.
 - A hold is over at its deadline, even if there's room. The answers are kept, and a respondent who has a hold left can ask for it. It has the full time.
+- Someone whose time ran out with every asked question answered is told so, and is offered "Finish now", however long ago that was, if the survey is open and they have a hold left. They're then like anyone else who finished.
+- "Finish now" is a request for a place, though it uses no hold. It's offered whether or not there's room. A full quota turns them away and a cap of 0 screens them out, with their answers kept. Once turned away, they check again and press Finish, as anyone else does.
+- "Finish now" from a page that's out of date is refused, and changes nothing, if it wouldn't be offered now, as when they've left or have a new hold. If they've already finished, it just shows "Thank you!".
 - There's no waiting list. Someone who was turned away isn't told which quota was full. If they have a hold left, they can check again or give other answers, and an open place goes to whoever asks first.
-- Finish is refused if the saved answers aren't the ones on the screen, as after a change on another device. Asking again for a place goes by the saved answers.
+- Finish is refused if the saved answers aren't the ones on the screen, as after a change on another device. Asking again for a place goes by the saved answers, and so does "Finish now".
 - Leaving an unfinished survey releases its places and erases its answers. They may stay in the server's files for a day, and in backups. The screened out can leave too. Leaving keeps only how many holds the person used, and whether they were screened out.
 - A person's list of surveys shows where they can't start again, even after they've left or it has closed.
 - In data from before holds were counted, a running or expired hold counts as one, and someone turned away has used none and isn't screened out.
