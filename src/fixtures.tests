@@ -89,6 +89,13 @@ pub fn Study.held(self) -> List<Int> {
   @rae.send(Server.fieldwork.progress(@id)).fills.map(it => it.held)
 }
 
+// The completed, held and open places.
+pub fn Study.figures(self, quota_name: Str) -> (Int, Int, Int) {
+  fill = @rae.send(Server.fieldwork.progress(@id)).fills.first_where(it => it.quota.name == quota_name)
+    else panic("there's no such quota")
+  (fill.completed, fill.held, fill.open)
+}
+
 pub fn Study.screen(self, person: TestClient, picks: List<Int>) -> Bool {
   person.send(Server.taking.screen(@id, picks))
 }
@@ -117,10 +124,18 @@ pub fn Study.finish(self, person: TestClient) {
   person.send(Server.taking.finish(@id, @picks_of(person)))
 }
 
+pub fn Study.finish_now(self, person: TestClient) { person.send(Server.taking.finish_now(@id)) }
+
 pub fn Study.complete(self, person: TestClient, picks: List<Int>) {
   expect @screen(person, picks)
   @give_each(person, picks)
   @finish(person)
+}
+
+pub fn Study.run_out(self, person: TestClient, picks: List<Int>) {
+  expect @screen(person, picks)
+  @give_each(person, picks)
+  wait(11m)
 }
 
 pub fn Study.stage_of(self, person: TestClient) -> ShownStage? {

@@ -93,9 +93,25 @@ pub fn counts_holds(old_row: Response?, new_row: Response?, now: Moment) -> Bool
   }
 }
 
-pub fn is_fair_finish(old_row: Response?, new_row: Response?, now: Moment) -> Bool {
-  if new_row?.stage is not some(:finished(_)) { return true }
-  old_row?.stage is some(:holding(until)) and now < until
+// Someone who is late takes places afresh, so `places_fit` decides whether there's room for them.
+pub fn is_fair_finish(
+  db: State,
+  key: ResponseKey,
+  old_row: Response?,
+  new_row: Response?,
+  now: Moment,
+) -> Bool {
+  response = new_row else return true
+  if response.stage is not :finished(_) { return true }
+
+  previous = old_row else return false
+  if previous.stage is :holding(until) and now < until { return true }
+
+  previous.stage is :holding(_) | :timed_out
+    and previous.holds_used < 3
+    and db.surveys.get(key.0)?.status is some(:open)
+    and response.screening == previous.screening
+    and response.answers == previous.answers
 }
 
 // Someone with no answer to a question would match none of the quotas that depend on it.

@@ -105,11 +105,45 @@ test "a hold starts in someone else's open survey, and lasts its time limit" {
     .contains("a hold starts")
 }
 
-test "finishing takes an unexpired hold" {
-  finished = young("ann", :finished(at(14m)))
-  expect broken_by_saving("ann", 15m - 1ms, finished) == ""
-  expect broken_by_saving("ann", 15m, finished).contains("finishing takes")
+test "finishing takes an unexpired hold, or one that could be renewed" {
+  for time in [15m - 1ms, 15m] {
+    expect broken_by_saving("ann", time, young("ann", :finished(at(time)))) == ""
+  }
+
+  on_last_hold = Response { ..older("ed", :finished(at(14m))), holds_used: 3 }
+  expect broken_by_saving("ed", 15m - 1ms, on_last_hold) == ""
+  expect broken_by_saving("ed", 15m, on_last_hold).contains("finishing takes")
   expect broken_by_saving("cy", 0m, older("cy", :finished(at(0m)))).contains("finishing takes")
+}
+
+// Cy has no places, and is then saved as finished.
+fn broken_by_late_finish(survey_id: Str, stage: Stage, finished: Response) -> Text {
+  var before = sample_state()
+  before.responses.insert((survey_id, "cy"), Response { ..finished, stage, places: [] })
+  broken_from(before, "cy", 1m, db => db.responses.put((survey_id, "cy"), finished))
+}
+
+test "a late finish takes a hold that ran out, an open survey, room and every answer" {
+  done = Stage.finished(at(1m))
+  expect broken_by_late_finish("tea", :timed_out, older("cy", done)) == ""
+  for rule in [
+    broken_by_late_finish("tea", :turned_away, older("cy", done)),
+    broken_by_late_finish("tea", :left, older("cy", done)),
+    broken_by_late_finish("closed", :timed_out, older("cy", done)),
+  ] {
+    expect rule.contains("finishing takes")
+  }
+
+  expect broken_by_late_finish("tea", :timed_out, young("cy", done)).contains("full quota")
+  blank = Response { ..older("cy", done), answers: Private("cy", []) }
+  expect broken_by_late_finish("tea", :timed_out, blank).contains("every main question")
+}
+
+test "a late finish changes no answer" {
+  done = Stage.finished(at(15m))
+  changed =
+    each(older("ann", done), Response { ..young("ann", done), answers: Private("ann", [4]) })
+  expect broken_by_saving("ann", 15m, changed).contains("finishing takes")
 }
 
 // Each of these has just the places that its picks match.

@@ -92,11 +92,11 @@ pub State is saved_state.Stored {
     )
     proved require kept_fair_hold
 
-    is_fair_finish = responses.all_changes(before.responses, (_, old_row, new_row) => {
-      rules.is_fair_finish(old_row, new_row, tx.now)
+    is_fair_finish = responses.all_changes(before.responses, (key, old_row, new_row) => {
+      rules.is_fair_finish(after, key, old_row, new_row, tx.now)
     })
 
-    kept_fair_finish = tx.keeps_rule("finishing takes an unexpired hold", is_fair_finish)
+    kept_fair_finish = tx.keeps_rule("finishing takes an unexpired hold, or the saved answers of one that could be renewed", is_fair_finish)
     proved require kept_fair_finish
 
     is_final = responses.all_old_rows(before.responses, it => it.stage is not :finished(_))

@@ -14,7 +14,7 @@ import ./census {
 }
 import ./places
 import ./promises
-import ./response { Response, ResponseKey }
+import ./response { Response, ResponseKey, Stage }
 import ./rules
 import ./state { State }
 import ./survey { Survey }
@@ -149,7 +149,7 @@ export mutation screen(user: User, edit db: State, now: Now, id: Text, picks: Ch
   prove survey.questions.all(it => it.kind is not :screening or it.is_answered(screening))
   answers = previous.map(it => access.own_picks(user, it.answers)) else []
   refused = Response {
-    stage: if survey.screens_out(screening) { :screened_out } else { :turned_away },
+    stage: refused_stage(survey, screening),
     places: [],
     screening: Private(user.id, screening),
     answers: Private(user.id, without_skipped(survey.questions, answers, screening)),
@@ -244,20 +244,40 @@ export mutation finish(user: User, edit db: State, now: Now, id: Text, shown: Ch
 
   survey = access.survey_to_take(db, user, id)
   held = held_response(db, user, id, now)
-  picks = all_picks(user, held)
-  check_answered(asked_questions(survey.questions, picks), access.own_picks(user, held.answers))
-  prove every question in survey.questions {
-    is_asked(question, survey.questions, saved_picks(held.screening), saved_picks(held.answers))
-      == meets(question.condition, survey.questions, picks)
-  }
-
-  if picks.sorted() != shown.sorted() {
+  check_complete(user, survey, held)
+  if all_picks(user, held).sorted() != shown.sorted() {
     fail calls.invalid(
       "Your saved answers differ from what this page showed. Check them, and finish again."
     )
   }
 
   db.responses.put((id, user.id), Response { ..held, stage: :finished(now) })
+}
+
+// Counts the saved answers of someone whose time has run out. Their places were released, so this
+// asks for them again, and they may be turned away or screened out.
+export mutation finish_now(user: User, edit db: State, now: Now, id: Text) {
+  survey = access.survey_to_take(db, user, id)
+  mine = access.own_response(db, user, id) else fail calls.invalid(not_screened)
+  match shown_stage(mine, now) {
+    some(:timed_out) => if survey.status is not :open { fail calls.invalid(has_closed) }
+    some(:finished(_)) => return  // They pressed it in another tab too.
+    some(:holding(_)) =>
+      fail calls.invalid("You have a place, so check your answers and press Finish.")
+    some(:turned_away) => fail calls.invalid(no_place)
+    some(:screened_out) => fail calls.invalid(not_qualified)
+    some(:out_of_tries) => fail calls.invalid(no_tries)
+    none => fail calls.invalid(not_screened)
+  }
+
+  screening = access.own_picks(user, mine.screening)
+  check_answered(screening_questions(survey.questions), screening)
+  check_complete(user, survey, mine)
+
+  wanted = Response { ..mine, stage: :finished(now), places: survey.matching_quotas(screening) }
+  refused = Response { ..mine, stage: refused_stage(survey, screening), places: [] }
+  places.release_expired(edit db, id, now)
+  _ = places.take_all_or_none(edit db, (id, user.id), survey, wanted, refused)
 }
 
 // Gives up any places, and erases the answers. It keeps only what limits a fresh start.
@@ -338,6 +358,9 @@ spec fn is_barred(db: State, key: ResponseKey, now: Moment) -> Bool {
 const not_screened = "Answer the screening questions first."
 const already_finished = "You've already finished this survey."
 const not_qualified = "You don't qualify for this survey."
+const no_place = "You don't have a place in this survey."
+const no_tries = "You have no tries left."
+const has_closed = "This survey has closed."
 
 fn shown_stage(mine: Response?, now: Moment) -> ShownStage? {
   saved = try mine
@@ -361,13 +384,17 @@ fn hold_to_ask_for(survey: Survey, previous: Response?, now: Moment) -> Hold {
     some(:holding(until)) => Hold { number: used, until }
     some(:finished(_)) => fail calls.invalid(already_finished)
     some(:screened_out) => fail calls.invalid(not_qualified)
-    some(:out_of_tries) => fail calls.invalid("You have no tries left.")
+    some(:out_of_tries) => fail calls.invalid(no_tries)
     _ if survey.status is :open => Hold {
       number: used + 1,
       until: now + survey.details.hold_time(),
     }
-    else => fail calls.invalid("This survey has closed.")
+    else => fail calls.invalid(has_closed)
   }
+}
+
+fn refused_stage(survey: Survey, screening: [Int]) -> Stage {
+  if survey.screens_out(screening) { :screened_out } else { :turned_away }
 }
 
 fn held_response(db: State, user: User, id: Str, now: Moment) -> Response {
@@ -376,7 +403,7 @@ fn held_response(db: State, user: User, id: Str, now: Moment) -> Response {
     :holding(_) => mine
     :finished(_) => fail calls.invalid(already_finished)
     :timed_out => fail calls.invalid("Your time ran out, so your place was released.")
-    :turned_away => fail calls.invalid("You don't have a place in this survey.")
+    :turned_away => fail calls.invalid(no_place)
     :screened_out => fail calls.invalid(not_qualified)
     :left => fail calls.invalid(not_screened)
   }
@@ -384,6 +411,15 @@ fn held_response(db: State, user: User, id: Str, now: Moment) -> Response {
 
 fn all_picks(user: User, mine: Response) -> List<Int> {
   access.own_picks(user, mine.screening) + access.own_picks(user, mine.answers)
+}
+
+fn check_complete(user: User, survey: Survey, mine: Response) {
+  picks = all_picks(user, mine)
+  check_answered(asked_questions(survey.questions, picks), access.own_picks(user, mine.answers))
+  prove every question in survey.questions {
+    is_asked(question, survey.questions, saved_picks(mine.screening), saved_picks(mine.answers))
+      == meets(question.condition, survey.questions, picks)
+  }
 }
 
 fn check_answered(questions: [Question], picks: [Int]) {
