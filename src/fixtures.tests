@@ -91,7 +91,8 @@ pub fn Study.held(self) -> List<Int> {
 
 // The completed, held and open places.
 pub fn Study.figures(self, quota_name: Str) -> (Int, Int, Int) {
-  fill = @rae.send(Server.fieldwork.progress(@id)).fills.first_where(it => it.quota.name == quota_name)
+  fill = @rae.send(Server.fieldwork.progress(@id)).fills
+      .first_where(it => it.quota.name == quota_name)
     else panic("there's no such quota")
   (fill.completed, fill.held, fill.open)
 }

@@ -96,7 +96,10 @@ pub State is saved_state.Stored {
       rules.is_fair_finish(after, key, old_row, new_row, tx.now)
     })
 
-    kept_fair_finish = tx.keeps_rule("finishing takes an unexpired hold, or the saved answers of one that could be renewed", is_fair_finish)
+    kept_fair_finish = tx.keeps_rule(
+      "finishing takes an unexpired hold, or the saved answers of one that could be renewed",
+      is_fair_finish,
+    )
     proved require kept_fair_finish
 
     is_final = responses.all_old_rows(before.responses, it => it.stage is not :finished(_))

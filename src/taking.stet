@@ -65,6 +65,7 @@ pub data Sitting {
   is_open: Bool,
   stage: ShownStage?,
   is_last_hold: Bool,
+  may_finish_now: Bool,  // This doesn't say whether there's room.
   screening_questions: List<Question>,
   main_questions: List<Question>,
   picks: ChoiceIds,
@@ -74,15 +75,19 @@ export query sitting(user: User, db: State, now: Now, id: Text) -> Sitting {
   survey = access.survey_to_take(db, user, id)
   mine = access.own_response(db, user, id)
   stage = shown_stage(mine, now)
+  picks = mine.map(it => all_picks(user, it)) else []
   Sitting {
     id,
     details: survey.details,
     is_open: survey.status is :open,
     stage,
     is_last_hold: stage is some(:holding(_)) and mine?.holds_used == max_holds,
+    may_finish_now: stage is some(:timed_out)
+      and survey.status is :open
+      and asked_questions(survey.questions, picks).all(it => it.is_answered(picks)),
     screening_questions: screening_questions(survey.questions),
     main_questions: if stage is some(:holding(_)) { main_questions(survey.questions) } else { [] },
-    picks: mine.map(it => all_picks(user, it)) else [],
+    picks,
   }
 }
 

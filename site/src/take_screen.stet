@@ -78,11 +78,17 @@ view AboutYou(sitting: Sitting, on.change) {
 view TimedOut(sitting: Sitting) {
   <Notice
     title="Your time ran out"
+    lead={if sitting.may_finish_now { "You've answered everything." } else { none }}
     text="Your place was released, but your answers are saved. If there's still room, you can carry on."
   >
     view icon() { <Icon name={icons.timer_off}/> }
     <LeaveButton id={sitting.id}/>
     <RetryButton sitting={sitting} label="Get a new place"/>
+    if sitting.may_finish_now {
+      <button class="primary" on.click={await Server.taking.finish_now(sitting.id)}>
+        "Finish now"
+      </button>
+    }
   </Notice>
 }
 
@@ -107,7 +113,7 @@ view Barred(sitting: Sitting, title: Str) {
 
 view RetryButton(sitting: Sitting, label: Str) {
   <button
-    class="primary"
+    class.primary={not sitting.may_finish_now}
     on.click={
       if await Server.taking.retry(sitting.id) { return }
       outcome = await Server.taking.sitting(sitting.id)
@@ -137,10 +143,11 @@ action leave(id: Text) {
   }
 }
 
-view Notice(title: Str, text: Str, icon: view(), children: view()) {
+view Notice(title: Str, lead: Str? = none, text: Str, icon: view(), children: view()) {
   <div class="card outcome" role="status">
     icon()
     <h2>{title}</h2>
+    if lead is some(words) { <p><strong>{words}</strong></p> }
     <p class="muted">{text}</p>
     <div class="row">children()</div>
   </div>
