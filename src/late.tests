@@ -103,6 +103,22 @@ test "two late finishers and a newcomer race for the last place, and one gets it
   })
 }
 
+test "it takes all of its places or none, even if the server or its disk fails" {
+  set_time_limit(5m)
+  play(() => {
+    (study, ann) = (coffee_study(), joined("ann"))
+    study.run_out(ann, everything)
+    reply = simulate(() => ann.post_call(Server.taking.finish_now(study.id)))
+    completed = ["Whole sample", "Younger adults", "Southerners", "Young southerners"].map(
+      name => study.figures(name).0
+    )
+    is_counted = study.totals() == [1, 0, 0, 0, 0] and completed == [1, 1, 1, 1]
+    is_untouched = study.totals() == [0, 0, 1, 0, 0] and completed == [0, 0, 0, 0]
+    expect is_counted or (reply.end is not :status(200) and is_untouched)
+    expect study.picks_of(ann) == everything
+  })
+}
+
 test "it races leaving, and just one wins" {
   play(() => {
     (study, ann) = (coffee_study(), joined("ann"))

@@ -61,6 +61,7 @@ pub type Action =
   | screen(Person, Profile)
   | answer(Person, Tastes)
   | finish(Person, Tastes?)  // with these answers, or else with those that were saved
+  | finish_now(Person)
   | leave(Person)
   | set_cap(Group, SmallCap)
   | set_open(Bool)
@@ -109,6 +110,20 @@ pub fn Model.standing_of(self, person: Person) -> Standing? {
   if @screened_out.has(person) { :screened_out } else { @seats.get(person)?.standing }
 }
 
+fn Model.has_answered_everything(self, seat: Seat) -> Bool {
+  has_extras = seat.tastes is some(tastes) and (tastes.has_milk or tastes.has_sugar)
+  (seat.tastes is not none or not @asks_tea(seat.profile))
+    and (has_extras or not @asks_extras(seat.profile, seat.tastes))
+}
+
+pub fn Model.offers_finish_now(self, person: Person) -> Bool {
+  seat = @seats.get(person) else return false
+  seat.standing is :timed_out
+    and @has_answered_everything(seat)
+    and @is_open
+    and not @has_used_all_holds(person)
+}
+
 // Returns the group's completed, held and open places.
 pub fn Model.figures(self, group: Group, cap: Int) -> (Int, Int, Int) {
   completed: Int = @members(group, :finished).size
@@ -126,11 +141,10 @@ pub fn Model.apply(edit self, action: Action) -> Bool {
     :finish(person, new_tastes) => {
       if new_tastes is some(given) { _ = @apply(:answer(person, given)) }
       seat = @hold_of(person) else return false
-      has_extras = seat.tastes is some(tastes) and (tastes.has_milk or tastes.has_sugar)
-      if @asks_tea(seat.profile) and seat.tastes is none { return false }
-      if @asks_extras(seat.profile, seat.tastes) and not has_extras { return false }
+      if not @has_answered_everything(seat) { return false }
       @seats[person] = Seat { ..seat, standing: :finished }
     }
+    :finish_now(person) => return @finish_now(person)
     :leave(person) => _ = @seats.swap_remove(person)
     :set_cap(group, cap) => {
       if not @caps.has(group) or @figures(group, cap).2 < 0 { return false }
@@ -171,6 +185,14 @@ fn Model.answer(edit self, person: Person, tastes: Tastes) -> Bool {
   kept = @still_asked(seat.profile, Tastes { ..extras, tea: tastes.tea })
   @seats[person] = Seat { ..seat, tastes: kept }
   is_accepted
+}
+
+// It comes to the same as getting a new place and then finishing.
+fn Model.finish_now(edit self, person: Person) -> Bool {
+  seat = copy @seats.get(person) else return false
+  if not @offers_finish_now(person) { return seat.standing is :finished }
+  if @screen(person, seat.profile) { @seats[person] = Seat { ..seat, standing: :finished } }
+  true
 }
 
 fn Model.screen(edit self, person: Person, profile: Profile) -> Bool {

@@ -133,6 +133,28 @@ test "the server agrees with the model on what each change of answer skips" {
   ])
 }
 
+test "the server agrees with the model on finishing late, whatever has happened since" {
+  set_time_limit(5m)
+  (wave, profile) = (each(Wave.first, :second), Profile { age: :under_35, region: :south })
+  meanwhile: List<Step> = match each(0..7) {
+    0 => [:restart]
+    1 => [:act(wave, :screen(:bo, profile))]
+    2 => [:act(wave, :screen(:bo, profile)), :wait_six_minutes]
+    3 => [:act(wave, :screen(:bo, profile)), :act(wave, :finish(:bo, Tastes { tea: :black }))]
+    4 => [:act(wave, :set_cap(:youth, 0))]
+    5 => [:act(wave, :set_open(false))]
+    else => [:act(wave, :leave(:ann))]
+  }
+
+  running_out: List<Step> = [
+    :act(wave, :set_limit(:short)),
+    :act(wave, :screen(:ann, profile)),
+    :act(wave, :answer(:ann, Tastes { tea: each(Tea.green, :black), has_milk: each(true, false) })),
+    :wait_six_minutes,
+  ]
+  compare_with_model(running_out + meanwhile + List.filled(2, Step.act(wave, :finish_now(:ann))))
+}
+
 test "a changed answer moves all of its places or none, even if the server or its disk fails" {
   set_time_limit(5m)
   play(() => {
@@ -163,7 +185,7 @@ fn likely_step(edit rng: random.Rng) -> Step {
     has_sugar: rng.below(2) == 0,
   }
 
-  action: Action = match rng.below(32) {
+  action: Action = match rng.below(35) {
     0 => return :restart
     1..=2 => return :wait_six_minutes
     3..=5 => :answer(person, tastes)
@@ -173,6 +195,7 @@ fn likely_step(edit rng: random.Rng) -> Step {
     12..=15 => :set_cap(one_of(edit rng, Group.all), rng.below(4))
     16..=18 => :set_open(rng.below(3) > 0)
     19 => :set_limit(one_of(edit rng, Limit.all))
+    20..=22 => :finish_now(person)
     else => :screen(person, profile)
   }
 
@@ -194,7 +217,7 @@ fn compare_with_model(steps: [Step]) {
           edit model = models[Int(wave)]
           expect is_accepted(study, people, action) == model.apply(action)
           compare_sittings(study, people, model)
-          if action is :finish(_, _) { compare_tallies(study, model) }
+          if action is :finish(_, _) | :finish_now(_) { compare_tallies(study, model) }
         }
         :wait_six_minutes => {
           wait(6m)
@@ -264,7 +287,7 @@ fn is_accepted(study: Study, people: [TestClient], action: Action) -> Bool {
   }
 }
 
-// Fails if the action is refused, and returns false if someone is turned away.
+// Fails if the action is refused, and returns false if screening turns someone away.
 fn perform(study: Study, people: [TestClient], action: Action) -> Bool {
   match action {
     :screen(person, profile) => return study.screen(people[Int(person)], profile.picks())
@@ -273,6 +296,7 @@ fn perform(study: Study, people: [TestClient], action: Action) -> Bool {
       if new_tastes is some(tastes) { _ = is_accepted(study, people, :answer(person, tastes)) }
       study.finish(people[Int(person)])
     }
+    :finish_now(person) => study.finish_now(people[Int(person)])
     :leave(person) => people[Int(person)].send(Server.taking.leave(study.id))
     :set_cap(group, cap) => {
       quota = study.design().quotas.first_where(it => it.name == group.name) else return false
@@ -305,6 +329,7 @@ fn compare_sittings(study: Study, people: [TestClient], model: Model) {
     (standing, has_used_all_holds) = (model.standing_of(person), model.has_used_all_holds(person))
     expect is_told(sitting.stage, standing, has_used_all_holds)
     expect sitting.is_last_hold == (standing is some(:answering) and has_used_all_holds)
+    expect sitting.may_finish_now == model.offers_finish_now(person)
     expect sitting.picks.sorted() == (model.seats.get(person)?.picks() else [])
   }
 }
