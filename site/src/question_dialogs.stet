@@ -17,6 +17,7 @@ pub view NewQuestionDialog(survey: Design, kind: Kind, on.close) {
 
   <FormDialog title="New question" on.close={on.close()}>
     <form
+      class="question-form"
       edits={edit @draft}
       key={survey.id}
       on.submit={
@@ -24,11 +25,13 @@ pub view NewQuestionDialog(survey: Design, kind: Kind, on.close) {
         on.close()
       }
     >
-      <WordingFields wording={edit @draft}/>
-      <ConditionFields
-        nameable={nameable_questions(survey.questions, survey.questions.size)}
-        wording={edit @draft}
-      />
+      <div class="stack fields">
+        <WordingFields wording={edit @draft}/>
+        <ConditionFields
+          nameable={nameable_questions(survey.questions, survey.questions.size)}
+          wording={edit @draft}
+        />
+      </div>
       <DialogButtons accept="Add question" on.cancel={on.close()}/>
     </form>
   </FormDialog>
@@ -39,6 +42,7 @@ pub view EditQuestionDialog(survey: Design, question: Question, on.close) {
 
   <FormDialog title="Edit question" on.close={on.close()}>
     <form
+      class="question-form"
       edits={edit @draft}
       key={question.id}
       on.submit={
@@ -46,8 +50,10 @@ pub view EditQuestionDialog(survey: Design, question: Question, on.close) {
         on.close()
       }
     >
-      <WordingFields wording={edit @draft}/>
-      <ConditionFields nameable={nameable_by(question, survey)} wording={edit @draft}/>
+      <div class="stack fields">
+        <WordingFields wording={edit @draft}/>
+        <ConditionFields nameable={nameable_by(question, survey)} wording={edit @draft}/>
+      </div>
       <DialogButtons accept="Save" on.cancel={on.close()}/>
     </form>
   </FormDialog>
