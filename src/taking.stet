@@ -122,10 +122,7 @@ export mutation screen(user: User, edit db: State, now: Now, id: Text, picks: Ch
 
   // Only finished surveys and unexpired holds keep someone out.
   claim if succeeds and not result and is_valid(db) {
-    db.surveys.row(id) is some(saved) and any quota in saved.quotas {
-      is_in_group(db, (id, user.id), id, quota)
-        and completed_in(db, id, quota) + held_in(db, id, quota, now) >= quota.cap
-    }
+    is_in_full_quota(db, (id, user.id), now)
   } by {
     if db.surveys.row(id) is some(saved) { promises.places_add_up(db, id, saved, now) }
   }
@@ -151,6 +148,13 @@ export mutation screen(user: User, edit db: State, now: Now, id: Text, picks: Ch
   check_answered(asked, picks)
 
   screening = picks_for(asked, picks)
+  prove every pick: Int {
+    screening.has(pick)
+      == (picks.has(pick) and any question in survey.questions {
+        question.kind is :screening and question.offers(pick)
+      })
+  }
+
   prove survey.questions.all(it => it.kind is not :screening or it.is_answered(screening))
   answers = previous.map(it => access.own_picks(user, it.answers)) else []
   refused = Response {
@@ -170,6 +174,7 @@ export mutation screen(user: User, edit db: State, now: Now, id: Text, picks: Ch
 
   places.release_expired(edit db, id, now)
   is_placed = places.take_all_or_none(edit db, (id, user.id), survey, wanted, refused)
+  prove db.responses.row((id, user.id)) is some(mine) and saved_picks(mine.screening) == screening
   prove every quota in survey.quotas {
     is_in_group(db, (id, user.id), id, quota) == quota.matches(survey.questions, screening)
   }
@@ -262,6 +267,30 @@ export mutation finish(user: User, edit db: State, now: Now, id: Text, shown: Ch
 // Counts the saved answers of someone whose time has run out. Their places were released, so this
 // asks for them again, and they may be turned away or screened out.
 export mutation finish_now(user: User, edit db: State, now: Now, id: Text) {
+  // Whatever comes of it, their answers are the ones that were saved.
+  claim if succeeds {
+    (old db).responses.row((id, user.id)) is some(previous)
+      and db.responses.row((id, user.id)) is some(mine)
+      and mine == Response { ..previous, stage: mine.stage, places: mine.places }
+  }
+
+  claim keeps_other_responses(old db, db, (id, user.id), now)
+
+  // Nobody is counted twice, or with an asked question unanswered.
+  claim if census.is_finished(old db, (id, user.id)) { identical(db, old db) }
+  claim if succeeds and not census.is_finished(old db, (id, user.id)) {
+    rules.is_complete(db, (id, user.id), db.responses.row((id, user.id)))
+  }
+
+  claim if fails or is_barred(old db, (id, user.id), now) { identical(db, old db) }
+
+  // Only a quota that's filled by finished surveys and unexpired holds keeps them from counting.
+  claim if succeeds and not census.is_finished(db, (id, user.id)) and is_valid(db) {
+    is_in_full_quota(db, (id, user.id), now)
+  } by {
+    if db.surveys.row(id) is some(saved) { promises.places_add_up(db, id, saved, now) }
+  }
+
   survey = access.survey_to_take(db, user, id)
   mine = access.own_response(db, user, id) else fail calls.invalid(not_screened)
   match shown_stage(mine, now) {
@@ -350,9 +379,20 @@ spec fn keeps_other_answers(before: State, after: State, own: ResponseKey, now: 
         == (earlier.has(pick) and not is_skipped(pick, survey.questions, screening, answers))
     }
 
-  keeps_asked and every key: ResponseKey {
+  keeps_asked and keeps_other_responses(before, after, own, now)
+}
+
+spec fn keeps_other_responses(before: State, after: State, own: ResponseKey, now: Moment) -> Bool {
+  every key: ResponseKey {
     (old_row, new_row) = (before.responses.row(key), after.responses.row(key))
     key == own or old_row == new_row or rules.is_timing_out(old_row, new_row, now)
+  }
+}
+
+spec fn is_in_full_quota(db: State, key: ResponseKey, now: Moment) -> Bool {
+  db.surveys.row(key.0) is some(saved) and any quota in saved.quotas {
+    is_in_group(db, key, key.0, quota)
+      and completed_in(db, key.0, quota) + held_in(db, key.0, quota, now) >= quota.cap
   }
 }
 
@@ -419,6 +459,15 @@ fn all_picks(user: User, mine: Response) -> List<Int> {
 }
 
 fn check_complete(user: User, survey: Survey, mine: Response) {
+  claim if succeeds {
+    (screening, answers) = (saved_picks(mine.screening), saved_picks(mine.answers))
+    every question in survey.questions {
+      question.kind is :screening
+        or question.is_answered(answers)
+        or not is_asked(question, survey.questions, screening, answers)
+    }
+  }
+
   picks = all_picks(user, mine)
   check_answered(asked_questions(survey.questions, picks), access.own_picks(user, mine.answers))
   prove every question in survey.questions {
