@@ -63,11 +63,11 @@ type Part =
   | screened_out_and_leaves
   | runs_out_of_tries
 
-type Afterwards = nothing | holds_expire | survey_closes
+type Afterwards = nothing | holds_expire | onlooker_finishes_late | survey_closes
 
 test "nobody can tell who stands where, whatever has become of them or of the survey" {
   set_time_limit(20m)
-  afterwards = each(Afterwards.nothing, :holds_expire, :survey_closes)
+  afterwards = each(Afterwards.nothing, :holds_expire, :onlooker_finishes_late, :survey_closes)
   two_worlds.run(play, worlds => {
     study = tea_study([
       capped("Youth", 9, [young]),
@@ -99,6 +99,11 @@ test "nobody can tell who stands where, whatever has become of them or of the su
     match afterwards {
       :nothing => {}
       :holds_expire => wait(10m)
+      :onlooker_finishes_late => {
+        study.answer(onlooker, [green, milk])
+        wait(10m)
+        study.finish_now(onlooker)
+      }
       :survey_closes => study.rae.send(Server.surveys.set_open(study.id, false))
     }
   })
