@@ -2,7 +2,7 @@
 
 A survey app that screens people into overlapping quotas, and holds their places while they answer.
 
-A **researcher** writes multiple-choice questions, caps the groups that the screening answers define, and watches each quota's completed, held and open places change. A main question can be asked only if certain answers were given, and a choice can be exclusive. The finished surveys are tallied, for everyone or for one quota, with each question's percentages taken of those who were asked it. They can be downloaded as a spreadsheet. A **respondent** answers the screening questions, and then finishes those that apply to them against a countdown. They get three holds in each survey, and a cap of 0 screens them out for good. NOTES.md has the rules.
+A **researcher** writes multiple-choice questions, caps the groups that the screening answers define, and watches each quota's completed, held and open places change. A main question can be asked only if certain answers were given, and a choice can be exclusive. The finished surveys are tallied, for everyone or for one quota, with each question's percentages taken of those who were asked it. They can be downloaded as a spreadsheet. A **respondent** answers the screening questions, and then finishes those that apply to them against a countdown. If it runs out with everything answered, "Finish now" counts them in one press, so long as there's still room. They get three holds in each survey, and a cap of 0 screens them out for good. NOTES.md has the rules.
 
 ## Starting it
 
@@ -13,10 +13,12 @@ Open http://127.0.0.1:8081 and sign in. Under Research, choose "Start from an ex
     stet prove --thorough
     stet test --thorough --scripts    # also needs Chromium and Python 3
 
-The gate leaves out one slow script, which downloads a very large spreadsheet:
+The gate leaves out two slow scripts. One downloads a very large spreadsheet, and the other waits for real holds to run out in the largest survey:
 
     stet build
-    (app=$PWD; cd "$(mktemp -d)"; PROGRAM=$app/tmp/main PORT=8099 URL=http://127.0.0.1:8099 "$app/slow/download.py")
+    for script in slow/*.py; do
+      (app=$PWD; cd "$(mktemp -d)"; PROGRAM=$app/tmp/main PORT=8099 URL=http://127.0.0.1:8099 "$app/$script")
+    done
 
 Start reading at src/state.stet and src/rules.stet, which have the data and its rules. src/access.stet says who may do what, and src/taking.stet and src/places.stet give out the places. share/routing.stet decides who is asked what. The page is in site/, and share/ has what both sides use.
 
@@ -34,15 +36,16 @@ Start reading at src/state.stet and src/rules.stet, which have the data and its 
 - A hold starts only in someone else's open survey, and ends at that survey's time limit. Its deadline doesn't move while it runs.
 - Whoever is screened out stays so, and so never gets a place in that survey.
 - Each hold that starts adds one to its person's count for that survey. Nothing else changes the count, and none starts once it's three.
-- Finishing takes an unexpired hold. A finished survey is never changed or removed.
+- Finishing takes an unexpired hold, or else one that ran out, in an open survey, with a hold left and no answer changed. A finished survey is never changed or removed.
 - Only its researcher or an admin changes a survey, and its author never changes. Once it's published, its questions, their conditions and marks, and who counts in each quota are fixed.
 
 **Of single calls, when they aren't refused.**
 - Only a question that's asked takes an answer. The choices that are saved for it are just those of its choices that were given.
 - Answering or screening again erases just the main answers whose questions are then skipped, even if it costs the places.
-- Finishing counts just the answers that the page sent as shown, and changes none. Answering keeps the hold, and leaving always erases an unfinished response's answers and places. None of a respondent's calls touches a running hold in another survey.
+- Finish counts just the answers that the page sent as shown, and changes none. Answering keeps the hold, and leaving always erases an unfinished response's answers and places. None of a respondent's calls touches a running hold in another survey.
+- "Finish now" changes none of a person's answers, and never counts someone who has an asked question unanswered. It changes nothing for someone who has finished, is screened out or whose third hold has ended. It leaves someone uncounted only if finished surveys and unexpired holds fill a quota that they match.
 - Screening releases all of the survey's expired holds. It turns someone away only if finished surveys and unexpired holds fill a quota that they match. It screens out just those whose answers match a cap of 0.
-- Asking for a place is always refused, and changes nothing, for someone who is screened out or whose third hold has ended.
+- Screening or checking again is always refused, and changes nothing, for someone who is screened out or whose third hold has ended.
 - Each quota's completed and held figures count the finished surveys and unexpired holds whose answers match it. Its open places are the rest of its cap, and never negative.
 - The five totals count each respondent by where they stand now. The reply that has them carries nothing else but the quotas and their figures, so it names nobody.
 - A tally adds up the saved picks of just the finished surveys, or of those whose screening answers match the chosen quota. A question's base is exactly those of them that were asked it. The page works out the percentages, which is only tested.
@@ -61,12 +64,13 @@ A change that breaks one of these isn't saved. That no mutation tries to is only
 ## What's only tested
 - That a fair request is accepted, and that nobody's pick is saved twice. src/places.tests compares the server with a plain model, on two surveys whose quotas combine answers, one of which has conditions and an exclusive choice, as they're closed, reopened, retimed and restarted. It compares who is accepted, what each person is told, their saved answers, and every figure, tally and base.
 - That Finish asks for no answer to a skipped question, that a refused edit names the question whose condition it would break, and that a change of kind drops the exclusive marks.
+- Who is offered "Finish now", that it's refused during a hold, and whether someone who finds no room is turned away or screened out.
 - Races for the last place among newcomers, changed answers, lowered caps and late finishes, and between one person's tabs, over a hold or over which questions are asked. Also lost replies, crashes and screens that are out of date.
 - That no reply gives away a draft, a quota or someone's answers, and that swapping two people's finished answers changes no later reply to the researcher or an admin. NOTES.md says what someone who watches can still work out.
 - That no reply tells a researcher, an admin or another respondent who has a place in which quota, or who was screened out. src/anonymity.tests has people trade parts, and compares what each route then sends, including any route that's added. It can't make up every write, and `stet test` lists those that it left out.
 - That older data opens, with its holds counted as NOTES.md says (test/upgrade.py), and with no conditions and the same results (test/routing.py).
 - That the largest draft can be published, that the longest chain of conditions is followed, and that the lists, tallies and spreadsheet work on more data than a request has memory for (src/sizes.tests). The results still keep a few hundred bytes for each finished survey, and have been tried with 100,000.
-- The spreadsheet, accounts, and all of the page, whose tests read back the questions shown, the tables, bars and tallies, and what fits on a phone.
+- The spreadsheet, accounts, and all of the page, whose tests read back the questions shown, the tables, bars and tallies, what fits on a phone, and that a question's Save and Cancel stay in view.
 
 ## Stet's parts
 The page uses the starter's look, data_table, sortable, dialog, tabs, menus, toasts, tooltips, avatar and icons. A quota's or a condition's answers are picked with checkboxes and not combobox's MultiSelect, since grouping them under their questions shows which are alternatives. The bars are drawn by hand, as there's no part for charts.
