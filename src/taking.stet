@@ -312,6 +312,14 @@ export mutation finish_now(user: User, edit db: State, now: Now, id: Text) {
   refused = Response { ..mine, stage: refused_stage(survey, screening), places: [] }
   places.release_expired(edit db, id, now)
   _ = places.take_all_or_none(edit db, (id, user.id), survey, wanted, refused)
+  prove census.has_no_expired_holds(db, id, now)
+  prove every quota in survey.quotas {
+    is_in_group(db, (id, user.id), id, quota) == quota.matches(survey.questions, screening)
+  }
+
+  prove census.is_finished(db, (id, user.id)) or not is_valid(db) or any quota in survey.quotas {
+    is_in_group(db, (id, user.id), id, quota) and census.occupants(db, id, quota.id) >= quota.cap
+  }
 }
 
 // Gives up any places, and erases the answers. It keeps only what limits a fresh start.
