@@ -23,47 +23,54 @@ The gate leaves out two slow scripts. One downloads a very large spreadsheet, an
 Start reading at src/state.stet and src/rules.stet, which have the data and its rules. src/access.stet says who may do what, and src/taking.stet and src/places.stet give out the places. share/routing.stet decides who is asked what. The page is in site/, and share/ has what both sides use.
 
 ## What's proved
-**Of all the saved data.** src/valid_state.stet proves that the checks on each change and on each new release's start are enough for these, and src/promises.stet states them.
+The proofs are about the server, and not the page. They take each survey as it was saved: that its questions, conditions, quotas and time limit are saved as the researcher entered them is only tested. They take the store and the sign-in on trust, and say nothing of a call that panics or runs out of memory, or of a server that was started with `skip-invariants`.
+
+**Of all the saved data.** These follow from the checks that run on each change and when a new release starts. src/promises.stet states them.
 - The finished surveys and unexpired holds whose screening answers match a quota never outnumber its cap.
-- A respondent has a place in exactly the quotas that their saved screening answers match, or in none, however they or the researcher have changed things since. So a changed answer leaves no place behind.
-- Everyone who is let in gave exactly one answer to each screening question, so if each answer has a quota, nobody slips between them.
-- A finished survey answers every question that it was asked, and nobody, finished or not, has a saved answer to one that they aren't asked.
+- A respondent has a place in exactly the quotas that their saved screening answers match, or in none. So a changed answer leaves no place behind.
+- Everyone who is let in gave exactly one answer to each screening question. So if each answer has a quota, nobody slips between them.
+- A finished survey answers every question that it was asked. Nobody, finished or not, has a saved answer to a question that they aren't asked.
 - No saved answer to a main question has an exclusive choice along with another.
 
-**Of every mutation.** These are also checked as each change is saved.
-- None tries to overfill a quota, set a published cap too low, or save the wrong places, too few answers or an answer to a skipped question.
+**Of every change.** These are also checked as each change is saved.
+- No change tries to overfill a quota, lower a published cap below the places that are taken, give someone the wrong places, count an incomplete survey or save an answer to a skipped question.
 - Nobody else can change your response, except to end a hold that has expired.
-- A hold starts only in someone else's open survey, and ends at that survey's time limit. Its deadline doesn't move while it runs.
-- Whoever is screened out stays so, and so never gets a place in that survey.
-- Each hold that starts adds one to its person's count for that survey. Nothing else changes the count, and none starts once it's three.
-- Finishing takes an unexpired hold, or else one that ran out, in an open survey, with a hold left and no answer changed. A finished survey is never changed or removed.
-- Only its researcher or an admin changes a survey, and its author never changes. Once it's published, its questions, their conditions and marks, and who counts in each quota are fixed.
+- A hold starts only in an open survey that someone else wrote, and is given that survey's time limit. Its deadline doesn't move while it runs.
+- Whoever is screened out stays so, and never gets a place in that survey.
+- Nobody starts a fourth hold in a survey. Each hold that starts is counted, and nothing gives one back.
+- Finishing takes a hold. If the hold has run out, the survey must also be open, the person must have a hold left, and their saved answers must be counted unchanged.
+- A finished survey is never changed or removed.
+- Only its researcher or an admin changes a survey, and its author never changes. Once it's published, its questions, conditions, exclusive choices and who counts in each quota are fixed.
 
-**Of single calls, when they aren't refused.**
-- Only a question that's asked takes an answer. The choices that are saved for it are just those of its choices that were given.
-- Answering or screening again erases just the main answers whose questions are then skipped, even if it costs the places.
-- Finish counts just the answers that the page sent as shown, and changes none. Answering keeps the hold, and leaving always erases an unfinished response's answers and places. None of a respondent's calls touches a running hold in another survey.
-- "Finish now" changes none of a person's answers, and never counts someone who has an asked question unanswered. It changes nothing for someone who has finished, is screened out or whose third hold has ended. It leaves someone uncounted only if finished surveys and unexpired holds fill a quota that they match.
-- Screening releases all of the survey's expired holds. It turns someone away only if finished surveys and unexpired holds fill a quota that they match. It screens out just those whose answers match a cap of 0.
-- Screening or checking again is always refused, and changes nothing, for someone who is screened out or whose third hold has ended.
+**Of a respondent's requests.** These say what a request does if it's accepted. That a fair request is accepted is only tested, and REVIEWS.md has a very large survey in which it isn't.
+- Screening releases all of the survey's expired holds, and screens out just those whose answers match a cap of 0.
+- Screening and "Finish now" turn someone away only if finished surveys and unexpired holds fill a quota that they match.
+- Only a question that's asked takes an answer, and just the choices that were given for it are saved. Answering keeps the hold.
+- A changed answer, main or screening, erases just the main answers whose questions are then skipped, even if it costs the person their places.
+- Finish counts just the answers that the page says it showed, and changes none.
+- "Finish now" counts the saved answers, which may not be the last ones that the person saw. It changes none, counts nobody twice, and never counts someone who has an asked question unanswered.
+- Leaving erases an unfinished response's answers and releases its places.
+- No request touches a running hold in another survey.
+- Screening, checking again and "Finish now" change nothing for someone who is screened out or whose third hold has ended. The first two are always refused.
+
+**Of what a researcher is sent.**
 - Each quota's completed and held figures count the finished surveys and unexpired holds whose answers match it. Its open places are the rest of its cap, and never negative.
-- The five totals count each respondent by where they stand now. The reply that has them carries nothing else but the quotas and their figures, so it names nobody.
-- A tally adds up the saved picks of just the finished surveys, or of those whose screening answers match the chosen quota. A question's base is exactly those of them that were asked it. The page works out the percentages, which is only tested.
-- The results only read a finished survey's answers, and only for an admin or for its author while they're a researcher. The compiler checks that the only other ways to read answers are the rules and the function that gives you your own. It doesn't cover a response's places or whether it was screened out, which any query could read. That no other reply shows those is only tested.
-
-The proofs take the store and the sign-in on trust, and say nothing of a call that panics. They stop at what the server returns, and don't cover a start whose checks were turned off with `skip-invariants`.
+- The five totals count each respondent once, by where they stand now. Someone who has left is in none, unless they were screened out. The reply with these figures names nobody.
+- A tally adds up the saved choices of just the finished surveys, or of those that match the chosen quota. A question's base is exactly those of them that were asked it. The percentages, and that no choice is saved twice in one answer, are only tested.
+- The results read only finished surveys, and only for an admin, or for the survey's author while they're a researcher. No other code can read answers, except to check the rules or to give you your own. That no reply shows which quotas a person is in, or that they were screened out, is only tested.
 
 ## What's checked at run time
-A change that breaks one of these isn't saved. That no mutation tries to is only tested.
+A change that breaks one of these isn't saved, and the proofs about the saved data rely on that. That no change tries to break one is only tested.
 - Within a survey, no two choices, quotas or questions share an id, and a quota names only screening choices.
 - Only a main question has a condition, and it names only the choices of screening questions and of earlier main ones.
-- No answer has an exclusive choice along with another, and no main answer is saved among the screening answers. What's proved of the saved data rests on these checks.
+- No answer has an exclusive choice along with another, and no main answer is saved among the screening answers.
 - Only an admin sets someone else's name.
-- The list of changed rows that the invariants look at misses none (src/changes.stet).
+- The checks miss no row that has changed (src/changes.stet).
 
 ## What's only tested
 - That a fair request is accepted, and that nobody's pick is saved twice. src/places.tests compares the server with a plain model, on two surveys whose quotas combine answers, one of which has conditions and an exclusive choice, as they're closed, reopened, retimed and restarted. It compares who is accepted, what each person is told, their saved answers, and every figure, tally and base.
 - That Finish asks for no answer to a skipped question, that a refused edit names the question whose condition it would break, and that a change of kind drops the exclusive marks.
+- That checking again goes by the saved screening answers.
 - Who is offered "Finish now", that it's refused during a hold, and whether someone who finds no room is turned away or screened out.
 - Races for the last place among newcomers, changed answers, lowered caps and late finishes, and between one person's tabs, over a hold or over which questions are asked. Also lost replies, crashes and screens that are out of date.
 - That no reply gives away a draft, a quota or someone's answers, and that swapping two people's finished answers changes no later reply to the researcher or an admin. NOTES.md says what someone who watches can still work out.
