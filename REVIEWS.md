@@ -34,3 +34,30 @@ Each of these was seen, and may be what you want. NOTES.md names all but the fir
 6. **A second email address gets round a screen-out.** Someone who was screened out as Under 18 joined again, said 18–34, and was counted.
 7. **The live figures give away one person's answers** to a researcher who knows when they took the survey. Respondents are told only that researchers "aren't shown your name".
 8. **The spreadsheet puts an apostrophe before some ordinary choices.** `18-34` with a hyphen is written as `'18-34`, and so are `1-2`, `5+`, `$10`, `10%` and `True`. That stops Excel from converting them, but the cells no longer match the survey's labels.
+
+## 2027-01-08, a second look, of e2e7ae7
+One small bug was seen, in the countdown. No code has changed since the review above, so its two bugs are still open, and weren't tried again.
+
+**Tried,** on the built server, with Chromium for the page:
+- Accounts: joining by a survey's link, invitations that were repeated, disabled or withdrawn, resets, a shared device, a session that ends mid-survey, a demoted author, and a mail relay that's down, slow or refusing.
+- Setting up a survey: odd caps, two people editing one quota, publishing during an edit, Back with a dialog open, reordering by keyboard, and the quotas, results and lists on a phone.
+- Answering: Back and reload after leaving or changing an answer, quick ticks, the keyboard, eight tabs, and a device whose clock is wrong.
+- About 20,000 people, 32 at a time, in a survey of 30 questions with conditions and 52 quotas, of which 14 filled. Each quota's completed count, every tally and base, and all 18,219 rows of the spreadsheet matched a separate model. A release build then opened that data.
+- The data folder behind a link, missing, damaged or in use by another server. The last three stop the server from starting, except that a log that's cut short is opened up to the cut, with a line in the server's log.
+
+Backups weren't tried, since `stet deploy docker` needs a tool that this machine lacks.
+
+### Bugs
+**1. On a device whose clock is wrong, the countdown can promise minutes that the respondent doesn't have.**
+- Input: publish the example with a time limit of 2 minutes. On a device whose clock is five minutes slow, hold as 18–34 and North, which rightly shows 1:58. Go to the list of surveys, lose the connection, press Back, and get the connection back about five seconds later.
+- Right answer: about 1:45 once the page is online again, as a device with a good clock showed after the same steps. The countdown is their only warning before they lose their places and one of their three holds.
+- What it did: it said "Your place is held for 6:45", with no warning, and never put itself right. It went from 5:00 straight to "Your time ran out".
+- The same happens on a good connection if a clock that's five minutes fast is corrected during the hold: 1:58 became 6:52. Correcting a slow one took five minutes off the display. The server's deadline was right each time.
+
+### For the owner to decide
+Each of these was seen, and may be what you want. NOTES.md has the rules behind the last two.
+1. **Retyping a choice leaves its quota under the old name.** A draft was split by "Where do you live?", and North, Midlands and South were then retyped as Scotland, North and Midlands, with South added. Results for "North" were then those of people who said Scotland, and South had no cap of its own. The quota table's "Who counts" shows this, but the menu in Results gives only the name.
+2. **Enter on a tick box finishes the survey for good.** With everything answered, Enter on a box of "Choose all that apply" counted the survey at once. Browsers do that in any form, but someone who meant to tick the box can't take it back.
+3. **Questions with the same wording can't be told apart.** Two that say "Why?" have the same heading in the spreadsheet. When 14 had the same wording, Finish said only "Choose an answer to “How satisfied are you?”", and marked none of them.
+4. **Someone who is turned away can try other answers until some fit.** One account was turned away six times as it changed its region, and got a place on the seventh. Nothing shows the researcher that it did.
+5. **Disabling an account doesn't give back its places.** A disabled person's hold stayed, and another's finished survey stayed counted. So a survey that's known to be false can't be taken out of a quota or the results.
