@@ -2,10 +2,11 @@
 // than one request has the memory for.
 import calls { Seen }
 import test_tabs
-import server/scenarios
+import server/scenarios { kill, start, wait }
 import ../share/questionnaire { Kind, Label, Prompt, max_choices, max_questions }
 import ../share/quota_terms { QuotaName }
 import ./account { joined, signed_in }
+import ./coffee { cafe, coffee_draft, one, south, taste, to_34 }
 import ./fieldwork
 import ./fixtures { Study, capped, click_each, worded }
 import ./main { play, play_with_memory }
@@ -39,6 +40,33 @@ test "each read works, however much has been answered" {
     everything = [0] + List.filled_by(max_questions * max_choices, i => i)[max_choices..].list()
     for i in 0..70 { study.complete(joined("person{i}"), everything) }
     check_reads(study, written: 1, open: 1, finished: 70)
+  })
+}
+
+// slow/crowd.py does the same with 10,000 people, and the usual memory.
+test "a survey works after more holds have run out than one request could rewrite" {
+  set_time_limit(5m)
+  play_with_memory(3 << 20, () => {
+    (study, crowd) = (roomy_study(), List.filled_by(160, i => joined("person{i}")))
+    for person in crowd { expect study.screen(person, [to_34, south]) }
+    study.give_each(crowd[158], [one, cafe, taste])
+    wait(11m)
+
+    first = each(0..4)
+    for step in first..first + 4 {
+      match step % 4 {
+        0 => { expect study.screen(joined("newcomer"), [to_34, south]) }
+        1 => { expect crowd[159].send(Server.taking.retry(study.id)) }
+        2 => study.finish_now(crowd[158])
+        else => study.set_cap("Whole sample", 50)
+      }
+    }
+
+    for _ in 0..2 {
+      expect study.figures("Whole sample") == (1, 2, 47) and study.totals() == [1, 2, 158, 0, 0]
+      kill()
+      start([])
+    }
   })
 }
 
@@ -77,6 +105,20 @@ test "a changed screening answer erases the longest chain of answers" with test_
     tab.click("Finish")
     expect tab.is_visible("Thank you!")
   })
+}
+
+// A young southerner takes 98 places in it.
+fn roomy_study() -> Study {
+  study = coffee_draft()
+  for quota in study.design().quotas {
+    if quota.cap > 0 { study.set_cap(quota.name, 100_000) }
+  }
+
+  for i in 0..94 {
+    study.rae.send(Server.quotas.add(study.id, capped("All {i}", 100_000, [])))
+  }
+
+  study.published()
 }
 
 // The main questions come first. A caller can fill a list of ticks by repeating them.

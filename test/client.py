@@ -1,4 +1,5 @@
 """Starts the built server and calls it, for the scripts beside this."""
+import http.client
 import json
 import os
 import re
@@ -34,10 +35,21 @@ def running_server():
         server.wait()
 
 
+class From(urllib.request.HTTPHandler):
+    """Connects from one of the loopback addresses."""
+
+    def __init__(self, address):
+        super().__init__()
+        self.address = address
+
+    def http_open(self, request):
+        return self.do_open(http.client.HTTPConnection, request, source_address=(self.address, 0))
+
+
 class Person:
-    def __init__(self):
+    def __init__(self, address="127.0.0.1"):
         self.browser = urllib.request.build_opener(
-            urllib.request.ProxyHandler({}), urllib.request.HTTPCookieProcessor()
+            urllib.request.ProxyHandler({}), urllib.request.HTTPCookieProcessor(), From(address)
         )
 
     def call(self, export, **arguments):
