@@ -249,3 +249,19 @@ test "each hold is counted, and nobody starts a fourth" {
     expect rule.contains("each hold is counted")
   }
 }
+
+test "no change rewrites more than 100 responses" {
+  var before = sample_state()
+  size = each(100, 101)
+  for i in 0..size {
+    before.responses.insert(("tea", "{i}"), older("{i}", :holding(at(1m))))
+  }
+
+  broken = broken_from(before, "cy", 1m, db => {
+    for i in 0..size {
+      db.responses.put(("tea", "{i}"), response_of("{i}", :timed_out, [], 2))
+    }
+  })
+
+  expect broken == if size == 100 { "" } else { "no change rewrites more than 100 responses" }
+}

@@ -119,6 +119,10 @@ pub State is saved_state.Stored {
 
     kept_count = tx.keeps_rule("each hold is counted, and nobody starts a fourth", counts_holds)
     proved require kept_count
+
+    // A change that grew with its survey would one day need more memory than a request has.
+    is_small = changed_keys(before.responses, responses).size <= 100
+    tx.guard_rule("no change rewrites more than 100 responses", is_small)
   }
 
   // These run after every change too, and a new release tests them on all the rows that it finds.
