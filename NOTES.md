@@ -9,7 +9,7 @@ Places:
 1. No quota is overfilled. Its finished surveys and unexpired holds never add up to more than its cap, even when two people want the last place at once, or the cap is lowered.
 2. A respondent has a place in every quota that their screening answers match, or in none.
 3. Changing a screening answer releases the places that no longer fit.
-4. Nobody loses a place before their time is up, except by their own doing.
+4. Nobody loses a place before their time is up, except by their own doing. Holds that have run out never keep anyone out, however many there are.
 5. A hold lasts for the survey's time limit. Changing an answer doesn't extend it, though someone who loses their places that way can ask for a new one, if they have one left.
 6. Nobody finishes without an answer to every question that they're asked. They also need an unexpired hold, or else to press "Finish now" after one has run out, while they could still get another.
 7. Nobody is counted twice in a survey, and a finished survey is never changed or removed.
@@ -58,6 +58,7 @@ People:
 - A person gets three holds in each survey, however each one ends. Changing an answer within a running hold uses none, nor does being turned away. The page says when a hold is their last, and if that ends unfinished, that they have no tries left.
 - A request for a place from someone who is screened out or has no tries left is refused, and changes nothing. So it can't screen anyone out, and nor can one that's refused because the survey has closed.
 - A hold is over at its deadline, even if there's room. The answers are kept, and a respondent who has a hold left can ask for it. It has the full time.
+- Once a request for a place or a change of cap has released a hold, it stays over even if the server's clock is set back. If a crowd's holds had just run out then, a new hold may be timed from the last of their deadlines, and so last longer.
 - Someone whose time ran out with every asked question answered is told so, and is offered "Finish now", however long ago that was, if the survey is open and they have a hold left. They're then like anyone else who finished.
 - "Finish now" is a request for a place, though it uses no hold. It's offered whether or not there's room. A full quota turns them away and a cap of 0 screens them out, with their answers kept. Once turned away, they check again and press Finish, as anyone else does.
 - "Finish now" from a page that's out of date is refused, and changes nothing, if it wouldn't be offered now, as when they've left or have a new hold. If they've already finished, it just shows "Thank you!".

@@ -13,14 +13,14 @@ Open http://127.0.0.1:8081 and sign in. Under Research, choose "Start from an ex
     stet prove --thorough
     stet test --thorough --scripts    # also needs Chromium and Python 3
 
-The gate leaves out two slow scripts. One downloads a very large spreadsheet, and the other waits for real holds to run out in the largest survey:
+The gate leaves out three slow scripts. One downloads a very large spreadsheet, and two wait for real holds to run out, in the largest survey and for 10,000 people. That last takes a quarter of an hour:
 
     stet build
     for script in slow/*.py; do
       (app=$PWD; cd "$(mktemp -d)"; PROGRAM=$app/tmp/main PORT=8099 URL=http://127.0.0.1:8099 "$app/$script")
     done
 
-Start reading at src/state.stet and src/rules.stet, which have the data and its rules. src/access.stet says who may do what, and src/taking.stet and src/places.stet give out the places. share/routing.stet decides who is asked what. The page is in site/, and share/ has what both sides use.
+Start reading at src/state.stet and src/rules.stet, which have the data and its rules. src/access.stet says who may do what, and src/taking.stet and src/places.stet give out the places. A request rewrites at most 50 expired holds, and releases the rest by saving a cutoff for their survey. share/routing.stet decides who is asked what. The page is in site/, and share/ has what both sides use.
 
 ## What's proved
 The proofs are about the server, and not the page. They take each survey as it was saved: that its questions, conditions, quotas and time limit are saved as the researcher entered them is only tested. They take the store and the sign-in on trust, and say nothing of a call that panics or runs out of memory, or of a server that was started with `skip-invariants`.
@@ -34,15 +34,15 @@ The proofs are about the server, and not the page. They take each survey as it w
 
 **Of every change.** These are also checked as each change is saved.
 - No change tries to overfill a quota, lower a published cap below the places that are taken, give someone the wrong places, count an incomplete survey or save an answer to a skipped question.
-- Nobody else can change your response, except to end a hold that has expired.
-- A hold starts only in an open survey that someone else wrote, and is given that survey's time limit. Its deadline doesn't move while it runs.
+- Nobody else can change your response, except to end a hold that has expired. A cutoff ends no hold early, and a hold that it has ended stays so.
+- A hold starts only in an open survey that someone else wrote, and is given that survey's time limit, from now or from its cutoff if the clock is behind that. Its deadline doesn't move while it runs.
 - Whoever is screened out stays so, and never gets a place in that survey.
 - Nobody starts a fourth hold in a survey. Each hold that starts is counted, and nothing gives one back.
 - Finishing takes a hold. If the hold has run out, the survey must also be open, the person must have a hold left, and their saved answers must be counted unchanged.
 - A finished survey is never changed or removed.
 - Only its researcher or an admin changes a survey, and its author never changes. Once it's published, its questions, conditions, exclusive choices and who counts in each quota are fixed.
 
-**Of a respondent's requests.** These say what a request does if it's accepted. That a fair request is accepted is only tested, and REVIEWS.md has a very large survey in which it isn't.
+**Of a respondent's requests.** These say what a request does if it's accepted. That a fair request is accepted is only tested.
 - Screening releases all of the survey's expired holds, and screens out just those whose answers match a cap of 0.
 - Screening and "Finish now" turn someone away only if finished surveys and unexpired holds fill a quota that they match.
 - Only a question that's asked takes an answer, and just the choices that were given for it are saved. Answering keeps the hold.
@@ -65,6 +65,7 @@ A change that breaks one of these isn't saved, and the proofs about the saved da
 - Only a main question has a condition, and it names only the choices of screening questions and of earlier main ones.
 - No answer has an exclusive choice along with another, and no main answer is saved among the screening answers.
 - Only an admin sets someone else's name.
+- No change rewrites more than 100 responses.
 - The checks miss no row that has changed (src/changes.stet).
 
 ## What's only tested
@@ -76,6 +77,7 @@ A change that breaks one of these isn't saved, and the proofs about the saved da
 - That no reply gives away a draft, a quota or someone's answers, and that swapping two people's finished answers changes no later reply to the researcher or an admin. NOTES.md says what someone who watches can still work out.
 - That no reply tells a researcher, an admin or another respondent who has a place in which quota, or who was screened out. src/anonymity.tests has people trade parts, and compares what each route then sends, including any route that's added. It can't make up every write, and `stet test` lists those that it left out.
 - That older data opens, with its holds counted as NOTES.md says (test/upgrade.py), and with no conditions and the same results (test/routing.py).
+- That a crowd whose holds have run out makes no difference to what a request does, or to whether it has the memory (src/crowds.tests, src/sizes.tests and slow/crowd.py). A request for a place still reads each of the survey's holds that hasn't been rewritten, which takes about 0.2 s for 10,000 with 98 places each.
 - That the largest draft can be published, that the longest chain of conditions is followed, and that the lists, tallies and spreadsheet work on more data than a request has memory for (src/sizes.tests). The results still keep a few hundred bytes for each finished survey, and have been tried with 100,000.
 - The spreadsheet, accounts, and all of the page, whose tests read back the questions shown, the tables, bars and tallies, what fits on a phone, and that a question's Save and Cancel stay in view.
 
@@ -86,6 +88,6 @@ The page uses the starter's look, data_table, sortable, dialog, tabs, menus, toa
 For a hosting service, run `stet release --verify --target x86_64-linux-gnu` and then `stet deploy docker`, which adds a Dockerfile and out/backup. Ship everything in out/, and give it these settings. `stet doc DEPLOY BACKUPS` has the rest.
 - HOST=0.0.0.0 serves other machines, and PORT is 8080 by default. HOSTS lists the names that people call it by, separated by commas, such as notes.example.com or a router's nas.lan or nas.fritz.box. The server refuses any other, apart from an address or a local name such as localhost.
 - STET_BEHIND_PROXY=https says that a proxy in front of it handles TLS. With no proxy, as on a local network, set it to `none`. Passwords and cookies then travel unencrypted.
-- DATA is the folder that it saves in, which has to be on a disk that lasts. After the first start, set DATA_THERE=1, so that it won't start empty if that disk is missing. Back it up with `out/backup --from FOLDER --to NEW_FOLDER`, and never with cp. Going back to a release that didn't count holds takes a backup from before the upgrade. One that had no conditions won't start on data that has a condition or an exclusive choice, so use a backup there too.
+- DATA is the folder that it saves in, which has to be on a disk that lasts. After the first start, set DATA_THERE=1, so that it won't start empty if that disk is missing. Back it up with `out/backup --from FOLDER --to NEW_FOLDER`, and never with cp. Going back to a release that didn't count holds takes a backup from before the upgrade. One that had no conditions won't start on data that has a condition or an exclusive choice, so use a backup there too. Nor will one without cutoffs start while a survey has one.
 - ADMIN_EMAIL and ADMIN_PASSWORD add an admin. Use an address that's yours, since its mail can reset the password. If no admin can sign in, a new address adds another.
 - SMTP is the mail relay's HOST:PORT, and SMTP_LOGIN is user:password@HOST if it needs a login. MAIL_FROM is the sender's address, and SITE_URL is where a mail's links lead.

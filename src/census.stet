@@ -6,6 +6,7 @@ import ../share/quota_terms { Quota }
 import ../share/routing { is_asked }
 import ./response { Response, ResponseKey }
 import ./state { State }
+import ./survey { Survey }
 
 // The store's counts stop here, far beyond the rows that fit in memory.
 pub const max_count = 1 << 50
@@ -51,11 +52,25 @@ pub spec fn is_match(named: [Int], questions: [Question], picks: [Int]) -> Bool 
   }
 }
 
-pub spec fn has_place(db: State, key: ResponseKey, survey_id: Str, quota_id: Str) -> Bool {
+pub spec fn lists_place(db: State, key: ResponseKey, survey_id: Str, quota_id: Str) -> Bool {
   key.0 == survey_id and db.responses.row(key) is some(response) and response.places.has(quota_id)
 }
 
-// How many responses list the quota among their places.
+// Whether their row is saved as a hold, with a deadline that passes the test.
+pub spec fn has_deadline(db: State, key: ResponseKey, passes: fn(Moment) -> Bool) -> Bool {
+  db.responses.row(key)?.stage is some(:holding(until)) and passes(until)
+}
+
+// Whether their hold has been released by a cutoff, though their row doesn't say so yet.
+pub spec fn is_cut_off(db: State, key: ResponseKey) -> Bool {
+  db.cutoffs.row(key.0) is some(cutoff) and has_deadline(db, key, until => until <= cutoff)
+}
+
+pub spec fn has_place(db: State, key: ResponseKey, survey_id: Str, quota_id: Str) -> Bool {
+  lists_place(db, key, survey_id, quota_id) and not is_cut_off(db, key)
+}
+
+// How many responses have a place in the quota.
 pub spec fn occupants(db: State, survey_id: Str, quota_id: Str) -> Int {
   all_keys(db).count(key => has_place(db, key, survey_id, quota_id))
 }
@@ -65,16 +80,16 @@ pub spec fn is_finished(db: State, key: ResponseKey) -> Bool {
 }
 
 pub spec fn is_holding(db: State, key: ResponseKey, now: Moment) -> Bool {
-  db.responses.row(key)?.stage is some(:holding(until)) and now < until
+  has_deadline(db, key, until => now < until) and not is_cut_off(db, key)
 }
 
 pub spec fn is_released(db: State, key: ResponseKey) -> Bool {
   db.responses.row(key)?.stage is some(:timed_out)
 }
 
-// Whether their hold is over, but hasn't been released yet.
+// Whether their hold is over, but their row doesn't say so yet.
 pub spec fn is_expired(db: State, key: ResponseKey, now: Moment) -> Bool {
-  db.responses.row(key)?.stage is some(:holding(until)) and until <= now
+  has_deadline(db, key, until => until <= now) or is_cut_off(db, key)
 }
 
 pub spec fn is_turned_away(db: State, key: ResponseKey) -> Bool {
@@ -90,7 +105,9 @@ pub spec fn holds_used(db: State, key: ResponseKey) -> Int {
 }
 
 pub spec fn has_no_expired_holds(db: State, survey_id: Str, now: Moment) -> Bool {
-  every key: ResponseKey { key.0 != survey_id or not is_expired(db, key, now) }
+  every key: ResponseKey {
+    key.0 != survey_id or not is_expired(db, key, now) or is_cut_off(db, key)
+  }
 }
 
 // This goes by their screening answers, and not by the places that they were given.
@@ -107,6 +124,37 @@ pub spec fn completed_in(db: State, survey_id: Str, quota: Quota) -> Int {
 
 pub spec fn held_in(db: State, survey_id: Str, quota: Quota, now: Moment) -> Int {
   all_keys(db).count(key => is_in_group(db, key, survey_id, quota) and is_holding(db, key, now))
+}
+
+// ## What the rules that count places test
+
+pub spec fn takes_open_places(before: State, after: State, key: ResponseKey) -> Bool {
+  response = after.responses.row(key) else return true
+  had_them = before.responses.row(key)?.places == response.places and not is_cut_off(before, key)
+  response.places.is_empty()
+    or had_them
+    or (after.surveys.row(key.0) is some(survey)
+      and ((before.surveys.row(key.0) is none and survey.status is not :draft)
+        or every quota in survey.quotas {
+          not response.places.has(quota.id) or occupants(after, key.0, quota.id) <= quota.cap
+        }))
+}
+
+pub spec fn has_roomy_caps(db: State, id: Str, old_row: Survey?, new_row: Survey?) -> Bool {
+  survey = new_row else return true
+  survey.status is :draft
+    or (old_row is some(previous)
+      and previous.status is not :draft
+      and previous.quotas == survey.quotas)
+    or every quota in survey.quotas { occupants(db, id, quota.id) <= quota.cap }
+}
+
+pub spec fn stay_ended(before: State, after: State, survey_id: Str) -> Bool {
+  every key: ResponseKey {
+    if key.0 == survey_id and after.responses.row(key) is some(response) {
+      after.cuts_off(survey_id, response) or not before.cuts_off(survey_id, response)
+    }
+  }
 }
 
 // ## Lemmas
@@ -144,6 +192,20 @@ pub proof fn index_counts_all<T: Exact>(found: [T], all: [T], passes: fn(T) -> B
   subset_counts_no_more(all, passes, found, _ => true)
 }
 
+// It's enough to count among keys that include all those which pass.
+pub proof fn same_count<T: Exact>(found: [T], all: [T], passes: fn(T) -> Bool) {
+  require found.all_distinct(key => key), all.all_distinct(key => key)
+  require every key in found { all.has(key) }
+  require every key in all {
+    if passes(key) { found.has(key) }
+  }
+
+  claim found.count(passes) == all.count(passes)
+
+  subset_counts_no_more(found, passes, all, passes)
+  subset_counts_no_more(all, passes, found, passes)
+}
+
 pub proof fn same_keys_add_up_alike<T: Exact>(found: [T], wanted: [T], amount: fn(T) -> Int) {
   require found.all_distinct(key => key), wanted.all_distinct(key => key)
   require every key in found { wanted.has(key) }
@@ -157,6 +219,26 @@ pub proof fn same_keys_add_up_alike<T: Exact>(found: [T], wanted: [T], amount: f
     distinct_without(wanted, at, key => key)
     same_keys_add_up_alike(found[1..], wanted.without(at), amount)
   }
+}
+
+pub proof fn a_newcomer_takes_one_place(
+  before: State,
+  after: State,
+  newcomer: ResponseKey,
+  quota_id: Text,
+) {
+  require after.responses.differs_only_at(before.responses, newcomer),
+    identical(after.cutoffs, before.cutoffs)
+  claim occupants(after, newcomer.0, quota_id) <= occupants(before, newcomer.0, quota_id) + 1
+
+  keys = all_keys(after)
+  subset_counts_no_more(
+    keys,
+    key => key != newcomer and has_place(after, key, newcomer.0, quota_id),
+    all_keys(before),
+    key => has_place(before, key, newcomer.0, quota_id),
+  )
+  subset_counts_no_more(keys, key => key == newcomer, [newcomer], _ => true)
 }
 
 pub proof fn growth_takes_a_newcomer(before: State, after: State, id: Text, quota_id: Text) {

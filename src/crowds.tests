@@ -50,6 +50,28 @@ test "a crowd that ran out of time makes no difference to a few busy people" {
   }))
 }
 
+test "a crowd's holds stay ended if the clock is set back, and a new hold still works" {
+  var db = crowded_state(400)
+  expect outcome(edit db, :set_cap(is_young: false, 1), at(20)) is none
+  past = at(each(0, 10, -600))
+  expect sitting_of(db, 398, past).stage is some(:timed_out)
+  expect outcome(edit db, :finish(398), past) == "Your time ran out, so your place was released."
+
+  for person in [398, 397] { expect outcome(edit db, :retry(person), past) is none }
+  expect sitting_of(db, 398, past).stage == some(:holding(at(35)))
+  expect sitting_of(db, 397, past).stage is some(:turned_away)
+  expect outcome(edit db, :finish(398), past) is none
+}
+
+test "later requests rewrite all of a crowd's holds" {
+  var db = crowded_state(400)
+  for _ in 0..8 {
+    expect outcome(edit db, :set_cap(is_young: false, 1), at(20)) is none
+  }
+
+  expect db.released_count("tea") == 400 and not db.cutoffs.has("tea")
+}
+
 fn compare_with_prompt_release(size: CrowdSize, steps: [Step]) {
   var db = crowded_state(size), prompt = crowded_state(size), minute = 15
   for step in steps {

@@ -5,10 +5,9 @@ import server/backend { Now, User }
 import ../share/quota_terms { Quota }
 import ./access
 import ./census {
-  all_keys, completed_in, has_place, held_in, is_expired, is_finished, is_holding, is_released,
-  is_screened_out, is_turned_away, max_count, occupants, total,
+  all_keys, completed_in, held_in, is_expired, is_finished, is_holding, is_released,
+  is_screened_out, is_turned_away, max_count, total,
 }
-import ./response { Response, ResponseKey }
 import ./state { State }
 import ./valid_state { is_valid }
 
@@ -22,8 +21,6 @@ pub data Progress {
   screened_out: Int,
   fills: List<Fill>,
 }
-
-type Hold = (ResponseKey, Response)
 
 export query progress(user: User, db: State, now: Now, id: Text) -> Progress {
   claim if succeeds and all_keys(db).size <= max_count {
@@ -51,20 +48,25 @@ export query progress(user: User, db: State, now: Now, id: Text) -> Progress {
   claim if succeeds { has_only_counts(result) }
 
   survey = access.survey_to_run(db, user, id)
-  holds = holds_in(db, id)
-  answering = holds.count(hold => is_running(hold.1, now))
-  proof totals_add_up(db, id, holds, now)
+  time = db.time_in(id, now)
+  running = db.count_holds(id, until => time < until)
+  expired = db.count_holds(id, until => until <= time)
+  proof totals_add_up(db, id, now)
   proof {
-    if is_valid(db) { fills_add_up(db, id, survey, holds, now) }
+    if is_valid(db) { fills_add_up(db, id, survey, now) }
   }
 
   Progress {
     finished: db.finished_count(id),
-    answering,
-    timed_out: db.released_count(id) + holds.size - answering,
+    answering: running.holds,
+    timed_out: db.released_count(id) + expired.holds,
     turned_away: db.turned_away_count(id),
     screened_out: db.screened_out_count(id),
-    fills: survey.quotas.map(quota => fill(quota, db.places_taken(id, quota.id), holds, now)),
+    fills: survey.quotas.map(quota => {
+      held = running.in_quota(quota.id)
+      completed = db.places_listed(id, quota.id) - held - expired.in_quota(quota.id)
+      Fill { quota, completed, held, open: quota.cap - completed - held }
+    }),
   }
 }
 
@@ -80,33 +82,3 @@ spec fn has_only_counts(sent: Progress) -> Bool {
       }
     }
 }
-
-// This includes those that have expired but haven't been released yet.
-fn holds_in(db: State, id: Text) -> List<Hold> {
-  claim are_all_holds(db, id, result)
-
-  db.responses.all_with_key(it => it.holding, id).to_list()
-}
-
-spec fn are_all_holds(db: State, id: Text, holds: [Hold]) -> Bool {
-  holds.map(hold => hold.0).all_distinct(key => key)
-    and (every hold in holds {
-      hold.0.0 == id
-        and identical(db.responses.row(hold.0), some(hold.1))
-        and hold.1.stage is :holding(_)
-    })
-    and (every key: ResponseKey {
-      if key.0 == id and db.responses.row(key)?.stage is some(:holding(_)) {
-        holds.map(hold => hold.0).has(key)
-      }
-    })
-}
-
-// An expired hold's place is open, even though it's still among those `taken`.
-fn fill(quota: Quota, taken: Int, holds: [Hold], now: Moment) -> Fill {
-  completed = taken - holds.count(hold => hold.1.places.has(quota.id))
-  held = holds.count(hold => hold.1.places.has(quota.id) and is_running(hold.1, now))
-  Fill { quota, completed, held, open: quota.cap - completed - held }
-}
-
-fn is_running(hold: Response, now: Moment) -> Bool { hold.stage.as_of(now) is :holding(_) }

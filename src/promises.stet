@@ -33,6 +33,7 @@ pub proof fn places_follow_answers(db: State, id: Text, survey: Survey, quota: Q
   claim every key: ResponseKey {
     has_place(db, key, id, quota.id)
       == (db.responses.row(key)?.stage is some(:holding(_) | :finished(_))
+        and not census.is_cut_off(db, key)
         and is_in_group(db, key, id, quota))
   }
 }
@@ -81,6 +82,7 @@ pub proof fn nobody_slips_between_quotas(
   question: Question,
 ) {
   require is_valid(db), db.responses.row(key)?.stage is some(:holding(_) | :finished(_))
+  require not census.is_cut_off(db, key)
   require db.surveys.row(key.0) == survey,
     survey.questions.has(question),
     question.kind is :screening
@@ -88,6 +90,19 @@ pub proof fn nobody_slips_between_quotas(
     every quota in survey.quotas {
       if quota.choice_ids == [choice.id] { has_place(db, key, key.0, quota.id) }
     }
+  }
+
+  picks = db.responses.row(key).map(it => saved_picks(it.screening)) else []
+  prove question.is_answered(picks)
+  prove any choice in question.choices { picks.has(choice.id) }
+  prove every choice in question.choices {
+    if picks.has(choice.id) { is_match([choice.id], survey.questions, picks) }
+  }
+
+  prove every quota in survey.quotas {
+    has_place(db, key, key.0, quota.id) == is_match(quota.choice_ids, survey.questions, picks)
+  } by {
+    places_follow_answers(db, key.0, survey, quota)
   }
 }
 

@@ -5,7 +5,7 @@ import server/store
 // The survey's id and then the respondent's, so nobody has two responses to a survey.
 pub type ResponseKey = (Text, Text)
 
-// A hold is over at `until`, though it's only saved as `timed_out` when its places are next needed.
+// A hold is over at `until`, though it's only saved as `timed_out` once a later request gets to it.
 pub type Stage =
   | holding(until: Moment)
   | finished(at: Moment)
@@ -25,6 +25,8 @@ pub data Response {
   answers: Private<List<Int>>,    // the same, for the main questions
   holds_used: Size,               // including one that's running
 }
+
+pub fn Response.released(self) -> Response { Response { ..self, stage: :timed_out, places: [] } }
 
 pub Response is store.Row {
   version = 2

@@ -4,6 +4,7 @@ import server/private_rows
 import server/saved_state { Tx }
 import ../share/questionnaire { Question }
 import ../share/routing
+import ./census
 import ./response { Response, ResponseKey }
 import ./roles { Role }
 import ./state { State }
@@ -12,18 +13,29 @@ import ./survey { Survey }
 // ## Places
 
 // A response that gains places mustn't overfill any of those quotas.
-pub fn places_fit(db: State, survey_id: Str, old_row: Response?, new_row: Response?) -> Bool {
-  response = new_row else return true
-  if response.places.is_empty() or old_row?.places == response.places { return true }
+pub fn places_fit(before: State, after: State, key: ResponseKey) -> Bool {
+  claim result == census.takes_open_places(before, after, key)
 
-  survey = db.surveys.get(survey_id) else return false
-  survey.quotas.all(
-    quota => not response.places.has(quota.id) or db.places_taken(survey_id, quota.id) <= quota.cap
-  )
+  response = after.responses.get(key) else return true
+  if response.places.is_empty() { return true }
+  if before.responses.get(key) is some(previous)
+      and previous.places == response.places
+      and not before.cuts_off(key.0, previous) {
+    return true
+  }
+
+  // At a start every row is new, and `caps_fit` counts each survey's places just once.
+  survey = after.surveys.get(key.0) else return false
+  if not before.surveys.has(key.0) and survey.status is not :draft { return true }
+
+  taken = after.places_taken(key.0, survey.quotas)
+  every i, quota in survey.quotas { not response.places.has(quota.id) or taken[i] <= quota.cap }
 }
 
 // Nor may a published survey be given a cap that's below what's taken.
 pub fn caps_fit(db: State, survey_id: Str, old_row: Survey?, new_row: Survey?) -> Bool {
+  claim result == census.has_roomy_caps(db, survey_id, old_row, new_row)
+
   survey = new_row else return true
   if survey.status is :draft { return true }
   if old_row is some(previous)
@@ -32,7 +44,21 @@ pub fn caps_fit(db: State, survey_id: Str, old_row: Survey?, new_row: Survey?) -
     return true
   }
 
-  survey.quotas.all(quota => db.places_taken(survey_id, quota.id) <= quota.cap)
+  taken = db.places_taken(survey_id, survey.quotas)
+  every i, quota in survey.quotas { taken[i] <= quota.cap }
+}
+
+// A cutoff is only lowered or removed once the holds that it ended have been rewritten.
+pub fn revives_no_hold(before: State, after: State, survey_id: Str) -> Bool {
+  claim result == census.stay_ended(before, after, survey_id)
+
+  old_cutoff = before.cutoffs.get(survey_id) else return true
+  new_cutoff = after.cutoffs.get(survey_id)
+  revived = after.count_holds(survey_id, until => {
+    until <= old_cutoff and (new_cutoff is not some(cutoff) or cutoff < until)
+  })
+
+  revived.holds == 0
 }
 
 // It follows that a changed screening answer releases the places that no longer fit.

@@ -93,6 +93,40 @@ test "nobody else changes a response, except to end an expired hold" {
   expect broken_by("cy", 15m, db => db.responses.put(key, tampered)).contains("nobody else")
 }
 
+test "a cutoff ends no hold early" {
+  expect broken_by("cy", 15m, db => db.cutoffs.put("tea", at(15m))) == ""
+  expect broken_by("cy", 15m - 1ms, db => db.cutoffs.put("tea", at(15m))).contains("no hold early")
+}
+
+// Ann's and Ed's holds have been cut off, and Cy has since taken the place for the young.
+fn broken_after_cutoff(user_id: Str, make_edit: fn(edit State)) -> Text {
+  var before = sample_state()
+  before.cutoffs.insert("tea", at(15m))
+  before.responses.insert(("tea", "cy"), young("cy", :holding(at(30m))))
+  broken_from(before, user_id, 15m, make_edit)
+}
+
+test "a hold that was cut off stays ended" {
+  expect broken_after_cutoff("cy", db => db.cutoffs.remove("tea")).contains("stays ended")
+  expect broken_after_cutoff("cy", db => db.cutoffs.put("tea", at(14m))).contains("stays ended")
+  expect "" == broken_after_cutoff("cy", db => {
+    for name in ["ann", "ed"] {
+      _ = db.responses.update(("tea", name), it => { it = it.released() })
+    }
+
+    db.cutoffs.remove("tea")
+  })
+}
+
+test "a hold that was cut off can't be renewed or finished in a full quota" {
+  again = each(
+    Response { ..young("ann", :holding(at(30m))), holds_used: 2 },
+    young("ann", :finished(at(15m))),
+  )
+  expect broken_after_cutoff("ann", db => db.responses.put(("tea", "ann"), again))
+    .contains("full quota")
+}
+
 test "a hold starts in someone else's open survey, and lasts its time limit" {
   expect broken_by_saving("ann", 15m, Response { ..young("ann", :holding(at(30m))), holds_used: 2 })
     == ""

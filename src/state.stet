@@ -2,6 +2,7 @@
 // synced to a log on disk before the reply is sent.
 part counts
 
+import server/change_time { ChangeTime }
 import server/members
 import server/saved_state
 import server/store
@@ -22,9 +23,22 @@ pub type State {
   pub surveys: store.Table<Text, Survey> = store.Table(),  // by id
   pub responses: store.Table<ResponseKey, Response, store.InMemory, ResponseIndexes> =
     store.Table(),
+
+  // By survey, while it has more expired holds than one change could rewrite. A hold whose deadline
+  // isn't after its survey's cutoff has been released, whatever its row says.
+  pub cutoffs: store.Table<Text, ChangeTime> = store.Table(),
 }
 
 pub State is store.Tables
+
+// The time that a survey's holds go by. It's `now`, unless the clock has been set back.
+pub fn State.time_in(self, survey_id: Str, now: ChangeTime) -> ChangeTime {
+  max(now, @cutoffs.get(survey_id) else now)
+}
+
+pub fn State.cuts_off(self, survey_id: Str, response: Response) -> Bool {
+  response.stage is :holding(until) and @cutoffs.get(survey_id) is some(cutoff) and until <= cutoff
+}
 
 pub const database = saved_state.Database<State>.new()
 
@@ -48,7 +62,7 @@ pub State is saved_state.Stored {
   // nothing is saved. state.tests and rules.tests break each of them.
   fn rules(before: State, after: State, edit tx: saved_state.Tx) {
     // A new table won't compile until it's listed here. Give it a rule, or write `name: _`.
-    State { names, surveys, responses } = after
+    State { names, surveys, responses, cutoffs } = after
 
     only_own_name = names.all_changes(before.names, (member_id, _, _) => member_id == tx.user_id)
     tx.guard_rule(
@@ -75,15 +89,22 @@ pub State is saved_state.Stored {
     proved require kept_in_charge
 
     is_own = responses.all_changes(before.responses, (key, old_row, new_row) => {
-      key.1 == tx.user_id or rules.is_timing_out(old_row, new_row, tx.now)
+      key.1 == tx.user_id or rules.is_timing_out(old_row, new_row, before.time_in(key.0, tx.now))
     })
 
     kept_own =
       tx.keeps_rule("nobody else changes a response, except to end an expired hold", is_own)
     proved require kept_own
 
+    is_past = cutoffs.all_changes(before.cutoffs, (id, _, new_cutoff) => {
+      new_cutoff is not some(cutoff) or cutoff <= before.time_in(id, tx.now)
+    })
+
+    kept_past = tx.keeps_rule("a cutoff ends no hold early", is_past)
+    proved require kept_past
+
     is_fair_hold = responses.all_changes(before.responses, (key, old_row, new_row) => {
-      rules.is_fair_hold(after, key, old_row, new_row, tx.now)
+      rules.is_fair_hold(after, key, old_row, new_row, before.time_in(key.0, tx.now))
     })
 
     kept_fair_hold = tx.keeps_rule(
@@ -93,7 +114,7 @@ pub State is saved_state.Stored {
     proved require kept_fair_hold
 
     is_fair_finish = responses.all_changes(before.responses, (key, old_row, new_row) => {
-      rules.is_fair_finish(after, key, old_row, new_row, tx.now)
+      rules.is_fair_finish(after, key, old_row, new_row, before.time_in(key.0, tx.now))
     })
 
     kept_fair_finish = tx.keeps_rule(
@@ -113,8 +134,8 @@ pub State is saved_state.Stored {
     kept_out = tx.keeps_rule("whoever is screened out stays out", stays_out)
     proved require kept_out
 
-    counts_holds = responses.all_changes(before.responses, (_, old_row, new_row) => {
-      rules.counts_holds(old_row, new_row, tx.now)
+    counts_holds = responses.all_changes(before.responses, (key, old_row, new_row) => {
+      rules.counts_holds(old_row, new_row, before.time_in(key.0, tx.now))
     })
 
     kept_count = tx.keeps_rule("each hold is counted, and nobody starts a fourth", counts_holds)
@@ -130,11 +151,12 @@ pub State is saved_state.Stored {
     claim if is_valid(before) and is_one_change(before, after) and checks.have_passed() {
       is_valid(after)
     } by {
+      prove every id: Text { census.stay_ended(before, after, id) }
       prove valid_state.is_checked(before, after)
       valid_state.a_checked_change_stays_valid(before, after)
     }
 
-    State { surveys, responses, .. } = after
+    State { surveys, responses, cutoffs, .. } = after
     survey_ids = changed_keys(before.surveys, surveys)
     response_keys = changed_keys(before.responses, responses)
 
@@ -167,9 +189,13 @@ pub State is saved_state.Stored {
     kept_fixed = checks.keeps_rule("a published survey's questions and groups are fixed", is_fixed)
     proved require kept_fixed
 
-    places_fit = response_keys.all(
-      key => rules.places_fit(after, key.0, before.responses.get(key), responses.get(key))
-    )
+    // Without this, a hold could get back places that have gone to someone else.
+    stay_ended =
+      changed_keys(before.cutoffs, cutoffs).all(id => rules.revives_no_hold(before, after, id))
+    kept_ended = checks.keeps_rule("a hold that was cut off stays ended", stay_ended)
+    proved require kept_ended
+
+    places_fit = response_keys.all(key => rules.places_fit(before, after, key))
     kept_places_fit = checks.keeps_rule("nobody gets a place in a full quota", places_fit)
     proved require kept_places_fit
 

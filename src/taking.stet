@@ -143,7 +143,8 @@ export mutation screen(user: User, edit db: State, now: Now, id: Text, picks: Ch
 
   survey = access.survey_to_take(db, user, id)
   previous = access.own_response(db, user, id)
-  hold = hold_to_ask_for(survey, previous, now)
+  hold = hold_to_ask_for(survey, previous, db.time_in(id, now))
+  prove db.time_in(id, now) < hold.until
   asked = screening_questions(survey.questions)
   check_answered(asked, picks)
 
@@ -174,6 +175,7 @@ export mutation screen(user: User, edit db: State, now: Now, id: Text, picks: Ch
 
   places.release_expired(edit db, id, now)
   is_placed = places.take_all_or_none(edit db, (id, user.id), survey, wanted, refused)
+  prove not census.is_cut_off(db, (id, user.id))
   prove db.responses.row((id, user.id)) is some(mine) and saved_picks(mine.screening) == screening
   prove every quota in survey.quotas {
     is_in_group(db, (id, user.id), id, quota) == quota.matches(survey.questions, screening)
@@ -371,7 +373,7 @@ spec fn saves_answer(
 
 // Screening keeps just the main answers that are still asked, and only touches another response to
 // end an expired hold.
-spec fn keeps_other_answers(before: State, after: State, own: ResponseKey, now: Moment) -> Bool {
+spec fn keeps_other_answers(before: State, after: State, own: ResponseKey, now: Now) -> Bool {
   survey = after.surveys.row(own.0) else return false
   mine = after.responses.row(own) else return false
   (screening, answers) = (saved_picks(mine.screening), saved_picks(mine.answers))
@@ -390,10 +392,13 @@ spec fn keeps_other_answers(before: State, after: State, own: ResponseKey, now: 
   keeps_asked and keeps_other_responses(before, after, own, now)
 }
 
-spec fn keeps_other_responses(before: State, after: State, own: ResponseKey, now: Moment) -> Bool {
+spec fn keeps_other_responses(before: State, after: State, own: ResponseKey, now: Now) -> Bool {
   every key: ResponseKey {
     (old_row, new_row) = (before.responses.row(key), after.responses.row(key))
-    key == own or old_row == new_row or rules.is_timing_out(old_row, new_row, now)
+    key == own
+      or (is_holding(after, key, now) == is_holding(before, key, now)
+        and (old_row == new_row
+          or rules.is_timing_out(old_row, new_row, before.time_in(key.0, now))))
   }
 }
 
@@ -431,7 +436,7 @@ fn shown_stage(mine: Response?, now: Moment) -> ShownStage? {
 data Hold { number: Size, until: Moment }
 
 // A hold that's running carries on, so changing an answer buys no time and uses no hold.
-fn hold_to_ask_for(survey: Survey, previous: Response?, now: Moment) -> Hold {
+fn hold_to_ask_for(survey: Survey, previous: Response?, now: Now) -> Hold {
   used = previous?.holds_used else 0
   match shown_stage(previous, now) {
     some(:holding(until)) => Hold { number: used, until }
