@@ -29,7 +29,7 @@ Routing:
 
 Finishing late:
 
-18. "Finish now" counts a person once, with exactly the answers that they had saved. Nobody is counted until they press.
+18. "Finish now" counts a person once, with exactly the answers that they had saved. Nobody is counted without pressing Finish during a hold, or "Finish now" after one.
 
 People:
 - **A respondent** is anyone who joins. They see the open surveys and their own answers. They never see a draft, a quota, a tally or anyone else's answers, and nobody else can answer for them.

@@ -38,7 +38,7 @@ The proofs are about the server, and not the page. They take each survey as it w
 - A hold starts only in an open survey that someone else wrote, and is given that survey's time limit, from now or from its cutoff if the clock is behind that. Its deadline doesn't move while it runs.
 - Whoever is screened out stays so, and never gets a place in that survey.
 - Nobody starts a fourth hold in a survey. Each hold that starts is counted, and nothing gives one back.
-- Finishing takes a hold. If the hold has run out, the survey must also be open, the person must have a hold left, and their saved answers must be counted unchanged.
+- Finishing takes an unexpired hold, and only "Finish now" counts someone late. For that, their hold must have run out, the survey must be open, they must have a hold left, and their saved answers must be counted unchanged.
 - A finished survey is never changed or removed.
 - Only its researcher or an admin changes a survey, and its author never changes. Once it's published, its questions, conditions, exclusive choices and who counts in each quota are fixed.
 
@@ -47,7 +47,7 @@ The proofs are about the server, and not the page. They take each survey as it w
 - Screening and "Finish now" turn someone away only if finished surveys and unexpired holds fill a quota that they match.
 - Only a question that's asked takes an answer, and just the choices that were given for it are saved. Answering keeps the hold.
 - A changed answer, main or screening, erases just the main answers whose questions are then skipped, even if it costs the person their places.
-- Finish counts just the answers that the page says it showed, and changes none.
+- Finish takes an unexpired hold. It counts just the answers that the page says it showed, and changes none.
 - "Finish now" counts the saved answers, which may not be the last ones that the person saw. It changes none, counts nobody twice, and never counts someone who has an asked question unanswered.
 - Leaving erases an unfinished response's answers and releases its places.
 - No request touches a running hold in another survey.

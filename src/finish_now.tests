@@ -140,6 +140,17 @@ test "a closed survey doesn't offer it, or take it, until it's reopened" {
   })
 }
 
+test "an ordinary Finish from a page that's out of date is refused" {
+  play(() => {
+    study = coffee_study()
+    tab = joined("ida").open_tab("/take/{study.id}")
+    click_each(tab, ["18–34", "North", "Continue", "One", "Café", "Taste"])
+    click_while_behind(tab, "Finish", () => wait(11m))
+    expect tab.received_text().contains("Your time ran out, so your place was released.")
+    expect tab.is_visible("Finish now") and study.totals() == [0, 0, 1, 0, 0]
+  })
+}
+
 test "they can get a new place instead, or leave" {
   play(() => {
     (study, ida) = (coffee_study(), joined("ida"))

@@ -13,10 +13,12 @@ import server/http
 import server/private_rows
 import server/saved_state
 import ./access
+import ./lateness
 import ./people
 import ./routes
 import ./state { database }
 import ./results
+import ./taking
 
 // Only these can look at anyone's answers.
 claim never uses private_rows.read_as except [
@@ -25,6 +27,9 @@ claim never uses private_rows.read_as except [
   state.State.rules,
   state.State.invariants,
 ]
+
+// So the rules let no other request count someone whose time has run out.
+claim never uses lateness.LatePresses.add except [taking.finish_now]
 
 fn main() { serve(routes.config()) }
 

@@ -18,6 +18,7 @@ pub fn release_expired(edit db: State, survey_id: Str, now: Now) {
   spec began = old db.time_in(survey_id, now)
   claim census.has_no_expired_holds(db, survey_id, now), census.stay_ended(old db, db, survey_id)
   claim identical(db.surveys, (old db).surveys), db.responses.has_same_origin((old db).responses)
+  claim identical(db.late_presses, (old db).late_presses)
   claim db.cutoffs.differs_only_at((old db).cutoffs, survey_id), db.time_in(survey_id, now) <= began
   claim every key: ResponseKey {
     identical(db.responses.row(key), (old db).responses.row(key))
@@ -36,6 +37,7 @@ pub fn release_expired(edit db: State, survey_id: Str, now: Now) {
   var rewritten = 0, cutoff: Now? = none
   for at, key in keys {
     invariant identical(db.surveys, (old db).surveys), identical(db.cutoffs, (old db).cutoffs)
+    invariant identical(db.late_presses, (old db).late_presses)
     invariant db.responses.has_same_origin((old db).responses)
     invariant cutoff is not some(latest) or latest <= time
     invariant every other: ResponseKey {
@@ -80,6 +82,7 @@ pub fn take_all_or_none(
   claim identical(db.surveys, (old db).surveys),
     identical(db.cutoffs, (old db).cutoffs),
     db.responses.differs_only_at((old db).responses, key)
+  claim identical(db.late_presses, (old db).late_presses)
   claim db.responses.row(key) == if result { wanted } else { refused }
   claim not result
     or every quota in survey.quotas { not wanted.places.has(quota.id) or quota.cap > 0 }

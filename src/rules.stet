@@ -119,6 +119,11 @@ pub fn counts_holds(old_row: Response?, new_row: Response?, now: Moment) -> Bool
   }
 }
 
+pub fn finishes_on_time(old_row: Response?, new_row: Response?, now: Moment) -> Bool {
+  new_row?.stage is not some(:finished(_))
+    or (old_row?.stage is some(:holding(until)) and now < until)
+}
+
 // Someone who is late takes places afresh, so `places_fit` decides whether there's room for them.
 pub fn is_fair_finish(
   db: State,

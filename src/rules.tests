@@ -123,7 +123,7 @@ test "a hold that was cut off can't be renewed or finished in a full quota" {
     Response { ..young("ann", :holding(at(30m))), holds_used: 2 },
     young("ann", :finished(at(15m))),
   )
-  expect broken_after_cutoff("ann", db => db.responses.put(("tea", "ann"), again))
+  expect broken_after_cutoff("ann", db => save_late(edit db, ("tea", "ann"), again))
     .contains("full quota")
 }
 
@@ -139,9 +139,31 @@ test "a hold starts in someone else's open survey, and lasts its time limit" {
     .contains("a hold starts")
 }
 
+// Saves a response as "Finish now" would.
+fn save_late(edit db: State, key: ResponseKey, response: Response) {
+  db.late_presses.add(key.0)
+  db.responses.put(key, response)
+}
+
+test "only “Finish now” counts someone who has no unexpired hold" {
+  expect broken_by_saving("ann", 15m - 1ms, young("ann", :finished(at(15m - 1ms)))) == ""
+  finished = young("ann", :finished(at(15m)))
+  expect broken_by_saving("ann", 15m, finished).contains("only “Finish now”")
+
+  var before = sample_state()
+  before.late_presses.add("tea")
+  _ = before.responses.update(("tea", "ann"), it => { it = it.released() })
+  expect broken_from(before, "ann", 15m, db => db.responses.put(("tea", "ann"), finished))
+    .contains("only “Finish now”")
+}
+
 test "finishing takes an unexpired hold, or one that could be renewed" {
   for time in [15m - 1ms, 15m] {
-    expect broken_by_saving("ann", time, young("ann", :finished(at(time)))) == ""
+    expect broken_by(
+      "ann",
+      time,
+      db => save_late(edit db, ("tea", "ann"), young("ann", :finished(at(time)))),
+    ) == ""
   }
 
   on_last_hold = Response { ..older("ed", :finished(at(14m))), holds_used: 3 }
@@ -154,7 +176,7 @@ test "finishing takes an unexpired hold, or one that could be renewed" {
 fn broken_by_late_finish(survey_id: Str, stage: Stage, finished: Response) -> Text {
   var before = sample_state()
   before.responses.insert((survey_id, "cy"), Response { ..finished, stage, places: [] })
-  broken_from(before, "cy", 1m, db => db.responses.put((survey_id, "cy"), finished))
+  broken_from(before, "cy", 1m, db => save_late(edit db, (survey_id, "cy"), finished))
 }
 
 test "a late finish takes a hold that ran out, an open survey, room and every answer" {

@@ -7,6 +7,7 @@ import server/members
 import server/saved_state
 import server/store
 import ./changes { changed_keys }
+import ./lateness { LatePresses }
 import ./response { Response, ResponseIndexes, ResponseKey }
 import ./roles { Role }
 import ./rules
@@ -27,6 +28,7 @@ pub type State {
   // By survey, while it has more expired holds than one change could rewrite. A hold whose deadline
   // isn't after its survey's cutoff has been released, whatever its row says.
   pub cutoffs: store.Table<Text, ChangeTime> = store.Table(),
+  pub late_presses: LatePresses = LatePresses(),
 }
 
 pub State is store.Tables
@@ -62,7 +64,7 @@ pub State is saved_state.Stored {
   // nothing is saved. state.tests and rules.tests break each of them.
   fn rules(before: State, after: State, edit tx: saved_state.Tx) {
     // A new table won't compile until it's listed here. Give it a rule, or write `name: _`.
-    State { names, surveys, responses, cutoffs } = after
+    State { names, surveys, responses, cutoffs, late_presses } = after
 
     only_own_name = names.all_changes(before.names, (member_id, _, _) => member_id == tx.user_id)
     tx.guard_rule(
@@ -122,6 +124,14 @@ pub State is saved_state.Stored {
       is_fair_finish,
     )
     proved require kept_fair_finish
+
+    is_on_time = responses.all_changes(before.responses, (key, old_row, new_row) => {
+      late_presses.count(key.0) > before.late_presses.count(key.0)
+        or rules.finishes_on_time(old_row, new_row, before.time_in(key.0, tx.now))
+    })
+
+    kept_on_time = tx.keeps_rule("only “Finish now” counts someone who has no unexpired hold", is_on_time)
+    proved require kept_on_time
 
     is_final = responses.all_old_rows(before.responses, it => it.stage is not :finished(_))
     kept_final = tx.keeps_rule("a finished survey is never changed or removed", is_final)

@@ -239,6 +239,7 @@ export mutation answer(
 
 // Finishing can't be undone, so it's refused unless the saved picks are the ones that were shown.
 export mutation finish(user: User, edit db: State, now: Now, id: Text, shown: ChoiceIds) {
+  claim if succeeds { is_holding(old db, (id, user.id), now) }
   claim if succeeds {
     db.responses.differs_only_at((old db).responses, (id, user.id))
   }
@@ -312,6 +313,7 @@ export mutation finish_now(user: User, edit db: State, now: Now, id: Text) {
 
   wanted = Response { ..mine, stage: :finished(now), places: survey.matching_quotas(screening) }
   refused = Response { ..mine, stage: refused_stage(survey, screening), places: [] }
+  db.late_presses.add(id)
   places.release_expired(edit db, id, now)
   _ = places.take_all_or_none(edit db, (id, user.id), survey, wanted, refused)
   prove census.has_no_expired_holds(db, id, now)
