@@ -1,0 +1,69 @@
+// Someone whose last change came too late is told so, before they can press "Finish now".
+import test_tabs { BrowserTab, css }
+import server/scenarios { TestClient, wait }
+import ./account { joined }
+import ./coffee { cafe, coffee_study, north, one, price, taste, to_34 }
+import ./fixtures { Study, click_each }
+import ./main { play }
+
+with scenarios, test_tabs
+
+const lost_matters = "Your last change to “What matters most when you choose?” wasn't saved."
+
+// They've answered everything, and have this long left.
+fn Study.open_near_deadline(self, person: TestClient, left: Duration) -> BrowserTab {
+  expect @screen(person, [to_34, north])
+  @give_each(person, [one, cafe, taste])
+  tab = person.open_tab("/take/{@id}")
+  some(:holding(until)) = @stage_of(person) else panic("they've just been let in")
+  wait(until - Clock.now() - left)
+  tab
+}
+
+fn click_offline(tab: BrowserTab, labels: [Str], outage: Duration) {
+  tab.set_network(:offline)
+  click_each(tab, labels)
+  wait(outage)
+  tab.set_network(:ok)
+  wait(10s)
+}
+
+fn notices(tab: BrowserTab) -> List<Text> { tab.texts(css(".outcome .alert")) }
+
+test "a change that came too late is named above the buttons, and the earlier answer stands" {
+  set_time_limit(2m)
+  play(() => {
+    study = coffee_study()
+    [bo, cy] = ["bo", "cy"].map(name => {
+      tab = study.open_near_deadline(joined(name), 2s)
+      click_offline(tab, ["Price"], 3s)
+      expect tab.is_visible(lost_matters)
+      wait(1m)
+      expect notices(tab) == [lost_matters] and tab.count(css(".outcome .alert ~ .row")) == 1
+      expect tab.texts(css(".outcome button")) == ["Leave survey", "Get a new place", "Finish now"]
+      tab
+    }) else panic("there are two")
+
+    bo.click("Get a new place")
+    expect not bo.is_visible(lost_matters) and bo.is_checked("Taste")
+    click_each(bo, ["Price", "Finish"])
+    cy.click("Finish now")
+    expect cy.is_visible("Thank you!") and not cy.is_visible(lost_matters)
+    tallies = study.open_panel("results").texts(css(".tally li"))
+    expect tallies.has("Taste 1 50%") and tallies.has("Price 1 50%")
+  })
+}
+
+test "a change that was saved isn't called lost, though its reply was" {
+  set_time_limit(2m)
+  play(() => {
+    (study, di) = (coffee_study(), joined("di"))
+    tab = study.open_near_deadline(di, 2s)
+    tab.set_network(:lost_reply(1))
+    tab.click("Price")
+    click_offline(tab, [], each(3s, 45s))
+    expect tab.is_visible("Your time ran out") and not tab.has_text(css("body"), "wasn't saved")
+    tab.click("Finish now")
+    expect tab.is_visible("Thank you!") and study.picks_of(di) == [to_34, north, one, cafe, price]
+  })
+}
