@@ -1,8 +1,9 @@
 // Someone whose last change came too late is told so, before they can press "Finish now".
+import test_server { every_time }
 import test_tabs { BrowserTab, css }
 import server/scenarios { TestClient, wait }
 import ./account { joined }
-import ./coffee { cafe, coffee_study, north, one, price, taste, to_34 }
+import ./coffee { cafe, coffee_study, four_or_more, north, one, online, price, taste, to_34 }
 import ./fixtures { Study, click_each }
 import ./main { play }
 
@@ -65,5 +66,55 @@ test "a change that was saved isn't called lost, though its reply was" {
     expect tab.is_visible("Your time ran out") and not tab.has_text(css("body"), "wasn't saved")
     tab.click("Finish now")
     expect tab.is_visible("Thank you!") and study.picks_of(di) == [to_34, north, one, cafe, price]
+  })
+}
+
+type Trouble =
+  | none_at_all
+  | brief_outage
+  | long_outage
+  | slow_request
+  | slow_reply
+  | lost_writes
+  | lost_replies
+
+// Each gives the question, a choice to click, and that choice's id.
+const clicks: List<(Text, Text, Int)> = [
+  ("How many cups do you drink on a typical day?", "Four or more", four_or_more),
+  ("Where do you buy your coffee?", "Online", online),
+  ("What matters most when you choose?", "Price", price),
+]
+
+test "whatever the network does, “Finish now” comes with a notice of just the changes that were lost" {
+  set_time_limit(5m)
+  play(() => {
+    (study, ann, trouble) = (coffee_study(), joined("ann"), each(Trouble.all))
+    tab = study.open_near_deadline(ann, each(1500ms, 10s))
+    for i, click in clicks {
+      if i == 1 { begin(tab, trouble) }
+      tab.click(click.1)
+    }
+
+    for second in 0..50 {
+      if second == (if trouble is :brief_outage { 3 } else { 40 }) { tab.set_network(:ok) }
+      wait(1s)
+      if tab.count(css(".outcome")) == 0 { continue }
+      saved = study.picks_of(ann)
+      lost = clicks.filter(click => not saved.has(click.2))
+      expect notices(tab) == lost.map(click => "Your last change to “{click.0}” wasn't saved.")
+    }
+
+    expect tab.is_visible("Finish now")
+  })
+}
+
+fn begin(tab: BrowserTab, trouble: Trouble) {
+  tab.set_network(match trouble {
+    :none_at_all => :ok
+    :brief_outage | :long_outage => :offline
+    :slow_request => :late_request(5s)
+    :slow_reply => :late_reply(5s)
+    :lost_writes => :lost_request(every_time)
+    :lost_replies => :lost_reply(every_time)
   })
 }
