@@ -30,6 +30,7 @@ Routing:
 Finishing late:
 
 18. "Finish now" counts a person once, with exactly the answers that they had saved. Nobody is counted without pressing Finish during a hold, or "Finish now" after one.
+19. The page that made a change which came too late never offers "Finish now" as if it had been saved.
 
 People:
 - **A respondent** is anyone who joins. They see the open surveys and their own answers. They never see a draft, a quota, a tally or anyone else's answers, and nobody else can answer for them.
@@ -60,6 +61,7 @@ People:
 - A hold is over at its deadline, even if there's room. The answers are kept, and a respondent who has a hold left can ask for it. It has the full time.
 - Once a request for a place or a change of cap has released a hold, it stays over even if the server's clock is set back. If a crowd's holds had just run out then, a new hold may be timed from the last of their deadlines, and so last longer.
 - Someone whose time ran out with every asked question answered is told so, and is offered "Finish now", however long ago that was, if the survey is open and they have a hold left. They're then like anyone else who finished.
+- A change that comes too late isn't saved, and the earlier answer stands. For each question whose last change on that page wasn't saved, "Your time ran out" says so above its buttons, until they leave or reload the page, or take their next step. That includes a change that was lost earlier in the hold, and not one whose reply alone was lost.
 - "Finish now" is a request for a place, though it uses no hold. It's offered whether or not there's room. A full quota turns them away and a cap of 0 screens them out, with their answers kept. Once turned away, they check again and press Finish, as anyone else does.
 - "Finish now" from a page that's out of date is refused, and changes nothing, if it wouldn't be offered now, as when they've left or have a new hold. If they've already finished, it just shows "Thank you!".
 - There's no waiting list. Someone who was turned away isn't told which quota was full. If they have a hold left, they can check again or give other answers, and an open place goes to whoever asks first.

@@ -74,6 +74,7 @@ A change that breaks one of these isn't saved, and the proofs about the saved da
 - That checking again goes by the saved screening answers.
 - Who is offered "Finish now", that it's refused during a hold, and whether someone who finds no room is turned away or screened out.
 - Races for the last place among newcomers, changed answers, lowered caps and late finishes, and between one person's tabs, over a hold or over which questions are asked. Also lost replies, crashes and screens that are out of date.
+- That the page names just the changes that were lost, whatever the network did (src/lost_changes.tests).
 - That no reply gives away a draft, a quota or someone's answers, and that swapping two people's finished answers changes no later reply to the researcher or an admin. NOTES.md says what someone who watches can still work out.
 - That no reply tells a researcher, an admin or another respondent who has a place in which quota, or who was screened out. src/anonymity.tests has people trade parts, and compares what each route then sends, including any route that's added. It can't make up every write, and `stet test` lists those that it left out.
 - That older data opens, with its holds counted as NOTES.md says (test/upgrade.py), and with no conditions and the same results (test/routing.py).

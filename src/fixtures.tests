@@ -4,6 +4,7 @@ import test_tabs { BrowserTab, css }
 import server/scenarios { TestClient, wait }
 import ../share/questionnaire { Choice, Kind, Label, Prompt, Wording, main_questions }
 import ../share/quota_terms { Cap, QuotaName, Terms }
+import ../share/survey_details { Details, HoldMinutes }
 import ./fieldwork
 import ./questions
 import ./quotas
@@ -76,6 +77,12 @@ pub fn Study.set_cap(self, name: Str, cap: Cap) {
     ..quota.terms(),
     cap,
   })))
+}
+
+pub fn Study.with_time_limit(self, hold_minutes: HoldMinutes) -> Study {
+  details = @design().details
+  _ = @rae.send(Server.surveys.update(@id, Edit.of(details, Details { ..details, hold_minutes })))
+  self
 }
 
 // Finished, Answering now, Ran out of time, Turned away and Screened out.

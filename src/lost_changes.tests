@@ -6,6 +6,7 @@ import ./account { joined }
 import ./coffee { cafe, coffee_study, four_or_more, north, one, online, price, taste, to_34 }
 import ./fixtures { Study, click_each }
 import ./main { play }
+import ./surveys
 
 with scenarios, test_tabs
 
@@ -34,7 +35,7 @@ fn notices(tab: BrowserTab) -> List<Text> { tab.texts(css(".outcome .alert")) }
 test "a change that came too late is named above the buttons, and the earlier answer stands" {
   set_time_limit(2m)
   play(() => {
-    study = coffee_study()
+    study = coffee_study().with_time_limit(1)
     [bo, cy] = ["bo", "cy"].map(name => {
       tab = study.open_near_deadline(joined(name), 2s)
       click_offline(tab, ["Price"], 3s)
@@ -58,7 +59,7 @@ test "a change that came too late is named above the buttons, and the earlier an
 test "a change that was saved isn't called lost, though its reply was" {
   set_time_limit(2m)
   play(() => {
-    (study, di) = (coffee_study(), joined("di"))
+    (study, di) = (coffee_study().with_time_limit(1), joined("di"))
     tab = study.open_near_deadline(di, 2s)
     tab.set_network(:lost_reply(1))
     tab.click("Price")
@@ -66,6 +67,83 @@ test "a change that was saved isn't called lost, though its reply was" {
     expect tab.is_visible("Your time ran out") and not tab.has_text(css("body"), "wasn't saved")
     tab.click("Finish now")
     expect tab.is_visible("Thank you!") and study.picks_of(di) == [to_34, north, one, cafe, price]
+  })
+}
+
+type Afterward =
+  | reloads
+  | leaves_the_page
+  | runs_out_again
+  | starts_over
+  | thinks_again
+  | is_shut_out
+
+test "the notice stays until they leave the page or take their next step" {
+  set_time_limit(5m)
+  play(() => {
+    study = coffee_study().with_time_limit(1)
+    tab = study.open_near_deadline(joined("bo"), 2s)
+    click_offline(tab, ["Price"], 3s)
+    afterward = each(Afterward.all)
+    match afterward {
+      :reloads => tab.reload()
+      :leaves_the_page => click_each(tab, ["Quorum", "Continue Coffee habits"])
+      :runs_out_again => {
+        tab.click("Get a new place")
+        wait(65s)
+      }
+      :starts_over => {
+        click_each(tab, ["Change", "South", "Continue"])
+        wait(65s)
+      }
+      :thinks_again => click_each(tab, ["Change", "Cancel"])
+      :is_shut_out => for is_open in [false, true] {
+        study.rae.send(Server.surveys.set_open(study.id, is_open))
+        wait(5s)
+      }
+    }
+
+    expect tab.is_visible("Finish now")
+    expect tab.is_visible(lost_matters) == (afterward is :thinks_again | :is_shut_out)
+  })
+}
+
+test "the notice is there though they went back and forth while the change was on its way" {
+  set_time_limit(2m)
+  play(() => {
+    (study, bo) = (coffee_study().with_time_limit(1), joined("bo"))
+    tab = study.open_near_deadline(bo, 2s)
+    click_each(tab, ["Quorum", "Continue Coffee habits"])
+    tab.set_network(:offline)
+    tab.click("Price")
+    tab.back()
+    click_offline(tab, [], 3s)
+    tab.forward()
+    wait(5s)
+    expect notices(tab) == [lost_matters]
+  })
+}
+
+test "only the last change to a question counts" {
+  set_time_limit(2m)
+  play(() => {
+    tab = coffee_study().with_time_limit(1).open_near_deadline(joined("bo"), 55s)
+    click_offline(tab, ["Price"], 35s)
+    tab.click("Origin")
+    wait(9s)
+    click_offline(tab, ["None", "Four or more"], 3s)
+    expect notices(tab)
+      == ["Your last change to “How many cups do you drink on a typical day?” wasn't saved."]
+  })
+}
+
+test "quick clicks on one box all count" {
+  play(() => {
+    (study, bo) = (coffee_study().with_time_limit(1), joined("bo"))
+    tab = study.open_near_deadline(bo, 50s)
+    tab.double_click("Online")
+    click_each(tab, ["From a roaster", "From a roaster"])
+    expect study.picks_of(bo).sorted() == [to_34, north, one, cafe, taste]
   })
 }
 
@@ -88,7 +166,7 @@ const clicks: List<(Text, Text, Int)> = [
 test "whatever the network does, “Finish now” comes with a notice of just the changes that were lost" {
   set_time_limit(5m)
   play(() => {
-    (study, ann, trouble) = (coffee_study(), joined("ann"), each(Trouble.all))
+    (study, ann, trouble) = (coffee_study().with_time_limit(1), joined("ann"), each(Trouble.all))
     tab = study.open_near_deadline(ann, each(1500ms, 10s))
     for i, click in clicks {
       if i == 1 { begin(tab, trouble) }

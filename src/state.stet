@@ -130,7 +130,8 @@ pub State is saved_state.Stored {
         or rules.finishes_on_time(old_row, new_row, before.time_in(key.0, tx.now))
     })
 
-    kept_on_time = tx.keeps_rule("only “Finish now” counts someone who has no unexpired hold", is_on_time)
+    kept_on_time =
+      tx.keeps_rule("only “Finish now” counts someone who has no unexpired hold", is_on_time)
     proved require kept_on_time
 
     is_final = responses.all_old_rows(before.responses, it => it.stage is not :finished(_))

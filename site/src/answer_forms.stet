@@ -2,6 +2,7 @@
 import ../../share/questionnaire { Question }
 import ../../share/routing { asked_questions, without_skipped }
 import ../../src/taking { Sitting }
+import ./answer_saving
 import ./hold_timer { HoldTimer }
 import ./question_field { QuestionField, QuestionFields }
 
@@ -46,7 +47,7 @@ pub view MainForm(sitting: Sitting, until: Moment, children: view()) {
       <QuestionField
         question={question}
         picks={@picks}
-        on.answer={Server.taking.answer(sitting.id, question.id, value)}
+        on.answer={answer_saving.save_answer(sitting.id, until, question, value)}
       />
     }
     <footer>

@@ -5,6 +5,7 @@ import widgets/dialog
 import widgets/toasts
 import ../../src/taking { Sitting }
 import ./answer_forms { MainForm, ScreeningForm }
+import ./answer_saving { LostChangeUpkeep, questions_with_lost_changes }
 import ./layout { Shell }
 
 view TakeScreen(id: Text) at "/take/{id}" in Shell {
@@ -17,6 +18,7 @@ view TakeScreen(id: Text) at "/take/{id}" in Shell {
       <p class="introduction">{@sitting.details.introduction}</p>
     </hgroup>
     <CurrentStep sitting={@sitting}/>
+    <LostChangeUpkeep sitting={@sitting}/>
   </div>
 }
 
@@ -80,6 +82,8 @@ view TimedOut(sitting: Sitting) {
     title="Your time ran out"
     lead={if sitting.may_finish_now { "You've answered everything." } else { none }}
     text="Your place was released, but your answers are saved. If there's still room, you can carry on."
+    warnings={questions_with_lost_changes(sitting)
+      .map(it => "Your last change to “{it.prompt}” wasn't saved.")}
   >
     view icon() { <Icon name={icons.timer_off}/> }
     <LeaveButton id={sitting.id}/>
@@ -143,12 +147,20 @@ action leave(id: Text) {
   }
 }
 
-view Notice(title: Str, lead: Str? = none, text: Str, icon: view(), children: view()) {
+view Notice(
+  title: Str,
+  lead: Str? = none,
+  text: Str,
+  warnings: [Text] = [],
+  icon: view(),
+  children: view(),
+) {
   <div class="card outcome" role="status">
     icon()
     <h2>{title}</h2>
     if lead is some(words) { <p><strong>{words}</strong></p> }
     <p class="muted">{text}</p>
+    for i, warning in warnings key i { <p class="alert warning">{warning}</p> }
     <div class="row">children()</div>
   </div>
 }
