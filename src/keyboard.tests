@@ -1,0 +1,30 @@
+// Finishing and being screened out are for good, so only their buttons may do either.
+import test_tabs
+import server/scenarios
+import ./account { joined }
+import ./coffee { coffee_study }
+import ./fixtures { click_each }
+import ./main { play }
+
+with scenarios, test_tabs
+
+test "Enter on a choice does nothing, while Space ticks it and Enter presses a button" {
+  play(() => {
+    (study, eve) = (coffee_study(), joined("eve"))
+    tab = eve.open_tab("/take/{study.id}")
+    click_each(tab, ["Under 18", "North"])
+    tab.press_in("North", "enter")
+    expect tab.is_visible("Continue") and study.totals() == [0, 0, 0, 0, 0]
+
+    tab.click("18–34")
+    tab.press_in("Continue", "enter")
+    click_each(tab, ["One", "Café", "Taste"])
+    for label in ["From a roaster", "Taste"] { tab.press_in(label, "enter") }
+    expect not tab.is_checked("From a roaster") and study.totals() == [0, 1, 0, 0, 0]
+
+    tab.press_in("From a roaster", "space")
+    tab.press_in("Finish", "enter")
+    expect tab.is_visible("Thank you!")
+    expect study.rae.get("/surveys/{study.id}/results.csv").body.contains("Café; From a roaster")
+  })
+}
