@@ -69,6 +69,7 @@ People:
 - Leaving an unfinished survey releases its places and erases its answers. They may stay in the server's files for a day, and in backups. The screened out can leave too. Leaving keeps only how many holds the person used, and whether they were screened out.
 - A person's list of surveys shows where they can't start again, even after they've left or it has closed.
 - In data from before holds were counted, a running or expired hold counts as one, and someone turned away has used none and isn't screened out.
+- Enter on a choice, main or screening, does nothing. Space ticks it, and Enter on Finish or Continue presses that. In a researcher's form, Enter on a box saves the form.
 - Screening answers are only saved by Continue, so a reload before then clears them. A dialog's Cancel or Escape discards what was typed in it.
 - The researcher's five totals count each respondent once, by where they stand now. Someone who was turned away and later got in, or was screened out, isn't counted as turned away. Someone with no tries left counts by how their last hold ended. Someone who has left isn't counted, unless they were screened out.
 - The figures are live, and don't wait until several people have answered. So a researcher who knows when one person takes the survey can work out from what changes how they answered, or that they were screened out.

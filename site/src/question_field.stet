@@ -23,7 +23,8 @@ pub view QuestionField(question: Question, picks: [Int], on.answer: List<Int>) {
     on.answer(if is_chosen { kept + [choice.id] } else { kept })
   }
 
-  <fieldset class="question">
+  // Enter on a box would send its form, and that can't be undone.
+  <fieldset class="question" on.keydown={if event.key == "Enter" { event.prevent_default() }}>
     <legend>
       {question.prompt}
       if @takes_several { <small class="muted">{question.kind.label}</small> }
