@@ -1,5 +1,6 @@
 """Starts the built server and calls it, for the scripts beside this."""
 import http.client
+import http.cookiejar
 import json
 import os
 import re
@@ -48,8 +49,9 @@ class From(urllib.request.HTTPHandler):
 
 class Person:
     def __init__(self, address="127.0.0.1"):
+        self.cookies = http.cookiejar.CookieJar()
         self.browser = urllib.request.build_opener(
-            urllib.request.ProxyHandler({}), urllib.request.HTTPCookieProcessor(), From(address)
+            urllib.request.ProxyHandler({}), urllib.request.HTTPCookieProcessor(self.cookies), From(address)
         )
 
     def call(self, export, **arguments):

@@ -1,0 +1,92 @@
+#!/usr/bin/env python3
+"""Reads the countdown on devices whose clocks are wrong, and compares it with the server's deadline."""
+import re
+import time
+from concurrent.futures import ThreadPoolExecutor
+
+from chromium import open_tab
+from client import joined, running_server, signed_in_admin
+
+HOLD_SECONDS = 120
+
+# `skew` is how many seconds fast the device's clock is.
+WRONG_CLOCK = """
+    window.skew = %d;
+    const TrueDate = Date;
+    window.Date = class extends TrueDate {
+        constructor(...parts) { parts.length ? super(...parts) : super(Date.now()) }
+        static now() { return TrueDate.now() + skew * 1000 }
+    };"""
+
+
+class Device:
+    def __init__(self, tab, person, id, skew):
+        self.tab = tab
+        tab.send("Page.addScriptToEvaluateOnNewDocument", source=WRONG_CLOCK % skew)
+        tab.visit(person, f"/take/{id}")
+        tab.wait_for("Continue")
+        assert person.call("taking/screen", id=id, picks=[11, 20])
+        self.began = time.monotonic()
+        tab.wait_for("held for")
+
+    def seconds_held(self):
+        return time.monotonic() - self.began
+
+    def check_until(self, second, needs_figure=False):
+        """Any figure that's shown has to be within three seconds of the truth."""
+        while True:
+            most = HOLD_SECONDS - self.seconds_held()
+            text = self.tab.text()
+            least = HOLD_SECONDS - self.seconds_held()
+            if figure := re.search(r"Your place is held for (\d+):(\d+)", text):
+                shown = int(figure[1]) * 60 + int(figure[2])
+                assert least - 3 <= shown <= most + 3, f"it said {figure[0]}, with {least:.0f} s left"
+            else:
+                assert "Your place is held" in text and not needs_figure, text
+            if self.seconds_held() >= second:
+                return
+            time.sleep(0.25)
+
+    def go_back_offline(self):
+        self.tab.click("Quorum")
+        self.tab.wait_for("Place held")
+        self.tab.set_network(offline=True)
+        self.tab.run("history.back()")
+        self.tab.wait_for("Your place is held")
+
+    def set_clock(self, skew):
+        self.tab.run(f"skew = {skew}")
+
+
+def go_back_and_correct_clock(device):
+    device.go_back_offline()
+    device.check_until(15)
+    device.tab.set_network()
+    device.check_until(30)
+    device.check_until(30, needs_figure=True)
+    device.set_clock(0)
+    device.check_until(45)
+    device.check_until(50, needs_figure=True)
+
+
+def publish_example(admin):
+    id = admin.call("surveys/create_example")
+    details = admin.call("surveys/design", id=id)["details"]
+    admin.call("surveys/update", id=id, change=dict(was=details, now=details | dict(hold_minutes=HOLD_SECONDS // 60)))
+    admin.call("surveys/publish", seen=admin.call("surveys/design", id=id))
+    return id
+
+
+def main():
+    def play(person, skew, history):
+        with open_tab() as tab:
+            history(Device(tab, person, id, skew))
+
+    cases = [(-300, go_back_and_correct_clock), (300, go_back_and_correct_clock)]
+    with running_server(), ThreadPoolExecutor(len(cases)) as pool:
+        id = publish_example(signed_in_admin())
+        people = [joined(f"person{i}") for i in range(len(cases))]
+        list(pool.map(play, people, *zip(*cases)))
+
+
+main()
