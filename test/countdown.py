@@ -1,5 +1,6 @@
 #!/usr/bin/env python3
 """Reads the countdown on devices whose clocks are wrong, and compares it with the server's deadline."""
+import random
 import re
 import time
 from concurrent.futures import ThreadPoolExecutor
@@ -9,9 +10,11 @@ from client import joined, running_server, signed_in_admin
 
 HOLD_SECONDS = 120
 
-# `skew` is how many seconds fast the device's clock is.
+# `skew` is how many seconds fast the device's clock is, and `asleep` how many its stopwatch has missed.
 WRONG_CLOCK = """
-    window.skew = %d;
+    window.skew = %d, window.asleep = 0;
+    const stopwatch = performance.now.bind(performance);
+    performance.now = () => stopwatch() - asleep * 1000;
     const TrueDate = Date;
     window.Date = class extends TrueDate {
         constructor(...parts) { parts.length ? super(...parts) : super(Date.now()) }
@@ -57,6 +60,13 @@ class Device:
     def set_clock(self, skew):
         self.tab.run(f"skew = {skew}")
 
+    def sleep(self, seconds, stops_clock):
+        self.tab.send("Debugger.enable")
+        self.tab.send("Debugger.pause")
+        time.sleep(seconds)
+        self.tab.run(f"asleep += {seconds}; skew -= {seconds if stops_clock else 0}")
+        self.tab.send("Debugger.disable")
+
 
 def go_back_and_correct_clock(device):
     device.go_back_offline()
@@ -67,6 +77,28 @@ def go_back_and_correct_clock(device):
     device.set_clock(0)
     device.check_until(45)
     device.check_until(50, needs_figure=True)
+
+
+MISHAPS = [
+    lambda device: device.set_clock(3_600),
+    lambda device: device.set_clock(-10),
+    lambda device: device.sleep(6, stops_clock=False),
+    lambda device: device.sleep(6, stops_clock=True),
+    lambda device: device.tab.set_network(offline=True),
+    lambda device: device.tab.set_network(latency=8_000),
+]
+
+
+def suffer(mishaps):
+    def history(device):
+        for mishap in mishaps:
+            mishap(device)
+            time.sleep(2)
+        device.tab.set_network()
+        time.sleep(15)
+        device.check_until(device.seconds_held() + 3, needs_figure=True)
+
+    return history
 
 
 def publish_example(admin):
@@ -83,6 +115,9 @@ def main():
             history(Device(tab, person, id, skew))
 
     cases = [(-300, go_back_and_correct_clock), (300, go_back_and_correct_clock)]
+    draw = random.Random(1)
+    for last in MISHAPS:
+        cases.append((draw.choice([-300, 0, 300]), suffer(draw.choices(MISHAPS, k=2) + [last])))
     with running_server(), ThreadPoolExecutor(len(cases)) as pool:
         id = publish_example(signed_in_admin())
         people = [joined(f"person{i}") for i in range(len(cases))]
