@@ -61,6 +61,7 @@ People:
 - A hold is over at its deadline, even if there's room. The answers are kept, and a respondent who has a hold left can ask for it. It has the full time.
 - Once a request for a place or a change of cap has released a hold, it stays over even if the server's clock is set back. If a crowd's holds had just run out then, a new hold may be timed from the last of their deadlines, and so last longer.
 - Someone whose time ran out with every asked question answered is told so, and is offered "Finish now", however long ago that was, if the survey is open and they have a hold left. They're then like anyone else who finished.
+- The countdown goes by the server's clock, within the limit that README.md gives. It has no figure until the page has learned the time, or from when the device sleeps or has its clock changed until it has learned it again.
 - A change that comes too late isn't saved, and the earlier answer stands. For each question whose last change on that page wasn't saved, "Your time ran out" says so above its buttons, until they leave or reload the page, or take their next step. That includes a change that was lost earlier in the hold, and not one whose reply alone was lost.
 - "Finish now" is a request for a place, though it uses no hold. It's offered whether or not there's room. A full quota turns them away and a cap of 0 screens them out, with their answers kept. Once turned away, they check again and press Finish, as anyone else does.
 - "Finish now" from a page that's out of date is refused, and changes nothing, if it wouldn't be offered now, as when they've left or have a new hold. If they've already finished, it just shows "Thank you!".

@@ -4,6 +4,8 @@ A survey app that screens people into overlapping quotas, and holds their places
 
 A **researcher** writes multiple-choice questions, caps the groups that the screening answers define, and watches each quota's completed, held and open places change. A main question can be asked only if certain answers were given, and a choice can be exclusive. The finished surveys are tallied, for everyone or for one quota, with each question's percentages taken of those who were asked it. They can be downloaded as a spreadsheet. A **respondent** answers the screening questions, and then finishes those that apply to them against a countdown. If it runs out with everything answered, "Finish now" counts them in one press, so long as there's still room. They get three holds in each survey, and a cap of 0 screens them out for good. NOTES.md has the rules.
 
+After 15 seconds online with the device's clock left alone, the countdown is within three seconds of the truth, whatever happened before, even if the device slept. A page that hasn't yet learned the true time says "Your place is held" with no figure. So does one whose connection never gets a reply within four seconds, as that can't tell the time closely enough.
+
 ## Starting it
 
     ADMIN_EMAIL=you@example.com ADMIN_PASSWORD=a-long-password stet run --watch
@@ -74,6 +76,7 @@ A change that breaks one of these isn't saved, and the proofs about the saved da
 - That checking again goes by the saved screening answers.
 - Who is offered "Finish now", that it's refused during a hold, and whether someone who finds no room is turned away or screened out.
 - Races for the last place among newcomers, changed answers, lowered caps and late finishes, and between one person's tabs, over a hold or over which questions are asked. Also lost replies, crashes and screens that are out of date.
+- The countdown's limit, in Chromium with a clock that's wrong, corrected or asleep (test/countdown.py).
 - That the page names just the changes that were lost, whatever the network did (src/lost_changes.tests).
 - That no reply gives away a draft, a quota or someone's answers, and that swapping two people's finished answers changes no later reply to the researcher or an admin. NOTES.md says what someone who watches can still work out.
 - That no reply tells a researcher, an admin or another respondent who has a place in which quota, or who was screened out. src/anonymity.tests has people trade parts, and compares what each route then sends, including any route that's added. It can't make up every write, and `stet test` lists those that it left out.

@@ -1,5 +1,5 @@
 // Respondents take a survey through the page.
-import test_tabs { BrowserTab, css, open_tab }
+import test_tabs { BrowserTab, css, open_tab, role }
 import server/scenarios { becomes_true, wait }
 import ./account { join_by_form, joined }
 import ./fixtures {
@@ -36,6 +36,24 @@ test "a newcomer follows a survey's link, joins, and finishes it" {
     expect tab.is_visible("Your place is held for 8:30")
     click_each(tab, ["Green", "Finish", "See other surveys"])
     expect tab.is_visible("Finished")
+  })
+}
+
+// A tab here shares the server's clock, so test/countdown.py tries those that are wrong.
+test "the countdown has no figure until it has learned the time, and then outlasts an outage" {
+  play(() => {
+    tab = tea_study([]).open_as("ann")
+    click_each(tab, ["Young", "South", "Continue", "Quorum"])
+    tab.set_network(:offline)
+    tab.back()
+    wait(15s)
+    expect tab.texts(role(:timer)) == ["Your place is held"]
+    tab.set_network(:ok)
+    wait(15s)
+    expect tab.texts(role(:timer)) == ["Your place is held for 9:30"]
+    tab.set_network(:offline)
+    wait(1m)
+    expect tab.texts(role(:timer)) == ["Your place is held for 8:30"]
   })
 }
 

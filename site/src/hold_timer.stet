@@ -1,17 +1,35 @@
 // The time that's left of a respondent's hold. The server alone decides when it's over.
 import icons { Icon }
 import ../../src/taking
+import ./server_time { DeviceTime, Reading, reading_of, slowest_reply }
+
+// With the slowest reply, this puts any mistake right within 15 seconds.
+const recheck_after = 8s
 
 pub view HoldTimer(until: Moment, answered: Int, total: Int) {
-  var server_time: Moment? = none
-  live left = @server_time.map(now => until - now)
+  var reading: Reading? = none
+  var server_now: Moment? = none
+  live left = @server_now.map(now => until - now)
 
-  // A device's clock may be minutes out, so this counts by the server's.
-  task tick {
-    skew = (await Server.taking.clock() catch _ { Clock.now() }) - Clock.now()
+  task keep_asking {
     loop {
-      @server_time = Clock.now() + skew
+      now = device_time()
+      if @reading is not some(last)
+          or last.server_time(now) is none
+          or now.steady - last.device.steady >= recheck_after {
+        if await ask_server() is some(fresh) { @reading = fresh }
+      }
+
       await sleep(1s)
+    }
+  }
+
+  task tick {
+    restart on @reading
+
+    loop {
+      @server_now = @reading?.server_time(device_time())
+      await sleep(time_to_next_figure(@left))
     }
   }
 
@@ -25,6 +43,25 @@ pub view HoldTimer(until: Moment, answered: Int, total: Int) {
     </span>
     <small>"{answered} of {total} answered"</small>
   </div>
+}
+
+fn device_time() -> DeviceTime { DeviceTime { wall: Clock.now(), steady: Clock.monotonic() } }
+
+fn ask_server() -> Reading? {
+  asked = device_time()
+  reply: Moment? = await race(
+    () => some(await Server.taking.clock()) catch _ { none },
+    () => {
+      await sleep(slowest_reply)
+      none
+    },
+  )
+
+  reading_of(try reply, asked, device_time())
+}
+
+fn time_to_next_figure(left: Duration?) -> Duration {
+  Duration.from_ms(((left?.ms() else 0) - 1).floor_mod(1_000) + 1)
 }
 
 fn countdown_text(left: Duration) -> Text {
