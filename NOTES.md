@@ -51,6 +51,7 @@ People:
 - Only a "Choose all that apply" question has exclusive choices, and changing its kind drops the marks. Ticking one clears the question's other ticks, and ticking another clears it. A request that gives both is refused.
 - An edit, move or deletion that would break rule 17 is refused, and names the first question whose condition it would break, even if a quota stands in its way too. A condition that nobody can meet is allowed.
 - A question's form keeps its buttons in view while it scrolls.
+- No text that the limits allow, even one unbroken word, widens a page or a form. Choices wrap, so that they can be read in full.
 - A question's form saves the condition that it shows. If a ticked choice is removed elsewhere, or moved below the question, the form drops that tick, which may leave everyone asked.
 - Someone matches a quota if, for each question that it names answers to, they gave one of those.
 - Someone who matches no quota is let in. To limit the total, add a quota for everyone.

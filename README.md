@@ -83,7 +83,7 @@ A change that breaks one of these isn't saved, and the proofs about the saved da
 - That older data opens, with its holds counted as NOTES.md says (test/upgrade.py), and with no conditions and the same results (test/routing.py).
 - That a crowd whose holds have run out makes no difference to what a request does, or to whether it has the memory (src/crowds.tests, src/sizes.tests and slow/crowd.py). A request for a place still reads each of the survey's holds that hasn't been rewritten, which takes about 0.2 s for 10,000 with 98 places each.
 - That the largest draft can be published, that the longest chain of conditions is followed, and that the lists, tallies and spreadsheet work on more data than a request has memory for (src/sizes.tests). The results still keep a few hundred bytes for each finished survey, and have been tried with 100,000.
-- The spreadsheet, accounts, and all of the page, whose tests read back the questions shown, the tables, bars and tallies, what fits on a phone, and that a question's Save and Cancel stay in view.
+- The spreadsheet, accounts, and all of the page, whose tests read back the questions shown, the tables, bars and tallies, what fits on a phone with every text at its limit, that Enter on a choice does nothing, and that a question's Save and Cancel stay in view.
 
 ## Stet's parts
 The page uses the starter's look, data_table, sortable, dialog, tabs, menus, toasts, tooltips, avatar and icons. A quota's or a condition's answers are picked with checkboxes and not combobox's MultiSelect, since grouping them under their questions shows which are alternatives. The bars are drawn by hand, as there's no part for charts.

@@ -41,4 +41,5 @@ fieldset[name=code] { display: contents }
 /* What researchers write can be long. */
 .introduction { white-space: pre-line }
 .badge, td.wraps { height: auto; white-space: normal }
-h1, legend, .badge, .wraps, .introduction, .condition { overflow-wrap: anywhere }
+.badge { max-width: 100% }
+h1, legend, p, dialog h2, .badge, .wraps, .condition, [role=alert], [role=tooltip] { overflow-wrap: anywhere }

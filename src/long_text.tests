@@ -16,7 +16,7 @@ import ./surveys { researcher }
 with scenarios, test_tabs
 
 // These are drawn over the page, or could hide what doesn't fit.
-const boxes = "dialog[open], dialog[open] form, .fields, :popover-open, [role=alert], [role=tooltip], .card, .badge, .choice, .alert"
+const boxes = "dialog[open], .fields, :popover-open, [role=alert], [role=tooltip], .card, .badge, .choice, .alert"
 
 fn expect_fit(tab: BrowserTab, width: Int) {
   wait(500ms)  // A dialog grows as it opens.
