@@ -1,8 +1,7 @@
 # Notes
 
 ## Open questions
-- **"Finish now" can't count someone whose quota has filled since their time ran out.** The ticket says that one press counts them however late, but that would break rule 1. So they're turned away, as by "Get a new place". Is that what you want?
-- **Should someone whose third hold ran out get "Finish now"?** The ticket doesn't say. They were warned that it was their last try, and it would give them places a fourth time (rule 12), so they still see "You have no tries left". Allowing it would save their surveys too.
+There are none.
 
 ## Rules that always hold
 Places:
@@ -39,6 +38,7 @@ People:
 
 ## Other rules
 - A person is an account, and anyone may join. So someone who is screened out, or has used their holds, can start again under another email address.
+- Disabling an account gives back none of its places. Its hold runs on, and its finished surveys stay in the quotas and the results, even if they're known to be false.
 - A survey needs a screening question and a main question before it's published. It can't go back to being a draft, and only a draft can be deleted. To change a published one, copy it to a new draft.
 - A published survey's title, introduction, time limit, quota names and caps can still change. A new time limit applies only to new holds.
 - Every open survey is listed for everyone who is signed in, even if its quotas are full.
@@ -64,22 +64,26 @@ People:
 - Someone whose time ran out with every asked question answered is told so, and is offered "Finish now", however long ago that was, if the survey is open and they have a hold left. They're then like anyone else who finished.
 - The countdown goes by the server's clock, within the limit that README.md gives. It has no figure until the page has learned the time, or from when the device sleeps or has its clock changed until it has learned it again.
 - A change that comes too late isn't saved, and the earlier answer stands. For each question whose last change on that page wasn't saved, "Your time ran out" says so above its buttons, until they leave or reload the page, or take their next step. That includes a change that was lost earlier in the hold, and not one whose reply alone was lost.
-- "Finish now" is a request for a place, though it uses no hold. It's offered whether or not there's room. A full quota turns them away and a cap of 0 screens them out, with their answers kept. Once turned away, they check again and press Finish, as anyone else does.
+- "Finish now" is a request for a place, though it uses no hold. It's offered whether or not there's room. A full quota turns them away and a cap of 0 screens them out for good, with their answers kept, though that page doesn't warn of it. Once turned away, they check again and press Finish, as anyone else does.
+- There's no "Finish now" after a third hold, even with everything answered.
 - "Finish now" from a page that's out of date is refused, and changes nothing, if it wouldn't be offered now, as when they've left or have a new hold. If they've already finished, it just shows "Thank you!".
-- There's no waiting list. Someone who was turned away isn't told which quota was full. If they have a hold left, they can check again or give other answers, and an open place goes to whoever asks first.
-- Finish is refused if the saved answers aren't the ones on the screen, as after a change on another device. Asking again for a place goes by the saved answers, and so does "Finish now".
+- There's no waiting list. Someone who was turned away isn't told which quota was full. If they have a hold left, they can check again or give other answers, as often as they like and without the researcher being shown that, and an open place goes to whoever asks first.
+- Finish is refused if the saved answers aren't the ones on the screen, as after a change on another device. Asking again for a place goes by the saved answers, and so does "Finish now", even if its page never showed them.
 - Leaving an unfinished survey releases its places and erases its answers. They may stay in the server's files for a day, and in backups. The screened out can leave too. Leaving keeps only how many holds the person used, and whether they were screened out.
 - A person's list of surveys shows where they can't start again, even after they've left or it has closed.
 - In data from before holds were counted, a running or expired hold counts as one, and someone turned away has used none and isn't screened out.
 - Enter on a choice, main or screening, does nothing. Space ticks it, and Enter on Finish or Continue presses that. In a researcher's form, Enter on a box saves the form.
 - Screening answers are only saved by Continue, so a reload before then clears them. A dialog's Cancel or Escape discards what was typed in it.
 - The researcher's five totals count each respondent once, by where they stand now. Someone who was turned away and later got in, or was screened out, isn't counted as turned away. Someone with no tries left counts by how their last hold ended. Someone who has left isn't counted, unless they were screened out.
-- The figures are live, and don't wait until several people have answered. So a researcher who knows when one person takes the survey can work out from what changes how they answered, or that they were screened out.
+- The figures are live, and don't wait until several people have answered. So a researcher who knows when one person takes the survey can work out from what changes how they answered, or that they were screened out. Respondents are told only that their names aren't shown.
 - A choice or a question that a quota depends on can't be removed until the quota is changed.
 - A quota's form saves the group that it shows. If a ticked choice is removed elsewhere, the form drops that tick, which may leave "Everyone". If the survey is published meanwhile, an edit goes back to the published group.
 - Results that are set to a quota go back to everyone who finished if it's deleted.
+- A quota follows its choices and keeps its name when they're retyped. So one that's called "North" may count those who said Scotland, which "Who counts" shows and the menu in Results doesn't.
+- Questions may have the same wording. The spreadsheet's headings, and a message that quotes one, then don't tell them apart.
 - Quotas may share a name. The results and the preview then add who counts in each.
 - A question's percentages are of the finished surveys that were asked it, within the chosen quota. They're rounded, so they needn't add up to 100. A question with a condition shows it and that base, or "Nobody was asked" and no percentages.
 - The spreadsheet's rows are sorted by their answers, so their order doesn't say who joined or finished first. Several choices in a cell are separated by semicolons, even if a choice has one of its own, and a skipped question's cell is empty. One person can have four downloads running at once.
+- The spreadsheet puts an apostrophe before a choice that Excel would convert, such as `18-34`, `5+`, `$10`, `10%` or `True`, so that cell differs from its label.
 - A researcher may have any number of surveys.
 - A survey has up to 50 questions, of 2 to 20 different choices each, and up to 100 quotas. A cap is from 0 to 100,000, and a time limit from a minute to a day.

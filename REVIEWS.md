@@ -1,4 +1,5 @@
 # Reviews
+The bugs below have been fixed, and the owner has decided each case. NOTES.md has the rules that hold now.
 
 ## 2027-01-08, of d46e61a
 Two bugs were seen. Nothing overfilled a quota, miscounted a survey or showed anyone another's answers.
