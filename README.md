@@ -40,7 +40,7 @@ The proofs are about the server, and not the page. They take each survey as it w
 - A hold starts only in an open survey that someone else wrote, and is given that survey's time limit, from now or from its cutoff if the clock is behind that. Its deadline doesn't move while it runs.
 - Whoever is screened out stays so, and never gets a place in that survey.
 - Nobody starts a fourth hold in a survey. Each hold that starts is counted, and nothing gives one back.
-- Finishing takes an unexpired hold, and only "Finish now" counts someone late. For that, their hold must have run out, the survey must be open, they must have a hold left, and their saved answers must be counted unchanged.
+- Finishing takes an unexpired hold, and only "Finish now" counts someone late. It takes a hold that has run out, an open survey and a hold left, and their saved answers must be counted unchanged.
 - A finished survey is never changed or removed.
 - Only its researcher or an admin changes a survey, and its author never changes. Once it's published, its questions, conditions, exclusive choices and who counts in each quota are fixed.
 

@@ -231,14 +231,13 @@ pub proof fn a_newcomer_takes_one_place(
     identical(after.cutoffs, before.cutoffs)
   claim occupants(after, newcomer.0, quota_id) <= occupants(before, newcomer.0, quota_id) + 1
 
-  keys = all_keys(after)
+  // Everyone else who has a place had it before.
   subset_counts_no_more(
-    keys,
+    all_keys(after),
     key => key != newcomer and has_place(after, key, newcomer.0, quota_id),
     all_keys(before),
     key => has_place(before, key, newcomer.0, quota_id),
   )
-  subset_counts_no_more(keys, key => key == newcomer, [newcomer], _ => true)
 }
 
 pub proof fn growth_takes_a_newcomer(before: State, after: State, id: Text, quota_id: Text) {

@@ -23,13 +23,6 @@ proof fn totals_add_up(db: State, id: Text, now: Now) {
   claim total(db, id, key => is_released(db, key) or is_expired(db, key, now))
     == total(db, id, key => is_released(db, key))
       + total(db, id, key => has_deadline(db, key, until => until <= time))
-
-  parts_add_up(
-    all_keys(db),
-    key => key.0 == id and (is_released(db, key) or is_expired(db, key, now)),
-    key => key.0 == id and is_released(db, key),
-    key => key.0 == id and has_deadline(db, key, until => until <= time),
-  )
 }
 
 proof fn fills_add_up(db: State, id: Text, survey: Survey, now: Now) {

@@ -98,12 +98,6 @@ pub proof fn nobody_slips_between_quotas(
   prove every choice in question.choices {
     if picks.has(choice.id) { is_match([choice.id], survey.questions, picks) }
   }
-
-  prove every quota in survey.quotas {
-    has_place(db, key, key.0, quota.id) == is_match(quota.choice_ids, survey.questions, picks)
-  } by {
-    places_follow_answers(db, key.0, survey, quota)
-  }
 }
 
 // Once the expired holds are released, every place that's taken is completed or held.

@@ -46,6 +46,8 @@ export query tally(user: User, db: State, id: Text, quota_id: Text?) -> Tally {
       else fail calls.not_found("This survey has no such quota.")
     keys =
       keys.filter(key => db.responses.get(key) is some(response) and response.places.has(quota.id))
+
+    // Having the place is the same as matching the quota.
     proof {
       if is_valid(db) { promises.places_follow_answers(db, id, survey, quota) }
     }
