@@ -4,6 +4,7 @@ import random
 import re
 import time
 from concurrent.futures import ThreadPoolExecutor
+from contextlib import ExitStack
 
 from chromium import open_tab
 from client import joined, running_server, signed_in_admin
@@ -110,18 +111,19 @@ def publish_example(admin):
 
 
 def main():
-    def play(person, skew, history):
-        with open_tab() as tab:
-            history(Device(tab, person, id, skew))
-
     cases = [(-300, go_back_and_correct_clock), (300, go_back_and_correct_clock)]
     draw = random.Random(1)
     for last in MISHAPS:
         cases.append((draw.choice([-300, 0, 300]), suffer(draw.choices(MISHAPS, k=2) + [last])))
-    with running_server(), ThreadPoolExecutor(len(cases)) as pool:
+    with running_server(), ExitStack() as tabs, ThreadPoolExecutor(len(cases)) as pool:
         id = publish_example(signed_in_admin())
-        people = [joined(f"person{i}") for i in range(len(cases))]
-        list(pool.map(play, people, *zip(*cases)))
+        plays = []
+        # The browsers start in turn. Starting all at once starves the scripts that run beside this one.
+        for number, (skew, history) in enumerate(cases):
+            device = Device(tabs.enter_context(open_tab()), joined(f"person{number}"), id, skew)
+            plays.append(pool.submit(history, device))
+        for play in plays:
+            play.result()
 
 
 main()
