@@ -159,6 +159,9 @@ test "the longest texts widen none of a respondent's pages or messages" {
       "Finish",
     ])
 
+    // Hovering scrolls to its target, and a scroll hides a tooltip, so that has to be over first.
+    tab.hover(css(".about-you .muted"))
+    wait(1s)
     tab.hover(css(".about-you .badge"))
     wait(1s)
     expect tab.is_visible(role(:tooltip))
