@@ -2,6 +2,7 @@
 import test_tabs { BrowserTab, css, open_tab, role }
 import server/scenarios { becomes_true, wait }
 import ./account { join_by_form, joined }
+import ./coffee { coffee_study, to_34 }
 import ./fixtures {
   Study, black, capped, click_each, click_while_behind, elderly, green, lemon, milk, north, south,
   tea_study, young,
@@ -104,6 +105,37 @@ test "a respondent is warned before changing a screening answer" {
     expect tab.texts(css(".about-you .badge")) == ["Elderly", "South"] and tab.is_visible("Finish")
     click_each(tab, ["Change", "North", "Continue"])
     expect tab.is_visible("There's no place for you right now")
+  })
+}
+
+test "a holder who meets a full quota in a closed survey can go back once it's reopened" {
+  play(() => {
+    study = coffee_study()
+    study.set_cap("Young southerners", 1)
+    expect study.screen(joined("ed"), [to_34, coffee.south])
+    flo = study.open_as("flo")
+    click_each(flo, ["18–34", "North", "Continue", "One", "Café", "Taste"])
+    study.rae.send(Server.surveys.set_open(study.id, false))
+    click_each(flo, ["Change", "South", "Continue"])
+    expect flo.is_visible("This survey has closed")
+    expect study.totals() == [0, 1, 0, 1, 0] and study.figures("Whole sample") == (0, 1, 39)
+
+    study.rae.send(Server.surveys.set_open(study.id, true))
+    expect becomes_true(5s, () => flo.is_visible("There's no place for you right now"))
+    click_each(flo, ["Change", "North", "Continue"])
+    expect flo.texts(css(".choice:has(:checked)")) == ["One", "Café", "Taste"]
+    expect study.totals() == [0, 2, 0, 0, 0]
+  })
+}
+
+test "a reload before Continue clears the screening answers, and saves nothing" {
+  play(() => {
+    study = coffee_study()
+    gus = study.open_as("gus")
+    click_each(gus, ["Under 18", "North"])
+    gus.reload()
+    expect gus.is_visible("Continue") and gus.count(css(".choice:has(:checked)")) == 0
+    expect study.totals() == [0, 0, 0, 0, 0]
   })
 }
 

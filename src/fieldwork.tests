@@ -1,9 +1,10 @@
 import test_tabs { css }
 import server/scenarios { becomes_true, wait }
-import ./account { joined }
-import ./coffee { coffee_study }
+import ./account { joined, signed_in }
+import ./coffee { cafe, coffee_study, one, taste, to_34 }
 import ./fixtures { capped, elderly, green, milk, north, south, table_rows, tea_study, young }
 import ./main { play }
+import ./people { id_of }
 
 with scenarios, test_tabs
 
@@ -86,5 +87,22 @@ test "a phone's first screen has the five totals and the first quota's figures" 
     expect totals.size == 5 and bottom_bar.y < 800.0
     expect (totals + first_quota).all(box => box.y >= 0.0 and box.y + box.height <= bottom_bar.y)
     expect not tab.overflows_horizontally(css("html"))
+  })
+}
+
+test "disabling an account gives back none of its places" {
+  play(() => {
+    (study, admin) = (coffee_study(), signed_in("admin"))
+    study.complete(joined("ann"), [to_34, coffee.south, one, cafe, taste])
+    expect study.screen(joined("bo"), [to_34, coffee.south])
+    for name in ["ann", "bo"] {
+      admin.send(Server.people.set_disabled(id_of(admin, name), true))
+    }
+
+    expect study.figures("Young southerners") == (1, 1, 3)
+    expect study.sheet_rows() == ["18–34,South,One,Café,Taste"]
+
+    wait(10m)
+    expect study.figures("Young southerners") == (1, 0, 4) and study.totals() == [1, 0, 1, 0, 0]
   })
 }

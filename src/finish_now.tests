@@ -19,10 +19,6 @@ fn Study.open_late(self, person: TestClient, picks: List<Int>) -> BrowserTab {
   person.open_tab("/take/{@id}")
 }
 
-fn Study.sheet_rows(self) -> List<Text> {
-  @rae.get("/surveys/{@id}/results.csv").body.lines()[1..].map(it => it.trim().replace("\"", ""))
-}
-
 fn buttons(tab: BrowserTab) -> List<Text> { tab.texts(css(".outcome button")) }
 fn main_buttons(tab: BrowserTab) -> List<Text> { tab.texts(css("main .primary")) }
 

@@ -104,6 +104,11 @@ pub fn Study.figures(self, quota_name: Str) -> (Int, Int, Int) {
   (fill.completed, fill.held, fill.open)
 }
 
+// The spreadsheet, without its headings or quotation marks.
+pub fn Study.sheet_rows(self) -> List<Text> {
+  @rae.get("/surveys/{@id}/results.csv").body.lines()[1..].map(it => it.trim().replace("\"", ""))
+}
+
 pub fn Study.screen(self, person: TestClient, picks: List<Int>) -> Bool {
   person.send(Server.taking.screen(@id, picks))
 }

@@ -1,7 +1,8 @@
 import test_tabs { css }
 import server/scenarios { wait }
 import ../share/questionnaire { Wording }
-import ./coffee { coffee_draft, to_34 }
+import ./account { joined }
+import ./coffee { cafe, coffee_draft, one, taste, to_34 }
 import ./fixtures {
   Study, capped, click_each, elderly, north, table_rows, tea_draft, worded, young, green,
 }
@@ -150,6 +151,18 @@ test "splitting by a question adds a quota for each of its answers" with test_ta
     tab.type("Cap for each answer", "25")
     tab.click("Add quotas")
     expect table_rows(tab) == ["North | North | 25", "South | South | 25"]
+  })
+}
+
+test "a quota follows its choice when that's retyped, and keeps its name" with test_tabs {
+  play(() => {
+    study = coffee_draft()
+    study.rae.send(Server.quotas.split(study.id, study.design().questions[1].id, 5))
+    study.reword(1, it => { it.choices[0].label = "Scotland" })
+    study.published().complete(joined("cy"), [to_34, coffee.north, one, cafe, taste])
+    expect study.sheet_rows() == ["18–34,Scotland,One,Café,Taste"]
+    expect table_rows(study.open_panel("quotas"))[6] == "North | Scotland | 1 | 0 | 4 | 5"
+    expect study.open_panel("results").texts(css("option"))[7..] == ["North", "Midlands", "South"]
   })
 }
 

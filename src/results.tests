@@ -1,7 +1,9 @@
 import test_tabs { css }
 import server/scenarios { anonymous, consistently, wait }
-import ./account { joined }
-import ./coffee { coffee_draft }
+import ./account { joined, signed_in }
+import ./coffee {
+  buy, cafe, coffee_draft, coffee_study, cups, matters, one, online, price, taste, to_34,
+}
 import ./fixtures {
   Study, black, capped, click_each, elderly, green, lemon, milk, north, south, sugar, tea_study,
   young,
@@ -40,6 +42,20 @@ test "the tallies count only finished surveys, from everyone or from one quota" 
     expect tab.is_visible("From 2 finished surveys.")
     expect tab.texts(css(".tally li"))[..5]
       == ["Green 1 50%", "Black 1 50%", "Milk 2 100%", "Sugar 1 50%", "Lemon 0 0%"]
+  })
+}
+
+test "an admin who takes a survey is counted, and halves round up" with test_tabs {
+  play(() => {
+    study = coffee_study()
+    study.complete(signed_in("admin"), [to_34, coffee.north, one, cafe, price])
+    for i in 0..7 {
+      study.complete(joined("person{i}"), [to_34, coffee.north, one, cafe, taste])
+    }
+
+    tab = study.open_panel("results")
+    expect tab.is_visible("From 8 finished surveys.")
+    expect tab.texts(css(".tally:nth-child(3) li"))[..2] == ["Taste 7 88%", "Price 1 13%"]
   })
 }
 
@@ -92,5 +108,23 @@ test "only its researcher downloads the spreadsheet, whose rows are in the order
     expect researcher("sam").get(path).status() == 404
     expect joined("ed").get(path).status() == 404
     expect anonymous().get(path).status() == 401
+  })
+}
+
+test "the spreadsheet keeps repeated headings and semicolons, and marks what Excel would convert" {
+  play(() => {
+    study = coffee_draft()
+    for position in [cups, matters] {
+      study.reword(position, it => { it.prompt = "Why?" })
+    }
+
+    study.reword(0, it => { it.choices[1].label = "18-34" })
+    study.reword(buy, it => { it.choices[1].label = "Café; bar" })
+    study.reword(matters, it => { it.choices[0].label = "$10" })
+    study.published().complete(joined("di"), [to_34, coffee.north, one, cafe, online, taste])
+    expect study.rae.get("/surveys/{study.id}/results.csv").body.lines() == [
+      "How old are you?,Where do you live?,Why?,Where do you buy your coffee?,Why?",
+      `"'18-34","North","One","Café; bar; Online","'$10"`,
+    ]
   })
 }

@@ -1,6 +1,7 @@
 import test_tabs
 import server/scenarios { TestClient, anonymous, wait }
 import ./account { joined, signed_in }
+import ./coffee { coffee_study }
 import ./fixtures { capped, click_each, elderly, north, table_rows, tea_draft, tea_study, young }
 import ./main { play }
 import ./people { id_of, invited }
@@ -160,6 +161,21 @@ test "a copy is a draft with the same quotas, and none of their places taken" wi
     tab = study.open_panel("quotas")
     for label in ["More", "Copy to a new draft", "Publish", "Publish it"] { tab.click(label) }
     expect tab.is_visible("Tea (copy)") and table_rows(tab) == ["Youth | Young | 0 | 0 | 1 | 1"]
+  })
+}
+
+test "a copy's title only ends in “(copy)” if there's room" {
+  play(() => {
+    (size, ending) = each((93, " (copy)"), (94, ""))
+    (study, title) = (coffee_study(), "é".repeat(size))
+    details = study.design().details
+    _ = study.rae.send(Server.surveys.update(study.id, Edit.of(details, Details {
+      ..details,
+      title,
+    })))
+
+    copy_id = study.rae.send(Server.surveys.duplicate(study.id))
+    expect study.rae.send(Server.surveys.design(copy_id)).details.title == "{title}{ending}"
   })
 }
 
