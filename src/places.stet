@@ -23,7 +23,7 @@ pub fn release_expired(edit db: State, survey_id: Str, now: Now) {
   claim every key: ResponseKey {
     identical(db.responses.row(key), (old db).responses.row(key))
       or (key.0 == survey_id
-        and rules.is_timing_out((old db).responses.row(key), db.responses.row(key), began))
+        and rules.is_timing_out(old db, key, (old db).responses.row(key), db.responses.row(key), now))
   }
 
   claim every key: ResponseKey {
@@ -43,7 +43,7 @@ pub fn release_expired(edit db: State, survey_id: Str, now: Now) {
     invariant every other: ResponseKey {
       (old_row, new_row) = ((old db).responses.row(other), db.responses.row(other))
       identical(new_row, old_row)
-        or (keys[..at].has(other) and rules.is_timing_out(old_row, new_row, time))
+        or (keys[..at].has(other) and rules.is_timing_out(old db, other, old_row, new_row, now))
     }
 
     invariant every done in keys[..at] {

@@ -20,7 +20,7 @@ pub fn places_fit(before: State, after: State, key: ResponseKey) -> Bool {
   if response.places.is_empty() { return true }
   if before.responses.get(key) is some(previous)
       and previous.places == response.places
-      and not before.cuts_off(key.0, previous) {
+      and not (previous.stage is :holding(until) and is_cut_off(before, key.0, until)) {
     return true
   }
 
@@ -84,66 +84,106 @@ pub fn has_all_places_or_none(
 
 fn is_placed(response: Response) -> Bool { response.stage is :holding(_) | :finished(_) }
 
-// ## Responses
+// ## Holds
+
+fn is_cut_off(db: State, survey_id: Str, deadline: Moment) -> Bool {
+  db.cutoffs.get(survey_id) is some(cutoff) and deadline <= cutoff
+}
+
+pub fn has_passed(db: State, survey_id: Str, deadline: Moment, now: Moment) -> Bool {
+  deadline <= now or is_cut_off(db, survey_id, deadline)
+}
+
+fn is_running(db: State, survey_id: Str, row: Response?, now: Moment) -> Bool {
+  row?.stage is some(:holding(until)) and not has_passed(db, survey_id, until, now)
+}
 
 // This is all that anyone else can do to a response.
-pub fn is_timing_out(old_row: Response?, new_row: Response?, now: Moment) -> Bool {
+pub fn is_timing_out(
+  before: State,
+  key: ResponseKey,
+  old_row: Response?,
+  new_row: Response?,
+  now: Moment,
+) -> Bool {
   previous = old_row else return false
   previous.stage is :holding(until)
-    and until <= now
+    and has_passed(before, key.0, until, now)
     and new_row == Response { ..previous, stage: :timed_out, places: [] }
 }
 
 pub fn is_fair_hold(
-  db: State,
+  before: State,
+  after: State,
   key: ResponseKey,
   old_row: Response?,
   new_row: Response?,
   now: Moment,
 ) -> Bool {
   some(:holding(until)) = new_row?.stage else return true
-  if old_row?.stage is some(:holding(deadline)) and now < deadline { return until == deadline }
+  if is_running(before, key.0, old_row, now) { return new_row?.stage == old_row?.stage }
 
-  survey = db.surveys.get(key.0) else return false
-  survey.status is :open and survey.author_id != key.1 and until == now + survey.details.hold_time()
+  survey = after.surveys.get(key.0) else return false
+  if survey.status is not :open or survey.author_id == key.1 { return false }
+
+  // The one exception is for a clock that has been set back behind the survey's cutoff. A hold that
+  // was timed from now could then be cut off as it began.
+  if before.cutoffs.get(key.0) is some(cutoff) and now < cutoff {
+    return until == cutoff + survey.details.hold_time()
+  }
+
+  until == now + survey.details.hold_time()
 }
 
 // The count only moves when a hold starts, so nothing gives one back.
-pub fn counts_holds(old_row: Response?, new_row: Response?, now: Moment) -> Bool {
+pub fn counts_holds(
+  before: State,
+  key: ResponseKey,
+  old_row: Response?,
+  new_row: Response?,
+  now: Moment,
+) -> Bool {
   (old_count, new_count) = (old_row?.holds_used else 0, new_row?.holds_used else 0)
-  was_running = old_row?.stage is some(:holding(until)) and now < until
-  if new_row?.stage is some(:holding(_)) and not was_running {
+  if new_row?.stage is some(:holding(_)) and not is_running(before, key.0, old_row, now) {
     old_count < 3 and new_count == old_count + 1
   } else {
     new_count == old_count
   }
 }
 
-pub fn finishes_on_time(old_row: Response?, new_row: Response?, now: Moment) -> Bool {
-  new_row?.stage is not some(:finished(_))
-    or (old_row?.stage is some(:holding(until)) and now < until)
+// ## Finishing
+
+pub fn finishes_on_time(
+  before: State,
+  key: ResponseKey,
+  old_row: Response?,
+  new_row: Response?,
+  now: Moment,
+) -> Bool {
+  new_row?.stage is not some(:finished(_)) or is_running(before, key.0, old_row, now)
 }
 
 // Someone who is late takes places afresh, so `places_fit` decides whether there's room for them.
 pub fn is_fair_finish(
-  db: State,
+  before: State,
+  after: State,
   key: ResponseKey,
   old_row: Response?,
   new_row: Response?,
   now: Moment,
 ) -> Bool {
   response = new_row else return true
-  if response.stage is not :finished(_) { return true }
+  if response.stage is not :finished(_) or is_running(before, key.0, old_row, now) { return true }
 
   previous = old_row else return false
-  if previous.stage is :holding(until) and now < until { return true }
-
   previous.stage is :holding(_) | :timed_out
     and previous.holds_used < 3
-    and db.surveys.get(key.0)?.status is some(:open)
+    and after.surveys.get(key.0)?.status is some(:open)
     and response.screening == previous.screening
     and response.answers == previous.answers
 }
+
+// ## Answers
 
 // Someone with no answer to a question would match none of the quotas that depend on it.
 pub fn is_screened(db: State, key: ResponseKey, old_row: Response?, new_row: Response?) -> Bool {

@@ -139,6 +139,17 @@ test "a hold starts in someone else's open survey, and lasts its time limit" {
     .contains("a hold starts")
 }
 
+test "a hold is timed from now, unless the clock is behind its survey's cutoff" {
+  var before = sample_state()
+  before.cutoffs.insert("tea", at(15m))
+  (time, right, wrong) = each((20m, 35m, 30m), (15m, 30m, 31m), (10m, 30m, 25m))
+  for until in [right, wrong] {
+    hold = older("cy", :holding(at(until)))
+    broken = broken_from(before, "cy", time, db => db.responses.put(("tea", "cy"), hold))
+    expect if until == right { broken == "" } else { broken.contains("a hold starts") }
+  }
+}
+
 // Saves a response as "Finish now" would.
 fn save_late(edit db: State, key: ResponseKey, response: Response) {
   db.late_presses.add(key.0)

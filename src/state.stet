@@ -91,7 +91,7 @@ pub State is saved_state.Stored {
     proved require kept_in_charge
 
     is_own = responses.all_changes(before.responses, (key, old_row, new_row) => {
-      key.1 == tx.user_id or rules.is_timing_out(old_row, new_row, before.time_in(key.0, tx.now))
+      key.1 == tx.user_id or rules.is_timing_out(before, key, old_row, new_row, tx.now)
     })
 
     kept_own =
@@ -99,14 +99,14 @@ pub State is saved_state.Stored {
     proved require kept_own
 
     is_past = cutoffs.all_changes(before.cutoffs, (id, _, new_cutoff) => {
-      new_cutoff is not some(cutoff) or cutoff <= before.time_in(id, tx.now)
+      new_cutoff is not some(cutoff) or rules.has_passed(before, id, cutoff, tx.now)
     })
 
     kept_past = tx.keeps_rule("a cutoff ends no hold early", is_past)
     proved require kept_past
 
     is_fair_hold = responses.all_changes(before.responses, (key, old_row, new_row) => {
-      rules.is_fair_hold(after, key, old_row, new_row, before.time_in(key.0, tx.now))
+      rules.is_fair_hold(before, after, key, old_row, new_row, tx.now)
     })
 
     kept_fair_hold = tx.keeps_rule(
@@ -116,7 +116,7 @@ pub State is saved_state.Stored {
     proved require kept_fair_hold
 
     is_fair_finish = responses.all_changes(before.responses, (key, old_row, new_row) => {
-      rules.is_fair_finish(after, key, old_row, new_row, before.time_in(key.0, tx.now))
+      rules.is_fair_finish(before, after, key, old_row, new_row, tx.now)
     })
 
     kept_fair_finish = tx.keeps_rule(
@@ -127,7 +127,7 @@ pub State is saved_state.Stored {
 
     is_on_time = responses.all_changes(before.responses, (key, old_row, new_row) => {
       late_presses.count(key.0) > before.late_presses.count(key.0)
-        or rules.finishes_on_time(old_row, new_row, before.time_in(key.0, tx.now))
+        or rules.finishes_on_time(before, key, old_row, new_row, tx.now)
     })
 
     kept_on_time =
@@ -146,7 +146,7 @@ pub State is saved_state.Stored {
     proved require kept_out
 
     counts_holds = responses.all_changes(before.responses, (key, old_row, new_row) => {
-      rules.counts_holds(old_row, new_row, before.time_in(key.0, tx.now))
+      rules.counts_holds(before, key, old_row, new_row, tx.now)
     })
 
     kept_count = tx.keeps_rule("each hold is counted, and nobody starts a fourth", counts_holds)

@@ -95,6 +95,7 @@ export query sitting(user: User, db: State, now: Now, id: Text) -> Sitting {
 // places.
 export mutation screen(user: User, edit db: State, now: Now, id: Text, picks: ChoiceIds) -> Bool {
   claim if succeeds { result == is_holding(db, (id, user.id), now) }
+  claim if succeeds and result { gives_full_time(old db, db, (id, user.id), now) }
   claim if succeeds { census.has_no_expired_holds(db, id, now) }
   claim if succeeds { keeps_other_answers(old db, db, (id, user.id), now) }
 
@@ -188,6 +189,7 @@ export mutation screen(user: User, edit db: State, now: Now, id: Text, picks: Ch
 // Asks for places again. It goes by the saved answers, since a screen's may be out of date.
 export mutation retry(user: User, edit db: State, now: Now, id: Text) -> Bool {
   claim if succeeds { result == is_holding(db, (id, user.id), now) }
+  claim if succeeds and result { gives_full_time(old db, db, (id, user.id), now) }
   claim if succeeds { keeps_other_answers(old db, db, (id, user.id), now) }
   claim if is_barred(old db, (id, user.id), now) { fails and identical(db, old db) }
 
@@ -355,6 +357,16 @@ export mutation leave(user: User, edit db: State, id: Text) {
   })
 }
 
+// A new hold ends exactly the time limit from now, unless the clock is behind the survey's cutoff.
+spec fn gives_full_time(before: State, after: State, own: ResponseKey, now: Moment) -> Bool {
+  is_behind_cutoff = before.cutoffs.row(own.0) is some(cutoff) and now < cutoff
+  is_holding(before, own, now)
+    or is_behind_cutoff
+    or (before.surveys.row(own.0) is some(survey)
+      and after.responses.row(own)?.stage is some(:holding(until))
+      and until.micros() == now.micros() + survey.details.hold_minutes * 60_000_000)
+}
+
 // Only a main question that's asked takes an answer. Just what was given is saved for it, and the
 // other answers are left alone, unless their questions are then skipped.
 spec fn saves_answer(
@@ -400,7 +412,7 @@ spec fn keeps_other_responses(before: State, after: State, own: ResponseKey, now
     key == own
       or (is_holding(after, key, now) == is_holding(before, key, now)
         and (old_row == new_row
-          or rules.is_timing_out(old_row, new_row, before.time_in(key.0, now))))
+          or rules.is_timing_out(before, key, old_row, new_row, now)))
   }
 }
 
