@@ -84,8 +84,7 @@ pub fn survey_to_take(db: State, user: User, id: Str) -> Survey {
 }
 
 pub fn own_response(db: State, user: User, survey_id: Str) -> Response? {
-  saved = try db.responses.get((survey_id, user.id))
-  if db.cuts_off(survey_id, saved) { saved.released() } else { saved }
+  db.responses.get((survey_id, user.id))
 }
 
 pub fn own_picks(user: User, stored: Private<List<Int>>) -> List<Int> {

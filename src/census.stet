@@ -56,16 +56,6 @@ pub spec fn lists_place(db: State, key: ResponseKey, survey_id: Str, quota_id: S
   key.0 == survey_id and db.responses.row(key) is some(response) and response.places.has(quota_id)
 }
 
-// Whether their row is saved as a hold, with a deadline that passes the test.
-pub spec fn has_deadline(db: State, key: ResponseKey, passes: fn(Moment) -> Bool) -> Bool {
-  db.responses.row(key)?.stage is some(:holding(until)) and passes(until)
-}
-
-// Whether their hold has been released by a cutoff, though their row doesn't say so yet.
-pub spec fn is_cut_off(db: State, key: ResponseKey) -> Bool {
-  db.cutoffs.row(key.0) is some(cutoff) and has_deadline(db, key, until => until <= cutoff)
-}
-
 pub spec fn has_place(db: State, key: ResponseKey, survey_id: Str, quota_id: Str) -> Bool {
   lists_place(db, key, survey_id, quota_id) and not is_cut_off(db, key)
 }
@@ -79,19 +69,6 @@ pub spec fn is_finished(db: State, key: ResponseKey) -> Bool {
   db.responses.row(key)?.stage is some(:finished(_))
 }
 
-pub spec fn is_holding(db: State, key: ResponseKey, now: Moment) -> Bool {
-  has_deadline(db, key, until => now < until) and not is_cut_off(db, key)
-}
-
-pub spec fn is_released(db: State, key: ResponseKey) -> Bool {
-  db.responses.row(key)?.stage is some(:timed_out)
-}
-
-// Whether their hold is over, but their row doesn't say so yet.
-pub spec fn is_expired(db: State, key: ResponseKey, now: Moment) -> Bool {
-  has_deadline(db, key, until => until <= now) or is_cut_off(db, key)
-}
-
 pub spec fn is_turned_away(db: State, key: ResponseKey) -> Bool {
   db.responses.row(key)?.stage is some(:turned_away)
 }
@@ -102,12 +79,6 @@ pub spec fn is_screened_out(db: State, key: ResponseKey) -> Bool {
 
 pub spec fn holds_used(db: State, key: ResponseKey) -> Int {
   db.responses.row(key)?.holds_used else 0
-}
-
-pub spec fn has_no_expired_holds(db: State, survey_id: Str, now: Moment) -> Bool {
-  every key: ResponseKey {
-    key.0 != survey_id or not is_expired(db, key, now) or is_cut_off(db, key)
-  }
 }
 
 // This goes by their screening answers, and not by the places that they were given.
@@ -124,6 +95,40 @@ pub spec fn completed_in(db: State, survey_id: Str, quota: Quota) -> Int {
 
 pub spec fn held_in(db: State, survey_id: Str, quota: Quota, now: Moment) -> Int {
   all_keys(db).count(key => is_in_group(db, key, survey_id, quota) and is_holding(db, key, now))
+}
+
+// ## Holds, in the words that holds.stet explains
+
+// Whether their row is saved as a hold, with a deadline that passes the test.
+pub spec fn has_deadline(db: State, key: ResponseKey, passes: fn(Moment) -> Bool) -> Bool {
+  db.responses.row(key)?.stage is some(:holding(until)) and passes(until)
+}
+
+pub spec fn is_rewritten(db: State, key: ResponseKey) -> Bool {
+  db.responses.row(key)?.stage is some(:timed_out)
+}
+
+pub spec fn is_cut_off(db: State, key: ResponseKey) -> Bool {
+  db.cutoffs.row(key.0) is some(cutoff) and has_deadline(db, key, until => until <= cutoff)
+}
+
+pub spec fn is_released(db: State, key: ResponseKey) -> Bool {
+  is_rewritten(db, key) or is_cut_off(db, key)
+}
+
+pub spec fn is_expired(db: State, key: ResponseKey, now: Moment) -> Bool {
+  is_released(db, key) or has_deadline(db, key, until => until <= now)
+}
+
+// Whether they have a hold that's running.
+pub spec fn is_holding(db: State, key: ResponseKey, now: Moment) -> Bool {
+  has_deadline(db, key, until => now < until) and not is_cut_off(db, key)
+}
+
+pub spec fn has_released_all_expired(db: State, survey_id: Str, now: Moment) -> Bool {
+  every key: ResponseKey {
+    if key.0 == survey_id and is_expired(db, key, now) { is_released(db, key) }
+  }
 }
 
 // ## What the rules that count places test
@@ -151,8 +156,8 @@ pub spec fn has_roomy_caps(db: State, id: Str, old_row: Survey?, new_row: Survey
 
 pub spec fn stay_ended(before: State, after: State, survey_id: Str) -> Bool {
   every key: ResponseKey {
-    if key.0 == survey_id and after.responses.row(key) is some(response) {
-      after.cuts_off(survey_id, response) or not before.cuts_off(survey_id, response)
+    if key.0 == survey_id and before.cutoffs.row(survey_id) is some(cutoff) {
+      is_cut_off(after, key) or not has_deadline(after, key, until => until <= cutoff)
     }
   }
 }

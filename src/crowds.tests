@@ -5,6 +5,7 @@ import random
 import server/backend { Now, fake_user }
 import server/private_rows { Private }
 import server/saved_state
+import ./holds
 import ./places
 import ./response { Response }
 import ./roles { Role }
@@ -69,7 +70,7 @@ test "later requests rewrite all of a crowd's holds" {
     expect outcome(edit db, :set_cap(is_young: false, 1), at(20)) is none
   }
 
-  expect db.released_count("tea") == 400 and not db.cutoffs.has("tea")
+  expect db.responses.count_by(it => it.timed_out, "tea") == 400 and not db.cutoffs.has("tea")
 }
 
 fn compare_with_prompt_release(size: CrowdSize, steps: [Step]) {
@@ -154,7 +155,7 @@ fn perform(edit db: State, name: Str, step: Step, now: Now) {
       // A fake user can't be a researcher, so this takes the steps that quotas.update does.
       var survey: Survey = db.surveys.get("tea") else panic("it's never deleted")
       survey.quotas[Int(is_young)].cap = cap
-      places.release_expired(edit db, "tea", now)
+      holds.release_expired(edit db, "tea", now)
       places.check_caps(db, "tea", survey.quotas)
       db.surveys.put("tea", survey)
     }

@@ -1,13 +1,12 @@
-// How a survey is filling up. This reads only the holds, and takes the other counts from indexes.
-part fieldwork_lemmas
-
+// How a survey is filling up.
 import server/backend { Now, User }
 import ../share/quota_terms { Quota }
 import ./access
 import ./census {
-  all_keys, completed_in, held_in, is_expired, is_finished, is_holding, is_released,
-  is_screened_out, is_turned_away, max_count, total,
+  all_keys, completed_in, held_in, is_expired, is_finished, is_holding, is_screened_out,
+  is_turned_away, max_count, total,
 }
+import ./holds
 import ./state { State }
 import ./valid_state { is_valid }
 
@@ -26,7 +25,7 @@ export query progress(user: User, db: State, now: Now, id: Text) -> Progress {
   claim if succeeds and all_keys(db).size <= max_count {
     result.finished == total(db, id, key => is_finished(db, key))
       and result.answering == total(db, id, key => is_holding(db, key, now))
-      and result.timed_out == total(db, id, key => is_released(db, key) or is_expired(db, key, now))
+      and result.timed_out == total(db, id, key => is_expired(db, key, now))
       and result.turned_away == total(db, id, key => is_turned_away(db, key))
       and result.screened_out == total(db, id, key => is_screened_out(db, key))
   }
@@ -48,23 +47,15 @@ export query progress(user: User, db: State, now: Now, id: Text) -> Progress {
   claim if succeeds { has_only_counts(result) }
 
   survey = access.survey_to_run(db, user, id)
-  time = db.time_in(id, now)
-  running = db.count_holds(id, until => time < until)
-  expired = db.count_holds(id, until => until <= time)
-  proof totals_add_up(db, id, now)
-  proof {
-    if is_valid(db) { fills_add_up(db, id, survey, now) }
-  }
-
+  counts = holds.snapshot(db, id, survey, now)
   Progress {
     finished: db.finished_count(id),
-    answering: running.holds,
-    timed_out: db.released_count(id) + expired.holds,
+    answering: counts.running,
+    timed_out: counts.expired,
     turned_away: db.turned_away_count(id),
     screened_out: db.screened_out_count(id),
-    fills: survey.quotas.map(quota => {
-      held = running.in_quota(quota.id)
-      completed = db.places_listed(id, quota.id) - held - expired.in_quota(quota.id)
+    fills: List.filled_by(survey.quotas.size, i => {
+      (quota, completed, held) = (survey.quotas[i], counts.completed[i], counts.held[i])
       Fill { quota, completed, held, open: quota.cap - completed - held }
     }),
   }

@@ -1,73 +1,12 @@
 // Giving out places and taking them back. Changes take effect one at a time, so a place that's
 // found to be open here is still open when the change is saved.
 import calls
-import server/backend { Now }
 import ../share/quota_terms { Quota }
 import ./census
+import ./holds
 import ./response { Response, ResponseKey }
-import ./rules
 import ./state { State }
 import ./survey { Survey }
-
-// A request starts at most one hold, so this is enough to catch up with any crowd.
-const max_rewritten = 50
-
-// Ends the survey's expired holds for good, so that they stay ended even if the clock is set back.
-// There may be any number, so it rewrites a few, and ends the rest with a cutoff.
-pub fn release_expired(edit db: State, survey_id: Str, now: Now) {
-  spec began = old db.time_in(survey_id, now)
-  claim census.has_no_expired_holds(db, survey_id, now), census.stay_ended(old db, db, survey_id)
-  claim identical(db.surveys, (old db).surveys), db.responses.has_same_origin((old db).responses)
-  claim identical(db.late_presses, (old db).late_presses)
-  claim db.cutoffs.differs_only_at((old db).cutoffs, survey_id), db.time_in(survey_id, now) <= began
-  claim every key: ResponseKey {
-    identical(db.responses.row(key), (old db).responses.row(key))
-      or (key.0 == survey_id
-        and rules.is_timing_out(old db, key, (old db).responses.row(key), db.responses.row(key), now))
-  }
-
-  claim every key: ResponseKey {
-    if key.0 == survey_id and db.responses.row(key)?.stage is some(:holding(until)) {
-      census.is_cut_off(db, key) == (until <= began)
-    }
-  }
-
-  time = db.time_in(survey_id, now)
-  keys = db.hold_keys(survey_id)
-  var rewritten = 0, cutoff: Now? = none
-  for at, key in keys {
-    invariant identical(db.surveys, (old db).surveys), identical(db.cutoffs, (old db).cutoffs)
-    invariant identical(db.late_presses, (old db).late_presses)
-    invariant db.responses.has_same_origin((old db).responses)
-    invariant cutoff is not some(latest) or latest <= time
-    invariant every other: ResponseKey {
-      (old_row, new_row) = ((old db).responses.row(other), db.responses.row(other))
-      identical(new_row, old_row)
-        or (keys[..at].has(other) and rules.is_timing_out(old db, other, old_row, new_row, now))
-    }
-
-    invariant every done in keys[..at] {
-      if db.responses.row(done)?.stage is some(:holding(until)) and until <= time {
-        cutoff is some(latest) and until <= latest
-      }
-    }
-
-    response = db.responses.get(key) else continue
-    if response.stage is :holding(until) and until <= time {
-      if rewritten < max_rewritten {
-        db.responses.put(key, response.released())
-        rewritten += 1
-      } else {
-        cutoff = max(until, cutoff else until)
-      }
-    }
-  }
-
-  match cutoff {
-    some(latest) => db.cutoffs.put(survey_id, latest)
-    none => db.cutoffs.remove(survey_id)
-  }
-}
 
 // Saves `wanted` if there's room for all of its places, or else `refused`, which has none. Returns
 // whether there was room.
@@ -101,7 +40,7 @@ pub fn take_all_or_none(
   db.responses.remove(key)
   spec others = db
 
-  taken = db.places_taken(key.0, survey.quotas)
+  taken = holds.places_taken(db, key.0, survey.quotas)
   has_room = every i, quota in survey.quotas {
     not wanted.places.has(quota.id) or taken[i] < quota.cap
   }
@@ -128,7 +67,7 @@ pub fn take_all_or_none(
 pub fn check_caps(db: State, survey_id: Str, quotas: [Quota]) {
   claim succeeds == every quota in quotas { census.occupants(db, survey_id, quota.id) <= quota.cap }
 
-  taken = db.places_taken(survey_id, quotas)
+  taken = holds.places_taken(db, survey_id, quotas)
   for i, quota in quotas {
     if taken[i] > quota.cap {
       fail calls.invalid(

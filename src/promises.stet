@@ -102,7 +102,7 @@ pub proof fn nobody_slips_between_quotas(
 
 // Once the expired holds are released, every place that's taken is completed or held.
 pub proof fn places_add_up(db: State, id: Text, survey: Survey, now: Moment) {
-  require is_valid(db), db.surveys.row(id) == survey, census.has_no_expired_holds(db, id, now)
+  require is_valid(db), db.surveys.row(id) == survey, census.has_released_all_expired(db, id, now)
   claim every quota in survey.quotas {
     completed_in(db, id, quota) + held_in(db, id, quota, now) == occupants(db, id, quota.id)
   } by {

@@ -3,6 +3,7 @@ import calls { Edit, Seen }
 import server/backend { Now, Tx, User }
 import ../share/quota_terms { Cap, Quota, Terms }
 import ./access
+import ./holds
 import ./places
 import ./state { State }
 import ./survey { Survey }
@@ -50,7 +51,7 @@ export mutation update(
   }
 
   survey.quotas[position] = Quota(quota_id, terms)
-  places.release_expired(edit db, survey_id, now)
+  holds.release_expired(edit db, survey_id, now)
   places.check_caps(db, survey_id, survey.quotas)
   save(edit db, survey_id, survey)
   terms

@@ -5,7 +5,7 @@ import server/store
 // The survey's id and then the respondent's, so nobody has two responses to a survey.
 pub type ResponseKey = (Text, Text)
 
-// A hold is over at `until`, though it's only saved as `timed_out` once a later request gets to it.
+// A row may still say `holding` after its hold has expired, so read this through `holds.stage_of`.
 pub type Stage =
   | holding(until: Moment)
   | finished(at: Moment)
@@ -14,10 +14,6 @@ pub type Stage =
   | screened_out  // This stays when they leave.
   | left          // Only the count of their holds is kept.
 
-pub fn Stage.as_of(self, now: Moment) -> Stage {
-  if self is :holding(until) and until <= now { :timed_out } else { self }
-}
-
 pub data Response {
   stage: Stage,
   places: List<Text>,             // the ids of the quotas that it counts in
@@ -25,8 +21,6 @@ pub data Response {
   answers: Private<List<Int>>,    // the same, for the main questions
   holds_used: Size,               // including one that's running
 }
-
-pub fn Response.released(self) -> Response { Response { ..self, stage: :timed_out, places: [] } }
 
 pub Response is store.Row {
   version = 2

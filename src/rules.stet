@@ -5,6 +5,7 @@ import server/saved_state { Tx }
 import ../share/questionnaire { Question }
 import ../share/routing
 import ./census
+import ./holds
 import ./response { Response, ResponseKey }
 import ./roles { Role }
 import ./state { State }
@@ -28,7 +29,7 @@ pub fn places_fit(before: State, after: State, key: ResponseKey) -> Bool {
   survey = after.surveys.get(key.0) else return false
   if not before.surveys.has(key.0) and survey.status is not :draft { return true }
 
-  taken = after.places_taken(key.0, survey.quotas)
+  taken = holds.places_taken(after, key.0, survey.quotas)
   every i, quota in survey.quotas { not response.places.has(quota.id) or taken[i] <= quota.cap }
 }
 
@@ -44,7 +45,7 @@ pub fn caps_fit(db: State, survey_id: Str, old_row: Survey?, new_row: Survey?) -
     return true
   }
 
-  taken = db.places_taken(survey_id, survey.quotas)
+  taken = holds.places_taken(db, survey_id, survey.quotas)
   every i, quota in survey.quotas { taken[i] <= quota.cap }
 }
 
@@ -54,7 +55,7 @@ pub fn revives_no_hold(before: State, after: State, survey_id: Str) -> Bool {
 
   old_cutoff = before.cutoffs.get(survey_id) else return true
   new_cutoff = after.cutoffs.get(survey_id)
-  revived = after.count_holds(survey_id, until => {
+  revived = holds.count_by_deadline(after, survey_id, until => {
     until <= old_cutoff and (new_cutoff is not some(cutoff) or cutoff < until)
   })
 

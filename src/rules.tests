@@ -20,6 +20,8 @@ fn young(name: Str, stage: Stage) -> Response { response_of(name, stage, ["all",
 fn older(name: Str, stage: Stage) -> Response { response_of(name, stage, ["all"], 2) }
 fn screened_out(name: Str) -> Response { response_of(name, :screened_out, [], 2) }
 
+fn time_out(edit response: Response) { (response.stage, response.places) = (:timed_out, []) }
+
 fn nth_hold(name: Str, holds_used: Size, until: Duration) -> Response {
   Response { ..older(name, :holding(at(until))), holds_used }
 }
@@ -110,9 +112,7 @@ test "a hold that was cut off stays ended" {
   expect broken_after_cutoff("cy", db => db.cutoffs.remove("tea")).contains("stays ended")
   expect broken_after_cutoff("cy", db => db.cutoffs.put("tea", at(14m))).contains("stays ended")
   expect "" == broken_after_cutoff("cy", db => {
-    for name in ["ann", "ed"] {
-      _ = db.responses.update(("tea", name), it => { it = it.released() })
-    }
+    for name in ["ann", "ed"] { _ = db.responses.update(("tea", name), time_out) }
 
     db.cutoffs.remove("tea")
   })
@@ -163,7 +163,7 @@ test "only “Finish now” counts someone who has no unexpired hold" {
 
   var before = sample_state()
   before.late_presses.add("tea")
-  _ = before.responses.update(("tea", "ann"), it => { it = it.released() })
+  _ = before.responses.update(("tea", "ann"), time_out)
   expect broken_from(before, "ann", 15m, db => db.responses.put(("tea", "ann"), finished))
     .contains("only “Finish now”")
 }

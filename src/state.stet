@@ -25,22 +25,12 @@ pub type State {
   pub responses: store.Table<ResponseKey, Response, store.InMemory, ResponseIndexes> =
     store.Table(),
 
-  // By survey, while it has more expired holds than one change could rewrite. A hold whose deadline
-  // isn't after its survey's cutoff has been released, whatever its row says.
+  // By survey, while it has more expired holds than one change could rewrite. holds.stet explains.
   pub cutoffs: store.Table<Text, ChangeTime> = store.Table(),
   pub late_presses: LatePresses = LatePresses(),
 }
 
 pub State is store.Tables
-
-// The time that a survey's holds go by. It's `now`, unless the clock has been set back.
-pub fn State.time_in(self, survey_id: Str, now: ChangeTime) -> ChangeTime {
-  max(now, @cutoffs.get(survey_id) else now)
-}
-
-pub fn State.cuts_off(self, survey_id: Str, response: Response) -> Bool {
-  response.stage is :holding(until) and @cutoffs.get(survey_id) is some(cutoff) and until <= cutoff
-}
 
 pub const database = saved_state.Database<State>.new()
 

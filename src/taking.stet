@@ -12,6 +12,7 @@ import ./account
 import ./census {
   completed_in, held_in, holds_used, is_holding, is_in_group, is_screened_out, saved_picks,
 }
+import ./holds
 import ./places
 import ./promises
 import ./response { Response, ResponseKey, Stage }
@@ -48,7 +49,7 @@ export query invitations(user: User, db: State, now: Now) -> List<Invitation> {
     author: account.name_of(db, survey.author_id),
     question_count: survey.questions.size,
     is_open: survey.status is :open,
-    stage: shown_stage(access.own_response(db, user, id), now),
+    stage: shown_stage(db, id, access.own_response(db, user, id), now),
   })
 
   published.filter(it => it.is_open or it.stage is not none)
@@ -74,7 +75,7 @@ pub data Sitting {
 export query sitting(user: User, db: State, now: Now, id: Text) -> Sitting {
   survey = access.survey_to_take(db, user, id)
   mine = access.own_response(db, user, id)
-  stage = shown_stage(mine, now)
+  stage = shown_stage(db, id, mine, now)
   picks = mine.map(it => all_picks(user, it)) else []
   Sitting {
     id,
@@ -96,7 +97,7 @@ export query sitting(user: User, db: State, now: Now, id: Text) -> Sitting {
 export mutation screen(user: User, edit db: State, now: Now, id: Text, picks: ChoiceIds) -> Bool {
   claim if succeeds { result == is_holding(db, (id, user.id), now) }
   claim if succeeds and result { gives_full_time(old db, db, (id, user.id), now) }
-  claim if succeeds { census.has_no_expired_holds(db, id, now) }
+  claim if succeeds { census.has_released_all_expired(db, id, now) }
   claim if succeeds { keeps_other_answers(old db, db, (id, user.id), now) }
 
   // The answers that are saved are the ones that were given.
@@ -144,8 +145,8 @@ export mutation screen(user: User, edit db: State, now: Now, id: Text, picks: Ch
 
   survey = access.survey_to_take(db, user, id)
   previous = access.own_response(db, user, id)
-  hold = hold_to_ask_for(survey, previous, db.time_in(id, now))
-  prove db.time_in(id, now) < hold.until
+  hold = hold_to_ask_for(db, id, survey, previous, now)
+  prove not rules.has_passed(db, id, hold.until, now)
   asked = screening_questions(survey.questions)
   check_answered(asked, picks)
 
@@ -174,7 +175,7 @@ export mutation screen(user: User, edit db: State, now: Now, id: Text, picks: Ch
     holds_used: hold.number,
   }
 
-  places.release_expired(edit db, id, now)
+  holds.release_expired(edit db, id, now)
   is_placed = places.take_all_or_none(edit db, (id, user.id), survey, wanted, refused)
   prove not census.is_cut_off(db, (id, user.id))
   prove db.responses.row((id, user.id)) is some(mine) and saved_picks(mine.screening) == screening
@@ -194,7 +195,7 @@ export mutation retry(user: User, edit db: State, now: Now, id: Text) -> Bool {
   claim if is_barred(old db, (id, user.id), now) { fails and identical(db, old db) }
 
   mine = access.own_response(db, user, id) else fail calls.invalid(not_screened)
-  if shown_stage(mine, now) is none { fail calls.invalid(not_screened) }
+  if shown_stage(db, id, mine, now) is none { fail calls.invalid(not_screened) }
   screen(user, edit db, now, id, access.own_picks(user, mine.screening))
 }
 
@@ -298,7 +299,7 @@ export mutation finish_now(user: User, edit db: State, now: Now, id: Text) {
 
   survey = access.survey_to_take(db, user, id)
   mine = access.own_response(db, user, id) else fail calls.invalid(not_screened)
-  match shown_stage(mine, now) {
+  match shown_stage(db, id, mine, now) {
     some(:timed_out) => if survey.status is not :open { fail calls.invalid(has_closed) }
     some(:finished(_)) => return  // They pressed it in another tab too.
     some(:holding(_)) =>
@@ -316,9 +317,9 @@ export mutation finish_now(user: User, edit db: State, now: Now, id: Text) {
   wanted = Response { ..mine, stage: :finished(now), places: survey.matching_quotas(screening) }
   refused = Response { ..mine, stage: refused_stage(survey, screening), places: [] }
   db.late_presses.add(id)
-  places.release_expired(edit db, id, now)
+  holds.release_expired(edit db, id, now)
   _ = places.take_all_or_none(edit db, (id, user.id), survey, wanted, refused)
-  prove census.has_no_expired_holds(db, id, now)
+  prove census.has_released_all_expired(db, id, now)
   prove every quota in survey.quotas {
     is_in_group(db, (id, user.id), id, quota) == quota.matches(survey.questions, screening)
   }
@@ -411,8 +412,7 @@ spec fn keeps_other_responses(before: State, after: State, own: ResponseKey, now
     (old_row, new_row) = (before.responses.row(key), after.responses.row(key))
     key == own
       or (is_holding(after, key, now) == is_holding(before, key, now)
-        and (old_row == new_row
-          or rules.is_timing_out(before, key, old_row, new_row, now)))
+        and (old_row == new_row or rules.is_timing_out(before, key, old_row, new_row, now)))
   }
 }
 
@@ -434,9 +434,9 @@ const no_place = "You don't have a place in this survey."
 const no_tries = "You have no tries left."
 const has_closed = "This survey has closed."
 
-fn shown_stage(mine: Response?, now: Moment) -> ShownStage? {
+fn shown_stage(db: State, id: Str, mine: Response?, now: Now) -> ShownStage? {
   saved = try mine
-  match saved.stage.as_of(now) {
+  match holds.stage_of(db, id, saved, now) {
     :holding(until) => :holding(until)
     :finished(at) => :finished(at)
     :screened_out => :screened_out
@@ -450,16 +450,16 @@ fn shown_stage(mine: Response?, now: Moment) -> ShownStage? {
 data Hold { number: Size, until: Moment }
 
 // A hold that's running carries on, so changing an answer buys no time and uses no hold.
-fn hold_to_ask_for(survey: Survey, previous: Response?, now: Now) -> Hold {
+fn hold_to_ask_for(db: State, id: Str, survey: Survey, previous: Response?, now: Now) -> Hold {
   used = previous?.holds_used else 0
-  match shown_stage(previous, now) {
+  match shown_stage(db, id, previous, now) {
     some(:holding(until)) => Hold { number: used, until }
     some(:finished(_)) => fail calls.invalid(already_finished)
     some(:screened_out) => fail calls.invalid(not_qualified)
     some(:out_of_tries) => fail calls.invalid(no_tries)
     _ if survey.status is :open => Hold {
       number: used + 1,
-      until: now + survey.details.hold_time(),
+      until: holds.new_deadline(db, id, survey.details.hold_time(), now),
     }
     else => fail calls.invalid(has_closed)
   }
@@ -469,9 +469,9 @@ fn refused_stage(survey: Survey, screening: [Int]) -> Stage {
   if survey.screens_out(screening) { :screened_out } else { :turned_away }
 }
 
-fn held_response(db: State, user: User, id: Str, now: Moment) -> Response {
+fn held_response(db: State, user: User, id: Str, now: Now) -> Response {
   mine = access.own_response(db, user, id) else fail calls.invalid(not_screened)
-  match mine.stage.as_of(now) {
+  match holds.stage_of(db, id, mine, now) {
     :holding(_) => mine
     :finished(_) => fail calls.invalid(already_finished)
     :timed_out => fail calls.invalid("Your time ran out, so your place was released.")

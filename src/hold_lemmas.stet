@@ -1,10 +1,8 @@
 // Shows that counting just the holds gives the figures that counting every row would.
-part of fieldwork
+part of holds
 
-import ./census { has_deadline, lists_place }
+import ./census { is_finished }
 import ./promises
-import ./response { ResponseKey }
-import ./survey { Survey }
 
 proof fn parts_add_up(
   keys: [ResponseKey],
@@ -19,9 +17,9 @@ proof fn parts_add_up(
 }
 
 proof fn totals_add_up(db: State, id: Text, now: Now) {
-  spec time = db.time_in(id, now)
-  claim total(db, id, key => is_released(db, key) or is_expired(db, key, now))
-    == total(db, id, key => is_released(db, key))
+  spec time = survey_time(db, id, now)
+  claim total(db, id, key => is_expired(db, key, now))
+    == total(db, id, key => is_rewritten(db, key))
       + total(db, id, key => has_deadline(db, key, until => until <= time))
 }
 
@@ -32,9 +30,9 @@ proof fn fills_add_up(db: State, id: Text, survey: Survey, now: Now) {
   }
 }
 
-// Each row that lists a quota is a finished survey, a running hold or one that's over.
+// Each row that lists a quota is a finished survey, a running hold or an expired one.
 spec fn adds_up(db: State, id: Text, quota: Quota, now: Now) -> Bool {
-  time = db.time_in(id, now)
+  time = survey_time(db, id, now)
   listed = all_keys(db).count(key => lists_place(db, key, id, quota.id))
   running = all_keys(db).count(
     key => lists_place(db, key, id, quota.id) and has_deadline(db, key, until => time < until)
@@ -51,7 +49,7 @@ proof fn a_fill_adds_up(db: State, id: Text, survey: Survey, quota: Quota, now: 
   require is_valid(db), db.surveys.row(id) == survey, survey.quotas.has(quota)
   claim adds_up(db, id, quota, now)
 
-  time = db.time_in(id, now)
+  time = survey_time(db, id, now)
   promises.no_quota_is_overfilled(db, id, survey, quota, now)
   parts_add_up(
     all_keys(db),
