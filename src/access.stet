@@ -92,3 +92,7 @@ pub fn own_picks(user: User, stored: Private<List<Int>>) -> List<Int> {
 
   stored.read(private_rows.read_as(user.id)) else fail calls.forbidden("Those aren't your answers.")
 }
+
+pub fn all_own_picks(user: User, mine: Response) -> List<Int> {
+  own_picks(user, mine.screening) + own_picks(user, mine.answers)
+}

@@ -22,6 +22,8 @@ import ./response { Response, ResponseKey, Stage }
 import ./rules
 import ./state { State }
 
+pub const max_holds = 3  // for each person in each survey
+
 // A hold is expired if its deadline is no later than this. It's `now`, unless the server's clock
 // has been set back behind the survey's cutoff.
 fn survey_time(db: State, survey_id: Str, now: Now) -> Now {

@@ -12,16 +12,17 @@ import ./account
 import ./census {
   completed_in, held_in, holds_used, is_holding, is_in_group, is_screened_out, saved_picks,
 }
-import ./holds
+import ./holds { max_holds }
 import ./places
 import ./promises
+import ./refusals {
+  Refusal, Request, check_answered, check_choices_combine, check_complete, refusal_for,
+}
 import ./response { Response, ResponseKey, Stage }
 import ./rules
 import ./state { State }
 import ./survey { Survey }
 import ./valid_state { is_valid }
-
-const max_holds = 3  // for each person in each survey
 
 // Where someone stands, as they're told it. They have none if they're free to start afresh.
 pub type ShownStage =
@@ -76,7 +77,7 @@ export query sitting(user: User, db: State, now: Now, id: Text) -> Sitting {
   survey = access.survey_to_take(db, user, id)
   mine = access.own_response(db, user, id)
   stage = shown_stage(db, id, mine, now)
-  picks = mine.map(it => all_picks(user, it)) else []
+  picks = mine.map(it => access.all_own_picks(user, it)) else []
   Sitting {
     id,
     details: survey.details,
@@ -144,7 +145,7 @@ export mutation screen(user: User, edit db: State, now: Now, id: Text, picks: Ch
   claim if is_barred(old db, (id, user.id), now) { fails and identical(db, old db) }
 
   survey = access.survey_to_take(db, user, id)
-  previous = access.own_response(db, user, id)
+  previous = response_for(:get_places, user, db, now, id, survey)
   hold = hold_to_ask_for(db, id, survey, previous, now)
   prove not rules.has_passed(db, id, hold.until, now)
   asked = screening_questions(survey.questions)
@@ -159,13 +160,13 @@ export mutation screen(user: User, edit db: State, now: Now, id: Text, picks: Ch
   }
 
   prove survey.questions.all(it => it.kind is not :screening or it.is_answered(screening))
-  answers = previous.map(it => access.own_picks(user, it.answers)) else []
+  answers = access.own_picks(user, previous.answers)
   refused = Response {
     stage: refused_stage(survey, screening),
     places: [],
     screening: Private(user.id, screening),
     answers: Private(user.id, without_skipped(survey.questions, answers, screening)),
-    holds_used: previous?.holds_used else 0,
+    holds_used: previous.holds_used,
   }
 
   wanted = Response {
@@ -194,8 +195,8 @@ export mutation retry(user: User, edit db: State, now: Now, id: Text) -> Bool {
   claim if succeeds { keeps_other_answers(old db, db, (id, user.id), now) }
   claim if is_barred(old db, (id, user.id), now) { fails and identical(db, old db) }
 
-  mine = access.own_response(db, user, id) else fail calls.invalid(not_screened)
-  if shown_stage(db, id, mine, now) is none { fail calls.invalid(not_screened) }
+  mine = access.own_response(db, user, id) else fail Refusal.not_screened.error()
+  if shown_stage(db, id, mine, now) is none { fail Refusal.not_screened.error() }
   screen(user, edit db, now, id, access.own_picks(user, mine.screening))
 }
 
@@ -224,11 +225,11 @@ export mutation answer(
   }
 
   survey = access.survey_to_take(db, user, id)
-  held = held_response(db, user, id, now)
+  held = response_for(:use_hold, user, db, now, id, survey)
   question = main_questions(survey.questions).first_where(it => it.id == question_id)
     else fail calls.not_found("This survey has no such question.")
 
-  if not meets(question.condition, survey.questions, all_picks(user, held)) {
+  if not meets(question.condition, survey.questions, access.all_own_picks(user, held)) {
     fail calls.invalid("“{question.prompt}” doesn't apply to you, given your other answers.")
   }
 
@@ -259,9 +260,9 @@ export mutation finish(user: User, edit db: State, now: Now, id: Text, shown: Ch
   }
 
   survey = access.survey_to_take(db, user, id)
-  held = held_response(db, user, id, now)
+  held = response_for(:use_hold, user, db, now, id, survey)
   check_complete(user, survey, held)
-  if all_picks(user, held).sorted() != shown.sorted() {
+  if access.all_own_picks(user, held).sorted() != shown.sorted() {
     fail calls.invalid(
       "Your saved answers differ from what this page showed. Check them, and finish again."
     )
@@ -298,17 +299,8 @@ export mutation finish_now(user: User, edit db: State, now: Now, id: Text) {
   }
 
   survey = access.survey_to_take(db, user, id)
-  mine = access.own_response(db, user, id) else fail calls.invalid(not_screened)
-  match shown_stage(db, id, mine, now) {
-    some(:timed_out) => if survey.status is not :open { fail calls.invalid(has_closed) }
-    some(:finished(_)) => return  // They pressed it in another tab too.
-    some(:holding(_)) =>
-      fail calls.invalid("You have a place, so check your answers and press Finish.")
-    some(:turned_away) => fail calls.invalid(no_place)
-    some(:screened_out) => fail calls.invalid(not_qualified)
-    some(:out_of_tries) => fail calls.invalid(no_tries)
-    none => fail calls.invalid(not_screened)
-  }
+  mine = response_for(:finish_now, user, db, now, id, survey)
+  if mine.stage is :finished(_) { return }
 
   screening = access.own_picks(user, mine.screening)
   check_answered(screening_questions(survey.questions), screening)
@@ -343,19 +335,14 @@ export mutation leave(user: User, edit db: State, id: Text) {
   claim db.responses.differs_only_at((old db).responses, (id, user.id))
 
   mine = access.own_response(db, user, id) else return
-  if mine.stage is :finished(_) { fail calls.invalid(already_finished) }
+  if mine.stage is :finished(_) { fail Refusal.already_finished.error() }
   if mine.stage is not :screened_out and mine.holds_used == 0 {
     db.responses.remove((id, user.id))
     return
   }
 
-  db.responses.put((id, user.id), Response {
-    stage: if mine.stage is :screened_out { :screened_out } else { :left },
-    places: [],
-    screening: Private(user.id, []),
-    answers: Private(user.id, []),
-    holds_used: mine.holds_used,
-  })
+  stage: Stage = if mine.stage is :screened_out { :screened_out } else { :left }
+  db.responses.put((id, user.id), blank_response(user, stage, mine.holds_used))
 }
 
 // A new hold ends exactly the time limit from now, unless the clock is behind the survey's cutoff.
@@ -427,13 +414,6 @@ spec fn is_barred(db: State, key: ResponseKey, now: Moment) -> Bool {
   is_screened_out(db, key) or (holds_used(db, key) >= 3 and not is_holding(db, key, now))
 }
 
-const not_screened = "Answer the screening questions first."
-const already_finished = "You've already finished this survey."
-const not_qualified = "You don't qualify for this survey."
-const no_place = "You don't have a place in this survey."
-const no_tries = "You have no tries left."
-const has_closed = "This survey has closed."
-
 fn shown_stage(db: State, id: Str, mine: Response?, now: Now) -> ShownStage? {
   saved = try mine
   match holds.stage_of(db, id, saved, now) {
@@ -447,80 +427,48 @@ fn shown_stage(db: State, id: Str, mine: Response?, now: Now) -> ShownStage? {
   }
 }
 
+// Returns the user's response, if they may make this request from where they stand. A newcomer
+// stands where someone who has left does.
+fn response_for(
+  request: Request,
+  user: User,
+  db: State,
+  now: Now,
+  id: Str,
+  survey: Survey,
+) -> Response {
+  mine = access.own_response(db, user, id) else blank_response(user, :left, 0)
+  (stage, has_tries) = (holds.stage_of(db, id, mine, now), mine.holds_used < max_holds)
+  if refusal_for(request, stage, has_tries, survey.status is :open) is some(refusal) {
+    fail refusal.error()
+  }
+
+  mine
+}
+
+fn blank_response(user: User, stage: Stage, holds_used: Size) -> Response {
+  Response {
+    stage,
+    places: [],
+    screening: Private(user.id, []),
+    answers: Private(user.id, []),
+    holds_used,
+  }
+}
+
 data Hold { number: Size, until: Moment }
 
 // A hold that's running carries on, so changing an answer buys no time and uses no hold.
-fn hold_to_ask_for(db: State, id: Str, survey: Survey, previous: Response?, now: Now) -> Hold {
-  used = previous?.holds_used else 0
-  match shown_stage(db, id, previous, now) {
-    some(:holding(until)) => Hold { number: used, until }
-    some(:finished(_)) => fail calls.invalid(already_finished)
-    some(:screened_out) => fail calls.invalid(not_qualified)
-    some(:out_of_tries) => fail calls.invalid(no_tries)
-    _ if survey.status is :open => Hold {
-      number: used + 1,
+fn hold_to_ask_for(db: State, id: Str, survey: Survey, mine: Response, now: Now) -> Hold {
+  match holds.stage_of(db, id, mine, now) {
+    :holding(until) => Hold { number: mine.holds_used, until }
+    else => Hold {
+      number: mine.holds_used + 1,
       until: holds.new_deadline(db, id, survey.details.hold_time(), now),
     }
-    else => fail calls.invalid(has_closed)
   }
 }
 
 fn refused_stage(survey: Survey, screening: [Int]) -> Stage {
   if survey.screens_out(screening) { :screened_out } else { :turned_away }
-}
-
-fn held_response(db: State, user: User, id: Str, now: Now) -> Response {
-  mine = access.own_response(db, user, id) else fail calls.invalid(not_screened)
-  match holds.stage_of(db, id, mine, now) {
-    :holding(_) => mine
-    :finished(_) => fail calls.invalid(already_finished)
-    :timed_out => fail calls.invalid("Your time ran out, so your place was released.")
-    :turned_away => fail calls.invalid(no_place)
-    :screened_out => fail calls.invalid(not_qualified)
-    :left => fail calls.invalid(not_screened)
-  }
-}
-
-fn all_picks(user: User, mine: Response) -> List<Int> {
-  access.own_picks(user, mine.screening) + access.own_picks(user, mine.answers)
-}
-
-fn check_complete(user: User, survey: Survey, mine: Response) {
-  claim if succeeds {
-    (screening, answers) = (saved_picks(mine.screening), saved_picks(mine.answers))
-    every question in survey.questions {
-      question.kind is :screening
-        or question.is_answered(answers)
-        or not is_asked(question, survey.questions, screening, answers)
-    }
-  }
-
-  picks = all_picks(user, mine)
-  check_answered(asked_questions(survey.questions, picks), access.own_picks(user, mine.answers))
-  prove every question in survey.questions {
-    is_asked(question, survey.questions, saved_picks(mine.screening), saved_picks(mine.answers))
-      == meets(question.condition, survey.questions, picks)
-  }
-}
-
-fn check_answered(questions: [Question], picks: [Int]) {
-  claim succeeds == every question in questions { question.is_answered(picks) }
-
-  for question in questions {
-    if not question.is_answered(picks) {
-      fail calls.invalid("Choose an answer to “{question.prompt}”")
-    }
-  }
-}
-
-fn check_choices_combine(question: Question, picks: [Int]) {
-  chosen = question.chosen(picks)
-  if chosen.size <= 1 { return }
-  if question.kind is not :multiple {
-    fail calls.invalid("Choose just one answer to “{question.prompt}”")
-  }
-
-  if chosen.first_where(choice => choice.is_exclusive) is some(exclusive) {
-    fail calls.invalid("“{exclusive.label}” can't be chosen along with another answer.")
-  }
 }

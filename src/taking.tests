@@ -11,6 +11,8 @@ import ./surveys
 
 with scenarios
 
+const already_finished = "You've already finished this survey."
+
 test "five people race for two places, and exactly two get them" {
   play(() => {
     study = tea_study([capped("Youth", 3, [young]), capped("North", 2, [north])])
