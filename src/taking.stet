@@ -1,97 +1,29 @@
-// Taking a survey: screening, holding places, answering and finishing.
+// What a respondent can do: screen, answer, finish and leave. sittings.stet has what they're shown,
+// and refusals.stet why they may be refused.
+part sittings
+
 import calls
 import server/backend { Now, User }
 import server/private_rows { Private }
-import ../share/questionnaire {
-  ChoiceIds, Question, main_questions, meets, picks_for, screening_questions,
-}
-import ../share/routing { asked_questions, is_asked, is_skipped, without_skipped }
-import ../share/survey_details { Details }
+import ../share/questionnaire { ChoiceIds, main_questions, meets, picks_for, screening_questions }
+import ../share/routing { without_skipped }
 import ./access
-import ./account
-import ./census {
-  completed_in, held_in, holds_used, is_holding, is_in_group, is_screened_out, saved_picks,
-}
+import ./census { holds_used, is_holding, is_in_group, is_screened_out, saved_picks }
 import ./holds { max_holds }
 import ./places
 import ./promises
 import ./refusals {
   Refusal, Request, check_answered, check_choices_combine, check_complete, refusal_for,
 }
-import ./response { Response, ResponseKey, Stage }
+import ./response { Response, Stage }
 import ./rules
 import ./state { State }
 import ./survey { Survey }
+import ./taking_specs {
+  gives_full_time, is_barred, is_in_full_quota, keeps_other_answers, keeps_other_responses,
+  saves_answer, saves_screening, screens_out_by_caps,
+}
 import ./valid_state { is_valid }
-
-// Where someone stands, as they're told it. They have none if they're free to start afresh.
-pub type ShownStage =
-  | holding(until: Moment)
-  | finished(at: Moment)
-  | timed_out
-  | turned_away
-  | screened_out
-  | out_of_tries
-
-pub data Invitation {
-  key id: Text,
-  details: Details,
-  author: Text,
-  question_count: Int,
-  is_open: Bool,
-  stage: ShownStage?,
-}
-
-// Lists the open surveys, and any closed ones that the user has begun or can't start again.
-export query invitations(user: User, db: State, now: Now) -> List<Invitation> {
-  published = access.surveys_to_take(db, user, (id, survey) => Invitation {
-    id,
-    details: survey.details,
-    author: account.name_of(db, survey.author_id),
-    question_count: survey.questions.size,
-    is_open: survey.status is :open,
-    stage: shown_stage(db, id, access.own_response(db, user, id), now),
-  })
-
-  published.filter(it => it.is_open or it.stage is not none)
-}
-
-// The page counts a hold down by this.
-export query clock(_: User, now: Now) -> Moment { now }
-
-// A survey as one respondent sees it. The main questions are only sent while they hold their
-// places. That includes the skipped ones, so that the page can follow an answer at once.
-pub data Sitting {
-  key id: Text,
-  details: Details,
-  is_open: Bool,
-  stage: ShownStage?,
-  is_last_hold: Bool,
-  may_finish_now: Bool,  // This doesn't say whether there's room.
-  screening_questions: List<Question>,
-  main_questions: List<Question>,
-  picks: ChoiceIds,
-}
-
-export query sitting(user: User, db: State, now: Now, id: Text) -> Sitting {
-  survey = access.survey_to_take(db, user, id)
-  mine = access.own_response(db, user, id)
-  stage = shown_stage(db, id, mine, now)
-  picks = mine.map(it => access.all_own_picks(user, it)) else []
-  Sitting {
-    id,
-    details: survey.details,
-    is_open: survey.status is :open,
-    stage,
-    is_last_hold: stage is some(:holding(_)) and mine?.holds_used == max_holds,
-    may_finish_now: stage is some(:timed_out)
-      and survey.status is :open
-      and asked_questions(survey.questions, picks).all(it => it.is_answered(picks)),
-    screening_questions: screening_questions(survey.questions),
-    main_questions: if stage is some(:holding(_)) { main_questions(survey.questions) } else { [] },
-    picks,
-  }
-}
 
 // Gives the screening answers, or changes them. Returns whether the respondent now has their
 // places.
@@ -99,24 +31,9 @@ export mutation screen(user: User, edit db: State, now: Now, id: Text, picks: Ch
   claim if succeeds { result == is_holding(db, (id, user.id), now) }
   claim if succeeds and result { gives_full_time(old db, db, (id, user.id), now) }
   claim if succeeds { census.has_released_all_expired(db, id, now) }
+  claim if succeeds { saves_screening(db, (id, user.id), picks) }
   claim if succeeds { keeps_other_answers(old db, db, (id, user.id), now) }
-
-  // The answers that are saved are the ones that were given.
-  claim if succeeds {
-    db.surveys.row(id) is some(saved)
-      and db.responses.row((id, user.id)) is some(mine)
-      and every pick: Int {
-        saved_picks(mine.screening).has(pick)
-          == (picks.has(pick) and any question in saved.questions {
-            question.kind is :screening and question.offers(pick)
-          })
-      }
-  }
-
-  // There's exactly one for each screening question.
-  claim if succeeds {
-    rules.is_screened(db, (id, user.id), none, db.responses.row((id, user.id)))
-  }
+  claim if succeeds { screens_out_by_caps(db, (id, user.id)) }
 
   // Whether or not they get their places, they have no answer left to a skipped question.
   claim if succeeds {
@@ -128,14 +45,6 @@ export mutation screen(user: User, edit db: State, now: Now, id: Text, picks: Ch
     is_in_full_quota(db, (id, user.id), now)
   } by {
     if db.surveys.row(id) is some(saved) { promises.places_add_up(db, id, saved, now) }
-  }
-
-  // A cap of 0 screens out all whose answers match it, and nobody else.
-  claim if succeeds {
-    db.surveys.row(id) is some(saved)
-      and is_screened_out(db, (id, user.id)) == any quota in saved.quotas {
-        quota.cap == 0 and is_in_group(db, (id, user.id), id, quota)
-      }
   }
 
   claim if succeeds and not result {
@@ -343,88 +252,6 @@ export mutation leave(user: User, edit db: State, id: Text) {
 
   stage: Stage = if mine.stage is :screened_out { :screened_out } else { :left }
   db.responses.put((id, user.id), blank_response(user, stage, mine.holds_used))
-}
-
-// A new hold ends exactly the time limit from now, unless the clock is behind the survey's cutoff.
-spec fn gives_full_time(before: State, after: State, own: ResponseKey, now: Moment) -> Bool {
-  is_behind_cutoff = before.cutoffs.row(own.0) is some(cutoff) and now < cutoff
-  is_holding(before, own, now)
-    or is_behind_cutoff
-    or (before.surveys.row(own.0) is some(survey)
-      and after.responses.row(own)?.stage is some(:holding(until))
-      and until.micros() == now.micros() + survey.details.hold_minutes * 60_000_000)
-}
-
-// Only a main question that's asked takes an answer. Just what was given is saved for it, and the
-// other answers are left alone, unless their questions are then skipped.
-spec fn saves_answer(
-  survey: Survey,
-  question: Question,
-  given: [Int],
-  previous: Response,
-  answers: [Int],
-) -> Bool {
-  (screening, earlier) = (saved_picks(previous.screening), saved_picks(previous.answers))
-  question.kind is not :screening
-    and is_asked(question, survey.questions, screening, earlier)
-    and every pick: Int {
-      is_given = if question.offers(pick) { given.has(pick) } else { earlier.has(pick) }
-      answers.has(pick) == (is_given and not is_skipped(pick, survey.questions, screening, answers))
-    }
-}
-
-// Screening keeps just the main answers that are still asked, and only touches another response to
-// end an expired hold.
-spec fn keeps_other_answers(before: State, after: State, own: ResponseKey, now: Now) -> Bool {
-  survey = after.surveys.row(own.0) else return false
-  mine = after.responses.row(own) else return false
-  (screening, answers) = (saved_picks(mine.screening), saved_picks(mine.answers))
-  earlier = if before.responses.row(own) is some(previous) {
-    saved_picks(previous.answers)
-  } else {
-    []
-  }
-
-  keeps_asked = (answers == earlier or any pick in earlier { not answers.has(pick) })
-    and every pick: Int {
-      answers.has(pick)
-        == (earlier.has(pick) and not is_skipped(pick, survey.questions, screening, answers))
-    }
-
-  keeps_asked and keeps_other_responses(before, after, own, now)
-}
-
-spec fn keeps_other_responses(before: State, after: State, own: ResponseKey, now: Now) -> Bool {
-  every key: ResponseKey {
-    (old_row, new_row) = (before.responses.row(key), after.responses.row(key))
-    key == own
-      or (is_holding(after, key, now) == is_holding(before, key, now)
-        and (old_row == new_row or rules.is_timing_out(before, key, old_row, new_row, now)))
-  }
-}
-
-spec fn is_in_full_quota(db: State, key: ResponseKey, now: Moment) -> Bool {
-  db.surveys.row(key.0) is some(saved) and any quota in saved.quotas {
-    is_in_group(db, key, key.0, quota)
-      and completed_in(db, key.0, quota) + held_in(db, key.0, quota, now) >= quota.cap
-  }
-}
-
-spec fn is_barred(db: State, key: ResponseKey, now: Moment) -> Bool {
-  is_screened_out(db, key) or (holds_used(db, key) >= 3 and not is_holding(db, key, now))
-}
-
-fn shown_stage(db: State, id: Str, mine: Response?, now: Now) -> ShownStage? {
-  saved = try mine
-  match holds.stage_of(db, id, saved, now) {
-    :holding(until) => :holding(until)
-    :finished(at) => :finished(at)
-    :screened_out => :screened_out
-    _ if saved.holds_used >= max_holds => :out_of_tries
-    :timed_out => :timed_out
-    :turned_away => :turned_away
-    :left => none
-  }
 }
 
 // Returns the user's response, if they may make this request from where they stand. A newcomer
