@@ -1,16 +1,73 @@
 // Giving out places and taking them back. Changes take effect one at a time, so a place that's
 // found to be open here is still open when the change is saved.
 import calls
+import server/backend { Now, User }
 import ../share/quota_terms { Quota }
-import ./census
+import ./access
+import ./census { is_in_group }
 import ./holds
-import ./response { Response, ResponseKey }
+import ./promises
+import ./response { Response, ResponseKey, Stage }
+import ./rules
 import ./state { State }
 import ./survey { Survey }
+import ./taking_specs { is_in_full_quota, keeps_other_responses, screens_out_by_caps }
+import ./valid_state { is_valid }
+
+// Asks for a place in each quota that the user's screening answers match, and returns whether there
+// was room. If so, it saves `wanted` with those places. If not, it saves `mine` with none, as
+// turned away or screened out.
+pub fn ask(
+  user: User,
+  edit db: State,
+  now: Now,
+  id: Text,
+  survey: Survey,
+  mine: Response,
+  wanted: Response,
+) -> Bool {
+  spec key = (id, user.id)
+  proved require db.surveys.row(id) == survey, wanted.screening == mine.screening
+  proved require wanted.stage is not :holding(until) or not rules.has_passed(db, id, until, now)
+  proved require wanted.stage is :holding(_) | :finished(_)
+  claim if succeeds {
+    census.has_released_all_expired(db, id, now) and not census.is_cut_off(db, key)
+  }
+
+  claim identical(db.surveys, (old db).surveys)
+  claim if succeeds {
+    db.responses.row(key) is some(saved)
+      and if result {
+        saved == Response { ..wanted, places: saved.places }
+      } else {
+        saved == Response { ..mine, stage: saved.stage, places: [] }
+      }
+  }
+
+  claim keeps_other_responses(old db, db, key, now)
+  claim if succeeds { screens_out_by_caps(db, key) }
+  claim if succeeds and not result and is_valid(db) { is_in_full_quota(db, key, now) } by {
+    promises.places_add_up(db, id, survey, now)
+  }
+
+  screening = access.own_picks(user, mine.screening)
+  placed = Response { ..wanted, places: survey.matching_quotas(screening) }
+  refusal: Stage = if survey.screens_out(screening) { :screened_out } else { :turned_away }
+  refused = Response { ..mine, stage: refusal, places: [] }
+
+  holds.release_expired(edit db, id, now)
+  is_placed = take_all_or_none(edit db, (id, user.id), survey, placed, refused)
+  prove every quota in survey.quotas {
+    is_in_group(db, key, id, quota) == quota.matches(survey.questions, screening)
+  }
+
+  prove not (is_placed and survey.screens_out(screening))
+  is_placed
+}
 
 // Saves `wanted` if there's room for all of its places, or else `refused`, which has none. Returns
 // whether there was room.
-pub fn take_all_or_none(
+fn take_all_or_none(
   edit db: State,
   key: ResponseKey,
   survey: Survey,

@@ -8,10 +8,9 @@ import server/private_rows { Private }
 import ../share/questionnaire { ChoiceIds, main_questions, meets, picks_for, screening_questions }
 import ../share/routing { without_skipped }
 import ./access
-import ./census { holds_used, is_holding, is_in_group, is_screened_out, saved_picks }
+import ./census { holds_used, is_holding, is_screened_out, saved_picks }
 import ./holds { max_holds }
 import ./places
-import ./promises
 import ./refusals {
   Refusal, Request, check_answered, check_choices_combine, check_complete, refusal_for,
 }
@@ -20,8 +19,9 @@ import ./rules
 import ./state { State }
 import ./survey { Survey }
 import ./taking_specs {
-  gives_full_time, is_barred, is_in_full_quota, keeps_other_answers, keeps_other_responses,
-  saves_answer, saves_screening, screens_out_by_caps,
+  answers_only_what_is_asked, gives_full_time, is_barred, is_in_full_quota, is_screening_from,
+  is_shut_out, keeps_asked_answers, keeps_other_answers, keeps_other_responses, saves_answer,
+  saves_screening, screens_out_by_caps,
 }
 import ./valid_state { is_valid }
 
@@ -33,68 +33,17 @@ export mutation screen(user: User, edit db: State, now: Now, id: Text, picks: Ch
   claim if succeeds { census.has_released_all_expired(db, id, now) }
   claim if succeeds { saves_screening(db, (id, user.id), picks) }
   claim if succeeds { keeps_other_answers(old db, db, (id, user.id), now) }
+  claim if succeeds { answers_only_what_is_asked(db, (id, user.id)) }
   claim if succeeds { screens_out_by_caps(db, (id, user.id)) }
-
-  // Whether or not they get their places, they have no answer left to a skipped question.
-  claim if succeeds {
-    rules.answers_only_what_is_asked(db, (id, user.id), none, db.responses.row((id, user.id)))
-  }
-
-  // Only finished surveys and unexpired holds keep someone out.
-  claim if succeeds and not result and is_valid(db) {
-    is_in_full_quota(db, (id, user.id), now)
-  } by {
-    if db.surveys.row(id) is some(saved) { promises.places_add_up(db, id, saved, now) }
-  }
-
-  claim if succeeds and not result {
-    is_screened_out(db, (id, user.id)) or census.is_turned_away(db, (id, user.id))
-  }
-
+  claim if succeeds and not result { is_shut_out(db, (id, user.id)) }
+  claim if succeeds and not result and is_valid(db) { is_in_full_quota(db, (id, user.id), now) }
   claim if is_barred(old db, (id, user.id), now) { fails and identical(db, old db) }
 
   survey = access.survey_to_take(db, user, id)
   previous = response_for(:get_places, user, db, now, id, survey)
-  hold = hold_to_ask_for(db, id, survey, previous, now)
-  prove not rules.has_passed(db, id, hold.until, now)
-  asked = screening_questions(survey.questions)
-  check_answered(asked, picks)
-
-  screening = picks_for(asked, picks)
-  prove every pick: Int {
-    screening.has(pick)
-      == (picks.has(pick) and any question in survey.questions {
-        question.kind is :screening and question.offers(pick)
-      })
-  }
-
-  prove survey.questions.all(it => it.kind is not :screening or it.is_answered(screening))
-  answers = access.own_picks(user, previous.answers)
-  refused = Response {
-    stage: refused_stage(survey, screening),
-    places: [],
-    screening: Private(user.id, screening),
-    answers: Private(user.id, without_skipped(survey.questions, answers, screening)),
-    holds_used: previous.holds_used,
-  }
-
-  wanted = Response {
-    ..refused,
-    stage: :holding(hold.until),
-    places: survey.matching_quotas(screening),
-    holds_used: hold.number,
-  }
-
-  holds.release_expired(edit db, id, now)
-  is_placed = places.take_all_or_none(edit db, (id, user.id), survey, wanted, refused)
-  prove not census.is_cut_off(db, (id, user.id))
-  prove db.responses.row((id, user.id)) is some(mine) and saved_picks(mine.screening) == screening
-  prove every quota in survey.quotas {
-    is_in_group(db, (id, user.id), id, quota) == quota.matches(survey.questions, screening)
-  }
-
-  prove not (is_placed and survey.screens_out(screening))
-  is_placed
+  mine = with_screening(user, survey, previous, picks)
+  wanted = with_hold(db, now, id, survey, mine)
+  places.ask(user, edit db, now, id, survey, mine, wanted)
 }
 
 // Asks for places again. It goes by the saved answers, since a screen's may be out of date.
@@ -203,31 +152,16 @@ export mutation finish_now(user: User, edit db: State, now: Now, id: Text) {
   // Only a quota that's filled by finished surveys and unexpired holds keeps them from counting.
   claim if succeeds and not census.is_finished(db, (id, user.id)) and is_valid(db) {
     is_in_full_quota(db, (id, user.id), now)
-  } by {
-    if db.surveys.row(id) is some(saved) { promises.places_add_up(db, id, saved, now) }
   }
 
   survey = access.survey_to_take(db, user, id)
   mine = response_for(:finish_now, user, db, now, id, survey)
   if mine.stage is :finished(_) { return }
 
-  screening = access.own_picks(user, mine.screening)
-  check_answered(screening_questions(survey.questions), screening)
+  check_answered(screening_questions(survey.questions), access.own_picks(user, mine.screening))
   check_complete(user, survey, mine)
-
-  wanted = Response { ..mine, stage: :finished(now), places: survey.matching_quotas(screening) }
-  refused = Response { ..mine, stage: refused_stage(survey, screening), places: [] }
   db.late_presses.add(id)
-  holds.release_expired(edit db, id, now)
-  _ = places.take_all_or_none(edit db, (id, user.id), survey, wanted, refused)
-  prove census.has_released_all_expired(db, id, now)
-  prove every quota in survey.quotas {
-    is_in_group(db, (id, user.id), id, quota) == quota.matches(survey.questions, screening)
-  }
-
-  prove census.is_finished(db, (id, user.id)) or not is_valid(db) or any quota in survey.quotas {
-    is_in_group(db, (id, user.id), id, quota) and census.occupants(db, id, quota.id) >= quota.cap
-  }
+  _ = places.ask(user, edit db, now, id, survey, mine, Response { ..mine, stage: :finished(now) })
 }
 
 // Gives up any places, and erases the answers. It keeps only what limits a fresh start.
@@ -283,19 +217,35 @@ fn blank_response(user: User, stage: Stage, holds_used: Size) -> Response {
   }
 }
 
-data Hold { number: Size, until: Moment }
+// Replaces the screening answers, and erases the main answers whose questions are then skipped.
+fn with_screening(user: User, survey: Survey, previous: Response, picks: [Int]) -> Response {
+  claim if succeeds {
+    is_screening_from(survey, picks, saved_picks(result.screening))
+  }
 
-// A hold that's running carries on, so changing an answer buys no time and uses no hold.
-fn hold_to_ask_for(db: State, id: Str, survey: Survey, mine: Response, now: Now) -> Hold {
-  match holds.stage_of(db, id, mine, now) {
-    :holding(until) => Hold { number: mine.holds_used, until }
-    else => Hold {
-      number: mine.holds_used + 1,
-      until: holds.new_deadline(db, id, survey.details.hold_time(), now),
-    }
+  claim if succeeds {
+    keeps_asked_answers(survey, saved_picks(previous.answers), result)
+  }
+
+  claim if succeeds {
+    result.screening.owner == user.id and result.answers.owner == user.id
+  }
+
+  asked = screening_questions(survey.questions)
+  check_answered(asked, picks)
+  screening = picks_for(asked, picks)
+  answers = without_skipped(survey.questions, access.own_picks(user, previous.answers), screening)
+  Response {
+    ..previous,
+    screening: Private(user.id, screening),
+    answers: Private(user.id, answers),
   }
 }
 
-fn refused_stage(survey: Survey, screening: [Int]) -> Stage {
-  if survey.screens_out(screening) { :screened_out } else { :turned_away }
+// A hold that's running carries on, so changing an answer buys no time and uses no hold.
+fn with_hold(db: State, now: Now, id: Str, survey: Survey, mine: Response) -> Response {
+  if holds.stage_of(db, id, mine, now) is :holding(_) { return mine }
+
+  until = holds.new_deadline(db, id, survey.details.hold_time(), now)
+  Response { ..mine, stage: :holding(until), holds_used: mine.holds_used + 1 }
 }

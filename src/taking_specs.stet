@@ -1,4 +1,5 @@
-// What the claims in taking.stet mean. `own` is the key of the response that a request is about.
+// What the claims in taking.stet and places.stet mean. `own` is the key of the response that a
+// request is about.
 import ../share/questionnaire { Question }
 import ../share/routing { is_asked, is_skipped }
 import ./census {
@@ -9,17 +10,30 @@ import ./rules
 import ./state { State }
 import ./survey { Survey }
 
-// The screening answers that are saved are the ones that were given, with exactly one for each
-// question.
 pub spec fn saves_screening(db: State, own: ResponseKey, given: [Int]) -> Bool {
-  survey = db.surveys.row(own.0) else return false
-  mine = db.responses.row(own) else return false
-  rules.is_screened(db, own, none, mine) and every pick: Int {
-    saved_picks(mine.screening).has(pick)
-      == (given.has(pick) and any question in survey.questions {
-        question.kind is :screening and question.offers(pick)
-      })
-  }
+  db.surveys.row(own.0) is some(survey)
+    and db.responses.row(own) is some(mine)
+    and is_screening_from(survey, given, saved_picks(mine.screening))
+    and rules.is_screened(db, own, none, mine)
+}
+
+// The screening answers are the ones that were given, with exactly one for each question.
+pub spec fn is_screening_from(survey: Survey, given: [Int], screening: [Int]) -> Bool {
+  survey.questions.all(it => it.kind is not :screening or it.is_answered(screening))
+    and every pick: Int {
+      screening.has(pick)
+        == (given.has(pick) and any question in survey.questions {
+          question.kind is :screening and question.offers(pick)
+        })
+    }
+}
+
+pub spec fn answers_only_what_is_asked(db: State, own: ResponseKey) -> Bool {
+  rules.answers_only_what_is_asked(db, own, none, db.responses.row(own))
+}
+
+pub spec fn is_shut_out(db: State, own: ResponseKey) -> Bool {
+  is_screened_out(db, own) or census.is_turned_away(db, own)
 }
 
 // A cap of 0 screens out all whose answers match it, and nobody else.
@@ -67,20 +81,26 @@ pub spec fn keeps_other_answers(
 ) -> Bool {
   survey = after.surveys.row(own.0) else return false
   mine = after.responses.row(own) else return false
-  (screening, answers) = (saved_picks(mine.screening), saved_picks(mine.answers))
   earlier = if before.responses.row(own) is some(previous) {
     saved_picks(previous.answers)
   } else {
     []
   }
 
-  keeps_asked = (answers == earlier or any pick in earlier { not answers.has(pick) })
-    and every pick: Int {
+  keeps_asked_answers(survey, earlier, mine) and keeps_other_responses(before, after, own, now)
+}
+
+pub spec fn keeps_asked_answers(survey: Survey, earlier: [Int], mine: Response) -> Bool {
+  (screening, answers) = (saved_picks(mine.screening), saved_picks(mine.answers))
+  (answers == earlier or any pick in earlier { not answers.has(pick) })
+    and (every pick: Int {
       answers.has(pick)
         == (earlier.has(pick) and not is_skipped(pick, survey.questions, screening, answers))
+    })
+    and every question in survey.questions {
+      is_asked(question, survey.questions, screening, answers)
+        or not census.has_pick(question, answers)
     }
-
-  keeps_asked and keeps_other_responses(before, after, own, now)
 }
 
 pub spec fn keeps_other_responses(
