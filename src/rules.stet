@@ -1,5 +1,5 @@
-// What each rule in state.stet means for a row. These are written apart from the mutations, so that
-// one slip can't change both.
+// What each rule in change_rules.stet and invariants.stet means for a row. These are written apart
+// from the mutations, so that one slip can't change both.
 import server/private_rows
 import server/saved_state { Tx }
 import ../share/questionnaire { Question }
