@@ -59,27 +59,31 @@ fn check_responses(before: State, after: State, edit tx: Tx) {
   tx.guard_rule("no change rewrites more than 100 responses", is_small)
 }
 
+// Anyone may finish during a hold. A late finish has to pass two rules: the first says whom it may
+// count, and the second which request may do it. Without the second, Finish could accept an expired
+// hold.
 fn check_finishing(before: State, after: State, edit tx: Tx) {
   State { responses, late_presses, .. } = after
 
-  is_fair_finish = responses.all_changes(before.responses, (key, old_row, new_row) => {
-    rules.is_fair_finish(before, after, key, old_row, new_row, tx.now)
+  is_eligible = responses.all_changes(before.responses, (key, old_row, new_row) => {
+    not rules.is_late_finish(before, key, old_row, new_row, tx.now)
+      or rules.may_finish_late(after, key, old_row, new_row)
   })
 
-  kept_fair_finish = tx.keeps_rule(
+  kept_eligible = tx.keeps_rule(
     "finishing takes an unexpired hold, or the saved answers of one that could be renewed",
-    is_fair_finish,
+    is_eligible,
   )
-  proved require kept_fair_finish
+  proved require kept_eligible
 
-  is_on_time = responses.all_changes(before.responses, (key, old_row, new_row) => {
-    late_presses.count(key.0) > before.late_presses.count(key.0)
-      or rules.finishes_on_time(before, key, old_row, new_row, tx.now)
+  is_pressed = responses.all_changes(before.responses, (key, old_row, new_row) => {
+    not rules.is_late_finish(before, key, old_row, new_row, tx.now)
+      or late_presses.count(key.0) > before.late_presses.count(key.0)
   })
 
-  kept_on_time =
-    tx.keeps_rule("only “Finish now” counts someone who has no unexpired hold", is_on_time)
-  proved require kept_on_time
+  kept_pressed =
+    tx.keeps_rule("only “Finish now” counts someone who has no unexpired hold", is_pressed)
+  proved require kept_pressed
 }
 
 fn check_holds(before: State, after: State, edit tx: Tx) {

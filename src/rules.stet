@@ -154,32 +154,29 @@ pub fn counts_holds(
 
 // ## Finishing
 
-pub fn finishes_on_time(
+// Whether the change counts someone who has no unexpired hold.
+pub fn is_late_finish(
   before: State,
   key: ResponseKey,
   old_row: Response?,
   new_row: Response?,
   now: Moment,
 ) -> Bool {
-  new_row?.stage is not some(:finished(_)) or is_running(before, key.0, old_row, now)
+  new_row?.stage is some(:finished(_)) and not is_running(before, key.0, old_row, now)
 }
 
 // Someone who is late takes places afresh, so `places_fit` decides whether there's room for them.
-pub fn is_fair_finish(
-  before: State,
-  after: State,
+pub fn may_finish_late(
+  db: State,
   key: ResponseKey,
   old_row: Response?,
   new_row: Response?,
-  now: Moment,
 ) -> Bool {
-  response = new_row else return true
-  if response.stage is not :finished(_) or is_running(before, key.0, old_row, now) { return true }
-
   previous = old_row else return false
+  response = new_row else return false
   previous.stage is :holding(_) | :timed_out
     and previous.holds_used < 3
-    and after.surveys.get(key.0)?.status is some(:open)
+    and db.surveys.get(key.0)?.status is some(:open)
     and response.screening == previous.screening
     and response.answers == previous.answers
 }
