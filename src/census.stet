@@ -1,12 +1,12 @@
-// Counts of the saved responses, for claims. These look at every row, where the server uses its
-// indexes.
+// Where each saved response stands, and counts of them, for claims. These look at every row, where
+// the server uses its indexes.
 import server/private_rows { Private }
 import ../share/questionnaire { Question }
 import ../share/quota_terms { Quota }
 import ../share/routing { is_asked }
+import ./list_lemmas { subset_counts_no_more }
 import ./response { Response, ResponseKey }
 import ./state { State }
-import ./survey { Survey }
 
 // The store's counts stop here, far beyond the rows that fit in memory.
 pub const max_count = 1 << 50
@@ -131,100 +131,7 @@ pub spec fn has_released_all_expired(db: State, survey_id: Str, now: Moment) -> 
   }
 }
 
-// ## What the rules that count places test
-
-pub spec fn takes_open_places(before: State, after: State, key: ResponseKey) -> Bool {
-  response = after.responses.row(key) else return true
-  had_them = before.responses.row(key)?.places == response.places and not is_cut_off(before, key)
-  response.places.is_empty()
-    or had_them
-    or (after.surveys.row(key.0) is some(survey)
-      and ((before.surveys.row(key.0) is none and survey.status is not :draft)
-        or every quota in survey.quotas {
-          not response.places.has(quota.id) or occupants(after, key.0, quota.id) <= quota.cap
-        }))
-}
-
-pub spec fn has_roomy_caps(db: State, id: Str, old_row: Survey?, new_row: Survey?) -> Bool {
-  survey = new_row else return true
-  survey.status is :draft
-    or (old_row is some(previous)
-      and previous.status is not :draft
-      and previous.quotas == survey.quotas)
-    or every quota in survey.quotas { occupants(db, id, quota.id) <= quota.cap }
-}
-
-pub spec fn stay_ended(before: State, after: State, survey_id: Str) -> Bool {
-  every key: ResponseKey {
-    if key.0 == survey_id and before.cutoffs.row(survey_id) is some(cutoff) {
-      is_cut_off(after, key) or not has_deadline(after, key, until => until <= cutoff)
-    }
-  }
-}
-
-// ## Lemmas
-
-pub proof fn subset_counts_no_more<T: Exact>(
-  few: [T],
-  is_in_few: fn(T) -> Bool,
-  many: [T],
-  is_in_many: fn(T) -> Bool,
-) {
-  require few.all_distinct(key => key)
-  require every key in few {
-    if is_in_few(key) { many.has(key) and is_in_many(key) }
-  }
-
-  claim few.count(is_in_few) <= many.count(is_in_many)
-
-  // Each count is the size of a filtered list, and the first list fits inside the second.
-  filter_is(many, is_in_many)
-  filter_is(few, is_in_few)
-  pigeonhole(few.filter(is_in_few), key => key, many.filter(is_in_many))
-}
-
-// An index that finds just the rows that pass a test has as many as there are.
-pub proof fn index_counts_all<T: Exact>(found: [T], all: [T], passes: fn(T) -> Bool) {
-  require found.all_distinct(key => key), all.all_distinct(key => key)
-  require every key in found { all.has(key) and passes(key) }
-  require every key in all {
-    if passes(key) { found.has(key) }
-  }
-
-  claim found.size == all.count(passes)
-
-  subset_counts_no_more(found, _ => true, all, passes)
-  subset_counts_no_more(all, passes, found, _ => true)
-}
-
-// It's enough to count among keys that include all those which pass.
-pub proof fn same_count<T: Exact>(found: [T], all: [T], passes: fn(T) -> Bool) {
-  require found.all_distinct(key => key), all.all_distinct(key => key)
-  require every key in found { all.has(key) }
-  require every key in all {
-    if passes(key) { found.has(key) }
-  }
-
-  claim found.count(passes) == all.count(passes)
-
-  subset_counts_no_more(found, passes, all, passes)
-  subset_counts_no_more(all, passes, found, passes)
-}
-
-pub proof fn same_keys_add_up_alike<T: Exact>(found: [T], wanted: [T], amount: fn(T) -> Int) {
-  require found.all_distinct(key => key), wanted.all_distinct(key => key)
-  require every key in found { wanted.has(key) }
-  require every key in wanted { found.has(key) }
-  claim found.size == wanted.size and found.sum(amount) == wanted.sum(amount)
-
-  // Take the first key out of both lists, and go on with the rest.
-  if wanted.size > 0 { prove found.has(wanted[0]) }
-  if found.size > 0 and wanted.find(found[0]) is some(at) {
-    sum_without(wanted, at, amount)
-    distinct_without(wanted, at, key => key)
-    same_keys_add_up_alike(found[1..], wanted.without(at), amount)
-  }
-}
+// ## How a change moves `occupants`
 
 pub proof fn a_newcomer_takes_one_place(
   before: State,

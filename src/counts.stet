@@ -2,9 +2,8 @@
 // hold_counts.stet has those that depend on the time.
 part of state
 
-import ./census {
-  all_keys, index_counts_all, is_finished, is_screened_out, is_turned_away, max_count, total,
-}
+import ./census { all_keys, is_finished, is_screened_out, is_turned_away, max_count, total }
+import ./list_lemmas { index_counts_all }
 
 pub fn State.finished_count(self, survey_id: Str) -> Int {
   claim result == min(total(self, survey_id, key => is_finished(self, key)), max_count) by {

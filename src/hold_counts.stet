@@ -5,9 +5,10 @@ part of holds
 
 import ../share/quota_terms { Quota }
 import ./census {
-  all_keys, completed_in, has_deadline, held_in, index_counts_all, is_holding, is_rewritten,
-  lists_place, max_count, occupants, same_count, total,
+  all_keys, completed_in, has_deadline, held_in, is_holding, is_rewritten, lists_place, max_count,
+  occupants, total,
 }
+import ./list_lemmas { index_counts_all, same_count }
 import ./survey { Survey }
 import ./valid_state { is_valid }
 

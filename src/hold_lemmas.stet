@@ -2,19 +2,8 @@
 part of holds
 
 import ./census { is_finished }
+import ./list_lemmas { parts_add_up }
 import ./promises
-
-proof fn parts_add_up(
-  keys: [ResponseKey],
-  whole: fn(ResponseKey) -> Bool,
-  part: fn(ResponseKey) -> Bool,
-  rest: fn(ResponseKey) -> Bool,
-) {
-  require every key in keys { Int(whole(key)) == Int(part(key)) + Int(rest(key)) }
-  claim keys.count(whole) == keys.count(part) + keys.count(rest)
-
-  if keys.size > 0 { parts_add_up(keys[1..], whole, part, rest) }
-}
 
 proof fn totals_add_up(db: State, id: Text, now: Now) {
   spec time = survey_time(db, id, now)

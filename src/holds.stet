@@ -19,6 +19,7 @@ part hold_counts, hold_lemmas
 import server/backend { Now }
 import ./census { is_expired, is_released }
 import ./response { Response, ResponseKey, Stage }
+import ./rule_specs
 import ./rules
 import ./state { State }
 
@@ -47,7 +48,7 @@ const max_rewritten = 50
 
 pub fn release_expired(edit db: State, survey_id: Str, now: Now) {
   claim census.has_released_all_expired(db, survey_id, now)
-  claim census.stay_ended(old db, db, survey_id)
+  claim rule_specs.revives_no_hold(old db, db, survey_id)
 
   // It ends no hold early.
   claim db.cutoffs.row(survey_id) is not some(latest)

@@ -40,9 +40,9 @@ inline fn check_designs(before: State, after: State, survey_ids: [Text], edit ch
 
 // Without this, a hold could get back places that have gone to someone else.
 inline fn check_cutoffs(before: State, after: State, edit checks: Checks) {
-  stay_ended =
+  revives_none =
     changed_keys(before.cutoffs, after.cutoffs).all(id => rules.revives_no_hold(before, after, id))
-  kept_ended = checks.keeps_rule("a hold that was cut off stays ended", stay_ended)
+  kept_ended = checks.keeps_rule("a hold that was cut off stays ended", revives_none)
   proved require kept_ended
 }
 

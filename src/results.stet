@@ -7,6 +7,7 @@ import server/private_rows
 import ../share/questionnaire { Question, main_questions, screening_questions }
 import ./access
 import ./census { all_keys, has_pick, is_asked_of, is_finished, is_in_group, picks_at }
+import ./list_lemmas
 import ./promises
 import ./response { ResponseKey }
 import ./roles { Role }
@@ -80,11 +81,15 @@ proof fn counted_keys_add_up(db: State, id: Text, quota_id: Text?, keys: [Respon
   require every key: ResponseKey { keys.has(key) == is_counted(db, key, id, quota_id) }
 
   spec counted = all_keys(db).filter(key => is_counted(db, key, id, quota_id))
-  claim keys.size == counted.size by { census.same_keys_add_up_alike(keys, counted, _ => 1) }
+  claim keys.size == counted.size by { list_lemmas.same_keys_add_up_alike(keys, counted, _ => 1) }
   claim every choice: Int {
     times_picked(db, keys, choice) == times_picked(db, counted, choice)
   } by {
-    census.same_keys_add_up_alike(keys, counted, key => picks_at(db, key).count(it => it == choice))
+    list_lemmas.same_keys_add_up_alike(
+      keys,
+      counted,
+      key => picks_at(db, key).count(it => it == choice),
+    )
   }
 }
 
@@ -155,13 +160,13 @@ proof fn bases_add_up(db: State, id: Text, quota_id: Text?, survey: Survey, keys
     keys.count(key => is_asked_of(db, key, question))
       == counted.count(key => is_asked_of(db, key, question))
   } by {
-    census.subset_counts_no_more(
+    list_lemmas.subset_counts_no_more(
       keys,
       key => is_asked_of(db, key, question),
       counted,
       key => is_asked_of(db, key, question),
     )
-    census.subset_counts_no_more(
+    list_lemmas.subset_counts_no_more(
       counted,
       key => is_asked_of(db, key, question),
       keys,

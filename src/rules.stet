@@ -4,10 +4,10 @@ import server/private_rows
 import server/saved_state { Tx }
 import ../share/questionnaire { Question }
 import ../share/routing
-import ./census
 import ./holds
 import ./response { Response, ResponseKey }
 import ./roles { Role }
+import ./rule_specs
 import ./state { State }
 import ./survey { Survey }
 
@@ -15,7 +15,7 @@ import ./survey { Survey }
 
 // A response that gains places mustn't overfill any of those quotas.
 pub fn places_fit(before: State, after: State, key: ResponseKey) -> Bool {
-  claim result == census.takes_open_places(before, after, key)
+  claim result == rule_specs.places_fit(before, after, key)
 
   response = after.responses.get(key) else return true
   if response.places.is_empty() { return true }
@@ -35,7 +35,7 @@ pub fn places_fit(before: State, after: State, key: ResponseKey) -> Bool {
 
 // Nor may a published survey be given a cap that's below what's taken.
 pub fn caps_fit(db: State, survey_id: Str, old_row: Survey?, new_row: Survey?) -> Bool {
-  claim result == census.has_roomy_caps(db, survey_id, old_row, new_row)
+  claim result == rule_specs.caps_fit(db, survey_id, old_row, new_row)
 
   survey = new_row else return true
   if survey.status is :draft { return true }
@@ -51,7 +51,7 @@ pub fn caps_fit(db: State, survey_id: Str, old_row: Survey?, new_row: Survey?) -
 
 // A cutoff is only lowered or removed once the holds that it ended have been rewritten.
 pub fn revives_no_hold(before: State, after: State, survey_id: Str) -> Bool {
-  claim result == census.stay_ended(before, after, survey_id)
+  claim result == rule_specs.revives_no_hold(before, after, survey_id)
 
   old_cutoff = before.cutoffs.get(survey_id) else return true
   new_cutoff = after.cutoffs.get(survey_id)

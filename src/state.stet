@@ -10,6 +10,7 @@ import ./changes { changed_keys }
 import ./lateness { LatePresses }
 import ./response { Response, ResponseIndexes, ResponseKey }
 import ./roles { Role }
+import ./rule_specs
 import ./rules
 import ./survey { Survey }
 import ./valid_state { is_one_change, is_valid }
@@ -74,7 +75,7 @@ pub State is saved_state.Stored {
     claim if is_valid(before) and is_one_change(before, after) and checks.have_passed() {
       is_valid(after)
     } by {
-      prove every id: Text { census.stay_ended(before, after, id) }
+      prove every id: Text { rule_specs.revives_no_hold(before, after, id) }
       prove valid_state.is_checked(before, after)
       valid_state.a_checked_change_stays_valid(before, after)
     }

@@ -4,6 +4,7 @@ import ../share/questionnaire { Question }
 import ../share/routing { is_asked }
 import ./census { has_pick, is_match, occupants, saved_picks }
 import ./response { Response, ResponseKey }
+import ./rule_specs
 import ./rules
 import ./state { State }
 import ./survey { Survey }
@@ -88,21 +89,21 @@ pub spec fn is_one_change(before: State, after: State) -> Bool {
 pub spec fn is_checked(before: State, after: State) -> Bool {
   (every id: Text { is_checked_survey(before, after, id) })
     and (every key: ResponseKey { is_checked_response(before, after, key) })
-    and (every id: Text { census.stay_ended(before, after, id) })
+    and (every id: Text { rule_specs.revives_no_hold(before, after, id) })
 }
 
 spec fn is_checked_survey(before: State, after: State, id: Text) -> Bool {
   (old_row, new_row) = (before.surveys.row(id), after.surveys.row(id))
   old_row == new_row
     or (rules.keeps_published_design(old_row, new_row)
-      and census.has_roomy_caps(after, id, old_row, new_row)
+      and rule_specs.caps_fit(after, id, old_row, new_row)
       and (new_row is not some(survey) or is_well_formed(survey)))
 }
 
 spec fn is_checked_response(before: State, after: State, key: ResponseKey) -> Bool {
   (old_row, new_row) = (before.responses.row(key), after.responses.row(key))
   old_row == new_row
-    or (census.takes_open_places(before, after, key)
+    or (rule_specs.places_fit(before, after, key)
       and rules.has_all_places_or_none(after, key, old_row, new_row)
       and rules.is_screened(after, key, old_row, new_row)
       and rules.keeps_screening_apart(after, key, old_row, new_row)
@@ -128,7 +129,7 @@ pub proof fn a_checked_change_stays_valid(before: State, after: State) {
 proof fn a_survey_stays_valid(before: State, after: State, id: Text) {
   require is_valid_survey(before, id), is_checked_survey(before, after, id)
   require every key: ResponseKey { is_checked_response(before, after, key) }
-  require census.stay_ended(before, after, id)
+  require rule_specs.revives_no_hold(before, after, id)
   claim is_valid_survey(after, id)
 
   survey = after.surveys.row(id) else return
