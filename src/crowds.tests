@@ -9,9 +9,10 @@ import ./holds
 import ./places
 import ./response { Response }
 import ./roles { Role }
-import ./state { State, tea_survey }
+import ./state { State }
 import ./survey { Survey }
 import ./taking
+import ./testing/tiny { tiny_survey }
 
 type Person = Int where 0 <= it < 400
 type CrowdSize = Int where 0 <= it <= 400
@@ -70,7 +71,7 @@ test "later requests rewrite all of a crowd's holds" {
     expect outcome(edit db, :set_cap(is_young: false, 1), at(20)) is none
   }
 
-  expect db.responses.count_by(it => it.timed_out, "tea") == 400 and not db.cutoffs.has("tea")
+  expect db.responses.count_by(it => it.timed_out, "tiny") == 400 and not db.cutoffs.has("tiny")
 }
 
 fn compare_with_prompt_release(size: CrowdSize, steps: [Step]) {
@@ -93,17 +94,17 @@ fn screening(is_young: Bool) -> List<Int> {
 }
 
 fn sitting_of(db: State, person: Person, now: Now) -> taking.Sitting {
-  taking.sitting(fake_user(name_of(person)), db, now, "tea")
+  taking.sitting(fake_user(name_of(person)), db, now, "tiny")
 }
 
 // The crowd fills the survey, and has answered everything. Its holds end by minute 15, apart from
 // the last person's.
 fn crowded_state(size: CrowdSize) -> State {
-  var db = State {}, survey = tea_survey()
+  var db = State {}, survey = tiny_survey()
   for edit quota in survey.quotas { quota.cap = max(size, 1) }
   for person in 0..size {
     (name, picks) = (name_of(person), screening(person % 2 == 0))
-    db.responses.insert(("tea", name), Response {
+    db.responses.insert(("tiny", name), Response {
       stage: :holding(at(if person == size - 1 { 20 } else { 15 - person % 3 })),
       places: survey.matching_quotas(picks),
       screening: Private(name, picks),
@@ -112,7 +113,7 @@ fn crowded_state(size: CrowdSize) -> State {
     })
   }
 
-  db.surveys.insert("tea", survey)
+  db.surveys.insert("tiny", survey)
   db
 }
 
@@ -143,21 +144,21 @@ fn outcome(edit db: State, step: Step, now: Now) -> Text? {
 fn perform(edit db: State, name: Str, step: Step, now: Now) {
   user = fake_user(name)
   match step {
-    :screen(_, is_young) => _ = taking.screen(user, edit db, now, "tea", screening(is_young))
-    :retry(_) => _ = taking.retry(user, edit db, now, "tea")
+    :screen(_, is_young) => _ = taking.screen(user, edit db, now, "tiny", screening(is_young))
+    :retry(_) => _ = taking.retry(user, edit db, now, "tiny")
     :finish(_) => {
-      shown = copy taking.sitting(user, db, now, "tea").picks
-      taking.finish(user, edit db, now, "tea", shown)
+      shown = copy taking.sitting(user, db, now, "tiny").picks
+      taking.finish(user, edit db, now, "tiny", shown)
     }
-    :finish_now(_) => taking.finish_now(user, edit db, now, "tea")
-    :leave(_) => taking.leave(user, edit db, "tea")
+    :finish_now(_) => taking.finish_now(user, edit db, now, "tiny")
+    :leave(_) => taking.leave(user, edit db, "tiny")
     :set_cap(is_young, cap) => {
       // A fake user can't be a researcher, so this takes the steps that quotas.update does.
-      var survey: Survey = db.surveys.get("tea") else panic("it's never deleted")
+      var survey: Survey = db.surveys.get("tiny") else panic("it's never deleted")
       survey.quotas[Int(is_young)].cap = cap
-      holds.release_expired(edit db, "tea", now)
-      places.check_caps(db, "tea", survey.quotas)
-      db.surveys.put("tea", survey)
+      holds.release_expired(edit db, "tiny", now)
+      places.check_caps(db, "tiny", survey.quotas)
+      db.surveys.put("tiny", survey)
     }
     :wait_five_minutes => {}
   }

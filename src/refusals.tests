@@ -5,9 +5,10 @@ import error
 import server/backend { Now, fake_user }
 import server/private_rows { Private }
 import ./response { Response, Stage }
-import ./state { State, tea_survey }
+import ./state { State }
 import ./survey { Survey }
 import ./taking
+import ./testing/tiny { tiny_survey }
 
 const accepted = ""
 const start_first = "Answer the screening questions first."
@@ -43,11 +44,11 @@ test "each request is accepted or refused by where its respondent stands" {
   (standing, is_third_hold, is_open) = (each(Standing.all), each(true, false), each(true, false))
   db = state_with(standing, if is_third_hold { 3 } else { 2 }, is_open)
   (ann, told) = (fake_user("ann"), expected(standing, is_third_hold, is_open))
-  expect refusal_of(db, it => { _ = taking.screen(ann, edit it, now, "tea", [1]) }) == told[0]
-  expect refusal_of(db, it => { _ = taking.retry(ann, edit it, now, "tea") }) == told[1]
-  expect refusal_of(db, it => taking.answer(ann, edit it, now, "tea", "milk", [4])) == told[2]
-  expect refusal_of(db, it => taking.finish(ann, edit it, now, "tea", [1, 3])) == told[2]
-  expect refusal_of(db, it => taking.finish_now(ann, edit it, now, "tea")) == told[3]
+  expect refusal_of(db, it => { _ = taking.screen(ann, edit it, now, "tiny", [1]) }) == told[0]
+  expect refusal_of(db, it => { _ = taking.retry(ann, edit it, now, "tiny") }) == told[1]
+  expect refusal_of(db, it => taking.answer(ann, edit it, now, "tiny", "milk", [4])) == told[2]
+  expect refusal_of(db, it => taking.finish(ann, edit it, now, "tiny", [1, 3])) == told[2]
+  expect refusal_of(db, it => taking.finish_now(ann, edit it, now, "tiny")) == told[3]
 }
 
 fn refusal_of(db: State, request: fn(edit State) fails CallError | error.Error) -> Text {
@@ -59,7 +60,11 @@ fn refusal_of(db: State, request: fn(edit State) fails CallError | error.Error) 
 // Ann has answered everything, unless she's new.
 fn state_with(standing: Standing, holds_used: Size, is_open: Bool) -> State {
   var db = State {}
-  db.surveys.insert("tea", Survey { ..tea_survey(), status: if is_open { :open } else { :closed } })
+  db.surveys.insert("tiny", Survey {
+    ..tiny_survey(),
+    status: if is_open { :open } else { :closed },
+  })
+
   (stage, cutoff): (Stage, Now?) = match standing {
     :new => return db
     :holding => (:holding(now + 1ms), none)
@@ -70,8 +75,8 @@ fn state_with(standing: Standing, holds_used: Size, is_open: Bool) -> State {
     :left => (:left, none)
   }
 
-  if cutoff is some(time) { db.cutoffs.insert("tea", time) }
-  db.responses.insert(("tea", "ann"), Response {
+  if cutoff is some(time) { db.cutoffs.insert("tiny", time) }
+  db.responses.insert(("tiny", "ann"), Response {
     stage,
     places: if stage is :holding(_) | :finished(_) { ["all", "young"] } else { [] },
     screening: Private("ann", [1]),

@@ -52,7 +52,7 @@ pub State is saved_state.Stored {
   staff_role = Role.admin.rank()  // The lowest rank for an export that takes `Staff`.
 
   // This runs after every change, whichever mutation, job or sign-up made it. If a rule is broken,
-  // nothing is saved. state.tests and rules.tests break each of them.
+  // nothing is saved. survey_rules.tests and response_rules.tests break each of them.
   fn rules(before: State, after: State, edit tx: saved_state.Tx) {
     // A new table won't compile until it's listed here, so that it isn't left without a rule.
     State { names: _, surveys: _, responses, cutoffs: _, late_presses: _ } = after

@@ -1,10 +1,13 @@
-// These break each rule about responses on purpose, as state.tests does for surveys and names.
+// These break each rule about responses, holds and places on purpose. survey_rules.tests has the
+// rest.
 import server/private_rows { Private }
+import ../share/questionnaire { Question }
 import ./fixtures { worded }
-import ./response { Stage }
-import ./state { tea_survey }
-
-fn at(time: Duration) -> Moment { Moment.epoch() + time }
+import ./response { Response, ResponseKey, Stage }
+import ./state { State }
+import ./survey { Survey }
+import ./testing/rule_breaking { at, broken_from }
+import ./testing/tiny { tiny_survey }
 
 fn response_of(name: Str, stage: Stage, places: List<Text>, pick: Int) -> Response {
   Response {
@@ -30,34 +33,26 @@ fn nth_hold(name: Str, holds_used: Size, until: Duration) -> Response {
 // and Ed's third hold ends at minute 15.
 fn sample_state() -> State {
   var db = State {}
-  db.surveys.insert("tea", tea_survey())
-  db.surveys.insert("closed", Survey { ..tea_survey(), status: :closed })
-  db.responses.insert(("tea", "ann"), young("ann", :holding(at(15m))))
-  db.responses.insert(("tea", "bo"), older("bo", :finished(at(0m))))
-  db.responses.insert(("tea", "di"), screened_out("di"))
-  db.responses.insert(("tea", "ed"), nth_hold("ed", 3, 15m))
+  db.surveys.insert("tiny", tiny_survey())
+  db.surveys.insert("closed", Survey { ..tiny_survey(), status: :closed })
+  db.responses.insert(("tiny", "ann"), young("ann", :holding(at(15m))))
+  db.responses.insert(("tiny", "bo"), older("bo", :finished(at(0m))))
+  db.responses.insert(("tiny", "di"), screened_out("di"))
+  db.responses.insert(("tiny", "ed"), nth_hold("ed", 3, 15m))
   db
 }
 
-// Returns the name of the rule that the edit breaks, or "" if it's allowed.
 fn broken_by(user_id: Str, time: Duration, make_edit: fn(edit State)) -> Text {
   broken_from(sample_state(), user_id, time, make_edit)
 }
 
-fn broken_from(before: State, user_id: Str, time: Duration, make_edit: fn(edit State)) -> Text {
-  var after = copy before, tx = saved_state.fake_tx(user_id, at(time), Role.admin.rank())
-  make_edit(edit after)
-  saved_state.run_rules(before, after, edit tx)
-  if tx.broken_rule is some(rule) { "{rule.text()}" } else { "" }
-}
-
 fn broken_by_saving(name: Str, time: Duration, response: Response) -> Text {
-  broken_by(name, time, db => db.responses.put(("tea", name), response))
+  broken_by(name, time, db => db.responses.put(("tiny", name), response))
 }
 
 fn broken_by_total_of(cap: Size) -> Text {
   broken_by("rae", 0m, db => {
-    _ = db.surveys.update("tea", survey => { survey.quotas[0].cap = cap })
+    _ = db.surveys.update("tiny", survey => { survey.quotas[0].cap = cap })
   })
 }
 
@@ -85,7 +80,7 @@ test "a respondent has a place in every matching quota, or in none" {
 }
 
 test "nobody else changes a response, except to end an expired hold" {
-  key: ResponseKey = ("tea", "ann")
+  key: ResponseKey = ("tiny", "ann")
   ended = response_of("ann", :timed_out, [], 1)
   expect broken_by("cy", 15m, db => db.responses.put(key, ended)) == ""
   expect broken_by("cy", 15m - 1ms, db => db.responses.put(key, ended)).contains("nobody else")
@@ -96,25 +91,25 @@ test "nobody else changes a response, except to end an expired hold" {
 }
 
 test "a cutoff ends no hold early" {
-  expect broken_by("cy", 15m, db => db.cutoffs.put("tea", at(15m))) == ""
-  expect broken_by("cy", 15m - 1ms, db => db.cutoffs.put("tea", at(15m))).contains("no hold early")
+  expect broken_by("cy", 15m, db => db.cutoffs.put("tiny", at(15m))) == ""
+  expect broken_by("cy", 15m - 1ms, db => db.cutoffs.put("tiny", at(15m))).contains("no hold early")
 }
 
 // Ann's and Ed's holds have been cut off, and Cy has since taken the place for the young.
 fn broken_after_cutoff(user_id: Str, make_edit: fn(edit State)) -> Text {
   var before = sample_state()
-  before.cutoffs.insert("tea", at(15m))
-  before.responses.insert(("tea", "cy"), young("cy", :holding(at(30m))))
+  before.cutoffs.insert("tiny", at(15m))
+  before.responses.insert(("tiny", "cy"), young("cy", :holding(at(30m))))
   broken_from(before, user_id, 15m, make_edit)
 }
 
 test "a hold that was cut off stays ended" {
-  expect broken_after_cutoff("cy", db => db.cutoffs.remove("tea")).contains("stays ended")
-  expect broken_after_cutoff("cy", db => db.cutoffs.put("tea", at(14m))).contains("stays ended")
+  expect broken_after_cutoff("cy", db => db.cutoffs.remove("tiny")).contains("stays ended")
+  expect broken_after_cutoff("cy", db => db.cutoffs.put("tiny", at(14m))).contains("stays ended")
   expect "" == broken_after_cutoff("cy", db => {
-    for name in ["ann", "ed"] { _ = db.responses.update(("tea", name), time_out) }
+    for name in ["ann", "ed"] { _ = db.responses.update(("tiny", name), time_out) }
 
-    db.cutoffs.remove("tea")
+    db.cutoffs.remove("tiny")
   })
 }
 
@@ -123,7 +118,7 @@ test "a hold that was cut off can't be renewed or finished in a full quota" {
     Response { ..young("ann", :holding(at(30m))), holds_used: 2 },
     young("ann", :finished(at(15m))),
   )
-  expect broken_after_cutoff("ann", db => save_late(edit db, ("tea", "ann"), again))
+  expect broken_after_cutoff("ann", db => save_late(edit db, ("tiny", "ann"), again))
     .contains("full quota")
 }
 
@@ -141,11 +136,11 @@ test "a hold starts in someone else's open survey, and lasts its time limit" {
 
 test "a hold is timed from now, unless the clock is behind its survey's cutoff" {
   var before = sample_state()
-  before.cutoffs.insert("tea", at(15m))
+  before.cutoffs.insert("tiny", at(15m))
   (time, right, wrong) = each((20m, 35m, 30m), (15m, 30m, 31m), (10m, 30m, 25m))
   for until in [right, wrong] {
     hold = older("cy", :holding(at(until)))
-    broken = broken_from(before, "cy", time, db => db.responses.put(("tea", "cy"), hold))
+    broken = broken_from(before, "cy", time, db => db.responses.put(("tiny", "cy"), hold))
     expect if until == right { broken == "" } else { broken.contains("a hold starts") }
   }
 }
@@ -162,9 +157,9 @@ test "only “Finish now” counts someone who has no unexpired hold" {
   expect broken_by_saving("ann", 15m, finished).contains("only “Finish now”")
 
   var before = sample_state()
-  before.late_presses.add("tea")
-  _ = before.responses.update(("tea", "ann"), time_out)
-  expect broken_from(before, "ann", 15m, db => db.responses.put(("tea", "ann"), finished))
+  before.late_presses.add("tiny")
+  _ = before.responses.update(("tiny", "ann"), time_out)
+  expect broken_from(before, "ann", 15m, db => db.responses.put(("tiny", "ann"), finished))
     .contains("only “Finish now”")
 }
 
@@ -173,7 +168,7 @@ test "finishing takes an unexpired hold, or one that could be renewed" {
     expect broken_by(
       "ann",
       time,
-      db => save_late(edit db, ("tea", "ann"), young("ann", :finished(at(time)))),
+      db => save_late(edit db, ("tiny", "ann"), young("ann", :finished(at(time)))),
     ) == ""
   }
 
@@ -192,18 +187,18 @@ fn broken_by_late_finish(survey_id: Str, stage: Stage, finished: Response) -> Te
 
 test "a late finish takes a hold that ran out, an open survey, room and every answer" {
   done = Stage.finished(at(1m))
-  expect broken_by_late_finish("tea", :timed_out, older("cy", done)) == ""
+  expect broken_by_late_finish("tiny", :timed_out, older("cy", done)) == ""
   for rule in [
-    broken_by_late_finish("tea", :turned_away, older("cy", done)),
-    broken_by_late_finish("tea", :left, older("cy", done)),
+    broken_by_late_finish("tiny", :turned_away, older("cy", done)),
+    broken_by_late_finish("tiny", :left, older("cy", done)),
     broken_by_late_finish("closed", :timed_out, older("cy", done)),
   ] {
     expect rule.contains("finishing takes")
   }
 
-  expect broken_by_late_finish("tea", :timed_out, young("cy", done)).contains("full quota")
+  expect broken_by_late_finish("tiny", :timed_out, young("cy", done)).contains("full quota")
   blank = Response { ..older("cy", done), answers: Private("cy", []) }
-  expect broken_by_late_finish("tea", :timed_out, blank).contains("every main question")
+  expect broken_by_late_finish("tiny", :timed_out, blank).contains("every main question")
 }
 
 test "a late finish changes no answer" {
@@ -242,15 +237,15 @@ test "a finished survey answers every main question" {
 
 // Ann holds a place in a survey that has a third question, and then saves these answers.
 fn broken_by_answers(third: Question, stage: Stage, answers: List<Int>) -> Text {
-  var before = State {}, survey = tea_survey()
+  var before = State {}, survey = tiny_survey()
   survey.questions.push(third)
-  before.surveys.insert("tea", survey)
-  before.responses.insert(("tea", "ann"), young("ann", :holding(at(15m))))
+  before.surveys.insert("tiny", survey)
+  before.responses.insert(("tiny", "ann"), young("ann", :holding(at(15m))))
 
   placed = young("ann", stage)
-  places = if is_placed(placed) { placed.places } else { [] }
+  places = if stage is :holding(_) | :finished(_) { placed.places } else { [] }
   response = Response { ..placed, places, answers: Private("ann", answers) }
-  broken_from(before, "ann", 0m, db => db.responses.put(("tea", "ann"), response))
+  broken_from(before, "ann", 0m, db => db.responses.put(("tiny", "ann"), response))
 }
 
 // It's asked only of the young who take milk.
@@ -273,9 +268,9 @@ test "nobody has an answer to a skipped question" {
 
 test "nobody keeps an answer that their new screening answer skips" {
   var before = sample_state()
-  _ = before.surveys.update("tea", survey => { survey.questions[1].condition = [1] })
+  _ = before.surveys.update("tiny", survey => { survey.questions[1].condition = [1] })
   changed = each(older("ann", :holding(at(15m))), response_of("ann", :turned_away, [], 2))
-  expect broken_from(before, "ann", 0m, db => db.responses.put(("tea", "ann"), changed))
+  expect broken_from(before, "ann", 0m, db => db.responses.put(("tiny", "ann"), changed))
     .contains("skipped question")
 }
 
@@ -289,7 +284,7 @@ test "no answer has an exclusive choice along with another" {
 }
 
 test "a finished survey is never changed or removed" {
-  expect broken_by("bo", 0m, db => db.responses.remove(("tea", "bo"))).contains("never changed")
+  expect broken_by("bo", 0m, db => db.responses.remove(("tiny", "bo"))).contains("never changed")
   expect broken_by_saving("bo", 0m, older("bo", :holding(at(15m)))).contains("never changed")
 }
 
@@ -299,7 +294,7 @@ test "whoever is screened out stays out" {
   expect broken_by_saving("di", 0m, older("di", :holding(at(15m)))).contains("stays out")
   expect broken_by_saving("di", 0m, Response { ..erased, stage: :turned_away })
     .contains("stays out")
-  expect broken_by("di", 0m, db => db.responses.remove(("tea", "di"))).contains("stays out")
+  expect broken_by("di", 0m, db => db.responses.remove(("tiny", "di"))).contains("stays out")
 }
 
 test "each hold is counted, and nobody starts a fourth" {
@@ -311,7 +306,7 @@ test "each hold is counted, and nobody starts a fourth" {
     broken_by_saving("cy", 0m, nth_hold("cy", 0, 15m)),
     broken_by_saving("ann", 0m, nth_hold("ann", 2, 15m)),
     broken_by_saving("ed", 0m, Response { ..left, holds_used: 2 }),
-    broken_by("ed", 0m, db => db.responses.remove(("tea", "ed"))),
+    broken_by("ed", 0m, db => db.responses.remove(("tiny", "ed"))),
   ] {
     expect rule.contains("each hold is counted")
   }
@@ -321,12 +316,12 @@ test "no change rewrites more than 100 responses" {
   var before = sample_state()
   size = each(100, 101)
   for i in 0..size {
-    before.responses.insert(("tea", "{i}"), older("{i}", :holding(at(1m))))
+    before.responses.insert(("tiny", "{i}"), older("{i}", :holding(at(1m))))
   }
 
   broken = broken_from(before, "cy", 1m, db => {
     for i in 0..size {
-      db.responses.put(("tea", "{i}"), response_of("{i}", :timed_out, [], 2))
+      db.responses.put(("tiny", "{i}"), response_of("{i}", :timed_out, [], 2))
     }
   })
 
