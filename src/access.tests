@@ -4,17 +4,18 @@ import server/scenarios { Reply, TestClient, anonymous, wait }
 import server/two_worlds
 import ../share/questionnaire { Wording }
 import ./account { joined, signed_in }
-import ./fixtures {
-  Study, black, capped, elderly, green, lemon, milk, north, south, sugar, tea_draft, tea_study,
-  young,
-}
 import ./main { play }
 import ./people { invited }
-import ./questions { yes_or_no }
-import ./surveys { new_draft, researcher }
+import ./questions
+import ./surveys
 import ./quotas
 import ./results
 import ./taking
+import ./testing/study { Study, new_draft, researcher }
+import ./testing/tea {
+  black, elderly, green, lemon, milk, north, south, sugar, tea_draft, tea_study, young,
+}
+import ./testing/wordings { capped, yes_or_no }
 
 // This fails if a user can see or change what's another's, or use what's only for staff. It finds
 // each export by itself, and the list has what the app is meant to share.

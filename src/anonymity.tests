@@ -5,14 +5,16 @@ import server/scenarios { Reply, TestClient, wait }
 import server/two_worlds
 import ../share/quota_terms { Terms }
 import ./account { joined, signed_in }
-import ./coffee { coffee_draft, from_55, to_34, under_18 }
-import ./fixtures { Study, capped, elderly, green, milk, north, south, tea_study, young }
 import ./main { play }
 import ./people
 import ./questions
 import ./quotas
 import ./surveys
 import ./taking
+import ./testing/coffee { coffee_draft, from_55, to_34, under_18 }
+import ./testing/study { Study }
+import ./testing/tea { elderly, green, milk, north, south, tea_study, young }
+import ./testing/wordings { capped }
 
 with scenarios
 

@@ -2,14 +2,14 @@
 import test_tabs { BrowserTab, css, open_tab, role }
 import server/scenarios { becomes_true, wait }
 import ./account { join_by_form, joined }
-import ./coffee { coffee_study, to_34 }
-import ./fixtures {
-  Study, black, capped, click_each, click_while_behind, elderly, green, lemon, milk, north, south,
-  tea_study, young,
-}
 import ./main { play }
-import ./surveys { new_draft }
+import ./surveys
 import ./taking
+import ./testing/coffee { coffee_study, to_34 }
+import ./testing/study { Study, new_draft }
+import ./testing/tabs { click_each, click_while_behind }
+import ./testing/tea { black, elderly, green, lemon, milk, north, south, tea_study, young }
+import ./testing/wordings { capped }
 
 with scenarios, test_tabs
 

@@ -2,12 +2,12 @@
 import test_tabs { BrowserTab, css }
 import server/scenarios
 import ./account { joined }
-import ./coffee {
+import ./main { play }
+import ./testing/coffee {
   cafe, cups, four_or_more, from_55, has_card, midlands, never_buys, no_card, no_cups, north, one,
   online, price, routed_draft, south, supermarket, taste, to_34, to_54, two_or_three,
 }
-import ./fixtures { Study }
-import ./main { play }
+import ./testing/study { Study }
 
 with scenarios
 

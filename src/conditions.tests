@@ -2,11 +2,14 @@
 import calls { Seen }
 import test_tabs { css, role }
 import server/scenarios { wait }
-import ./coffee { buy, cafe, card, cups, matters, no_cups, online, routed_draft, to_34 }
-import ./fixtures { Study, click_each, green, north, tea_draft, worded, young }
 import ./main { play }
 import ./questions
 import ./surveys
+import ./testing/coffee { buy, cafe, card, cups, matters, no_cups, online, routed_draft, to_34 }
+import ./testing/study { Study }
+import ./testing/tabs { click_each, move_up }
+import ./testing/tea { green, lemon, north, tea_draft, young }
+import ./testing/wordings { worded }
 
 with scenarios
 
@@ -111,7 +114,7 @@ test "a researcher ticks choices of screening questions and of earlier main ones
     tab.click("Add a main question")
     for field in ["Question", "Choice 1", "Choice 2"] { tab.type(field, "My {field}") }
     click_each(tab, [role(:checkbox, "Lemon"), "Add question"])
-    expect study.design().questions[4].condition == [fixtures.lemon]
+    expect study.design().questions[4].condition == [lemon]
 
     tab.click("Edit Region?")
     tab.type("Kind", "single")
@@ -140,7 +143,7 @@ test "a question that's dropped where its condition would break goes back" with 
     study = tea_draft([])
     study.reword(3, it => { it.condition = [green] })
     tab = study.open_panel("questions")
-    questions.move_up(tab, "With what?")
+    move_up(tab, "With what?")
     expect tab.screen().contains("That would break the condition of “With what?”")
     expect tab.texts(css(".main-questions strong")) == ["Which tea?", "With what?"]
   })

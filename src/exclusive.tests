@@ -2,8 +2,10 @@
 import test_tabs { BrowserTab, css }
 import server/scenarios
 import ./account { joined }
-import ./fixtures { Study, click_each, green, lemon, milk, north, sugar, tea_draft, young }
 import ./main { play }
+import ./testing/study { Study }
+import ./testing/tabs { click_each }
+import ./testing/tea { green, lemon, milk, north, sugar, tea_draft, young }
 
 with scenarios
 

@@ -1,10 +1,12 @@
 import test_tabs { css }
 import server/scenarios { becomes_true, wait }
 import ./account { joined, signed_in }
-import ./coffee { cafe, coffee_study, one, taste, to_34 }
-import ./fixtures { capped, elderly, green, milk, north, south, table_rows, tea_study, young }
 import ./main { play }
 import ./people { id_of }
+import ./testing/coffee { cafe, coffee_study, one, taste, to_34 }
+import ./testing/tabs { table_rows }
+import ./testing/tea { elderly, green, milk, north, south, tea_study, young }
+import ./testing/wordings { capped }
 
 with scenarios, test_tabs
 

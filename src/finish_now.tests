@@ -2,13 +2,14 @@
 import test_tabs { BrowserTab, css }
 import server/scenarios { TestClient, becomes_true, kill, start, wait }
 import ./account { joined }
-import ./coffee {
+import ./main { play }
+import ./surveys
+import ./testing/coffee {
   buy, cafe, coffee_draft, coffee_study, cups, fill_young_southerners, from_55, matters, north, one,
   south, taste, to_34, to_54,
 }
-import ./fixtures { Study, click_each, click_while_behind }
-import ./main { play }
-import ./surveys
+import ./testing/study { Study }
+import ./testing/tabs { click_each, click_while_behind }
 
 with scenarios, test_tabs
 

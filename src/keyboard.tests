@@ -2,9 +2,9 @@
 import test_tabs { css }
 import server/scenarios
 import ./account { joined }
-import ./coffee { coffee_study }
-import ./fixtures { click_each }
 import ./main { play }
+import ./testing/coffee { coffee_study }
+import ./testing/tabs { click_each }
 
 with scenarios, test_tabs
 

@@ -2,11 +2,11 @@
 import tasks
 import server/scenarios { TestClient, wait }
 import ./account { joined }
-import ./coffee { cafe, coffee_study, fill_young_southerners, one, south, taste, to_34 }
-import ./fixtures { Study }
 import ./main { play }
 import ./surveys
 import ./taking
+import ./testing/coffee { cafe, coffee_study, fill_young_southerners, one, south, taste, to_34 }
+import ./testing/study { Study }
 
 with scenarios
 

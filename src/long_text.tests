@@ -4,14 +4,16 @@ import server/scenarios { anonymous, checkpoint, wait }
 import ../share/questionnaire { Kind, Label }
 import ../share/survey_details { Details }
 import ./account { joined, mailed_code, signed_in }
-import ./coffee { coffee_draft, matters }
-import ./fixtures { Study, capped, click_each, worded }
 import ./main { play }
 import ./people
 import ./questions
 import ./quotas
 import ./reset
-import ./surveys { researcher }
+import ./surveys
+import ./testing/coffee { coffee_draft, matters }
+import ./testing/study { Study, researcher }
+import ./testing/tabs { click_each }
+import ./testing/wordings { capped, worded }
 
 with scenarios, test_tabs
 

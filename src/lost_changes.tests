@@ -3,10 +3,13 @@ import test_server { every_time }
 import test_tabs { BrowserTab, css }
 import server/scenarios { TestClient, wait }
 import ./account { joined }
-import ./coffee { cafe, coffee_study, four_or_more, north, one, online, price, taste, to_34 }
-import ./fixtures { Study, click_each }
 import ./main { play }
 import ./surveys
+import ./testing/coffee {
+  cafe, coffee_study, four_or_more, north, one, online, price, taste, to_34,
+}
+import ./testing/study { Study }
+import ./testing/tabs { click_each }
 
 with scenarios, test_tabs
 

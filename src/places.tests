@@ -5,14 +5,16 @@ import server/scenarios { TestClient, kill, start, wait }
 import ../share/survey_details { Details }
 import ./account { joined }
 import ./fieldwork
-import ./fixtures { Study, capped, elderly, north, south, tea_study, worded, young }
 import ./main { play }
 import ./model { Action, Age, Group, Limit, Model, Person, Profile, Region, Standing, Tastes, Tea }
 import ./questions
 import ./quotas
 import ./results
-import ./surveys { new_draft, researcher }
+import ./surveys
 import ./taking { ShownStage }
+import ./testing/study { Study, new_draft, researcher }
+import ./testing/tea { elderly, north, south, tea_study, young }
+import ./testing/wordings { capped, worded }
 
 with scenarios
 

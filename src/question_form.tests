@@ -1,9 +1,9 @@
 // A question's form is longer than the screen.
 import test_tabs { BrowserTab, css, role }
 import server/scenarios { wait }
-import ./coffee { cafe, coffee_draft, matters }
-import ./fixtures { click_each }
 import ./main { play }
+import ./testing/coffee { cafe, coffee_draft, matters }
+import ./testing/tabs { click_each }
 
 with scenarios, test_tabs
 

@@ -2,7 +2,10 @@ import test_tabs { BrowserTab, css }
 import server/scenarios { TestClient }
 import ../share/questionnaire { Choice, Kind, Prompt }
 import ./main { play }
-import ./surveys { new_draft, researcher }
+import ./surveys
+import ./testing/study { new_draft, researcher }
+import ./testing/tabs { move_up }
+import ./testing/wordings { yes_or_no }
 
 with scenarios
 
@@ -15,20 +18,6 @@ fn write_question(tab: BrowserTab, section: Str, prompt: Str, labels: [Str]) {
   }
 
   tab.click("Add question")
-}
-
-pub fn move_up(tab: BrowserTab, name: Str) {
-  tab.click("Move {name}")
-  tab.press("up")
-  tab.press("enter")
-}
-
-pub fn yes_or_no(prompt: Prompt, kind: Kind, yes_id: Int, no_id: Int) -> Wording {
-  Wording {
-    prompt,
-    kind,
-    choices: [Choice { id: yes_id, label: "Yes" }, Choice { id: no_id, label: "No" }],
-  }
 }
 
 fn questions_of(author: TestClient, id: Str) -> List<Question> {

@@ -2,13 +2,14 @@ import test_tabs { css }
 import server/scenarios { wait }
 import ../share/questionnaire { Wording }
 import ./account { joined }
-import ./coffee { cafe, coffee_draft, one, taste, to_34 }
-import ./fixtures {
-  Study, capped, click_each, elderly, north, table_rows, tea_draft, worded, young, green,
-}
 import ./main { play }
-import ./questions { yes_or_no }
+import ./questions
 import ./surveys
+import ./testing/coffee { cafe, coffee_draft, one, taste, to_34 }
+import ./testing/study { Study }
+import ./testing/tabs { click_each, table_rows }
+import ./testing/tea { elderly, green, north, tea_draft, young }
+import ./testing/wordings { capped, worded, yes_or_no }
 
 with scenarios
 

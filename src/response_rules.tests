@@ -2,12 +2,12 @@
 // rest.
 import server/private_rows { Private }
 import ../share/questionnaire { Question }
-import ./fixtures { worded }
 import ./response { Response, ResponseKey, Stage }
 import ./state { State }
 import ./survey { Survey }
 import ./testing/rule_breaking { at, broken_from }
 import ./testing/tiny { tiny_survey }
+import ./testing/wordings { worded }
 
 fn response_of(name: Str, stage: Stage, places: List<Text>, pick: Int) -> Response {
   Response {

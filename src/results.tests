@@ -1,15 +1,14 @@
 import test_tabs { css }
 import server/scenarios { anonymous, consistently, wait }
 import ./account { joined, signed_in }
-import ./coffee {
+import ./main { play }
+import ./testing/coffee {
   buy, cafe, coffee_draft, coffee_study, cups, matters, one, online, price, taste, to_34,
 }
-import ./fixtures {
-  Study, black, capped, click_each, elderly, green, lemon, milk, north, south, sugar, tea_study,
-  young,
-}
-import ./main { play }
-import ./surveys { researcher }
+import ./testing/study { Study, researcher }
+import ./testing/tabs { click_each }
+import ./testing/tea { black, elderly, green, lemon, milk, north, south, sugar, tea_study, young }
+import ./testing/wordings { capped }
 
 with scenarios
 

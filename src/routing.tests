@@ -2,14 +2,15 @@
 import test_tabs { BrowserTab, css }
 import server/scenarios { TestClient, kill, start, wait }
 import ./account { joined }
-import ./coffee {
-  buy, cafe, card, cups, from_55, has_card, matters, never_buys, no_cups, north, one, online, price,
-  routed_draft, south, taste, to_34, to_54,
-}
 import ./fieldwork
-import ./fixtures { Study, click_each, click_while_behind }
 import ./main { play }
 import ./taking
+import ./testing/coffee {
+  buy, cafe, card, cups, from_55, matters, never_buys, no_cups, north, one, online, price,
+  routed_draft, taste, to_34, to_54,
+}
+import ./testing/study { Study }
+import ./testing/tabs { click_each, click_while_behind }
 
 with scenarios, test_tabs
 

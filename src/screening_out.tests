@@ -3,13 +3,14 @@ import tasks
 import test_tabs { css }
 import server/scenarios { kill, start, wait }
 import ./account { joined }
-import ./coffee {
-  coffee_draft, coffee_study, fill_young_southerners, north, south, to_34, under_18,
-}
-import ./fixtures { Study, click_each, click_while_behind }
 import ./main { play }
 import ./surveys
 import ./taking
+import ./testing/coffee {
+  coffee_draft, coffee_study, fill_young_southerners, north, south, to_34, under_18,
+}
+import ./testing/study { Study }
+import ./testing/tabs { click_each, click_while_behind }
 
 with scenarios
 

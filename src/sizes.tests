@@ -6,15 +6,17 @@ import server/scenarios { kill, start, wait }
 import ../share/questionnaire { Kind, Label, Prompt, max_choices, max_questions }
 import ../share/quota_terms { QuotaName }
 import ./account { joined, signed_in }
-import ./coffee { cafe, coffee_draft, one, south, taste, to_34 }
 import ./fieldwork
-import ./fixtures { Study, capped, click_each, worded }
 import ./main { play, play_with_memory }
 import ./questions
 import ./quotas { max_quotas }
 import ./results
-import ./surveys { new_draft, researcher }
+import ./surveys
 import ./taking
+import ./testing/coffee { cafe, coffee_draft, one, south, taste, to_34 }
+import ./testing/study { Study, new_draft, researcher }
+import ./testing/tabs { click_each }
+import ./testing/wordings { capped, worded }
 
 with scenarios
 

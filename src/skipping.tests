@@ -2,13 +2,13 @@
 import tasks
 import server/scenarios { TestClient }
 import ./account { joined }
-import ./coffee {
+import ./main { play }
+import ./taking
+import ./testing/coffee {
   buy, cafe, card, cups, from_55, has_card, matters, no_cups, north, one, online, price,
   routed_draft, taste, to_34, under_18,
 }
-import ./fixtures { Study }
-import ./main { play }
-import ./taking
+import ./testing/study { Study }
 
 with scenarios
 

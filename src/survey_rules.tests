@@ -1,12 +1,12 @@
 // These break each rule about names and surveys on purpose. response_rules.tests has the rest.
 import ../share/questionnaire { Question }
 import ../share/survey_details { Details }
-import ./questions { yes_or_no }
 import ./roles { Role }
 import ./state { State }
 import ./survey { Survey }
 import ./testing/rule_breaking { broken_from }
 import ./testing/tiny { tiny_survey }
+import ./testing/wordings { yes_or_no }
 
 fn draft_by(author_id: Str) -> Survey { Survey { author_id, details: Details { title: "Tea" } } }
 

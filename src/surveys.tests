@@ -1,20 +1,17 @@
 import test_tabs
 import server/scenarios { TestClient, anonymous, wait }
 import ./account { joined, signed_in }
-import ./coffee { coffee_study }
-import ./fixtures { capped, click_each, elderly, north, table_rows, tea_draft, tea_study, young }
 import ./main { play }
 import ./people { id_of, invited }
-import ./questions { yes_or_no }
+import ./questions
 import ./quotas
+import ./testing/coffee { coffee_study }
+import ./testing/study { new_draft, researcher }
+import ./testing/tabs { table_rows }
+import ./testing/tea { elderly, north, tea_draft, tea_study, young }
+import ./testing/wordings { capped, yes_or_no }
 
 with scenarios
-
-pub fn researcher(name: Str) -> TestClient { invited(name, :researcher).0 }
-
-pub fn new_draft(author: TestClient) -> Text {
-  author.send(Server.surveys.create(Details { title: "Tea", hold_minutes: 10 }))
-}
 
 test "a researcher starts a survey, and is told what's wrong with its details" with test_tabs {
   play(() => {

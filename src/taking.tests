@@ -4,10 +4,11 @@ import tasks
 import server/scenarios { kill, start, wait }
 import ./account { joined }
 import ./fieldwork
-import ./fixtures { black, capped, elderly, green, milk, north, south, tea_draft, tea_study, young }
 import ./main { play }
 import ./quotas
 import ./surveys
+import ./testing/tea { black, elderly, green, milk, north, south, tea_draft, tea_study, young }
+import ./testing/wordings { capped }
 
 with scenarios
 

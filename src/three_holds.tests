@@ -3,11 +3,14 @@ import tasks
 import test_tabs { BrowserTab, css }
 import server/scenarios { TestClient, kill, start, wait }
 import ./account { joined }
-import ./coffee { coffee_study, fill_young_southerners, north, south, to_34, to_54, under_18 }
-import ./fixtures { Study, click_each }
 import ./main { play }
 import ./surveys
 import ./taking
+import ./testing/coffee {
+  coffee_study, fill_young_southerners, north, south, to_34, to_54, under_18,
+}
+import ./testing/study { Study }
+import ./testing/tabs { click_each }
 
 with scenarios
 

@@ -2,8 +2,8 @@
 import /share/questionnaire { Question }
 import /share/quota_terms { Quota }
 import /share/survey_details { Details }
-import ../questions { yes_or_no }
 import ../survey { Survey }
+import ./wordings { yes_or_no }
 
 // Rae's open survey has one place for the young, who are those who pick 1.
 pub fn tiny_survey() -> Survey {

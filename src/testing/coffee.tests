@@ -1,9 +1,10 @@
 // The example survey, for the scenes that start from it.
-import ../share/questionnaire { Choice, Wording }
-import ./account { joined }
-import ./fixtures { Study, worded }
-import ./questions
-import ./surveys { researcher }
+import /share/questionnaire { Choice, Wording }
+import ../account { joined }
+import ../questions
+import ../surveys
+import ./study { Study, researcher }
+import ./wordings { worded }
 
 // The ids of its screening choices.
 pub const under_18 = 10

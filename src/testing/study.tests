@@ -1,26 +1,23 @@
-// The survey that most scenes use, and ways to read its screens back.
+// A Study is a survey on a scene's server, with Rae, who wrote it. Its methods make the calls that
+// the page would. tea.tests and coffee.tests each have one to start from.
 import calls { Edit, Seen }
-import test_tabs { BrowserTab, css }
+import test_tabs { BrowserTab }
 import server/scenarios { TestClient, wait }
-import ../share/questionnaire { Choice, Kind, Label, Prompt, Wording, main_questions }
-import ../share/quota_terms { Cap, QuotaName, Terms }
-import ../share/survey_details { Details, HoldMinutes }
-import ./fieldwork
-import ./questions
-import ./quotas
-import ./surveys { Design, new_draft, researcher }
-import ./taking { ShownStage }
+import /share/questionnaire { Wording, main_questions }
+import /share/quota_terms { Cap, Terms }
+import /share/survey_details { Details, HoldMinutes }
+import ../fieldwork
+import ../people { invited }
+import ../questions
+import ../quotas
+import ../surveys { Design }
+import ../taking { ShownStage }
 
-// The ids of its choices.
-pub const young = 1
-pub const elderly = 2
-pub const north = 3
-pub const south = 4
-pub const green = 5
-pub const black = 6
-pub const milk = 7
-pub const sugar = 8
-pub const lemon = 9
+pub fn researcher(name: Str) -> TestClient { invited(name, :researcher).0 }
+
+pub fn new_draft(author: TestClient) -> Text {
+  author.send(Server.surveys.create(Details { title: "Tea", hold_minutes: 10 }))
+}
 
 pub data Study { rae: TestClient, id: Text }
 
@@ -29,29 +26,6 @@ pub fn Study.design(self) -> Design { @rae.send(Server.surveys.design(@id)) }
 pub fn Study.open_panel(self, name: Str) -> BrowserTab {
   @rae.open_tab("/surveys/{@id}?show={name}")
 }
-
-pub fn capped(name: QuotaName, cap: Cap, choice_ids: List<Int>) -> Terms {
-  Terms { name, cap, choice_ids }
-}
-
-// Rae writes a survey that holds places for ten minutes.
-pub fn tea_draft(caps: [Terms]) -> Study {
-  rae = researcher("rae")
-  id = new_draft(rae)
-  for wording in [
-    worded("Age?", :screening, young, ["Young", "Elderly"]),
-    worded("Region?", :screening, north, ["North", "South"]),
-    worded("Which tea?", :single, green, ["Green", "Black"]),
-    worded("With what?", :multiple, milk, ["Milk", "Sugar", "Lemon"]),
-  ] {
-    rae.send(Server.questions.add(id, wording))
-  }
-
-  for terms in caps { rae.send(Server.quotas.add(id, terms)) }
-  Study { rae, id }
-}
-
-pub fn tea_study(caps: [Terms]) -> Study { tea_draft(caps).published() }
 
 pub fn Study.published(self) -> Study {
   @rae.send(Server.surveys.publish(Seen.of(@design())))
@@ -157,31 +131,4 @@ pub fn Study.stage_of(self, person: TestClient) -> ShownStage? {
 
 pub fn Study.picks_of(self, person: TestClient) -> List<Int> {
   person.send(Server.taking.sitting(@id)).picks
-}
-
-pub fn worded(prompt: Prompt, kind: Kind, first_id: Int, labels: [Label]) -> Wording {
-  choices = List.filled_by(labels.size, i => Choice { id: first_id + i, label: labels[i] })
-  Wording { prompt, kind, choices }
-}
-
-pub fn click_each(tab: BrowserTab, labels: [Str]) {
-  for label in labels { tab.click(label) }
-}
-
-// The tab misses what its person does on another device.
-pub fn click_while_behind(tab: BrowserTab, label: Str, elsewhere: fn()) {
-  tab.set_network(:offline)
-  elsewhere()
-  tab.click(label)
-  tab.set_network(:ok)
-  wait(20s)
-}
-
-// Returns each row of the table on the screen, as the cells that have text.
-pub fn table_rows(tab: BrowserTab) -> List<Text> {
-  width = tab.count(css("thead th"))
-  if width == 0 { return [] }
-  tab.texts(css("tbody td"))
-    .chunks(width)
-    .map(row => row.filter(it => not it.is_blank()).join(" | "))
 }
