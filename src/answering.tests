@@ -13,8 +13,6 @@ import ./testing/wordings { capped }
 
 with scenarios, test_tabs
 
-fn Study.open_as(self, name: Str) -> BrowserTab { joined(name).open_tab("/take/{@id}") }
-
 fn full_up_north() -> Study {
   study = tea_study([capped("Up north", 1, [north])])
   study.complete(joined("nora"), [young, north, green, milk])
@@ -43,7 +41,7 @@ test "a newcomer follows a survey's link, joins, and finishes it" {
 // A tab here shares the server's clock, so test/countdown.py tries those that are wrong.
 test "the countdown has no figure until it has learned the time, and then outlasts an outage" {
   play(() => {
-    tab = tea_study([]).open_as("ann")
+    tab = tea_study([]).open_survey(joined("ann"))
     click_each(tab, ["Young", "South", "Continue", "Quorum"])
     tab.set_network(:offline)
     tab.back()
@@ -79,7 +77,7 @@ test "answers outlast a reload and an expired hold" {
 test "the slower of two people loses the last place, and gets it when the other leaves" {
   play(() => {
     study = tea_study([capped("Youth", 1, [young])])
-    (ann, bo) = (study.open_as("ann"), study.open_as("bo"))
+    (ann, bo) = (study.open_survey(joined("ann")), study.open_survey(joined("bo")))
     bo.set_network(:late_request(1s))
     click_each(bo, ["Young", "South", "Continue"])
     click_each(ann, ["Young", "North", "Continue"])
@@ -98,7 +96,7 @@ test "the slower of two people loses the last place, and gets it when the other 
 
 test "a respondent is warned before changing a screening answer" {
   play(() => {
-    tab = full_up_north().open_as("ann")
+    tab = full_up_north().open_survey(joined("ann"))
     click_each(tab, ["Young", "South", "Continue", "Change"])
     expect tab.is_checked("South") and tab.has_text(css(".alert"), "you'll lose your place")
     click_each(tab, ["North", "Cancel", "Change", "Elderly", "Continue"])
@@ -113,7 +111,7 @@ test "a holder who meets a full quota in a closed survey can go back once it's r
     study = coffee_study()
     study.set_cap("Young southerners", 1)
     expect study.screen(joined("ed"), [to_34, coffee.south])
-    flo = study.open_as("flo")
+    flo = study.open_survey(joined("flo"))
     click_each(flo, ["18–34", "North", "Continue", "One", "Café", "Taste"])
     study.rae.send(Server.surveys.set_open(study.id, false))
     click_each(flo, ["Change", "South", "Continue"])
@@ -131,7 +129,7 @@ test "a holder who meets a full quota in a closed survey can go back once it's r
 test "a reload before Continue clears the screening answers, and saves nothing" {
   play(() => {
     study = coffee_study()
-    gus = study.open_as("gus")
+    gus = study.open_survey(joined("gus"))
     click_each(gus, ["Under 18", "North"])
     gus.reload()
     expect gus.is_visible("Continue") and gus.count(css(".choice:has(:checked)")) == 0
@@ -141,7 +139,7 @@ test "a reload before Continue clears the screening answers, and saves nothing" 
 
 test "a respondent finishes, whatever the network does to their last press" {
   play(() => {
-    tab = tea_study([capped("Total", 1, [])]).open_as("ann")
+    tab = tea_study([capped("Total", 1, [])]).open_survey(joined("ann"))
     click_each(tab, ["Young", "South", "Continue", "Green", "Milk"])
     tab.set_network(each(:lost_request(1), :lost_reply(1), :repeat(5s)))
     tab.click("Finish")
@@ -167,7 +165,7 @@ test "the first screen lists open surveys, and closed ones only for those who be
 
 test "ticks show at once on a slow connection, and none is lost" {
   play(() => {
-    tab = tea_study([]).open_as("ann")
+    tab = tea_study([]).open_survey(joined("ann"))
     click_each(tab, ["Young", "South", "Continue"])
     tab.set_network(:late_request(1s))
     click_each(tab, ["Milk", "Lemon"])
@@ -181,7 +179,7 @@ test "ticks show at once on a slow connection, and none is lost" {
 test "Finish counts an answer that was still being saved when it was pressed" {
   play(() => {
     (study, ann) = (tea_study([]), joined("ann"))
-    tab = ann.open_tab("/take/{study.id}")
+    tab = study.open_survey(ann)
     click_each(tab, ["Young", "South", "Continue", "Green"])
     tab.set_network(each(:late_request(1s), :late_reply(1s), :lost_reply(1)))
     click_each(tab, ["Lemon", "Black", "Finish"])
@@ -193,7 +191,7 @@ test "Finish counts an answer that was still being saved when it was pressed" {
 
 test "a press of Finish that arrives after the deadline isn't counted" {
   play(() => {
-    tab = tea_study([]).open_as("ann")
+    tab = tea_study([]).open_survey(joined("ann"))
     click_each(tab, ["Young", "South", "Continue", "Green", "Milk"])
     wait(10m - 1s)
     tab.set_network(:late_request(1500ms))
@@ -206,7 +204,7 @@ test "a press of Finish that arrives after the deadline isn't counted" {
 test "checking again on a screen that's out of date doesn't undo a corrected answer" {
   play(() => {
     (study, ann) = (full_up_north(), joined("ann"))
-    tab = ann.open_tab("/take/{study.id}")
+    tab = study.open_survey(ann)
     click_each(tab, ["Young", "North", "Continue"])
     click_while_behind(tab, "Check again", () => { expect study.screen(ann, [young, south]) })
     expect tab.texts(css(".about-you .badge")) == ["Young", "South"] and tab.is_visible("Finish")
@@ -216,7 +214,7 @@ test "checking again on a screen that's out of date doesn't undo a corrected ans
 test "Finish doesn't count an answer that the screen didn't show" {
   play(() => {
     (study, ann) = (tea_study([]), joined("ann"))
-    tab = ann.open_tab("/take/{study.id}")
+    tab = study.open_survey(ann)
     click_each(tab, ["Young", "South", "Continue", "Green", "Milk"])
     click_while_behind(tab, "Finish", () => study.answer(ann, [black, lemon]))
     expect study.stage_of(ann) is some(:holding(_)) and tab.is_checked("Black")
@@ -231,8 +229,7 @@ test "whatever a screen has missed, its button changes no answer, and counts onl
   set_time_limit(5m)
   play(() => {
     (study, ann) = (full_up_north(), joined("ann"))
-    (tab, button) =
-      (ann.open_tab("/take/{study.id}"), each("Finish", "Get a new place", "Check again"))
+    (tab, button) = (study.open_survey(ann), each("Finish", "Get a new place", "Check again"))
     click_each(tab, ["Young", "South", "Continue", "Green", "Milk"])
     if button == "Get a new place" { wait(10m) }
     if button == "Check again" { click_each(tab, ["Change", "North", "Continue"]) }

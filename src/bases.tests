@@ -24,8 +24,7 @@ fn five_finished() -> Study {
   for i, picks in finished { study.complete(joined("person{i}"), picks) }
 
   late = joined("late")
-  expect study.screen(late, finished[1])
-  study.give_each(late, finished[1])
+  study.fill_in(late, finished[1])
   study
 }
 

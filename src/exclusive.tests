@@ -53,7 +53,7 @@ test "ticking an exclusive choice clears the others, and ticking another clears 
     } else {
       ann = joined("ann")
       expect study.screen(ann, [young, north])
-      ann.open_tab("/take/{study.id}")
+      study.open_survey(ann)
     }
 
     tab.click("Green")

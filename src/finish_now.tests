@@ -8,17 +8,11 @@ import ./testing/coffee {
   buy, cafe, coffee_draft, coffee_study, cups, fill_young_southerners, from_55, matters, north, one,
   south, taste, to_34, to_54,
 }
-import ./testing/study { Study }
 import ./testing/tabs { click_each, click_while_behind }
 
 with scenarios, test_tabs
 
 const all_answered = "You've answered everything."
-
-fn Study.open_late(self, person: TestClient, picks: List<Int>) -> BrowserTab {
-  @run_out(person, picks)
-  person.open_tab("/take/{@id}")
-}
 
 fn buttons(tab: BrowserTab) -> List<Text> { tab.texts(css(".outcome button")) }
 fn main_buttons(tab: BrowserTab) -> List<Text> { tab.texts(css("main .primary")) }
@@ -32,7 +26,7 @@ fn expect_no_offer(tab: BrowserTab) {
 test "one press counts someone who answered everything, like anyone else who finished" {
   play(() => {
     study = coffee_study()
-    tab = joined("ann").open_tab("/take/{study.id}")
+    tab = study.open_survey(joined("ann"))
     click_each(tab, ["18–34", "South", "Continue", "One", "Café", "Taste"])
     wait(11m)
     expect tab.is_visible("Your time ran out") and tab.is_visible(all_answered)
@@ -57,7 +51,8 @@ test "it takes every answer, and is still there a day later" {
   set_time_limit(2m)
   play(() => {
     (study, bo) = (coffee_study(), joined("bo"))
-    tab = study.open_late(bo, [from_55, north, one])
+    study.run_out(bo, [from_55, north, one])
+    tab = study.open_survey(bo)
     expect_no_offer(tab)
     expect study.finish_now(bo) fails e and e.message.contains("Where do you buy")
     expect study.totals() == [0, 0, 1, 0, 0]
@@ -75,8 +70,10 @@ test "it takes an answer to just the questions that are asked" {
     draft.reword(buy, it => { it.condition = [one] })
     draft.reword(matters, it => { it.condition = [cafe] })
     study = draft.published()
-    tab = study.open_late(cy, [to_34, north, coffee.no_cups])
-    expect_no_offer(study.open_late(di, [to_34, north, one]))
+    study.run_out(cy, [to_34, north, coffee.no_cups])
+    tab = study.open_survey(cy)
+    study.run_out(di, [to_34, north, one])
+    expect_no_offer(study.open_survey(di))
 
     tab.click("Finish now")
     expect study.sheet_rows() == ["18–34,North,None,,"] and study.totals() == [1, 0, 1, 0, 0]
@@ -93,8 +90,9 @@ test "someone who is asked no main question can use it" {
       draft.reword(position, it => { it.condition = [north] })
     }
 
-    study = draft.published()
-    study.open_late(joined("ann"), [to_34, south]).click("Finish now")
+    (study, ann) = (draft.published(), joined("ann"))
+    study.run_out(ann, [to_34, south])
+    study.open_survey(ann).click("Finish now")
     expect study.sheet_rows() == ["18–34,South,,,"]
   })
 }
@@ -108,7 +106,7 @@ test "two tabs that press it at once after a restart count once, and leave other
     kill()
     start([])
 
-    tabs = [ed.open_tab("/take/{study.id}"), ed.open_tab("/take/{study.id}", browser: "phone")]
+    tabs = [study.open_survey(ed), study.open_survey(ed, browser: "phone")]
     for tab in tabs { tab.set_network(:late_request(1s)) }
     for tab in tabs { tab.click("Finish now") }
     wait(5s)
@@ -121,7 +119,8 @@ test "two tabs that press it at once after a restart count once, and leave other
 test "a closed survey doesn't offer it, or take it, until it's reopened" {
   play(() => {
     (study, gus) = (coffee_study(), joined("gus"))
-    tab = study.open_late(gus, [to_34, north, one, cafe, taste])
+    study.run_out(gus, [to_34, north, one, cafe, taste])
+    tab = study.open_survey(gus)
     click_while_behind(tab, "Finish now", () => {
       study.rae.send(Server.surveys.set_open(study.id, false))
     })
@@ -140,7 +139,7 @@ test "a closed survey doesn't offer it, or take it, until it's reopened" {
 test "an ordinary Finish from a page that's out of date is refused" {
   play(() => {
     study = coffee_study()
-    tab = joined("ida").open_tab("/take/{study.id}")
+    tab = study.open_survey(joined("ida"))
     click_each(tab, ["18–34", "North", "Continue", "One", "Café", "Taste"])
     click_while_behind(tab, "Finish", () => wait(11m))
     expect tab.received_text().contains("Your time ran out, so your place was released.")
@@ -150,15 +149,17 @@ test "an ordinary Finish from a page that's out of date is refused" {
 
 test "they can get a new place instead, or leave" {
   play(() => {
-    (study, ida) = (coffee_study(), joined("ida"))
-    hal = study.open_late(joined("hal"), [to_34, north, one, cafe, taste])
-    stale = study.open_late(ida, [to_34, north, one, cafe, taste])
-    hal.click("Get a new place")
-    expect hal.is_visible("Your place is held for 10:00")
-    click_each(hal, ["Price", "Finish"])
+    (study, hal, ida) = (coffee_study(), joined("hal"), joined("ida"))
+    study.run_out(hal, [to_34, north, one, cafe, taste])
+    tab = study.open_survey(hal)
+    study.run_out(ida, [to_34, north, one, cafe, taste])
+    stale = study.open_survey(ida)
+    tab.click("Get a new place")
+    expect tab.is_visible("Your place is held for 10:00")
+    click_each(tab, ["Price", "Finish"])
 
     click_while_behind(stale, "Finish now", () => {
-      click_each(ida.open_tab("/take/{study.id}", browser: "phone"), ["Leave survey", "Leave"])
+      click_each(study.open_survey(ida, browser: "phone"), ["Leave survey", "Leave"])
     })
 
     expect stale.received_text().contains("Answer the screening questions first.")
@@ -172,8 +173,9 @@ test "they can get a new place instead, or leave" {
 
 test "someone whose quota has filled is told so, and can finish when a place opens" {
   play(() => {
-    study = coffee_study()
-    tab = study.open_late(joined("ann"), [to_34, south, one, cafe, taste])
+    (study, ann) = (coffee_study(), joined("ann"))
+    study.run_out(ann, [to_34, south, one, cafe, taste])
+    tab = study.open_survey(ann)
     fill_young_southerners(study)
     tab.click("Finish now")
     expect tab.is_visible("There's no place for you right now")
@@ -186,8 +188,9 @@ test "someone whose quota has filled is told so, and can finish when a place ope
 
 test "it's offered after a second hold, but not after the last" {
   play(() => {
-    study = coffee_study()
-    tab = study.open_late(joined("ann"), [to_34, south, one, cafe, taste])
+    (study, ann) = (coffee_study(), joined("ann"))
+    study.run_out(ann, [to_34, south, one, cafe, taste])
+    tab = study.open_survey(ann)
     for _ in 0..2 {
       expect tab.is_visible("Finish now")
       tab.click("Get a new place")
@@ -200,8 +203,9 @@ test "it's offered after a second hold, but not after the last" {
 
 test "it counts them once, whatever the network does to the press" {
   play(() => {
-    study = coffee_study()
-    tab = study.open_late(joined("ann"), [to_34, south, one, cafe, taste])
+    (study, ann) = (coffee_study(), joined("ann"))
+    study.run_out(ann, [to_34, south, one, cafe, taste])
+    tab = study.open_survey(ann)
     tab.set_network(each(:lost_request(1), :lost_reply(1), :repeat(5s)))
     tab.click("Finish now")
     wait(45s)

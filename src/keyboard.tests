@@ -11,7 +11,7 @@ with scenarios, test_tabs
 test "Enter on a choice does nothing, while Space ticks it and Enter presses a button" {
   play(() => {
     (study, eve) = (coffee_study(), joined("eve"))
-    tab = eve.open_tab("/take/{study.id}")
+    tab = study.open_survey(eve)
     click_each(tab, ["Under 18", "North"])
     tab.press_in("North", "enter")
     expect tab.is_visible("Continue") and study.totals() == [0, 0, 0, 0, 0]
@@ -33,7 +33,7 @@ test "no way of pressing Enter on any choice changes anything, even with every q
   set_time_limit(2m)
   play(() => {
     (study, eve) = (coffee_study(), joined("eve"))
-    tab = eve.open_tab("/take/{study.id}")
+    tab = study.open_survey(eve)
     click_each(tab, ["18–34", "North"])
     form = each("screening", "main", "change")
     if form != "screening" { click_each(tab, ["Continue", "One", "Café", "Taste"]) }

@@ -56,7 +56,7 @@ test "long choices wrap on a phone, for a researcher and a respondent" {
     expect_whole_form(tab, "Edit What matters most when you choose?", "Save", 390)
     expect_whole_form(tab, "Add a main question", "Add question", 390)
 
-    hal = joined("hal").open_tab("/take/{study.published().id}", browser: "phone")
+    hal = study.published().open_survey(joined("hal"), browser: "phone")
     hal.resize(390, 800)
     click_each(hal, ["18–34", region, "Continue", "One", "Café", fair])
     expect_fit(hal, 390)

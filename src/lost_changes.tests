@@ -15,14 +15,11 @@ with scenarios, test_tabs
 
 const lost_matters = "Your last change to “What matters most when you choose?” wasn't saved."
 
-// They've answered everything, and have this long left.
-fn Study.open_near_deadline(self, person: TestClient, left: Duration) -> BrowserTab {
-  expect @screen(person, [to_34, north])
-  @give_each(person, [one, cafe, taste])
-  tab = person.open_tab("/take/{@id}")
-  some(:holding(until)) = @stage_of(person) else panic("they've just been let in")
+const everything: List<Int> = [to_34, north, one, cafe, taste]
+
+fn wait_until_left(study: Study, person: TestClient, left: Duration) {
+  some(:holding(until)) = study.stage_of(person) else panic("they have no hold")
   wait(until - Clock.now() - left)
-  tab
 }
 
 fn click_offline(tab: BrowserTab, labels: [Str], outage: Duration) {
@@ -40,7 +37,10 @@ test "a change that came too late is named above the buttons, and the earlier an
   play(() => {
     study = coffee_study().with_time_limit(1)
     [bo, cy] = ["bo", "cy"].map(name => {
-      tab = study.open_near_deadline(joined(name), 2s)
+      person = joined(name)
+      study.fill_in(person, everything)
+      tab = study.open_survey(person)
+      wait_until_left(study, person, 2s)
       click_offline(tab, ["Price"], 3s)
       expect tab.is_visible(lost_matters)
       wait(1m)
@@ -63,7 +63,9 @@ test "a change that was saved isn't called lost, though its reply was" {
   set_time_limit(2m)
   play(() => {
     (study, di) = (coffee_study().with_time_limit(1), joined("di"))
-    tab = study.open_near_deadline(di, 2s)
+    study.fill_in(di, everything)
+    tab = study.open_survey(di)
+    wait_until_left(study, di, 2s)
     tab.set_network(:lost_reply(1))
     tab.click("Price")
     click_offline(tab, [], each(3s, 45s))
@@ -84,8 +86,10 @@ type Afterward =
 test "the notice stays until they leave the page or take their next step" {
   set_time_limit(5m)
   play(() => {
-    study = coffee_study().with_time_limit(1)
-    tab = study.open_near_deadline(joined("bo"), 2s)
+    (study, bo) = (coffee_study().with_time_limit(1), joined("bo"))
+    study.fill_in(bo, everything)
+    tab = study.open_survey(bo)
+    wait_until_left(study, bo, 2s)
     click_offline(tab, ["Price"], 3s)
     afterward = each(Afterward.all)
     match afterward {
@@ -115,7 +119,9 @@ test "the notice is there though they went back and forth while the change was o
   set_time_limit(2m)
   play(() => {
     (study, bo) = (coffee_study().with_time_limit(1), joined("bo"))
-    tab = study.open_near_deadline(bo, 2s)
+    study.fill_in(bo, everything)
+    tab = study.open_survey(bo)
+    wait_until_left(study, bo, 2s)
     click_each(tab, ["Quorum", "Continue Coffee habits"])
     tab.set_network(:offline)
     tab.click("Price")
@@ -130,7 +136,10 @@ test "the notice is there though they went back and forth while the change was o
 test "only the last change to a question counts" {
   set_time_limit(2m)
   play(() => {
-    tab = coffee_study().with_time_limit(1).open_near_deadline(joined("bo"), 55s)
+    (study, bo) = (coffee_study().with_time_limit(1), joined("bo"))
+    study.fill_in(bo, everything)
+    tab = study.open_survey(bo)
+    wait_until_left(study, bo, 55s)
     click_offline(tab, ["Price"], 35s)
     tab.click("Origin")
     wait(9s)
@@ -143,7 +152,9 @@ test "only the last change to a question counts" {
 test "quick clicks on one box all count" {
   play(() => {
     (study, bo) = (coffee_study().with_time_limit(1), joined("bo"))
-    tab = study.open_near_deadline(bo, 50s)
+    study.fill_in(bo, everything)
+    tab = study.open_survey(bo)
+    wait_until_left(study, bo, 50s)
     tab.double_click("Online")
     click_each(tab, ["From a roaster", "From a roaster"])
     expect study.picks_of(bo).sorted() == [to_34, north, one, cafe, taste]
@@ -170,7 +181,9 @@ test "whatever the network does, “Finish now” comes with a notice of just th
   set_time_limit(5m)
   play(() => {
     (study, ann, trouble) = (coffee_study().with_time_limit(1), joined("ann"), each(Trouble.all))
-    tab = study.open_near_deadline(ann, each(1500ms, 10s))
+    study.fill_in(ann, everything)
+    tab = study.open_survey(ann)
+    wait_until_left(study, ann, each(1500ms, 10s))
     for i, click in clicks {
       if i == 1 { begin(tab, trouble) }
       tab.click(click.1)

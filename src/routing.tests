@@ -14,12 +14,7 @@ import ./testing/tabs { click_each, click_while_behind }
 
 with scenarios, test_tabs
 
-fn young_northerner(study: Study, name: Str) -> (TestClient, BrowserTab) {
-  person = joined(name)
-  tab = person.open_tab("/take/{study.id}")
-  click_each(tab, ["18–34", "North", "Continue"])
-  (person, tab)
-}
+const as_young_northerner: [Str] = ["18–34", "North", "Continue"]
 
 // Returns the positions of the main questions on the screen, in the screen's order.
 fn shown(study: Study, tab: BrowserTab) -> List<Int> {
@@ -36,12 +31,14 @@ fn ticked(tab: BrowserTab) -> List<Text> { tab.texts(css(".choice:has(:checked)"
 test "each answer brings in the questions that hang on it, and Finish takes just those" {
   play(() => {
     study = routed_draft().published()
-    (_, ann) = young_northerner(study, "ann")
+    ann = study.open_survey(joined("ann"))
+    click_each(ann, as_young_northerner)
     expect shown(study, ann) == [cups] and ann.is_visible("0 of 1 answered")
     click_each(ann, ["None", "Finish"])
     expect ann.is_visible("Thank you!")
 
-    (_, bo) = young_northerner(study, "bo")
+    bo = study.open_survey(joined("bo"))
+    click_each(bo, as_young_northerner)
     click_each(bo, ["One", "Finish"])
     expect shown(study, bo) == [cups, buy] and bo.is_visible("1 of 2 answered")
     expect bo.is_visible("Choose an answer to “Where do you buy your coffee?”")
@@ -54,14 +51,15 @@ test "each answer brings in the questions that hang on it, and Finish takes just
 
 test "a changed answer erases those down its chain for good, and leaves the hold alone" {
   play(() => {
-    study = routed_draft().published()
-    (cy, tab) = young_northerner(study, "cy")
+    (study, cy) = (routed_draft().published(), joined("cy"))
+    tab = study.open_survey(cy)
+    click_each(tab, as_young_northerner)
     hold = (study.stage_of(cy), study.held())
     click_each(tab, ["One", "Café", "Online", "Price", "No", "Café"])
     expect study.picks_of(cy).sorted() == [to_34, north, one, online, price]
     expect tab.is_visible("3 of 3 answered")
 
-    stale = cy.open_tab("/take/{study.id}", browser: "phone")
+    stale = study.open_survey(cy, browser: "phone")
     click_while_behind(stale, "Taste", () => {
       tab.click("None")
       expect study.picks_of(cy) == [to_34, north, no_cups]
@@ -83,8 +81,12 @@ test "a changed screening answer erases what it skips, even if it costs the plac
   play(() => {
     study = routed_draft().published()
     study.set_cap("Older adults", 1)
-    ((di, di_tab), (ed, ed_tab)) = (young_northerner(study, "di"), young_northerner(study, "ed"))
-    for tab in [di_tab, ed_tab] { click_each(tab, ["One", "Café", "Taste", "Yes"]) }
+    (di, ed) = (joined("di"), joined("ed"))
+    (di_tab, ed_tab) = (study.open_survey(di), study.open_survey(ed))
+    for tab in [di_tab, ed_tab] {
+      click_each(tab, as_young_northerner)
+      click_each(tab, ["One", "Café", "Taste", "Yes"])
+    }
 
     hold = study.stage_of(di)
     click_each(di_tab, ["Change", "55+", "Continue"])
@@ -112,8 +114,9 @@ test "a changed screening answer erases what it skips, even if it costs the plac
 
 test "an exclusive choice takes away the questions that hung on the other ticks" {
   play(() => {
-    study = routed_draft().published()
-    (flo, tab) = young_northerner(study, "flo")
+    (study, flo) = (routed_draft().published(), joined("flo"))
+    tab = study.open_survey(flo)
+    click_each(tab, as_young_northerner)
     click_each(tab, ["One", "Supermarket", "Café", "Taste", "Yes", "I never buy it"])
     expect ticked(tab) == ["One", "I never buy it"]
     expect shown(study, tab) == [cups, buy] and tab.is_visible("2 of 2 answered")
@@ -128,8 +131,9 @@ test "an exclusive choice takes away the questions that hung on the other ticks"
 
 test "the page follows each answer at once on a slow connection, and agrees with what's saved" {
   play(() => {
-    study = routed_draft().published()
-    (ann, tab) = young_northerner(study, "ann")
+    (study, ann) = (routed_draft().published(), joined("ann"))
+    tab = study.open_survey(ann)
+    click_each(tab, as_young_northerner)
     click_each(tab, ["One", "Café", "Taste", "Yes"])
     tab.set_network(each(:late_request(1s), :late_reply(1s), :lost_reply(1)))
     tab.click("None")
@@ -147,8 +151,7 @@ test "someone who is asked no main question still has to press Finish" {
   play(() => {
     study = routed_draft()
     study.reword(cups, it => { it.condition = [north] })
-    (_, gus) = (study.published(), joined("gus"))
-    tab = gus.open_tab("/take/{study.id}")
+    tab = study.published().open_survey(joined("gus"))
     click_each(tab, ["55+", "South", "Continue"])
     expect tab.is_visible("There's nothing more to answer. Press Finish to be counted.")
     expect shown(study, tab).is_empty() and study.totals() == [0, 1, 0, 0, 0]

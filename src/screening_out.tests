@@ -19,7 +19,7 @@ const not_qualified = "You don't qualify for this survey"
 test "the screening form warns that a screen-out is final, at first and at a change"
     with test_tabs {
   play(() => {
-    tab = joined("ann").open_tab("/take/{coffee_study().id}")
+    tab = coffee_study().open_survey(joined("ann"))
     if each(false, true) { click_each(tab, ["18–34", "North", "Continue", "Change"]) }
     expect tab.has_text(
       css(".alert"),
@@ -39,8 +39,7 @@ test "each form that sets a cap says that 0 is final" with test_tabs {
 test "someone who is screened out isn't told why, and can only leave" with test_tabs {
   play(() => {
     (study, ann) = (coffee_study(), joined("ann"))
-    (tab, phone) =
-      (ann.open_tab("/take/{study.id}"), ann.open_tab("/take/{study.id}", browser: "phone"))
+    (tab, phone) = (study.open_survey(ann), study.open_survey(ann, browser: "phone"))
     click_each(phone, ["18–34", "North"])
     click_while_behind(phone, "Continue", () => click_each(tab, ["Under 18", "North", "Continue"]))
     expect tab.is_visible(not_qualified) and phone.is_visible(not_qualified)
@@ -101,7 +100,7 @@ test "checking again after a cap has fallen to 0 screens someone out" with test_
     study = coffee_study()
     study.set_cap("Whole sample", 1)
     expect study.screen(joined("bo"), [to_34, north])
-    tab = joined("ann").open_tab("/take/{study.id}")
+    tab = study.open_survey(joined("ann"))
     click_each(tab, ["55+", "North", "Continue"])
     study.set_cap("Older adults", 0)
     expect study.totals() == [0, 1, 0, 1, 0]

@@ -99,7 +99,7 @@ test "a changed screening answer erases the longest chain of answers" with test_
     first_choices = List.filled_by(max_questions, i => i * max_choices)
     expect study.screen(hal, first_choices)
     study.answer(hal, first_choices)
-    tab = hal.open_tab("/take/{study.id}")
+    tab = study.open_survey(hal)
     expect tab.is_visible("49 of 49 answered")
 
     click_each(tab, ["Change", "Choice 1xx", "Continue"])

@@ -16,8 +16,7 @@ const everything: List<Int> = [to_34, north, one, cafe, taste, has_card]
 
 fn with_all_answered() -> (Study, TestClient) {
   (study, ann) = (routed_draft().published(), joined("ann"))
-  expect study.screen(ann, everything)
-  study.give_each(ann, everything)
+  study.fill_in(ann, everything)
   (study, ann)
 }
 

@@ -33,7 +33,7 @@ fn use_up_holds(study: Study, person: TestClient) -> Int {
 fn says_last_hold(tab: BrowserTab) -> Bool { tab.screen().contains("This hold is your last.") }
 
 fn on_third_hold(study: Study, di: TestClient) -> BrowserTab {
-  tab = di.open_tab("/take/{study.id}")
+  tab = study.open_survey(di)
   click_each(tab, ["18–34", "North", "Continue"])
   first_hold = study.stage_of(di)
   for _ in 0..4 {

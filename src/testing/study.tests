@@ -23,8 +23,14 @@ pub data Study { rae: TestClient, id: Text }
 
 pub fn Study.design(self) -> Design { @rae.send(Server.surveys.design(@id)) }
 
+// Opens one of its panels as Rae.
 pub fn Study.open_panel(self, name: Str) -> BrowserTab {
   @rae.open_tab("/surveys/{@id}?show={name}")
+}
+
+// Opens the survey as a respondent. A browser with another name is another device.
+pub fn Study.open_survey(self, person: TestClient, browser: Str = "") -> BrowserTab {
+  person.open_tab("/take/{@id}", browser: browser)
 }
 
 pub fn Study.published(self) -> Study {
@@ -113,15 +119,19 @@ pub fn Study.finish(self, person: TestClient) {
 
 pub fn Study.finish_now(self, person: TestClient) { person.send(Server.taking.finish_now(@id)) }
 
-pub fn Study.complete(self, person: TestClient, picks: List<Int>) {
+// Gets a place, and answers the questions that these picks are for.
+pub fn Study.fill_in(self, person: TestClient, picks: List<Int>) {
   expect @screen(person, picks)
   @give_each(person, picks)
+}
+
+pub fn Study.complete(self, person: TestClient, picks: List<Int>) {
+  @fill_in(person, picks)
   @finish(person)
 }
 
 pub fn Study.run_out(self, person: TestClient, picks: List<Int>) {
-  expect @screen(person, picks)
-  @give_each(person, picks)
+  @fill_in(person, picks)
   wait(11m)
 }
 
