@@ -68,7 +68,7 @@ test "other respondents and researchers can't tell what's in a finished survey" 
       () => ann.post_call(Server.taking.screen(study.id, [young, north])),
       () => ann.post_call(Server.taking.screen(study.id, [elderly, north])),
     )
-    study.answer(ann, [green, milk])
+    study.answer_all_questions(ann, [green, milk])
     study.finish(ann)
   })
 }

@@ -102,7 +102,7 @@ test "nobody can tell who stands where, whatever has become of them or of the su
       :nothing => {}
       :holds_expire => wait(10m)
       :onlooker_finishes_late => {
-        study.answer(onlooker, [green, milk])
+        study.answer_all_questions(onlooker, [green, milk])
         wait(10m)
         study.finish_now(onlooker)
       }

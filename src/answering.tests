@@ -216,7 +216,7 @@ test "Finish doesn't count an answer that the screen didn't show" {
     (study, ann) = (tea_study([]), joined("ann"))
     tab = study.open_survey(ann)
     click_each(tab, ["Young", "South", "Continue", "Green", "Milk"])
-    click_while_behind(tab, "Finish", () => study.answer(ann, [black, lemon]))
+    click_while_behind(tab, "Finish", () => study.answer_all_questions(ann, [black, lemon]))
     expect study.stage_of(ann) is some(:holding(_)) and tab.is_checked("Black")
     tab.click("Finish")
     expect tab.is_visible("Thank you!")
@@ -243,7 +243,7 @@ test "whatever a screen has missed, its button changes no answer, and counts onl
         :changes_screening => { expect study.screen(ann, [elderly, south]) }
         :changes_answers => {
           expect study.screen(ann, [young, south])
-          study.answer(ann, [black, lemon])
+          study.answer_all_questions(ann, [black, lemon])
         }
         :leaves => ann.send(Server.taking.leave(study.id))
       }

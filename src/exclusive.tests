@@ -69,8 +69,8 @@ test "a request that gives an exclusive choice along with another changes nothin
   play(() => {
     (study, ann) = (marked_draft().published(), joined("ann"))
     expect study.screen(ann, [young, north])
-    study.answer(ann, [green, sugar, sugar])
-    expect study.give(ann, 3, [each(milk, lemon), sugar]) fails e
+    study.answer_all_questions(ann, [green, sugar, sugar])
+    expect study.answer_one_question(ann, 3, [each(milk, lemon), sugar]) fails e
       and e.message == "“Sugar” can't be chosen along with another answer."
     expect study.picks_of(ann) == [young, north, green, sugar]
   })

@@ -40,7 +40,7 @@ test "it's refused, and changes nothing, unless time ran out with everything ans
     study.run_out(ann, [to_34, south, one, taste])
     expect_refusal(study, ann, "Where do you buy")
     expect study.screen(ann, everything)
-    study.give_each(ann, [cafe])
+    study.answer_picked_questions(ann, [cafe])
     expect_refusal(study, ann, "press Finish")
     wait(11m)
     study.rae.send(Server.surveys.set_open(study.id, false))

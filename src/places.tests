@@ -293,7 +293,7 @@ fn is_accepted(study: Study, people: [TestClient], action: Action) -> Bool {
 fn perform(study: Study, people: [TestClient], action: Action) -> Bool {
   match action {
     :screen(person, profile) => return study.screen(people[Int(person)], profile.picks())
-    :answer(person, tastes) => study.answer(people[Int(person)], tastes.picks())
+    :answer(person, tastes) => study.answer_all_questions(people[Int(person)], tastes.picks())
     :finish(person, new_tastes) => {
       if new_tastes is some(tastes) { _ = is_accepted(study, people, :answer(person, tastes)) }
       study.finish(people[Int(person)])

@@ -23,7 +23,7 @@ fn answered_study() -> Study {
   wait(1s)
   study.complete(ann, [young, south, black, milk])
   expect study.screen(di, [young, north])
-  study.answer(di, [green, lemon])
+  study.answer_all_questions(di, [green, lemon])
   study
 }
 
@@ -62,8 +62,8 @@ test "a caller can't be tallied twice, or under a screening answer that they sli
   play(() => {
     (study, mal) = (tea_study([capped("Youth", 0, [young])]), joined("mal"))
     expect study.screen(mal, [elderly, elderly, north, lemon])
-    study.answer(mal, [black, milk])
-    study.answer(mal, [young, green, green, milk, milk, 99])
+    study.answer_all_questions(mal, [black, milk])
+    study.answer_all_questions(mal, [young, green, green, milk, milk, 99])
     study.finish(mal)
 
     expect study.rae.send(Server.results.tally(study.id, none)).counts

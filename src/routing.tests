@@ -124,7 +124,7 @@ test "an exclusive choice takes away the questions that hung on the other ticks"
     expect ticked(tab) == ["One", "Online"]
     expect shown(study, tab) == [cups, buy, matters] and tab.is_visible("2 of 3 answered")
 
-    expect study.give(flo, buy, [online, never_buys]) fails e and e.kind is :invalid
+    expect study.answer_one_question(flo, buy, [online, never_buys]) fails e and e.kind is :invalid
     expect study.picks_of(flo) == [to_34, north, one, online]
   })
 }

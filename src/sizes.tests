@@ -51,7 +51,7 @@ test "a survey works after more holds have run out than one request could rewrit
   play_with_memory(3 << 20, () => {
     (study, crowd) = (roomy_study(), List.filled_by(160, i => joined("person{i}")))
     for person in crowd { expect study.screen(person, [to_34, south]) }
-    study.give_each(crowd[158], [one, cafe, taste])
+    study.answer_picked_questions(crowd[158], [one, cafe, taste])
     wait(11m)
 
     first = each(0..4)
@@ -98,7 +98,7 @@ test "a changed screening answer erases the longest chain of answers" with test_
     (study, hal) = (long_study(label_size: 10, is_chained: true), joined("hal"))
     first_choices = List.filled_by(max_questions, i => i * max_choices)
     expect study.screen(hal, first_choices)
-    study.answer(hal, first_choices)
+    study.answer_all_questions(hal, first_choices)
     tab = study.open_survey(hal)
     expect tab.is_visible("49 of 49 answered")
 

@@ -24,11 +24,11 @@ test "an answer to a question that isn't asked is refused, even an empty one" {
   play(() => {
     (study, ann) = (routed_draft().published(), joined("ann"))
     expect study.screen(ann, [to_34, north])
-    if each(true, false) { study.give(ann, cups, [no_cups]) }
+    if each(true, false) { study.answer_one_question(ann, cups, [no_cups]) }
     saved = study.picks_of(ann)
     for position in [buy, matters, card] {
       for picks in [everything, []] {
-        expect study.give(ann, position, picks) fails e
+        expect study.answer_one_question(ann, position, picks) fails e
           and e.message.contains("doesn't apply to you")
       }
     }
@@ -40,7 +40,7 @@ test "an answer to a question that isn't asked is refused, even an empty one" {
 test "taking an answer back erases those that hung on it, and no others" {
   play(() => {
     (study, ann) = with_all_answered()
-    study.give(ann, buy, [])
+    study.answer_one_question(ann, buy, [])
     expect study.picks_of(ann) == [to_34, north, one]
     expect study.finish(ann) fails e and e.message.contains("Where do you buy")
   })
@@ -82,7 +82,7 @@ test "one person's tabs race, and leave no answer to a skipped question" {
 test "Finish races an answer that brings a question back, and just one wins" {
   play(() => {
     (study, ann) = with_all_answered()
-    study.give(ann, cups, [no_cups])
+    study.answer_one_question(ann, cups, [no_cups])
     cups_id = copy study.design().questions[cups].id
     wins = simulate(only: [], () => tasks.map_index(2, i => match i {
       0 => ann.post_call(Server.taking.finish(study.id, [to_34, north, no_cups])).status() == 200

@@ -48,7 +48,7 @@ test "a finish at the deadline races a newcomer for its place, and they don't bo
   play(() => {
     (study, ann, bo) = (tea_study([capped("Total", 1, [])]), joined("ann"), joined("bo"))
     expect study.screen(ann, [young, north])
-    study.answer(ann, [green, milk])
+    study.answer_all_questions(ann, [green, milk])
     some(:holding(until)) = study.stage_of(ann) else panic("Ann has just been let in")
     wait(until - Clock.now() - each(0ms, 1ms, 5ms, 50ms))
     wins = simulate(only: [], () => tasks.map_index(2, i => match i {
@@ -96,7 +96,7 @@ test "a hold outlasts a restart but not its time limit, and a finished survey ke
     study = tea_study([capped("Total", 1, [])])
     (ann, bo) = (joined("ann"), joined("bo"))
     expect study.screen(ann, [young, north])
-    study.answer(ann, [green, milk])
+    study.answer_all_questions(ann, [green, milk])
     kill()
     start([])
     wait(9m)
@@ -141,9 +141,9 @@ test "each question needs a fitting answer" {
     expect ann.send(Server.taking.sitting(study.id)).picks == [young, north]
     expect ann.send(Server.taking.answer(study.id, questions[0].id, [elderly])) fails e
       and e.kind is :not_found
-    expect study.answer(ann, [green, black]) fails e
+    expect study.answer_all_questions(ann, [green, black]) fails e
       and e.message == "Choose just one answer to “Which tea?”"
-    study.answer(ann, [green])
+    study.answer_all_questions(ann, [green])
     expect study.finish(ann) fails e and e.message == "Choose an answer to “With what?”"
   })
 }
@@ -153,7 +153,7 @@ test "a finished survey can't be taken again, changed or left" {
     (study, ann) = (tea_study([]), joined("ann"))
     study.complete(ann, [young, north, green, milk])
     expect study.screen(ann, [elderly, north]) fails e and e.message == already_finished
-    expect study.answer(ann, [black, milk]) fails e and e.message == already_finished
+    expect study.answer_all_questions(ann, [black, milk]) fails e and e.message == already_finished
     expect study.finish(ann) fails e and e.message == already_finished
     expect ann.send(Server.taking.leave(study.id)) fails e and e.message == already_finished
   })

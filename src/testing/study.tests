@@ -93,19 +93,20 @@ pub fn Study.screen(self, person: TestClient, picks: List<Int>) -> Bool {
   person.send(Server.taking.screen(@id, picks))
 }
 
-pub fn Study.answer(self, person: TestClient, picks: List<Int>) {
+// Sends the picks to every main question, so one that has none of them is left blank.
+pub fn Study.answer_all_questions(self, person: TestClient, picks: List<Int>) {
   for question in main_questions(@design().questions) {
     person.send(Server.taking.answer(@id, question.id, picks))
   }
 }
 
 // Answers the question at one position.
-pub fn Study.give(self, person: TestClient, position: Int, picks: List<Int>) {
+pub fn Study.answer_one_question(self, person: TestClient, position: Int, picks: List<Int>) {
   person.send(Server.taking.answer(@id, @design().questions[position].id, picks))
 }
 
-// Answers just the main questions that have some of these picks, in order.
-pub fn Study.give_each(self, person: TestClient, picks: List<Int>) {
+// Answers just the main questions that have some of these picks, and leaves the rest alone.
+pub fn Study.answer_picked_questions(self, person: TestClient, picks: List<Int>) {
   for question in main_questions(@design().questions) {
     if picks.any(pick => question.offers(pick)) {
       person.send(Server.taking.answer(@id, question.id, picks))
@@ -122,7 +123,7 @@ pub fn Study.finish_now(self, person: TestClient) { person.send(Server.taking.fi
 // Gets a place, and answers the questions that these picks are for.
 pub fn Study.fill_in(self, person: TestClient, picks: List<Int>) {
   expect @screen(person, picks)
-  @give_each(person, picks)
+  @answer_picked_questions(person, picks)
 }
 
 pub fn Study.complete(self, person: TestClient, picks: List<Int>) {
