@@ -11,7 +11,7 @@ import ./surveys
 import ./quotas
 import ./results
 import ./taking
-import ./testing/study { Study, new_draft, researcher }
+import ./testing/study { Study, empty_draft, researcher }
 import ./testing/tea {
   black, elderly, green, lemon, milk, north, south, sugar, tea_draft, tea_study, young,
 }
@@ -164,11 +164,11 @@ const only_for_researchers = "/_calls/surveys/* /_calls/questions/* /_calls/quot
 
 // The test can't make up these calls, so it learns them from here.
 fn run_survey(author: TestClient, respondent: TestClient, name: Str) {
-  id = new_draft(author)
-  study = Study { rae: copy author, id }
-  author.send(Server.questions.add(id, yes_or_no("Tea?", :screening, 1, 2)))
-  author.send(Server.questions.add(id, yes_or_no("Milk?", :single, 3, 4)))
-  author.send(Server.questions.add(id, yes_or_no("Sugar?", :multiple, 5, 6)))
+  study = empty_draft(author)
+  id = study.id
+  study.add_question(yes_or_no("Tea?", :screening, 1, 2))
+  study.add_question(yes_or_no("Milk?", :single, 3, 4))
+  study.add_question(yes_or_no("Sugar?", :multiple, 5, 6))
   questions = study.design().questions
   for question in questions {
     change = Edit.of(question.wording(), Wording { ..question.wording(), prompt: "Well?" })
@@ -176,11 +176,9 @@ fn run_survey(author: TestClient, respondent: TestClient, name: Str) {
   }
 
   author.send(Server.questions.move(id, questions[1].id, questions[0].id))
-  author.send(Server.questions.remove(id, Seen.of(study.design().questions[0])))
+  study.remove_question(0)
 
-  for terms in [capped("Drinkers", 5, [1]), capped("Total", 5, [])] {
-    author.send(Server.quotas.add(id, terms))
-  }
+  for terms in [capped("Drinkers", 5, [1]), capped("Total", 5, [])] { study.add_quota(terms) }
 
   [drinkers, total] = study.design().quotas else panic("two were added")
   _ = author.send(
@@ -188,10 +186,9 @@ fn run_survey(author: TestClient, respondent: TestClient, name: Str) {
   )
   author.send(Server.quotas.remove(id, Seen.of(drinkers)))
 
-  author.send(Server.surveys.publish(Seen.of(study.design())))
-  study.complete(respondent, if name == access_test.names[0] { [1, 5] } else { [2, 6] })
+  study.published().complete(respondent, if name == access_test.names[0] { [1, 5] } else { [2, 6] })
   _ = author.send(Server.results.tally(id, total.id))
 
   // Otherwise the other user may take it, which rightly changes this one's figures.
-  author.send(Server.surveys.set_open(id, false))
+  study.set_open(false)
 }

@@ -7,9 +7,7 @@ import ../share/quota_terms { Terms }
 import ./account { joined, signed_in }
 import ./main { play }
 import ./people
-import ./questions
 import ./quotas
-import ./surveys
 import ./taking
 import ./testing/coffee { coffee_draft, from_55, to_34, under_18 }
 import ./testing/study { Study }
@@ -36,10 +34,7 @@ test "a researcher or an admin can't tell which of two people gave which screeni
 // main questions, those are more than a test can hold.
 fn short_coffee_study() -> Study {
   study = coffee_draft()
-  for question in study.design().questions[coffee.buy..] {
-    study.rae.send(Server.questions.remove(study.id, Seen.of(question)))
-  }
-
+  for position in [coffee.matters, coffee.buy] { study.remove_question(position) }
   study.published()
 }
 
@@ -106,7 +101,7 @@ test "nobody can tell who stands where, whatever has become of them or of the su
         wait(10m)
         study.finish_now(onlooker)
       }
-      :survey_closes => study.rae.send(Server.surveys.set_open(study.id, false))
+      :survey_closes => study.set_open(false)
     }
   })
 }
@@ -129,11 +124,11 @@ fn act(study: Study, person: TestClient, part: Part) {
     :screened_out => { expect not study.screen(person, [elderly, north]) }
     :screened_out_and_leaves => {
       act(study, person, :screened_out)
-      person.send(Server.taking.leave(study.id))
+      study.leave(person)
     }
     :runs_out_of_tries => for _ in 0..3 {
       act(study, person, :holds)
-      person.send(Server.taking.leave(study.id))
+      study.leave(person)
     }
   }
 }

@@ -3,10 +3,8 @@ import test_tabs { BrowserTab, css, open_tab, role }
 import server/scenarios { becomes_true, wait }
 import ./account { join_by_form, joined }
 import ./main { play }
-import ./surveys
-import ./taking
 import ./testing/coffee { coffee_study, to_34 }
-import ./testing/study { Study, new_draft }
+import ./testing/study { Study, empty_draft }
 import ./testing/tabs { click_each, click_while_behind }
 import ./testing/tea { black, elderly, green, lemon, milk, north, south, tea_study, young }
 import ./testing/wordings { capped }
@@ -70,7 +68,7 @@ test "answers outlast a reload and an expired hold" {
     expect tab.is_checked("Black") and tab.is_checked("Lemon") and not tab.is_checked("Milk")
     tab.click("Finish")
     expect tab.is_visible("Thank you!")
-    expect ann.send(Server.taking.sitting(study.id)).picks == [young, north, black, lemon]
+    expect study.picks_of(ann) == [young, north, black, lemon]
   })
 }
 
@@ -113,12 +111,12 @@ test "a holder who meets a full quota in a closed survey can go back once it's r
     expect study.screen(joined("ed"), [to_34, coffee.south])
     flo = study.open_survey(joined("flo"))
     click_each(flo, ["18–34", "North", "Continue", "One", "Café", "Taste"])
-    study.rae.send(Server.surveys.set_open(study.id, false))
+    study.set_open(false)
     click_each(flo, ["Change", "South", "Continue"])
     expect flo.is_visible("This survey has closed")
     expect study.totals() == [0, 1, 0, 1, 0] and study.figures("Whole sample") == (0, 1, 39)
 
-    study.rae.send(Server.surveys.set_open(study.id, true))
+    study.set_open(true)
     expect becomes_true(5s, () => flo.is_visible("There's no place for you right now"))
     click_each(flo, ["Change", "North", "Continue"])
     expect flo.texts(css(".choice:has(:checked)")) == ["One", "Café", "Taste"]
@@ -151,13 +149,13 @@ test "a respondent finishes, whatever the network does to their last press" {
 test "the first screen lists open surveys, and closed ones only for those who began them" {
   play(() => {
     (study, ann) = (tea_study([]), joined("ann"))
-    _ = new_draft(study.rae)
+    _ = empty_draft(study.rae)
     bo = joined("bo").open_tab("/")
     expect bo.texts(css(".invitation small")) == ["4 questions, from rae"]
     expect study.rae.open_tab("/").count(css(".invitation")) == 0
 
     expect study.screen(ann, [young, north])
-    study.rae.send(Server.surveys.set_open(study.id, false))
+    study.set_open(false)
     expect becomes_true(5s, () => bo.is_visible("There are no surveys for you to take right now."))
     expect ann.open_tab("/").is_visible("Place held")
   })
@@ -185,7 +183,7 @@ test "Finish counts an answer that was still being saved when it was pressed" {
     click_each(tab, ["Lemon", "Black", "Finish"])
     wait(10s)
     expect tab.is_visible("Thank you!")
-    expect ann.send(Server.taking.sitting(study.id)).picks == [young, south, lemon, black]
+    expect study.picks_of(ann) == [young, south, lemon, black]
   })
 }
 
@@ -235,7 +233,7 @@ test "whatever a screen has missed, its button changes no answer, and counts onl
     if button == "Check again" { click_each(tab, ["Change", "North", "Continue"]) }
     wait(5s)
 
-    shown = copy ann.send(Server.taking.sitting(study.id)).picks
+    shown = copy study.picks_of(ann)
     var latest = copy shown
     click_while_behind(tab, button, () => {
       match each(Elsewhere.nothing, :changes_screening, :changes_answers, :leaves) {
@@ -245,13 +243,13 @@ test "whatever a screen has missed, its button changes no answer, and counts onl
           expect study.screen(ann, [young, south])
           study.answer_all_questions(ann, [black, lemon])
         }
-        :leaves => ann.send(Server.taking.leave(study.id))
+        :leaves => study.leave(ann)
       }
 
-      latest = ann.send(Server.taking.sitting(study.id)).picks
+      latest = study.picks_of(ann)
     })
 
-    after = ann.send(Server.taking.sitting(study.id))
+    after = study.sitting_of(ann)
     expect after.picks == latest
     expect (after.stage is some(:finished(_))) == (button == "Finish" and latest == shown)
   })

@@ -3,8 +3,6 @@ import calls { Seen }
 import test_tabs { css, role }
 import server/scenarios { wait }
 import ./main { play }
-import ./questions
-import ./surveys
 import ./testing/coffee { buy, cafe, card, cups, matters, no_cups, online, routed_draft, to_34 }
 import ./testing/study { Study }
 import ./testing/tabs { click_each, move_up }
@@ -12,10 +10,6 @@ import ./testing/tea { green, lemon, north, tea_draft, young }
 import ./testing/wordings { worded }
 
 with scenarios
-
-fn Study.delete(self, position: Int) {
-  @rae.send(Server.questions.remove(@id, Seen.of(@design().questions[position])))
-}
 
 fn expect_refusal(study: Study, named: Int, change: fn() fails calls.CallError) {
   before = study.design()
@@ -33,7 +27,7 @@ test "a change that would break a condition is refused, and names the question t
       matters,
       () => study.reword(buy, it => it.choices.retain(choice => choice.id != online)),
     )
-    expect_refusal(study, buy, () => study.delete(cups))
+    expect_refusal(study, buy, () => study.remove_question(cups))
     expect_refusal(study, buy, () => study.move(cups, none))
     expect_refusal(study, card, () => study.move(card, buy))
     expect_refusal(study, card, () => study.reword(card, it => { it.kind = :screening }))
@@ -41,7 +35,7 @@ test "a change that would break a condition is refused, and names the question t
       expect_refusal(study, cups, () => study.reword(cups, it => { it.condition = [id] }))
     }
 
-    expect_refusal(study, card, () => study.delete(0))  // Some quotas depend on it too.
+    expect_refusal(study, card, () => study.remove_question(0))  // Some quotas depend on it too.
   })
 }
 
@@ -59,7 +53,7 @@ test "a change that leaves each condition whole is accepted" {
 test "a condition can name a screening question that was added later, while it stays one" {
   play(() => {
     study = routed_draft()
-    study.rae.send(Server.questions.add(study.id, worded("Dog?", :screening, 70, ["Yes", "No"])))
+    study.add_question(worded("Dog?", :screening, 70, ["Yes", "No"]))
     study.reword(cups, it => { it.condition = [70] })
     expect_refusal(study, cups, () => study.reword(card + 1, it => { it.kind = :single }))
   })
@@ -74,7 +68,7 @@ test "publishing fixes the conditions and marks, and a copy can change its own" 
     expect study.reword(buy, it => { it.choices[4].is_exclusive = false }) fails e
       and e.message.contains("has been published")
 
-    other = Study { ..study, id: study.rae.send(Server.surveys.duplicate(study.id)) }
+    other = study.copied()
     expect other.design().questions == published
     other.reword(card, it => { it.condition = [to_34] })
     other.reword(buy, it => { it.choices[4].is_exclusive = false })
@@ -159,7 +153,7 @@ test "however a ticked box is taken away, a question's form saves the condition 
     tab = study.open_panel("questions")
     click_each(tab, ["Edit With what?", role(:checkbox, "North"), role(:checkbox, "Green")])
     match each(Elsewhere.deletes_question, :replaces_choices, :moves_it_down) {
-      :deletes_question => study.delete(2)
+      :deletes_question => study.remove_question(2)
       :replaces_choices => study.reword(2, it => { it.choices[0].id = 99 })
       :moves_it_down => study.move(2, none)
     }

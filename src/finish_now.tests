@@ -3,7 +3,6 @@ import test_tabs { BrowserTab, css }
 import server/scenarios { TestClient, becomes_true, kill, start, wait }
 import ./account { joined }
 import ./main { play }
-import ./surveys
 import ./testing/coffee {
   buy, cafe, coffee_draft, coffee_study, cups, fill_young_southerners, from_55, matters, north, one,
   south, taste, to_34, to_54,
@@ -121,15 +120,13 @@ test "a closed survey doesn't offer it, or take it, until it's reopened" {
     (study, gus) = (coffee_study(), joined("gus"))
     study.run_out(gus, [to_34, north, one, cafe, taste])
     tab = study.open_survey(gus)
-    click_while_behind(tab, "Finish now", () => {
-      study.rae.send(Server.surveys.set_open(study.id, false))
-    })
+    click_while_behind(tab, "Finish now", () => { study.set_open(false) })
 
     expect tab.received_text().contains("This survey has closed.")
     expect tab.is_visible("This survey has closed") and buttons(tab) == ["Leave survey"]
     expect study.totals() == [0, 0, 1, 0, 0]
 
-    study.rae.send(Server.surveys.set_open(study.id, true))
+    study.set_open(true)
     expect becomes_true(5s, () => tab.is_visible("Finish now"))
     tab.click("Finish now")
     expect tab.is_visible("Thank you!") and study.totals() == [1, 0, 0, 0, 0]

@@ -3,7 +3,6 @@ import tasks
 import server/scenarios { TestClient, wait }
 import ./account { joined }
 import ./main { play }
-import ./surveys
 import ./taking
 import ./testing/coffee { cafe, coffee_study, fill_young_southerners, one, south, taste, to_34 }
 import ./testing/study { Study }
@@ -43,9 +42,9 @@ test "it's refused, and changes nothing, unless time ran out with everything ans
     study.answer_picked_questions(ann, [cafe])
     expect_refusal(study, ann, "press Finish")
     wait(11m)
-    study.rae.send(Server.surveys.set_open(study.id, false))
+    study.set_open(false)
     expect_refusal(study, ann, "has closed")
-    study.rae.send(Server.surveys.set_open(study.id, true))
+    study.set_open(true)
     study.run_out(ann, everything)
     expect_refusal(study, ann, "no tries left")
   })

@@ -6,8 +6,6 @@ import ../share/survey_details { Details }
 import ./account { joined, mailed_code, signed_in }
 import ./main { play }
 import ./people
-import ./questions
-import ./quotas
 import ./reset
 import ./surveys
 import ./testing/coffee { coffee_draft, matters }
@@ -85,20 +83,20 @@ fn wordy_draft(filler: Filler) -> Study {
     hold_minutes: 1,
   }
 
-  id = rae.send(Server.surveys.create(details))
+  study = Study { rae, id: rae.send(Server.surveys.create(details)) }
   for i, kind in [Kind.screening, :single, :multiple] {
     labels: List<Label> = List.filled_by(2, n => longest(filler, "C{2 * i + n}", 100))
     var wording = worded(longest(filler, "Q{i}", 300), kind, 2 * i, labels)
     wording.choices[1].is_exclusive = true
     if i > 0 { wording.condition = [0, 1] }
-    rae.send(Server.questions.add(id, wording))
+    study.add_question(wording)
   }
 
   for i in 0..2 {
-    rae.send(Server.quotas.add(id, capped(longest(filler, "N{i}", 100), 5, [i])))
+    study.add_quota(capped(longest(filler, "N{i}", 100), 5, [i]))
   }
 
-  Study { rae, id }
+  study
 }
 
 test "the longest texts widen none of a researcher's pages, forms or messages" {

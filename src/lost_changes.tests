@@ -4,7 +4,6 @@ import test_tabs { BrowserTab, css }
 import server/scenarios { TestClient, wait }
 import ./account { joined }
 import ./main { play }
-import ./surveys
 import ./testing/coffee {
   cafe, coffee_study, four_or_more, north, one, online, price, taste, to_34,
 }
@@ -105,7 +104,7 @@ test "the notice stays until they leave the page or take their next step" {
       }
       :thinks_again => click_each(tab, ["Change", "Cancel"])
       :is_shut_out => for is_open in [false, true] {
-        study.rae.send(Server.surveys.set_open(study.id, is_open))
+        study.set_open(is_open)
         wait(5s)
       }
     }

@@ -2,17 +2,13 @@
 import calls { Edit, Seen }
 import random
 import server/scenarios { TestClient, kill, start, wait }
-import ../share/survey_details { Details }
 import ./account { joined }
-import ./fieldwork
 import ./main { play }
 import ./model { Action, Age, Group, Limit, Model, Person, Profile, Region, Standing, Tastes, Tea }
-import ./questions
 import ./quotas
 import ./results
-import ./surveys
 import ./taking { ShownStage }
-import ./testing/study { Study, new_draft, researcher }
+import ./testing/study { Study, empty_draft, researcher }
 import ./testing/tea { elderly, north, south, tea_study, young }
 import ./testing/wordings { capped, worded }
 
@@ -165,7 +161,7 @@ test "a changed answer moves all of its places or none, even if the server or it
     ann = joined("ann")
     expect study.screen(ann, [young, south])
     reply = simulate(() => ann.post_call(Server.taking.screen(study.id, [elderly, north])))
-    held = study.rae.send(Server.fieldwork.progress(study.id)).fills.map(it => it.held)
+    held = study.held()
     expect held == [1, 0, 1] or (reply.end is not :status(200) and held == [1, 1, 0])
   })
 }
@@ -253,33 +249,30 @@ fn model_of(groups: [Group], is_routed: Bool) -> Model {
 
 // The second has no quota for everyone.
 fn two_waves() -> List<Study> {
-  rae = researcher("rae")
-  id = new_draft(rae)
+  study = empty_draft(researcher("rae"))
   for wording in [
     worded("Age?", :screening, 10, ["18–34", "35–54", "55+"]),
     worded("Which tea?", :single, 30, ["Green", "Black"]),
     worded("Region?", :screening, 20, ["North", "Midlands", "South"]),
     worded("With what?", :multiple, 40, ["Milk", "Sugar"]),
   ] {
-    rae.send(Server.questions.add(id, wording))
+    study.add_question(wording)
   }
 
   for group in Group.all {
     (cap, choice_ids) = first_terms(group)
-    rae.send(Server.quotas.add(id, capped(group.name, cap, choice_ids)))
+    study.add_quota(capped(group.name, cap, choice_ids))
   }
 
-  second = Study { rae, id: rae.send(Server.surveys.duplicate(id)) }
-  rae.send(Server.quotas.remove(second.id, Seen.of(second.design().quotas[0])))
+  second = study.copied()
+  second.rae.send(Server.quotas.remove(second.id, Seen.of(second.design().quotas[0])))
   second.reword(1, tea => { tea.condition = [10, 11] })
   second.reword(3, extras => {
     extras.condition = [31, 21, 22]
     extras.choices[1].is_exclusive = true
   })
 
-  studies: List<Study> = [Study { rae, id }, second]
-  for study in studies { rae.send(Server.surveys.publish(Seen.of(study.design()))) }
-  studies
+  [study.published(), second.published()]
 }
 
 fn is_accepted(study: Study, people: [TestClient], action: Action) -> Bool {
@@ -299,25 +292,20 @@ fn perform(study: Study, people: [TestClient], action: Action) -> Bool {
       study.finish(people[Int(person)])
     }
     :finish_now(person) => study.finish_now(people[Int(person)])
-    :leave(person) => people[Int(person)].send(Server.taking.leave(study.id))
+    :leave(person) => study.leave(people[Int(person)])
     :set_cap(group, cap) => {
-      quota = study.design().quotas.first_where(it => it.name == group.name) else return false
-      change = Edit.of(quota.terms(), capped(quota.name, cap, quota.choice_ids))
-      _ = study.rae.send(Server.quotas.update(study.id, quota.id, change))
+      if not study.design().quotas.any(it => it.name == group.name) { return false }
+      study.set_cap(group.name, cap)
     }
-    :set_open(is_open) => study.rae.send(Server.surveys.set_open(study.id, is_open))
-    :set_limit(limit) => {
-      details = study.design().details
-      change = Edit.of(details, Details { ..details, hold_minutes: limit.minutes })
-      _ = study.rae.send(Server.surveys.update(study.id, change))
-    }
+    :set_open(is_open) => study.set_open(is_open)
+    :set_limit(limit) => _ = study.with_time_limit(limit.minutes)
   }
 
   true
 }
 
 fn compare_progress(study: Study, model: Model) {
-  shown = study.rae.send(Server.fieldwork.progress(study.id))
+  shown = study.progress()
   expect shown.fills.map(it => (it.completed, it.held, it.open))
     == model.caps.map((group, cap) => model.figures(group, cap))
   expect Standing.all.map(
@@ -327,7 +315,7 @@ fn compare_progress(study: Study, model: Model) {
 
 fn compare_sittings(study: Study, people: [TestClient], model: Model) {
   for person in Person.all {
-    sitting = people[Int(person)].send(Server.taking.sitting(study.id))
+    sitting = study.sitting_of(people[Int(person)])
     (standing, has_used_all_holds) = (model.standing_of(person), model.has_used_all_holds(person))
     expect is_told(sitting.stage, standing, has_used_all_holds)
     expect sitting.is_last_hold == (standing is some(:answering) and has_used_all_holds)

@@ -1,9 +1,7 @@
 import test_tabs { BrowserTab, css }
 import server/scenarios { TestClient }
-import ../share/questionnaire { Choice, Kind, Prompt }
 import ./main { play }
-import ./surveys
-import ./testing/study { new_draft, researcher }
+import ./testing/study { empty_draft, researcher }
 import ./testing/tabs { move_up }
 import ./testing/wordings { yes_or_no }
 
@@ -20,14 +18,10 @@ fn write_question(tab: BrowserTab, section: Str, prompt: Str, labels: [Str]) {
   tab.click("Add question")
 }
 
-fn questions_of(author: TestClient, id: Str) -> List<Question> {
-  author.send(Server.surveys.design(id)).questions
-}
-
 test "a researcher writes, corrects, reorders and deletes questions" with test_tabs {
   play(() => {
-    rae = researcher("rae")
-    tab = rae.open_tab("/surveys/{new_draft(rae)}")
+    study = empty_draft(researcher("rae"))
+    tab = study.rae.open_tab("/surveys/{study.id}")  // With no panel named, its status decides.
     write_question(tab, "main", "Milk?", ["Yes", "No"])
     write_question(tab, "screening", "Age?", ["Young", "Middling", "Old"])
     write_question(tab, "main", "Sugar?", ["Yes", "No"])
@@ -59,8 +53,7 @@ test "a researcher writes, corrects, reorders and deletes questions" with test_t
 
 test "a stray click beside a half-written question doesn't throw it away" with test_tabs {
   play(() => {
-    rae = researcher("rae")
-    tab = rae.open_tab("/surveys/{new_draft(rae)}")
+    tab = empty_draft(researcher("rae")).open_panel("questions")
     tab.click("Add a main question")
     tab.type("Question", "Milk?")
     tab.point_at(css("dialog[open]"), -20.0, 20.0)
@@ -75,8 +68,7 @@ test "a stray click beside a half-written question doesn't throw it away" with t
 
 test "a choice can't be listed twice, however it's spelled" with test_tabs {
   play(() => {
-    rae = researcher("rae")
-    tab = rae.open_tab("/surveys/{new_draft(rae)}")
+    tab = empty_draft(researcher("rae")).open_panel("questions")
     write_question(tab, "main", "Milk?", ["Yes", "No", "YES"])
     expect tab.is_visible("“YES” is listed twice.") and tab.value("Question") == "Milk?"
   })
@@ -84,46 +76,35 @@ test "a choice can't be listed twice, however it's spelled" with test_tabs {
 
 test "two questions can't share a choice's id" {
   play(() => {
-    rae = researcher("rae")
-    id = new_draft(rae)
-    rae.send(Server.questions.add(id, yes_or_no("Milk?", :single, 1, 2)))
-    expect rae.send(Server.questions.add(id, yes_or_no("Sugar?", :single, 3, 1))) fails e
+    study = empty_draft(researcher("rae"))
+    study.add_question(yes_or_no("Milk?", :single, 1, 2))
+    expect study.add_question(yes_or_no("Sugar?", :single, 3, 1)) fails e
       and e.message.contains("clashes with another choice")
   })
 }
 
 test "a screen that's out of date can't undo or delete someone's correction" {
   play(() => {
-    rae = researcher("rae")
-    id = new_draft(rae)
-    rae.send(Server.questions.add(id, yes_or_no("Milk?", :single, 1, 2)))
-    seen = copy questions_of(rae, id)[0]
-    _ = rae.send(
-      Server.questions.update(
-        id,
-        seen.id,
-        Edit.of(seen.wording(), yes_or_no("Cream?", :single, 1, 2)),
-      )
-    )
+    study = empty_draft(researcher("rae"))
+    study.add_question(yes_or_no("Milk?", :single, 1, 2))
+    (rae, id, seen) = (study.rae, study.id, copy study.design().questions[0])
+    study.reword(0, it => { it.prompt = "Cream?" })
 
     late = Edit.of(seen.wording(), yes_or_no("Lemon?", :single, 1, 2))
     expect rae.send(Server.questions.update(id, seen.id, late)) fails e
       and e.code == "changed_elsewhere"
     expect rae.send(Server.questions.remove(id, Seen.of(seen))) fails e
       and e.code == "changed_elsewhere"
-    expect questions_of(rae, id).map(it => it.prompt) == ["Cream?"]
+    expect study.design().questions.map(it => it.prompt) == ["Cream?"]
   })
 }
 
 test "a survey has at most 50 questions" {
   play(() => {
-    rae = researcher("rae")
-    id = new_draft(rae)
-    for i in 1..=50 {
-      rae.send(Server.questions.add(id, yes_or_no("Tea?", :single, i, -i)))
-    }
+    study = empty_draft(researcher("rae"))
+    for i in 1..=50 { study.add_question(yes_or_no("Tea?", :single, i, -i)) }
 
-    expect rae.send(Server.questions.add(id, yes_or_no("More?", :single, 51, -51))) fails e
+    expect study.add_question(yes_or_no("More?", :single, 51, -51)) fails e
       and e.message == "A survey can have up to 50 questions."
   })
 }

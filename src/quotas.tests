@@ -1,10 +1,8 @@
 import test_tabs { css }
 import server/scenarios { wait }
-import ../share/questionnaire { Wording }
 import ./account { joined }
 import ./main { play }
 import ./questions
-import ./surveys
 import ./testing/coffee { cafe, coffee_draft, one, taste, to_34 }
 import ./testing/study { Study }
 import ./testing/tabs { click_each, table_rows }
@@ -19,7 +17,7 @@ test "a researcher sets, changes and deletes quotas" with test_tabs {
     tab.click("Add a quota")
     tab.type("Name", "Students")
     tab.type("Cap", "-1")
-    for label in ["Young", "North", "South"] { tab.click(label) }
+    click_each(tab, ["Young", "North", "South"])
     expect tab.is_visible("Who counts: Young and (North or South)")
     tab.click("Add quota")
     expect tab.is_visible("Choose a cap from 0 to 100,000.")
@@ -59,15 +57,13 @@ type Elsewhere = deletes_question | replaces_choices | makes_it_main | publishes
 
 // Each of these takes away the box for North.
 fn change_elsewhere(study: Study, change: Elsewhere) {
-  (rae, id, region) = (study.rae, study.id, copy study.design().questions[1])
-  wording = match change {
-    :deletes_question => return rae.send(Server.questions.remove(id, Seen.of(region)))
-    :publishes => return rae.send(Server.surveys.publish(Seen.of(study.design())))
-    :replaces_choices => worded("Region?", :screening, 20, ["East", "West"])
-    :makes_it_main => Wording { ..region.wording(), kind: :single }
+  match change {
+    :deletes_question => study.remove_question(1)
+    :publishes => _ = study.published()
+    :replaces_choices =>
+      study.reword(1, it => { it = worded("Region?", :screening, 20, ["East", "West"]) })
+    :makes_it_main => study.reword(1, it => { it.kind = :single })
   }
-
-  _ = rae.send(Server.questions.update(id, region.id, Edit.of(region.wording(), wording)))
 }
 
 test "however a ticked box is taken away, a quota's form saves the group that it shows"
@@ -115,7 +111,7 @@ test "an edit is saved after its quota and then a question have changed elsewher
 test "a quota can only name the choices of screening questions" {
   play(() => {
     study = tea_draft([])
-    expect study.rae.send(Server.quotas.add(study.id, capped("Odd", 5, [each(green, 99)]))) fails e
+    expect study.add_quota(capped("Odd", 5, [each(green, 99)])) fails e
       and e.message == "One of those answers is no longer in a screening question."
   })
 }
@@ -139,7 +135,7 @@ test "a question that a quota depends on stays a screening question" with test_t
 test "a survey has at most 100 quotas" {
   play(() => {
     study = tea_draft(List.filled(100, capped("Total", 5, [])))
-    expect study.rae.send(Server.quotas.add(study.id, capped("More", 5, []))) fails e
+    expect study.add_quota(capped("More", 5, [])) fails e
       and e.message == "A survey can have up to 100 quotas."
   })
 }
@@ -170,8 +166,8 @@ test "a quota follows its choice when that's retyped, and keeps its name" with t
 test "the results tell apart the quotas from two questions with the same answers" with test_tabs {
   play(() => {
     study = tea_draft([capped("Total", 9, [])])
-    study.rae.send(Server.questions.add(study.id, yes_or_no("Car?", :screening, 20, 21)))
-    study.rae.send(Server.questions.add(study.id, yes_or_no("Dog?", :screening, 22, 23)))
+    study.add_question(yes_or_no("Car?", :screening, 20, 21))
+    study.add_question(yes_or_no("Dog?", :screening, 22, 23))
     for question in study.design().questions[4..] {
       study.rae.send(Server.quotas.split(study.id, question.id, 5))
     }
@@ -190,7 +186,7 @@ test "wherever a quota is named by itself, it can be told from a namesake" with 
     expect names[0] != names[1]
 
     preview = study.open_panel("preview")
-    for label in ["Young", "North"] { preview.click(label) }
+    click_each(preview, ["Young", "North"])
     expect names.all(name => preview.has_text(css(".alert"), "“{name}”"))
 
     needed = study.design().questions.first_where(it => it.offers(groups[first][0]))
@@ -204,7 +200,7 @@ test "a screen that's out of date can't undo someone's new cap, or delete that q
   play(() => {
     study = tea_draft([capped("Total", 5, [])])
     (rae, id, seen) = (study.rae, study.id, copy study.design().quotas[0])
-    _ = rae.send(Server.quotas.update(id, seen.id, Edit.of(seen.terms(), capped("Total", 9, []))))
+    study.set_cap("Total", 9)
 
     renaming = Server.quotas.update(id, seen.id, Edit.of(seen.terms(), capped("All", 5, [])))
     expect rae.send(renaming) fails e and e.code == "changed_elsewhere"

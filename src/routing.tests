@@ -2,9 +2,7 @@
 import test_tabs { BrowserTab, css }
 import server/scenarios { TestClient, kill, start, wait }
 import ./account { joined }
-import ./fieldwork
 import ./main { play }
-import ./taking
 import ./testing/coffee {
   buy, cafe, card, cups, from_55, matters, never_buys, no_cups, north, one, online, price,
   routed_draft, taste, to_34, to_54,
@@ -103,10 +101,10 @@ test "a changed screening answer erases what it skips, even if it costs the plac
     expect ed_tab.is_visible("Choose an answer to “Do you have a café loyalty card?”")
 
     // That was his second hold, so the next is his last.
-    expect not ed.send(Server.taking.sitting(study.id)).is_last_hold
+    expect not study.sitting_of(ed).is_last_hold
     wait(10m + 5s)
     ed_tab.click("Get a new place")
-    expect ed.send(Server.taking.sitting(study.id)).is_last_hold
+    expect study.sitting_of(ed).is_last_hold
     click_each(ed_tab, ["No", "Finish"])
     expect ed_tab.is_visible("Thank you!")
   })
@@ -156,7 +154,7 @@ test "someone who is asked no main question still has to press Finish" {
     expect tab.is_visible("There's nothing more to answer. Press Finish to be counted.")
     expect shown(study, tab).is_empty() and study.totals() == [0, 1, 0, 0, 0]
     tab.click("Finish")
-    expect study.rae.send(Server.fieldwork.progress(study.id)).fills
+    expect study.progress().fills
         .filter(it => it.completed > 0)
         .map(it => "{it.quota.name}: {it.completed}")
       == ["Whole sample: 1", "Older adults: 1", "Southerners: 1"]

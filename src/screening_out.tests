@@ -4,12 +4,10 @@ import test_tabs { css }
 import server/scenarios { kill, start, wait }
 import ./account { joined }
 import ./main { play }
-import ./surveys
 import ./taking
 import ./testing/coffee {
   coffee_draft, coffee_study, fill_young_southerners, north, south, to_34, under_18,
 }
-import ./testing/study { Study }
 import ./testing/tabs { click_each, click_while_behind }
 
 with scenarios
@@ -58,7 +56,7 @@ test "a screen-out outlasts leaving, a restart and a higher cap, but only in its
   play(() => {
     (study, ann) = (coffee_study(), joined("ann"))
     expect not study.screen(ann, [under_18, north])
-    ann.send(Server.taking.leave(study.id))
+    study.leave(ann)
     kill()
     start([])
     study.set_cap("Minors", 5)
@@ -66,11 +64,11 @@ test "a screen-out outlasts leaving, a restart and a higher cap, but only in its
       expect study.screen(ann, [age, north]) fails e and e.message == "{not_qualified}."
     }
 
-    expect ann.send(Server.taking.retry(study.id)) fails e and e.message == "{not_qualified}."
+    expect study.retry(ann) fails e and e.message == "{not_qualified}."
     expect study.picks_of(ann).is_empty() and study.totals() == [0, 0, 0, 0, 1]
     expect study.screen(joined("bo"), [under_18, north])
 
-    second = Study { ..study, id: study.rae.send(Server.surveys.duplicate(study.id)) }
+    second = study.copied()
     expect second.published().screen(ann, [to_34, north])
   })
 }

@@ -8,13 +8,12 @@ import ../share/quota_terms { QuotaName }
 import ./account { joined, signed_in }
 import ./fieldwork
 import ./main { play, play_with_memory }
-import ./questions
 import ./quotas { max_quotas }
 import ./results
 import ./surveys
 import ./taking
 import ./testing/coffee { cafe, coffee_draft, one, south, taste, to_34 }
-import ./testing/study { Study, new_draft, researcher }
+import ./testing/study { Study, empty_draft, researcher }
 import ./testing/tabs { click_each }
 import ./testing/wordings { capped, worded }
 
@@ -25,10 +24,8 @@ test "each read works, however many surveys there are" {
   play_with_memory(2 << 20, () => {
     (study, are_published) = (long_study(label_size: 100), each(false, true))
     for _ in 0..20 {
-      other = Study { ..study, id: study.rae.send(Server.surveys.duplicate(study.id)) }
-      if are_published {
-        study.rae.send(Server.surveys.publish(Seen.of(other.design())))
-      }
+      other = study.copied()
+      if are_published { _ = other.published() }
     }
 
     check_reads(study, written: 21, open: if are_published { 21 } else { 1 }, finished: 0)
@@ -58,7 +55,7 @@ test "a survey works after more holds have run out than one request could rewrit
     for step in first..first + 4 {
       match step % 4 {
         0 => { expect study.screen(joined("newcomer"), [to_34, south]) }
-        1 => { expect crowd[159].send(Server.taking.retry(study.id)) }
+        1 => { expect study.retry(crowd[159]) }
         2 => study.finish_now(crowd[158])
         else => study.set_cap("Whole sample", 50)
       }
@@ -76,10 +73,9 @@ test "a draft whose questions and quotas are at every limit can be deleted or pu
   set_time_limit(5m)
   play(() => {
     study = largest_draft(main_count: 1)
-    spare = Study { ..study, id: study.rae.send(Server.surveys.duplicate(study.id)) }
+    spare = study.copied()
     study.rae.send(Server.surveys.delete(Seen.of(spare.design())))
-    study.rae.send(Server.surveys.publish(Seen.of(study.design())))
-    check_reads(study, written: 1, open: 1, finished: 0)
+    check_reads(study.published(), written: 1, open: 1, finished: 0)
   })
 }
 
@@ -87,8 +83,7 @@ test "a draft whose conditions are at their limit too can be published" {
   set_time_limit(5m)
   play(() => {
     study = largest_draft(main_count: max_questions - 1)
-    study.rae.send(Server.surveys.publish(Seen.of(study.design())))
-    check_reads(study, written: 1, open: 1, finished: 0)
+    check_reads(study.published(), written: 1, open: 1, finished: 0)
   })
 }
 
@@ -116,17 +111,14 @@ fn roomy_study() -> Study {
     if quota.cap > 0 { study.set_cap(quota.name, 100_000) }
   }
 
-  for i in 0..94 {
-    study.rae.send(Server.quotas.add(study.id, capped("All {i}", 100_000, [])))
-  }
+  for i in 0..94 { study.add_quota(capped("All {i}", 100_000, [])) }
 
   study.published()
 }
 
 // The main questions come first. A caller can fill a list of ticks by repeating them.
 fn largest_draft(main_count: Size) -> Study {
-  (rae, first_id) = (researcher("rae"), Int.min_value())
-  study = Study { rae, id: new_draft(rae) }
+  (study, first_id) = (empty_draft(researcher("rae")), Int.min_value())
   prompt = longest("", text => Prompt.of(text) is not none)
   labels: List<Label> =
     List.filled_by(max_choices, i => longest("{i}", text => Label.of(text) is not none))
@@ -139,7 +131,7 @@ fn largest_draft(main_count: Size) -> Study {
     )
   })
 
-  for wording in wordings { rae.send(Server.questions.add(study.id, wording)) }
+  for wording in wordings { study.add_question(wording) }
 
   screening = wordings[main_count..].flat_map(it => it.choices.map(choice => choice.id))
   everyone = List.filled_by(max_questions * max_choices, i => screening[i % screening.size])
@@ -148,9 +140,7 @@ fn largest_draft(main_count: Size) -> Study {
   }
 
   name = longest("", text => QuotaName.of(text) is not none)
-  for _ in 0..max_quotas {
-    rae.send(Server.quotas.add(study.id, capped(name, 100_000, everyone)))
-  }
+  for _ in 0..max_quotas { study.add_quota(capped(name, 100_000, everyone)) }
 
   study
 }
@@ -164,25 +154,23 @@ fn longest(start: Str, is_allowed: fn(Text) -> Bool) -> Text {
 
 // It has a thousand choices. In a chain, each question hangs on the first choice of the one before.
 fn long_study(label_size: Size, is_chained: Bool = false) -> Study {
-  rae = researcher("rae")
-  study = Study { rae, id: new_draft(rae) }
+  study = empty_draft(researcher("rae"))
   labels: List<Label> = List.filled_by(max_choices, i => "Choice {i}".pad_end(label_size, 'x'))
   for i in 0..max_questions {
     kind: Kind = if i == 0 { :screening } else { :multiple }
     var wording = worded("Which?", kind, i * max_choices, labels)
     if is_chained and i > 0 { wording.condition = [(i - 1) * max_choices] }
-    rae.send(Server.questions.add(study.id, wording))
+    study.add_question(wording)
   }
 
-  rae.send(Server.quotas.add(study.id, capped("Total", 100_000, [])))
-  rae.send(Server.surveys.publish(Seen.of(study.design())))
-  study
+  study.add_quota(capped("Total", 100_000, []))
+  study.published()
 }
 
 fn check_reads(study: Study, written: Int, open: Int, finished: Int) {
   (id, quota_id, visitor) = (study.id, copy study.design().quotas[0].id, joined("visitor"))
   expect visitor.send(Server.taking.invitations()).size == open
-  expect visitor.send(Server.taking.sitting(id)).is_open
+  expect study.sitting_of(visitor).is_open
   for reader in [study.rae, signed_in("admin")] {
     expect reader.send(Server.surveys.list()).size == written
     expect reader.send(Server.fieldwork.progress(id)).finished == finished

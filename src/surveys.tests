@@ -6,8 +6,8 @@ import ./people { id_of, invited }
 import ./questions
 import ./quotas
 import ./testing/coffee { coffee_study }
-import ./testing/study { new_draft, researcher }
-import ./testing/tabs { table_rows }
+import ./testing/study { empty_draft, researcher }
+import ./testing/tabs { click_each, table_rows }
 import ./testing/tea { elderly, north, tea_draft, tea_study, young }
 import ./testing/wordings { capped, yes_or_no }
 
@@ -45,8 +45,8 @@ test "a survey is listed for its author and for admins, and only researchers sta
 test "the newest survey is listed first" {
   play(() => {
     rae = researcher("rae")
-    (older, newer) = (new_draft(rae), new_draft(rae))
-    expect rae.send(Server.surveys.list()).map(it => it.id) == [newer, older]
+    (older, newer) = (empty_draft(rae), empty_draft(rae))
+    expect rae.send(Server.surveys.list()).map(it => it.id) == [newer.id, older.id]
   })
 }
 
@@ -70,10 +70,9 @@ test "a researcher publishes, renames, closes and reopens a survey" with test_ta
 
 test "an empty draft can be deleted, but not published or opened" with test_tabs {
   play(() => {
-    rae = researcher("rae")
-    id = new_draft(rae)
-    expect rae.send(Server.surveys.set_open(id, true)) fails e and e.kind is :invalid
-    tab = rae.open_tab("/surveys/{id}")
+    study = empty_draft(researcher("rae"))
+    expect study.set_open(true) fails e and e.kind is :invalid
+    tab = study.open_panel("questions")
     tab.click("Publish")
     tab.click("Publish it")
     expect tab.is_visible("Add at least one screening question and one main question first.")
@@ -117,7 +116,7 @@ test "once what a screen had chosen is deleted elsewhere, it shows what a new ta
 
     tab.set_network(each(:ok, :offline))
     study.rae.send(Server.quotas.remove(study.id, Seen.of(design.quotas[1])))
-    study.rae.send(Server.questions.remove(study.id, Seen.of(design.questions[1])))
+    study.remove_question(1)
     wait(5s)
     tab.set_network(:ok)
     wait(20s)
@@ -127,8 +126,7 @@ test "once what a screen had chosen is deleted elsewhere, it shows what a new ta
 
 test "the server refuses each change that the page stops offering once a survey is published" {
   play(() => {
-    study = tea_draft([capped("Youth", 5, [young])])
-    study.rae.send(Server.surveys.publish(Seen.of(study.design())))
+    study = tea_study([capped("Youth", 5, [young])])
     (rae, id, published) = (study.rae, study.id, study.design())
     (question, quota) = (published.questions[2], published.quotas[0])
     gin = yes_or_no("Gin?", :single, 20, 21)
@@ -156,7 +154,7 @@ test "a copy is a draft with the same quotas, and none of their places taken" wi
     study = tea_study([capped("Youth", 1, [young])])
     expect study.screen(joined("ann"), [young, north])
     tab = study.open_panel("quotas")
-    for label in ["More", "Copy to a new draft", "Publish", "Publish it"] { tab.click(label) }
+    click_each(tab, ["More", "Copy to a new draft", "Publish", "Publish it"])
     expect tab.is_visible("Tea (copy)") and table_rows(tab) == ["Youth | Young | 0 | 0 | 1 | 1"]
   })
 }
@@ -171,8 +169,7 @@ test "a copy's title only ends in “(copy)” if there's room" {
       title,
     })))
 
-    copy_id = study.rae.send(Server.surveys.duplicate(study.id))
-    expect study.rae.send(Server.surveys.design(copy_id)).details.title == "{title}{ending}"
+    expect study.copied().design().details.title == "{title}{ending}"
   })
 }
 

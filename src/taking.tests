@@ -3,10 +3,8 @@ import calls { Edit }
 import tasks
 import server/scenarios { kill, start, wait }
 import ./account { joined }
-import ./fieldwork
 import ./main { play }
 import ./quotas
-import ./surveys
 import ./testing/tea { black, elderly, green, milk, north, south, tea_draft, tea_study, young }
 import ./testing/wordings { capped }
 
@@ -39,7 +37,7 @@ test "a newcomer, a changed answer and a lower cap race for the last place, and 
     }))
 
     expect wins.count(has_won => has_won) == 1
-    fills = study.rae.send(Server.fieldwork.progress(study.id)).fills
+    fills = study.progress().fills
     expect fills[0].open == 0 and fills[1].held == if wins[1] { 1 } else { 0 }
   })
 }
@@ -58,8 +56,8 @@ test "a finish at the deadline races a newcomer for its place, and they don't bo
     }))
 
     expect not (wins[0] and wins[1])
-    fill = copy study.rae.send(Server.fieldwork.progress(study.id)).fills[0]
-    expect (fill.completed, fill.held) == (Int(wins[0]), Int(wins[1]))
+    (completed, held, _) = study.figures("Total")
+    expect (completed, held) == (Int(wins[0]), Int(wins[1]))
     expect study.screen(bo, [young, north]) != wins[0]
   })
 }
@@ -117,14 +115,11 @@ test "a cap can't be lowered under a hold until that has expired" {
     study = tea_study([capped("Total", 5, [])])
     study.complete(joined("ann"), [young, north, green, milk])
     expect study.screen(joined("bo"), [young, north])
-    quota = copy study.design().quotas[0]
-    lowering =
-      Server.quotas.update(study.id, quota.id, Edit.of(quota.terms(), capped("Total", 1, [])))
-    expect study.rae.send(lowering) fails e
+    expect study.set_cap("Total", 1) fails e
       and e.message
         == "“Total” has 2 places completed or held, so its cap can't be lower than that."
     wait(10m)
-    expect study.rae.send(lowering).cap == 1
+    study.set_cap("Total", 1)
   })
 }
 
@@ -135,10 +130,10 @@ test "each question needs a fitting answer" {
     expect study.finish(ann) fails e and e.message == "Answer the screening questions first."
     expect study.screen(ann, [young, 99]) fails e and e.message == "Choose an answer to “Region?”"
     expect study.screen(ann, [young, elderly, north]) fails e and e.kind is :invalid
-    expect ann.send(Server.taking.sitting(study.id)).main_questions.is_empty()
+    expect study.sitting_of(ann).main_questions.is_empty()
 
     expect study.screen(ann, [young, north, north, green, milk])
-    expect ann.send(Server.taking.sitting(study.id)).picks == [young, north]
+    expect study.picks_of(ann) == [young, north]
     expect ann.send(Server.taking.answer(study.id, questions[0].id, [elderly])) fails e
       and e.kind is :not_found
     expect study.answer_all_questions(ann, [green, black]) fails e
@@ -155,7 +150,7 @@ test "a finished survey can't be taken again, changed or left" {
     expect study.screen(ann, [elderly, north]) fails e and e.message == already_finished
     expect study.answer_all_questions(ann, [black, milk]) fails e and e.message == already_finished
     expect study.finish(ann) fails e and e.message == already_finished
-    expect ann.send(Server.taking.leave(study.id)) fails e and e.message == already_finished
+    expect study.leave(ann) fails e and e.message == already_finished
   })
 }
 
@@ -163,7 +158,7 @@ test "a closed survey lets nobody start, but lets those who hold a place finish"
   play(() => {
     (study, ann) = (tea_study([]), joined("ann"))
     expect study.screen(ann, [young, north])
-    study.rae.send(Server.surveys.set_open(study.id, false))
+    study.set_open(false)
     expect study.screen(joined("bo"), [young, north]) fails e
       and e.message == "This survey has closed."
     study.complete(ann, [young, south, green, milk])
@@ -173,7 +168,7 @@ test "a closed survey lets nobody start, but lets those who hold a place finish"
 test "nobody takes a draft" {
   play(() => {
     (study, ann) = (tea_draft([]), joined("ann"))
-    expect ann.send(Server.taking.sitting(study.id)) fails e and e.kind is :not_found
+    expect study.sitting_of(ann) fails e and e.kind is :not_found
     expect study.screen(ann, [young, north]) fails e and e.kind is :not_found
   })
 }

@@ -4,7 +4,6 @@ import test_tabs { BrowserTab, css }
 import server/scenarios { TestClient, kill, start, wait }
 import ./account { joined }
 import ./main { play }
-import ./surveys
 import ./taking
 import ./testing/coffee {
   coffee_study, fill_young_southerners, north, south, to_34, to_54, under_18,
@@ -24,7 +23,7 @@ fn use_up_holds(study: Study, person: TestClient) -> Int {
       return count
     }
 
-    person.send(Server.taking.leave(study.id))
+    study.leave(person)
   }
 
   panic("a fourth hold was given")
@@ -68,7 +67,7 @@ test "once a last hold runs out, neither leaving nor a restart gives another" wi
     tab = on_third_hold(study, di)
     wait(10m + 5s)
     expect tab.is_visible(no_tries) and tab.texts(css("main button")) == ["Leave survey"]
-    expect di.send(Server.taking.retry(study.id)) fails e and e.message == "{no_tries}."
+    expect study.retry(di) fails e and e.message == "{no_tries}."
     expect study.totals() == [0, 0, 1, 0, 0]
 
     click_each(tab, ["Leave survey", "Leave"])
@@ -86,7 +85,7 @@ test "being turned away uses no hold" {
     (study, cy) = (coffee_study(), joined("cy"))
     fill_young_southerners(study)
     expect not study.screen(cy, [to_34, south])
-    for _ in 0..5 { expect not cy.send(Server.taking.retry(study.id)) }
+    for _ in 0..5 { expect not study.retry(cy) }
     expect study.totals() == [0, 5, 0, 1, 0] and use_up_holds(study, cy) == 3
   })
 }
@@ -110,17 +109,16 @@ test "a hold that's lost to a full quota counts, and a refused request changes n
 test "two tabs that race to start and leave get one last hold between them" {
   play(() => {
     (study, ann) = (coffee_study(), joined("ann"))
-    leaving = Server.taking.leave(study.id)
     for _ in 0..2 {
       expect study.screen(ann, [to_34, north])
-      ann.send(leaving)
+      study.leave(ann)
     }
 
     // Each tab's second request follows a leave, by when the third hold has begun and ended.
     starting = Server.taking.screen(study.id, [to_34, north])
     replies = simulate(only: [], () => tasks.map_index(2, _ => {
       first = ann.post_call(starting)
-      ann.send(leaving)
+      study.leave(ann)
       (first, ann.post_call(starting))
     }))
 
@@ -132,11 +130,10 @@ test "someone who left with holds to spare is shown just what a newcomer is" {
   play(() => {
     (study, ann, bo) = (coffee_study(), joined("ann"), joined("bo"))
     expect study.screen(ann, [to_34, north])
-    ann.send(Server.taking.leave(study.id))
-    study.rae.send(Server.surveys.set_open(study.id, each(true, false)))
+    study.leave(ann)
+    study.set_open(each(true, false))
     expect ann.send(Server.taking.invitations()) == bo.send(Server.taking.invitations())
-    expect ann.send(Server.taking.sitting(study.id)) == bo.send(Server.taking.sitting(study.id))
-    expect ann.send(Server.taking.retry(study.id)) fails e
-      and e.message == "Answer the screening questions first."
+    expect study.sitting_of(ann) == study.sitting_of(bo)
+    expect study.retry(ann) fails e and e.message == "Answer the screening questions first."
   })
 }

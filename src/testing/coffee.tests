@@ -1,7 +1,6 @@
 // The example survey, for the scenes that start from it.
 import /share/questionnaire { Choice, Wording }
 import ../account { joined }
-import ../questions
 import ../surveys
 import ./study { Study, researcher }
 import ./wordings { worded }
@@ -55,7 +54,7 @@ pub fn routed_draft() -> Study {
   study.reword(matters, wording => { wording.condition = [supermarket, cafe, online, roaster] })
 
   loyalty = worded("Do you have a café loyalty card?", :single, has_card, ["Yes", "No"])
-  study.rae.send(Server.questions.add(study.id, Wording { ..loyalty, condition: [to_34, cafe] }))
+  study.add_question(Wording { ..loyalty, condition: [to_34, cafe] })
   study
 }
 

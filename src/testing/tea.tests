@@ -1,8 +1,6 @@
 // A short survey, with whichever quotas a scene asks for.
 import /share/quota_terms { Terms }
-import ../questions
-import ../quotas
-import ./study { Study, new_draft, researcher }
+import ./study { Study, empty_draft, researcher }
 import ./wordings { worded }
 
 // The ids of its choices.
@@ -18,19 +16,18 @@ pub const lemon = 9
 
 // Rae writes a survey that holds places for ten minutes.
 pub fn tea_draft(caps: [Terms]) -> Study {
-  rae = researcher("rae")
-  id = new_draft(rae)
+  study = empty_draft(researcher("rae"))
   for wording in [
     worded("Age?", :screening, young, ["Young", "Elderly"]),
     worded("Region?", :screening, north, ["North", "South"]),
     worded("Which tea?", :single, green, ["Green", "Black"]),
     worded("With what?", :multiple, milk, ["Milk", "Sugar", "Lemon"]),
   ] {
-    rae.send(Server.questions.add(id, wording))
+    study.add_question(wording)
   }
 
-  for terms in caps { rae.send(Server.quotas.add(id, terms)) }
-  Study { rae, id }
+  for terms in caps { study.add_quota(terms) }
+  study
 }
 
 pub fn tea_study(caps: [Terms]) -> Study { tea_draft(caps).published() }
