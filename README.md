@@ -71,7 +71,7 @@ A change that breaks one of these isn't saved, and the proofs about the saved da
 - The checks miss no row that has changed (src/changes.stet).
 
 ## What's only tested
-- That a fair request is accepted, and that nobody's pick is saved twice. src/places.tests compares the server with a plain model, on two surveys whose quotas combine answers, one of which has conditions and an exclusive choice, as they're closed, reopened, retimed and restarted. It compares who is accepted, what each person is told, their saved answers, and every figure, tally and base.
+- That a fair request is accepted, and that nobody's pick is saved twice. src/model_comparison.tests compares the server with a plain model, on two surveys whose quotas combine answers, one of which has conditions and an exclusive choice, as they're closed, reopened, retimed and restarted. It compares who is accepted, what each person is told, their saved answers, and every figure, tally and base.
 - That Finish asks for no answer to a skipped question, that a refused edit names the question whose condition it would break, and that a change of kind drops the exclusive marks.
 - That checking again goes by the saved screening answers.
 - Who is offered "Finish now", that it's refused during a hold, and whether someone who finds no room is turned away or screened out.

@@ -1,4 +1,4 @@
-// Compares routing with the ticket's own words, on small surveys with any conditions and any
+// Compares routing with a plain reading of NOTES.md, on small surveys with any conditions and any
 // answers.
 import ./questionnaire { Choice, Kind }
 

@@ -1,5 +1,5 @@
 // A plain model of one survey, written from the brief and NOTES.md. It counts every place afresh
-// each time, and shares no code with the server. places.tests compares the two.
+// each time, and shares no code with the server. model_comparison.tests compares the two.
 
 pub type Person = ann | bo | cy | di
 

@@ -1,4 +1,4 @@
-// These call the server directly, as anyone could.
+// Taking a survey, on the server. These call it directly, as anyone could.
 import calls { Edit }
 import tasks
 import server/scenarios { kill, start, wait }
@@ -7,6 +7,7 @@ import ./main { play }
 import ./quotas
 import ./testing/tea { black, elderly, green, milk, north, south, tea_draft, tea_study, young }
 import ./testing/wordings { capped }
+import ./taking
 
 with scenarios
 
@@ -86,6 +87,19 @@ test "a changed answer keeps the places that still fit, releases the rest, and b
     // Changing back lands Ann in a full quota, so she loses the other place too.
     expect not study.screen(ann, [young, north])
     expect study.screen(joined("cy"), [young, south])
+  })
+}
+
+test "a changed answer moves all of its places or none, even if the server or its disk fails" {
+  set_time_limit(5m)
+  play(() => {
+    study =
+      tea_study([capped("Total", 2, []), capped("Youth", 1, [young]), capped("North", 1, [north])])
+    ann = joined("ann")
+    expect study.screen(ann, [young, south])
+    reply = simulate(() => ann.post_call(Server.taking.screen(study.id, [elderly, north])))
+    held = study.held()
+    expect held == [1, 0, 1] or (reply.end is not :status(200) and held == [1, 1, 0])
   })
 }
 

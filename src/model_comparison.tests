@@ -9,7 +9,6 @@ import ./quotas
 import ./results
 import ./taking { ShownStage }
 import ./testing/study { Study, empty_draft, researcher }
-import ./testing/tea { elderly, north, south, tea_study, young }
 import ./testing/wordings { capped, worded }
 
 with scenarios
@@ -151,19 +150,6 @@ test "the server agrees with the model on finishing late, whatever has happened 
     :wait_six_minutes,
   ]
   compare_with_model(running_out + meanwhile + List.filled(2, Step.act(wave, :finish_now(:ann))))
-}
-
-test "a changed answer moves all of its places or none, even if the server or its disk fails" {
-  set_time_limit(5m)
-  play(() => {
-    study =
-      tea_study([capped("Total", 2, []), capped("Youth", 1, [young]), capped("North", 1, [north])])
-    ann = joined("ann")
-    expect study.screen(ann, [young, south])
-    reply = simulate(() => ann.post_call(Server.taking.screen(study.id, [elderly, north])))
-    held = study.held()
-    expect held == [1, 0, 1] or (reply.end is not :status(200) and held == [1, 1, 0])
-  })
 }
 
 // ## Steps
