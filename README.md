@@ -80,7 +80,7 @@ A change that breaks one of these isn't saved, and the proofs about the saved da
 - That the page names just the changes that were lost, whatever the network did (src/lost_changes.tests).
 - That no reply gives away a draft, a quota or someone's answers, and that swapping two people's finished answers changes no later reply to the researcher or an admin. NOTES.md says what someone who watches can still work out.
 - That no reply tells a researcher, an admin or another respondent who has a place in which quota, or who was screened out. src/anonymity.tests has people trade parts, and compares what each route then sends, including any route that's added. It can't make up every write, and `stet test` lists those that it left out.
-- That older data opens, with its holds counted as NOTES.md says (test/upgrade.py), and with no conditions and the same results (test/routing.py).
+- That older data opens, with its holds counted as NOTES.md says and with no conditions and the same results (test/upgrade.py).
 - That a crowd whose holds have run out makes no difference to what a request does, or to whether it has the memory (src/crowds.tests, src/sizes.tests and slow/crowd.py). A request for a place still reads each of the survey's holds that hasn't been rewritten, which takes about 0.2 s for 10,000 with 98 places each, and 2 s for 100,000.
 - That the largest draft can be published, that the longest chain of conditions is followed, and that the lists, tallies and spreadsheet work on more data than a request has memory for (src/sizes.tests). The results still keep a few hundred bytes for each finished survey, and have been tried with 100,000.
 - The spreadsheet, accounts, and all of the page, whose tests read back the questions shown, the tables, bars and tallies, what fits on a phone with every text at its limit, that Enter on a choice does nothing, and that a question's Save and Cancel stay in view.

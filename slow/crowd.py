@@ -11,6 +11,7 @@ from pathlib import Path
 
 sys.path.append(str(Path(__file__).resolve().parents[1] / "test"))
 from client import LOG, PASSWORD, Person, joined, running_server, signed_in, signed_in_admin
+from surveys import example_draft, listed_surveys
 
 CROWD, HOLD_MINUTES = 10_000, 6
 YOUNG_SOUTHERNER, EVERYTHING = [11, 22], [31, 41, 50]
@@ -34,42 +35,31 @@ def join_crowd():
     return crowd
 
 
-def set_cap(admin, id, quota, cap):
-    terms = {name: quota[name] for name in ["name", "cap", "choice_ids"]}
-    admin.call("quotas/update", survey_id=id, quota_id=quota["id"], change=dict(was=terms, now=terms | dict(cap=cap)))
-
-
 def publish_roomy_example(admin):
-    id = admin.call("surveys/create_example")
-    design = admin.call("surveys/design", id=id)
-    change = dict(was=design["details"], now=design["details"] | dict(hold_minutes=HOLD_MINUTES))
-    admin.call("surveys/update", id=id, change=change)
-    for quota in design["quotas"]:
+    draft = example_draft(admin)
+    draft.set_time_limit(HOLD_MINUTES)
+    for quota in draft.design()["quotas"]:
         if quota["name"] != "Minors":
-            set_cap(admin, id, quota, 100_000)
+            draft.set_cap(quota, 100_000)
     for i in range(94):
-        admin.call("quotas/add", survey_id=id, terms=dict(name=f"All {i}", cap=100_000, choice_ids=[]))
-    design = admin.call("surveys/design", id=id)
-    admin.call("surveys/publish", seen=design)
-    return design
+        draft.add_quota(f"All {i}", 100_000, [])
+    return draft.publish()
 
 
 def let_crowd_run_out():
     with running_server():
         admin, crowd = signed_in_admin(), join_crowd()
-        design = publish_roomy_example(admin)
-        id = design["id"]
+        survey = publish_roomy_example(admin)
         joined("newcomer")
         with ThreadPoolExecutor(8) as pool:
-            assert all(pool.map(lambda person: person.call("taking/screen", id=id, picks=YOUNG_SOUTHERNER), crowd))
-        for question in design["questions"][2:]:
-            crowd[-1].call("taking/answer", id=id, question_id=question["id"], picks=EVERYTHING)
-        assert admin.call("fieldwork/progress", id=id)["answering"] == CROWD
+            assert all(pool.map(lambda person: survey.screen(person, YOUNG_SOUTHERNER), crowd))
+        survey.answer_all_questions(crowd[-1], EVERYTHING)
+        assert survey.progress()["answering"] == CROWD
         time.sleep(HOLD_MINUTES * 60)
 
 
-def check_figures(admin, id):
-    progress = admin.call("fieldwork/progress", id=id)
+def check_figures(survey):
+    progress = survey.progress()
     assert [progress["fills"][0][name] for name in ["completed", "held", "open"]] == [1, 2, 47]
     assert progress["timed_out"] == CROWD - 2
 
@@ -77,22 +67,22 @@ def check_figures(admin, id):
 def take_steps(first):
     with running_server():
         admin, newcomer, returner, finisher = map(signed_in, ["admin", "newcomer", f"p{CROWD - 2}", f"p{CROWD - 1}"])
-        id = admin.call("surveys/list")[0]["id"]
-        whole_sample = admin.call("surveys/design", id=id)["quotas"][0]
+        [survey] = listed_surveys(admin)
+        whole_sample = survey.design()["quotas"][0]
         steps = [
-            ("screening", lambda: newcomer.call("taking/screen", id=id, picks=YOUNG_SOUTHERNER)),
-            ("a new place", lambda: returner.call("taking/retry", id=id)),
-            ("Finish now", lambda: finisher.call("taking/finish_now", id=id)),
-            ("a lower cap", lambda: set_cap(admin, id, whole_sample, 50)),
+            ("screening", lambda: survey.screen(newcomer, YOUNG_SOUTHERNER)),
+            ("a new place", lambda: returner.call("taking/retry", id=survey.id)),
+            ("Finish now", lambda: finisher.call("taking/finish_now", id=survey.id)),
+            ("a lower cap", lambda: survey.set_cap(whole_sample, 50)),
         ]
         for name, step in steps[first:] + steps[:first]:
             began = time.monotonic()
             step()
             print(f"{name} took {time.monotonic() - began:.2f} s")
-        check_figures(admin, id)
+        check_figures(survey)
 
     with running_server():
-        check_figures(admin, id)
+        check_figures(survey)
 
 
 def main():

@@ -6,6 +6,7 @@ import os
 import re
 import subprocess
 import time
+import urllib.error
 import urllib.request
 import uuid
 from contextlib import contextmanager
@@ -60,6 +61,14 @@ class Person:
         body = json.dumps(arguments, ensure_ascii=False, separators=(",", ":")).encode()  # as the page does
         request = urllib.request.Request(url, body, headers)
         return json.load(self.browser.open(request, timeout=60))
+
+
+def refusal_of(call, *arguments, **named):
+    """Makes the call, and returns the server's reply if it was refused, or else None."""
+    try:
+        call(*arguments, **named)
+    except urllib.error.HTTPError as refusal:
+        return refusal.read().decode()
 
 
 def joined(name):

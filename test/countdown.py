@@ -8,6 +8,7 @@ from contextlib import ExitStack
 
 from chromium import open_tab
 from client import joined, running_server, signed_in_admin
+from surveys import example_draft
 
 HOLD_SECONDS = 120
 
@@ -24,12 +25,12 @@ WRONG_CLOCK = """
 
 
 class Device:
-    def __init__(self, tab, person, id, skew):
+    def __init__(self, tab, person, survey, skew):
         self.tab = tab
         tab.send("Page.addScriptToEvaluateOnNewDocument", source=WRONG_CLOCK % skew)
-        tab.visit(person, f"/take/{id}")
+        tab.visit(person, f"/take/{survey.id}")
         tab.wait_for("Continue")
-        assert person.call("taking/screen", id=id, picks=[11, 20])
+        assert survey.screen(person, [11, 20])
         self.began = time.monotonic()
         tab.wait_for("held for")
 
@@ -102,25 +103,19 @@ def suffer(mishaps):
     return history
 
 
-def publish_example(admin):
-    id = admin.call("surveys/create_example")
-    details = admin.call("surveys/design", id=id)["details"]
-    admin.call("surveys/update", id=id, change=dict(was=details, now=details | dict(hold_minutes=HOLD_SECONDS // 60)))
-    admin.call("surveys/publish", seen=admin.call("surveys/design", id=id))
-    return id
-
-
 def main():
     cases = [(-300, go_back_and_correct_clock), (300, go_back_and_correct_clock)]
     draw = random.Random(1)
     for last in MISHAPS:
         cases.append((draw.choice([-300, 0, 300]), suffer(draw.choices(MISHAPS, k=2) + [last])))
     with running_server(), ExitStack() as tabs, ThreadPoolExecutor(len(cases)) as pool:
-        id = publish_example(signed_in_admin())
+        survey = example_draft(signed_in_admin())
+        survey.set_time_limit(HOLD_SECONDS // 60)
+        survey.publish()
         plays = []
         # The browsers start in turn. Starting all at once starves the scripts that run beside this one.
         for number, (skew, history) in enumerate(cases):
-            device = Device(tabs.enter_context(open_tab()), joined(f"person{number}"), id, skew)
+            device = Device(tabs.enter_context(open_tab()), joined(f"person{number}"), survey, skew)
             plays.append(pool.submit(history, device))
         for play in plays:
             play.result()

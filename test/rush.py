@@ -4,49 +4,44 @@ for its few places on real cores, and checks that the figures outlast a kill."""
 from concurrent.futures import ThreadPoolExecutor
 
 from client import joined, running_server, signed_in_admin
+from surveys import CHOICES, QUESTIONS, longest_draft
 
-CROWD, PLACES = 8, 3
-QUESTIONS, SCREENING, CHOICES = 50, 5, 20
+CROWD, PLACES, SCREENING = 8, 3, 5
 
 
 def publish_largest_survey(admin):
-    id = admin.call("surveys/create", details=dict(title="é" * 100, introduction="é" * 1000))
-    for number in range(QUESTIONS):
-        choices = [dict(id=number * CHOICES + i, label=f"{i:é<100}") for i in range(CHOICES)]
-        kind = "screening" if number < SCREENING else "multiple"
-        admin.call("questions/add", survey_id=id, wording=dict(prompt="é" * 300, kind=kind, choices=choices))
-    questions = admin.call("surveys/design", id=id)["questions"]
-    for question in questions[:SCREENING]:
-        admin.call("quotas/split", survey_id=id, question_id=question["id"], cap=PLACES)
-    admin.call("surveys/publish", seen=admin.call("surveys/design", id=id))
-    return id, questions
+    draft = longest_draft(
+        admin, title="é" * 100, introduction="é" * 1000, prompt="é" * 300, label=lambda i: f"{i:é<100}",
+        kind=lambda number: "screening" if number < SCREENING else "multiple",
+    )
+    for question in draft.design()["questions"][:SCREENING]:
+        admin.call("quotas/split", survey_id=draft.id, question_id=question["id"], cap=PLACES)
+    return draft.publish()
 
 
-def take(person, id, questions):
-    first_choices = [question["choices"][0]["id"] for question in questions[:SCREENING]]
-    if not person.call("taking/screen", id=id, picks=first_choices):
-        return False
+def take(survey, person):
     everything = list(range(QUESTIONS * CHOICES))
-    for question in questions[SCREENING:]:
-        person.call("taking/answer", id=id, question_id=question["id"], picks=everything)
-    person.call("taking/finish", id=id, shown=first_choices + everything[SCREENING * CHOICES :])
+    first_choices = everything[: SCREENING * CHOICES : CHOICES]
+    if not survey.screen(person, first_choices):
+        return False
+    survey.answer_all_questions(person, everything)
+    survey.finish(person, first_choices + everything[SCREENING * CHOICES :])
     return True
 
 
 def main():
     with running_server():
-        admin = signed_in_admin()
-        id, questions = publish_largest_survey(admin)
+        survey = publish_largest_survey(signed_in_admin())
         crowd = [joined(f"person{i}") for i in range(CROWD)]
         with ThreadPoolExecutor(CROWD) as pool:
-            assert sum(pool.map(lambda person: take(person, id, questions), crowd)) == PLACES
+            assert sum(pool.map(lambda person: take(survey, person), crowd)) == PLACES
 
     with running_server():
-        progress = admin.call("fieldwork/progress", id=id)
+        progress = survey.progress()
         assert (progress["finished"], progress["turned_away"]) == (PLACES, CROWD - PLACES)
         open_places = [fill["open"] for fill in progress["fills"]]
         assert open_places == ([0] + [PLACES] * (CHOICES - 1)) * SCREENING
-        assert admin.call("results/tally", id=id)["base"] == PLACES
+        assert survey.tally()["base"] == PLACES
 
 
 main()
