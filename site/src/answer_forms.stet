@@ -1,8 +1,7 @@
 // The two steps of taking a survey.
-import ../../share/questionnaire { Question }
-import ../../share/routing { asked_questions, without_skipped }
+import ../../share/routing { asked_questions }
 import ../../src/taking { Sitting }
-import ./answer_saving
+import ./answer_saving { all_questions, picks_to_show }
 import ./hold_timer { HoldTimer }
 import ./question_field { QuestionField, QuestionFields }
 
@@ -34,7 +33,7 @@ pub view ScreeningForm(sitting: Sitting, on.close) {
 }
 
 pub view MainForm(sitting: Sitting, until: Moment, children: view()) {
-  live picks = with_pending_answers(sitting)
+  live picks = picks_to_show(sitting)
   live asked = asked_questions(all_questions(sitting), @picks)
   live answered = @asked.count(question => question.is_answered(@picks))
 
@@ -55,21 +54,4 @@ pub view MainForm(sitting: Sitting, until: Moment, children: view()) {
       <button class="primary">"Finish"</button>
     </footer>
   </form>
-}
-
-// An answer shows at once, while it's still being saved.
-fn with_pending_answers(sitting: Sitting) -> List<Int> {
-  var picks: List<Int> = sitting.picks
-  for call in Server.taking.answer.pending {
-    if call.args.id != sitting.id { continue }
-    question =
-      sitting.main_questions.first_where(it => it.id == call.args.question_id) else continue
-    picks = without_skipped(all_questions(sitting), question.with_answer(picks, call.args.picks))
-  }
-
-  picks
-}
-
-fn all_questions(sitting: Sitting) -> List<Question> {
-  sitting.screening_questions + sitting.main_questions
 }

@@ -5,11 +5,18 @@ import widgets/dialog
 import widgets/toasts
 import ../../src/taking { Sitting }
 import ./answer_forms { MainForm, ScreeningForm }
-import ./answer_saving { LostChangeUpkeep, questions_with_lost_changes }
+import ./answer_saving { forget_lost_changes, questions_with_lost_changes }
 import ./layout { Shell }
 
 view TakeScreen(id: Text) at "/take/{id}" in Shell {
   live sitting = await Server.taking.sitting(id)
+  live stage = @sitting.stage
+
+  task forget {
+    restart on @stage
+
+    await forget_lost_changes(id, @stage)
+  }
 
   <title>{@sitting.details.title}</title>
   <div class="stack reading-column">
@@ -18,7 +25,6 @@ view TakeScreen(id: Text) at "/take/{id}" in Shell {
       <p class="introduction">{@sitting.details.introduction}</p>
     </hgroup>
     <CurrentStep sitting={@sitting}/>
-    <LostChangeUpkeep sitting={@sitting}/>
   </div>
 }
 
