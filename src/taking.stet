@@ -149,6 +149,10 @@ export mutation finish_now(user: User, edit db: State, now: Now, id: Text) {
 
   claim if fails or is_barred(old db, (id, user.id), now) { identical(db, old db) }
 
+  claim if succeeds and not census.is_finished(old db, (id, user.id)) {
+    screens_out_by_caps(db, (id, user.id))
+  }
+
   // Only a quota that's filled by finished surveys and unexpired holds keeps them from counting.
   claim if succeeds and not census.is_finished(db, (id, user.id)) and is_valid(db) {
     is_in_full_quota(db, (id, user.id), now)
